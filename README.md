@@ -1,0 +1,3 @@
+# Answers Between Good Checks
+
+A TCP relay between a cement lab's analyzers and its kiln operators. SPEC.md has the brief.

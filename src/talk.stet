@@ -1,0 +1,32 @@
+// How a connection begins and ends.
+import net
+import tasks
+import server/listener
+import ./operator_session
+import ./protocol
+
+pub const options: listener.Options = listener.Options {
+  shutdown_timeout: 4s,
+  request_read_timeout: 60s,
+  files_per_connection: 0,
+  limits: tasks.Limits { cpu: :per_slice(10s), memory: 32 << 20 },
+}
+
+pub fn handle_connection(edit connection: listener.Connection) {
+  connection.mark_idle()
+  line = connection.read_line(protocol.max_line_size)
+  operator_session.serve(edit connection, line)
+}
+
+// The listener calls this whenever a connection ends, unless handle_connection returned normally.
+pub fn send_goodbye(socket: net.Conn, reason: listener.EndReason) {
+  goodbye = match reason {
+    :full => "bye full\n"
+    :idle => "bye timeout\n"
+    :draining => "bye stopping\n"
+    :too_long => "bye bad-line\n"
+    :stopped(_) | :closed | :aborted => return
+  }
+
+  _ = Net.write(socket, goodbye)
+}
