@@ -1,0 +1,53 @@
+// The reference sample, whose composition is known. Its components are also the ones that analyzers
+// report for every other sample.
+import json { Json }
+import ./sample { Word }
+
+pub const max_components = 40  // This many fit in a line, however long their names and amounts are.
+
+pub type Millionths = Decimal(6)
+
+// How much of a component there is, in whatever unit the lab uses. The range is far wider than any
+// true amount, so that a wild reading fails a check and isn't just refused as a bad line.
+pub type Amount = Millionths where -1_000_000 <= it <= 1_000_000
+
+pub type StandardDeviation = Amount where it > 0
+
+// `sd` is how much a sound analyzer's readings of this component scatter.
+pub data Component is Json { name: Word, certified: Amount, sd: StandardDeviation }
+
+pub type Components = List<Component>
+  where 1 <= it.size <= max_components
+      and Set.of(it.map(component => component.name)).size == it.size,
+    "must be 1 to 40 components, each with its own name"
+
+pub data Reference is Json { name: Word, components: Components }
+
+// An amount for each of the reference's components, in their order.
+pub type Reading = List<Amount>
+
+// Reads fields such as `CaO=64.2`. Each component has to be there once, in any order.
+pub fn Reference.parse_reading(self, fields: [Str]) -> Reading? {
+  claim if result is some(reading) { reading.size == @components.size }
+
+  if fields.size != @components.size { return none }
+  var reading = Reading()
+  for component in @components {
+    field = try fields.first_where(each => each.cut('=').0 == component.name)
+    number = try Millionths.read(try field.cut('=').1)
+    reading.push(try Amount.of(number))
+  }
+
+  reading
+}
+
+pub fn Reference.format_reading(self, reading: [Amount]) -> Text {
+  require reading.size == @components.size
+
+  List
+    .filled_by(
+      reading.size,
+      i => "{@components[i].name}={reading[i].text().without_trailing_zeros()}",
+    )
+    .join(" ")
+}
