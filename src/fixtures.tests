@@ -1,4 +1,5 @@
 // What the other test files share.
+import ./analyzer { Outcome }
 import ./reference { Component, Reference }
 
 pub const reference_json = """
@@ -15,3 +16,6 @@ pub const cement: Reference = Reference {
     Component { name: "SiO2", certified: 21, sd: 0.5 },
   ],
 }
+
+pub const good: Outcome = :measured([64, 21])
+pub const far_off: Outcome = :measured([68, 21])

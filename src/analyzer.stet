@@ -1,0 +1,213 @@
+// One analyzer: what it's given next, and what becomes of its answers.
+import ./chart { Chart, Fault, is_in_control }
+import ./reference { Component, Reading }
+import ./sample { Sample }
+
+const passes_to_recover = 3
+
+// The most answers that may lie between two checks.
+pub type BatchSize = Int where 1 <= it <= 1000
+
+pub type Job = check | sample(Sample)
+
+// What an analyzer replies. It's `unable` if it couldn't get a reading.
+pub type Outcome = measured(Reading) | unable
+
+pub data Answer { sample: Sample, outcome: Outcome }
+
+// An answer that lies between two good checks. Only this module can make one.
+pub type Final { pub readonly answer: Answer }
+
+pub type Failure = fault(Fault) | no_reading
+
+pub type Verdict = held | passed(released: List<Final>) | failed(Failure, recalled: List<Answer>)
+
+// This is `missing` until the first check on each connection.
+type LastCheck = missing | passed | failed
+
+type PassCount = Int where 0 <= it <= passes_to_recover
+
+pub type Analyzer {
+  pub readonly chart: Chart,
+  pub readonly job: Job? = none,
+  held: List<Answer> = [],
+  last_check: LastCheck = :missing,
+
+  // A new analyzer starts out like a failed one, or restarting the relay would clear a failure.
+  passes_needed: PassCount = passes_to_recover,
+  pub readonly log: ProofOnly<List<Event>> = proof_only([]),
+}
+  claim @held == unsettled_answers(@log)
+  claim (@last_check is :passed) == follows_pass(@log)
+  claim @passes_needed == max(3 - passes_in_a_row(@log), 0)
+
+  // It only ever works on a real sample, or has an answer held, while it's trusted.
+  claim if @job is some(:sample(_)) or not @held.is_empty() { is_trusted(@log) }
+
+pub fn Analyzer.new(components: [Component]) -> Analyzer {
+  claim result.log.is_empty()
+
+  Analyzer { chart: Chart(components) }
+}
+
+pub fn Analyzer.has_recovered(self) -> Bool { @passes_needed == 0 }
+
+pub fn Analyzer.held_count(self) -> Size { @held.size }
+
+// The job to start now, if any. `waiting` is the next sample that this analyzer may be given.
+pub fn Analyzer.next_job(self, waiting: Sample?, batch: BatchSize, is_check_due: Bool) -> Job? {
+  claim if result is some(:sample(sample)) { is_trusted(@log) and waiting == sample }
+
+  // A free analyzer is never left idle while it has answers held, or could take a sample.
+  claim if @job is none and not @held.is_empty() { result is not none }
+  claim if @job is none and is_trusted(@log) and @held.size < batch and not is_check_due {
+    if waiting is some(sample) { result == :sample(sample) }
+  }
+
+  if @job is not none { return none }
+  if is_check_due { return :check }
+  match @last_check {
+    :missing => :check
+    :failed => none  // Waiting until a check is due gives the lab time to recalibrate.
+    :passed => {
+      if not @has_recovered() or @held.size >= batch { return :check }
+      if waiting is some(sample) { return :sample(sample) }
+      if @held.is_empty() { none } else { :check }
+    }
+  }
+}
+
+pub fn Analyzer.start_next_job(
+  edit self,
+  waiting: Sample?,
+  batch: BatchSize,
+  is_check_due: Bool,
+) -> Job? {
+  claim result == (old self).next_job(waiting, batch, is_check_due)
+  claim @job == (result else old @job) and @log == old @log
+
+  job = try @next_job(waiting, batch, is_check_due)
+  @job = job
+  job
+}
+
+// Takes the analyzer's reply to its job.
+pub fn Analyzer.finish_job(edit self, outcome: Outcome) -> Verdict {
+  require @job is not none
+  require if outcome is :measured(reading) { reading.size == @chart.series.size }
+  claim @job is none
+
+  // A real sample's answer is held, and doesn't touch the chart.
+  claim if old @job is some(:sample(sample)) {
+    result is :held
+      and @chart == old @chart
+      and @log == old @log + [Event.answered(Answer { sample, outcome })]
+  }
+
+  // A check passes just when it has a reading, and the chart is in control with that added.
+  claim if old @job is some(:check) {
+    match outcome {
+      :unable => result is :failed(_, _) and @chart == old @chart
+      :measured(reading) => result is not :held
+        and @chart.series.size == reading.size
+        and (result is :passed(_)) == @chart.series.all(series => is_in_control(series))
+        and every i, series in @chart.series {
+          series.component == (old @chart).series[i].component
+            and series.history == (old @chart).series[i].history + [reading[i]]
+        }
+    }
+  }
+
+  // A pass releases the answers since the check before it, which passed too.
+  claim if result is :passed(released) {
+    @log == old @log + [Event.passed]
+      and released.map(final => final.answer) == unsettled_answers(old @log)
+      and (released.is_empty() or follows_pass(old @log))
+  }
+
+  // A failure recalls exactly the answers since the last good check, and ends all trust.
+  claim if result is :failed(_, recalled) {
+    @log == old @log + [Event.failed]
+      and recalled == unsettled_answers(old @log)
+      and (recalled.is_empty() or follows_pass(old @log))
+      and not is_trusted(@log)
+  }
+
+  if @job.take() is some(:sample(sample)) {
+    answer = Answer { sample, outcome }
+    @log = proof_only(@log + [Event.answered(answer)])
+    @held.push(answer)
+    return :held
+  }
+
+  :measured(reading) = outcome else return @fail_check(:no_reading)
+  if @chart.check(reading) is some(fault) { return @fail_check(:fault(fault)) }
+  @pass_check()
+}
+
+fn Analyzer.pass_check(edit self) -> Verdict {
+  proved require @job is none
+
+  @log = proof_only(@log + [Event.passed])
+  @last_check = :passed
+  if @passes_needed > 0 { @passes_needed -= 1 }
+  :passed(replace(edit @held, []).map(answer => Final { answer }))
+}
+
+fn Analyzer.fail_check(edit self, failure: Failure) -> Verdict {
+  proved require @job is none
+
+  @log = proof_only(@log + [Event.failed])
+  @last_check = :failed
+  @passes_needed = passes_to_recover
+  :failed(failure, replace(edit @held, []))
+}
+
+// Returns the samples that have to be measured again. Anything may be done to an analyzer while
+// it's away, so no later check can vouch for the answers that were held.
+pub fn Analyzer.disconnect(edit self) -> List<Sample> {
+  claim @log == old @log + [Event.disconnected] and @chart == old @chart and @job is none
+  claim result
+    == unsettled_answers(old @log).map(answer => answer.sample)
+      + if old @job is some(:sample(sample)) { [sample] } else { [] }
+
+  var samples = replace(edit @held, []).map(answer => answer.sample)
+  if @job.take() is some(:sample(sample)) { samples.push(sample) }
+  @last_check = :missing
+  @log = proof_only(@log + [Event.disconnected])
+  samples
+}
+
+// ## The history that the claims speak of
+
+pub type Event = passed | failed | answered(Answer) | disconnected
+
+// The answers since the last check or disconnection.
+spec fn unsettled_answers(log: [Event]) -> [Answer] {
+  some(:answered(answer)) = log.last() else return []
+  unsettled_answers(log[..log.size - 1]) + [answer]
+}
+
+// Whether there has been a passing check, and nothing but answers since.
+spec fn follows_pass(log: [Event]) -> Bool {
+  last = log.last() else return false
+  match last {
+    :passed => true
+    :answered(_) => follows_pass(log[..log.size - 1])
+    :failed | :disconnected => false
+  }
+}
+
+// The passing checks since the last failed one, on any connection.
+spec fn passes_in_a_row(log: [Event]) -> Int {
+  claim result >= 0
+
+  last = log.last() else return 0
+  match last {
+    :passed => passes_in_a_row(log[..log.size - 1]) + 1
+    :failed => 0
+    :answered(_) | :disconnected => passes_in_a_row(log[..log.size - 1])
+  }
+}
+
+spec fn is_trusted(log: [Event]) -> Bool { follows_pass(log) and passes_in_a_row(log) >= 3 }
