@@ -27,7 +27,7 @@ pub fn serve(edit connection: listener.Connection, first_line: [u8]) {
 fn run_command(caller: CallerId, command: Command) -> Text {
   match command {
     :measure(label) => {
-      ticket = shared_state.change(Shared, (lab, _) => lab.submit(caller, label))
+      ticket = shared_state.change(Shared, (lab, tx) => lab.submit(edit tx, caller, label))
         else return "busy {label}\n"
       "queued {ticket} {label}\n"
     }
