@@ -54,7 +54,9 @@ fn Lab.visit_tables(edit self, edit visitor: Visitor) {
   @stations.visit(edit visitor)
 }
 
-pub fn new() -> SharedState<Lab> { shared_state.new(Lab {}, Lab.visit_tables) }
+pub fn Lab.new() -> Lab { Lab {} }
+
+pub fn new() -> SharedState<Lab> { shared_state.new(Lab(), Lab.visit_tables) }
 
 // ## Operators
 

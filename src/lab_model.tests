@@ -1,0 +1,200 @@
+// Runs generated days in the lab beside a model that's written from the rules in NOTES.md.
+import shared_state { Tx }
+import ./analyzer { Job, Outcome }
+import ./fixtures { cement, far_off, good }
+import ./lab { CallerId, Lab, Notice, Session }
+import ./reference { Millionths }
+import ./sample { Ticket, Word }
+
+const batch = 3
+const names: List<Word> = ["xrf-1", "xrf-2", "xrf-3"]
+
+type Index = Int where 0 <= it < 3
+type Count = Int where 1 <= it <= 5
+
+type Step =
+  | submit(Index, Count)
+  | hang_up(Index)
+  | dial(Index)
+  | drop(Index)
+  | work(Index, Count)
+  | drift(Index)
+  | jam(Index)
+  | recheck(Index)
+
+type Condition = sound | drifted | jammed
+
+// What the model knows of an analyzer.
+type Bench {
+  session: Session? = none,
+  job: Job? = none,
+  passes_in_a_row: Int = 0,
+  has_opening_check: Bool = false,
+  since_good_check: List<(Ticket, Outcome)> = [],
+}
+
+type Order { caller: CallerId, bench: Int? = none, recalled_from: Int? = none }
+
+type Day {
+  lab: Lab,
+  callers: List<CallerId>,
+  benches: List<Bench> = List.filled(3, Bench {}),
+  orders: Map<Ticket, Order> = Map(),
+  expected: List<(CallerId, Text)> = [],
+  measurements: Int = 0,
+}
+
+fn Day.submit(edit self, caller: CallerId) {
+  var tx = Tx.for_test()
+  ticket = @lab.submit(edit tx, caller, "meal") else panic("a day is too short to reach a quota")
+  expect not @orders.has(ticket)
+  @orders[ticket] = Order { caller }
+}
+
+fn Day.hang_up(edit self, at: Index) {
+  caller = @callers[at]
+  @lab.remove_caller(caller)
+  @orders.retain((_, order) => order.caller != caller)
+  @callers[at] = @lab.add_caller()
+}
+
+// Either ends the analyzer's connection, or replaces it with a new one.
+fn Day.reconnect(edit self, at: Index, comes_back: Bool) {
+  var tx = Tx.for_test()
+  previous = @benches[at].session
+  @benches[at] = Bench { passes_in_a_row: @benches[at].passes_in_a_row }
+  if comes_back {
+    @benches[at].session = @lab.connect(edit tx, names[at], cement.components)
+  }
+
+  if previous is some(session) { @lab.disconnect(edit tx, session) }
+  for _, edit order in @orders {
+    if order.bench == at { order.bench = none }
+  }
+}
+
+fn Day.start_job(edit self, at: Index, is_check_due: Bool) {
+  bench = copy @benches[at]
+  session = bench.session else return
+  if bench.job is not none { return }
+
+  is_announced = @lab.has_job_for(session, batch)
+  job = @lab.start_job(session, batch, is_check_due)
+  expect (job is not none) == (is_announced or is_check_due)
+  @benches[at].job = job
+
+  is_trusted = bench.has_opening_check and bench.passes_in_a_row >= 3
+  has_room = bench.since_good_check.size < batch and not is_check_due
+  oldest = @orders
+    .filter_map((ticket, order) => if order.bench is none and order.recalled_from != at {
+      ticket
+    } else {
+      none
+    })
+    .min()
+  if is_trusted and has_room and oldest is some(ticket) {
+    expect job is some(:sample(sample)) and sample.ticket == ticket
+    edit order = @orders.get(ticket) else panic("it was just found")
+    order.bench = at
+  } else {
+    expect job is not some(:sample(_))
+  }
+}
+
+fn Day.finish_job(edit self, at: Index, condition: Condition) {
+  var tx = Tx.for_test()
+  session = @benches[at].session else return
+  job = @benches[at].job.take() else return
+
+  // No two measurements of real samples are alike, so a mix-up would show.
+  @measurements += 1
+  outcome: Outcome = match (job, condition) {
+    (_, :jammed) => :unable
+    (:sample(_), _) => :measured([Millionths.units(@measurements), 0])
+    (:check, :sound) => good
+    (:check, :drifted) => far_off
+  }
+
+  @lab.finish_job(edit tx, session, outcome)
+  match job {
+    :sample(sample) => @benches[at].since_good_check.push((sample.ticket, outcome))
+    :check => @settle(at, has_passed: condition is :sound)
+  }
+}
+
+fn Day.settle(edit self, at: Index, has_passed: Bool) {
+  edit bench = @benches[at]
+  bench.passes_in_a_row = if has_passed { bench.passes_in_a_row + 1 } else { 0 }
+  bench.has_opening_check = has_passed
+  for (ticket, outcome) in replace(edit bench.since_good_check, []) {
+    caller = @orders.get(ticket)?.caller else continue
+    if has_passed {
+      @orders.retain((other, _) => other != ticket)
+      @expected.push((caller, "final {ticket} {names[at]} {outcome}"))
+    } else {
+      @orders[ticket] = Order { caller, recalled_from: at }
+      @expected.push((caller, "recalled {ticket} {names[at]}"))
+    }
+  }
+}
+
+fn Day.work(edit self, at: Index, jobs: Int, condition: Condition) {
+  for _ in 0..jobs {
+    @finish_job(at, condition)
+    @start_job(at, is_check_due: false)
+  }
+}
+
+fn describe(notice: Notice) -> Text {
+  match notice {
+    :final(final, name) => "final {final.answer.sample.ticket} {name} {final.answer.outcome}"
+    :recalled(sample, name, _) => "recalled {sample.ticket} {name}"
+  }
+}
+
+fn Day.compare_notices(edit self) {
+  expected = replace(edit @expected, [])
+  for caller in @callers {
+    expect @lab.take_notices(caller).map(describe)
+      == expected.filter(each => each.0 == caller).map(each => each.1)
+  }
+}
+
+fn Day.take_step(edit self, step: Step) {
+  match step {
+    :submit(at, count) => for _ in 0..count { @submit(@callers[at]) }
+    :hang_up(at) => @hang_up(at)
+    :dial(at) => @reconnect(at, comes_back: true)
+    :drop(at) => @reconnect(at, comes_back: false)
+    :work(at, jobs) => @work(at, jobs, :sound)
+    :drift(at) => @work(at, batch + 2, :drifted)
+    :jam(at) => @work(at, 2, :jammed)
+    :recheck(at) => @start_job(at, is_check_due: true)
+  }
+
+  @compare_notices()
+}
+
+test "callers are told just what the rules say, and all are answered in the end" (
+  steps: List<Step>,
+) {
+  var state = Lab()
+  callers = List.filled_by(3, _ => state.add_caller())
+  var day = Day { lab: state, callers }
+
+  // Two analyzers start out trusted, so that short days reach the interesting cases.
+  for at in 0..2 {
+    day.take_step(:dial(at))
+    day.take_step(:work(at, 4))
+  }
+
+  for step in steps { day.take_step(step) }
+
+  for at in 0..3 {
+    day.take_step(:dial(at))
+    day.work(at, 2 * day.orders.size + 5, :sound)
+    day.compare_notices()
+  }
+
+  expect day.orders.is_empty()
+}
