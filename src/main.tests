@@ -2,10 +2,20 @@
 import tasks
 import server/scenarios { checkpoint, send_sigterm, write_bytes }
 
+import ./fixtures { reference_json }
+
 with scenarios
 
+const usual_settings: List<Text> = [
+  "ANALYZER_TOKENS=xrf-1:secret-token-of-xrf-1,xrf-2:secret-token-of-xrf-2",
+  "--listen", "127.0.0.1:8090", "--reference", "reference.json", "--batch", "2",
+]
+
+const good = "CaO=64 SiO2=21"
+const far_off = "CaO=68 SiO2=21"
+
 fn with_relay(scene: fn()) {
-  scenarios.run(main, settings: ["--listen", "127.0.0.1:8090"], scene)
+  scenarios.run(main, settings: usual_settings, files: [("reference.json", reference_json)], scene)
 }
 
 // Sends text on the named connection, which stays open, and returns what arrives within a second.
@@ -14,6 +24,19 @@ fn send(connection: Str, text: Str) -> Text {
 }
 
 fn receive(connection: Str) -> Text { send(connection, "") }
+
+fn sign_in(connection: Str, name: Str) {
+  expect send(connection, "analyzer secret-token-of-{name}\n")
+    == "welcome {name} CaO SiO2\nmeasure 1 ref\n"
+}
+
+// Signs in and passes jobs 1 to 3, which are checks. Returns what the relay sends next.
+fn qualify(name: Str) -> Text {
+  sign_in(name, name)
+  expect send(name, "result 1 {good}\n") == "measure 2 ref\n"
+  expect send(name, "result 2 {good}\n") == "measure 3 ref\n"
+  send(name, "result 3 {good}\n")
+}
 
 test "each request gets a ticket, and a bad line closes the connection" {
   with_relay(() => {
@@ -41,5 +64,54 @@ test "a shutdown tells a waiting operator, and doesn't wait for them" {
     expect since.exit_codes() == [0]
     expect checkpoint().at - since.at < 1000
     expect receive("ann") == "bye stopping\n"
+  })
+}
+
+test "an analyzer needs its token" {
+  with_relay(() => {
+    reply = write_bytes("stranger", "analyzer xrf-1\n", 1s)
+    expect reply.bytes() == "bye bad-token\n" and reply.is_closed()
+  })
+}
+
+test "an analyzer passes three checks, and then gets samples with checks slipped in" {
+  with_relay(() => {
+    expect qualify("xrf-1") == ""
+    _ = send("ann", "measure meal\nmeasure clinker\nmeasure dust\n")
+    expect receive("xrf-1") == "measure 4 meal\n"
+    expect send("xrf-1", "result 4 CaO=43 SiO2=14\n") == "measure 5 clinker\n"
+    expect send("xrf-1", "unable 5\n") == "measure 6 ref\n"
+    expect send("xrf-1", "result 6 {good}\n") == "measure 7 dust\n"
+    expect send("xrf-1", "result 7 CaO=40 SiO2=12\n") == "measure 8 ref\n"
+    expect send("xrf-1", "result 8 {good}\n") == ""
+  })
+}
+
+test "an analyzer that breaks the protocol is dropped, and its sample goes to another" {
+  with_relay(() => {
+    _ = send("ann", "measure meal\n")
+    expect qualify("xrf-1") == "measure 4 meal\n"
+    expect qualify("xrf-2") == ""
+
+    line = each("result 3 {good}", "result 4 CaO=64", "unable 4 today", "measure meal", "")
+    expect send("xrf-1", "{line}\n") == "bye bad-line\n"
+    expect receive("xrf-2") == "measure 4 meal\n"
+  })
+}
+
+test "a reply when there's no job is refused" {
+  with_relay(() => {
+    expect qualify("xrf-1") == ""
+    expect send("xrf-1", "result 4 {good}\n") == "bye bad-line\n"
+  })
+}
+
+test "a second connection takes over, and a failed analyzer is still failed on it" {
+  with_relay(() => {
+    _ = send("ann", "measure meal\n")
+    sign_in("old", "xrf-1")
+    if each(true, false) { expect send("old", "result 1 {far_off}\n") == "" }
+    expect qualify("xrf-1") == "measure 4 meal\n"
+    expect receive("old") == "bye replaced\n"
   })
 }

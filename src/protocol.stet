@@ -1,9 +1,12 @@
 // The lines that the relay reads and writes.
+import ./analyzer { Job, Outcome }
+import ./reference { Reference }
 import ./sample { Word }
 
 pub const max_line_size = 4096
 
-// What an operator may send.
+// ## Operators
+
 pub type Command = measure(label: Word)
 
 pub fn parse_command(line: [u8]) -> Command? {
@@ -17,3 +20,27 @@ expect parse_command("measure kiln-2/09:00") == :measure("kiln-2/09:00")
 expect parse_command(each("", "measure", "measure a b", "measure a=1", "measure \x1b[2J")) is none
 expect parse_command("measure {"x".repeat(64)}") is not none
 expect parse_command("measure {"x".repeat(65)}") is none
+
+// ## Analyzers
+
+// Returns the token, if this is an analyzer's first line.
+pub fn parse_sign_in(line: [u8]) -> Str? { (try line.utf8()).strip_prefix("analyzer ") }
+
+// A check has the same form as any other job.
+pub fn format_job(job_number: Int, job: Job, reference: Reference) -> Text {
+  match job {
+    :check => "measure {job_number} {reference.name}\n"
+    :sample(sample) => "measure {job_number} {sample.label}\n"
+  }
+}
+
+// A reply has to give its job's number, so that a repeated one can't be taken for the next job's.
+pub fn parse_reply(line: [u8], job_number: Int, reference: Reference) -> Outcome? {
+  words = (try line.utf8()).words().list()
+  if words.get(1) != "{job_number}" { return none }
+  match words {
+    ["result", _, ..] => :measured(try reference.parse_reading(words[2..]))
+    ["unable", _] => :unable
+    else => none
+  }
+}

@@ -1,0 +1,90 @@
+// Serves one analyzer's connection. The analyzer has one job at a time.
+import shared_state
+import server/auth_throttle
+import server/listener
+import ./analyzer { Job, Outcome }
+import ./lab { Replaced, Session, Shared }
+import ./protocol
+import ./sample { Word }
+import ./setup { Setup }
+
+// However the connection ends, this is dropped, and that puts its samples back in line.
+unique type Link { session: Session } cleanup disconnect(session)
+
+fn disconnect(session: Session) {
+  shared_state.change(Shared, (lab, tx) => lab.disconnect(edit tx, session))
+}
+
+// The analyzer sent something other than the reply to its job.
+data BadLine {}
+
+pub fn serve(edit connection: listener.Connection, token: Str, setup: Setup) {
+  name = match auth_throttle.verify_token_text(connection.socket, token, setup.tokens) {
+    :valid(owner) => Word.of(owner) else panic("the names were checked at startup")
+    :invalid => return connection.send("bye bad-token\n")
+    :try_later => return connection.send("bye try-later\n")
+  }
+
+  components = setup.reference.components
+  link = Link {
+    session: shared_state.change(Shared, (lab, tx) => lab.connect(edit tx, name, components)),
+  }
+
+  connection.idle_timeout = forever
+  connection.send("welcome {name} {components.map(component => component.name).join(" ")}\n")
+  run_jobs(edit connection, link.session, setup) catch e {
+    match e {
+      Replaced(_) => connection.send("bye replaced\n")
+      BadLine(_) => connection.send("bye bad-line\n")
+      listener.EndReason(reason) => fail reason
+    }
+  }
+}
+
+fn run_jobs(edit connection: listener.Connection, session: Session, setup: Setup) {
+  var job_number = 0
+  loop {
+    job = wait_for_job(edit connection, session, setup)
+    job_number += 1
+    connection.send(protocol.format_job(job_number, job, setup.reference))
+    outcome = wait_for_reply(edit connection, session, job_number, setup)
+    shared_state.change(Shared, (lab, tx) => lab.finish_job(edit tx, session, outcome))
+  }
+}
+
+fn wait_for_job(edit connection: listener.Connection, session: Session, setup: Setup) -> Job {
+  batch = setup.options.batch
+  loop {
+    job = shared_state.change(
+      Shared,
+      (lab, _) => lab.start_job(session, batch, is_check_due: false),
+    )
+    if job is some(started) { return started }
+
+    connection.mark_idle()
+    woken_by = connection.wait_for_input_or(
+      lab.work_changed,
+      forever,
+      () => shared_state.read(
+        Shared,
+        lab => not lab.is_current(session) or lab.has_job_for(session, batch),
+      ),
+    )
+    if woken_by is :input { fail BadLine {} }
+  }
+}
+
+fn wait_for_reply(
+  edit connection: listener.Connection,
+  session: Session,
+  job_number: Int,
+  setup: Setup,
+) -> Outcome {
+  connection.mark_idle()
+  line = connection.read_line_or(
+    protocol.max_line_size,
+    lab.work_changed,
+    () => shared_state.read(Shared, lab => not lab.is_current(session)),
+  ) else fail Replaced {}
+  protocol.parse_reply(line, job_number, setup.reference) else fail BadLine {}
+}

@@ -1,0 +1,28 @@
+// Reads the relay's options, its reference sample and its analyzers' tokens.
+import cli
+import net
+import settings
+import server/config
+import ./analyzer { BatchSize }
+import ./reference { Reference }
+import ./sample { Word }
+
+pub data Options is cli.Cli {
+  listen: net.Address,   // where analyzers and operators connect
+  reference: cli.File,   // a JSON file that describes the reference sample
+  batch: BatchSize = 5,  // the most answers between two checks
+}
+
+pub data Setup { options: Options, reference: Reference, tokens: config.Tokens }
+
+pub fn read_setup() -> Setup {
+  options = cli.read<Options>("relay")
+  reference =
+    settings.load(() => settings.read_json<Reference>(cli.given<Options>().reference.path()))
+  tokens = config.tokens_from_env("ANALYZER_TOKENS")
+  if tokens.names().any(name => Word.of(name) is none) {
+    fail cli.invalid("relay", "each name in ANALYZER_TOKENS has to be one word, like a label")
+  }
+
+  Setup { options, reference, tokens }
+}
