@@ -20,6 +20,15 @@ pub type Final { pub readonly answer: Answer }
 
 pub type Failure = fault(Fault) | no_reading
 
+pub Failure is Shown {
+  fn text(self) -> Text {
+    match self {
+      :fault(fault) => "{fault.rule.word} {fault.component}"
+      :no_reading => "no-reading"
+    }
+  }
+}
+
 pub type Verdict = held | passed(released: List<Final>) | failed(Failure, recalled: List<Answer>)
 
 // This is `missing` until the first check on each connection.

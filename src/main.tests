@@ -1,6 +1,6 @@
 // These tests run the real main on a simulated network and clock.
 import tasks
-import server/scenarios { checkpoint, send_sigterm, write_bytes }
+import server/scenarios { checkpoint, close, send_sigterm, wait, write_bytes }
 
 import ./fixtures { reference_json }
 
@@ -113,5 +113,65 @@ test "a second connection takes over, and a failed analyzer is still failed on i
     if each(true, false) { expect send("old", "result 1 {far_off}\n") == "" }
     expect qualify("xrf-1") == "measure 4 meal\n"
     expect receive("old") == "bye replaced\n"
+  })
+}
+
+test "answers reach their own callers, and only once the closing check has passed" {
+  with_relay(() => {
+    _ = send("ann", "measure meal\n")
+    _ = send("bob", "measure meal\n")
+    expect qualify("xrf-1") == "measure 4 meal\n"
+    _ = send("xrf-1", "result 4 SiO2=13.90 CaO=43.2\n")
+    expect send("xrf-1", "unable 5\n") == "measure 6 ref\n"
+    wait(2m)
+    expect receive("ann") == "" and receive("bob") == ""
+
+    _ = send("xrf-1", "result 6 {good}\n")
+    expect receive("ann") == "final 1 meal xrf-1 CaO=43.2 SiO2=13.9\n"
+    expect receive("bob") == "final 2 meal xrf-1 unable\n"
+  })
+}
+
+test "a doubtful answer is measured again elsewhere while its caller waits" {
+  with_relay(() => {
+    _ = send("ann", "measure meal\n")
+    expect qualify("xrf-1") == "measure 4 meal\n"
+    expect qualify("xrf-2") == ""
+    expect send("xrf-1", "result 4 CaO=47 SiO2=14\n") == "measure 5 ref\n"
+
+    (reply, reason) = each(("result 5 {far_off}", "large-error CaO"), ("unable 5", "no-reading"))
+    expect send("xrf-1", "{reply}\n") == ""
+    expect receive("ann") == "recalled 1 meal xrf-1 {reason}\n"
+    expect receive("xrf-2") == "measure 4 meal\n"
+    _ = send("xrf-2", "result 4 CaO=43 SiO2=14\n")
+    _ = send("xrf-2", "result 5 {good}\n")
+    expect receive("ann") == "final 1 meal xrf-2 CaO=43 SiO2=14\n"
+  })
+}
+
+test "an answer isn't released by a check on a later connection" {
+  with_relay(() => {
+    _ = send("ann", "measure meal\n")
+    _ = qualify("xrf-1")
+    expect send("xrf-1", "result 4 CaO=47 SiO2=14\n") == "measure 5 ref\n"
+    close("xrf-1")
+
+    sign_in("xrf-1", "xrf-1")
+    expect send("xrf-1", "result 1 {good}\n") == "measure 2 meal\n"
+    expect receive("ann") == ""
+  })
+}
+
+test "a caller who hangs up gives up their samples" {
+  with_relay(() => {
+    _ = send("ann", "measure meal\nmeasure clinker\n")
+    expect qualify("xrf-1") == "measure 4 meal\n"
+    close("ann")
+    expect send("bob", "measure dust\n") == "queued 3 dust\n"
+
+    expect send("xrf-1", "result 4 CaO=43 SiO2=14\n") == "measure 5 dust\n"
+    _ = send("xrf-1", "result 5 CaO=40 SiO2=12\n")
+    _ = send("xrf-1", "result 6 {good}\n")
+    expect receive("bob") == "final 3 dust xrf-1 CaO=40 SiO2=12\n"
   })
 }

@@ -1,5 +1,6 @@
 // The lines that the relay reads and writes.
 import ./analyzer { Job, Outcome }
+import ./lab { Notice }
 import ./reference { Reference }
 import ./sample { Word }
 
@@ -20,6 +21,22 @@ expect parse_command("measure kiln-2/09:00") == :measure("kiln-2/09:00")
 expect parse_command(each("", "measure", "measure a b", "measure a=1", "measure \x1b[2J")) is none
 expect parse_command("measure {"x".repeat(64)}") is not none
 expect parse_command("measure {"x".repeat(65)}") is none
+
+pub fn format_notice(notice: Notice, reference: Reference) -> Text {
+  match notice {
+    :final(final, analyzer_name) => {
+      sample = final.answer.sample
+      fields = match final.answer.outcome {
+        :measured(reading) => reference.format_reading(reading)
+        :unable => "unable"
+      }
+
+      "final {sample.ticket} {sample.label} {analyzer_name} {fields}\n"
+    }
+    :recalled(sample, analyzer_name, failure) =>
+      "recalled {sample.ticket} {sample.label} {analyzer_name} {failure}\n"
+  }
+}
 
 // ## Analyzers
 

@@ -21,7 +21,7 @@ pub fn handle_connection(edit connection: listener.Connection, setup: Setup) {
   if protocol.parse_sign_in(line) is some(token) {
     analyzer_session.serve(edit connection, token, setup)
   } else {
-    operator_session.serve(edit connection, line)
+    operator_session.serve(edit connection, line, setup.reference)
   }
 }
 
