@@ -2,7 +2,7 @@
 import shared_state
 import server/auth_throttle
 import server/listener
-import ./analyzer { Job, Outcome }
+import ./analyzer { BatchSize, Job }
 import ./lab { Replaced, Session, Shared }
 import ./protocol
 import ./sample { Word }
@@ -30,7 +30,6 @@ pub fn serve(edit connection: listener.Connection, token: Str, setup: Setup) {
     session: shared_state.change(Shared, (lab, tx) => lab.connect(edit tx, name, components)),
   }
 
-  connection.idle_timeout = forever
   connection.send("welcome {name} {components.map(component => component.name).join(" ")}\n")
   run_jobs(edit connection, link.session, setup) catch e {
     match e {
@@ -42,29 +41,36 @@ pub fn serve(edit connection: listener.Connection, token: Str, setup: Setup) {
 }
 
 fn run_jobs(edit connection: listener.Connection, session: Session, setup: Setup) {
-  var job_number = 0
+  var job_number = 0, check_due_at = Clock.monotonic()
   loop {
-    job = wait_for_job(edit connection, session, setup)
+    job = wait_for_job(edit connection, session, setup.options.batch, check_due_at)
     job_number += 1
     connection.send(protocol.format_job(job_number, job, setup.reference))
-    outcome = wait_for_reply(edit connection, session, job_number, setup)
+    line = wait_for_reply(edit connection, session, setup.options.analysis_timeout)
+    outcome = protocol.parse_reply(line, job_number, setup.reference) else fail BadLine {}
     shared_state.change(Shared, (lab, tx) => lab.finish_job(edit tx, session, outcome))
+    if job is :check { check_due_at = Clock.monotonic() + setup.options.recheck }
   }
 }
 
-fn wait_for_job(edit connection: listener.Connection, session: Session, setup: Setup) -> Job {
-  batch = setup.options.batch
+fn wait_for_job(
+  edit connection: listener.Connection,
+  session: Session,
+  batch: BatchSize,
+  check_due_at: MonotonicTime,
+) -> Job {
   loop {
+    time_left = check_due_at - Clock.monotonic()
     job = shared_state.change(
       Shared,
-      (lab, _) => lab.start_job(session, batch, is_check_due: false),
+      (lab, _) => lab.start_job(session, batch, is_check_due: time_left <= 0s),
     )
     if job is some(started) { return started }
 
     connection.mark_idle()
     woken_by = connection.wait_for_input_or(
       lab.work_changed,
-      forever,
+      time_left,
       () => shared_state.read(
         Shared,
         lab => not lab.is_current(session) or lab.has_job_for(session, batch),
@@ -77,14 +83,17 @@ fn wait_for_job(edit connection: listener.Connection, session: Session, setup: S
 fn wait_for_reply(
   edit connection: listener.Connection,
   session: Session,
-  job_number: Int,
-  setup: Setup,
-) -> Outcome {
+  timeout: Duration,
+) -> List<u8> {
   connection.mark_idle()
-  line = connection.read_line_or(
-    protocol.max_line_size,
+  woken_by = connection.wait_for_input_or(
     lab.work_changed,
+    timeout,
     () => shared_state.read(Shared, lab => not lab.is_current(session)),
-  ) else fail Replaced {}
-  protocol.parse_reply(line, job_number, setup.reference) else fail BadLine {}
+  )
+  match woken_by {
+    :input => connection.read_line(protocol.max_line_size)
+    :condition_met => fail Replaced {}
+    :timed_out => fail listener.EndReason.idle
+  }
 }

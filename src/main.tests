@@ -175,3 +175,53 @@ test "a caller who hangs up gives up their samples" {
     expect receive("bob") == "final 3 dust xrf-1 CaO=40 SiO2=12\n"
   })
 }
+
+test "an idle analyzer is checked every five minutes" {
+  with_relay(() => {
+    expect qualify("xrf-1") == ""
+    wait(290s)
+    expect receive("xrf-1") == ""
+    wait(10s)
+    expect receive("xrf-1") == "measure 4 ref\n"
+  })
+}
+
+test "a due check comes before the batch is full" {
+  with_relay(() => {
+    _ = send("ann", "measure meal\nmeasure clinker\n")
+    expect qualify("xrf-1") == "measure 4 meal\n"
+    wait(6m)
+    expect send("xrf-1", "result 4 CaO=43 SiO2=14\n") == "measure 5 ref\n"
+  })
+}
+
+test "a failed analyzer gets only the reference until it has passed three checks" {
+  with_relay(() => {
+    expect qualify("xrf-1") == ""
+    wait(5m)
+    expect receive("xrf-1") == "measure 4 ref\n"
+    expect send("xrf-1", "result 4 {far_off}\n") == ""
+    _ = send("ann", "measure meal\n")
+    expect receive("xrf-1") == ""
+
+    wait(5m)
+    expect receive("xrf-1") == "measure 5 ref\n"
+    expect send("xrf-1", "result 5 {good}\n") == "measure 6 ref\n"
+    expect send("xrf-1", "result 6 {good}\n") == "measure 7 ref\n"
+    expect send("xrf-1", "result 7 {good}\n") == "measure 8 meal\n"
+  })
+}
+
+test "an analyzer that goes silent loses its sample to another" {
+  with_relay(() => {
+    _ = send("ann", "measure meal\n")
+    expect qualify("xrf-1") == "measure 4 meal\n"
+    wait(9m)
+    expect qualify("xrf-2") == ""
+
+    _ = send("xrf-1", each("", "result 4 CaO="))
+    wait(1m)
+    expect receive("xrf-1") == "bye timeout\n"
+    expect receive("xrf-2") == "measure 4 meal\n"
+  })
+}
