@@ -110,11 +110,14 @@ pub fn Lab.connect(edit self, edit tx: Tx, name: Word, components: [Component]) 
 
   @last_session_id += 1
   @stations.at_to_edit(name).session_id = @last_session_id
+  tx.log_after_commit("{name} connected")
   Session { name, id: @last_session_id }
 }
 
 pub fn Lab.disconnect(edit self, edit tx: Tx, session: Session) {
-  if @is_current(session) { @end_session(edit tx, session.name) }
+  if not @is_current(session) { return }
+  @end_session(edit tx, session.name)
+  tx.log_after_commit("{session.name} disconnected")
 }
 
 pub fn Lab.is_current(self, session: Session) -> Bool {
@@ -155,12 +158,19 @@ pub fn Lab.start_job(edit self, session: Session, batch: BatchSize, is_check_due
 pub fn Lab.finish_job(edit self, edit tx: Tx, session: Session, outcome: Outcome) {
   if not @is_current(session) { fail Replaced {} }
 
-  match @stations.at_to_edit(session.name).analyzer.finish_job(outcome) {
+  name = session.name
+  had_recovered = @stations.at(name).analyzer.has_recovered()
+  match @stations.at_to_edit(name).analyzer.finish_job(outcome) {
     :held => {}
-    :passed(released) => for final in released { @release(edit tx, final, session.name) }
-    :failed(failure, recalled) => for answer in recalled {
-      @recall(edit tx, answer.sample, session.name, failure)
+    :passed(released) => for final in released { @release(edit tx, final, name) }
+    :failed(failure, recalled) => {
+      for answer in recalled { @recall(edit tx, answer.sample, name, failure) }
+      tx.log_after_commit("{name} failed a check: {failure}, {recalled.size} recalled")
     }
+  }
+
+  if not had_recovered and @stations.at(name).analyzer.has_recovered() {
+    tx.log_after_commit("{name} is in service")
   }
 }
 

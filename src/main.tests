@@ -1,6 +1,6 @@
 // These tests run the real main on a simulated network and clock.
 import tasks
-import server/scenarios { checkpoint, close, send_sigterm, wait, write_bytes }
+import server/scenarios { checkpoint, close, send_sigterm, server_log, wait, write_bytes }
 
 import ./fixtures { reference_json }
 
@@ -223,5 +223,22 @@ test "an analyzer that goes silent loses its sample to another" {
     wait(1m)
     expect receive("xrf-1") == "bye timeout\n"
     expect receive("xrf-2") == "measure 4 meal\n"
+  })
+}
+
+test "the log tells the lab which analyzer needs attention" {
+  with_relay(() => {
+    _ = send("ann", "measure meal\n")
+    _ = qualify("xrf-1")
+    _ = send("xrf-1", "result 4 CaO=47 SiO2=14\n")
+    _ = send("xrf-1", "result 5 {far_off}\n")
+    close("xrf-1")
+    wait(1s)
+    expect server_log(0).filter(line => line.contains("xrf-1")) == [
+      `"xrf-1" connected`,
+      `"xrf-1" is in service`,
+      `"xrf-1" failed a check: "large-error CaO", 1 recalled`,
+      `"xrf-1" disconnected`,
+    ]
   })
 }
