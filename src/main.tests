@@ -1,6 +1,8 @@
 // These tests run the real main on a simulated network and clock.
 import tasks
-import server/scenarios { checkpoint, close, send_sigterm, server_log, wait, write_bytes }
+import server/scenarios {
+  checkpoint, close, kill, run_command, send_sigterm, server_log, start, wait, write_bytes,
+}
 
 import ./fixtures { reference_json }
 
@@ -240,5 +242,91 @@ test "the log tells the lab which analyzer needs attention" {
       `"xrf-1" failed a check: "large-error CaO", 1 recalled`,
       `"xrf-1" disconnected`,
     ]
+  })
+}
+
+// ## Starting and stopping
+
+test "a shutdown doesn't wait for an analyzer, or release what's held" {
+  with_relay(() => {
+    _ = send("ann", "measure meal\n")
+    _ = qualify("xrf-1")
+    _ = qualify("xrf-2")
+    expect send("xrf-1", "result 4 CaO=43 SiO2=14\n") == "measure 5 ref\n"
+
+    since = checkpoint()
+    send_sigterm()
+    expect since.exit_codes() == [0]
+    for name in ["ann", "xrf-1", "xrf-2"] { expect receive(name) == "bye stopping\n" }
+  })
+}
+
+test "a restart doesn't clear a failure" {
+  with_relay(() => {
+    sign_in("old", "xrf-1")
+    expect send("old", "result 1 {far_off}\n") == ""
+    kill()
+    start([])
+    _ = send("ann", "measure meal\n")
+    expect qualify("xrf-1") == "measure 4 meal\n"
+  })
+}
+
+test "a bad setting is refused at startup" {
+  with_relay(() => {
+    usual = "--listen 127.0.0.1:8091 --reference reference.json"
+    (arguments, complaint) = each(
+      ("{usual} --batch 0", "--batch"),
+      ("{usual} --recheck 0s", "--recheck"),
+      ("ANALYZER_TOKENS='xrf 1:secret-token-of-xrf-1' {usual}", "ANALYZER_TOKENS"),
+      ("--listen 127.0.0.1:8091 --reference missing.json", "missing.json"),
+    )
+    ended = run_command(arguments)
+    expect ended.exit_code == 2 and ended.stderr.contains(complaint)
+  })
+}
+
+// ## Everyone at once
+
+// Answers jobs up to `last_job`, or until none comes. A sample labeled `7` truly has CaO=7. From
+// job `drifts_at` on, every reading is 4 too high.
+fn play_analyzer(name: Str, drifts_at: Int, last_job: Int) {
+  var input = send(name, "analyzer secret-token-of-{name}\n")
+  while input.lines().last() is some(line) and line.words().list() is ["measure", job, label] {
+    number = job.to_int() else panic("a job has a number")
+    if number > last_job { return }
+    lime = (label.to_int() else 64) + if number >= drifts_at { 4 } else { 0 }
+    input = send(name, "result {job} CaO={lime} SiO2=21\n")
+  }
+}
+
+// Returns the `final` lines that an operator gets, without their tickets and analyzers.
+fn play_operator(name: Str, labels: [Int]) -> List<Text> {
+  var input = send(name, labels.map(label => "measure {label}\n").join(""))
+  wait(10s)
+  input += receive(name)
+  input.lines().filter_map(line => match line.words().list() {
+    ["final", _, label, _, lime, _] => "{label} {lime}"
+    else => none
+  })
+}
+
+test "while an analyzer drifts or hangs up, each caller gets just their own true answers" {
+  with_relay(() => {
+    (drifts_at, last_job) = each((4, 99), (5, 99), (7, 99), (4, 5), (99, 4), (99, 7))
+    (ann, bob, _, _) = simulate(
+      only: [],
+      () => tasks.all(
+        () => play_operator("ann", [1, 2, 3, 4]),
+        () => play_operator("bob", [5, 6, 7]),
+        () => {
+          play_analyzer("xrf-1", drifts_at, last_job)
+          close("xrf-1")
+        },
+        () => play_analyzer("xrf-2", drifts_at: 99, last_job: 99),
+      ),
+    )
+    expect ann.sorted() == [1, 2, 3, 4].map(n => "{n} CaO={n}")
+    expect bob.sorted() == [5, 6, 7].map(n => "{n} CaO={n}")
   })
 }
