@@ -1,24 +1,129 @@
-// Runs the built relay on real sockets.
+// Runs the built relay on real sockets at its largest: a full lab of 10,000 requests, the largest
+// batch, and the longest names and readings. One analyzer drifts, and two others take over.
 import exec
 import io
 import net
 import settings
+import tasks
+import server/listener
 
-const reference: [u8] = embed "../reference.json"
+const operator_count = 10
+const requests_each = 1000
+const batch = 1000
+const certified = -900_000
+const components: List<Text> = List.filled_by(40, i => i.zero_pad(64))
+
+fn write_reference() {
+  items = components.map(name => "\{\"name\":\"{name}\",\"certified\":{certified}.000001,\"sd\":1}")
+  io.save("reference.json", "\{\"name\":\"ref\",\"components\":[{items.join(",")}]}")
+}
+
+fn reading(amount: Int) -> Text { components.map(name => "{name}={amount}.000001").join(" ") }
+
+// A sample's label is a number, and it truly has minus that much of everything.
+fn true_amount(label: Str) -> Int { -(label.to_int() else panic("unknown label {label}")) }
+
+fn dial(port: net.Port) -> listener.Connection {
+  listener.wrap_outgoing(net.connect("127.0.0.1", port).into_id(), 60s)
+}
+
+fn next_line(edit connection: listener.Connection) -> Text {
+  connection.read_line(8192).utf8_lossy()
+}
+
+type Operator { connection: listener.Connection, unanswered: Set<Text> = Set(), recalls: Int = 0 }
+
+fn Operator.submit_all(edit self, first_label: Int) {
+  for i in 0..requests_each { @unanswered.add((first_label + i).zero_pad(64)) }
+  for label in @unanswered { @connection.send("measure {label}\n") }
+  for _ in 0..requests_each {
+    if not next_line(edit @connection).starts_with("queued ") { panic("a sample wasn't queued") }
+  }
+}
+
+fn expect_busy(edit connection: listener.Connection) {
+  connection.send("measure extra\n")
+  if next_line(edit connection) != "busy extra" { panic("a quota wasn't kept") }
+}
+
+fn Operator.collect_answers(edit self) {
+  while not @unanswered.is_empty() {
+    line = next_line(edit @connection)
+    match line.words().list() {
+      ["recalled", _, _, "xrf-1", "large-error", _] => @recalls += 1
+      ["final", _, label, _, ..]
+        if line.ends_with(" {reading(true_amount(label))}") => if not @unanswered.swap_remove(
+          label
+        ) {
+          panic("an answer came twice, or to the wrong caller")
+        }
+      else => panic("an operator was sent {line}")
+    }
+  }
+}
+
+// Answers jobs until the relay stops. From job `drifts_at` on it reads 4 too high, and then it
+// leaves after its next check.
+fn play_analyzer(port: net.Port, name: Str, drifts_at: Int?) {
+  var connection = dial(port)
+  connection.send("analyzer secret-token-of-{name}\n")
+  if not next_line(edit connection).starts_with("welcome ") { panic("{name} wasn't let in") }
+  loop {
+    line = next_line(edit connection)
+    if line == "bye stopping" { return }
+    ["measure", job, label] = line.words().list() else panic("{name} was sent {line}")
+    has_drifted = drifts_at is some(first) and job.to_int() is some(number) and number >= first
+    amount = if label == "ref" { certified } else { true_amount(label) }
+    connection.send("result {job} {reading(amount + if has_drifted { 4 } else { 0 })}\n")
+    if has_drifted and label == "ref" { return connection.flush() }
+  }
+}
 
 fn main() {
-  io.save("reference.json", reference)
   program = Env.get("PROGRAM") else panic("PROGRAM isn't set")
   port = settings.port("PORT") else panic("PORT isn't set")
-  command =
-    exec.any_program(program, ["--listen", "127.0.0.1:{port}", "--reference", "reference.json"])
-  tokens = exec.EnvVar { name: "ANALYZER_TOKENS", value: "xrf-1:secret-token-of-xrf-1" }
-  start = exec.Start { output: :pipe, error: :inherit, settings: [tokens] }
-  :started(server) = exec.start(command, start) else panic("the relay didn't start")
+  write_reference()
+  command = exec.any_program(program, [
+    "--listen",
+    "127.0.0.1:{port}",
+    "--reference",
+    "reference.json",
+    "--batch",
+    "{batch}",
+  ])
+  tokens = exec.EnvVar {
+    name: "ANALYZER_TOKENS",
+    value: "xrf-1:secret-token-of-xrf-1,xrf-2:secret-token-of-xrf-2,xrf-3:secret-token-of-xrf-3",
+  }
+
+  :started(server) = exec.start(command, exec.Start {
+    output: :pipe,
+    error: :inherit,
+    settings: [tokens],
+  }) else panic("the relay didn't start")
+
   if Exec.stream(server, :output)?.next() is none { panic("the relay didn't start") }
 
-  operator = net.connect("127.0.0.1", port)
-  operator.add("measure meal\n".bytes)
-  if (operator.next() else []) != "queued 1 meal\n" { panic("the sample wasn't queued") }
-  if exec.stop(server, :term, 10s) is not :exited(0) { panic("the relay didn't stop cleanly") }
+  var operators = List.filled_by(operator_count, _ => Operator { connection: dial(port) })
+  for i, edit operator in operators {
+    operator.submit_all(first_label: 100_000 + i * requests_each)
+    expect_busy(edit operator.connection)
+  }
+
+  var latecomer = dial(port)
+  expect_busy(edit latecomer)
+
+  // Its first batch is released, and all of its second is recalled.
+  play_analyzer(port, "xrf-1", drifts_at: batch + batch / 2)
+  tasks.all(
+    () => {
+      tasks.each(edit operators, (_, operator) => operator.collect_answers())
+      recalls = operators.sum(operator => operator.recalls)
+      if recalls != batch { panic("{recalls} answers were recalled") }
+      if exec.stop(server, :term, 10s) is not :exited(0) { panic("the relay didn't stop cleanly") }
+    },
+    () => {
+      _ = tasks.map(["xrf-2", "xrf-3"], name => play_analyzer(port, name, drifts_at: none))
+    },
+  )
 }
