@@ -21,3 +21,23 @@
 5. If my answer is recalled, my sample goes to another analyzer while I wait.
 6. While I stay connected my sample isn't lost, and I get one final answer for it, which is the one
    that was measured for it. Nobody else gets it.
+
+## Other rules
+- The oldest waiting sample goes first, so a recalled one goes ahead of newer ones.
+- When no sample is waiting for an analyzer, its closing check comes at once, even if the batch isn't
+  full. One check closes a batch and opens the next.
+- Operators never see a held or recalled reading.
+- An operator who hangs up, or closes just their sending side, gives up their open requests.
+- If an analyzer disconnects or is dropped, its held answers are discarded. Those samples and the one
+  in progress go back in line, with no `recalled` notice, and that analyzer may get them again.
+- Each connection of an analyzer begins with a check. A second connection with the same name takes
+  over from the first.
+- After a failed check, an analyzer rests until `--recheck` has passed or it dials in again. After a
+  pass that doesn't yet complete its recovery, the next check comes at once.
+- Readings from failed checks stay on the chart, and count toward later runs and trends.
+- `unable` in reply to the reference is a failed check.
+- A reading exactly on a limit passes. One that equals the certified amount ends a run, and one that
+  equals the reading before ends a trend.
+- A line may be 4096 bytes. A client has 60 seconds to send its first line or finish a later one,
+  and is dropped if it reads nothing for that long while the relay is trying to write.
+- Tickets start again from 1 after a restart.
