@@ -55,6 +55,8 @@ pub type Analyzer {
 
 pub fn Analyzer.new(components: [Component]) -> Analyzer {
   claim result.log.is_empty()
+  claim result.chart.series.map(series => series.component) == components
+  claim every series in result.chart.series { series.history.is_empty() }
 
   Analyzer { chart: Chart(components) }
 }
@@ -93,7 +95,7 @@ pub fn Analyzer.start_next_job(
   is_check_due: Bool,
 ) -> Job? {
   claim result == (old self).next_job(waiting, batch, is_check_due)
-  claim @job == (result else old @job) and @log == old @log
+  claim @job == (result else old @job) and @log == old @log and @chart == old @chart
 
   job = try @next_job(waiting, batch, is_check_due)
   @job = job

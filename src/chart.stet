@@ -24,6 +24,7 @@ pub type Series {
 
 pub fn Chart.new(components: [Component]) -> Chart {
   claim result.series.map(series => series.component) == components
+  claim every series in result.series { series.history.is_empty() }
 
   Chart { series: components.map(component => Series { component }) }
 }
