@@ -51,6 +51,17 @@ test "each request gets a ticket, and a bad line closes the connection" {
   })
 }
 
+test "a client that stalls is dropped, but an operator who is only waiting isn't" {
+  with_relay(() => {
+    expect send("ann", "measure meal\n") == "queued 1 meal\n"
+    expect send("bob", "measure meal\nmeas") == "queued 2 meal\n"
+    expect receive("silent") == ""
+    wait(5m)
+    expect receive("bob") == "bye timeout\n" and receive("silent") == "bye timeout\n"
+    expect send("ann", "measure dust\n") == "queued 3 dust\n"
+  })
+}
+
 test "operators who call at once get different tickets" {
   with_relay(() => {
     replies = simulate(only: [], () => tasks.map_index(3, i => send("caller-{i}", "measure m\n")))
