@@ -182,12 +182,14 @@ test "callers are told just what the rules say, and all are answered in the end"
   callers = List.filled_by(3, _ => state.add_caller())
   var day = Day { lab: state, callers }
 
-  // Two analyzers start out trusted, so that short days reach the interesting cases.
+  // Short days reach the interesting cases, since two analyzers are trusted and samples are
+  // waiting.
   for at in 0..2 {
     day.take_step(:dial(at))
     day.take_step(:work(at, 4))
   }
 
+  for at in 0..2 { day.take_step(:submit(at, 2)) }
   for step in steps { day.take_step(step) }
 
   for at in 0..3 {
