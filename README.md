@@ -78,7 +78,9 @@ to and including the latest. Errors are measured from the certified amount.
 | `run` | On the same side, the last 2 are off by more than 2 sd, the last 4 by more than 1 sd, or the last 10 at all |
 | `trend` | The last 7 rise, or fall, at every step |
 
-A new or failed analyzer gets only the reference until it has passed three checks in a row.
+If there are several faults, the one that's reported is in the first such component of the reference,
+and is the first in this table. A new or failed analyzer gets only the reference until it has passed
+three checks in a row.
 
 ## What's proved, and what's tested
 Proved, for each analyzer and any order of jobs, replies and disconnections:

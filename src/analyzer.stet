@@ -1,5 +1,5 @@
 // One analyzer: what it's given next, and what becomes of its answers.
-import ./chart { Chart, Fault, is_in_control }
+import ./chart { Chart, Fault, is_first_fault, is_in_control }
 import ./reference { Component, Reading }
 import ./sample { Sample }
 
@@ -126,6 +126,14 @@ pub fn Analyzer.finish_job(edit self, outcome: Outcome) -> Verdict {
           series.component == (old @chart).series[i].component
             and series.history == (old @chart).series[i].history + [reading[i]]
         }
+    }
+  }
+
+  // A failure gives the true reason.
+  claim if result is :failed(failure, _) {
+    match failure {
+      :no_reading => outcome is :unable
+      :fault(fault) => outcome is :measured(_) and is_first_fault(@chart.series, fault)
     }
   }
 

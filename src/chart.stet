@@ -40,6 +40,7 @@ pub fn Chart.check(edit self, reading: [Amount]) -> Fault? {
   }
 
   claim (result is none) == every series in @series { is_in_control(series) }
+  claim if result is some(fault) { is_first_fault(@series, fault) }
 
   // Whatever came before, a reading that's far off in any component doesn't pass.
   claim if result is none {
@@ -66,6 +67,7 @@ fn Series.add(edit self, amount: Amount) {
 
 fn Series.broken_rule(self) -> Rule? {
   claim (result is none) == is_in_control(self)
+  claim result == rule_to_report(self)
 
   if @ends_beyond(count: 1, sds: 3) { return :large_error }
   if @ends_beyond(count: 2, sds: 2) { return :run }
@@ -103,17 +105,46 @@ fn Series.ends_in_trend(self, count: Size) -> Bool {
 // These go by every reading that was ever made, and not just the ones that the chart keeps.
 pub spec fn is_in_control(series: Series) -> Bool { not (drifts(series, 1) or drifts(series, -1)) }
 
+// Whether `fault` names the first component that's out of control, and the rule that it breaks.
+pub spec fn is_first_fault(chart: [Series], fault: Fault) -> Bool {
+  any at, series in chart {
+    series.component.name == fault.component
+      and rule_to_report(series) == fault.rule
+      and every earlier in 0..at { is_in_control(chart[earlier]) }
+  }
+}
+
+// If several rules are broken, this is the first of them in README.md's table.
+spec fn rule_to_report(series: Series) -> Rule? {
+  if has_large_error(series, 1) or has_large_error(series, -1) { return :large_error }
+  if has_run(series, 1) or has_run(series, -1) { return :run }
+  if has_trend(series, 1) or has_trend(series, -1) { return :trend }
+  none
+}
+
 // `direction` is 1 for upward and -1 for downward.
 spec fn drifts(series: Series, direction: Int) -> Bool {
+  has_large_error(series, direction) or has_run(series, direction) or has_trend(series, direction)
+}
+
+spec fn has_large_error(series: Series, direction: Int) -> Bool {
+  n = series.history.size
+  n >= 1 and error(series, n - 1, direction) > 3 * series.component.sd.units
+}
+
+spec fn has_run(series: Series, direction: Int) -> Bool {
   n = series.history.size
   sd = series.component.sd.units
-  (n >= 1 and error(series, n - 1, direction) > 3 * sd)
-    or (n >= 2 and every i in n - 2..n { error(series, i, direction) > 2 * sd })
+  (n >= 2 and every i in n - 2..n { error(series, i, direction) > 2 * sd })
     or (n >= 4 and every i in n - 4..n { error(series, i, direction) > sd })
     or (n >= 10 and every i in n - 10..n { error(series, i, direction) > 0 })
-    or (n >= 7 and every i in n - 6..n {
-      error(series, i, direction) > error(series, i - 1, direction)
-    })
+}
+
+spec fn has_trend(series: Series, direction: Int) -> Bool {
+  n = series.history.size
+  n >= 7 and every i in n - 6..n {
+    error(series, i, direction) > error(series, i - 1, direction)
+  }
 }
 
 spec fn error(series: Series, at: Int, direction: Int) -> Int {
