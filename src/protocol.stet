@@ -1,7 +1,7 @@
 // The lines that the relay reads and writes.
 import ./analyzer { Job, Outcome }
 import ./lab { Notice }
-import ./reference { Reference }
+import ./reference { Reference, is_reading_of }
 import ./sample { Word }
 
 pub const max_line_size = 4096
@@ -53,6 +53,17 @@ pub fn format_job(job_number: Int, job: Job, reference: Reference) -> Text {
 
 // A reply has to give its job's number, so that a repeated one can't be taken for the next job's.
 pub fn parse_reply(line: [u8], job_number: Int, reference: Reference) -> Outcome? {
+  claim if result is some(outcome) {
+    line.utf8() is some(text)
+      and text.words().list() is [verb, number, ..]
+      and number == "{job_number}"
+      and match outcome {
+        :measured(reading) => verb == "result"
+          and is_reading_of(reference.components, text.words().list()[2..], reading)
+        :unable => verb == "unable"
+      }
+  }
+
   words = (try line.utf8()).words().list()
   if words.get(1) != "{job_number}" { return none }
   match words {

@@ -28,7 +28,12 @@ pub type Reading = List<Amount>
 
 // Reads fields such as `CaO=64.2`. Each component has to be there once, in any order.
 pub fn Reference.parse_reading(self, fields: [Str]) -> Reading? {
-  claim if result is some(reading) { reading.size == @components.size }
+  claim if result is some(reading) { is_reading_of(@components, fields, reading) }
+
+  // A result isn't refused if it has a field for each component, and each is a valid amount.
+  claim if fields.size == @components.size and @components.all(each => has_amount(fields, each)) {
+    result is not none
+  }
 
   if fields.size != @components.size { return none }
   var reading = Reading()
@@ -50,4 +55,27 @@ pub fn Reference.format_reading(self, reading: [Amount]) -> Text {
       i => "{@components[i].name}={reading[i].text().without_trailing_zeros()}",
     )
     .join(" ")
+}
+
+// ## What the claims mean by a reading
+
+// Each amount is the one that's written after its own component's name, and there are no more
+// fields than components.
+pub spec fn is_reading_of(components: [Component], fields: [Str], reading: [Amount]) -> Bool {
+  reading.size == components.size
+    and fields.size == components.size
+    and every i, component in components {
+      any field in fields { amount_in(field, component) == reading[i] }
+    }
+}
+
+// Some field names this component, and any that does has a valid amount.
+spec fn has_amount(fields: [Str], component: Component) -> Bool {
+  named = fields.filter(field => field.cut('=').0 == component.name)
+  not named.is_empty() and every field in named { amount_in(field, component) is not none }
+}
+
+spec fn amount_in(field: Str, component: Component) -> Amount? {
+  (name, number) = field.cut('=')
+  if name == component.name { Amount.of(try Millionths.read(try number)) } else { none }
 }
