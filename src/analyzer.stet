@@ -38,6 +38,7 @@ type PassCount = Int where 0 <= it <= passes_to_recover
 
 pub type Analyzer {
   pub readonly chart: Chart,
+  pub readonly batch: BatchSize,
   pub readonly job: Job? = none,
   held: List<Answer> = [],
   last_check: LastCheck = :missing,
@@ -53,12 +54,16 @@ pub type Analyzer {
   // It only ever works on a real sample, or has an answer held, while it's trusted.
   claim if @job is some(:sample(_)) or not @held.is_empty() { is_trusted(@log) }
 
-pub fn Analyzer.new(components: [Component]) -> Analyzer {
-  claim result.log.is_empty()
+  // At most a batch of answers lies between two checks, counting the one that's being measured.
+  claim unsettled_answers(@log).size + Int(@job is some(:sample(_))) <= @batch
+  claim every method { @batch == old @batch }
+
+pub fn Analyzer.new(components: [Component], batch: BatchSize) -> Analyzer {
+  claim result.log.is_empty() and result.job is none and result.batch == batch
   claim result.chart.series.map(series => series.component) == components
   claim every series in result.chart.series { series.history.is_empty() }
 
-  Analyzer { chart: Chart(components) }
+  Analyzer { chart: Chart(components), batch }
 }
 
 pub fn Analyzer.has_recovered(self) -> Bool { @passes_needed == 0 }
@@ -66,12 +71,16 @@ pub fn Analyzer.has_recovered(self) -> Bool { @passes_needed == 0 }
 pub fn Analyzer.held_count(self) -> Size { @held.size }
 
 // The job to start now, if any. `waiting` is the next sample that this analyzer may be given.
-pub fn Analyzer.next_job(self, waiting: Sample?, batch: BatchSize, is_check_due: Bool) -> Job? {
+pub fn Analyzer.next_job(self, waiting: Sample?, is_check_due: Bool) -> Job? {
   claim if result is some(:sample(sample)) { is_trusted(@log) and waiting == sample }
+
+  // It has one job at a time, and a check that's due comes before any sample.
+  claim if @job is not none { result is none }
+  claim if @job is none and is_check_due { result == :check }
 
   // A free analyzer is never left idle while it has answers held, or could take a sample.
   claim if @job is none and not @held.is_empty() { result is not none }
-  claim if @job is none and is_trusted(@log) and @held.size < batch and not is_check_due {
+  claim if @job is none and is_trusted(@log) and @held.size < @batch and not is_check_due {
     if waiting is some(sample) { result == :sample(sample) }
   }
 
@@ -81,23 +90,18 @@ pub fn Analyzer.next_job(self, waiting: Sample?, batch: BatchSize, is_check_due:
     :missing => :check
     :failed => none  // Waiting until a check is due gives the lab time to recalibrate.
     :passed => {
-      if not @has_recovered() or @held.size >= batch { return :check }
+      if not @has_recovered() or @held.size >= @batch { return :check }
       if waiting is some(sample) { return :sample(sample) }
       if @held.is_empty() { none } else { :check }
     }
   }
 }
 
-pub fn Analyzer.start_next_job(
-  edit self,
-  waiting: Sample?,
-  batch: BatchSize,
-  is_check_due: Bool,
-) -> Job? {
-  claim result == (old self).next_job(waiting, batch, is_check_due)
+pub fn Analyzer.start_next_job(edit self, waiting: Sample?, is_check_due: Bool) -> Job? {
+  claim result == (old self).next_job(waiting, is_check_due)
   claim @job == (result else old @job) and @log == old @log and @chart == old @chart
 
-  job = try @next_job(waiting, batch, is_check_due)
+  job = try @next_job(waiting, is_check_due)
   @job = job
   job
 }

@@ -5,18 +5,18 @@ const clinker: Sample = Sample { ticket: 2, label: "clinker" }
 
 // Offers the sample, and expects the analyzer to be checked in its place.
 fn Analyzer.run_check(edit self, waiting: Sample?, outcome: Outcome) -> Verdict {
-  expect @start_next_job(waiting, batch: 2, is_check_due: false) == :check
+  expect @start_next_job(waiting, is_check_due: false) == :check
   @finish_job(outcome)
 }
 
 fn Analyzer.run_sample(edit self, sample: Sample, outcome: Outcome) -> Answer {
-  expect @start_next_job(sample, batch: 2, is_check_due: false) == :sample(sample)
+  expect @start_next_job(sample, is_check_due: false) == :sample(sample)
   expect @finish_job(outcome) is :held
   Answer { sample, outcome }
 }
 
 fn trusted() -> Analyzer {
-  var analyzer = Analyzer(cement.components)
+  var analyzer = Analyzer(cement.components, batch: 2)
   for _ in 0..3 { expect analyzer.run_check(meal, good) == :passed([]) }
   analyzer
 }
@@ -25,7 +25,7 @@ test "a full batch is checked, and a pass releases it" {
   var analyzer = trusted()
   answers = [analyzer.run_sample(meal, far_off), analyzer.run_sample(clinker, :unable)]
   expect analyzer.run_check(meal, good) == :passed(answers.map(answer => Final { answer }))
-  expect analyzer.next_job(none, batch: 2, is_check_due: false) is none
+  expect analyzer.next_job(none, is_check_due: false) is none
 }
 
 test "a failed check recalls the answers since the last good one, and no earlier" {
@@ -41,9 +41,9 @@ test "a failed check recalls the answers since the last good one, and no earlier
 test "a failed analyzer rests, and then needs three passes in a row" {
   var analyzer = trusted()
   for passes in [2, 3] {
-    expect analyzer.start_next_job(none, batch: 2, is_check_due: true) == :check
+    expect analyzer.start_next_job(none, is_check_due: true) == :check
     expect analyzer.finish_job(far_off) is :failed(_, [])
-    expect analyzer.next_job(meal, batch: 2, is_check_due: false) is none
+    expect analyzer.next_job(meal, is_check_due: false) is none
 
     // Dialing in again ends the rest, but not the failure.
     expect analyzer.disconnect() == []
@@ -56,7 +56,7 @@ test "a failed analyzer rests, and then needs three passes in a row" {
 test "a disconnection gives back the samples, and calls for a new opening check" {
   var analyzer = trusted()
   _ = analyzer.run_sample(meal, good)
-  expect analyzer.start_next_job(clinker, batch: 2, is_check_due: false) == :sample(clinker)
+  expect analyzer.start_next_job(clinker, is_check_due: false) == :sample(clinker)
   expect analyzer.disconnect() == [meal, clinker]
   expect analyzer.run_check(meal, good) == :passed([])
   _ = analyzer.run_sample(meal, good)

@@ -2,7 +2,7 @@
 import shared_state
 import server/auth_throttle
 import server/listener
-import ./analyzer { BatchSize, Job }
+import ./analyzer { Job }
 import ./lab { Replaced, Session, Shared }
 import ./protocol
 import ./sample { Word }
@@ -43,7 +43,7 @@ pub fn serve(edit connection: listener.Connection, token: Str, setup: Setup) {
 fn run_jobs(edit connection: listener.Connection, session: Session, setup: Setup) {
   var job_number = 0, check_due_at = Clock.monotonic()
   loop {
-    job = wait_for_job(edit connection, session, setup.options.batch, check_due_at)
+    job = wait_for_job(edit connection, session, check_due_at)
     job_number += 1
     connection.send(protocol.format_job(job_number, job, setup.reference))
     line = wait_for_reply(edit connection, session, setup.options.analysis_timeout)
@@ -56,14 +56,13 @@ fn run_jobs(edit connection: listener.Connection, session: Session, setup: Setup
 fn wait_for_job(
   edit connection: listener.Connection,
   session: Session,
-  batch: BatchSize,
   check_due_at: MonotonicTime,
 ) -> Job {
   loop {
     time_left = check_due_at - Clock.monotonic()
     job = shared_state.change(
       Shared,
-      (lab, _) => lab.start_job(session, batch, is_check_due: time_left <= 0s),
+      (lab, _) => lab.start_job(session, is_check_due: time_left <= 0s),
     )
     if job is some(started) { return started }
 
@@ -73,7 +72,7 @@ fn wait_for_job(
       time_left,
       () => shared_state.read(
         Shared,
-        lab => not lab.is_current(session) or lab.has_job_for(session, batch),
+        lab => not lab.is_current(session) or lab.has_job_for(session),
       ),
     )
     if woken_by is :input { fail BadLine {} }

@@ -40,6 +40,7 @@ type Request {
 type Station { analyzer: Analyzer, session_id: Int? = none }
 
 pub type Lab {
+  batch: BatchSize,
   callers: Table<CallerId, Caller> = Table(),
   requests: Table<Ticket, Request> = Table(),
   stations: Table<Word, Station> = Table(),
@@ -54,9 +55,9 @@ fn Lab.visit_tables(edit self, edit visitor: Visitor) {
   @stations.visit(edit visitor)
 }
 
-pub fn Lab.new() -> Lab { Lab {} }
+pub fn Lab.new(batch: BatchSize) -> Lab { Lab { batch } }
 
-pub fn new() -> SharedState<Lab> { shared_state.new(Lab(), Lab.visit_tables) }
+pub fn new(batch: BatchSize) -> SharedState<Lab> { shared_state.new(Lab(batch), Lab.visit_tables) }
 
 // ## Operators
 
@@ -105,7 +106,7 @@ pub fn Lab.connect(edit self, edit tx: Tx, name: Word, components: [Component]) 
   if @stations.has(name) {
     @end_session(edit tx, name)
   } else {
-    @stations.put(name, Station { analyzer: Analyzer(components) })
+    @stations.put(name, Station { analyzer: Analyzer(components, @batch) })
   }
 
   @last_session_id += 1
@@ -141,16 +142,16 @@ fn Lab.next_sample(self, name: Word) -> Sample? {
   @requests.at(try tickets.min()).sample
 }
 
-pub fn Lab.has_job_for(self, session: Session, batch: BatchSize) -> Bool {
+pub fn Lab.has_job_for(self, session: Session) -> Bool {
   waiting = @next_sample(session.name)
-  @stations.at(session.name).analyzer.next_job(waiting, batch, is_check_due: false) is not none
+  @stations.at(session.name).analyzer.next_job(waiting, is_check_due: false) is not none
 }
 
-pub fn Lab.start_job(edit self, session: Session, batch: BatchSize, is_check_due: Bool) -> Job? {
+pub fn Lab.start_job(edit self, session: Session, is_check_due: Bool) -> Job? {
   if not @is_current(session) { fail Replaced {} }
 
   waiting = @next_sample(session.name)
-  job = try @stations.at_to_edit(session.name).analyzer.start_next_job(waiting, batch, is_check_due)
+  job = try @stations.at_to_edit(session.name).analyzer.start_next_job(waiting, is_check_due)
   if job is :sample(sample) { @requests.at_to_edit(sample.ticket).is_waiting = false }
   job
 }

@@ -1,7 +1,7 @@
 import ./fixtures { cement, far_off, good }
 
 test "a caller and the lab each have a quota, and hanging up frees it" {
-  var lab = Lab {}, tx = Tx.for_test()
+  var lab = Lab(batch: 5), tx = Tx.for_test()
   callers = List.filled_by(11, _ => lab.add_caller())
   for caller in callers[..10] {
     for _ in 0..1000 { expect lab.submit(edit tx, caller, "meal") is not none }
@@ -15,7 +15,7 @@ test "a caller and the lab each have a quota, and hanging up frees it" {
 
 fn Lab.run_job(edit self, session: Session, outcome: Outcome) -> Job? {
   var tx = Tx.for_test()
-  job = try @start_job(session, batch: 5, is_check_due: false)
+  job = try @start_job(session, is_check_due: false)
   @finish_job(edit tx, session, outcome)
   job
 }
@@ -28,7 +28,7 @@ fn Lab.connect_and_qualify(edit self, name: Word) -> Session {
 }
 
 test "a recalled sample waits for another analyzer, and then goes ahead of newer ones" {
-  var lab = Lab {}, tx = Tx.for_test()
+  var lab = Lab(batch: 5), tx = Tx.for_test()
   first = lab.connect_and_qualify("xrf-1")
   second = lab.connect_and_qualify("xrf-2")
   ann = lab.add_caller()
@@ -38,7 +38,7 @@ test "a recalled sample waits for another analyzer, and then goes ahead of newer
   expect lab.take_notices(ann) is [:recalled(Sample { ticket: 1, .. }, "xrf-1", _)]
 
   recovered = lab.connect_and_qualify("xrf-1")
-  expect not lab.has_job_for(recovered, batch: 5) and not lab.has_notices(ann)
+  expect not lab.has_job_for(recovered) and not lab.has_notices(ann)
 
   _ = lab.submit(edit tx, ann, "clinker")
   expect lab.run_job(second, good) == :sample(Sample { ticket: 1, label: "meal" })
@@ -48,11 +48,11 @@ test "a recalled sample waits for another analyzer, and then goes ahead of newer
 }
 
 test "a session that has been replaced can't change anything" {
-  var lab = Lab {}, tx = Tx.for_test()
+  var lab = Lab(batch: 5), tx = Tx.for_test()
   stale = lab.connect_and_qualify("xrf-1")
   current = lab.connect(edit tx, "xrf-1", cement.components)
-  expect lab.start_job(stale, batch: 5, is_check_due: true) fails Replaced {}
-  expect lab.start_job(current, batch: 5, is_check_due: false) == :check
+  expect lab.start_job(stale, is_check_due: true) fails Replaced {}
+  expect lab.start_job(current, is_check_due: false) == :check
   expect lab.finish_job(edit tx, stale, good) fails Replaced {}
 
   lab.disconnect(edit tx, stale)

@@ -78,8 +78,8 @@ fn Day.start_job(edit self, at: Index, is_check_due: Bool) {
   session = bench.session else return
   if bench.job is not none { return }
 
-  is_announced = @lab.has_job_for(session, batch)
-  job = @lab.start_job(session, batch, is_check_due)
+  is_announced = @lab.has_job_for(session)
+  job = @lab.start_job(session, is_check_due)
   expect (job is not none) == (is_announced or is_check_due)
   @benches[at].job = job
 
@@ -178,7 +178,7 @@ fn Day.take_step(edit self, step: Step) {
 test "callers are told just what the rules say, and all are answered in the end" (
   steps: List<Step>,
 ) {
-  var state = Lab()
+  var state = Lab(batch)
   callers = List.filled_by(3, _ => state.add_caller())
   var day = Day { lab: state, callers }
 

@@ -12,7 +12,7 @@ import ./talk
 fn main() {
   setup = read_setup()
   address = setup.options.listen
-  with Shared = lab.new() {
+  with Shared = lab.new(setup.options.batch) {
     has_listened = listener.serve(
       address.host,
       address.port,
