@@ -1,3 +1,4 @@
+import ./chart_model { Streaks, Stretch }
 import ./fixtures { cement }
 import ./reference { Millionths }
 
@@ -37,42 +38,8 @@ test "each component has its own limits, and is charted even when another fails"
   expect chart.check([64, 19.9]) == Fault { rule: :run, component: "SiO2" }
 }
 
-// A stretch of readings that starts somewhere and drifts, so that runs and trends are common.
-type Stretch { start: Start, slope: Slope, size: StretchSize }
-type Start = Int where -32 <= it <= 32
-type Slope = Int where -2 <= it <= 2
-type StretchSize = Int where 1 <= it <= 11
-
-// Counts how long each pattern has lasted, and keeps no window of readings.
-fn model(errors: [Int]) -> Text {
-  var words = List<Text>()
-  var over = [0; 3], under = [0; 3], rises = 0, falls = 0
-  for i, tenths in errors {
-    for sds in 0..3 {
-      over[sds] = if tenths > 10 * sds { over[sds] + 1 } else { 0 }
-      under[sds] = if tenths < -10 * sds { under[sds] + 1 } else { 0 }
-    }
-
-    rises = if i > 0 and tenths > errors[i - 1] { rises + 1 } else { 0 }
-    falls = if i > 0 and tenths < errors[i - 1] { falls + 1 } else { 0 }
-    is_run = [over, under].any(side => side[0] >= 10 or side[1] >= 4 or side[2] >= 2)
-    words.push(
-      if tenths.abs() > 30 {
-        "large-error"
-      } else if is_run {
-        "run"
-      } else if max(rises, falls) >= 6 {
-        "trend"
-      } else {
-        "ok"
-      }
-    )
-  }
-
-  words.join(" ")
-}
-
 test "the chart agrees with a model" (stretches: List<Stretch>) {
-  errors = stretches.flat_map(part => List.filled_by(part.size, i => part.start + part.slope * i))
-  expect verdicts(errors) == model(errors)
+  errors = stretches.flat_map(stretch => stretch.errors())
+  var model = Streaks {}
+  expect verdicts(errors) == errors.map(tenths => model.add(tenths)).join(" ")
 }

@@ -1,7 +1,8 @@
 // Runs generated days in the lab beside a model that's written from the rules in NOTES.md.
 import shared_state { Tx }
 import ./analyzer { Job, Outcome }
-import ./fixtures { cement, far_off, good }
+import ./chart_model { Streaks, Stretch }
+import ./fixtures { cement }
 import ./lab { CallerId, Lab, Notice, Session }
 import ./reference { Millionths }
 import ./sample { Ticket, Word }
@@ -11,6 +12,7 @@ const names: List<Word> = ["xrf-1", "xrf-2", "xrf-3"]
 
 type Index = Int where 0 <= it < 3
 type Count = Int where 1 <= it <= 5
+type Oxide = lime | silica
 
 type Step =
   | submit(Index, Count)
@@ -19,18 +21,37 @@ type Step =
   | drop(Index)
   | work(Index, Count)
   | drift(Index)
+  | creep(Index, Oxide, Stretch, redials_after: Count?)
   | jam(Index)
   | recheck(Index)
 
-type Condition = sound | drifted | jammed
+// How far off an analyzer reads each component, in tenths of a standard deviation.
+type Condition = off_by([Int; 2]) | jammed
+
+const sound: Condition = :off_by([0, 0])
+const drifted: Condition = :off_by([40, 0])
 
 // What the model knows of an analyzer.
 type Bench {
   session: Session? = none,
   job: Job? = none,
   passes_in_a_row: Int = 0,
+  charts: [Streaks; 2] = [Streaks {}, Streaks {}],
   has_opening_check: Bool = false,
+  is_resting: Bool = false,
   since_good_check: List<(Ticket, Outcome)> = [],
+}
+
+// Returns the reason, if the check fails.
+fn Bench.judge(edit self, condition: Condition) -> Text? {
+  :off_by(errors) = condition else return "no-reading"
+  var faults = List<Text>()
+  for i, component in cement.components {
+    word = @charts[i].add(errors[i])
+    if word != "ok" { faults.push("{word} {component.name}") }
+  }
+
+  faults.first()
 }
 
 type Order { caller: CallerId, bench: Int? = none, recalled_from: Int? = none }
@@ -46,7 +67,9 @@ type Day {
 
 fn Day.submit(edit self, caller: CallerId) {
   var tx = Tx.for_test()
-  ticket = @lab.submit(edit tx, caller, "meal") else panic("a day is too short to reach a quota")
+  reply = @lab.submit(edit tx, caller, "meal")
+  expect (reply is none) == (@orders.count((_, order) => order.caller == caller) >= 1000)
+  ticket = reply else return
   expect not @orders.has(ticket)
   @orders[ticket] = Order { caller }
 }
@@ -62,7 +85,11 @@ fn Day.hang_up(edit self, at: Index) {
 fn Day.reconnect(edit self, at: Index, comes_back: Bool) {
   var tx = Tx.for_test()
   previous = @benches[at].session
-  @benches[at] = Bench { passes_in_a_row: @benches[at].passes_in_a_row }
+  @benches[at] = Bench {
+    passes_in_a_row: @benches[at].passes_in_a_row,
+    charts: @benches[at].charts,
+  }
+
   if comes_back {
     @benches[at].session = @lab.connect(edit tx, names[at], cement.components)
   }
@@ -97,7 +124,8 @@ fn Day.start_job(edit self, at: Index, is_check_due: Bool) {
     edit order = @orders.get(ticket) else panic("it was just found")
     order.bench = at
   } else {
-    expect job is not some(:sample(_))
+    needs_check = not (is_trusted or bench.is_resting) or not bench.since_good_check.is_empty()
+    expect job == if is_check_due or needs_check { some(Job.check) } else { none }
   }
 }
 
@@ -111,29 +139,34 @@ fn Day.finish_job(edit self, at: Index, condition: Condition) {
   outcome: Outcome = match (job, condition) {
     (_, :jammed) => :unable
     (:sample(_), _) => :measured([Millionths.units(@measurements), 0])
-    (:check, :sound) => good
-    (:check, :drifted) => far_off
+    (:check, :off_by(errors)) => :measured([
+      Millionths.units(64_000_000 + errors[0] * 100_000),
+      Millionths.units(21_000_000 + errors[1] * 50_000),
+    ])
   }
 
   @lab.finish_job(edit tx, session, outcome)
   match job {
     :sample(sample) => @benches[at].since_good_check.push((sample.ticket, outcome))
-    :check => @settle(at, has_passed: condition is :sound)
+    :check => @settle(at, condition)
   }
 }
 
-fn Day.settle(edit self, at: Index, has_passed: Bool) {
+fn Day.settle(edit self, at: Index, condition: Condition) {
   edit bench = @benches[at]
+  failure = bench.judge(condition)
+  has_passed = failure is none
   bench.passes_in_a_row = if has_passed { bench.passes_in_a_row + 1 } else { 0 }
   bench.has_opening_check = has_passed
+  bench.is_resting = not has_passed
   for (ticket, outcome) in replace(edit bench.since_good_check, []) {
     caller = @orders.get(ticket)?.caller else continue
-    if has_passed {
+    if failure is some(reason) {
+      @orders[ticket] = Order { caller, recalled_from: at }
+      @expected.push((caller, "recalled {ticket} {names[at]} {reason}"))
+    } else {
       @orders.retain((other, _) => other != ticket)
       @expected.push((caller, "final {ticket} {names[at]} {outcome}"))
-    } else {
-      @orders[ticket] = Order { caller, recalled_from: at }
-      @expected.push((caller, "recalled {ticket} {names[at]}"))
     }
   }
 }
@@ -145,10 +178,26 @@ fn Day.work(edit self, at: Index, jobs: Int, condition: Condition) {
   }
 }
 
+// Runs a check for each error in the stretch. Samples are kept waiting, so that a fault has an
+// answer to recall.
+fn Day.creep(edit self, at: Index, oxide: Oxide, stretch: Stretch, redials_after: Count?) {
+  for checks, tenths in stretch.errors() {
+    if redials_after == checks { @reconnect(at, comes_back: true) }
+    var errors = [0; 2]
+    errors[Int(oxide)] = tenths
+
+    if @orders.size < 10 { @submit(@callers[at]) }
+    @start_job(at, is_check_due: false)
+    if @benches[at].job is some(:sample(_)) { @finish_job(at, :off_by(errors)) }
+    @start_job(at, is_check_due: true)
+    @finish_job(at, :off_by(errors))
+  }
+}
+
 fn describe(notice: Notice) -> Text {
   match notice {
     :final(final, name) => "final {final.answer.sample.ticket} {name} {final.answer.outcome}"
-    :recalled(sample, name, _) => "recalled {sample.ticket} {name}"
+    :recalled(sample, name, failure) => "recalled {sample.ticket} {name} {failure}"
   }
 }
 
@@ -166,8 +215,9 @@ fn Day.take_step(edit self, step: Step) {
     :hang_up(at) => @hang_up(at)
     :dial(at) => @reconnect(at, comes_back: true)
     :drop(at) => @reconnect(at, comes_back: false)
-    :work(at, jobs) => @work(at, jobs, :sound)
-    :drift(at) => @work(at, batch + 2, :drifted)
+    :work(at, jobs) => @work(at, jobs, sound)
+    :drift(at) => @work(at, batch + 2, drifted)
+    :creep(at, oxide, stretch, redials_after) => @creep(at, oxide, stretch, redials_after)
     :jam(at) => @work(at, 2, :jammed)
     :recheck(at) => @start_job(at, is_check_due: true)
   }
@@ -192,9 +242,15 @@ test "callers are told just what the rules say, and all are answered in the end"
   for at in 0..2 { day.take_step(:submit(at, 2)) }
   for step in steps { day.take_step(step) }
 
+  // The first true reading after a drift may complete a trend, and fail.
   for at in 0..3 {
     day.take_step(:dial(at))
-    day.work(at, 2 * day.orders.size + 5, :sound)
+    day.take_step(:work(at, 2))
+  }
+
+  for at in 0..3 {
+    day.take_step(:dial(at))
+    day.work(at, 2 * day.orders.size + 5, sound)
     day.compare_notices()
   }
 

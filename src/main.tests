@@ -175,6 +175,29 @@ test "an answer isn't released by a check on a later connection" {
   })
 }
 
+test "a run or a trend that began on an earlier connection recalls an answer" {
+  with_relay(() => {
+    // Each of these readings would pass by itself.
+    (earlier, opening, closing, reason) = each(
+      (["21", "21", "21", "21.6", "21.6"], "21.6", "21.6", "run SiO2"),
+      (["20.7", "20.8", "20.9", "21", "21.1"], "21.2", "21.3", "trend SiO2"),
+    )
+    sign_in("old", "xrf-1")
+    for i, silica in earlier {
+      _ = send("old", "result {i + 1} CaO=64 SiO2={silica}\n")
+      if i >= 2 { wait(5m) }
+    }
+
+    close("old")
+    _ = send("ann", "measure meal\n")
+    sign_in("new", "xrf-1")
+    expect send("new", "result 1 CaO=64 SiO2={opening}\n") == "measure 2 meal\n"
+    expect send("new", "result 2 CaO=43 SiO2=14\n") == "measure 3 ref\n"
+    expect send("new", "result 3 CaO=64 SiO2={closing}\n") == ""
+    expect receive("ann") == "recalled 1 meal xrf-1 {reason}\n"
+  })
+}
+
 test "a caller who hangs up gives up their samples" {
   with_relay(() => {
     _ = send("ann", "measure meal\nmeasure clinker\n")
