@@ -105,7 +105,8 @@ Only tested, against a model of the rules, in simulated scenes and on real socke
 |-|-|
 | chart | Judges reference readings |
 | analyzer | Chooses one analyzer's next job, and holds, releases or recalls its answers |
-| lab | The shared state: requests, callers and analyzers |
+| desk | Keeps callers, their open requests and their notices |
+| lab | The shared state, which passes samples between the desk and the analyzers |
 | analyzer_session, operator_session, talk | Serve the connections |
 | protocol, reference, sample | The lines, and the values in them |
 | main, setup | Start up |

@@ -2,8 +2,9 @@
 import shared_state { Tx }
 import ./analyzer { Job, Outcome }
 import ./chart_model { Streaks, Stretch }
+import ./desk { CallerId, Notice }
 import ./fixtures { cement }
-import ./lab { CallerId, Lab, Notice, Session }
+import ./lab { Lab, Session }
 import ./reference { Millionths }
 import ./sample { Ticket, Word }
 

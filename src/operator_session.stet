@@ -1,7 +1,8 @@
 // Serves one operator's connection.
 import shared_state
 import server/listener
-import ./lab { CallerId, Shared }
+import ./desk { CallerId }
+import ./lab { Shared }
 import ./protocol { Command }
 import ./reference { Reference }
 
@@ -37,7 +38,7 @@ fn send_notices_until_line(
     connection.mark_idle()
     return connection.read_line_or(
       protocol.max_line_size,
-      lab.notice_added(caller),
+      desk.notice_added(caller),
       () => shared_state.read(Shared, lab => lab.has_notices(caller)),
     ) else continue
   }

@@ -1,6 +1,6 @@
 // The lines that the relay reads and writes.
 import ./analyzer { Job, Outcome }
-import ./lab { Notice }
+import ./desk { Notice }
 import ./reference { Reference, is_reading_of }
 import ./sample { Word }
 
