@@ -205,6 +205,11 @@ pub fn Analyzer.disconnect(edit self) -> List<Sample> {
 
 pub type Event = passed | failed | answered(Answer) | disconnected
 
+// The samples whose answers are held, and the one that's being measured.
+pub spec fn Analyzer.samples(self) -> [Sample] {
+  @held.map(answer => answer.sample) + if @job is some(:sample(sample)) { [sample] } else { [] }
+}
+
 // The answers since the last check or disconnection.
 spec fn unsettled_answers(log: [Event]) -> [Answer] {
   some(:answered(answer)) = log.last() else return []

@@ -15,7 +15,11 @@ pub type CallerId = distinct Int
 // What a caller is told while they wait.
 pub type Notice = final(Final, analyzer: Word) | recalled(Sample, analyzer: Word, Failure)
 
-type Caller { open_requests: Int = 0, outbox: List<Notice> = [] }
+type Caller {
+  open_requests: Int = 0,
+  outbox: List<Notice> = [],
+  taken: ProofOnly<List<Notice>> = proof_only([]),  // The notices that have left the outbox.
+}
 
 pub data Request {
   sample: Sample,
@@ -29,9 +33,59 @@ pub type Desk {
   requests: Table<Ticket, Request> = Table(),
   last_caller: CallerId = 0,
   last_ticket: Ticket = 0,
-}
 
-pub fn Desk.new() -> Desk { Desk {} }
+  // Every request that was ever accepted.
+  pub readonly orders: ProofOnly<SpecMap<Ticket, Order>> = proof_only(SpecMap<Ticket, Order>()),
+}
+  // While a caller stays connected, each of their requests is either open, or has had exactly one
+  // final answer.
+  claim every ticket: Ticket {
+    if @orders.get(ticket) is some(order) and @callers.get(order.caller) is some(row) {
+      final_count(row.notices(), ticket) == if @requests.has(ticket) { 0 } else { 1 }
+    }
+  }
+
+  // Nobody is told about a sample that isn't theirs.
+  claim every caller: CallerId {
+    if @callers.get(caller) is some(row) {
+      every notice in row.notices() {
+        @orders.get(notice.sample().ticket) == Order { sample: notice.sample(), caller }
+      }
+    }
+  }
+
+  // An open request is just what its caller asked for.
+  claim every ticket: Ticket {
+    if @requests.get(ticket) is some(request) {
+      request.sample.ticket == ticket
+        and @orders.get(ticket) == Order { sample: request.sample, caller: request.caller }
+        and @callers.has(request.caller)
+    }
+  }
+
+  // No id is used twice.
+  claim every caller: CallerId {
+    if @callers.has(caller) { caller <= @last_caller }
+  }
+  claim every ticket: Ticket {
+    if @orders.get(ticket) is some(order) {
+      ticket <= @last_ticket and order.caller <= @last_caller
+    }
+  }
+
+  // The history changes only along with what it records.
+  claim every method except [submit] { identical(@orders, old @orders) }
+  claim every method except [take_notices, remove_caller] {
+    every caller: CallerId {
+      if (old self).taken_by(caller) is some(taken) { @taken_by(caller) == taken }
+    }
+  }
+
+pub fn Desk.new() -> Desk {
+  claim result.orders.is_empty()
+
+  Desk {}
+}
 
 pub fn Desk.visit_tables(edit self, edit visitor: Visitor) {
   @callers.visit(edit visitor)
@@ -41,6 +95,8 @@ pub fn Desk.visit_tables(edit self, edit visitor: Visitor) {
 // ## Callers
 
 pub fn Desk.add_caller(edit self) -> CallerId {
+  claim (old self).taken_by(result) is none and @taken_by(result) == []
+
   @last_caller += 1
   @callers.put(@last_caller, Caller {})
   @last_caller
@@ -48,18 +104,57 @@ pub fn Desk.add_caller(edit self) -> CallerId {
 
 // A caller who hangs up gives up their requests.
 pub fn Desk.remove_caller(edit self, caller: CallerId) {
+  claim every other: CallerId {
+    @taken_by(other) == if other == caller { none } else { (old self).taken_by(other) }
+  }
+
   @callers.remove(caller)
-  @requests.retain((_, request) => request.caller != caller)
+  remove_requests(edit @requests, caller)
+}
+
+fn remove_requests(edit requests: Table<Ticket, Request>, caller: CallerId) {
+  claim every ticket: Ticket {
+    requests.get(ticket)
+      == if (old requests).get(ticket)?.caller == caller {
+        none
+      } else {
+        (old requests).get(ticket)
+      }
+  }
+
+  // A proof can't follow `Table.retain`.
+  tickets = requests.keys_where((_, request) => request.caller == caller)
+  prove every each in tickets { requests.get(each)?.caller == caller }
+  prove every each: Ticket {
+    if requests.get(each)?.caller == caller { tickets.has(each) }
+  }
+
+  for done, ticket in tickets {
+    invariant every each: Ticket {
+      requests.get(each) == if tickets[..done].has(each) { none } else { (old requests).get(each) }
+    }
+
+    requests.remove(ticket)
+  }
 }
 
 // Returns none if the caller or the lab has too many open requests.
 pub fn Desk.submit(edit self, caller: CallerId, label: Word) -> Ticket? {
+  claim match result {
+    some(ticket) => not (old @orders).has(ticket)
+      and @orders
+        == (old @orders).with_entry(ticket, Order { sample: Sample { ticket, label }, caller })
+    none => identical(self, old self)
+  }
+
   if @requests.size() >= max_open_requests { return none }
   if @callers.at(caller).open_requests >= max_open_per_caller { return none }
 
   @callers.at_to_edit(caller).open_requests += 1
   @last_ticket += 1
-  @requests.put(@last_ticket, Request { sample: Sample { ticket: @last_ticket, label }, caller })
+  asked = Sample { ticket: @last_ticket, label }
+  @orders = proof_only(@orders.with_entry(@last_ticket, Order { sample: asked, caller }))
+  @requests.put(@last_ticket, Request { sample: asked, caller })
   @last_ticket
 }
 
@@ -71,13 +166,24 @@ pub fn Desk.has_notices(self, caller: CallerId) -> Bool {
 }
 
 pub fn Desk.take_notices(edit self, caller: CallerId) -> List<Notice> {
-  replace(edit @callers.at_to_edit(caller).outbox, [])
+  // It returns all that the caller hasn't had yet.
+  claim (old self).taken_by(caller) is some(taken) and @taken_by(caller) == taken + result
+  claim @taken_by(caller) == @notices_for(caller)
+  claim every other: CallerId {
+    other == caller or @taken_by(other) == (old self).taken_by(other)
+  }
+
+  edit row = @callers.at_to_edit(caller)
+  row.taken = proof_only(row.taken + row.outbox)
+  replace(edit row.outbox, [])
 }
 
 // ## Samples
 
 // The oldest waiting sample that may go to this analyzer.
 pub fn Desk.next_sample(self, analyzer_name: Word) -> Sample? {
+  claim if result is some(sample) { @was_ordered(sample) }
+
   tickets = @requests.keys_where(
     (_, request) => request.holder is none and request.recalled_from != analyzer_name
   )
@@ -88,37 +194,62 @@ pub fn Desk.hand_out(edit self, ticket: Ticket, analyzer_name: Word) {
   @requests.at_to_edit(ticket).holder = analyzer_name
 }
 
-// This and the next two pass over any sample whose caller has hung up.
-pub fn Desk.put_back(edit self, samples: [Sample]) {
-  for sample in samples {
-    if edit @requests.get_to_edit(sample.ticket) is some(request) { request.holder = none }
+// This and the next two do nothing if the caller has hung up.
+pub fn Desk.put_back(edit self, ticket: Ticket) {
+  if edit @requests.get_to_edit(ticket) is some(request) { request.holder = none }
+}
+
+pub fn Desk.release(edit self, edit tx: Tx, final: Final, analyzer_name: Word) {
+  proved require @was_ordered(final.answer.sample)
+
+  ticket = final.answer.sample.ticket
+  caller = @requests.get(ticket)?.caller else return
+  @requests.remove(ticket)
+  edit row = @callers.at_to_edit(caller)
+  row.open_requests -= 1
+  row.outbox.push(:final(final, analyzer_name))
+  tx.wake_all(notice_added(caller))
+}
+
+pub fn Desk.recall(edit self, edit tx: Tx, sample: Sample, analyzer_name: Word, failure: Failure) {
+  proved require @was_ordered(sample)
+
+  edit request = @requests.get_to_edit(sample.ticket) else return
+  request.holder = none
+  request.recalled_from = analyzer_name
+  @callers.at_to_edit(request.caller).outbox.push(:recalled(sample, analyzer_name, failure))
+  tx.wake_all(notice_added(request.caller))
+}
+
+// ## The history that the claims speak of
+
+pub data Order { sample: Sample, caller: CallerId }
+
+pub spec fn Desk.was_ordered(self, sample: Sample) -> Bool {
+  @orders.get(sample.ticket) is some(order) and order.sample == sample
+}
+
+// What a caller's session has taken to send, or none if they aren't connected.
+pub spec fn Desk.taken_by(self, caller: CallerId) -> [Notice]? {
+  row = try @callers.get(caller)
+  row.taken
+}
+
+// All that a caller has been told, whether or not it has left the outbox.
+pub spec fn Desk.notices_for(self, caller: CallerId) -> [Notice] {
+  row = @callers.get(caller) else return []
+  row.notices()
+}
+
+spec fn Caller.notices(self) -> [Notice] { @taken + @outbox }
+
+spec fn Notice.sample(self) -> Sample {
+  match self {
+    :final(final, _) => final.answer.sample
+    :recalled(sample, _, _) => sample
   }
 }
 
-pub fn Desk.release(edit self, edit tx: Tx, finals: [Final], analyzer_name: Word) {
-  for final in finals {
-    ticket = final.answer.sample.ticket
-    caller = @requests.get(ticket)?.caller else continue
-    @requests.remove(ticket)
-    edit row = @callers.at_to_edit(caller)
-    row.open_requests -= 1
-    row.outbox.push(:final(final, analyzer_name))
-    tx.wake_all(notice_added(caller))
-  }
-}
-
-pub fn Desk.recall(
-  edit self,
-  edit tx: Tx,
-  samples: [Sample],
-  analyzer_name: Word,
-  failure: Failure,
-) {
-  for sample in samples {
-    edit request = @requests.get_to_edit(sample.ticket) else continue
-    request.holder = none
-    request.recalled_from = analyzer_name
-    @callers.at_to_edit(request.caller).outbox.push(:recalled(sample, analyzer_name, failure))
-    tx.wake_all(notice_added(request.caller))
-  }
+spec fn final_count(notices: [Notice], ticket: Ticket) -> Int {
+  notices.count(notice => notice is :final(final, _) and final.answer.sample.ticket == ticket)
 }

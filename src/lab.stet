@@ -4,7 +4,7 @@ import tasks
 import ./analyzer { Analyzer, BatchSize, Job, Outcome }
 import ./desk { CallerId, Desk, Notice }
 import ./reference { Component }
-import ./sample { Ticket, Word }
+import ./sample { Sample, Ticket, Word }
 
 // Analyzers' sessions wait on this.
 pub const work_changed = tasks.Notify.new()
@@ -26,6 +26,12 @@ pub type Lab {
   stations: Table<Word, Station> = Table(),
   last_session_id: Int = 0,
 }
+  // An analyzer only has samples that were asked for.
+  claim every name: Word {
+    if @stations.get(name) is some(station) {
+      every sample in station.analyzer.samples() { @desk.was_ordered(sample) }
+    }
+  }
 
 fn Lab.visit_tables(edit self, edit visitor: Visitor) {
   @desk.visit_tables(edit visitor)
@@ -82,7 +88,7 @@ pub fn Lab.is_current(self, session: Session) -> Bool {
 fn Lab.end_session(edit self, edit tx: Tx, name: Word) {
   edit station = @stations.at_to_edit(name)
   station.session_id = none
-  @desk.put_back(station.analyzer.disconnect())
+  for sample in station.analyzer.disconnect() { @desk.put_back(sample.ticket) }
   tx.wake_all(work_changed)
 }
 
@@ -107,9 +113,9 @@ pub fn Lab.finish_job(edit self, edit tx: Tx, session: Session, outcome: Outcome
   had_recovered = @stations.at(name).analyzer.has_recovered()
   match @stations.at_to_edit(name).analyzer.finish_job(outcome) {
     :held => {}
-    :passed(released) => @desk.release(edit tx, released, name)
+    :passed(released) => for final in released { @desk.release(edit tx, final, name) }
     :failed(failure, recalled) => {
-      @desk.recall(edit tx, recalled.map(answer => answer.sample), name, failure)
+      for answer in recalled { @desk.recall(edit tx, answer.sample, name, failure) }
       if not recalled.is_empty() { tx.wake_all(work_changed) }
       tx.log_after_commit("{name} failed a check: {failure}, {recalled.size} recalled")
     }

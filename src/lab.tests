@@ -1,5 +1,4 @@
 import ./fixtures { cement, far_off, good }
-import ./sample { Sample }
 
 test "a caller and the lab each have a quota, and hanging up frees it" {
   var lab = Lab(batch: 5), tx = Tx.for_test()
