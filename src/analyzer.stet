@@ -100,6 +100,7 @@ pub fn Analyzer.next_job(self, waiting: Sample?, is_check_due: Bool) -> Job? {
 pub fn Analyzer.start_next_job(edit self, waiting: Sample?, is_check_due: Bool) -> Job? {
   claim result == (old self).next_job(waiting, is_check_due)
   claim @job == (result else old @job) and @log == old @log and @chart == old @chart
+  claim @samples() == old @samples() + if result is some(:sample(sample)) { [sample] } else { [] }
 
   job = try @next_job(waiting, is_check_due)
   @job = job
@@ -156,6 +157,15 @@ pub fn Analyzer.finish_job(edit self, outcome: Outcome) -> Verdict {
       and not is_trusted(@log)
   }
 
+  // It keeps its samples until a check, and then gives up all of them.
+  claim match result {
+    :held => @samples() == old @samples()
+    :passed(released) =>
+      @samples() == [] and released.map(final => final.answer.sample) == old @samples()
+    :failed(_, recalled) =>
+      @samples() == [] and recalled.map(answer => answer.sample) == old @samples()
+  }
+
   if @job.take() is some(:sample(sample)) {
     answer = Answer { sample, outcome }
     @log = proof_only(@log + [Event.answered(answer)])
@@ -193,6 +203,7 @@ pub fn Analyzer.disconnect(edit self) -> List<Sample> {
   claim result
     == unsettled_answers(old @log).map(answer => answer.sample)
       + if old @job is some(:sample(sample)) { [sample] } else { [] }
+  claim result == old @samples() and @samples() == []
 
   var samples = replace(edit @held, []).map(answer => answer.sample)
   if @job.take() is some(:sample(sample)) { samples.push(sample) }

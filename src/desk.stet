@@ -1,7 +1,7 @@
 // The operators' side of the lab: their open requests, and what they're told about them.
 import shared_state { Table, Tx, Visitor }
 import tasks
-import ./analyzer { Failure, Final }
+import ./analyzer { Answer, Failure, Final }
 import ./sample { Sample, Ticket, Word }
 
 pub const max_open_requests = 10_000
@@ -182,25 +182,74 @@ pub fn Desk.take_notices(edit self, caller: CallerId) -> List<Notice> {
 
 // The oldest waiting sample that may go to this analyzer.
 pub fn Desk.next_sample(self, analyzer_name: Word) -> Sample? {
-  claim if result is some(sample) { @was_ordered(sample) }
+  claim if result is some(sample) {
+    @request(sample.ticket) is some(request) and request.sample == sample and request.holder is none
+  }
 
   tickets = @requests.keys_where(
     (_, request) => request.holder is none and request.recalled_from != analyzer_name
   )
+  prove every ticket in tickets {
+    @requests.get(ticket) is some(request) and request.holder is none
+  }
+
   @requests.at(try tickets.min()).sample
 }
 
 pub fn Desk.hand_out(edit self, ticket: Ticket, analyzer_name: Word) {
+  claim (old self).request(ticket) is some(was)
+    and @request(ticket) == Request { ..was, holder: analyzer_name }
+  claim every other: Ticket {
+    other == ticket or @request(other) == (old self).request(other)
+  }
+
   @requests.at_to_edit(ticket).holder = analyzer_name
 }
 
-// This and the next two do nothing if the caller has hung up.
-pub fn Desk.put_back(edit self, ticket: Ticket) {
-  if edit @requests.get_to_edit(ticket) is some(request) { request.holder = none }
+// This and the next two pass over any sample whose caller has hung up.
+pub fn Desk.put_back(edit self, samples: [Sample]) {
+  claim are_put_back(old self, self, samples)
+
+  for done, sample in samples {
+    invariant are_put_back(old self, self, samples[..done])
+
+    if edit @requests.get_to_edit(sample.ticket) is some(request) { request.holder = none }
+  }
 }
 
-pub fn Desk.release(edit self, edit tx: Tx, final: Final, analyzer_name: Word) {
+pub fn Desk.release_all(edit self, edit tx: Tx, finals: [Final], analyzer_name: Word) {
+  spec samples = finals.map(final => final.answer.sample)
+  proved require every sample in samples { @was_ordered(sample) }
+  claim are_closed(old self, self, samples)
+
+  for done, final in finals {
+    invariant are_closed(old self, self, samples[..done])
+
+    @release(edit tx, final, analyzer_name)
+  }
+}
+
+pub fn Desk.recall_all(
+  edit self,
+  edit tx: Tx,
+  answers: [Answer],
+  analyzer_name: Word,
+  failure: Failure,
+) {
+  spec samples = answers.map(answer => answer.sample)
+  proved require every sample in samples { @was_ordered(sample) }
+  claim are_recalled(old self, self, samples, analyzer_name)
+
+  for done, answer in answers {
+    invariant are_recalled(old self, self, samples[..done], analyzer_name)
+
+    @recall(edit tx, answer.sample, analyzer_name, failure)
+  }
+}
+
+fn Desk.release(edit self, edit tx: Tx, final: Final, analyzer_name: Word) {
   proved require @was_ordered(final.answer.sample)
+  claim are_closed(old self, self, [final.answer.sample])
 
   ticket = final.answer.sample.ticket
   caller = @requests.get(ticket)?.caller else return
@@ -211,14 +260,54 @@ pub fn Desk.release(edit self, edit tx: Tx, final: Final, analyzer_name: Word) {
   tx.wake_all(notice_added(caller))
 }
 
-pub fn Desk.recall(edit self, edit tx: Tx, sample: Sample, analyzer_name: Word, failure: Failure) {
+fn Desk.recall(edit self, edit tx: Tx, sample: Sample, analyzer_name: Word, failure: Failure) {
   proved require @was_ordered(sample)
+  claim are_recalled(old self, self, [sample], analyzer_name)
 
   edit request = @requests.get_to_edit(sample.ticket) else return
   request.holder = none
   request.recalled_from = analyzer_name
   @callers.at_to_edit(request.caller).outbox.push(:recalled(sample, analyzer_name, failure))
   tx.wake_all(notice_added(request.caller))
+}
+
+// ## What becomes of some samples' requests, while all the others stay as they were
+
+pub spec fn are_put_back(before: Desk, after: Desk, samples: [Sample]) -> Bool {
+  every ticket: Ticket {
+    after.request(ticket)
+      == if before.request(ticket) is some(was) and has_ticket(samples, ticket) {
+        some(Request { ..was, holder: none })
+      } else {
+        before.request(ticket)
+      }
+  }
+}
+
+pub spec fn are_recalled(
+  before: Desk,
+  after: Desk,
+  samples: [Sample],
+  analyzer_name: Word,
+) -> Bool {
+  every ticket: Ticket {
+    after.request(ticket)
+      == if before.request(ticket) is some(was) and has_ticket(samples, ticket) {
+        some(Request { ..was, holder: none, recalled_from: analyzer_name })
+      } else {
+        before.request(ticket)
+      }
+  }
+}
+
+pub spec fn are_closed(before: Desk, after: Desk, samples: [Sample]) -> Bool {
+  every ticket: Ticket {
+    after.request(ticket) == if has_ticket(samples, ticket) { none } else { before.request(ticket) }
+  }
+}
+
+spec fn has_ticket(samples: [Sample], ticket: Ticket) -> Bool {
+  any sample in samples { sample.ticket == ticket }
 }
 
 // ## The history that the claims speak of
@@ -228,6 +317,8 @@ pub data Order { sample: Sample, caller: CallerId }
 pub spec fn Desk.was_ordered(self, sample: Sample) -> Bool {
   @orders.get(sample.ticket) is some(order) and order.sample == sample
 }
+
+pub spec fn Desk.request(self, ticket: Ticket) -> Request? { @requests.get(ticket) }
 
 // What a caller's session has taken to send, or none if they aren't connected.
 pub spec fn Desk.taken_by(self, caller: CallerId) -> [Notice]? {

@@ -26,10 +26,23 @@ pub type Lab {
   stations: Table<Word, Station> = Table(),
   last_session_id: Int = 0,
 }
-  // An analyzer only has samples that were asked for.
+  // No sample is lost: one that isn't waiting in line is with an analyzer that's connected.
+  claim every ticket: Ticket {
+    if @desk.request(ticket) is some(request) and request.holder is some(name) {
+      @stations.get(name) is some(station)
+        and station.session_id is not none
+        and station.analyzer.samples().has(request.sample)
+    }
+  }
+
+  // An analyzer only has samples that were asked for. Unless its caller has hung up, such a sample
+  // is neither in line nor with another analyzer.
   claim every name: Word {
     if @stations.get(name) is some(station) {
-      every sample in station.analyzer.samples() { @desk.was_ordered(sample) }
+      every sample in station.analyzer.samples() {
+        @desk.was_ordered(sample)
+          and if @desk.request(sample.ticket) is some(request) { request.holder == name }
+      }
     }
   }
 
@@ -88,7 +101,7 @@ pub fn Lab.is_current(self, session: Session) -> Bool {
 fn Lab.end_session(edit self, edit tx: Tx, name: Word) {
   edit station = @stations.at_to_edit(name)
   station.session_id = none
-  for sample in station.analyzer.disconnect() { @desk.put_back(sample.ticket) }
+  @desk.put_back(station.analyzer.disconnect())
   tx.wake_all(work_changed)
 }
 
@@ -113,9 +126,9 @@ pub fn Lab.finish_job(edit self, edit tx: Tx, session: Session, outcome: Outcome
   had_recovered = @stations.at(name).analyzer.has_recovered()
   match @stations.at_to_edit(name).analyzer.finish_job(outcome) {
     :held => {}
-    :passed(released) => for final in released { @desk.release(edit tx, final, name) }
+    :passed(released) => @desk.release_all(edit tx, released, name)
     :failed(failure, recalled) => {
-      for answer in recalled { @desk.recall(edit tx, answer.sample, name, failure) }
+      @desk.recall_all(edit tx, recalled, name, failure)
       if not recalled.is_empty() { tx.wake_all(work_changed) }
       tx.log_after_commit("{name} failed a check: {failure}, {recalled.size} recalled")
     }
