@@ -80,8 +80,8 @@ pub fn Analyzer.next_job(self, waiting: Sample?, is_check_due: Bool) -> Job? {
 
   // A free analyzer is never left idle while it has answers held, or could take a sample.
   claim if @job is none and not @held.is_empty() { result is not none }
-  claim if @job is none and is_trusted(@log) and @held.size < @batch and not is_check_due {
-    if waiting is some(sample) { result == :sample(sample) }
+  claim if @is_ready() and not is_check_due and waiting is some(sample) {
+    result == :sample(sample)
   }
 
   if @job is not none { return none }
@@ -215,6 +215,11 @@ pub fn Analyzer.disconnect(edit self) -> List<Sample> {
 // ## The history that the claims speak of
 
 pub type Event = passed | failed | answered(Answer) | disconnected
+
+// Whether it's free and trusted, and has room in its batch.
+pub spec fn Analyzer.is_ready(self) -> Bool {
+  @job is none and is_trusted(@log) and unsettled_answers(@log).size < @batch
+}
 
 // The samples whose answers are held, and the one that's being measured.
 pub spec fn Analyzer.samples(self) -> [Sample] {

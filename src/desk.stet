@@ -54,6 +54,14 @@ pub type Desk {
     }
   }
 
+  // A sample is never with the analyzer that its caller was last told it was recalled from.
+  claim every ticket: Ticket {
+    if @requests.get(ticket) is some(request) and @callers.get(request.caller) is some(row) {
+      request.recalled_from == last_recalled_from(row.notices(), ticket)
+        and (request.holder is none or request.holder != request.recalled_from)
+    }
+  }
+
   // An open request is just what its caller asked for.
   claim every ticket: Ticket {
     if @requests.get(ticket) is some(request) {
@@ -183,20 +191,26 @@ pub fn Desk.take_notices(edit self, caller: CallerId) -> List<Notice> {
 // The oldest waiting sample that may go to this analyzer.
 pub fn Desk.next_sample(self, analyzer_name: Word) -> Sample? {
   claim if result is some(sample) {
-    @request(sample.ticket) is some(request) and request.sample == sample and request.holder is none
+    @request(sample.ticket)?.sample == sample and @is_waiting_for(sample.ticket, analyzer_name)
+  }
+
+  claim every ticket: Ticket {
+    if @is_waiting_for(ticket, analyzer_name) { result is some(sample) and sample.ticket <= ticket }
   }
 
   tickets = @requests.keys_where(
     (_, request) => request.holder is none and request.recalled_from != analyzer_name
   )
-  prove every ticket in tickets {
-    @requests.get(ticket) is some(request) and request.holder is none
+  prove every ticket in tickets { @is_waiting_for(ticket, analyzer_name) }
+  prove every ticket: Ticket {
+    if @is_waiting_for(ticket, analyzer_name) { tickets.has(ticket) }
   }
 
   @requests.at(try tickets.min()).sample
 }
 
 pub fn Desk.hand_out(edit self, ticket: Ticket, analyzer_name: Word) {
+  proved require @is_waiting_for(ticket, analyzer_name)
   claim (old self).request(ticket) is some(was)
     and @request(ticket) == Request { ..was, holder: analyzer_name }
   claim every other: Ticket {
@@ -320,6 +334,13 @@ pub spec fn Desk.was_ordered(self, sample: Sample) -> Bool {
 
 pub spec fn Desk.request(self, ticket: Ticket) -> Request? { @requests.get(ticket) }
 
+// Whether this ticket's sample is in line, and may go to this analyzer.
+pub spec fn Desk.is_waiting_for(self, ticket: Ticket, analyzer_name: Word) -> Bool {
+  @requests.get(ticket) is some(request)
+    and request.holder is none
+    and request.recalled_from != analyzer_name
+}
+
 // What a caller's session has taken to send, or none if they aren't connected.
 pub spec fn Desk.taken_by(self, caller: CallerId) -> [Notice]? {
   row = try @callers.get(caller)
@@ -343,4 +364,15 @@ spec fn Notice.sample(self) -> Sample {
 
 spec fn final_count(notices: [Notice], ticket: Ticket) -> Int {
   notices.count(notice => notice is :final(final, _) and final.answer.sample.ticket == ticket)
+}
+
+spec fn last_recalled_from(notices: [Notice], ticket: Ticket) -> Word? {
+  claim result is none or any notice in notices { notice.sample().ticket == ticket }
+
+  last = notices.last() else return none
+  if last is :recalled(sample, analyzer_name, _) and sample.ticket == ticket {
+    return analyzer_name
+  }
+
+  last_recalled_from(notices[..notices.size - 1], ticket)
 }

@@ -106,11 +106,38 @@ fn Lab.end_session(edit self, edit tx: Tx, name: Word) {
 }
 
 pub fn Lab.has_job_for(self, session: Session) -> Bool {
+  claim every ticket: Ticket {
+    if @could_measure(session.name, ticket) { result }
+  }
+
   waiting = @desk.next_sample(session.name)
   @stations.at(session.name).analyzer.next_job(waiting, is_check_due: false) is not none
 }
 
 pub fn Lab.start_job(edit self, session: Session, is_check_due: Bool) -> Job? {
+  claim fails == not (old self).is_current(session)
+  claim if fails { identical(self, old self) }
+
+  // The job that's returned is the one that the analyzer's next reply will be put down to.
+  claim if succeeds and result is some(job) { @stations.get(session.name)?.analyzer.job == job }
+
+  // A sample only goes to a trusted analyzer with room in its batch, and never ahead of a due
+  // check.
+  claim if succeeds and result is some(:sample(sample)) {
+    (old self).could_measure(session.name, sample.ticket) and not is_check_due
+  }
+
+  claim if succeeds and is_check_due and (old @stations).at(session.name).analyzer.job is none {
+    result == :check
+  }
+
+  // Otherwise such an analyzer is given the oldest sample that may go to it, recalled or not.
+  claim every ticket: Ticket {
+    if succeeds and not is_check_due and (old self).could_measure(session.name, ticket) {
+      result is some(:sample(sample)) and sample.ticket <= ticket
+    }
+  }
+
   if not @is_current(session) { fail Replaced {} }
 
   waiting = @desk.next_sample(session.name)
@@ -137,4 +164,12 @@ pub fn Lab.finish_job(edit self, edit tx: Tx, session: Session, outcome: Outcome
   if not had_recovered and @stations.at(name).analyzer.has_recovered() {
     tx.log_after_commit("{name} is in service")
   }
+}
+
+// ## What the claims speak of
+
+spec fn Lab.could_measure(self, name: Word, ticket: Ticket) -> Bool {
+  @stations.get(name) is some(station)
+    and station.analyzer.is_ready()
+    and @desk.is_waiting_for(ticket, name)
 }
