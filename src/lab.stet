@@ -1,7 +1,7 @@
 // The state that all connections share. Nothing here waits.
 import shared_state { SharedState, Table, Tx, Visitor }
 import tasks
-import ./analyzer { Analyzer, BatchSize, Job, Outcome }
+import ./analyzer { Analyzer, BatchSize, Event, Job, Outcome }
 import ./desk { CallerId, Desk, Notice }
 import ./reference { Component }
 import ./sample { Sample, Ticket, Word }
@@ -46,12 +46,42 @@ pub type Lab {
     }
   }
 
+  // A session that has ended or been replaced is never current again.
+  claim every method {
+    @last_session_id >= old @last_session_id and every name: Word {
+      if @stations.get(name)?.session_id is some(id) {
+        (old @stations).get(name)?.session_id == id or old @last_session_id < id <= @last_session_id
+      }
+    }
+  }
+
+  // Every analyzer has the lab's batch size.
+  claim every method { @batch == old @batch }
+  claim every name: Word {
+    if @stations.get(name) is some(station) { station.analyzer.batch == @batch }
+  }
+
+  // Nothing but an analyzer's reply changes its chart or its record of checks.
+  claim every method except [finish_job] {
+    every name: Word {
+      if (old self).analyzer(name) is some(was) {
+        @analyzer(name) is some(now)
+          and now.chart == was.chart
+          and (now.log == was.log or now.log == was.log + [Event.disconnected])
+      }
+    }
+  }
+
 fn Lab.visit_tables(edit self, edit visitor: Visitor) {
   @desk.visit_tables(edit visitor)
   @stations.visit(edit visitor)
 }
 
-pub fn Lab.new(batch: BatchSize) -> Lab { Lab { batch } }
+pub fn Lab.new(batch: BatchSize) -> Lab {
+  claim result.batch == batch and every name: Word { result.analyzer(name) is none }
+
+  Lab { batch }
+}
 
 pub fn new(batch: BatchSize) -> SharedState<Lab> { shared_state.new(Lab(batch), Lab.visit_tables) }
 
@@ -76,6 +106,17 @@ pub fn Lab.take_notices(edit self, caller: CallerId) -> List<Notice> { @desk.tak
 
 // A new connection takes over from an older one, which may have died without a word.
 pub fn Lab.connect(edit self, edit tx: Tx, name: Word, components: [Component]) -> Session {
+  claim result.name == name and @is_current(result) and result.id > old @last_session_id
+  claim changes_no_other_station(old self, self, name)
+
+  // An analyzer that's known is taken to have been away, and one that isn't has no passes yet.
+  claim @analyzer(name) is some(now) and match (old self).analyzer(name) {
+    some(was) => now.log == was.log + [Event.disconnected]
+    none => now.log.is_empty()
+      and now.chart.series.map(series => series.component) == components
+      and every series in now.chart.series { series.history.is_empty() }
+  }
+
   if @stations.has(name) {
     @end_session(edit tx, name)
   } else {
@@ -89,6 +130,15 @@ pub fn Lab.connect(edit self, edit tx: Tx, name: Word, components: [Component]) 
 }
 
 pub fn Lab.disconnect(edit self, edit tx: Tx, session: Session) {
+  claim changes_no_other_station(old self, self, session.name)
+  claim if (old self).is_current(session) {
+    @stations.at(session.name).session_id is none
+      and @stations.at(session.name).analyzer.log
+        == (old @stations).at(session.name).analyzer.log + [Event.disconnected]
+  } else {
+    identical(self, old self)
+  }
+
   if not @is_current(session) { return }
   @end_session(edit tx, session.name)
   tx.log_after_commit("{session.name} disconnected")
@@ -117,9 +167,10 @@ pub fn Lab.has_job_for(self, session: Session) -> Bool {
 pub fn Lab.start_job(edit self, session: Session, is_check_due: Bool) -> Job? {
   claim fails == not (old self).is_current(session)
   claim if fails { identical(self, old self) }
+  claim changes_no_other_station(old self, self, session.name)
 
   // The job that's returned is the one that the analyzer's next reply will be put down to.
-  claim if succeeds and result is some(job) { @stations.get(session.name)?.analyzer.job == job }
+  claim if succeeds and result is some(job) { @analyzer(session.name)?.job == job }
 
   // A sample only goes to a trusted analyzer with room in its batch, and never ahead of a due
   // check.
@@ -147,6 +198,10 @@ pub fn Lab.start_job(edit self, session: Session, is_check_due: Bool) -> Job? {
 }
 
 pub fn Lab.finish_job(edit self, edit tx: Tx, session: Session, outcome: Outcome) {
+  claim fails == not (old self).is_current(session)
+  claim if fails { identical(self, old self) }
+  claim changes_no_other_station(old self, self, session.name)
+
   if not @is_current(session) { fail Replaced {} }
 
   name = session.name
@@ -169,7 +224,13 @@ pub fn Lab.finish_job(edit self, edit tx: Tx, session: Session, outcome: Outcome
 // ## What the claims speak of
 
 spec fn Lab.could_measure(self, name: Word, ticket: Ticket) -> Bool {
-  @stations.get(name) is some(station)
-    and station.analyzer.is_ready()
-    and @desk.is_waiting_for(ticket, name)
+  @analyzer(name) is some(found) and found.is_ready() and @desk.is_waiting_for(ticket, name)
+}
+
+spec fn Lab.analyzer(self, name: Word) -> Analyzer? { @stations.get(name)?.analyzer }
+
+spec fn changes_no_other_station(before: Lab, after: Lab, name: Word) -> Bool {
+  every other: Word {
+    other == name or identical(after.stations.get(other), before.stations.get(other))
+  }
 }
