@@ -221,6 +221,11 @@ pub spec fn Analyzer.is_ready(self) -> Bool {
   @job is none and is_trusted(@log) and unsettled_answers(@log).size < @batch
 }
 
+// Whether it gave this answer while it was trusted, and hasn't been checked or away since.
+pub spec fn Analyzer.holds_answer(self, answer: Answer) -> Bool {
+  is_trusted(@log) and unsettled_answers(@log).has(answer)
+}
+
 // The samples whose answers are held, and the one that's being measured.
 pub spec fn Analyzer.samples(self) -> [Sample] {
   @held.map(answer => answer.sample) + if @job is some(:sample(sample)) { [sample] } else { [] }

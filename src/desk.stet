@@ -232,12 +232,11 @@ pub fn Desk.put_back(edit self, samples: [Sample]) {
 }
 
 pub fn Desk.release_all(edit self, edit tx: Tx, finals: [Final], analyzer_name: Word) {
-  spec samples = finals.map(final => final.answer.sample)
-  proved require every sample in samples { @was_ordered(sample) }
-  claim are_closed(old self, self, samples)
+  proved require every final in finals { @was_ordered(final.answer.sample) }
+  claim are_released(old self, self, finals, analyzer_name)
 
   for done, final in finals {
-    invariant are_closed(old self, self, samples[..done])
+    invariant are_released(old self, self, finals[..done], analyzer_name)
 
     @release(edit tx, final, analyzer_name)
   }
@@ -252,10 +251,10 @@ pub fn Desk.recall_all(
 ) {
   spec samples = answers.map(answer => answer.sample)
   proved require every sample in samples { @was_ordered(sample) }
-  claim are_recalled(old self, self, samples, analyzer_name)
+  claim are_recalled(old self, self, samples, analyzer_name, failure)
 
   for done, answer in answers {
-    invariant are_recalled(old self, self, samples[..done], analyzer_name)
+    invariant are_recalled(old self, self, samples[..done], analyzer_name, failure)
 
     @recall(edit tx, answer.sample, analyzer_name, failure)
   }
@@ -263,7 +262,7 @@ pub fn Desk.recall_all(
 
 fn Desk.release(edit self, edit tx: Tx, final: Final, analyzer_name: Word) {
   proved require @was_ordered(final.answer.sample)
-  claim are_closed(old self, self, [final.answer.sample])
+  claim are_released(old self, self, [final], analyzer_name)
 
   ticket = final.answer.sample.ticket
   caller = @requests.get(ticket)?.caller else return
@@ -276,7 +275,7 @@ fn Desk.release(edit self, edit tx: Tx, final: Final, analyzer_name: Word) {
 
 fn Desk.recall(edit self, edit tx: Tx, sample: Sample, analyzer_name: Word, failure: Failure) {
   proved require @was_ordered(sample)
-  claim are_recalled(old self, self, [sample], analyzer_name)
+  claim are_recalled(old self, self, [sample], analyzer_name, failure)
 
   edit request = @requests.get_to_edit(sample.ticket) else return
   request.holder = none
@@ -298,13 +297,15 @@ pub spec fn are_put_back(before: Desk, after: Desk, samples: [Sample]) -> Bool {
   }
 }
 
+// Each goes back in line, and its caller is told why. Nobody is told anything else.
 pub spec fn are_recalled(
   before: Desk,
   after: Desk,
   samples: [Sample],
   analyzer_name: Word,
+  failure: Failure,
 ) -> Bool {
-  every ticket: Ticket {
+  has_requests = every ticket: Ticket {
     after.request(ticket)
       == if before.request(ticket) is some(was) and has_ticket(samples, ticket) {
         some(Request { ..was, holder: none, recalled_from: analyzer_name })
@@ -312,11 +313,29 @@ pub spec fn are_recalled(
         before.request(ticket)
       }
   }
+
+  has_requests and every caller: CallerId {
+    after.notices_for(caller)
+      == before.notices_for(caller)
+        + samples
+          .filter(sample => before.request(sample.ticket)?.caller == caller)
+          .map(sample => Notice.recalled(sample, analyzer_name, failure))
+  }
 }
 
-pub spec fn are_closed(before: Desk, after: Desk, samples: [Sample]) -> Bool {
-  every ticket: Ticket {
+// Each is closed, and nobody is told anything but these answers. Desk's own claims then say that
+// each went to its caller, once.
+pub spec fn are_released(before: Desk, after: Desk, finals: [Final], analyzer_name: Word) -> Bool {
+  samples = finals.map(final => final.answer.sample)
+  are_closed = every ticket: Ticket {
     after.request(ticket) == if has_ticket(samples, ticket) { none } else { before.request(ticket) }
+  }
+
+  are_closed and every caller: CallerId {
+    every notice in after.notices_for(caller) {
+      before.notices_for(caller).has(notice)
+        or (notice is :final(final, name) and name == analyzer_name and finals.has(final))
+    }
   }
 }
 

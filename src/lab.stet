@@ -1,8 +1,9 @@
 // The state that all connections share. Nothing here waits.
 import shared_state { SharedState, Table, Tx, Visitor }
 import tasks
-import ./analyzer { Analyzer, BatchSize, Event, Job, Outcome }
-import ./desk { CallerId, Desk, Notice }
+import ./analyzer { Analyzer, BatchSize, Event, Job, Outcome, Verdict }
+import ./chart { is_in_control }
+import ./desk { CallerId, Desk, Notice, are_recalled, are_released }
 import ./reference { Component }
 import ./sample { Sample, Ticket, Word }
 
@@ -202,6 +203,38 @@ pub fn Lab.finish_job(edit self, edit tx: Tx, session: Session, outcome: Outcome
   claim if fails { identical(self, old self) }
   claim changes_no_other_station(old self, self, session.name)
 
+  // The reply goes to this session's analyzer, and the desk does just what its verdict says.
+  claim if succeeds {
+    (old self).analyzer(session.name) is some(was)
+      and after_reply(was, outcome) is (now, verdict)
+      and identical(@stations.at(session.name).analyzer, now)
+      and match verdict {
+        :held => identical(@desk, old @desk)
+        :passed(released) => are_released(old @desk, @desk, released, session.name)
+        :failed(failure, recalled) => are_recalled(
+          old @desk,
+          @desk,
+          recalled.map(answer => answer.sample),
+          session.name,
+          failure,
+        )
+      }
+  }
+
+  // The only readings that anyone is told are ones that a trusted analyzer gave since its last good
+  // check, when it has just measured the reference and is still in control.
+  claim every caller: CallerId {
+    every notice in @desk.notices_for(caller) {
+      if notice is :final(final, name) and not (old @desk).notices_for(caller).has(notice) {
+        (old self).analyzer(name) is some(was)
+          and was.holds_answer(final.answer)
+          and was.job == :check
+          and outcome is :measured(_)
+          and every series in @stations.at(name).analyzer.chart.series { is_in_control(series) }
+      }
+    }
+  }
+
   if not @is_current(session) { fail Replaced {} }
 
   name = session.name
@@ -233,4 +266,10 @@ spec fn changes_no_other_station(before: Lab, after: Lab, name: Word) -> Bool {
   every other: Word {
     other == name or identical(after.stations.get(other), before.stations.get(other))
   }
+}
+
+// A claim can't call a method that edits, so this makes the call on a copy.
+fn after_reply(take was: Analyzer, outcome: Outcome) -> (Analyzer, Verdict) {
+  verdict = was.finish_job(outcome)
+  (was, verdict)
 }
