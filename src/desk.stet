@@ -83,11 +83,7 @@ pub type Desk {
 
   // The history changes only along with what it records.
   claim every method except [submit] { identical(@orders, old @orders) }
-  claim every method except [take_notices, remove_caller] {
-    every caller: CallerId {
-      if (old self).taken_by(caller) is some(taken) { @taken_by(caller) == taken }
-    }
-  }
+  claim every method except [take_notices, remove_caller] { keeps_callers(old self, self) }
 
 pub fn Desk.new() -> Desk {
   claim result.orders.is_empty()
@@ -112,9 +108,7 @@ pub fn Desk.add_caller(edit self) -> CallerId {
 
 // A caller who hangs up gives up their requests.
 pub fn Desk.remove_caller(edit self, caller: CallerId) {
-  claim every other: CallerId {
-    @taken_by(other) == if other == caller { none } else { (old self).taken_by(other) }
-  }
+  claim changes_no_other_caller(old self, self, caller) and @taken_by(caller) is none
 
   @callers.remove(caller)
   remove_requests(edit @requests, caller)
@@ -148,12 +142,7 @@ fn remove_requests(edit requests: Table<Ticket, Request>, caller: CallerId) {
 
 // Returns none if the caller or the lab has too many open requests.
 pub fn Desk.submit(edit self, caller: CallerId, label: Word) -> Ticket? {
-  claim match result {
-    some(ticket) => not (old @orders).has(ticket)
-      and @orders
-        == (old @orders).with_entry(ticket, Order { sample: Sample { ticket, label }, caller })
-    none => identical(self, old self)
-  }
+  claim takes_order(old self, self, caller, label, result)
 
   if @requests.size() >= max_open_requests { return none }
   if @callers.at(caller).open_requests >= max_open_per_caller { return none }
@@ -174,12 +163,8 @@ pub fn Desk.has_notices(self, caller: CallerId) -> Bool {
 }
 
 pub fn Desk.take_notices(edit self, caller: CallerId) -> List<Notice> {
-  // It returns all that the caller hasn't had yet.
-  claim (old self).taken_by(caller) is some(taken) and @taken_by(caller) == taken + result
-  claim @taken_by(caller) == @notices_for(caller)
-  claim every other: CallerId {
-    other == caller or @taken_by(other) == (old self).taken_by(other)
-  }
+  claim changes_no_other_caller(old self, self, caller)
+  claim takes_all_notices(old self, self, caller, result)
 
   edit row = @callers.at_to_edit(caller)
   row.taken = proof_only(row.taken + row.outbox)
@@ -341,6 +326,51 @@ pub spec fn are_released(before: Desk, after: Desk, finals: [Final], analyzer_na
 
 spec fn has_ticket(samples: [Sample], ticket: Ticket) -> Bool {
   any sample in samples { sample.ticket == ticket }
+}
+
+// ## What becomes of callers
+
+// A request is refused only at a quota. Otherwise it gets a new ticket, and waits in line.
+pub spec fn takes_order(
+  before: Desk,
+  after: Desk,
+  caller: CallerId,
+  label: Word,
+  reply: Ticket?,
+) -> Bool {
+  row = before.callers.get(caller)
+  is_full = before.requests.size() >= 10_000 or (row is some(found) and found.open_requests >= 1000)
+  ticket = reply else return is_full and identical(after, before)
+  sample = Sample { ticket, label }
+  not is_full
+    and not before.orders.has(ticket)
+    and after.orders == before.orders.with_entry(ticket, Order { sample, caller })
+    and after.request(ticket) == Request { sample, caller }
+}
+
+// The notices are all those that the caller hadn't had yet, in order.
+pub spec fn takes_all_notices(
+  before: Desk,
+  after: Desk,
+  caller: CallerId,
+  notices: [Notice],
+) -> Bool {
+  before.taken_by(caller) is some(taken)
+    and taken + notices == before.notices_for(caller)
+    and after.taken_by(caller) == taken + notices
+}
+
+pub spec fn changes_no_other_caller(before: Desk, after: Desk, caller: CallerId) -> Bool {
+  every other: CallerId {
+    other == caller or identical(after.callers.get(other), before.callers.get(other))
+  }
+}
+
+// Nobody has been hung up on, and no notice has left an outbox.
+pub spec fn keeps_callers(before: Desk, after: Desk) -> Bool {
+  every caller: CallerId {
+    if before.taken_by(caller) is some(taken) { after.taken_by(caller) == taken }
+  }
 }
 
 // ## The history that the claims speak of

@@ -3,7 +3,10 @@ import shared_state { SharedState, Table, Tx, Visitor }
 import tasks
 import ./analyzer { Analyzer, BatchSize, Event, Job, Outcome, Verdict }
 import ./chart { is_in_control }
-import ./desk { CallerId, Desk, Notice, are_recalled, are_released }
+import ./desk {
+  CallerId, Desk, Notice, are_recalled, are_released, changes_no_other_caller, keeps_callers,
+  takes_all_notices, takes_order,
+}
 import ./reference { Component }
 import ./sample { Sample, Ticket, Word }
 
@@ -56,6 +59,14 @@ pub type Lab {
     }
   }
 
+  // Only an analyzer's reply adds a notice, and only a caller's own session takes one or hangs up.
+  claim every method except [finish_job] {
+    every caller: CallerId {
+      @desk.taken_by(caller) is none or @desk.notices_for(caller) == (old @desk).notices_for(caller)
+    }
+  }
+  claim every method except [take_notices, remove_caller] { keeps_callers(old @desk, @desk) }
+
   // Every analyzer has the lab's batch size.
   claim every method { @batch == old @batch }
   claim every name: Word {
@@ -88,12 +99,22 @@ pub fn new(batch: BatchSize) -> SharedState<Lab> { shared_state.new(Lab(batch), 
 
 // ## Operators
 
-pub fn Lab.add_caller(edit self) -> CallerId { @desk.add_caller() }
+pub fn Lab.add_caller(edit self) -> CallerId {
+  claim (old @desk).taken_by(result) is none and @desk.taken_by(result) == []
 
-pub fn Lab.remove_caller(edit self, caller: CallerId) { @desk.remove_caller(caller) }
+  @desk.add_caller()
+}
+
+pub fn Lab.remove_caller(edit self, caller: CallerId) {
+  claim changes_no_other_caller(old @desk, @desk, caller) and @desk.taken_by(caller) is none
+
+  @desk.remove_caller(caller)
+}
 
 // Returns none if the caller or the lab has too many open requests.
 pub fn Lab.submit(edit self, edit tx: Tx, caller: CallerId, label: Word) -> Ticket? {
+  claim takes_order(old @desk, @desk, caller, label, result)
+
   ticket = try @desk.submit(caller, label)
   tx.wake_all(work_changed)
   ticket
@@ -101,7 +122,12 @@ pub fn Lab.submit(edit self, edit tx: Tx, caller: CallerId, label: Word) -> Tick
 
 pub fn Lab.has_notices(self, caller: CallerId) -> Bool { @desk.has_notices(caller) }
 
-pub fn Lab.take_notices(edit self, caller: CallerId) -> List<Notice> { @desk.take_notices(caller) }
+pub fn Lab.take_notices(edit self, caller: CallerId) -> List<Notice> {
+  claim changes_no_other_caller(old @desk, @desk, caller)
+  claim takes_all_notices(old @desk, @desk, caller, result)
+
+  @desk.take_notices(caller)
+}
 
 // ## Analyzers
 

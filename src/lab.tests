@@ -27,6 +27,20 @@ fn Lab.connect_and_qualify(edit self, name: Word) -> Session {
   session
 }
 
+test "a final answer frees a place in its caller's quota, and a recall doesn't" {
+  var lab = Lab(batch: 5), tx = Tx.for_test()
+  session = lab.connect_and_qualify("xrf-1")
+  ann = lab.add_caller()
+  for _ in 0..1000 { _ = lab.submit(edit tx, ann, "meal") }
+
+  (closing, freed) = each((good, 5), (far_off, 0))
+  for _ in 0..5 { expect lab.run_job(session, good) is :sample(_) }
+  expect lab.submit(edit tx, ann, "meal") is none
+  expect lab.run_job(session, closing) == :check
+  for _ in 0..freed { expect lab.submit(edit tx, ann, "meal") is not none }
+  expect lab.submit(edit tx, ann, "meal") is none
+}
+
 test "a recalled sample waits for another analyzer, and then goes ahead of newer ones" {
   var lab = Lab(batch: 5), tx = Tx.for_test()
   first = lab.connect_and_qualify("xrf-1")
