@@ -279,6 +279,59 @@ test "the log tells the lab which analyzer needs attention" {
   })
 }
 
+// ## What others can see
+
+// Every byte that Bob gets is fixed, refusals included, however Ann's sample varies.
+test "an operator can't tell what another's sample is, or how it came out" {
+  with_relay(() => {
+    label = each("meal", "dust", "ref", "x".repeat(64))
+    reply = each("result 4 CaO=43 SiO2=14", "result 4 CaO=-1000000 SiO2=0", "unable 4")
+    _ = send("ann", "measure {label}\n")
+    expect send("bob", "measure meal\n") == "queued 2 meal\n"
+    _ = qualify("xrf-1")
+    _ = send("xrf-1", "{reply}\n")
+    _ = send("xrf-1", "result 5 CaO=40 SiO2=12\n")
+
+    (closing, notice) = each(
+      (good, "final 2 meal xrf-1 CaO=40 SiO2=12"),
+      (far_off, "recalled 2 meal xrf-1 large-error CaO"),
+    )
+    _ = send("xrf-1", "result 6 {closing}\n")
+    expect receive("bob") == "{notice}\n"
+
+    // A caller who comes after she has gone takes over nothing of hers.
+    close("ann")
+    expect send("bob-again", "measure meal\n") == "queued 3 meal\n"
+    expect send("bob", "final 1\n") == "bye bad-line\n"
+    expect send("bob-again", "analyzer secret-token-of-xrf-2\n") == "bye bad-line\n"
+  })
+}
+
+test "an operator can't tell what a held or recalled reading was" {
+  with_relay(() => {
+    _ = send("ann", "measure meal\n")
+    _ = qualify("xrf-1")
+    _ = send("xrf-1", each("result 4 CaO=47 SiO2=14\n", "result 4 CaO=0 SiO2=9\n", "unable 4\n"))
+    expect send("ann", "measure dust\n") == "queued 2 dust\n"
+
+    _ = send("xrf-1", "result 5 CaO={each(60, 68, 1_000_000)} SiO2=21\n")
+    expect receive("ann") == "recalled 1 meal xrf-1 large-error CaO\n"
+  })
+}
+
+test "a wrong token is refused in the same words however close it is, and disturbs nobody" {
+  with_relay(() => {
+    _ = send("ann", "measure meal\n")
+    expect qualify("xrf-1") == "measure 4 meal\n"
+
+    token = "secret-token-of-xrf-1"
+    guess = each("", "xrf-1", token[..20], "{token}1", "xrf-1:{token}", token.upper_ascii())
+    expect send("stranger", "analyzer {guess}\n") == "bye bad-token\n"
+    expect send("xrf-1", "result 4 CaO=43 SiO2=14\n") == "measure 5 ref\n"
+    expect not server_log(0).any(line => line.contains("secret-token"))
+  })
+}
+
 // ## Starting and stopping
 
 test "a shutdown doesn't wait for an analyzer, or release what's held" {
