@@ -359,6 +359,30 @@ test "a restart doesn't clear a failure" {
   })
 }
 
+test "the batch size and both timers follow their options, and have the README's defaults" {
+  (options, batch, recheck, timeout) =
+    each(("", 5, 5m, 10m), ("--batch 1 --recheck 2m --analysis-timeout 3m", 1, 2m, 3m))
+  settings = usual_settings[..5] + options.words().map(word => Text(word))
+  scenarios.run(main, settings: settings, files: [("reference.json", reference_json)], () => {
+    expect qualify("xrf-1") == ""
+    wait(recheck - 10s)
+    expect receive("xrf-1") == ""
+    wait(10s)
+    expect receive("xrf-1") == "measure 4 ref\n"
+
+    _ = send("ann", "measure meal\n".repeat(6))
+    for job in 4..4 + batch {
+      expect send("xrf-1", "result {job} {good}\n") == "measure {job + 1} meal\n"
+    }
+
+    expect send("xrf-1", "result {4 + batch} {good}\n") == "measure {5 + batch} ref\n"
+    wait(timeout - 10s)
+    expect receive("xrf-1") == ""
+    wait(10s)
+    expect receive("xrf-1") == "bye timeout\n"
+  })
+}
+
 test "a bad setting is refused at startup" {
   with_relay(() => {
     usual = "--listen 127.0.0.1:8091 --reference reference.json"
@@ -415,5 +439,33 @@ test "while an analyzer drifts or hangs up, each caller gets just their own true
     )
     expect ann.sorted() == [1, 2, 3, 4].map(n => "{n} CaO={n}")
     expect bob.sorted() == [5, 6, 7].map(n => "{n} CaO={n}")
+  })
+}
+
+test "if an analyzer dials in again just as it sends its closing check, there's one answer" {
+  with_relay(() => {
+    _ = send("ann", "measure meal\n")
+    _ = qualify("xrf-1")
+    expect send("xrf-1", "result 4 CaO=43 SiO2=14\n") == "measure 5 ref\n"
+    simulate(
+      only: [],
+      () => tasks.all(
+        () => { _ = send("xrf-1", "result 5 {good}\n") },
+        () => sign_in("new", "xrf-1"),
+      ),
+    )
+
+    // Either the check came in time, or the sample is measured again.
+    told = receive("ann")
+    next_job = send("new", "result 1 {good}\n")
+    if told.is_empty() {
+      expect next_job == "measure 2 meal\n"
+      _ = send("new", "result 2 CaO=44 SiO2=14\n")
+      _ = send("new", "result 3 {good}\n")
+      expect receive("ann") == "final 1 meal xrf-1 CaO=44 SiO2=14\n"
+    } else {
+      expect told == "final 1 meal xrf-1 CaO=43 SiO2=14\n"
+      expect next_job == "" and receive("ann") == ""
+    }
   })
 }
