@@ -172,6 +172,9 @@ pub fn Lab.disconnect(edit self, edit tx: Tx, session: Session) {
 }
 
 pub fn Lab.is_current(self, session: Session) -> Bool {
+  claim result
+    == (@stations.get(session.name) is some(station) and station.session_id == session.id)
+
   @stations.at(session.name).session_id == session.id
 }
 
@@ -196,8 +199,15 @@ pub fn Lab.start_job(edit self, session: Session, is_check_due: Bool) -> Job? {
   claim if fails { identical(self, old self) }
   claim changes_no_other_station(old self, self, session.name)
 
-  // The job that's returned is the one that the analyzer's next reply will be put down to.
-  claim if succeeds and result is some(job) { @analyzer(session.name)?.job == job }
+  // A job starts just when it's returned, and an analyzer that has answers held isn't left idle.
+  claim if succeeds and (old self).analyzer(session.name) is some(was) {
+    @analyzer(session.name)?.job == (result else was.job)
+      and if was.job is none {
+        was.samples().is_empty() or result is not none
+      } else {
+        result is none
+      }
+  }
 
   // A sample only goes to a trusted analyzer with room in its batch, and never ahead of a due
   // check.
