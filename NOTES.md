@@ -40,4 +40,5 @@
   equals the reading before ends a trend.
 - A line may be 4096 bytes. A client has 60 seconds to send its first line or finish a later one,
   and is dropped if it reads nothing for that long while the relay is trying to write.
-- Tickets start again from 1 after a restart.
+- Tickets count up across all callers, so an operator can tell how many requests others have made.
+  They start again from 1 after a restart.

@@ -78,27 +78,57 @@ to and including the latest. Errors are measured from the certified amount.
 | `run` | On the same side, the last 2 are off by more than 2 sd, the last 4 by more than 1 sd, or the last 10 at all |
 | `trend` | The last 7 rise, or fall, at every step |
 
-If there are several faults, the one that's reported is in the first such component of the reference,
-and is the first in this table. A new or failed analyzer gets only the reference until it has passed
-three checks in a row.
+If there are several faults, the one that's reported is in the reference's first such component, and
+is the first in this table.
+
+A new or failed analyzer gets only the reference until it has passed three checks in a row.
 
 ## What's proved, and what's tested
-Proved, for each analyzer and any order of jobs, replies and disconnections:
+The proofs cover any number of operators and analyzers, and any order of requests, jobs, replies and
+disconnections.
+
+**Proved of checks**
 - A check passes exactly when it has a reading and no component breaks a rule above, going by all of
   that analyzer's reference readings. So nothing more than 3 sd off ever passes.
-- An answer becomes final only at a passing check, and only if the check before it passed too, with
-  no disconnection in between. A passing check releases all the answers since the one before.
-- A failed check recalls exactly the answers since the last good one, apart from any that a
-  disconnection had already put back in line.
+- A failed check names the first component at fault and the first rule that it breaks, and says
+  `no-reading` just when there was none.
+- At most `--batch` answers lie between two checks, and a check that's due comes before the next
+  sample. Working out when one is due is only tested.
+
+**Proved of analyzers**
 - An analyzer is given a real sample only if its last three checks passed, and the latest was on
   this connection.
+- Only its own replies change its chart and its count of passes, so it keeps both when it dials in
+  again. A connection that has been replaced can't change anything.
+- A reply is accepted only if it has the job's number, and each amount is put down to the component
+  whose name it follows.
 
-Only tested, against a model of the rules, in simulated scenes and on real sockets:
-- Each reply is put down to the right analyzer and job, and an analyzer keeps its record when it
-  dials in again.
-- A recalled sample goes to another analyzer, no sample is lost, and each final answer reaches its
-  own caller once.
-- Reading and writing the lines, tokens, timers, quotas and shutdown.
+**Proved of answers**
+- An answer becomes final only at a passing check, and only if the same analyzer's check before it
+  passed too, with no disconnection in between. A passing check releases all the answers since the
+  one before, each as it was measured for its sample.
+- A failed check recalls exactly the answers since the last good one, apart from any that a
+  disconnection had already put back in line. Each caller is told the check's reason.
+- A recalled sample is never with the analyzer that it was last recalled from. Any other that's
+  trusted and has room in its batch, with no check due, is given the oldest sample that may go to
+  it.
+- While its caller stays connected, a sample is waiting in line, is with exactly one connected
+  analyzer, or has had exactly one final answer. Nobody else is told anything about it.
+- A request is refused only at a quota. The count behind a caller's quota is only tested.
+
+**Where the proofs stop.** They cover the shared state, up to the notices that a caller's connection
+takes from it, and the reading of an analyzer's reply. They don't say that an answer ever comes,
+which takes a sound analyzer, or that nothing panics. A panic in a change to the shared state undoes
+that change and ends one connection. That a reply has a job to answer, and an amount for each
+component on the chart, is checked at run time.
+
+**Only tested,** against a model of the rules, in simulated scenes and on real sockets:
+- Each connection acts for its own caller or analyzer, wakes when there's something to send, and
+  tells the lab when it ends.
+- Jobs and notices are written correctly, and operators' lines are read correctly.
+- What an operator is sent doesn't depend on another's labels or readings, or on a held or recalled
+  reading.
+- Tokens, options, timers and shutdown.
 
 ## The code
 | In src/ | Job |
