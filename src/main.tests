@@ -262,6 +262,31 @@ test "an analyzer that goes silent loses its sample to another" {
   })
 }
 
+// Dials in, and answers every job until it's given `label`, on which it stays silent.
+fn work_until_stuck_on(label: Str, connection: Str) {
+  var input = send(connection, "analyzer secret-token-of-xrf-1\n")
+  while input.lines().last() is some(line) and line.words().list() is ["measure", job, asked] {
+    if asked == label { break }
+    input = send(connection, "result {job} {good}\n")
+  }
+
+  wait(10m)
+  expect receive(connection) == "bye timeout\n"
+}
+
+test "a sample that always hangs the analyzer doesn't keep others from their answers" {
+  with_relay(() => {
+    _ = send("ann", "measure meal\n")
+    _ = send("bob", "measure lump\n")
+    _ = send("cy", "measure dust\n")
+    for attempt in 0..3 { work_until_stuck_on("lump", "attempt-{attempt}") }
+
+    expect receive("ann") == "final 1 meal xrf-1 {good}\n"
+    expect receive("cy") == "final 3 dust xrf-1 {good}\n"
+    expect receive("bob") == ""
+  })
+}
+
 test "the log tells the lab which analyzer needs attention" {
   with_relay(() => {
     _ = send("ann", "measure meal\n")
