@@ -7,6 +7,9 @@
 - **What if there is no other analyzer for a doubtful sample?** Its caller waits for one, with no
   time limit. The sample doesn't go back to the analyzer that it was last recalled from, even once
   that has recovered. So in a lab with one analyzer, the operator has to ask again.
+- **When should the relay give up on a sample?** It never does. One that hangs or disconnects every
+  analyzer is tried again at each turn until its caller hangs up, and can take up an analyzer for
+  `--analysis-timeout` each time. Its caller isn't told. Giving up would need a new kind of notice.
 - **Should anything outlive a restart?** Nothing is saved. So that a restart can't clear a failure,
   an analyzer that the relay hasn't seen has to pass three checks too. A run or a trend that was
   building up is forgotten.
@@ -21,9 +24,12 @@
 5. If my answer is recalled, my sample goes to another analyzer while I wait.
 6. While I stay connected my sample isn't lost, and I get one final answer for it, which is the one
    that was measured for it. Nobody else gets it.
+7. Another sample that hangs, disconnects or spoils every analyzer doesn't keep mine from its answer.
 
 ## Other rules
-- The oldest waiting sample goes first, so a recalled one goes ahead of newer ones.
+- Samples go first come, first served. One that comes back, by a recall or a disconnection, keeps its
+  place the first time. After that it goes behind those that were waiting when it was last handed
+  out, and an analyzer's held answers get their closing check before it's given that sample.
 - When no sample is waiting for an analyzer, its closing check comes at once, even if the batch isn't
   full. One check closes a batch and opens the next.
 - Operators never see a held or recalled reading.

@@ -109,9 +109,10 @@ disconnections.
   one before, each as it was measured for its sample.
 - A failed check recalls exactly the answers since the last good one, apart from any that a
   disconnection had already put back in line. Each caller is told the check's reason.
-- A recalled sample is never with the analyzer that it was last recalled from. Any other that's
-  trusted and has room in its batch, with no check due, is given the oldest sample that may go to
-  it.
+- A recalled sample is never with the analyzer that it was last recalled from.
+- A trusted analyzer with room in its batch and no check due is given the first sample in line that
+  may go to it. If that sample has come back twice, any held answers get their closing check first.
+- A new sample joins the back of the line. One that comes back keeps its place only the first time.
 - While its caller stays connected, a sample is waiting in line, is with exactly one connected
   analyzer, or has had exactly one final answer. Nobody else is told anything about it.
 - A request is refused only at a quota. The count behind a caller's quota is only tested.
@@ -125,6 +126,7 @@ component on the chart, is checked at run time.
 **Only tested,** against a model of the rules, in simulated scenes and on real sockets:
 - Each connection acts for its own caller or analyzer, wakes when there's something to send, and
   tells the lab when it ends.
+- A sample that makes trouble for every analyzer doesn't keep the others from their answers.
 - Jobs and notices are written correctly, and operators' lines are read correctly.
 - What an operator is sent doesn't depend on another's labels or readings, or on a held or recalled
   reading.

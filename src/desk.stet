@@ -24,15 +24,22 @@ type Caller {
 pub data Request {
   sample: Sample,
   caller: CallerId,
+  place: Int,            // Its place in line. The lowest goes first.
+  tries: Int = 0,        // How many times it has been handed to an analyzer.
   holder: Word? = none,  // The analyzer that has the sample, or whose answer for it is held.
   recalled_from: Word? = none,
 }
+
+// If a sample comes back once, that's put down to its analyzer. If it comes back again, the sample
+// itself may be the cause, and it mustn't go on holding up the others.
+pub fn Request.is_suspect(self) -> Bool { @tries >= 2 }
 
 pub type Desk {
   callers: Table<CallerId, Caller> = Table(),
   requests: Table<Ticket, Request> = Table(),
   last_caller: CallerId = 0,
   last_ticket: Ticket = 0,
+  last_place: Int = 0,
 
   // Every request that was ever accepted.
   pub readonly orders: ProofOnly<SpecMap<Ticket, Order>> = proof_only(SpecMap<Ticket, Order>()),
@@ -69,6 +76,11 @@ pub type Desk {
         and @orders.get(ticket) == Order { sample: request.sample, caller: request.caller }
         and @callers.has(request.caller)
     }
+  }
+
+  // A new place is behind all the others.
+  claim every ticket: Ticket {
+    if @requests.get(ticket) is some(request) { request.place <= @last_place }
   }
 
   // No id is used twice.
@@ -149,9 +161,10 @@ pub fn Desk.submit(edit self, caller: CallerId, label: Word) -> Ticket? {
 
   @callers.at_to_edit(caller).open_requests += 1
   @last_ticket += 1
+  @last_place += 1
   asked = Sample { ticket: @last_ticket, label }
   @orders = proof_only(@orders.with_entry(@last_ticket, Order { sample: asked, caller }))
-  @requests.put(@last_ticket, Request { sample: asked, caller })
+  @requests.put(@last_ticket, Request { sample: asked, caller, place: @last_place })
   @last_ticket
 }
 
@@ -173,14 +186,11 @@ pub fn Desk.take_notices(edit self, caller: CallerId) -> List<Notice> {
 
 // ## Samples
 
-// The oldest waiting sample that may go to this analyzer.
-pub fn Desk.next_sample(self, analyzer_name: Word) -> Sample? {
-  claim if result is some(sample) {
-    @request(sample.ticket)?.sample == sample and @is_waiting_for(sample.ticket, analyzer_name)
-  }
-
+// The first request in line that may go to this analyzer.
+pub fn Desk.next_request(self, analyzer_name: Word) -> Request? {
+  claim if result is some(request) { @is_first_for(request, analyzer_name) }
   claim every ticket: Ticket {
-    if @is_waiting_for(ticket, analyzer_name) { result is some(sample) and sample.ticket <= ticket }
+    if @is_waiting_for(ticket, analyzer_name) { result is not none }
   }
 
   tickets = @requests.keys_where(
@@ -191,18 +201,22 @@ pub fn Desk.next_sample(self, analyzer_name: Word) -> Sample? {
     if @is_waiting_for(ticket, analyzer_name) { tickets.has(ticket) }
   }
 
-  @requests.at(try tickets.min()).sample
+  @requests.at(try tickets.min_by(ticket => @requests.at(ticket).place))
 }
 
 pub fn Desk.hand_out(edit self, ticket: Ticket, analyzer_name: Word) {
   proved require @is_waiting_for(ticket, analyzer_name)
-  claim (old self).request(ticket) is some(was)
-    and @request(ticket) == Request { ..was, holder: analyzer_name }
-  claim every other: Ticket {
-    other == ticket or @request(other) == (old self).request(other)
-  }
+  claim is_handed_out(old self, self, ticket, analyzer_name)
 
-  @requests.at_to_edit(ticket).holder = analyzer_name
+  edit request = @requests.at_to_edit(ticket)
+  request.holder = analyzer_name
+  request.tries += 1
+
+  // If this try goes wrong too, the samples that are waiting now go first.
+  if request.is_suspect() {
+    @last_place += 1
+    request.place = @last_place
+  }
 }
 
 // This and the next two pass over any sample whose caller has hung up.
@@ -271,6 +285,17 @@ fn Desk.recall(edit self, edit tx: Tx, sample: Sample, analyzer_name: Word, fail
 
 // ## What becomes of some samples' requests, while all the others stay as they were
 
+// It keeps its place in line through its first try, and goes to the back at each later one.
+pub spec fn is_handed_out(before: Desk, after: Desk, ticket: Ticket, analyzer_name: Word) -> Bool {
+  before.request(ticket) is some(was)
+    and after.request(ticket) is some(now)
+    and now == Request { ..was, holder: analyzer_name, tries: was.tries + 1, place: now.place }
+    and (if was.tries < 1 { now.place == was.place } else { after.is_last(now) })
+    and every other: Ticket {
+      other == ticket or after.request(other) == before.request(other)
+    }
+}
+
 pub spec fn are_put_back(before: Desk, after: Desk, samples: [Sample]) -> Bool {
   every ticket: Ticket {
     after.request(ticket)
@@ -330,7 +355,8 @@ spec fn has_ticket(samples: [Sample], ticket: Ticket) -> Bool {
 
 // ## What becomes of callers
 
-// A request is refused only at a quota. Otherwise it gets a new ticket, and waits in line.
+// A request is refused only at a quota. Otherwise it gets a new ticket, and joins the back of the
+// line.
 pub spec fn takes_order(
   before: Desk,
   after: Desk,
@@ -345,7 +371,9 @@ pub spec fn takes_order(
   not is_full
     and not before.orders.has(ticket)
     and after.orders == before.orders.with_entry(ticket, Order { sample, caller })
-    and after.request(ticket) == Request { sample, caller }
+    and after.request(ticket) is some(request)
+    and request == Request { sample, caller, place: request.place }
+    and after.is_last(request)
 }
 
 // The notices are all those that the caller hadn't had yet, in order.
@@ -388,6 +416,24 @@ pub spec fn Desk.is_waiting_for(self, ticket: Ticket, analyzer_name: Word) -> Bo
   @requests.get(ticket) is some(request)
     and request.holder is none
     and request.recalled_from != analyzer_name
+}
+
+// Whether this request may go to this analyzer, and no other that may is ahead of it.
+pub spec fn Desk.is_first_for(self, first: Request, analyzer_name: Word) -> Bool {
+  @request(first.sample.ticket) == first
+    and @is_waiting_for(first.sample.ticket, analyzer_name)
+    and every ticket: Ticket {
+      if @is_waiting_for(ticket, analyzer_name) and @request(ticket) is some(other) {
+        first.place <= other.place
+      }
+    }
+}
+
+// Whether every other request is ahead of this one.
+spec fn Desk.is_last(self, last: Request) -> Bool {
+  every ticket: Ticket {
+    if ticket != last.sample.ticket and @request(ticket) is some(other) { other.place < last.place }
+  }
 }
 
 // What a caller's session has taken to send, or none if they aren't connected.

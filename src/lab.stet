@@ -4,8 +4,8 @@ import tasks
 import ./analyzer { Analyzer, BatchSize, Event, Job, Outcome, Verdict }
 import ./chart { is_in_control }
 import ./desk {
-  CallerId, Desk, Notice, are_recalled, are_released, changes_no_other_caller, keeps_callers,
-  takes_all_notices, takes_order,
+  CallerId, Desk, Notice, are_recalled, are_released, changes_no_other_caller, is_handed_out,
+  keeps_callers, takes_all_notices, takes_order,
 }
 import ./reference { Component }
 import ./sample { Sample, Ticket, Word }
@@ -185,12 +185,23 @@ fn Lab.end_session(edit self, edit tx: Tx, name: Word) {
   tx.wake_all(work_changed)
 }
 
+// The sample to offer this analyzer now.
+fn Lab.next_sample(self, name: Word) -> Sample? {
+  worker = @stations.at(name).analyzer
+  if not worker.has_recovered() { return none }  // This only saves a search of the line.
+  request = try @desk.next_request(name)
+
+  // Held answers get their closing check first, so that a suspect can't take them down with it.
+  if request.is_suspect() and worker.held_count() > 0 { return none }
+  request.sample
+}
+
 pub fn Lab.has_job_for(self, session: Session) -> Bool {
   claim every ticket: Ticket {
     if @could_measure(session.name, ticket) { result }
   }
 
-  waiting = @desk.next_sample(session.name)
+  waiting = @next_sample(session.name)
   @stations.at(session.name).analyzer.next_job(waiting, is_check_due: false) is not none
 }
 
@@ -219,16 +230,28 @@ pub fn Lab.start_job(edit self, session: Session, is_check_due: Bool) -> Job? {
     result == :check
   }
 
-  // Otherwise such an analyzer is given the oldest sample that may go to it, recalled or not.
+  // It's the first in line that may go there. If it has come back twice, no answer is held there.
+  claim if succeeds and result is some(:sample(sample)) {
+    (old @desk).request(sample.ticket) is some(request)
+      and (old @desk).is_first_for(request, session.name)
+      and is_handed_out(old @desk, @desk, sample.ticket, session.name)
+      and if request.tries >= 2 { (old self).holds_nothing(session.name) }
+  }
+
+  // With no check due, such an analyzer is given that sample, or the check that has to come first.
   claim every ticket: Ticket {
     if succeeds and not is_check_due and (old self).could_measure(session.name, ticket) {
-      result is some(:sample(sample)) and sample.ticket <= ticket
+      result is some(:sample(_))
+        or (result == :check
+          and not (old self).holds_nothing(session.name)
+          and (old @desk).next_request(session.name) is some(first)
+          and first.tries >= 2)
     }
   }
 
   if not @is_current(session) { fail Replaced {} }
 
-  waiting = @desk.next_sample(session.name)
+  waiting = @next_sample(session.name)
   job = try @stations.at_to_edit(session.name).analyzer.start_next_job(waiting, is_check_due)
   if job is :sample(sample) { @desk.hand_out(sample.ticket, session.name) }
   job
@@ -295,6 +318,8 @@ pub fn Lab.finish_job(edit self, edit tx: Tx, session: Session, outcome: Outcome
 spec fn Lab.could_measure(self, name: Word, ticket: Ticket) -> Bool {
   @analyzer(name) is some(found) and found.is_ready() and @desk.is_waiting_for(ticket, name)
 }
+
+spec fn Lab.holds_nothing(self, name: Word) -> Bool { @analyzer(name)?.held_count() == 0 }
 
 spec fn Lab.analyzer(self, name: Word) -> Analyzer? { @stations.get(name)?.analyzer }
 

@@ -61,6 +61,24 @@ test "a recalled sample waits for another analyzer, and then goes ahead of newer
   expect lab.take_notices(ann) is [:final(_, "xrf-2")]
 }
 
+test "a sample keeps its place once, and then goes to the back and begins a batch" {
+  var lab = Lab(batch: 5), tx = Tx.for_test()
+  var session = lab.connect_and_qualify("xrf-1")
+  ann = lab.add_caller()
+  for label in ["meal", "dust"] { _ = lab.submit(edit tx, ann, label) }
+  for _ in 0..2 {
+    expect lab.run_job(session, good) is :sample(Sample { label: "meal", .. })
+    session = lab.connect(edit tx, "xrf-1", cement.components)
+    expect lab.run_job(session, good) == :check
+  }
+
+  _ = lab.submit(edit tx, ann, "clinker")
+  expect lab.run_job(session, good) is :sample(Sample { label: "dust", .. })
+  expect lab.run_job(session, good) == :check
+  expect lab.run_job(session, good) is :sample(Sample { label: "meal", .. })
+  expect lab.run_job(session, good) is :sample(Sample { label: "clinker", .. })
+}
+
 test "a session that has been replaced can't change anything" {
   var lab = Lab(batch: 5), tx = Tx.for_test()
   stale = lab.connect_and_qualify("xrf-1")

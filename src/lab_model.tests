@@ -55,13 +55,13 @@ fn Bench.judge(edit self, condition: Condition) -> Text? {
   faults.first()
 }
 
-type Order { caller: CallerId, bench: Int? = none, recalled_from: Int? = none }
+type Order { caller: CallerId, tries: Int = 0, bench: Int? = none, recalled_from: Int? = none }
 
 type Day {
   lab: Lab,
   callers: List<CallerId>,
   benches: List<Bench> = List.filled(3, Bench {}),
-  orders: Map<Ticket, Order> = Map(),
+  orders: Map<Ticket, Order> = Map(),  // in the order of the line
   expected: List<(CallerId, Text)> = [],
   measurements: Int = 0,
 }
@@ -113,17 +113,15 @@ fn Day.start_job(edit self, at: Index, is_check_due: Bool) {
 
   is_trusted = bench.has_opening_check and bench.passes_in_a_row >= 3
   has_room = bench.since_good_check.size < batch and not is_check_due
-  oldest = @orders
-    .filter_map((ticket, order) => if order.bench is none and order.recalled_from != at {
-      ticket
-    } else {
-      none
-    })
-    .min()
-  if is_trusted and has_room and oldest is some(ticket) {
-    expect job is some(:sample(sample)) and sample.ticket == ticket
-    edit order = @orders.get(ticket) else panic("it was just found")
-    order.bench = at
+  first = @orders.entry_list()
+    .first_where(each => each.value.bench is none and each.value.recalled_from != at)
+  if is_trusted
+      and has_room
+      and first is some(entry)
+      and (entry.value.tries < 2 or bench.since_good_check.is_empty()) {
+    expect job is some(:sample(sample)) and sample.ticket == entry.key
+    if entry.value.tries > 0 { @orders.retain((other, _) => other != entry.key) }
+    @orders[entry.key] = Order { ..entry.value, tries: entry.value.tries + 1, bench: at }
   } else {
     needs_check = not (is_trusted or bench.is_resting) or not bench.since_good_check.is_empty()
     expect job == if is_check_due or needs_check { some(Job.check) } else { none }
@@ -161,9 +159,9 @@ fn Day.settle(edit self, at: Index, condition: Condition) {
   bench.has_opening_check = has_passed
   bench.is_resting = not has_passed
   for (ticket, outcome) in replace(edit bench.since_good_check, []) {
-    caller = @orders.get(ticket)?.caller else continue
+    Order { caller, tries, .. } = @orders.get(ticket) else continue
     if failure is some(reason) {
-      @orders[ticket] = Order { caller, recalled_from: at }
+      @orders[ticket] = Order { caller, tries, recalled_from: at }
       @expected.push((caller, "recalled {ticket} {names[at]} {reason}"))
     } else {
       @orders.retain((other, _) => other != ticket)
