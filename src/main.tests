@@ -162,6 +162,19 @@ test "a doubtful answer is measured again elsewhere while its caller waits" {
   })
 }
 
+test "a reading of the reference that's off the scale fails the check" {
+  with_relay(() => {
+    _ = send("ann", "measure meal\n")
+    _ = qualify("xrf-1")
+    expect send("xrf-1", "result 4 CaO=47 SiO2=14\n") == "measure 5 ref\n"
+    expect send("xrf-1", "result 5 CaO=9.9e37 SiO2=21\n") == "bye bad-line\n"
+
+    sign_in("new", "xrf-1")
+    expect send("new", "result 1 {good}\n") == "measure 2 ref\n"
+    expect receive("ann") == "recalled 1 meal xrf-1 no-reading\n"
+  })
+}
+
 test "an answer isn't released by a check on a later connection" {
   with_relay(() => {
     _ = send("ann", "measure meal\n")
