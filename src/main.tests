@@ -175,6 +175,39 @@ test "a reading of the reference that's off the scale fails the check" {
   })
 }
 
+type Offset = Int where 0 <= it <= 23
+
+// The reply is a good one with a part replaced, and may be longer than a line can be.
+test "whatever an analyzer replies to the reference, the check passes or it fails" (
+  cut: (Offset, Offset),
+  junk: List<u8>,
+  is_too_long: Bool,
+) {
+  sound = "result 5 {good}"
+  padding = " ".repeat(if is_too_long { 5000 } else { 0 })
+  reply = concat([sound[..min(cut.0, cut.1)], junk, sound[max(cut.0, cut.1)..], padding, "\n"])
+  with_relay(() => {
+    _ = send("ann", "measure meal\n")
+    _ = qualify("xrf-1")
+    expect send("xrf-1", "result 4 CaO=43 SiO2=14\n") == "measure 5 ref\n"
+    _ = write_bytes("xrf-1", reply, 1s)
+
+    told = receive("ann")
+    _ = send("bob", "measure dust\n")
+    sign_in("new", "xrf-1")
+    if told == "final 1 meal xrf-1 CaO=43 SiO2=14\n" {
+      expect send("new", "result 1 {good}\n") == "measure 2 dust\n"
+    } else {
+      expect told.starts_with("recalled 1 meal xrf-1 ")
+      for job in 1..3 {
+        expect send("new", "result {job} {good}\n") == "measure {job + 1} ref\n"
+      }
+
+      expect send("new", "result 3 {good}\n") == "measure 4 dust\n"
+    }
+  })
+}
+
 test "an answer isn't released by a check on a later connection" {
   with_relay(() => {
     _ = send("ann", "measure meal\n")
