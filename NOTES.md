@@ -41,7 +41,8 @@
 - After a failed check, an analyzer rests until `--recheck` has passed or it dials in again. After a
   pass that doesn't yet complete its recovery, the next check comes at once.
 - Readings from failed checks stay on the chart, and count toward later runs and trends.
-- `unable` in reply to the reference is a failed check.
+- `unable` in reply to the reference is a failed check. So is a bad line, which also ends the
+  connection.
 - A reading exactly on a limit passes. One that equals the certified amount ends a run, and one that
   equals the reading before ends a trend.
 - A line may be 4096 bytes. A client has 60 seconds to send its first line or finish a later one,

@@ -81,6 +81,8 @@ to and including the latest. Errors are measured from the certified amount.
 If there are several faults, the one that's reported is in the reference's first such component, and
 is the first in this table.
 
+A check also fails, with `no-reading`, if the reply is `unable` or isn't a valid result.
+
 A new or failed analyzer gets only the reference until it has passed three checks in a row.
 
 ## What's proved, and what's tested
@@ -127,6 +129,7 @@ component on the chart, is checked at run time.
 - Each connection acts for its own caller or analyzer, wakes when there's something to send, and
   tells the lab when it ends.
 - A sample that makes trouble for every analyzer doesn't keep the others from their answers.
+- A reply to the reference that can't be read fails the check.
 - Jobs and notices are written correctly, and operators' lines are read correctly.
 - What an operator is sent doesn't depend on another's labels or readings, or on a held or recalled
   reading.

@@ -2,7 +2,7 @@
 import shared_state
 import server/auth_throttle
 import server/listener
-import ./analyzer { Job }
+import ./analyzer { Job, Outcome }
 import ./lab { Replaced, Session, Shared }
 import ./protocol
 import ./sample { Word }
@@ -46,11 +46,19 @@ fn run_jobs(edit connection: listener.Connection, session: Session, setup: Setup
     job = wait_for_job(edit connection, session, check_due_at)
     job_number += 1
     connection.send(protocol.format_job(job_number, job, setup.reference))
-    line = wait_for_reply(edit connection, session, setup.options.analysis_timeout)
-    outcome = protocol.parse_reply(line, job_number, setup.reference) else fail BadLine {}
-    shared_state.change(Shared, (lab, tx) => lab.finish_job(edit tx, session, outcome))
+    outcome = wait_for_reply(edit connection, session, job_number, setup) else {
+      // A check fails without a reading, or an analyzer could escape by being too far off to read.
+      if job is :check { finish_job(session, :unable) }
+      fail BadLine {}
+    }
+
+    finish_job(session, outcome)
     if job is :check { check_due_at = Clock.monotonic() + setup.options.recheck }
   }
+}
+
+fn finish_job(session: Session, outcome: Outcome) {
+  shared_state.change(Shared, (lab, tx) => lab.finish_job(edit tx, session, outcome))
 }
 
 fn wait_for_job(
@@ -79,19 +87,24 @@ fn wait_for_job(
   }
 }
 
+// Returns none if the analyzer sends a line that isn't a valid reply to this job.
 fn wait_for_reply(
   edit connection: listener.Connection,
   session: Session,
-  timeout: Duration,
-) -> List<u8> {
+  job_number: Int,
+  setup: Setup,
+) -> Outcome? {
   connection.mark_idle()
   woken_by = connection.wait_for_input_or(
     lab.work_changed,
-    timeout,
+    setup.options.analysis_timeout,
     () => shared_state.read(Shared, lab => not lab.is_current(session)),
   )
   match woken_by {
-    :input => connection.read_line(protocol.max_line_size)
+    :input => {
+      line = connection.read_line(protocol.max_line_size) catch :too_long { return none }
+      protocol.parse_reply(line, job_number, setup.reference)
+    }
     :condition_met => fail Replaced {}
     :timed_out => fail listener.EndReason.idle
   }

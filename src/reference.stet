@@ -8,7 +8,7 @@ pub const max_components = 40  // This many fit in a line, however long their na
 pub type Millionths = Decimal(6)
 
 // How much of a component there is, in whatever unit the lab uses. The range is far wider than any
-// true amount, so that a wild reading fails a check and isn't just refused as a bad line.
+// true amount, so that a wild reading is reported as a large error and not as a bad line.
 pub type Amount = Millionths where -1_000_000 <= it <= 1_000_000
 
 pub type StandardDeviation = Amount where it > 0
