@@ -2,19 +2,30 @@
 
 ## Open questions about the spec
 - **Which limits make a large error, a run or a trend?** The spec gives none. The relay uses the
-  usual Westgard rules (README.md lists them), on each component by itself.
+  Westgard rules that README.md lists, on each component by itself. They leave out the range rule,
+  so an analyzer that swings between 2.9 sd high and 2.9 sd low passes every check. With four
+  components, a sound analyzer fails about 3 checks in 100 by chance.
 - **When has an analyzer recovered?** After three passing checks in a row.
+- **Does a check that gets no reply fail?** No, since the network may be at fault. After a timeout
+  or a hang-up the held answers are discarded, and an analyzer that was in service needs only one
+  pass.
 - **What if there is no other analyzer for a doubtful sample?** Its caller waits for one, with no
   time limit. The sample doesn't go back to the analyzer that it was last recalled from, even once
   that has recovered. So in a lab with one analyzer, the operator has to ask again.
 - **When should the relay give up on a sample?** It never does. One that hangs or disconnects every
   analyzer is tried again at each turn until its caller hangs up, and can take up an analyzer for
   `--analysis-timeout` each time. Its caller isn't told. Giving up would need a new kind of notice.
-- **Should anything outlive a restart?** Nothing is saved. So that a restart can't clear a failure,
-  an analyzer that the relay hasn't seen has to pass three checks too. A run or a trend that was
-  building up is forgotten.
+- **Should anything outlive a restart?** Nothing is saved. An analyzer that the relay hasn't seen
+  has to pass three checks, like a failed one. But its chart is forgotten, so one that had failed
+  for a small steady bias is back in service, and its answers are released, until the run builds up
+  again.
 - **Who may call?** Analyzers need a token, since a failed one could otherwise come back under a new
-  name. Operators don't sign in.
+  name. Operators don't sign in, so anyone on the network can fill the lab's 10,000 places, or hold
+  so many connections open that analyzers are told `bye full`.
+- **May a sample have the reference's name as its label?** It may. The analyzer can't tell it from a
+  check, so the operator gets a reading of the reference, and that reading isn't judged.
+- **Should an operator who closes just their sending side still be answered?** They aren't, since it
+  looks like a hang-up. So `echo measure meal | nc -N …` gets `queued` and nothing more.
 
 ## Rules that must always hold
 1. I never get an answer as final unless its analyzer passed a check before it and a check after it.
@@ -24,16 +35,17 @@
 5. If my answer is recalled, my sample goes to another analyzer while I wait.
 6. While I stay connected my sample isn't lost, and I get one final answer for it, which is the one
    that was measured for it. Nobody else gets it.
-7. Another sample that hangs, disconnects or spoils every analyzer doesn't keep mine from its answer.
+7. Another sample that hangs, disconnects or spoils every analyzer doesn't keep mine from its
+   answer, as long as there's a second analyzer to take recalls.
 
 ## Other rules
-- Samples go first come, first served. One that comes back, by a recall or a disconnection, keeps its
-  place the first time. After that it goes behind those that were waiting when it was last handed
-  out, and an analyzer's held answers get their closing check before it's given that sample.
+- Samples go first come, first served. One that comes back, by a recall or a disconnection, keeps
+  its place the first time. After that it goes behind those that were waiting when it was last
+  handed out, and an analyzer's held answers get their closing check before it's given that sample.
 - When no sample is waiting for an analyzer, its closing check comes at once, even if the batch isn't
   full. One check closes a batch and opens the next.
 - Operators never see a held or recalled reading.
-- An operator who hangs up, or closes just their sending side, gives up their open requests.
+- An operator who hangs up, or sends a bad line, gives up their open requests.
 - If an analyzer disconnects or is dropped, its held answers are discarded. Those samples and the one
   in progress go back in line, with no `recalled` notice, and that analyzer may get them again.
 - Each connection of an analyzer begins with a check. A second connection with the same name takes

@@ -66,11 +66,12 @@ a reading replies `unable JOB`.
 | `final TICKET LABEL ANALYZER unable` | An analyzer that passed both checks couldn't measure it |
 
 Before the relay closes a connection it says `bye` and why: `bad-line`, `bad-token`, `try-later`,
-`replaced`, `timeout`, `full` or `stopping`.
+`replaced`, `timeout`, `full` or `stopping`. A client that closes its sending side is taken to have
+hung up, and is told nothing.
 
 ## What fails a check
-These are the Westgard rules. They apply to each component of one analyzer's reference readings, up
-to and including the latest. Errors are measured from the certified amount.
+These are the Westgard rules, without the range rule. They apply to each component of one analyzer's
+reference readings, up to and including the latest. Errors are measured from the certified amount.
 
 | Fault | Rule |
 |-|-|
@@ -91,7 +92,8 @@ disconnections.
 
 **Proved of checks**
 - A check passes exactly when it has a reading and no component breaks a rule above, going by all of
-  that analyzer's reference readings. So nothing more than 3 sd off ever passes.
+  that analyzer's reference readings since the relay started. So nothing more than 3 sd off ever
+  passes.
 - A failed check names the first component at fault and the first rule that it breaks, and says
   `no-reading` just when there was none.
 - At most `--batch` answers lie between two checks, and a check that's due comes before the next
@@ -99,7 +101,7 @@ disconnections.
 
 **Proved of analyzers**
 - An analyzer is given a real sample only if its last three checks passed, and the latest was on
-  this connection.
+  this connection. A check that got no reply doesn't count either way.
 - Only its own replies change its chart and its count of passes, so it keeps both when it dials in
   again. A connection that has been replaced can't change anything.
 - A reply is accepted only if it has the job's number, and each amount is put down to the component
@@ -128,7 +130,8 @@ component on the chart, is checked at run time.
 **Only tested,** against a model of the rules, in simulated scenes and on real sockets:
 - Each connection acts for its own caller or analyzer, wakes when there's something to send, and
   tells the lab when it ends.
-- A sample that makes trouble for every analyzer doesn't keep the others from their answers.
+- A sample that makes trouble for every analyzer doesn't keep the others from their answers, as long
+  as there's a second analyzer to take recalls.
 - A reply to the reference that can't be read fails the check.
 - Jobs and notices are written correctly, and operators' lines are read correctly.
 - What an operator is sent doesn't depend on another's labels or readings, or on a held or recalled
