@@ -1,31 +1,12 @@
 # Notes
 
 ## Open questions about the spec
-- **Which limits make a large error, a run or a trend?** The spec gives none. The relay uses the
-  Westgard rules that README.md lists, on each component by itself. They leave out the range rule,
-  so an analyzer that swings between 2.9 sd high and 2.9 sd low passes every check. With four
-  components, a sound analyzer fails about 3 checks in 100 by chance.
-- **When has an analyzer recovered?** After three passing checks in a row.
-- **Does a check that gets no reply fail?** No, since the network may be at fault. After a timeout
-  or a hang-up the held answers are discarded, and an analyzer that was in service needs only one
-  pass.
 - **What if there is no other analyzer for a doubtful sample?** Its caller waits for one, with no
   time limit. The sample doesn't go back to the analyzer that it was last recalled from, even once
   that has recovered. So in a lab with one analyzer, the operator has to ask again.
 - **When should the relay give up on a sample?** It never does. One that hangs or disconnects every
   analyzer is tried again at each turn until its caller hangs up, and can take up an analyzer for
   `--analysis-timeout` each time. Its caller isn't told. Giving up would need a new kind of notice.
-- **Should anything outlive a restart?** Nothing is saved. An analyzer that the relay hasn't seen
-  has to pass three checks, like a failed one. But its chart is forgotten, so one that had failed
-  for a small steady bias is back in service, and its answers are released, until the run builds up
-  again.
-- **Who may call?** Analyzers need a token, since a failed one could otherwise come back under a new
-  name. Operators don't sign in, so anyone on the network can fill the lab's 10,000 places, or hold
-  so many connections open that analyzers are told `bye full`.
-- **May a sample have the reference's name as its label?** It may. The analyzer can't tell it from a
-  check, so the operator gets a reading of the reference, and that reading isn't judged.
-- **Should an operator who closes just their sending side still be answered?** They aren't, since it
-  looks like a hang-up. So `echo measure meal | nc -N …` gets `queued` and nothing more.
 
 ## Rules that must always hold
 1. I never get an answer as final unless its analyzer passed a check before it and a check after it.
@@ -45,9 +26,12 @@
 - When no sample is waiting for an analyzer, its closing check comes at once, even if the batch isn't
   full. One check closes a batch and opens the next.
 - Operators never see a held or recalled reading.
-- An operator who hangs up, or sends a bad line, gives up their open requests.
+- An operator who hangs up, or sends a bad line, gives up their open requests. Closing the sending
+  side is hanging up, so `echo measure meal | nc -N …` gets `queued` and nothing more.
 - If an analyzer disconnects or is dropped, its held answers are discarded. Those samples and the one
   in progress go back in line, with no `recalled` notice, and that analyzer may get them again.
+- A check that gets no reply doesn't fail, since the network may be at fault. After a timeout or a
+  hang-up, an analyzer that was in service needs only one pass.
 - Each connection of an analyzer begins with a check. A second connection with the same name takes
   over from the first.
 - After a failed check, an analyzer rests until `--recheck` has passed or it dials in again. After a
@@ -57,6 +41,15 @@
   connection.
 - A reading exactly on a limit passes. One that equals the certified amount ends a run, and one that
   equals the reading before ends a trend.
+- There's no range rule, so an analyzer that swings between 2.9 sd high and 2.9 sd low passes every
+  check. With four components, a sound analyzer fails about 3 checks in 100 by chance.
+- A restart forgets everything, including the charts. Every analyzer then has to pass three checks,
+  but one that had failed for a small steady bias is back in service, and its answers are released,
+  until the run builds up again.
+- Operators don't sign in, so anyone on the network can fill the lab's 10,000 places, or hold so many
+  connections open that analyzers are told `bye full`.
+- A sample may have the reference's name. The analyzer can't tell it from a check, so the operator
+  gets a reading of the reference, and that reading isn't judged.
 - A line may be 4096 bytes. A client has 60 seconds to send its first line or finish a later one,
   and is dropped if it reads nothing for that long while the relay is trying to write.
 - Tickets count up across all callers, so an operator can tell how many requests others have made.
