@@ -350,6 +350,75 @@ test "the log tells the lab which analyzer needs attention" {
   })
 }
 
+// ## Samples that come back
+
+// These scenes use the example's reference sample, and the default batch.
+const example_reference: Str = embed "../reference.json"
+const certified = "CaO=64.2 SiO2=20.6 Al2O3=5.1 Fe2O3=3.05"
+const too_high = "CaO=64.6 SiO2=20.6 Al2O3=5.1 Fe2O3=3.05"
+const raw_mix = "CaO=43.1 SiO2=13.9 Al2O3=3.4 Fe2O3=2.1"
+
+fn with_example_relay(scene: fn()) {
+  settings = usual_settings[..5]
+  scenarios.run(main, settings: settings, files: [("reference.json", example_reference)], scene)
+}
+
+// An analyzer's end of its connection, with the job that it hasn't answered yet.
+type Bench { name: Text, job: (Text, Text)? = none }
+
+// Dials in, and passes this many checks.
+fn dial_in(name: Str, checks: Int) -> Bench {
+  var bench = Bench { name }
+  bench.say("analyzer secret-token-of-{name}\n")
+  bench.pass(checks)
+  bench
+}
+
+fn Bench.say(edit self, text: Str) {
+  for line in send(@name, text).lines() {
+    if line.words().list() is ["measure", number, label] { @job = (number, label) }
+  }
+}
+
+// The label of the sample that it has been asked to measure.
+fn Bench.given(edit self) -> Text? {
+  if @job is none { @say("") }
+  @job.map(job => job.1)
+}
+
+fn Bench.reply(edit self, label: Str, reading: Str) {
+  expect @given() == label
+  (number, _) = @job.take() else panic("it has a job")
+  @say("result {number} {reading}\n")
+}
+
+fn Bench.pass(edit self, checks: Int) {
+  for _ in 0..checks { @reply("ref-cement", certified) }
+}
+
+// Fails a check, rests, and passes three.
+fn Bench.fail_and_recover(edit self) {
+  @reply("ref-cement", too_high)
+  expect @given() is none
+  wait(5m)
+  @pass(3)
+}
+
+test "in a lab with one analyzer, a recalled sample goes back to it once it has recovered" {
+  with_example_relay(() => {
+    var first = dial_in("xrf-1", checks: 3)
+    _ = send("ann", "measure meal\n")
+    first.reply("meal", too_high)
+    first.fail_and_recover()
+    expect receive("ann") == "recalled 1 meal xrf-1 large-error CaO\n"
+
+    first.reply("meal", raw_mix)
+    expect receive("ann") == ""
+    first.pass(1)
+    expect receive("ann") == "final 1 meal xrf-1 {raw_mix}\n"
+  })
+}
+
 // ## What others can see
 
 // Every byte that Bob gets is fixed, refusals included, however Ann's sample varies.
