@@ -40,10 +40,7 @@ test "every harmless sample is answered, whatever the others do to analyzers" (
   paces: (Count, Count?, Count?),
 ) {
   var lab = Lab(batch), tx = Tx.for_test(), benches = List<Bench>()
-
-  // A recalled sample waits for another analyzer, so a lab that has recalls needs two.
-  second_pace = if effects.has(:spoils_next_check) { some(paces.1 else 1) } else { paces.1 }
-  for i, pace in [some(paces.0), second_pace, paces.2].filter_map(each => each) {
+  for i, pace in [some(paces.0), paces.1, paces.2].filter_map(each => each) {
     benches.push(Bench { session: lab.connect(edit tx, "xrf-{i}", cement.components), pace })
   }
 

@@ -43,6 +43,8 @@ type Bench {
   since_good_check: List<(Ticket, Outcome)> = [],
 }
 
+fn Bench.is_in_service(self) -> Bool { @has_opening_check and @passes_in_a_row >= 3 }
+
 // Returns the reason, if the check fails.
 fn Bench.judge(edit self, condition: Condition) -> Text? {
   :off_by(errors) = condition else return "no-reading"
@@ -111,7 +113,7 @@ fn Day.start_job(edit self, at: Index, is_check_due: Bool) {
   expect (job is not none) == (is_announced or is_check_due)
   @benches[at].job = job
 
-  is_trusted = bench.has_opening_check and bench.passes_in_a_row >= 3
+  is_trusted = bench.is_in_service()
   has_room = bench.since_good_check.size < batch and not is_check_due
   first = @orders.entry_list()
     .first_where(each => each.value.bench is none and each.value.recalled_from != at)
@@ -208,6 +210,15 @@ fn Day.compare_notices(edit self) {
   }
 }
 
+// However samples are shared out, the analyzers in service aren't all idle while one is waiting.
+fn Day.expect_no_standstill(self) {
+  in_service = @benches.filter(bench => bench.is_in_service())
+  if in_service.is_empty() or @orders.all((_, order) => order.bench is not none) { return }
+  expect in_service.any(
+    bench => bench.job is not none or (bench.session is some(session) and @lab.has_job_for(session))
+  )
+}
+
 fn Day.take_step(edit self, step: Step) {
   match step {
     :submit(at, count) => for _ in 0..count { @submit(@callers[at]) }
@@ -222,6 +233,7 @@ fn Day.take_step(edit self, step: Step) {
   }
 
   @compare_notices()
+  @expect_no_standstill()
 }
 
 test "callers are told just what the rules say, and all are answered in the end" (
