@@ -1,9 +1,6 @@
 # Notes
 
 ## Open questions about the spec
-- **What if there is no other analyzer for a doubtful sample?** Its caller waits for one, with no
-  time limit. The sample doesn't go back to the analyzer that it was last recalled from, even once
-  that has recovered. So in a lab with one analyzer, the operator has to ask again.
 - **When should the relay give up on a sample?** It never does. One that hangs or disconnects every
   analyzer is tried again at each turn until its caller hangs up, and can take up an analyzer for
   `--analysis-timeout` each time. Its caller isn't told. Giving up would need a new kind of notice.
@@ -13,11 +10,12 @@
 2. A failed check recalls exactly the answers that its analyzer gave since its last good check.
 3. A failed analyzer gets only reference samples until it recovers, even if it dials in again.
 4. A check never passes with a large error, a run or a trend in any component.
-5. If my answer is recalled, my sample goes to another analyzer while I wait.
+5. If my answer is recalled, my sample is measured again while I wait. It goes back to the analyzer
+   that it was last recalled from only when that has recovered and no other is in service.
 6. While I stay connected my sample isn't lost, and I get one final answer for it, which is the one
    that was measured for it. Nobody else gets it.
 7. Another sample that hangs, disconnects or spoils every analyzer doesn't keep mine from its
-   answer, as long as there's a second analyzer to take recalls.
+   answer, even in a lab with one analyzer.
 
 ## Other rules
 - Samples go first come, first served. One that comes back, by a recall or a disconnection, keeps

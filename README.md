@@ -3,7 +3,7 @@
 A TCP relay between a cement lab's analyzers and its kiln operators. It passes operators' samples to
 analyzers, slips in a reference sample of known composition, and holds each answer until the checks
 on both sides of it have passed. If a check fails, the answers since the last good one are recalled,
-and their samples go to another analyzer while the operators wait.
+and their samples are measured again while the operators wait.
 
 ## Running it
 Build it with `stet build`, and then:
@@ -61,7 +61,7 @@ a reading replies `unable JOB`.
 |-|-|
 | `queued TICKET LABEL` | The sample is in line. Any number of them, up to the quota, may be open at once |
 | `busy LABEL` | It was refused, since 1000 are open on this connection or 10,000 in the lab |
-| `recalled TICKET LABEL ANALYZER REASON` | Its answer was doubtful, and another analyzer will measure it. REASON is a fault and a component, as in `run CaO`, or `no-reading` |
+| `recalled TICKET LABEL ANALYZER REASON` | Its answer was doubtful, and the sample is back in line. REASON is a fault and a component, as in `run CaO`, or `no-reading` |
 | `final TICKET LABEL ANALYZER CaO=…` | The answer, which lies between two good checks |
 | `final TICKET LABEL ANALYZER unable` | An analyzer that passed both checks couldn't measure it |
 
@@ -85,6 +85,13 @@ is the first in this table.
 A check also fails, with `no-reading`, if the reply is `unable` or isn't a valid result.
 
 A new or failed analyzer gets only the reference until it has passed three checks in a row.
+
+## Samples that come back
+An analyzer is *in service* if it's connected and its last three checks passed, the latest on this
+connection. It may be busy or idle.
+
+A recalled sample waits for another analyzer, as long as one is in service. It goes back to the
+analyzer that it was last recalled from only when that one is in service and no other is.
 
 ## What's proved, and what's tested
 The proofs cover any number of operators and analyzers, and any order of requests, jobs, replies and
@@ -113,7 +120,8 @@ disconnections.
   one before, each as it was measured for its sample.
 - A failed check recalls exactly the answers since the last good one, apart from any that a
   disconnection had already put back in line. Each caller is told the check's reason.
-- A recalled sample is never with the analyzer that it was last recalled from.
+- A recalled sample is handed to the analyzer that it was last recalled from only when that one is
+  in service and no other is.
 - A trusted analyzer with room in its batch and no check due is given the first sample in line that
   may go to it. If that sample has come back twice, any held answers get their closing check first.
 - A new sample joins the back of the line. One that comes back keeps its place only the first time.
@@ -130,8 +138,8 @@ component on the chart, is checked at run time.
 **Only tested,** against a model of the rules, in simulated scenes and on real sockets:
 - Each connection acts for its own caller or analyzer, wakes when there's something to send, and
   tells the lab when it ends.
-- A sample that makes trouble for every analyzer doesn't keep the others from their answers, as long
-  as there's a second analyzer to take recalls.
+- A sample that makes trouble for every analyzer doesn't keep the others from their answers, even in
+  a lab with one analyzer.
 - A reply to the reference that can't be read fails the check.
 - Jobs and notices are written correctly, and operators' lines are read correctly.
 - What an operator is sent doesn't depend on another's labels or readings, or on a held or recalled

@@ -68,6 +68,13 @@ pub fn Analyzer.new(components: [Component], batch: BatchSize) -> Analyzer {
 
 pub fn Analyzer.has_recovered(self) -> Bool { @passes_needed == 0 }
 
+// Whether its last three checks passed, the latest on this connection.
+pub fn Analyzer.is_in_service(self) -> Bool {
+  claim result == is_trusted(@log)
+
+  @last_check is :passed and @has_recovered()
+}
+
 pub fn Analyzer.held_count(self) -> Size { @held.size }
 
 // The job to start now, if any. `waiting` is the next sample that this analyzer may be given.

@@ -61,11 +61,10 @@ pub type Desk {
     }
   }
 
-  // A sample is never with the analyzer that its caller was last told it was recalled from.
+  // A request remembers the analyzer that its caller was last told it was recalled from.
   claim every ticket: Ticket {
     if @requests.get(ticket) is some(request) and @callers.get(request.caller) is some(row) {
       request.recalled_from == last_recalled_from(row.notices(), ticket)
-        and (request.holder is none or request.holder != request.recalled_from)
     }
   }
 
@@ -186,26 +185,27 @@ pub fn Desk.take_notices(edit self, caller: CallerId) -> List<Notice> {
 
 // ## Samples
 
-// The first request in line that may go to this analyzer.
-pub fn Desk.next_request(self, analyzer_name: Word) -> Request? {
-  claim if result is some(request) { @is_first_for(request, analyzer_name) }
+// The first request in line that may go to this analyzer. One that was last recalled from it may go
+// back only if it `is_alone`, with no other analyzer in service.
+pub fn Desk.next_request(self, analyzer_name: Word, is_alone: Bool) -> Request? {
+  claim if result is some(request) { @is_first_for(request, analyzer_name, is_alone) }
   claim every ticket: Ticket {
-    if @is_waiting_for(ticket, analyzer_name) { result is not none }
+    if @is_waiting_for(ticket, analyzer_name, is_alone) { result is not none }
   }
 
   tickets = @requests.keys_where(
-    (_, request) => request.holder is none and request.recalled_from != analyzer_name
+    (_, request) => request.holder is none and (is_alone or request.recalled_from != analyzer_name)
   )
-  prove every ticket in tickets { @is_waiting_for(ticket, analyzer_name) }
+  prove every ticket in tickets { @is_waiting_for(ticket, analyzer_name, is_alone) }
   prove every ticket: Ticket {
-    if @is_waiting_for(ticket, analyzer_name) { tickets.has(ticket) }
+    if @is_waiting_for(ticket, analyzer_name, is_alone) { tickets.has(ticket) }
   }
 
   @requests.at(try tickets.min_by(ticket => @requests.at(ticket).place))
 }
 
 pub fn Desk.hand_out(edit self, ticket: Ticket, analyzer_name: Word) {
-  proved require @is_waiting_for(ticket, analyzer_name)
+  proved require @is_in_line(ticket)
   claim is_handed_out(old self, self, ticket, analyzer_name)
 
   edit request = @requests.at_to_edit(ticket)
@@ -411,19 +411,21 @@ pub spec fn Desk.was_ordered(self, sample: Sample) -> Bool {
 
 pub spec fn Desk.request(self, ticket: Ticket) -> Request? { @requests.get(ticket) }
 
+spec fn Desk.is_in_line(self, ticket: Ticket) -> Bool {
+  @requests.get(ticket) is some(request) and request.holder is none
+}
+
 // Whether this ticket's sample is in line, and may go to this analyzer.
-pub spec fn Desk.is_waiting_for(self, ticket: Ticket, analyzer_name: Word) -> Bool {
-  @requests.get(ticket) is some(request)
-    and request.holder is none
-    and request.recalled_from != analyzer_name
+pub spec fn Desk.is_waiting_for(self, ticket: Ticket, analyzer_name: Word, is_alone: Bool) -> Bool {
+  @is_in_line(ticket) and if @requests.get(ticket)?.recalled_from == analyzer_name { is_alone }
 }
 
 // Whether this request may go to this analyzer, and no other that may is ahead of it.
-pub spec fn Desk.is_first_for(self, first: Request, analyzer_name: Word) -> Bool {
+pub spec fn Desk.is_first_for(self, first: Request, analyzer_name: Word, is_alone: Bool) -> Bool {
   @request(first.sample.ticket) == first
-    and @is_waiting_for(first.sample.ticket, analyzer_name)
+    and @is_waiting_for(first.sample.ticket, analyzer_name, is_alone)
     and every ticket: Ticket {
-      if @is_waiting_for(ticket, analyzer_name) and @request(ticket) is some(other) {
+      if @is_waiting_for(ticket, analyzer_name, is_alone) and @request(ticket) is some(other) {
         first.place <= other.place
       }
     }

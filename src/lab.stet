@@ -50,6 +50,26 @@ pub type Lab {
     }
   }
 
+  // A sample goes back to the analyzer that it was last recalled from only when that one is in
+  // service, and no other is.
+  claim every method {
+    every ticket: Ticket {
+      if (old @desk).request(ticket) is some(was)
+          and was.recalled_from is some(name)
+          and was.holder != name
+          and @desk.request(ticket)?.holder == name {
+        (old self).is_in_service(name) and (old self).is_alone(name)
+      }
+    }
+  }
+
+  // An analyzer that's in service is connected.
+  claim every name: Word {
+    if @stations.get(name) is some(station) and station.analyzer.is_in_service() {
+      station.session_id is not none
+    }
+  }
+
   // A session that has ended or been replaced is never current again.
   claim every method {
     @last_session_id >= old @last_session_id and every name: Word {
@@ -185,11 +205,31 @@ fn Lab.end_session(edit self, edit tx: Tx, name: Word) {
   tx.wake_all(work_changed)
 }
 
+fn Lab.has_other_in_service(self, names: [Word]) -> Bool {
+  claim result == any other: Word { @is_in_service(other) and not names.has(other) }
+
+  // A proof can't follow `Table.any`.
+  in_service = @stations.keys_where((_, station) => station.analyzer.is_in_service())
+  prove every name in in_service { @is_in_service(name) }
+  prove every name: Word {
+    if @is_in_service(name) { in_service.has(name) }
+  }
+
+  in_service.any(name => not names.has(name))
+}
+
+// Whether no other analyzer is in service.
+fn Lab.is_alone(self, name: Word) -> Bool {
+  claim result == every other: Word { other == name or not @is_in_service(other) }
+
+  not @has_other_in_service([name])
+}
+
 // The sample to offer this analyzer now.
 fn Lab.next_sample(self, name: Word) -> Sample? {
   worker = @stations.at(name).analyzer
   if not worker.has_recovered() { return none }  // This only saves a search of the line.
-  request = try @desk.next_request(name)
+  request = try @desk.next_request(name, @is_alone(name))
 
   // Held answers get their closing check first, so that a suspect can't take them down with it.
   if request.is_suspect() and worker.held_count() > 0 { return none }
@@ -233,7 +273,7 @@ pub fn Lab.start_job(edit self, session: Session, is_check_due: Bool) -> Job? {
   // It's the first in line that may go there. If it has come back twice, no answer is held there.
   claim if succeeds and result is some(:sample(sample)) {
     (old @desk).request(sample.ticket) is some(request)
-      and (old @desk).is_first_for(request, session.name)
+      and (old @desk).is_first_for(request, session.name, (old self).is_alone(session.name))
       and is_handed_out(old @desk, @desk, sample.ticket, session.name)
       and if request.tries >= 2 { (old self).holds_nothing(session.name) }
   }
@@ -244,7 +284,8 @@ pub fn Lab.start_job(edit self, session: Session, is_check_due: Bool) -> Job? {
       result is some(:sample(_))
         or (result == :check
           and not (old self).holds_nothing(session.name)
-          and (old @desk).next_request(session.name) is some(first)
+          and (old @desk).next_request(session.name, (old self).is_alone(session.name))
+            is some(first)
           and first.tries >= 2)
     }
   }
@@ -303,7 +344,9 @@ pub fn Lab.finish_job(edit self, edit tx: Tx, session: Session, outcome: Outcome
     :passed(released) => @desk.release_all(edit tx, released, name)
     :failed(failure, recalled) => {
       @desk.recall_all(edit tx, recalled, name, failure)
-      if not recalled.is_empty() { tx.wake_all(work_changed) }
+
+      // Even with nothing recalled, this may leave another analyzer as the only one in service.
+      tx.wake_all(work_changed)
       tx.log_after_commit("{name} failed a check: {failure}, {recalled.size} recalled")
     }
   }
@@ -316,7 +359,13 @@ pub fn Lab.finish_job(edit self, edit tx: Tx, session: Session, outcome: Outcome
 // ## What the claims speak of
 
 spec fn Lab.could_measure(self, name: Word, ticket: Ticket) -> Bool {
-  @analyzer(name) is some(found) and found.is_ready() and @desk.is_waiting_for(ticket, name)
+  @analyzer(name) is some(found)
+    and found.is_ready()
+    and @desk.is_waiting_for(ticket, name, @is_alone(name))
+}
+
+spec fn Lab.is_in_service(self, name: Word) -> Bool {
+  @analyzer(name) is some(found) and found.is_in_service()
 }
 
 spec fn Lab.holds_nothing(self, name: Word) -> Bool { @analyzer(name)?.held_count() == 0 }

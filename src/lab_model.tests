@@ -115,8 +115,10 @@ fn Day.start_job(edit self, at: Index, is_check_due: Bool) {
 
   is_trusted = bench.is_in_service()
   has_room = bench.since_good_check.size < batch and not is_check_due
-  first = @orders.entry_list()
-    .first_where(each => each.value.bench is none and each.value.recalled_from != at)
+  is_only_one = @benches.count(each => each.is_in_service()) == 1
+  first = @orders.entry_list().first_where(
+    each => each.value.bench is none and (each.value.recalled_from != at or is_only_one)
+  )
   if is_trusted
       and has_room
       and first is some(entry)

@@ -203,7 +203,7 @@ test "whatever an analyzer replies to the reference, the check passes or it fail
         expect send("new", "result {job} {good}\n") == "measure {job + 1} ref\n"
       }
 
-      expect send("new", "result 3 {good}\n") == "measure 4 dust\n"
+      expect send("new", "result 3 {good}\n") == "measure 4 meal\n"
     }
   })
 }
@@ -396,12 +396,10 @@ fn Bench.pass(edit self, checks: Int) {
   for _ in 0..checks { @reply("ref-cement", certified) }
 }
 
-// Fails a check, rests, and passes three.
-fn Bench.fail_and_recover(edit self) {
-  @reply("ref-cement", too_high)
-  expect @given() is none
-  wait(5m)
-  @pass(3)
+// Ends its connection, and passes this many checks on a new one.
+fn Bench.redial(edit self, checks: Int) {
+  close(@name)
+  self = dial_in(@name, checks)
 }
 
 test "in a lab with one analyzer, a recalled sample goes back to it once it has recovered" {
@@ -409,13 +407,74 @@ test "in a lab with one analyzer, a recalled sample goes back to it once it has 
     var first = dial_in("xrf-1", checks: 3)
     _ = send("ann", "measure meal\n")
     first.reply("meal", too_high)
-    first.fail_and_recover()
+    first.reply("ref-cement", too_high)
     expect receive("ann") == "recalled 1 meal xrf-1 large-error CaO\n"
+    expect first.given() is none
 
+    wait(5m)
+    first.pass(3)
     first.reply("meal", raw_mix)
     expect receive("ann") == ""
     first.pass(1)
     expect receive("ann") == "final 1 meal xrf-1 {raw_mix}\n"
+  })
+}
+
+// xrf-2 is busy with `dust`, and xrf-1 has recovered since `meal` was recalled from it.
+fn recall_beside_busy_analyzer() -> (Bench, Bench) {
+  var first = dial_in("xrf-1", checks: 3)
+  _ = send("ann", "measure meal\n")
+  var second = dial_in("xrf-2", checks: 3)
+  _ = send("ann", "measure dust\n")
+  first.reply("meal", too_high)
+  first.reply("ref-cement", too_high)
+  first.redial(checks: 3)
+  expect receive("ann") == "recalled 1 meal xrf-1 large-error CaO\n"
+  expect first.given() is none and second.given() == "dust"
+  (first, second)
+}
+
+test "a recalled sample waits for another analyzer that's in service, even a busy one" {
+  with_example_relay(() => {
+    var (first, second) = recall_beside_busy_analyzer()
+    second.reply("dust", raw_mix)
+    second.reply("meal", raw_mix)
+    second.pass(1)
+    expect receive("ann") == "final 2 dust xrf-2 {raw_mix}\nfinal 1 meal xrf-2 {raw_mix}\n"
+    expect first.given() is none
+  })
+}
+
+test "a recalled sample goes back at once when the other analyzer hangs up" {
+  with_example_relay(() => {
+    var (first, _) = recall_beside_busy_analyzer()
+    close("xrf-2")
+    first.reply("meal", raw_mix)
+    first.reply("dust", raw_mix)
+    first.pass(1)
+    expect receive("ann") == "final 1 meal xrf-1 {raw_mix}\nfinal 2 dust xrf-1 {raw_mix}\n"
+  })
+}
+
+test "a recalled sample goes back at once when the other leaves service with no samples" {
+  with_example_relay(() => {
+    var second = dial_in("xrf-2", checks: 3)
+    wait(5m)
+    var first = dial_in("xrf-1", checks: 3)
+    _ = send("ann", "measure meal\n")
+    first.reply("meal", too_high)
+    first.reply("ref-cement", too_high)
+    first.redial(checks: 3)
+    expect first.given() is none and second.given() == "ref-cement"
+
+    (connection, line) = each(
+      ("xrf-2", "result 4 {too_high}"),
+      ("xrf-2", "unable 4"),
+      ("xrf-2", "nonsense"),
+      ("new", "analyzer secret-token-of-xrf-2"),
+    )
+    _ = send(connection, "{line}\n")
+    expect first.given() == "meal"
   })
 }
 
