@@ -478,6 +478,24 @@ test "a recalled sample goes back at once when the other leaves service with no 
   })
 }
 
+test "a sample that hangs the analyzer is abandoned at its third try" {
+  with_example_relay(() => {
+    _ = send("ann", "measure meal\nmeasure lump\nmeasure dust\n")
+    var first = dial_in("xrf-1", checks: 3)
+    for jobs in ["meal", "meal", "dust ref-cement meal ref-cement"] {
+      for label in jobs.words() { first.reply(label, certified) }
+      expect first.given() == "lump"
+      wait(10m)
+      expect receive("xrf-1") == "bye timeout\n"
+      first.redial(checks: 1)
+    }
+
+    expect receive("ann").lines()
+      == ["final 3 dust xrf-1 {certified}", "final 1 meal xrf-1 {certified}", "abandoned 2 lump"]
+    expect first.given() is none
+  })
+}
+
 // ## What others can see
 
 // Every byte that Bob gets is fixed, refusals included, however Ann's sample varies.
