@@ -1,9 +1,11 @@
 # Notes
 
 ## Open questions about the spec
-- **When should the relay give up on a sample?** It never does. One that hangs or disconnects every
-  analyzer is tried again at each turn until its caller hangs up, and can take up an analyzer for
-  `--analysis-timeout` each time. Its caller isn't told. Giving up would need a new kind of notice.
+- **Should a sample that's kept for another analyzer wait for that one?** It doesn't, and goes to
+  whichever is free. So two samples that hang both of two analyzers can be tried for ever: each is
+  kept for the analyzer that's busy with the other, and goes back to the one that it has just hung.
+  Their callers hear nothing until that pattern breaks, as when an analyzer stays away. Other samples
+  are still answered. Ending it would take a new rule, such as a limit on tries with no exception.
 
 ## Rules that must always hold
 1. I never get an answer as final unless its analyzer passed a check before it and a check after it.
@@ -12,8 +14,9 @@
 4. A check never passes with a large error, a run or a trend in any component.
 5. If my answer is recalled, my sample is measured again while I wait. It goes back to the analyzer
    that it was last recalled from only when that has recovered and no other is in service.
-6. While I stay connected my sample isn't lost, and I get one final answer for it, which is the one
-   that was measured for it. Nobody else gets it.
+6. While I stay connected, my request is open, or has ended in exactly one `final` or `abandoned`,
+   after which I hear no more of it. It's abandoned just when README.md's rule says so. A final
+   answer is the one that was measured for my sample, and nobody else gets it.
 7. Another sample that hangs, disconnects or spoils every analyzer doesn't keep mine from its
    answer, even in a lab with one analyzer.
 

@@ -23,8 +23,9 @@ standard deviation (`sd`) of a sound analyzer's readings.
 | `--recheck` | 5m | How long after one check the next is due, even on an idle or failed analyzer |
 | `--analysis-timeout` | 10m | How long an analyzer may take over one job before it's dropped |
 
-Failed checks and recoveries are logged to standard error. Nothing is saved. Nothing is encrypted
-either, and operators don't sign in, so keep the relay on the plant's own network.
+Failed checks, recoveries and abandoned samples are logged to standard error. Nothing is saved.
+Nothing is encrypted either, and operators don't sign in, so keep the relay on the plant's own
+network.
 
 ## The protocol
 Both sides send lines of text to the same port, so `nc 127.0.0.1 7400` can play either. Below, `>`
@@ -64,6 +65,7 @@ a reading replies `unable JOB`.
 | `recalled TICKET LABEL ANALYZER REASON` | Its answer was doubtful, and the sample is back in line. REASON is a fault and a component, as in `run CaO`, or `no-reading` |
 | `final TICKET LABEL ANALYZER CaO=…` | The answer, which lies between two good checks |
 | `final TICKET LABEL ANALYZER unable` | An analyzer that passed both checks couldn't measure it |
+| `abandoned TICKET LABEL` | The relay has given up on the sample, so prepare a fresh one |
 
 Before the relay closes a connection it says `bye` and why: `bad-line`, `bad-token`, `try-later`,
 `replaced`, `timeout`, `full` or `stopping`. A client that closes its sending side is taken to have
@@ -92,6 +94,23 @@ connection. It may be busy or idle.
 
 A recalled sample waits for another analyzer, as long as one is in service. It goes back to the
 analyzer that it was last recalled from only when that one is in service and no other is.
+
+Nobody can know whether a sample or its analyzer is to blame when it comes back, so the relay has
+one rule for giving up:
+- A try *counts against* a sample when the sample comes back, and it was the last real sample that
+  its analyzer had been given. It may come back by a recall, or by that connection ending for any
+  reason. Nothing counts against the others that come back with it.
+- When a third or later try counts against a sample, the relay gives up on it. The exception is that
+  it stays in line if, at that moment, an analyzer is in service on which no try has counted against
+  it. This is decided only when a try is counted.
+- Its caller is sent `abandoned`, after the usual `recalled` if the try ended in a recall. That ends
+  the request, and frees its place in both quotas. Asking again for the same label is a new request,
+  with nothing against it.
+
+The rule has limits. A good sample can be abandoned, if its analyzers fail or drop out three times
+and no other is in service. And a bad one can be tried many more than three times, even without end:
+while other samples follow it in its batch and take the blame, or while it's kept for an analyzer
+that never gets it.
 
 ## What's proved, and what's tested
 The proofs cover any number of operators and analyzers, and any order of requests, jobs, replies and

@@ -1,7 +1,7 @@
 // The operators' side of the lab: their open requests, and what they're told about them.
 import shared_state { Table, Tx, Visitor }
 import tasks
-import ./analyzer { Answer, Failure, Final }
+import ./analyzer { Failure, Final }
 import ./sample { Sample, Ticket, Word }
 
 pub const max_open_requests = 10_000
@@ -13,7 +13,10 @@ const any_notice_added = tasks.Notify.new()
 pub type CallerId = distinct Int
 
 // What a caller is told while they wait.
-pub type Notice = final(Final, analyzer: Word) | recalled(Sample, analyzer: Word, Failure)
+pub type Notice =
+  | final(Final, analyzer: Word)
+  | recalled(Sample, analyzer: Word, Failure)
+  | abandoned(Sample)
 
 type Caller {
   open_requests: Int = 0,
@@ -28,11 +31,21 @@ pub data Request {
   tries: Int = 0,        // How many times it has been handed to an analyzer.
   holder: Word? = none,  // The analyzer that has the sample, or whose answer for it is held.
   recalled_from: Word? = none,
+  tries_against: Int = 0,       // How many of its tries have counted against it.
+  counted_on: List<Word> = [],  // The analyzers that those were on.
 }
 
 // If a sample comes back once, that's put down to its analyzer. If it comes back again, the sample
 // itself may be the cause, and it mustn't go on holding up the others.
 pub fn Request.is_suspect(self) -> Bool { @tries >= 2 }
+
+// The analyzers that its tries were on may be to blame, so any other in service gets its chance.
+fn Request.is_hopeless(self, in_service: [Word]) -> Bool {
+  @tries_against >= 3 and in_service.all(name => @counted_on.has(name))
+}
+
+// Why an analyzer's samples come back: a check's `failure`, or else the end of its connection.
+pub data Setback { analyzer_name: Word, failure: Failure?, others_in_service: List<Word> }
 
 pub type Desk {
   callers: Table<CallerId, Caller> = Table(),
@@ -44,11 +57,11 @@ pub type Desk {
   // Every request that was ever accepted.
   pub readonly orders: ProofOnly<SpecMap<Ticket, Order>> = proof_only(SpecMap<Ticket, Order>()),
 }
-  // While a caller stays connected, each of their requests is either open, or has had exactly one
-  // final answer.
+  // While a caller stays connected, each of their requests is either open, or has ended in exactly
+  // one final answer or abandonment.
   claim every ticket: Ticket {
     if @orders.get(ticket) is some(order) and @callers.get(order.caller) is some(row) {
-      final_count(row.notices(), ticket) == if @requests.has(ticket) { 0 } else { 1 }
+      ending_count(row.notices(), ticket) == if @requests.has(ticket) { 0 } else { 1 }
     }
   }
 
@@ -219,17 +232,7 @@ pub fn Desk.hand_out(edit self, ticket: Ticket, analyzer_name: Word) {
   }
 }
 
-// This and the next two pass over any sample whose caller has hung up.
-pub fn Desk.put_back(edit self, samples: [Sample]) {
-  claim are_put_back(old self, self, samples)
-
-  for done, sample in samples {
-    invariant are_put_back(old self, self, samples[..done])
-
-    if edit @requests.get_to_edit(sample.ticket) is some(request) { request.holder = none }
-  }
-}
-
+// This and `take_back` pass over any sample whose caller has hung up.
 pub fn Desk.release_all(edit self, edit tx: Tx, finals: [Final], analyzer_name: Word) {
   proved require every final in finals { @was_ordered(final.answer.sample) }
   claim are_released(old self, self, finals, analyzer_name)
@@ -241,46 +244,61 @@ pub fn Desk.release_all(edit self, edit tx: Tx, finals: [Final], analyzer_name: 
   }
 }
 
-pub fn Desk.recall_all(
-  edit self,
-  edit tx: Tx,
-  answers: [Answer],
-  analyzer_name: Word,
-  failure: Failure,
-) {
-  spec samples = answers.map(answer => answer.sample)
+// Takes back all of an analyzer's samples, which are in the order that it was given them.
+pub fn Desk.take_back(edit self, edit tx: Tx, samples: [Sample], setback: Setback) {
   proved require every sample in samples { @was_ordered(sample) }
-  claim are_recalled(old self, self, samples, analyzer_name, failure)
+  claim are_back(old self, self, samples, setback, counted: samples.last())
 
-  for done, answer in answers {
-    invariant are_recalled(old self, self, samples[..done], analyzer_name, failure)
+  for done, sample in samples {
+    invariant are_back(old self, self, samples[..done], setback, counted: none)
 
-    @recall(edit tx, answer.sample, analyzer_name, failure)
+    @put_back(edit tx, sample, setback)
   }
+
+  if samples.last() is some(last) { @count_try(edit tx, last, setback) }
 }
 
 fn Desk.release(edit self, edit tx: Tx, final: Final, analyzer_name: Word) {
   proved require @was_ordered(final.answer.sample)
   claim are_released(old self, self, [final], analyzer_name)
 
-  ticket = final.answer.sample.ticket
+  @end_request(edit tx, final.answer.sample.ticket, :final(final, analyzer_name))
+}
+
+fn Desk.end_request(edit self, edit tx: Tx, ticket: Ticket, take ending: Notice) {
+  proved require ending.ends(ticket) and @was_ordered(ending.sample())
+
   caller = @requests.get(ticket)?.caller else return
   @requests.remove(ticket)
   edit row = @callers.at_to_edit(caller)
   row.open_requests -= 1
-  row.outbox.push(:final(final, analyzer_name))
+  row.outbox.push(ending)
   tx.wake_all(notice_added(caller))
 }
 
-fn Desk.recall(edit self, edit tx: Tx, sample: Sample, analyzer_name: Word, failure: Failure) {
+fn Desk.put_back(edit self, edit tx: Tx, sample: Sample, setback: Setback) {
   proved require @was_ordered(sample)
-  claim are_recalled(old self, self, [sample], analyzer_name, failure)
+  claim are_back(old self, self, [sample], setback, counted: none)
 
   edit request = @requests.get_to_edit(sample.ticket) else return
   request.holder = none
-  request.recalled_from = analyzer_name
-  @callers.at_to_edit(request.caller).outbox.push(:recalled(sample, analyzer_name, failure))
+  failure = setback.failure else return
+  request.recalled_from = setback.analyzer_name
+  @callers.at_to_edit(request.caller).outbox.push(:recalled(sample, setback.analyzer_name, failure))
   tx.wake_all(notice_added(request.caller))
+}
+
+fn Desk.count_try(edit self, edit tx: Tx, sample: Sample, setback: Setback) {
+  proved require @was_ordered(sample)
+  claim are_back(old self, self, [], setback, counted: sample)
+
+  edit request = @requests.get_to_edit(sample.ticket) else return
+  request.tries_against += 1
+  request.counted_on.push_unique(setback.analyzer_name)
+  if not request.is_hopeless(setback.others_in_service) { return }
+
+  @end_request(edit tx, sample.ticket, :abandoned(sample))
+  tx.log_after_commit("abandoned {sample.ticket} {sample.label}")
 }
 
 // ## What becomes of some samples' requests, while all the others stay as they were
@@ -296,41 +314,74 @@ pub spec fn is_handed_out(before: Desk, after: Desk, ticket: Ticket, analyzer_na
     }
 }
 
-pub spec fn are_put_back(before: Desk, after: Desk, samples: [Sample]) -> Bool {
-  every ticket: Ticket {
-    after.request(ticket)
-      == if before.request(ticket) is some(was) and has_ticket(samples, ticket) {
-        some(Request { ..was, holder: none })
-      } else {
-        before.request(ticket)
-      }
-  }
-}
-
-// Each goes back in line, and its caller is told why. Nobody is told anything else.
-pub spec fn are_recalled(
+// Each goes back in line, and its caller is told if it was recalled. Then a try counts against the
+// `counted` one, and its caller is told if that ends it. Nobody is told anything else.
+pub spec fn are_back(
   before: Desk,
   after: Desk,
   samples: [Sample],
-  analyzer_name: Word,
-  failure: Failure,
+  setback: Setback,
+  counted: Sample?,
 ) -> Bool {
   has_requests = every ticket: Ticket {
-    after.request(ticket)
-      == if before.request(ticket) is some(was) and has_ticket(samples, ticket) {
-        some(Request { ..was, holder: none, recalled_from: analyzer_name })
+    if before.request(ticket) is some(was) {
+      recalled_from = if setback.failure is none {
+        was.recalled_from
       } else {
-        before.request(ticket)
+        some(setback.analyzer_name)
       }
+
+      back = if has_ticket(samples, ticket) {
+        Request { ..was, holder: none, recalled_from }
+      } else {
+        was
+      }
+
+      if counted?.ticket == ticket {
+        is_counted(back, after.request(ticket), setback)
+      } else {
+        after.request(ticket) == back
+      }
+    } else {
+      after.request(ticket) is none
+    }
   }
 
   has_requests and every caller: CallerId {
-    after.notices_for(caller)
-      == before.notices_for(caller)
-        + samples
-          .filter(sample => before.request(sample.ticket)?.caller == caller)
-          .map(sample => Notice.recalled(sample, analyzer_name, failure))
+    recalls = if setback.failure is some(failure) {
+      samples
+        .filter(sample => before.request(sample.ticket)?.caller == caller)
+        .map(sample => Notice.recalled(sample, setback.analyzer_name, failure))
+    } else {
+      []
+    }
+
+    ending = if counted is some(sample)
+        and before.request(sample.ticket)?.caller == caller
+        and after.request(sample.ticket) is none {
+      [Notice.abandoned(sample)]
+    } else {
+      []
+    }
+
+    after.notices_for(caller) == before.notices_for(caller) + recalls + ending
   }
+}
+
+// One more try counts against the request. It ends just if that's the third or later, and one has
+// counted on every analyzer in service.
+spec fn is_counted(was: Request, after: Request?, setback: Setback) -> Bool {
+  gives_up = was.tries_against + 1 >= 3 and every other in setback.others_in_service {
+    other == setback.analyzer_name or was.counted_on.has(other)
+  }
+
+  now = after else return gives_up
+  not gives_up
+    and now == Request { ..was, tries_against: now.tries_against, counted_on: now.counted_on }
+    and now.tries_against == was.tries_against + 1
+    and every name: Word {
+      now.counted_on.has(name) == (name == setback.analyzer_name or was.counted_on.has(name))
+    }
 }
 
 // Each is closed, and nobody is told anything but these answers. Desk's own claims then say that
@@ -455,12 +506,16 @@ spec fn Caller.notices(self) -> [Notice] { @taken + @outbox }
 spec fn Notice.sample(self) -> Sample {
   match self {
     :final(final, _) => final.answer.sample
-    :recalled(sample, _, _) => sample
+    :recalled(sample, _, _) | :abandoned(sample) => sample
   }
 }
 
-spec fn final_count(notices: [Notice], ticket: Ticket) -> Int {
-  notices.count(notice => notice is :final(final, _) and final.answer.sample.ticket == ticket)
+spec fn Notice.ends(self, ticket: Ticket) -> Bool {
+  self is not :recalled(_, _, _) and @sample().ticket == ticket
+}
+
+spec fn ending_count(notices: [Notice], ticket: Ticket) -> Int {
+  notices.count(notice => notice.ends(ticket))
 }
 
 spec fn last_recalled_from(notices: [Notice], ticket: Ticket) -> Word? {

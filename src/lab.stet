@@ -1,10 +1,10 @@
 // The state that all connections share. Nothing here waits.
 import shared_state { SharedState, Table, Tx, Visitor }
 import tasks
-import ./analyzer { Analyzer, BatchSize, Event, Job, Outcome, Verdict }
+import ./analyzer { Analyzer, BatchSize, Event, Failure, Job, Outcome, Verdict }
 import ./chart { is_in_control }
 import ./desk {
-  CallerId, Desk, Notice, are_recalled, are_released, changes_no_other_caller, is_handed_out,
+  CallerId, Desk, Notice, Setback, are_back, are_released, changes_no_other_caller, is_handed_out,
   keeps_callers, takes_all_notices, takes_order,
 }
 import ./reference { Component }
@@ -79,8 +79,9 @@ pub type Lab {
     }
   }
 
-  // Only an analyzer's reply adds a notice, and only a caller's own session takes one or hangs up.
-  claim every method except [finish_job] {
+  // Only an analyzer's reply, or the end of its connection, adds a notice. Only a caller's own
+  // session takes one or hangs up.
+  claim every method except [finish_job, connect, disconnect, end_session] {
     every caller: CallerId {
       @desk.taken_by(caller) is none or @desk.notices_for(caller) == (old @desk).notices_for(caller)
     }
@@ -155,6 +156,7 @@ pub fn Lab.take_notices(edit self, caller: CallerId) -> List<Notice> {
 pub fn Lab.connect(edit self, edit tx: Tx, name: Word, components: [Component]) -> Session {
   claim result.name == name and @is_current(result) and result.id > old @last_session_id
   claim changes_no_other_station(old self, self, name)
+  claim takes_samples_back(old self, self, name, failure: none)
 
   // An analyzer that's known is taken to have been away, and one that isn't has no passes yet.
   claim @analyzer(name) is some(now) and match (old self).analyzer(name) {
@@ -182,6 +184,7 @@ pub fn Lab.disconnect(edit self, edit tx: Tx, session: Session) {
     @stations.at(session.name).session_id is none
       and @stations.at(session.name).analyzer.log
         == (old @stations).at(session.name).analyzer.log + [Event.disconnected]
+      and takes_samples_back(old self, self, session.name, failure: none)
   } else {
     identical(self, old self)
   }
@@ -199,30 +202,28 @@ pub fn Lab.is_current(self, session: Session) -> Bool {
 }
 
 fn Lab.end_session(edit self, edit tx: Tx, name: Word) {
+  others_in_service = @others_in_service(name)
   edit station = @stations.at_to_edit(name)
   station.session_id = none
-  @desk.put_back(station.analyzer.disconnect())
+  setback = Setback { analyzer_name: name, failure: none, others_in_service }
+  @desk.take_back(edit tx, station.analyzer.disconnect(), setback)
   tx.wake_all(work_changed)
 }
 
-fn Lab.has_other_in_service(self, names: [Word]) -> Bool {
-  claim result == any other: Word { @is_in_service(other) and not names.has(other) }
-
-  // A proof can't follow `Table.any`.
-  in_service = @stations.keys_where((_, station) => station.analyzer.is_in_service())
-  prove every name in in_service { @is_in_service(name) }
-  prove every name: Word {
-    if @is_in_service(name) { in_service.has(name) }
+fn Lab.others_in_service(self, name: Word) -> List<Word> {
+  claim every other in result { other != name and @is_in_service(other) }
+  claim every other: Word {
+    if other != name and @is_in_service(other) { result.has(other) }
   }
 
-  in_service.any(name => not names.has(name))
+  @stations.keys_where((other, station) => other != name and station.analyzer.is_in_service())
 }
 
 // Whether no other analyzer is in service.
 fn Lab.is_alone(self, name: Word) -> Bool {
   claim result == every other: Word { other == name or not @is_in_service(other) }
 
-  not @has_other_in_service([name])
+  @others_in_service(name).is_empty()
 }
 
 // The sample to offer this analyzer now.
@@ -311,13 +312,7 @@ pub fn Lab.finish_job(edit self, edit tx: Tx, session: Session, outcome: Outcome
       and match verdict {
         :held => identical(@desk, old @desk)
         :passed(released) => are_released(old @desk, @desk, released, session.name)
-        :failed(failure, recalled) => are_recalled(
-          old @desk,
-          @desk,
-          recalled.map(answer => answer.sample),
-          session.name,
-          failure,
-        )
+        :failed(failure, _) => takes_samples_back(old self, self, session.name, failure)
       }
   }
 
@@ -338,16 +333,18 @@ pub fn Lab.finish_job(edit self, edit tx: Tx, session: Session, outcome: Outcome
   if not @is_current(session) { fail Replaced {} }
 
   name = session.name
+  others_in_service = @others_in_service(name)
   had_recovered = @stations.at(name).analyzer.has_recovered()
   match @stations.at_to_edit(name).analyzer.finish_job(outcome) {
     :held => {}
     :passed(released) => @desk.release_all(edit tx, released, name)
     :failed(failure, recalled) => {
-      @desk.recall_all(edit tx, recalled, name, failure)
+      tx.log_after_commit("{name} failed a check: {failure}, {recalled.size} recalled")
+      setback = Setback { analyzer_name: name, failure, others_in_service }
+      @desk.take_back(edit tx, recalled.map(answer => answer.sample), setback)
 
       // Even with nothing recalled, this may leave another analyzer as the only one in service.
       tx.wake_all(work_changed)
-      tx.log_after_commit("{name} failed a check: {failure}, {recalled.size} recalled")
     }
   }
 
@@ -371,6 +368,19 @@ spec fn Lab.is_in_service(self, name: Word) -> Bool {
 spec fn Lab.holds_nothing(self, name: Word) -> Bool { @analyzer(name)?.held_count() == 0 }
 
 spec fn Lab.analyzer(self, name: Word) -> Analyzer? { @stations.get(name)?.analyzer }
+
+// All of this analyzer's samples come back, by a recall if there's a `failure`, and a try counts
+// against the last that it was given.
+spec fn takes_samples_back(before: Lab, after: Lab, name: Word, failure: Failure?) -> Bool {
+  samples = before.analyzer(name)?.samples() else []
+  setback = Setback {
+    analyzer_name: name,
+    failure,
+    others_in_service: before.others_in_service(name),
+  }
+
+  are_back(before.desk, after.desk, samples, setback, counted: samples.last())
+}
 
 spec fn changes_no_other_station(before: Lab, after: Lab, name: Word) -> Bool {
   every other: Word {

@@ -14,6 +14,7 @@ const names: List<Word> = ["xrf-1", "xrf-2", "xrf-3"]
 type Index = Int where 0 <= it < 3
 type Count = Int where 1 <= it <= 5
 type Oxide = lime | silica
+type Mishap = hang_up_on_sample | hang_up_on_check | fail_check
 
 type Step =
   | submit(Index, Count)
@@ -24,6 +25,7 @@ type Step =
   | drift(Index)
   | creep(Index, Oxide, Stretch, redials_after: Count?)
   | jam(Index)
+  | relapse(Index, Count, Mishap)
   | recheck(Index)
 
 // How far off an analyzer reads each component, in tenths of a standard deviation.
@@ -36,6 +38,7 @@ const drifted: Condition = :off_by([40, 0])
 type Bench {
   session: Session? = none,
   job: Job? = none,
+  last_given: Ticket? = none,
   passes_in_a_row: Int = 0,
   charts: [Streaks; 2] = [Streaks {}, Streaks {}],
   has_opening_check: Bool = false,
@@ -57,7 +60,13 @@ fn Bench.judge(edit self, condition: Condition) -> Text? {
   faults.first()
 }
 
-type Order { caller: CallerId, tries: Int = 0, bench: Int? = none, recalled_from: Int? = none }
+type Order {
+  caller: CallerId,
+  tries: Int = 0,
+  bench: Int? = none,
+  recalled_from: Int? = none,
+  against: List<Int> = [],  // the bench of each try that has counted against it
+}
 
 type Day {
   lab: Lab,
@@ -88,6 +97,7 @@ fn Day.hang_up(edit self, at: Index) {
 fn Day.reconnect(edit self, at: Index, comes_back: Bool) {
   var tx = Tx.for_test()
   previous = @benches[at].session
+  last_given = @benches[at].last_given
   @benches[at] = Bench {
     passes_in_a_row: @benches[at].passes_in_a_row,
     charts: @benches[at].charts,
@@ -98,9 +108,24 @@ fn Day.reconnect(edit self, at: Index, comes_back: Bool) {
   }
 
   if previous is some(session) { @lab.disconnect(edit tx, session) }
-  for _, edit order in @orders {
-    if order.bench == at { order.bench = none }
+  for ticket, order in copy @orders {
+    if order.bench == at { @come_back(ticket, at, is_counted: ticket == last_given) }
   }
+}
+
+fn Day.come_back(edit self, ticket: Ticket, at: Index, is_counted: Bool) {
+  edit order = @orders[ticket]
+  order.bench = none
+  if not is_counted { return }
+
+  order.against.push(at)
+  if order.against.size < 3 { return }
+  for i, bench in @benches {
+    if bench.is_in_service() and not order.against.has(i) { return }
+  }
+
+  @expected.push((order.caller, "abandoned {ticket}"))
+  @orders.retain((other, _) => other != ticket)
 }
 
 fn Day.start_job(edit self, at: Index, is_check_due: Bool) {
@@ -124,6 +149,7 @@ fn Day.start_job(edit self, at: Index, is_check_due: Bool) {
       and first is some(entry)
       and (entry.value.tries < 2 or bench.since_good_check.is_empty()) {
     expect job is some(:sample(sample)) and sample.ticket == entry.key
+    @benches[at].last_given = entry.key
     if entry.value.tries > 0 { @orders.retain((other, _) => other != entry.key) }
     @orders[entry.key] = Order { ..entry.value, tries: entry.value.tries + 1, bench: at }
   } else {
@@ -163,10 +189,11 @@ fn Day.settle(edit self, at: Index, condition: Condition) {
   bench.has_opening_check = has_passed
   bench.is_resting = not has_passed
   for (ticket, outcome) in replace(edit bench.since_good_check, []) {
-    Order { caller, tries, .. } = @orders.get(ticket) else continue
+    caller = @orders.get(ticket)?.caller else continue
     if failure is some(reason) {
-      @orders[ticket] = Order { caller, tries, recalled_from: at }
+      @orders[ticket].recalled_from = at
       @expected.push((caller, "recalled {ticket} {names[at]} {reason}"))
+      @come_back(ticket, at, is_counted: ticket == @benches[at].last_given)
     } else {
       @orders.retain((other, _) => other != ticket)
       @expected.push((caller, "final {ticket} {names[at]} {outcome}"))
@@ -197,10 +224,29 @@ fn Day.creep(edit self, at: Index, oxide: Oxide, stretch: Stretch, redials_after
   }
 }
 
+// Each time, the analyzer gets back into service, is given a sample if there is one, and loses it.
+fn Day.relapse(edit self, at: Index, times: Int, mishap: Mishap) {
+  for _ in 0..times {
+    @reconnect(at, comes_back: true)
+    @start_job(at, is_check_due: false)
+    for _ in 0..3 {
+      if not @benches[at].is_in_service() { @work(at, 1, sound) }
+    }
+
+    if mishap is not :hang_up_on_sample {
+      @finish_job(at, sound)
+      @start_job(at, is_check_due: true)
+    }
+
+    if mishap is :fail_check { @finish_job(at, drifted) } else { @reconnect(at, comes_back: false) }
+  }
+}
+
 fn describe(notice: Notice) -> Text {
   match notice {
     :final(final, name) => "final {final.answer.sample.ticket} {name} {final.answer.outcome}"
     :recalled(sample, name, failure) => "recalled {sample.ticket} {name} {failure}"
+    :abandoned(sample) => "abandoned {sample.ticket}"
   }
 }
 
@@ -231,6 +277,7 @@ fn Day.take_step(edit self, step: Step) {
     :drift(at) => @work(at, batch + 2, drifted)
     :creep(at, oxide, stretch, redials_after) => @creep(at, oxide, stretch, redials_after)
     :jam(at) => @work(at, 2, :jammed)
+    :relapse(at, times, mishap) => @relapse(at, 3 * times, mishap)
     :recheck(at) => @start_job(at, is_check_due: true)
   }
 
@@ -238,9 +285,7 @@ fn Day.take_step(edit self, step: Step) {
   @expect_no_standstill()
 }
 
-test "callers are told just what the rules say, and all are answered in the end" (
-  steps: List<Step>,
-) {
+test "callers are told just what the rules say, and no request is left open" (steps: List<Step>) {
   var state = Lab(batch)
   callers = List.filled_by(3, _ => state.add_caller())
   var day = Day { lab: state, callers }
@@ -261,8 +306,8 @@ test "callers are told just what the rules say, and all are answered in the end"
     day.take_step(:work(at, 2))
   }
 
+  for at in 0..3 { day.take_step(:dial(at)) }
   for at in 0..3 {
-    day.take_step(:dial(at))
     day.work(at, 2 * day.orders.size + 5, sound)
     day.compare_notices()
   }

@@ -9,7 +9,7 @@ import ./fixtures { reference_json }
 with scenarios
 
 const usual_settings: List<Text> = [
-  "ANALYZER_TOKENS=xrf-1:secret-token-of-xrf-1,xrf-2:secret-token-of-xrf-2",
+  "ANALYZER_TOKENS=xrf-1:secret-token-of-xrf-1,xrf-2:secret-token-of-xrf-2,xrf-3:secret-token-of-xrf-3",
   "--listen", "127.0.0.1:8090", "--reference", "reference.json", "--batch", "2",
 ]
 
@@ -329,7 +329,7 @@ test "a sample that always hangs the analyzer doesn't keep others from their ans
 
     expect receive("ann") == "final 1 meal xrf-1 {good}\n"
     expect receive("cy") == "final 3 dust xrf-1 {good}\n"
-    expect receive("bob") == ""
+    expect receive("bob") == "abandoned 2 lump\n"
   })
 }
 
@@ -493,6 +493,19 @@ test "a sample that hangs the analyzer is abandoned at its third try" {
     expect receive("ann").lines()
       == ["final 3 dust xrf-1 {certified}", "final 1 meal xrf-1 {certified}", "abandoned 2 lump"]
     expect first.given() is none
+  })
+}
+
+test "two analyzers don't pass a bad sample to and fro while a third stands idle" {
+  with_example_relay(() => {
+    var benches = ["xrf-1", "xrf-2", "xrf-3"].map(name => dial_in(name, checks: 3))
+    _ = send("ann", "measure lump\n")
+    for edit bench in benches {
+      expect bench.given() == "lump"
+      bench.redial(checks: 1)
+    }
+
+    expect receive("ann") == "abandoned 1 lump\n"
   })
 }
 

@@ -35,6 +35,7 @@ pub fn format_notice(notice: Notice, reference: Reference) -> Text {
     }
     :recalled(sample, analyzer_name, failure) =>
       "recalled {sample.ticket} {sample.label} {analyzer_name} {failure}\n"
+    :abandoned(sample) => "abandoned {sample.ticket} {sample.label}\n"
   }
 }
 
