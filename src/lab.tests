@@ -41,6 +41,30 @@ test "a final answer frees a place in its caller's quota, and a recall doesn't" 
   expect lab.submit(edit tx, ann, "meal") is none
 }
 
+test "an abandoned request frees a place in the lab's quota" {
+  var lab = Lab(batch: 5), tx = Tx.for_test()
+  var session = lab.connect_and_qualify("xrf-1")
+  ann = lab.add_caller()
+  _ = lab.submit(edit tx, ann, "lump")
+  for _ in 0..2 {
+    expect lab.start_job(session, is_check_due: false) is :sample(_)
+    session = lab.connect(edit tx, "xrf-1", cement.components)
+    expect lab.run_job(session, good) == :check
+  }
+
+  expect lab.start_job(session, is_check_due: false) is :sample(_)
+  for _ in 0..10 {
+    caller = lab.add_caller()
+    for _ in 0..1000 { _ = lab.submit(edit tx, caller, "meal") }
+  }
+
+  expect lab.submit(edit tx, ann, "lump") is none
+  lab.disconnect(edit tx, session)
+  expect lab.take_notices(ann) == [:abandoned(Sample { ticket: 1, label: "lump" })]
+  expect lab.submit(edit tx, ann, "lump") == Ticket(10_001)
+  expect lab.submit(edit tx, ann, "lump") is none
+}
+
 test "a recalled sample waits for another analyzer, and then goes ahead of newer ones" {
   var lab = Lab(batch: 5), tx = Tx.for_test()
   first = lab.connect_and_qualify("xrf-1")
