@@ -145,20 +145,25 @@ disconnections.
   may go to it. If that sample has come back twice, any held answers get their closing check first.
 - A new sample joins the back of the line. One that comes back keeps its place only the first time.
 - While its caller stays connected, a sample is waiting in line, is with exactly one connected
-  analyzer, or has had exactly one final answer. Nobody else is told anything about it.
+  analyzer, or has had exactly one `final` or `abandoned`, after which they hear no more of it. Nobody
+  else is told anything about it.
+- Tries count against a sample, and it's abandoned, just as the rule above says.
+- A sample is abandoned only after a try in which its analyzer had been given no other since a
+  passing check. So a try that it shares with a bad sample is never its last.
 - A request is refused only at a quota. The count behind a caller's quota is only tested.
 
 **Where the proofs stop.** They cover the shared state, up to the notices that a caller's connection
-takes from it, and the reading of an analyzer's reply. They don't say that an answer ever comes,
-which takes a sound analyzer, or that nothing panics. A panic in a change to the shared state undoes
-that change and ends one connection. That a reply has a job to answer, and an amount for each
-component on the chart, is checked at run time.
+takes from it, and the reading of an analyzer's reply. They don't say that a request ever ends, or
+that nothing panics. A panic in a change to the shared state undoes that change and ends one
+connection. That a reply has a job to answer, and an amount for each component on the chart, is
+checked at run time.
 
 **Only tested,** against a model of the rules, in simulated scenes and on real sockets:
 - Each connection acts for its own caller or analyzer, wakes when there's something to send, and
   tells the lab when it ends.
 - A sample that makes trouble for every analyzer doesn't keep the others from their answers, even in
   a lab with one analyzer.
+- Once no more samples arrive, every request ends, in a lab with one analyzer or one bad sample.
 - A reply to the reference that can't be read fails the check.
 - Jobs and notices are written correctly, and operators' lines are read correctly.
 - What an operator is sent doesn't depend on another's labels or readings, or on a held or recalled
@@ -170,7 +175,7 @@ component on the chart, is checked at run time.
 |-|-|
 | chart | Judges reference readings |
 | analyzer | Chooses one analyzer's next job, and holds, releases or recalls its answers |
-| desk | Keeps callers, their open requests and their notices |
+| desk | Keeps callers, their open requests and their notices, and decides when to give up |
 | lab | The shared state, which passes samples between the desk and the analyzers |
 | analyzer_session, operator_session, talk | Serve the connections |
 | protocol, reference, sample | The lines, and the values in them |

@@ -65,6 +65,11 @@ pub type Desk {
     }
   }
 
+  // After that, they hear no more of it.
+  claim every caller: CallerId {
+    if @callers.get(caller) is some(row) { is_quiet_after_endings(row.notices()) }
+  }
+
   // Nobody is told about a sample that isn't theirs.
   claim every caller: CallerId {
     if @callers.get(caller) is some(row) {
@@ -295,6 +300,8 @@ fn Desk.count_try(edit self, edit tx: Tx, sample: Sample, setback: Setback) {
   edit request = @requests.get_to_edit(sample.ticket) else return
   request.tries_against += 1
   request.counted_on.push_unique(setback.analyzer_name)
+  prove request.is_hopeless(setback.others_in_service)
+    == ((old self).request(sample.ticket) is some(was) and is_counted(was, none, setback))
   if not request.is_hopeless(setback.others_in_service) { return }
 
   @end_request(edit tx, sample.ticket, :abandoned(sample))
@@ -516,6 +523,13 @@ spec fn Notice.ends(self, ticket: Ticket) -> Bool {
 
 spec fn ending_count(notices: [Notice], ticket: Ticket) -> Int {
   notices.count(notice => notice.ends(ticket))
+}
+
+// Whether no notice is about a request that an earlier one has ended.
+spec fn is_quiet_after_endings(notices: [Notice]) -> Bool {
+  last = notices.last() else return true
+  earlier = notices[..notices.size - 1]
+  ending_count(earlier, last.sample().ticket) == 0 and is_quiet_after_endings(earlier)
 }
 
 spec fn last_recalled_from(notices: [Notice], ticket: Ticket) -> Word? {

@@ -63,6 +63,33 @@ pub type Lab {
     }
   }
 
+  // Nobody loses a request to another's sample: one is abandoned only after a try in which its
+  // analyzer had been given nothing else since a passing check.
+  claim every method {
+    every caller: CallerId {
+      every notice in @desk.notices_for(caller) {
+        if notice is :abandoned(sample) and not (old @desk).notices_for(caller).has(notice) {
+          (old @desk).request(sample.ticket)?.holder is some(name)
+            and (old self).analyzer(name)?.samples() == [sample]
+        }
+      }
+    }
+  }
+
+  // That's because only a try that's over counts, and a sample begins a batch from its third on.
+  claim every ticket: Ticket {
+    if @desk.request(ticket) is some(request) {
+      request.tries_against + Int(request.holder is not none) <= request.tries
+    }
+  }
+  claim every name: Word {
+    if @stations.get(name) is some(station) {
+      every i, sample in station.analyzer.samples() {
+        if i > 0 and @desk.request(sample.ticket) is some(request) { request.tries <= 2 }
+      }
+    }
+  }
+
   // An analyzer that's in service is connected.
   claim every name: Word {
     if @stations.get(name) is some(station) and station.analyzer.is_in_service() {
@@ -87,6 +114,15 @@ pub type Lab {
     }
   }
   claim every method except [take_notices, remove_caller] { keeps_callers(old @desk, @desk) }
+
+  // Nothing else changes what has counted against a sample.
+  claim every method except [finish_job, connect, disconnect, end_session] {
+    every ticket: Ticket {
+      if (old @desk).request(ticket) is some(was) and @desk.request(ticket) is some(now) {
+        now.tries_against == was.tries_against and now.counted_on == was.counted_on
+      }
+    }
+  }
 
   // Every analyzer has the lab's batch size.
   claim every method { @batch == old @batch }
@@ -202,6 +238,8 @@ pub fn Lab.is_current(self, session: Session) -> Bool {
 }
 
 fn Lab.end_session(edit self, edit tx: Tx, name: Word) {
+  claim changes_no_other_station(old self, self, name)
+
   others_in_service = @others_in_service(name)
   edit station = @stations.at_to_edit(name)
   station.session_id = none
