@@ -1,5 +1,6 @@
 // Runs the built relay on real sockets at its largest: a full lab of 10,000 requests, the largest
-// batch, and the longest names and readings. One analyzer drifts, and two others take over.
+// batch, and the longest names and readings. First one analyzer drifts, and two others take over.
+// Then an analyzer works alone, and one sample spoils it at every try.
 import exec
 import io
 import net
@@ -10,6 +11,7 @@ import server/listener
 const operator_count = 10
 const requests_each = 1000
 const batch = 1000
+const lowest_label = 100_000
 const certified = -900_000
 const components: List<Text> = List.filled_by(40, i => i.zero_pad(64))
 
@@ -31,7 +33,12 @@ fn next_line(edit connection: listener.Connection) -> Text {
   connection.read_line(8192).utf8_lossy()
 }
 
-type Operator { connection: listener.Connection, unanswered: Set<Text> = Set(), recalls: Int = 0 }
+type Operator {
+  connection: listener.Connection,
+  unanswered: Set<Text> = Set(),
+  recalls: Int = 0,
+  abandoned: List<Text> = [],
+}
 
 fn Operator.submit_all(edit self, first_label: Int) {
   for i in 0..requests_each { @unanswered.add((first_label + i).zero_pad(64)) }
@@ -57,32 +64,34 @@ fn Operator.collect_answers(edit self) {
         ) {
           panic("an answer came twice, or to the wrong caller")
         }
+      ["abandoned", _, label] if @unanswered.has(label) => {
+        @unanswered.swap_remove(label)
+        @abandoned.push(label)
+      }
       else => panic("an operator was sent {line}")
     }
   }
 }
 
-// Answers jobs until the relay stops. From job `drifts_at` on it reads 4 too high, and then it
-// leaves after its next check.
-fn play_analyzer(port: net.Port, name: Str, drifts_at: Int?) {
-  var connection = dial(port)
+// Answers jobs until the relay stops. From the job that `drifts_at` picks by its number and label,
+// it reads 4 too high, and then it leaves after its next check.
+fn play_analyzer(port: net.Port, name: Str, drifts_at: fn(Int, Str) -> Bool) {
+  var connection = dial(port), has_drifted = false
   connection.send("analyzer secret-token-of-{name}\n")
   if not next_line(edit connection).starts_with("welcome ") { panic("{name} wasn't let in") }
   loop {
     line = next_line(edit connection)
     if line == "bye stopping" { return }
     ["measure", job, label] = line.words().list() else panic("{name} was sent {line}")
-    has_drifted = drifts_at is some(first) and job.to_int() is some(number) and number >= first
+    if job.to_int() is some(number) and drifts_at(number, label) { has_drifted = true }
     amount = if label == "ref" { certified } else { true_amount(label) }
     connection.send("result {job} {reading(amount + if has_drifted { 4 } else { 0 })}\n")
     if has_drifted and label == "ref" { return connection.flush() }
   }
 }
 
-fn main() {
+fn start_relay(port: net.Port) -> exec.Child {
   program = Env.get("PROGRAM") else panic("PROGRAM isn't set")
-  port = settings.port("PORT") else panic("PORT isn't set")
-  write_reference()
   command = exec.any_program(program, [
     "--listen",
     "127.0.0.1:{port}",
@@ -103,27 +112,69 @@ fn main() {
   }) else panic("the relay didn't start")
 
   if Exec.stream(server, :output)?.next() is none { panic("the relay didn't start") }
+  server
+}
 
+fn stop_relay(server: exec.Child) {
+  if exec.stop(server, :term, 10s) is not :exited(0) { panic("the relay didn't stop cleanly") }
+}
+
+fn fill_lab(port: net.Port) -> List<Operator> {
   var operators = List.filled_by(operator_count, _ => Operator { connection: dial(port) })
   for i, edit operator in operators {
-    operator.submit_all(first_label: 100_000 + i * requests_each)
+    operator.submit_all(first_label: lowest_label + i * requests_each)
     expect_busy(edit operator.connection)
   }
 
   var latecomer = dial(port)
   expect_busy(edit latecomer)
+  operators
+}
+
+fn expect_endings(edit operators: [Operator], recalls: Int, abandoned: [Text]) {
+  tasks.each(edit operators, (_, operator) => operator.collect_answers())
+  recalled = operators.sum(operator => operator.recalls)
+  if recalled != recalls { panic("{recalled} answers were recalled") }
+  given_up = operators.flat_map(operator => operator.abandoned)
+  if given_up != abandoned { panic("these were abandoned: {given_up}") }
+}
+
+fn replace_drifting_analyzer(port: net.Port) {
+  server = start_relay(port)
+  var operators = fill_lab(port)
 
   // Its first batch is released, and all of its second is recalled.
-  play_analyzer(port, "xrf-1", drifts_at: batch + batch / 2)
+  play_analyzer(port, "xrf-1", (job, _) => job == batch + batch / 2)
   tasks.all(
     () => {
-      tasks.each(edit operators, (_, operator) => operator.collect_answers())
-      recalls = operators.sum(operator => operator.recalls)
-      if recalls != batch { panic("{recalls} answers were recalled") }
-      if exec.stop(server, :term, 10s) is not :exited(0) { panic("the relay didn't stop cleanly") }
+      expect_endings(edit operators, recalls: batch, abandoned: [])
+      stop_relay(server)
     },
     () => {
-      _ = tasks.map(["xrf-2", "xrf-3"], name => play_analyzer(port, name, drifts_at: none))
+      _ = tasks.map(["xrf-2", "xrf-3"], name => play_analyzer(port, name, (_, _) => false))
     },
   )
+}
+
+// The bad sample is the last of the first batch. All of that is recalled twice, and then it alone.
+fn abandon_bad_sample(port: net.Port) {
+  server = start_relay(port)
+  var operators = fill_lab(port)
+  bad = (lowest_label + batch - 1).zero_pad(64)
+  tasks.all(
+    () => {
+      expect_endings(edit operators, recalls: 2 * batch + 1, abandoned: [bad])
+      stop_relay(server)
+    },
+    () => {
+      for _ in 0..3 { play_analyzer(port, "xrf-1", (_, label) => label == bad) }
+    },
+  )
+}
+
+fn main() {
+  port = settings.port("PORT") else panic("PORT isn't set")
+  write_reference()
+  replace_drifting_analyzer(port)
+  abandon_bad_sample(port)
 }
