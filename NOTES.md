@@ -6,6 +6,10 @@
   kept for the analyzer that's busy with the other, and goes back to the one that it has just hung.
   Their callers hear nothing until that pattern breaks, as when an analyzer stays away. Other samples
   are still answered. Ending it would take a new rule, such as a limit on tries with no exception.
+- **Should a sample that has come back twice have a batch to itself?** It only begins one, so newer
+  samples may follow it. If fresh bad samples keep arriving, and one follows it every time, a good
+  sample is recalled for as long as that lasts. And while good ones follow a bad one, no try counts
+  against it. A batch of its own would end both, for one more check each time.
 
 ## Rules that must always hold
 1. I never get an answer as final unless its analyzer passed a check before it and a check after it.

@@ -162,7 +162,7 @@ checked at run time.
 - Each connection acts for its own caller or analyzer, wakes when there's something to send, and
   tells the lab when it ends.
 - A sample that makes trouble for every analyzer doesn't keep the others from their answers, even in
-  a lab with one analyzer.
+  a lab with one analyzer. An endless stream of such samples can.
 - Once no more samples arrive, every request ends, in a lab with one analyzer or one bad sample.
 - A reply to the reference that can't be read fails the check.
 - Jobs and notices are written correctly, and operators' lines are read correctly.
