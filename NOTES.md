@@ -35,6 +35,7 @@
   side is hanging up, so `echo measure meal | nc -N …` gets `queued` and nothing more.
 - If an analyzer disconnects or is dropped, its held answers are discarded. Those samples and the one
   in progress go back in line, with no `recalled` notice, and that analyzer may get them again.
+  Only the last that it was given can be abandoned.
 - A check that gets no reply doesn't fail, since the network may be at fault. After a timeout or a
   hang-up, an analyzer that was in service needs only one pass.
 - Each connection of an analyzer begins with a check. A second connection with the same name takes

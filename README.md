@@ -62,7 +62,7 @@ a reading replies `unable JOB`.
 |-|-|
 | `queued TICKET LABEL` | The sample is in line. Any number of them, up to the quota, may be open at once |
 | `busy LABEL` | It was refused, since 1000 are open on this connection or 10,000 in the lab |
-| `recalled TICKET LABEL ANALYZER REASON` | Its answer was doubtful, and the sample is back in line. REASON is a fault and a component, as in `run CaO`, or `no-reading` |
+| `recalled TICKET LABEL ANALYZER REASON` | Its answer was doubtful, and the sample is back in line unless `abandoned` follows. REASON is a fault and a component, as in `run CaO`, or `no-reading` |
 | `final TICKET LABEL ANALYZER CaO=…` | The answer, which lies between two good checks |
 | `final TICKET LABEL ANALYZER unable` | An analyzer that passed both checks couldn't measure it |
 | `abandoned TICKET LABEL` | The relay has given up on the sample, so prepare a fresh one |
@@ -145,8 +145,8 @@ disconnections.
   may go to it. If that sample has come back twice, any held answers get their closing check first.
 - A new sample joins the back of the line. One that comes back keeps its place only the first time.
 - While its caller stays connected, a sample is waiting in line, is with exactly one connected
-  analyzer, or has had exactly one `final` or `abandoned`, after which they hear no more of it. Nobody
-  else is told anything about it.
+  analyzer, or has had exactly one `final` or `abandoned`, after which they hear no more of it.
+  Nobody else is told anything about it.
 - Tries count against a sample, and it's abandoned, just as the rule above says.
 - A sample is abandoned only after a try in which its analyzer had been given no other since a
   passing check. So a try that it shares with a bad sample is never its last.
