@@ -25,11 +25,8 @@ pub fn serve(edit connection: listener.Connection, token: Str, setup: Setup) {
     :try_later => return connection.send("bye try-later\n")
   }
 
+  link = Link { session: shared_state.change(Shared, (lab, tx) => lab.connect(edit tx, name)) }
   components = setup.reference.components
-  link = Link {
-    session: shared_state.change(Shared, (lab, tx) => lab.connect(edit tx, name, components)),
-  }
-
   connection.send("welcome {name} {components.map(component => component.name).join(" ")}\n")
   run_jobs(edit connection, link.session, setup) catch e {
     match e {

@@ -37,7 +37,7 @@ fn Bench.work(edit self, edit lab: Lab) {
 
   if not is_dropped { return lab.finish_job(edit tx, @session, outcome) }
   lab.disconnect(edit tx, @session)
-  @session = lab.connect(edit tx, @session.name, cement.components)
+  @session = lab.connect(edit tx, @session.name)
   @effects = Set()
 }
 
@@ -54,14 +54,11 @@ type Run {
 
 // Asks for a sample with each effect. They go on arriving while the first ones are measured.
 fn Run.new(effects: [Effect], batch: Count, paces: Paces, wakes: Bool) -> Run {
-  var lab = Lab(batch), tx = Tx.for_test()
+  var lab = Lab(batch, cement), tx = Tx.for_test()
   caller = lab.add_caller()
   var run = Run { lab, caller, wakes }
   for i, pace in [some(paces.0), paces.1, paces.2].filter_map(each => each) {
-    run.benches.push(Bench {
-      session: run.lab.connect(edit tx, "xrf-{i}", cement.components),
-      pace,
-    })
+    run.benches.push(Bench { session: run.lab.connect(edit tx, "xrf-{i}"), pace })
 
     run.wake_order.push(i)
   }

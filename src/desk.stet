@@ -2,6 +2,7 @@
 import shared_state { Table, Tx, Visitor }
 import tasks
 import ./analyzer { Failure, Final }
+import ./reference { Reference }
 import ./sample { Sample, Ticket, Word }
 
 pub const max_open_requests = 10_000
@@ -48,6 +49,7 @@ fn Request.is_hopeless(self, in_service: [Word]) -> Bool {
 pub data Setback { analyzer_name: Word, failure: Failure?, others_in_service: List<Word> }
 
 pub type Desk {
+  pub readonly reference: Frozen<Reference>,
   callers: Table<CallerId, Caller> = Table(),
   requests: Table<Ticket, Request> = Table(),
   last_caller: CallerId = 0,
@@ -114,10 +116,10 @@ pub type Desk {
   claim every method except [submit] { identical(@orders, old @orders) }
   claim every method except [take_notices, remove_caller] { keeps_callers(old self, self) }
 
-pub fn Desk.new() -> Desk {
-  claim result.orders.is_empty()
+pub fn Desk.new(reference: Reference) -> Desk {
+  claim result.orders.is_empty() and result.reference.value == reference
 
-  Desk {}
+  Desk { reference: Frozen.of(reference) }
 }
 
 pub fn Desk.visit_tables(edit self, edit visitor: Visitor) {

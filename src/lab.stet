@@ -7,7 +7,7 @@ import ./desk {
   CallerId, Desk, Notice, Setback, are_back, are_released, changes_no_other_caller, is_handed_out,
   keeps_callers, takes_all_notices, takes_order,
 }
-import ./reference { Component }
+import ./reference { Reference }
 import ./sample { Sample, Ticket, Word }
 
 // Analyzers' sessions wait on this.
@@ -26,7 +26,7 @@ type Station { analyzer: Analyzer, session_id: Int? = none }
 
 pub type Lab {
   batch: BatchSize,
-  desk: Desk = Desk(),
+  desk: Desk,
   stations: Table<Word, Station> = Table(),
   last_session_id: Int = 0,
 }
@@ -146,13 +146,13 @@ fn Lab.visit_tables(edit self, edit visitor: Visitor) {
   @stations.visit(edit visitor)
 }
 
-pub fn Lab.new(batch: BatchSize) -> Lab {
+pub fn Lab.new(batch: BatchSize, reference: Reference) -> Lab {
   claim result.batch == batch and every name: Word { result.analyzer(name) is none }
 
-  Lab { batch }
+  Lab { batch, desk: Desk(reference) }
 }
 
-pub fn new(batch: BatchSize) -> SharedState<Lab> { shared_state.new(Lab(batch), Lab.visit_tables) }
+pub fn Lab.into_shared(take self) -> SharedState<Lab> { shared_state.new(self, Lab.visit_tables) }
 
 // ## Operators
 
@@ -189,7 +189,7 @@ pub fn Lab.take_notices(edit self, caller: CallerId) -> List<Notice> {
 // ## Analyzers
 
 // A new connection takes over from an older one, which may have died without a word.
-pub fn Lab.connect(edit self, edit tx: Tx, name: Word, components: [Component]) -> Session {
+pub fn Lab.connect(edit self, edit tx: Tx, name: Word) -> Session {
   claim result.name == name and @is_current(result) and result.id > old @last_session_id
   claim changes_no_other_station(old self, self, name)
   claim takes_samples_back(old self, self, name, failure: none)
@@ -198,14 +198,14 @@ pub fn Lab.connect(edit self, edit tx: Tx, name: Word, components: [Component]) 
   claim @analyzer(name) is some(now) and match (old self).analyzer(name) {
     some(was) => now.log == was.log + [Event.disconnected]
     none => now.log.is_empty()
-      and now.chart.series.map(series => series.component) == components
+      and now.chart.series.map(series => series.component) == @desk.reference.components
       and every series in now.chart.series { series.history.is_empty() }
   }
 
   if @stations.has(name) {
     @end_session(edit tx, name)
   } else {
-    @stations.put(name, Station { analyzer: Analyzer(components, @batch) })
+    @stations.put(name, Station { analyzer: Analyzer(@desk.reference.components, @batch) })
   }
 
   @last_session_id += 1

@@ -1,7 +1,7 @@
 import ./fixtures { cement, far_off, good }
 
 test "a caller and the lab each have a quota, and hanging up frees it" {
-  var lab = Lab(batch: 5), tx = Tx.for_test()
+  var lab = Lab(batch: 5, reference: cement), tx = Tx.for_test()
   callers = List.filled_by(11, _ => lab.add_caller())
   for caller in callers[..10] {
     for _ in 0..1000 { expect lab.submit(edit tx, caller, "meal") is not none }
@@ -22,13 +22,13 @@ fn Lab.run_job(edit self, session: Session, outcome: Outcome) -> Job? {
 
 fn Lab.connect_and_qualify(edit self, name: Word) -> Session {
   var tx = Tx.for_test()
-  session = @connect(edit tx, name, cement.components)
+  session = @connect(edit tx, name)
   while @run_job(session, good) is not none {}
   session
 }
 
 test "a final answer frees a place in its caller's quota, and a recall doesn't" {
-  var lab = Lab(batch: 5), tx = Tx.for_test()
+  var lab = Lab(batch: 5, reference: cement), tx = Tx.for_test()
   session = lab.connect_and_qualify("xrf-1")
   ann = lab.add_caller()
   for _ in 0..1000 { _ = lab.submit(edit tx, ann, "meal") }
@@ -42,13 +42,13 @@ test "a final answer frees a place in its caller's quota, and a recall doesn't" 
 }
 
 test "an abandoned request frees a place in the lab's quota" {
-  var lab = Lab(batch: 5), tx = Tx.for_test()
+  var lab = Lab(batch: 5, reference: cement), tx = Tx.for_test()
   var session = lab.connect_and_qualify("xrf-1")
   ann = lab.add_caller()
   _ = lab.submit(edit tx, ann, "lump")
   for _ in 0..2 {
     expect lab.start_job(session, is_check_due: false) is :sample(_)
-    session = lab.connect(edit tx, "xrf-1", cement.components)
+    session = lab.connect(edit tx, "xrf-1")
     expect lab.run_job(session, good) == :check
   }
 
@@ -66,7 +66,7 @@ test "an abandoned request frees a place in the lab's quota" {
 }
 
 test "a recalled sample waits for another analyzer, and then goes ahead of newer ones" {
-  var lab = Lab(batch: 5), tx = Tx.for_test()
+  var lab = Lab(batch: 5, reference: cement), tx = Tx.for_test()
   first = lab.connect_and_qualify("xrf-1")
   second = lab.connect_and_qualify("xrf-2")
   ann = lab.add_caller()
@@ -86,13 +86,13 @@ test "a recalled sample waits for another analyzer, and then goes ahead of newer
 }
 
 test "a sample keeps its place once, and then goes to the back and begins a batch" {
-  var lab = Lab(batch: 5), tx = Tx.for_test()
+  var lab = Lab(batch: 5, reference: cement), tx = Tx.for_test()
   var session = lab.connect_and_qualify("xrf-1")
   ann = lab.add_caller()
   for label in ["meal", "dust"] { _ = lab.submit(edit tx, ann, label) }
   for _ in 0..2 {
     expect lab.run_job(session, good) is :sample(Sample { label: "meal", .. })
-    session = lab.connect(edit tx, "xrf-1", cement.components)
+    session = lab.connect(edit tx, "xrf-1")
     expect lab.run_job(session, good) == :check
   }
 
@@ -104,9 +104,9 @@ test "a sample keeps its place once, and then goes to the back and begins a batc
 }
 
 test "a session that has been replaced can't change anything" {
-  var lab = Lab(batch: 5), tx = Tx.for_test()
+  var lab = Lab(batch: 5, reference: cement), tx = Tx.for_test()
   stale = lab.connect_and_qualify("xrf-1")
-  current = lab.connect(edit tx, "xrf-1", cement.components)
+  current = lab.connect(edit tx, "xrf-1")
   expect lab.start_job(stale, is_check_due: true) fails Replaced {}
   expect lab.start_job(current, is_check_due: false) == :check
   expect lab.finish_job(edit tx, stale, good) fails Replaced {}

@@ -103,9 +103,7 @@ fn Day.reconnect(edit self, at: Index, comes_back: Bool) {
     charts: @benches[at].charts,
   }
 
-  if comes_back {
-    @benches[at].session = @lab.connect(edit tx, names[at], cement.components)
-  }
+  if comes_back { @benches[at].session = @lab.connect(edit tx, names[at]) }
 
   if previous is some(session) { @lab.disconnect(edit tx, session) }
   for ticket, order in copy @orders {
@@ -286,7 +284,7 @@ fn Day.take_step(edit self, step: Step) {
 }
 
 test "callers are told just what the rules say, and no request is left open" (steps: List<Step>) {
-  var state = Lab(batch)
+  var state = Lab(batch, cement)
   callers = List.filled_by(3, _ => state.add_caller())
   var day = Day { lab: state, callers }
 

@@ -4,7 +4,7 @@
 // it have passed. README.md has the protocol.
 import tasks
 import server/listener
-import ./lab { Shared }
+import ./lab { Lab, Shared }
 import ./setup { read_setup }
 import ./talk
 
@@ -12,7 +12,7 @@ import ./talk
 fn main() {
   setup = read_setup()
   address = setup.options.listen
-  with Shared = lab.new(setup.options.batch) {
+  with Shared = Lab(setup.options.batch, setup.reference).into_shared() {
     has_listened = listener.serve(
       address.host,
       address.port,
