@@ -1,6 +1,5 @@
 // Serves one analyzer's connection. The analyzer has one job at a time.
 import shared_state
-import server/auth_throttle
 import server/listener
 import ./analyzer { Job, Outcome }
 import ./lab { Replaced, Session, Shared }
@@ -18,22 +17,12 @@ fn disconnect(session: Session) {
 // The analyzer sent something other than the reply to its job.
 data BadLine {}
 
-pub fn serve(edit connection: listener.Connection, token: Str, setup: Setup) {
-  name = match auth_throttle.verify_token_text(connection.socket, token, setup.tokens) {
-    :valid(owner) => Word.of(owner) else panic("the names were checked at startup")
-    :invalid => return connection.send("bye bad-token\n")
-    :try_later => return connection.send("bye try-later\n")
-  }
-
+pub fn serve(edit connection: listener.Connection, name: Word, setup: Setup) {
   link = Link { session: shared_state.change(Shared, (lab, tx) => lab.connect(edit tx, name)) }
   components = setup.reference.components
   connection.send("welcome {name} {components.map(component => component.name).join(" ")}\n")
-  run_jobs(edit connection, link.session, setup) catch e {
-    match e {
-      Replaced(_) => connection.send("bye replaced\n")
-      BadLine(_) => connection.send("bye bad-line\n")
-      listener.EndReason(reason) => fail reason
-    }
+  run_jobs(edit connection, link.session, setup) catch BadLine(_) {
+    connection.send("bye bad-line\n")
   }
 }
 

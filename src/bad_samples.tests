@@ -1,7 +1,7 @@
 // Runs labs whose analyzers are sound, but where some samples cause trouble wherever they go.
 import shared_state { Tx }
 import ./analyzer { Job }
-import ./desk { CallerId }
+import ./desk { Call }
 import ./fixtures { cement, good }
 import ./lab { Lab, Session }
 import ./sample { Ticket }
@@ -43,7 +43,7 @@ fn Bench.work(edit self, edit lab: Lab) {
 
 type Run {
   lab: Lab,
-  caller: CallerId,
+  caller: Call,
   benches: List<Bench> = [],
   // An idle analyzer takes a job as soon as there is one, and doesn't wait for its round.
   wakes: Bool,
@@ -55,7 +55,7 @@ type Run {
 // Asks for a sample with each effect. They go on arriving while the first ones are measured.
 fn Run.new(effects: [Effect], batch: Count, paces: Paces, wakes: Bool) -> Run {
   var lab = Lab(batch, cement), tx = Tx.for_test()
-  caller = lab.add_caller()
+  caller = lab.add_guest()
   var run = Run { lab, caller, wakes }
   for i, pace in [some(paces.0), paces.1, paces.2].filter_map(each => each) {
     run.benches.push(Bench { session: run.lab.connect(edit tx, "xrf-{i}"), pace })

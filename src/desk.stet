@@ -1,17 +1,21 @@
-// The operators' side of the lab: their open requests, and what they're told about them.
+// The operators' side of the lab: their requests, and what they're told about them.
 import shared_state { Table, Tx, Visitor }
 import tasks
 import ./analyzer { Failure, Final }
+import ./protocol
 import ./reference { Reference }
 import ./sample { Sample, Ticket, Word }
 
 pub const max_open_requests = 10_000
-pub const max_open_per_caller = 1000
+pub const places_per_caller = 1000
 
-const any_notice_added = tasks.Notify.new()
+const any_news = tasks.Notify.new()
 
-// One operator's connection.
-pub type CallerId = distinct Int
+// Whom a request belongs to: one connection that hasn't signed in, or an operator's name.
+pub type CallerId = guest(call_id: Int) | operator(name: Word)
+
+// One connection of a caller.
+pub type Call { pub readonly caller: CallerId, pub readonly id: Int }
 
 // What a caller is told while they wait.
 pub type Notice =
@@ -19,10 +23,29 @@ pub type Notice =
   | recalled(Sample, analyzer: Word, Failure)
   | abandoned(Sample)
 
+fn Notice.sample(self) -> Sample {
+  match self {
+    :final(final, _) => final.answer.sample
+    :recalled(sample, _, _) | :abandoned(sample) => sample
+  }
+}
+
 type Caller {
-  open_requests: Int = 0,
+  call_id: Int? = none,  // An operator has none while they're away.
+  places_taken: Int = 0,
   outbox: List<Notice> = [],
-  taken: ProofOnly<List<Notice>> = proof_only([]),  // The notices that have left the outbox.
+  taken: ProofOnly<List<Notice>> = proof_only([]),  // The notices that were sent or missed.
+}
+
+// An operator who's away misses the notice, and finds any ending in their next list.
+fn Caller.tell(edit self, take notice: Notice) {
+  @outbox.push(notice)
+  if @call_id is none { _ = @empty_outbox() }
+}
+
+fn Caller.empty_outbox(edit self) -> List<Notice> {
+  @taken = proof_only(@taken + @outbox)
+  replace(edit @outbox, [])
 }
 
 pub data Request {
@@ -45,6 +68,26 @@ fn Request.is_hopeless(self, in_service: [Word]) -> Bool {
   @tries_against >= 3 and in_service.all(name => @counted_on.has(name))
 }
 
+// An operator's request that has ended. It has the very line, since the reference may change.
+pub data Ending { sample: Sample, caller: CallerId, line: Text }
+
+// What's kept of an operator's request. Which analyzer has it just now is no part of that.
+pub type Kept = open(Request) | ended(Ending)
+
+pub fn Kept.sample(self) -> Sample {
+  match self {
+    :open(request) => request.sample
+    :ended(ending) => ending.sample
+  }
+}
+
+pub fn Kept.caller(self) -> CallerId {
+  match self {
+    :open(request) => request.caller
+    :ended(ending) => ending.caller
+  }
+}
+
 // Why an analyzer's samples come back: a check's `failure`, or else the end of its connection.
 pub data Setback { analyzer_name: Word, failure: Failure?, others_in_service: List<Word> }
 
@@ -52,15 +95,16 @@ pub type Desk {
   pub readonly reference: Frozen<Reference>,
   callers: Table<CallerId, Caller> = Table(),
   requests: Table<Ticket, Request> = Table(),
-  last_caller: CallerId = 0,
+  endings: Table<Ticket, Ending> = Table(),
+  last_call_id: Int = 0,
   last_ticket: Ticket = 0,
   last_place: Int = 0,
 
   // Every request that was ever accepted.
   pub readonly orders: ProofOnly<SpecMap<Ticket, Order>> = proof_only(SpecMap<Ticket, Order>()),
 }
-  // While a caller stays connected, each of their requests is either open, or has ended in exactly
-  // one final answer or abandonment.
+  // Until a caller gives it up, each of their requests is either open, or has ended in exactly one
+  // final answer or abandonment.
   claim every ticket: Ticket {
     if @orders.get(ticket) is some(order) and @callers.get(order.caller) is some(row) {
       ending_count(row.notices(), ticket) == if @requests.has(ticket) { 0 } else { 1 }
@@ -97,6 +141,17 @@ pub type Desk {
     }
   }
 
+  // A request that has an ending is an operator's, and isn't open.
+  claim every ticket: Ticket {
+    if @endings.get(ticket) is some(ending) {
+      ending.sample.ticket == ticket
+        and ticket <= @last_ticket
+        and not @requests.has(ticket)
+        and ending.caller is :operator(_)
+        and @callers.has(ending.caller)
+    }
+  }
+
   // A new place is behind all the others.
   claim every ticket: Ticket {
     if @requests.get(ticket) is some(request) { request.place <= @last_place }
@@ -104,17 +159,22 @@ pub type Desk {
 
   // No id is used twice.
   claim every caller: CallerId {
-    if @callers.has(caller) { caller <= @last_caller }
+    if @callers.get(caller) is some(row) {
+      (row.call_id else 0) <= @last_call_id and if caller is :guest(id) { row.call_id == id }
+    }
   }
   claim every ticket: Ticket {
     if @orders.get(ticket) is some(order) {
-      ticket <= @last_ticket and order.caller <= @last_caller
+      ticket <= @last_ticket and match order.caller {
+        :guest(id) => id <= @last_call_id
+        :operator(_) => @callers.has(order.caller)
+      }
     }
   }
 
   // The history changes only along with what it records.
   claim every method except [submit] { identical(@orders, old @orders) }
-  claim every method except [take_notices, remove_caller] { keeps_callers(old self, self) }
+  claim every method except [sign_in, take_notices, hang_up] { keeps_callers(old self, self) }
 
 pub fn Desk.new(reference: Reference) -> Desk {
   claim result.orders.is_empty() and result.reference.value == reference
@@ -125,24 +185,50 @@ pub fn Desk.new(reference: Reference) -> Desk {
 pub fn Desk.visit_tables(edit self, edit visitor: Visitor) {
   @callers.visit(edit visitor)
   @requests.visit(edit visitor)
+  @endings.visit(edit visitor)
 }
 
 // ## Callers
 
-pub fn Desk.add_caller(edit self) -> CallerId {
-  claim (old self).taken_by(result) is none and @taken_by(result) == []
+pub fn Desk.add_guest(edit self) -> Call {
+  claim adds_guest(old self, self, result)
 
-  @last_caller += 1
-  @callers.put(@last_caller, Caller {})
-  @last_caller
+  @last_call_id += 1
+  @callers.put(:guest(@last_call_id), Caller { call_id: @last_call_id })
+  Call { caller: :guest(@last_call_id), id: @last_call_id }
 }
 
-// A caller who hangs up gives up their requests.
-pub fn Desk.remove_caller(edit self, caller: CallerId) {
-  claim changes_no_other_caller(old self, self, caller) and @taken_by(caller) is none
+// A new connection takes over from an older one, which may have died without a word.
+pub fn Desk.sign_in(edit self, edit tx: Tx, name: Word) -> Call {
+  claim signs_in(old self, self, name, result)
 
-  @callers.remove(caller)
-  remove_requests(edit @requests, caller)
+  caller = CallerId.operator(name)
+  @last_call_id += 1
+  edit row = @callers.get_or_insert(caller, Caller {})
+  row.call_id = @last_call_id
+  _ = row.empty_outbox()
+  tx.wake_all(news_for(caller))
+  Call { caller, id: @last_call_id }
+}
+
+pub fn Desk.is_current(self, call: Call) -> Bool { @callers.get(call.caller)?.call_id == call.id }
+
+// A guest gives up their requests, and an operator's carry on.
+pub fn Desk.hang_up(edit self, call: Call) {
+  claim hangs_up(old self, self, call)
+
+  if not @is_current(call) { return }
+  match call.caller {
+    :guest(_) => {
+      @callers.remove(call.caller)
+      remove_requests(edit @requests, call.caller)
+    }
+    :operator(_) => {
+      edit row = @callers.at_to_edit(call.caller)
+      row.call_id = none
+      _ = row.empty_outbox()
+    }
+  }
 }
 
 fn remove_requests(edit requests: Table<Ticket, Request>, caller: CallerId) {
@@ -171,14 +257,14 @@ fn remove_requests(edit requests: Table<Ticket, Request>, caller: CallerId) {
   }
 }
 
-// Returns none if the caller or the lab has too many open requests.
+// Returns none if the caller or the lab has no place left.
 pub fn Desk.submit(edit self, caller: CallerId, label: Word) -> Ticket? {
   claim takes_order(old self, self, caller, label, result)
 
   if @requests.size() >= max_open_requests { return none }
-  if @callers.at(caller).open_requests >= max_open_per_caller { return none }
+  if @callers.at(caller).places_taken >= places_per_caller { return none }
 
-  @callers.at_to_edit(caller).open_requests += 1
+  @callers.at_to_edit(caller).places_taken += 1
   @last_ticket += 1
   @last_place += 1
   asked = Sample { ticket: @last_ticket, label }
@@ -187,8 +273,13 @@ pub fn Desk.submit(edit self, caller: CallerId, label: Word) -> Ticket? {
   @last_ticket
 }
 
-// A caller's session waits on this.
-pub fn notice_added(caller: CallerId) -> tasks.Notify { any_notice_added.derive(Int(caller)) }
+// A caller's session waits on this, for a notice or to be replaced.
+pub fn news_for(caller: CallerId) -> tasks.Notify {
+  match caller {
+    :guest(id) => any_news.derive(id)
+    :operator(name) => any_news.derive_from_text(name)
+  }
+}
 
 pub fn Desk.has_notices(self, caller: CallerId) -> Bool {
   not @callers.at(caller).outbox.is_empty()
@@ -198,9 +289,23 @@ pub fn Desk.take_notices(edit self, caller: CallerId) -> List<Notice> {
   claim changes_no_other_caller(old self, self, caller)
   claim takes_all_notices(old self, self, caller, result)
 
-  edit row = @callers.at_to_edit(caller)
-  row.taken = proof_only(row.taken + row.outbox)
-  replace(edit row.outbox, [])
+  @callers.at_to_edit(caller).empty_outbox()
+}
+
+// ## Kept requests
+
+pub fn Desk.kept(self, ticket: Ticket) -> Kept? {
+  if @endings.get(ticket) is some(ending) { return :ended(ending) }
+  request = try @requests.get(ticket)
+  if request.caller is :guest(_) { none } else { :open(Request { ..request, holder: none }) }
+}
+
+pub fn Desk.kept_for(self, caller: CallerId) -> List<Kept> {
+  claim @lists_kept(caller, result)
+
+  open = @requests.keys_where((_, request) => request.caller == caller)
+  ended = @endings.keys_where((_, ending) => ending.caller == caller)
+  (open + ended).sorted().filter_map(ticket => @kept(ticket))
 }
 
 // ## Samples
@@ -239,7 +344,7 @@ pub fn Desk.hand_out(edit self, ticket: Ticket, analyzer_name: Word) {
   }
 }
 
-// This and `take_back` pass over any sample whose caller has hung up.
+// This and `take_back` pass over any sample that has been given up.
 pub fn Desk.release_all(edit self, edit tx: Tx, finals: [Final], analyzer_name: Word) {
   proved require every final in finals { @was_ordered(final.answer.sample) }
   claim are_released(old self, self, finals, analyzer_name)
@@ -278,9 +383,16 @@ fn Desk.end_request(edit self, edit tx: Tx, ticket: Ticket, take ending: Notice)
   caller = @requests.get(ticket)?.caller else return
   @requests.remove(ticket)
   edit row = @callers.at_to_edit(caller)
-  row.open_requests -= 1
-  row.outbox.push(ending)
-  tx.wake_all(notice_added(caller))
+  match caller {
+    :guest(_) => row.places_taken -= 1
+    :operator(_) => {
+      line = protocol.format_notice(ending, @reference.value)
+      @endings.put(ticket, Ending { sample: ending.sample(), caller, line })
+    }
+  }
+
+  row.tell(ending)
+  tx.wake_all(news_for(caller))
 }
 
 fn Desk.put_back(edit self, edit tx: Tx, sample: Sample, setback: Setback) {
@@ -291,8 +403,8 @@ fn Desk.put_back(edit self, edit tx: Tx, sample: Sample, setback: Setback) {
   request.holder = none
   failure = setback.failure else return
   request.recalled_from = setback.analyzer_name
-  @callers.at_to_edit(request.caller).outbox.push(:recalled(sample, setback.analyzer_name, failure))
-  tx.wake_all(notice_added(request.caller))
+  @callers.at_to_edit(request.caller).tell(:recalled(sample, setback.analyzer_name, failure))
+  tx.wake_all(news_for(request.caller))
 }
 
 fn Desk.count_try(edit self, edit tx: Tx, sample: Sample, setback: Setback) {
@@ -415,6 +527,41 @@ spec fn has_ticket(samples: [Sample], ticket: Ticket) -> Bool {
 
 // ## What becomes of callers
 
+pub spec fn adds_guest(before: Desk, after: Desk, call: Call) -> Bool {
+  call.caller is :guest(_)
+    and after.is_current(call)
+    and before.taken_by(call.caller) is none
+    and after.taken_by(call.caller) == []
+}
+
+// The call is one that was never current before, and it's sent no notice of what came before it.
+pub spec fn signs_in(before: Desk, after: Desk, name: Word, call: Call) -> Bool {
+  call.caller == :operator(name)
+    and after.is_current(call)
+    and call.id > before.last_call_id
+    and after.taken_by(call.caller) == after.notices_for(call.caller)
+    and changes_no_other_caller(before, after, call.caller)
+}
+
+// A call that has been replaced changes nothing as it ends.
+pub spec fn hangs_up(before: Desk, after: Desk, call: Call) -> Bool {
+  if not before.is_current(call) { return identical(after, before) }
+  changes_no_other_caller(before, after, call.caller)
+    and not after.is_current(call)
+    and if call.caller is :guest(_) { after.taken_by(call.caller) is none }
+}
+
+// The list has all that's kept for this caller, and nothing else.
+pub spec fn Desk.lists_kept(self, caller: CallerId, list: [Kept]) -> Bool {
+  is_theirs = every item in list {
+    item.caller() == caller and @kept(item.sample().ticket) == item
+  }
+
+  is_theirs and every ticket: Ticket {
+    if @kept(ticket) is some(item) and item.caller() == caller { list.has(item) }
+  }
+}
+
 // A request is refused only at a quota. Otherwise it gets a new ticket, and joins the back of the
 // line.
 pub spec fn takes_order(
@@ -425,7 +572,7 @@ pub spec fn takes_order(
   reply: Ticket?,
 ) -> Bool {
   row = before.callers.get(caller)
-  is_full = before.requests.size() >= 10_000 or (row is some(found) and found.open_requests >= 1000)
+  is_full = before.requests.size() >= 10_000 or (row is some(found) and found.places_taken >= 1000)
   ticket = reply else return is_full and identical(after, before)
   sample = Sample { ticket, label }
   not is_full
@@ -454,10 +601,12 @@ pub spec fn changes_no_other_caller(before: Desk, after: Desk, caller: CallerId)
   }
 }
 
-// Nobody has been hung up on, and no notice has left an outbox.
+// Nobody has been hung up on or replaced, and no notice has left a connected caller's outbox.
 pub spec fn keeps_callers(before: Desk, after: Desk) -> Bool {
   every caller: CallerId {
-    if before.taken_by(caller) is some(taken) { after.taken_by(caller) == taken }
+    if before.callers.get(caller)?.call_id is some(id) {
+      after.callers.get(caller)?.call_id == id and after.taken_by(caller) == before.taken_by(caller)
+    }
   }
 }
 
@@ -498,7 +647,7 @@ spec fn Desk.is_last(self, last: Request) -> Bool {
   }
 }
 
-// What a caller's session has taken to send, or none if they aren't connected.
+// What a caller's sessions have taken to send or missed, or none if the desk doesn't know them.
 pub spec fn Desk.taken_by(self, caller: CallerId) -> [Notice]? {
   row = try @callers.get(caller)
   row.taken
@@ -511,13 +660,6 @@ pub spec fn Desk.notices_for(self, caller: CallerId) -> [Notice] {
 }
 
 spec fn Caller.notices(self) -> [Notice] { @taken + @outbox }
-
-spec fn Notice.sample(self) -> Sample {
-  match self {
-    :final(final, _) => final.answer.sample
-    :recalled(sample, _, _) | :abandoned(sample) => sample
-  }
-}
 
 spec fn Notice.ends(self, ticket: Ticket) -> Bool {
   self is not :recalled(_, _, _) and @sample().ticket == ticket

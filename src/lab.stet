@@ -4,8 +4,9 @@ import tasks
 import ./analyzer { Analyzer, BatchSize, Event, Failure, Job, Outcome, Verdict }
 import ./chart { is_in_control }
 import ./desk {
-  CallerId, Desk, Notice, Setback, are_back, are_released, changes_no_other_caller, is_handed_out,
-  keeps_callers, takes_all_notices, takes_order,
+  Call, CallerId, Desk, Kept, Notice, Setback, adds_guest, hangs_up, signs_in, are_back,
+  are_released, changes_no_other_caller, is_handed_out, keeps_callers, takes_all_notices,
+  takes_order,
 }
 import ./reference { Reference }
 import ./sample { Sample, Ticket, Word }
@@ -18,7 +19,7 @@ pub shared port Shared = SharedState<Lab>
 // One analyzer's connection.
 pub type Session { pub readonly name: Word, id: Int }
 
-// The analyzer has dialed in again, so this session no longer speaks for it.
+// The analyzer or operator has dialed in again, so this connection no longer speaks for them.
 pub data Replaced {}
 
 // A station outlasts its connections, so that an analyzer can't shed its record by dialing again.
@@ -39,7 +40,7 @@ pub type Lab {
     }
   }
 
-  // An analyzer only has samples that were asked for. Unless its caller has hung up, such a sample
+  // An analyzer only has samples that were asked for. Unless it has been given up, such a sample
   // is neither in line nor with another analyzer.
   claim every name: Word {
     if @stations.get(name) is some(station) {
@@ -107,13 +108,13 @@ pub type Lab {
   }
 
   // Only an analyzer's reply, or the end of its connection, adds a notice. Only a caller's own
-  // session takes one or hangs up.
+  // sessions take one, hang up or take over.
   claim every method except [finish_job, connect, disconnect, end_session] {
     every caller: CallerId {
       @desk.taken_by(caller) is none or @desk.notices_for(caller) == (old @desk).notices_for(caller)
     }
   }
-  claim every method except [take_notices, remove_caller] { keeps_callers(old @desk, @desk) }
+  claim every method except [sign_in, take_notices, hang_up] { keeps_callers(old @desk, @desk) }
 
   // Nothing else changes what has counted against a sample.
   claim every method except [finish_job, connect, disconnect, end_session] {
@@ -156,34 +157,53 @@ pub fn Lab.into_shared(take self) -> SharedState<Lab> { shared_state.new(self, L
 
 // ## Operators
 
-pub fn Lab.add_caller(edit self) -> CallerId {
-  claim (old @desk).taken_by(result) is none and @desk.taken_by(result) == []
+pub fn Lab.add_guest(edit self) -> Call {
+  claim adds_guest(old @desk, @desk, result)
 
-  @desk.add_caller()
+  @desk.add_guest()
 }
 
-pub fn Lab.remove_caller(edit self, caller: CallerId) {
-  claim changes_no_other_caller(old @desk, @desk, caller) and @desk.taken_by(caller) is none
+// Also returns the operator's kept requests, in ticket order.
+pub fn Lab.sign_in(edit self, edit tx: Tx, name: Word) -> (Call, List<Kept>) {
+  claim signs_in(old @desk, @desk, name, result.0) and @desk.lists_kept(:operator(name), result.1)
 
-  @desk.remove_caller(caller)
+  call = @desk.sign_in(edit tx, name)
+  (call, @desk.kept_for(call.caller))
 }
 
-// Returns none if the caller or the lab has too many open requests.
-pub fn Lab.submit(edit self, edit tx: Tx, caller: CallerId, label: Word) -> Ticket? {
-  claim takes_order(old @desk, @desk, caller, label, result)
+pub fn Lab.hang_up(edit self, call: Call) {
+  claim hangs_up(old @desk, @desk, call)
 
-  ticket = try @desk.submit(caller, label)
+  @desk.hang_up(call)
+}
+
+// Returns none if the caller or the lab has no place left.
+pub fn Lab.submit(edit self, edit tx: Tx, call: Call, label: Word) -> Ticket? {
+  claim fails == not (old @desk).is_current(call)
+  claim if fails { identical(self, old self) }
+  claim if succeeds { takes_order(old @desk, @desk, call.caller, label, result) }
+
+  if not @desk.is_current(call) { fail Replaced {} }
+
+  ticket = try @desk.submit(call.caller, label)
   tx.wake_all(work_changed)
   ticket
 }
 
-pub fn Lab.has_notices(self, caller: CallerId) -> Bool { @desk.has_notices(caller) }
+// Whether this call has a notice to send, or has been replaced.
+pub fn Lab.has_news(self, call: Call) -> Bool {
+  not @desk.is_current(call) or @desk.has_notices(call.caller)
+}
 
-pub fn Lab.take_notices(edit self, caller: CallerId) -> List<Notice> {
-  claim changes_no_other_caller(old @desk, @desk, caller)
-  claim takes_all_notices(old @desk, @desk, caller, result)
+pub fn Lab.take_notices(edit self, call: Call) -> List<Notice> {
+  claim fails == not (old @desk).is_current(call)
+  claim if fails { identical(self, old self) }
+  claim changes_no_other_caller(old @desk, @desk, call.caller)
+  claim if succeeds { takes_all_notices(old @desk, @desk, call.caller, result) }
 
-  @desk.take_notices(caller)
+  if not @desk.is_current(call) { fail Replaced {} }
+
+  @desk.take_notices(call.caller)
 }
 
 // ## Analyzers

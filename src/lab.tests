@@ -2,14 +2,14 @@ import ./fixtures { cement, far_off, good }
 
 test "a caller and the lab each have a quota, and hanging up frees it" {
   var lab = Lab(batch: 5, reference: cement), tx = Tx.for_test()
-  callers = List.filled_by(11, _ => lab.add_caller())
+  callers = List.filled_by(11, _ => lab.add_guest())
   for caller in callers[..10] {
     for _ in 0..1000 { expect lab.submit(edit tx, caller, "meal") is not none }
     expect lab.submit(edit tx, caller, "meal") is none
   }
 
   expect lab.submit(edit tx, callers[10], "meal") is none
-  lab.remove_caller(callers[0])
+  lab.hang_up(callers[0])
   expect lab.submit(edit tx, callers[10], "meal") == Ticket(10_001)
 }
 
@@ -30,7 +30,7 @@ fn Lab.connect_and_qualify(edit self, name: Word) -> Session {
 test "a final answer frees a place in its caller's quota, and a recall doesn't" {
   var lab = Lab(batch: 5, reference: cement), tx = Tx.for_test()
   session = lab.connect_and_qualify("xrf-1")
-  ann = lab.add_caller()
+  ann = lab.add_guest()
   for _ in 0..1000 { _ = lab.submit(edit tx, ann, "meal") }
 
   (closing, freed) = each((good, 5), (far_off, 0))
@@ -44,7 +44,7 @@ test "a final answer frees a place in its caller's quota, and a recall doesn't" 
 test "an abandoned request frees a place in the lab's quota" {
   var lab = Lab(batch: 5, reference: cement), tx = Tx.for_test()
   var session = lab.connect_and_qualify("xrf-1")
-  ann = lab.add_caller()
+  ann = lab.add_guest()
   _ = lab.submit(edit tx, ann, "lump")
   for _ in 0..2 {
     expect lab.start_job(session, is_check_due: false) is :sample(_)
@@ -54,7 +54,7 @@ test "an abandoned request frees a place in the lab's quota" {
 
   expect lab.start_job(session, is_check_due: false) is :sample(_)
   for _ in 0..10 {
-    caller = lab.add_caller()
+    caller = lab.add_guest()
     for _ in 0..1000 { _ = lab.submit(edit tx, caller, "meal") }
   }
 
@@ -69,14 +69,14 @@ test "a recalled sample waits for another analyzer, and then goes ahead of newer
   var lab = Lab(batch: 5, reference: cement), tx = Tx.for_test()
   first = lab.connect_and_qualify("xrf-1")
   second = lab.connect_and_qualify("xrf-2")
-  ann = lab.add_caller()
+  ann = lab.add_guest()
   _ = lab.submit(edit tx, ann, "meal")
   expect lab.run_job(first, good) is :sample(_)
   expect lab.run_job(first, far_off) == :check
   expect lab.take_notices(ann) is [:recalled(Sample { ticket: 1, .. }, "xrf-1", _)]
 
   recovered = lab.connect_and_qualify("xrf-1")
-  expect not lab.has_job_for(recovered) and not lab.has_notices(ann)
+  expect not lab.has_job_for(recovered) and not lab.has_news(ann)
 
   _ = lab.submit(edit tx, ann, "clinker")
   expect lab.run_job(second, good) == :sample(Sample { ticket: 1, label: "meal" })
@@ -88,7 +88,7 @@ test "a recalled sample waits for another analyzer, and then goes ahead of newer
 test "a sample keeps its place once, and then goes to the back and begins a batch" {
   var lab = Lab(batch: 5, reference: cement), tx = Tx.for_test()
   var session = lab.connect_and_qualify("xrf-1")
-  ann = lab.add_caller()
+  ann = lab.add_guest()
   for label in ["meal", "dust"] { _ = lab.submit(edit tx, ann, label) }
   for _ in 0..2 {
     expect lab.run_job(session, good) is :sample(Sample { label: "meal", .. })

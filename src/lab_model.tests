@@ -2,7 +2,7 @@
 import shared_state { Tx }
 import ./analyzer { Job, Outcome }
 import ./chart_model { Streaks, Stretch }
-import ./desk { CallerId, Notice }
+import ./desk { Call, Notice }
 import ./fixtures { cement }
 import ./lab { Lab, Session }
 import ./reference { Millionths }
@@ -61,7 +61,7 @@ fn Bench.judge(edit self, condition: Condition) -> Text? {
 }
 
 type Order {
-  caller: CallerId,
+  caller: Call,
   tries: Int = 0,
   bench: Int? = none,
   recalled_from: Int? = none,
@@ -70,14 +70,14 @@ type Order {
 
 type Day {
   lab: Lab,
-  callers: List<CallerId>,
+  callers: List<Call>,
   benches: List<Bench> = List.filled(3, Bench {}),
   orders: Map<Ticket, Order> = Map(),  // in the order of the line
-  expected: List<(CallerId, Text)> = [],
+  expected: List<(Call, Text)> = [],
   measurements: Int = 0,
 }
 
-fn Day.submit(edit self, caller: CallerId) {
+fn Day.submit(edit self, caller: Call) {
   var tx = Tx.for_test()
   reply = @lab.submit(edit tx, caller, "meal")
   expect (reply is none) == (@orders.count((_, order) => order.caller == caller) >= 1000)
@@ -88,9 +88,9 @@ fn Day.submit(edit self, caller: CallerId) {
 
 fn Day.hang_up(edit self, at: Index) {
   caller = @callers[at]
-  @lab.remove_caller(caller)
+  @lab.hang_up(caller)
   @orders.retain((_, order) => order.caller != caller)
-  @callers[at] = @lab.add_caller()
+  @callers[at] = @lab.add_guest()
 }
 
 // Either ends the analyzer's connection, or replaces it with a new one.
@@ -285,7 +285,7 @@ fn Day.take_step(edit self, step: Step) {
 
 test "callers are told just what the rules say, and no request is left open" (steps: List<Step>) {
   var state = Lab(batch, cement)
-  callers = List.filled_by(3, _ => state.add_caller())
+  callers = List.filled_by(3, _ => state.add_guest())
   var day = Day { lab: state, callers }
 
   // Short days reach the interesting cases, since two analyzers are trusted and samples are

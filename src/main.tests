@@ -358,8 +358,11 @@ const certified = "CaO=64.2 SiO2=20.6 Al2O3=5.1 Fe2O3=3.05"
 const too_high = "CaO=64.6 SiO2=20.6 Al2O3=5.1 Fe2O3=3.05"
 const raw_mix = "CaO=43.1 SiO2=13.9 Al2O3=3.4 Fe2O3=2.1"
 
+const operator_tokens =
+  "OPERATOR_TOKENS=kiln-1:secret-token-of-kiln-1,kiln-2:secret-token-of-kiln-2"
+
 fn with_example_relay(scene: fn()) {
-  settings = usual_settings[..5]
+  settings = usual_settings[..5] + [Text(operator_tokens)]
   scenarios.run(main, settings: settings, files: [("reference.json", example_reference)], scene)
 }
 
@@ -666,6 +669,86 @@ test "two analyzers don't pass a bad sample to and fro while a third stands idle
   })
 }
 
+// ## Operators who sign in
+
+// Signs in on a connection of that name. Returns the list that follows the welcome.
+fn call_in(name: Str) -> List<Text> {
+  lines = send(name, "operator secret-token-of-{name}\n").lines()
+  expect lines.first() == "welcome {name} {lines.size - 1}"
+  lines[1..].map(line => Text(line))
+}
+
+fn call_again(name: Str) -> List<Text> {
+  close(name)
+  call_in(name)
+}
+
+test "an operator's requests carry on through a hang-up, and are kept after they end" {
+  with_example_relay(() => {
+    expect call_in("kiln-1") == []
+    expect send("kiln-1", "measure meal\nmeasure dust\n") == "queued 1 meal\nqueued 2 dust\n"
+    close("kiln-1")
+
+    var first = dial_in("xrf-1", checks: 3)
+    for label in ["meal", "dust", "ref-cement"] { first.reply(label, too_high) }
+    expect call_in("kiln-1") == ["queued 1 meal", "queued 2 dust"]
+    expect receive("kiln-1") == ""
+    close("kiln-1")
+
+    var second = dial_in("xrf-2", checks: 3)
+    for label in ["meal", "dust"] { second.reply(label, raw_mix) }
+    second.pass(1)
+    finals = ["final 1 meal xrf-2 {raw_mix}", "final 2 dust xrf-2 {raw_mix}"]
+    expect call_in("kiln-1") == finals and call_again("kiln-1") == finals
+  })
+}
+
+test "an operator's requests carry on after a bad line or a timeout" {
+  with_example_relay(() => {
+    _ = call_in("kiln-1")
+    (text, goodbye) = each(
+      ("weigh meal\n", "bad-line"),
+      ("operator secret-token-of-kiln-2\n", "bad-line"),
+      ("x".repeat(5000), "bad-line"),
+      ("meas", "timeout"),
+    )
+    told = send("kiln-1", "measure meal\n{text}")
+    wait(2m)
+    expect told + receive("kiln-1") == "queued 1 meal\nbye {goodbye}\n"
+    expect call_again("kiln-1") == ["queued 1 meal"]
+  })
+}
+
+test "a second sign-in takes over, and gets the final once" {
+  with_example_relay(() => {
+    _ = send("old", "operator secret-token-of-kiln-1\nmeasure meal\n")
+    expect call_in("kiln-2") == []
+    expect call_in("kiln-1") == ["queued 1 meal"]
+    reply = write_bytes("old", "", 1s)
+    expect reply.bytes() == "bye replaced\n" and reply.is_closed()
+
+    wait(1h)
+    var first = dial_in("xrf-1", checks: 3)
+    first.reply("meal", raw_mix)
+    first.pass(1)
+    expect receive("kiln-1") == "final 1 meal xrf-1 {raw_mix}\n" and receive("kiln-2") == ""
+  })
+}
+
+test "an operator needs their own kind of token" {
+  with_example_relay(() => {
+    line = each("operator secret-token-of-xrf-1", "analyzer secret-token-of-kiln-1", "operator ")
+    reply = write_bytes("stranger", "{line}\nmeasure meal\n", 1s)
+    expect reply.bytes() == "bye bad-token\n" and reply.is_closed()
+  })
+}
+
+test "without OPERATOR_TOKENS, no operator can sign in" {
+  with_relay(() => {
+    expect send("ann", "operator secret-token-of-xrf-1\n") == "bye bad-token\n"
+  })
+}
+
 // ## What others can see
 
 // Every byte that Bob gets is fixed, refusals included, however Ann's sample varies.
@@ -777,6 +860,8 @@ test "a bad setting is refused at startup" {
       ("{usual} --batch 0", "--batch"),
       ("{usual} --recheck 0s", "--recheck"),
       ("ANALYZER_TOKENS='xrf 1:secret-token-of-xrf-1' {usual}", "ANALYZER_TOKENS"),
+      ("OPERATOR_TOKENS='kiln 1:secret-token-of-kiln-1' {usual}", "OPERATOR_TOKENS"),
+      ("OPERATOR_TOKENS=kiln-1:secret-token-of-xrf-1 {usual}", "both"),
       ("--listen 127.0.0.1:8091 --reference missing.json", "missing.json"),
     )
     ended = run_command(arguments)

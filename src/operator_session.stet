@@ -1,56 +1,71 @@
-// Serves one operator's connection.
+// Serves one operator's connection. One who hasn't signed in is a guest.
 import shared_state
 import server/listener
-import ./desk { CallerId }
+import ./desk { Call }
 import ./lab { Shared }
 import ./protocol { Command }
 import ./reference { Reference }
+import ./sample { Sample, Word }
 
-// However the connection ends, this is dropped, and that gives up the caller's requests.
-unique type Call { caller: CallerId } cleanup hang_up(caller)
+// However the connection ends, this is dropped, and that gives up a guest's requests.
+unique type Link { call: Call } cleanup hang_up(call)
 
-fn hang_up(caller: CallerId) {
-  shared_state.change(Shared, (lab, _) => lab.remove_caller(caller))
+fn hang_up(call: Call) { shared_state.change(Shared, (lab, _) => lab.hang_up(call)) }
+
+pub fn serve_guest(edit connection: listener.Connection, first_line: [u8], reference: Reference) {
+  link = Link { call: shared_state.change(Shared, (lab, _) => lab.add_guest()) }
+  run_commands(edit connection, link.call, copy first_line, reference)
 }
 
-pub fn serve(edit connection: listener.Connection, first_line: [u8], reference: Reference) {
-  call = Call { caller: shared_state.change(Shared, (lab, _) => lab.add_caller()) }
+pub fn serve_operator(edit connection: listener.Connection, name: Word, reference: Reference) {
+  (call, kept) = shared_state.change(Shared, (lab, tx) => lab.sign_in(edit tx, name))
+  link = Link { call }
+  connection.send("welcome {name} {kept.size}\n{kept.map(protocol.format_kept).join("")}")
+  run_commands(edit connection, link.call, first_line: none, reference: reference)
+}
+
+fn run_commands(
+  edit connection: listener.Connection,
+  call: Call,
+  take first_line: List<u8>?,
+  reference: Reference,
+) {
   connection.idle_timeout = forever  // A caller may wait for hours. TCP keepalive drops a dead one.
-  var line = copy first_line
   loop {
+    line = first_line.take() else send_notices_until_line(edit connection, call, reference)
+
     // A bad line closes the connection, since the client may be speaking some other protocol.
     command = protocol.parse_command(line) else return connection.send("bye bad-line\n")
-    connection.send(run_command(call.caller, command))
-    line = send_notices_until_line(edit connection, call.caller, reference)
+    connection.send(run_command(call, command))
   }
 }
 
 fn send_notices_until_line(
   edit connection: listener.Connection,
-  caller: CallerId,
+  call: Call,
   reference: Reference,
 ) -> List<u8> {
   loop {
-    for notice in shared_state.change(Shared, (lab, _) => lab.take_notices(caller)) {
+    for notice in shared_state.change(Shared, (lab, _) => lab.take_notices(call)) {
       connection.send(protocol.format_notice(notice, reference))
     }
 
     connection.mark_idle()
     return connection.read_line_or(
       protocol.max_line_size,
-      desk.notice_added(caller),
-      () => shared_state.read(Shared, lab => lab.has_notices(caller)),
+      desk.news_for(call.caller),
+      () => shared_state.read(Shared, lab => lab.has_news(call)),
     ) else continue
   }
 }
 
 // Returns the reply.
-fn run_command(caller: CallerId, command: Command) -> Text {
+fn run_command(call: Call, command: Command) -> Text {
   match command {
     :measure(label) => {
-      ticket = shared_state.change(Shared, (lab, tx) => lab.submit(edit tx, caller, label))
+      ticket = shared_state.change(Shared, (lab, tx) => lab.submit(edit tx, call, label))
         else return "busy {label}\n"
-      "queued {ticket} {label}\n"
+      protocol.format_queued(Sample { ticket, label })
     }
   }
 }

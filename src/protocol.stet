@@ -1,10 +1,21 @@
 // The lines that the relay reads and writes.
 import ./analyzer { Job, Outcome }
-import ./desk { Notice }
+import ./desk { Kept, Notice }
 import ./reference { Reference, is_reading_of }
-import ./sample { Word }
+import ./sample { Sample, Word }
 
 pub const max_line_size = 4096
+
+// A connection's first line may sign in with a token.
+pub type SignIn = analyzer(token: Text) | operator(token: Text)
+
+pub fn parse_sign_in(line: [u8]) -> SignIn? {
+  match (try line.utf8()).cut(' ') {
+    ("analyzer", some(token)) => :analyzer(token)
+    ("operator", some(token)) => :operator(token)
+    else => none
+  }
+}
 
 // ## Operators
 
@@ -21,6 +32,15 @@ expect parse_command("measure kiln-2/09:00") == :measure("kiln-2/09:00")
 expect parse_command(each("", "measure", "measure a b", "measure a=1", "measure \x1b[2J")) is none
 expect parse_command("measure {"x".repeat(64)}") is not none
 expect parse_command("measure {"x".repeat(65)}") is none
+
+pub fn format_queued(sample: Sample) -> Text { "queued {sample.ticket} {sample.label}\n" }
+
+pub fn format_kept(kept: Kept) -> Text {
+  match kept {
+    :open(request) => format_queued(request.sample)
+    :ended(ending) => ending.line
+  }
+}
 
 pub fn format_notice(notice: Notice, reference: Reference) -> Text {
   match notice {
@@ -40,9 +60,6 @@ pub fn format_notice(notice: Notice, reference: Reference) -> Text {
 }
 
 // ## Analyzers
-
-// Returns the token, if this is an analyzer's first line.
-pub fn parse_sign_in(line: [u8]) -> Str? { (try line.utf8()).strip_prefix("analyzer ") }
 
 // A check has the same form as any other job.
 pub fn format_job(job_number: Int, job: Job, reference: Reference) -> Text {

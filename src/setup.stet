@@ -1,4 +1,4 @@
-// Reads the relay's options, its reference sample and its analyzers' tokens.
+// Reads the relay's options, its reference sample and its tokens.
 import cli
 import net
 import settings
@@ -17,16 +17,36 @@ pub data Options is cli.Cli {
   analysis_timeout: Interval = 10m,  // how long an analyzer may take over one job
 }
 
-pub data Setup { options: Options, reference: Reference, tokens: config.Tokens }
+pub data Setup {
+  options: Options,
+  reference: Reference,
+  analyzer_tokens: config.Tokens,
+  operator_tokens: config.Tokens,
+}
 
 pub fn read_setup() -> Setup {
   options = cli.read<Options>("relay")
   reference =
     settings.load(() => settings.read_json<Reference>(cli.given<Options>().reference.path()))
-  tokens = config.tokens_from_env("ANALYZER_TOKENS")
-  if tokens.names().any(name => Word.of(name) is none) {
-    fail cli.invalid("relay", "each name in ANALYZER_TOKENS has to be one word, like a label")
+  analyzer_tokens = read_tokens("ANALYZER_TOKENS")
+  operator_tokens = if settings.has("OPERATOR_TOKENS") {
+    read_tokens("OPERATOR_TOKENS")
+  } else {
+    config.empty_tokens()
   }
 
-  Setup { options, reference, tokens }
+  if operator_tokens.overlaps(analyzer_tokens) {
+    fail cli.invalid("relay", "no token may be in both ANALYZER_TOKENS and OPERATOR_TOKENS")
+  }
+
+  Setup { options, reference, analyzer_tokens, operator_tokens }
+}
+
+fn read_tokens(setting: Literal) -> config.Tokens {
+  tokens = config.tokens_from_env(setting)
+  if tokens.names().any(name => Word.of(name) is none) {
+    fail cli.invalid("relay", "each name in {setting} has to be one word, like a label")
+  }
+
+  tokens
 }

@@ -1,10 +1,14 @@
 // How a connection begins and ends.
 import net
 import tasks
+import server/auth_throttle
+import server/config
 import server/listener
 import ./analyzer_session
+import ./lab { Replaced }
 import ./operator_session
 import ./protocol
+import ./sample { Word }
 import ./setup { Setup }
 
 pub const options: listener.Options = listener.Options {
@@ -18,11 +22,32 @@ pub const options: listener.Options = listener.Options {
 pub fn handle_connection(edit connection: listener.Connection, setup: Setup) {
   connection.mark_idle()
   line = connection.read_line(protocol.max_line_size)
-  if protocol.parse_sign_in(line) is some(token) {
-    analyzer_session.serve(edit connection, token, setup)
-  } else {
-    operator_session.serve(edit connection, line, setup.reference)
+  serve(edit connection, line, setup) catch Replaced(_) { connection.send("bye replaced\n") }
+}
+
+fn serve(edit connection: listener.Connection, first_line: [u8], setup: Setup) {
+  match protocol.parse_sign_in(first_line) {
+    some(:analyzer(token)) => {
+      name = identify(edit connection, token, setup.analyzer_tokens) else return
+      analyzer_session.serve(edit connection, name, setup)
+    }
+    some(:operator(token)) => {
+      name = identify(edit connection, token, setup.operator_tokens) else return
+      operator_session.serve_operator(edit connection, name, setup.reference)
+    }
+    none => operator_session.serve_guest(edit connection, first_line, setup.reference)
   }
+}
+
+// Returns the token's name, or else says goodbye.
+fn identify(edit connection: listener.Connection, token: Str, tokens: config.Tokens) -> Word? {
+  match auth_throttle.verify_token_text(connection.socket, token, tokens) {
+    :valid(owner) => return Word.of(owner) else panic("the names were checked at startup")
+    :invalid => connection.send("bye bad-token\n")
+    :try_later => connection.send("bye try-later\n")
+  }
+
+  none
 }
 
 // The listener calls this whenever a connection ends, unless handle_connection returned normally.
