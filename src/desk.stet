@@ -107,13 +107,26 @@ pub type Desk {
   // final answer or abandonment.
   claim every ticket: Ticket {
     if @orders.get(ticket) is some(order) and @callers.get(order.caller) is some(row) {
-      ending_count(row.notices(), ticket) == if @requests.has(ticket) { 0 } else { 1 }
+      count = ending_count(row.notices(), ticket)
+      is_dropped = order.caller is :operator(_) and @kept(ticket) is none
+      if is_dropped {
+        count <= 1
+      } else {
+        count == if @requests.has(ticket) { 0 } else { 1 }
+      }
     }
   }
 
   // After that, they hear no more of it.
   claim every caller: CallerId {
     if @callers.get(caller) is some(row) { is_quiet_after_endings(row.notices()) }
+  }
+
+  // Nothing is ever on its way to an operator about a request that they've dropped.
+  claim every name: Word {
+    if @callers.get(:operator(name)) is some(row) {
+      every notice in row.outbox { @kept(notice.sample().ticket) is not none }
+    }
   }
 
   // Nobody is told about a sample that isn't theirs.
@@ -298,6 +311,20 @@ pub fn Desk.kept(self, ticket: Ticket) -> Kept? {
   if @endings.get(ticket) is some(ending) { return :ended(ending) }
   request = try @requests.get(ticket)
   if request.caller is :guest(_) { none } else { :open(Request { ..request, holder: none }) }
+}
+
+// Returns none if the ticket isn't kept for this caller.
+pub fn Desk.drop(edit self, caller: CallerId, ticket: Ticket) -> Sample? {
+  proved require not @has_notices(caller)
+  claim drops(old self, self, caller, ticket, result)
+
+  kept = try @kept(ticket)
+  if kept.caller() != caller { return none }
+
+  @requests.remove(ticket)
+  @endings.remove(ticket)
+  @callers.at_to_edit(caller).places_taken -= 1
+  kept.sample()
 }
 
 pub fn Desk.kept_for(self, caller: CallerId) -> List<Kept> {
@@ -549,6 +576,27 @@ pub spec fn hangs_up(before: Desk, after: Desk, call: Call) -> Bool {
   changes_no_other_caller(before, after, call.caller)
     and not after.is_current(call)
     and if call.caller is :guest(_) { after.taken_by(call.caller) is none }
+}
+
+// A request is dropped just if it's kept for this caller, and all the others stay as they were.
+pub spec fn drops(
+  before: Desk,
+  after: Desk,
+  caller: CallerId,
+  ticket: Ticket,
+  reply: Sample?,
+) -> Bool {
+  is_theirs = before.kept(ticket)?.caller() == caller
+  sample = reply else return not is_theirs and identical(after, before)
+  is_theirs
+    and before.kept(ticket)?.sample() == sample
+    and after.kept(ticket) is none
+    and after.request(ticket) is none
+    and every other: Ticket {
+      other == ticket
+        or (after.kept(other) == before.kept(other)
+          and after.request(other) == before.request(other))
+    }
 }
 
 // The list has all that's kept for this caller, and nothing else.

@@ -4,7 +4,7 @@ import tasks
 import ./analyzer { Analyzer, BatchSize, Event, Failure, Job, Outcome, Verdict }
 import ./chart { is_in_control }
 import ./desk {
-  Call, CallerId, Desk, Kept, Notice, Setback, adds_guest, hangs_up, signs_in, are_back,
+  Call, CallerId, Desk, Kept, Notice, Setback, adds_guest, drops, hangs_up, signs_in, are_back,
   are_released, changes_no_other_caller, is_handed_out, keeps_callers, takes_all_notices,
   takes_order,
 }
@@ -107,6 +107,18 @@ pub type Lab {
     }
   }
 
+  // An operator's request is kept for them until they drop it, and its ending never changes.
+  claim every method except [drop] {
+    every ticket: Ticket {
+      if (old @desk).kept(ticket) is some(was) {
+        @desk.kept(ticket) is some(now)
+          and now.caller() == was.caller()
+          and now.sample() == was.sample()
+          and if was is :ended(_) { now == was }
+      }
+    }
+  }
+
   // Only an analyzer's reply, or the end of its connection, adds a notice. Only a caller's own
   // sessions take one, hang up or take over.
   claim every method except [finish_job, connect, disconnect, end_session] {
@@ -188,6 +200,15 @@ pub fn Lab.submit(edit self, edit tx: Tx, call: Call, label: Word) -> Ticket? {
   ticket = try @desk.submit(call.caller, label)
   tx.wake_all(work_changed)
   ticket
+}
+
+// Returns none if the ticket isn't kept for this caller. Their notices have to be taken first, so
+// that none about this request can follow.
+pub fn Lab.drop(edit self, call: Call, ticket: Ticket) -> Sample? {
+  proved require not @has_news(call)
+  claim (old @desk).is_current(call) and drops(old @desk, @desk, call.caller, ticket, result)
+
+  @desk.drop(call.caller, ticket)
 }
 
 // Whether this call has a notice to send, or has been replaced.

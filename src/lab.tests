@@ -114,3 +114,33 @@ test "a session that has been replaced can't change anything" {
   lab.disconnect(edit tx, stale)
   expect lab.is_current(current)
 }
+
+test "an operator's ended request takes one of their places, but none of the lab's" {
+  var lab = Lab(batch: 5, reference: cement), tx = Tx.for_test()
+  session = lab.connect_and_qualify("xrf-1")
+  (ann, _) = lab.sign_in(edit tx, "ann")
+  for _ in 0..1000 { _ = lab.submit(edit tx, ann, "meal") }
+  while lab.run_job(session, good) is not none {}
+  expect lab.take_notices(ann).size == 1000 and lab.submit(edit tx, ann, "meal") is none
+  expect lab.drop(ann, 7) is not none and lab.submit(edit tx, ann, "meal") == Ticket(1001)
+  expect lab.submit(edit tx, ann, "meal") is none
+
+  expect lab.drop(ann, 1001) is not none
+  for _ in 0..10 {
+    guest = lab.add_guest()
+    for _ in 0..1000 { expect lab.submit(edit tx, guest, "meal") is not none }
+  }
+
+  expect lab.submit(edit tx, ann, "meal") is none
+}
+
+test "a call that has been replaced can't change anything" {
+  var lab = Lab(batch: 5, reference: cement), tx = Tx.for_test()
+  (stale, _) = lab.sign_in(edit tx, "ann")
+  (current, _) = lab.sign_in(edit tx, "ann")
+  expect lab.submit(edit tx, stale, "meal") fails Replaced {}
+  expect lab.take_notices(stale) fails Replaced {}
+
+  lab.hang_up(stale)
+  expect lab.submit(edit tx, current, "meal") == Ticket(1)
+}

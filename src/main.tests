@@ -700,6 +700,8 @@ test "an operator's requests carry on through a hang-up, and are kept after they
     second.pass(1)
     finals = ["final 1 meal xrf-2 {raw_mix}", "final 2 dust xrf-2 {raw_mix}"]
     expect call_in("kiln-1") == finals and call_again("kiln-1") == finals
+    expect send("kiln-1", "drop 1\ndrop 1\n") == "dropped 1 meal\nunknown 1\n"
+    expect call_again("kiln-1") == finals[1..]
   })
 }
 
@@ -732,6 +734,77 @@ test "a second sign-in takes over, and gets the final once" {
     first.reply("meal", raw_mix)
     first.pass(1)
     expect receive("kiln-1") == "final 1 meal xrf-1 {raw_mix}\n" and receive("kiln-2") == ""
+  })
+}
+
+test "nobody else can drop a request, or tell that it's there" {
+  with_example_relay(() => {
+    _ = call_in("kiln-1")
+    _ = send("kiln-1", "measure meal\n")
+    expect send("guest", "measure dust\n") == "queued 2 dust\n"
+    has_ended = each(false, true)
+    if has_ended {
+      var first = dial_in("xrf-1", checks: 3)
+      for label in ["meal", "dust", "ref-cement"] { first.reply(label, certified) }
+    }
+
+    expect call_in("kiln-2") == []
+    expect send("kiln-2", "drop 1\ndrop 2\ndrop 9\ndrop 01\n")
+      == "unknown 1\nunknown 2\nunknown 9\nbye bad-line\n"
+    expect send("stranger", "drop 1\n") == "bye bad-line\n"
+    _ = receive("guest")
+    expect send("guest", "drop 2\n") == "bye bad-line\n"
+    expect call_again("kiln-1")
+      == [if has_ended { "final 1 meal xrf-1 {certified}" } else { "queued 1 meal" }]
+  })
+}
+
+test "a dropped request is given up, whether it's waiting or being measured" {
+  with_example_relay(() => {
+    _ = call_in("kiln-1")
+    _ = send("kiln-1", "measure meal\nmeasure lump\nmeasure dust\n")
+    var first = dial_in("xrf-1", checks: 3)
+    first.reply("meal", raw_mix)
+    expect first.given() == "lump"
+    expect send("kiln-1", "drop 2\ndrop 3\n") == "dropped 2 lump\ndropped 3 dust\n"
+    first.reply("lump", raw_mix)
+    first.reply("ref-cement", too_high)
+    expect receive("kiln-1") == "recalled 1 meal xrf-1 large-error CaO\n"
+  })
+}
+
+// xrf-1 has answered kiln-1's `meal`, and has been asked for the closing check.
+fn hold_answer() -> Bench {
+  _ = call_in("kiln-1")
+  _ = send("kiln-1", "measure meal\n")
+  var first = dial_in("xrf-1", checks: 3)
+  first.reply("meal", raw_mix)
+  first
+}
+
+test "if a request is dropped just as it ends, nothing follows `dropped`" {
+  with_example_relay(() => {
+    var first = hold_answer()
+    (_, told) =
+      simulate(only: [], () => tasks.all(() => first.pass(1), () => send("kiln-1", "drop 1\n")))
+    expect (told + receive("kiln-1")).trim_prefix("final 1 meal xrf-1 {raw_mix}\n")
+      == "dropped 1 meal\n"
+    expect call_again("kiln-1") == []
+  })
+}
+
+test "if an operator signs in twice just as a request ends, the survivor has the final once" {
+  with_example_relay(() => {
+    var first = hold_answer()
+    token = "operator secret-token-of-kiln-1\n"
+    (_, a, b) = simulate(
+      only: [],
+      () => tasks.all(() => first.pass(1), () => send("a", token), () => send("b", token)),
+    )
+    survivors =
+      [a + receive("a"), b + receive("b")].filter(told => not told.ends_with("bye replaced\n"))
+    expect survivors.map(told => told.replace("queued 1 meal\n", ""))
+      == ["welcome kiln-1 1\nfinal 1 meal xrf-1 {raw_mix}\n"]
   })
 }
 

@@ -36,7 +36,8 @@ fn run_commands(
 
     // A bad line closes the connection, since the client may be speaking some other protocol.
     command = protocol.parse_command(line) else return connection.send("bye bad-line\n")
-    connection.send(run_command(call, command))
+    if command is :drop(_) and call.caller is :guest(_) { return connection.send("bye bad-line\n") }
+    connection.send(run_command(call, command, reference))
   }
 }
 
@@ -60,12 +61,19 @@ fn send_notices_until_line(
 }
 
 // Returns the reply.
-fn run_command(call: Call, command: Command) -> Text {
+fn run_command(call: Call, command: Command, reference: Reference) -> Text {
   match command {
     :measure(label) => {
       ticket = shared_state.change(Shared, (lab, tx) => lab.submit(edit tx, call, label))
         else return "busy {label}\n"
       protocol.format_queued(Sample { ticket, label })
+    }
+    :drop(ticket) => {
+      (notices, dropped) =
+        shared_state.change(Shared, (lab, _) => (lab.take_notices(call), lab.drop(call, ticket)))
+      earlier = notices.map(notice => protocol.format_notice(notice, reference)).join("")
+      sample = dropped else return "{earlier}unknown {ticket}\n"
+      "{earlier}dropped {ticket} {sample.label}\n"
     }
   }
 }

@@ -2,7 +2,7 @@
 import ./analyzer { Job, Outcome }
 import ./desk { Kept, Notice }
 import ./reference { Reference, is_reading_of }
-import ./sample { Sample, Word }
+import ./sample { Sample, Ticket, Word }
 
 pub const max_line_size = 4096
 
@@ -19,19 +19,30 @@ pub fn parse_sign_in(line: [u8]) -> SignIn? {
 
 // ## Operators
 
-pub type Command = measure(label: Word)
+pub type Command = measure(label: Word) | drop(Ticket)
 
 pub fn parse_command(line: [u8]) -> Command? {
   match (try line.utf8()).words().list() {
     ["measure", label] => :measure(try Word.of(label))
+    ["drop", ticket] => :drop(try parse_ticket(ticket))
     else => none
   }
+}
+
+fn parse_ticket(word: Str) -> Ticket? {
+  if word.size > 18 or word.starts_with("0") or not word.bytes.all(byte => byte.is_digit()) {
+    return none
+  }
+
+  Ticket(try word.to_int())
 }
 
 expect parse_command("measure kiln-2/09:00") == :measure("kiln-2/09:00")
 expect parse_command(each("", "measure", "measure a b", "measure a=1", "measure \x1b[2J")) is none
 expect parse_command("measure {"x".repeat(64)}") is not none
 expect parse_command("measure {"x".repeat(65)}") is none
+expect parse_command("drop {"9".repeat(18)}") == :drop(999_999_999_999_999_999)
+expect parse_command("drop {each("", "0", "01", "+1", "-1", "1.0", "1 2", "1".repeat(19))}") is none
 
 pub fn format_queued(sample: Sample) -> Text { "queued {sample.ticket} {sample.label}\n" }
 
