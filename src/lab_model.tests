@@ -2,16 +2,20 @@
 import shared_state { Tx }
 import ./analyzer { Job, Outcome }
 import ./chart_model { Streaks, Stretch }
-import ./desk { Call, Notice }
+import ./desk { Call, CallerId, Notice }
 import ./fixtures { cement }
 import ./lab { Lab, Session }
+import ./protocol
 import ./reference { Millionths }
 import ./sample { Ticket, Word }
 
 const batch = 3
 const names: List<Word> = ["xrf-1", "xrf-2", "xrf-3"]
+const operator_names: List<Word> = ["kiln-1", "kiln-2"]
 
 type Index = Int where 0 <= it < 3
+type Kiln = Int where 0 <= it < 2
+type Age = Int where 0 <= it <= 11  // How many tickets ago one was given.
 type Count = Int where 1 <= it <= 5
 type Oxide = lime | silica
 type Mishap = hang_up_on_sample | hang_up_on_check | fail_check
@@ -19,6 +23,9 @@ type Mishap = hang_up_on_sample | hang_up_on_check | fail_check
 type Step =
   | submit(Index, Count)
   | hang_up(Index)
+  | sign_in(Kiln)
+  | ask(Kiln, Count, then_leaves: Bool)
+  | drop_request(Kiln, Age)
   | dial(Index)
   | drop(Index)
   | work(Index, Count)
@@ -61,7 +68,7 @@ fn Bench.judge(edit self, condition: Condition) -> Text? {
 }
 
 type Order {
-  caller: Call,
+  caller: CallerId,
   tries: Int = 0,
   bench: Int? = none,
   recalled_from: Int? = none,
@@ -71,25 +78,70 @@ type Order {
 type Day {
   lab: Lab,
   callers: List<Call>,
+  operators: List<Call?> = [none, none],
   benches: List<Bench> = List.filled(3, Bench {}),
-  orders: Map<Ticket, Order> = Map(),  // in the order of the line
-  expected: List<(Call, Text)> = [],
+  orders: Map<Ticket, Order> = Map(),              // in the order of the line
+  endings: Map<Ticket, (CallerId, Text)> = Map(),  // the lines that are kept for operators
+  last_ticket: Ticket = 0,
+  expected: List<(CallerId, Text)> = [],
   measurements: Int = 0,
 }
 
-fn Day.submit(edit self, caller: Call) {
+// The caller's open and kept requests, in ticket order.
+fn Day.tickets_of(self, caller: CallerId) -> List<Ticket> {
+  open = @orders.keys().filter(ticket => @orders[ticket].caller == caller)
+  (open + @endings.keys().filter(ticket => @endings[ticket].0 == caller)).sorted()
+}
+
+fn Day.submit(edit self, call: Call) {
   var tx = Tx.for_test()
-  reply = @lab.submit(edit tx, caller, "meal")
-  expect (reply is none) == (@orders.count((_, order) => order.caller == caller) >= 1000)
+  reply = @lab.submit(edit tx, call, "meal")
+  expect (reply is none) == (@tickets_of(call.caller).size >= 1000)
   ticket = reply else return
-  expect not @orders.has(ticket)
-  @orders[ticket] = Order { caller }
+  @last_ticket += 1
+  expect ticket == @last_ticket
+  @orders[ticket] = Order { caller: call.caller }
+}
+
+// Any earlier call of that operator's ends after this one has taken over.
+fn Day.sign_in(edit self, at: Kiln) -> Call {
+  var tx = Tx.for_test()
+  (call, kept) = @lab.sign_in(edit tx, operator_names[at])
+  expect kept.map(protocol.format_kept)
+    == @tickets_of(call.caller).map(ticket => @endings.get(ticket)?.1 else "queued {ticket} meal\n")
+  if replace(edit @operators[at], call) is some(earlier) { @lab.hang_up(earlier) }
+  call
+}
+
+fn Day.ask(edit self, at: Kiln, count: Count, then_leaves: Bool) {
+  call = @operators[at] else @sign_in(at)
+  for _ in 0..count { @submit(call) }
+  if not then_leaves { return }
+
+  @lab.hang_up(call)
+  @operators[at] = none
+}
+
+fn Day.drop_request(edit self, at: Kiln, ticket: Ticket) {
+  call = @operators[at] else @sign_in(at)
+  is_theirs = @tickets_of(call.caller).has(ticket)
+  expect @lab.drop(call, ticket)?.ticket == if is_theirs { some(ticket) } else { none }
+  if not is_theirs { return }
+
+  @orders.retain((other, _) => other != ticket)
+  @endings.swap_remove(ticket)
+}
+
+fn Day.end_request(edit self, ticket: Ticket, line: Str) {
+  caller = @orders[ticket].caller
+  if caller is :operator(_) { @endings[ticket] = (caller, "{line}\n") }
+  @orders.retain((other, _) => other != ticket)
 }
 
 fn Day.hang_up(edit self, at: Index) {
-  caller = @callers[at]
-  @lab.hang_up(caller)
-  @orders.retain((_, order) => order.caller != caller)
+  call = @callers[at]
+  @lab.hang_up(call)
+  @orders.retain((_, order) => order.caller != call.caller)
   @callers[at] = @lab.add_guest()
 }
 
@@ -123,7 +175,7 @@ fn Day.come_back(edit self, ticket: Ticket, at: Index, is_counted: Bool) {
   }
 
   @expected.push((order.caller, "abandoned {ticket}"))
-  @orders.retain((other, _) => other != ticket)
+  @end_request(ticket, "abandoned {ticket} meal")
 }
 
 fn Day.start_job(edit self, at: Index, is_check_due: Bool) {
@@ -193,7 +245,8 @@ fn Day.settle(edit self, at: Index, condition: Condition) {
       @expected.push((caller, "recalled {ticket} {names[at]} {reason}"))
       @come_back(ticket, at, is_counted: ticket == @benches[at].last_given)
     } else {
-      @orders.retain((other, _) => other != ticket)
+      fields = if outcome is :measured(reading) { cement.format_reading(reading) } else { "unable" }
+      @end_request(ticket, "final {ticket} meal {names[at]} {fields}")
       @expected.push((caller, "final {ticket} {names[at]} {outcome}"))
     }
   }
@@ -250,9 +303,9 @@ fn describe(notice: Notice) -> Text {
 
 fn Day.compare_notices(edit self) {
   expected = replace(edit @expected, [])
-  for caller in @callers {
-    expect @lab.take_notices(caller).map(describe)
-      == expected.filter(each => each.0 == caller).map(each => each.1)
+  for call in @callers + @operators.filter_map(each => each) {
+    expect @lab.take_notices(call).map(describe)
+      == expected.filter(each => each.0 == call.caller).map(each => each.1)
   }
 }
 
@@ -269,6 +322,9 @@ fn Day.take_step(edit self, step: Step) {
   match step {
     :submit(at, count) => for _ in 0..count { @submit(@callers[at]) }
     :hang_up(at) => @hang_up(at)
+    :sign_in(at) => _ = @sign_in(at)
+    :ask(at, count, then_leaves) => @ask(at, count, then_leaves)
+    :drop_request(at, age) => @drop_request(at, @last_ticket - Ticket(age))
     :dial(at) => @reconnect(at, comes_back: true)
     :drop(at) => @reconnect(at, comes_back: false)
     :work(at, jobs) => @work(at, jobs, sound)
@@ -296,6 +352,7 @@ test "callers are told just what the rules say, and no request is left open" (st
   }
 
   for at in 0..2 { day.take_step(:submit(at, 2)) }
+  for at in 0..2 { day.take_step(:ask(at, 2, then_leaves: at == 1)) }
   for step in steps { day.take_step(step) }
 
   // The first true reading after a drift may complete a trend, and fail.
@@ -311,4 +368,5 @@ test "callers are told just what the rules say, and no request is left open" (st
   }
 
   expect day.orders.is_empty()
+  for at in 0..2 { day.take_step(:sign_in(at)) }
 }
