@@ -1,5 +1,5 @@
 // One analyzer: what it's given next, and what becomes of its answers.
-import ./chart { Chart, Fault, is_first_fault, is_in_control }
+import ./chart { Chart, Fault, Recent, is_first_fault, is_in_control }
 import ./reference { Component, Reading }
 import ./sample { Sample }
 
@@ -34,7 +34,10 @@ pub type Verdict = held | passed(released: List<Final>) | failed(Failure, recall
 // This is `missing` until the first check on each connection.
 type LastCheck = missing | passed | failed
 
-type PassCount = Int where 0 <= it <= passes_to_recover
+pub type PassCount = Int where 0 <= it <= passes_to_recover
+
+// What's kept of an analyzer through a restart. `readings` has a list for each component.
+pub data Record { readings: List<Recent>, passes_needed: PassCount }
 
 pub type Analyzer {
   pub readonly chart: Chart,
@@ -64,6 +67,28 @@ pub fn Analyzer.new(components: [Component], batch: BatchSize) -> Analyzer {
   claim every series in result.chart.series { series.history.is_empty() }
 
   Analyzer { chart: Chart(components), batch }
+}
+
+pub fn Analyzer.record(self) -> Record {
+  claim result.passes_needed == max(3 - passes_in_a_row(@log), 0)
+  claim result.readings == @chart.readings()
+
+  Record { readings: @chart.readings(), passes_needed: @passes_needed }
+}
+
+// It's as if its connection had ended, so it needs a new check before it's given any sample.
+pub fn Analyzer.restored(components: [Component], batch: BatchSize, record: Record) -> Analyzer {
+  proved require record.readings.size == components.size
+  claim result.record() == record and result.batch == batch
+  claim result.chart.series.map(series => series.component) == components
+  claim not is_trusted(result.log) and result.samples() == []
+
+  Analyzer {
+    chart: Chart.restored(components, record.readings),
+    batch,
+    passes_needed: record.passes_needed,
+    log: proof_only([Event.restarted(passes: passes_to_recover - record.passes_needed)]),
+  }
 }
 
 pub fn Analyzer.has_recovered(self) -> Bool { @passes_needed == 0 }
@@ -221,7 +246,7 @@ pub fn Analyzer.disconnect(edit self) -> List<Sample> {
 
 // ## The history that the claims speak of
 
-pub type Event = passed | failed | answered(Answer) | disconnected
+pub type Event = passed | failed | answered(Answer) | disconnected | restarted(passes: PassCount)
 
 // Whether it's free and trusted, and has room in its batch.
 pub spec fn Analyzer.is_ready(self) -> Bool {
@@ -250,7 +275,7 @@ spec fn follows_pass(log: [Event]) -> Bool {
   match last {
     :passed => true
     :answered(_) => follows_pass(log[..log.size - 1])
-    :failed | :disconnected => false
+    :failed | :disconnected | :restarted(_) => false
   }
 }
 
@@ -262,6 +287,7 @@ spec fn passes_in_a_row(log: [Event]) -> Int {
   match last {
     :passed => passes_in_a_row(log[..log.size - 1]) + 1
     :failed => 0
+    :restarted(passes) => passes
     :answered(_) | :disconnected => passes_in_a_row(log[..log.size - 1])
   }
 }

@@ -12,6 +12,9 @@ pub table Rule | word: Str {
 
 pub data Fault { rule: Rule, component: Text }
 
+// As many of one component's latest readings as any rule looks at.
+pub type Recent = List<Amount> where it.size <= longest_rule
+
 pub type Chart { pub readonly series: List<Series> }
 
 // One component's readings, oldest first.
@@ -27,6 +30,29 @@ pub fn Chart.new(components: [Component]) -> Chart {
   claim every series in result.series { series.history.is_empty() }
 
   Chart { series: components.map(component => Series { component }) }
+}
+
+pub fn Chart.readings(self) -> List<Recent> {
+  claim result.size == @series.size
+  claim every i, series in @series { result[i] == series.history.last_items(10) }
+
+  @series.map(series => series.recent)
+}
+
+pub fn Chart.restored(components: [Component], readings: [Recent]) -> Chart {
+  proved require readings.size == components.size
+  claim result.series.size == components.size
+  claim every i, series in result.series {
+    series.component == components[i] and series.history == readings[i]
+  }
+
+  Chart {
+    series: List.filled_by(components.size, i => Series.restored(components[i], readings[i])),
+  }
+}
+
+fn Series.restored(component: Component, recent: Recent) -> Series {
+  Series { component, recent, history: proof_only(recent) }
 }
 
 // Adds a reading of the reference. Returns none if the check passes, and otherwise the fault in the
@@ -104,6 +130,13 @@ fn Series.ends_in_trend(self, count: Size) -> Bool {
 
 // These go by every reading that was ever made, and not just the ones that the chart keeps.
 pub spec fn is_in_control(series: Series) -> Bool { not (drifts(series, 1) or drifts(series, -1)) }
+
+// So a chart that's restored from its last ten readings judges the next just as it would have.
+pub proof fn older_readings_are_ignored(a: Series, b: Series) {
+  require a.component == b.component and a.history.last_items(10) == b.history.last_items(10)
+
+  claim rule_to_report(a) == rule_to_report(b)
+}
 
 // Whether `fault` names the first component that's out of control, and the rule that it breaks.
 pub spec fn is_first_fault(chart: [Series], fault: Fault) -> Bool {

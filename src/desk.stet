@@ -5,6 +5,7 @@ import ./analyzer { Failure, Final }
 import ./protocol
 import ./reference { Reference }
 import ./sample { Sample, Ticket, Word }
+import ./saved { Row, Saved }
 
 pub const max_open_requests = 10_000
 pub const places_per_caller = 1000
@@ -88,6 +89,14 @@ pub fn Kept.caller(self) -> CallerId {
   }
 }
 
+// Whether a desk could have kept this.
+pub fn Kept.is_valid(self) -> Bool {
+  @caller() is :operator(_) and match self {
+    :open(request) => request.holder is none and request.tries_against <= request.tries
+    :ended(_) => true
+  }
+}
+
 // Why an analyzer's samples come back: a check's `failure`, or else the end of its connection.
 pub data Setback { analyzer_name: Word, failure: Failure?, others_in_service: List<Word> }
 
@@ -97,10 +106,13 @@ pub type Desk {
   requests: Table<Ticket, Request> = Table(),
   endings: Table<Ticket, Ending> = Table(),
   last_call_id: Int = 0,
-  last_ticket: Ticket = 0,
+  pub readonly last_ticket: Ticket = 0,
   last_place: Int = 0,
 
-  // Every request that was ever accepted.
+  // The tickets that have been given since the last save, or whose kept requests have changed.
+  pub readonly unsaved: List<Ticket> = [],
+
+  // Every request that was accepted in this run, or was open when it began.
   pub readonly orders: ProofOnly<SpecMap<Ticket, Order>> = proof_only(SpecMap<Ticket, Order>()),
 }
   // Until a caller gives it up, each of their requests is either open, or has ended in exactly one
@@ -132,16 +144,15 @@ pub type Desk {
   // Nobody is told about a sample that isn't theirs.
   claim every caller: CallerId {
     if @callers.get(caller) is some(row) {
-      every notice in row.notices() {
-        @orders.get(notice.sample().ticket) == Order { sample: notice.sample(), caller }
-      }
+      every notice in row.notices() { @was_ordered_by(caller, notice.sample()) }
     }
   }
 
-  // A request remembers the analyzer that its caller was last told it was recalled from.
+  // A request remembers the analyzer that it was last recalled from, in this run or an earlier one.
   claim every ticket: Ticket {
     if @requests.get(ticket) is some(request) and @callers.get(request.caller) is some(row) {
-      request.recalled_from == last_recalled_from(row.notices(), ticket)
+      request.recalled_from
+        == (last_recalled_from(row.notices(), ticket) else @orders.get(ticket)?.recalled_from)
     }
   }
 
@@ -149,7 +160,7 @@ pub type Desk {
   claim every ticket: Ticket {
     if @requests.get(ticket) is some(request) {
       request.sample.ticket == ticket
-        and @orders.get(ticket) == Order { sample: request.sample, caller: request.caller }
+        and @was_ordered_by(request.caller, request.sample)
         and @callers.has(request.caller)
     }
   }
@@ -186,13 +197,29 @@ pub type Desk {
   }
 
   // The history changes only along with what it records.
-  claim every method except [submit] { identical(@orders, old @orders) }
+  claim every method except [submit, restore] { identical(@orders, old @orders) }
   claim every method except [sign_in, take_notices, hang_up] { keeps_callers(old self, self) }
 
-pub fn Desk.new(reference: Reference) -> Desk {
-  claim result.orders.is_empty() and result.reference.value == reference
+pub fn Desk.new(reference: Reference, saved: Saved) -> Desk {
+  claim result.reference.value == reference and result.is_restored_from(saved)
 
-  Desk { reference: Frozen.of(reference) }
+  var desk = Desk { reference: Frozen.of(reference), last_ticket: saved.last_ticket }
+  for _, kept in saved.kept { desk.restore(kept) }
+  desk
+}
+
+fn Desk.restore(edit self, kept: Kept) {
+  sample = kept.sample()
+  @callers.get_or_insert(kept.caller(), Caller {}).places_taken += 1
+  match kept {
+    :open(request) => {
+      order = Order { sample, caller: request.caller, recalled_from: request.recalled_from }
+      @orders = proof_only(@orders.with_entry(sample.ticket, order))
+      @requests.put(sample.ticket, request)
+      @last_place = max(@last_place, request.place)
+    }
+    :ended(ending) => @endings.put(sample.ticket, ending)
+  }
 }
 
 pub fn Desk.visit_tables(edit self, edit visitor: Visitor) {
@@ -279,6 +306,7 @@ pub fn Desk.submit(edit self, caller: CallerId, label: Word) -> Ticket? {
 
   @callers.at_to_edit(caller).places_taken += 1
   @last_ticket += 1
+  @unsaved.push(@last_ticket)
   @last_place += 1
   asked = Sample { ticket: @last_ticket, label }
   @orders = proof_only(@orders.with_entry(@last_ticket, Order { sample: asked, caller }))
@@ -323,6 +351,7 @@ pub fn Desk.drop(edit self, caller: CallerId, ticket: Ticket) -> Sample? {
 
   @requests.remove(ticket)
   @endings.remove(ticket)
+  @unsaved.push(ticket)
   @callers.at_to_edit(caller).places_taken -= 1
   kept.sample()
 }
@@ -333,6 +362,23 @@ pub fn Desk.kept_for(self, caller: CallerId) -> List<Kept> {
   open = @requests.keys_where((_, request) => request.caller == caller)
   ended = @endings.keys_where((_, ending) => ending.caller == caller)
   (open + ended).sorted().filter_map(ticket => @kept(ticket))
+}
+
+// ## Saving
+
+// Call this before changing an open request. A guest's isn't saved.
+fn Desk.mark_unsaved(edit self, ticket: Ticket) {
+  if @requests.get(ticket)?.caller is some(:operator(_)) { @unsaved.push(ticket) }
+}
+
+pub fn Desk.mark_saved(edit self) { @unsaved.clear() }
+
+pub fn Desk.kept_tickets(self) -> List<Ticket> {
+  @requests.keys_where((_, request) => request.caller is :operator(_)) + @endings.keys()
+}
+
+pub fn Desk.row(self, ticket: Ticket) -> Row {
+  if @kept(ticket) is some(kept) { :kept(kept) } else { :not_kept(ticket) }
 }
 
 // ## Samples
@@ -360,6 +406,7 @@ pub fn Desk.hand_out(edit self, ticket: Ticket, analyzer_name: Word) {
   proved require @is_in_line(ticket)
   claim is_handed_out(old self, self, ticket, analyzer_name)
 
+  @mark_unsaved(ticket)
   edit request = @requests.at_to_edit(ticket)
   request.holder = analyzer_name
   request.tries += 1
@@ -407,6 +454,7 @@ fn Desk.release(edit self, edit tx: Tx, final: Final, analyzer_name: Word) {
 fn Desk.end_request(edit self, edit tx: Tx, ticket: Ticket, take ending: Notice) {
   proved require ending.ends(ticket) and @was_ordered(ending.sample())
 
+  @mark_unsaved(ticket)
   caller = @requests.get(ticket)?.caller else return
   @requests.remove(ticket)
   edit row = @callers.at_to_edit(caller)
@@ -426,6 +474,7 @@ fn Desk.put_back(edit self, edit tx: Tx, sample: Sample, setback: Setback) {
   proved require @was_ordered(sample)
   claim are_back(old self, self, [sample], setback, counted: none)
 
+  @mark_unsaved(sample.ticket)
   edit request = @requests.get_to_edit(sample.ticket) else return
   request.holder = none
   failure = setback.failure else return
@@ -438,6 +487,7 @@ fn Desk.count_try(edit self, edit tx: Tx, sample: Sample, setback: Setback) {
   proved require @was_ordered(sample)
   claim are_back(old self, self, [], setback, counted: sample)
 
+  @mark_unsaved(sample.ticket)
   edit request = @requests.get_to_edit(sample.ticket) else return
   request.tries_against += 1
   request.counted_on.push_unique(setback.analyzer_name)
@@ -599,6 +649,14 @@ pub spec fn drops(
     }
 }
 
+// It has just the requests that were saved, and any that's open is back in line.
+pub spec fn Desk.is_restored_from(self, saved: Saved) -> Bool {
+  @last_ticket == saved.last_ticket and every ticket: Ticket {
+    @kept(ticket) == saved.kept.get(ticket)
+      and if @request(ticket) is some(request) { saved.kept.get(ticket) == :open(request) }
+  }
+}
+
 // The list has all that's kept for this caller, and nothing else.
 pub spec fn Desk.lists_kept(self, caller: CallerId, list: [Kept]) -> Bool {
   is_theirs = every item in list {
@@ -660,7 +718,12 @@ pub spec fn keeps_callers(before: Desk, after: Desk) -> Bool {
 
 // ## The history that the claims speak of
 
-pub data Order { sample: Sample, caller: CallerId }
+// `recalled_from` is where it had last been recalled from when this run began.
+pub data Order { sample: Sample, caller: CallerId, recalled_from: Word? = none }
+
+spec fn Desk.was_ordered_by(self, caller: CallerId, sample: Sample) -> Bool {
+  @orders.get(sample.ticket) is some(order) and order.sample == sample and order.caller == caller
+}
 
 pub spec fn Desk.was_ordered(self, sample: Sample) -> Bool {
   @orders.get(sample.ticket) is some(order) and order.sample == sample

@@ -1,7 +1,7 @@
 // The state that all connections share. Nothing here waits.
 import shared_state { SharedState, Table, Tx, Visitor }
 import tasks
-import ./analyzer { Analyzer, BatchSize, Event, Failure, Job, Outcome, Verdict }
+import ./analyzer { Analyzer, BatchSize, Event, Failure, Job, Outcome, Record, Verdict }
 import ./chart { is_in_control }
 import ./desk {
   Call, CallerId, Desk, Kept, Notice, Setback, adds_guest, drops, hangs_up, signs_in, are_back,
@@ -10,6 +10,7 @@ import ./desk {
 }
 import ./reference { Reference }
 import ./sample { Sample, Ticket, Word }
+import ./saved { Row, Saved }
 
 // Analyzers' sessions wait on this.
 pub const work_changed = tasks.Notify.new()
@@ -30,6 +31,7 @@ pub type Lab {
   desk: Desk,
   stations: Table<Word, Station> = Table(),
   last_session_id: Int = 0,
+  unsaved: List<Word> = [],  // The analyzers whose records have changed since the last save.
 }
   // No sample is lost: one that isn't waiting in line is with an analyzer that's connected.
   claim every ticket: Ticket {
@@ -137,6 +139,24 @@ pub type Lab {
     }
   }
 
+  // Whatever changes in what's kept is marked as unsaved, and stays so until the next save.
+  claim every method except [mark_saved] {
+    every ticket: Ticket {
+      if (old @desk).unsaved.has(ticket) or @desk.kept(ticket) != (old @desk).kept(ticket) {
+        @desk.unsaved.has(ticket)
+      }
+    }
+  }
+  claim every method except [mark_saved] {
+    every name: Word {
+      if (old @unsaved).has(name) or @record(name) != (old self).record(name) { @unsaved.has(name) }
+    }
+  }
+  claim every method {
+    @desk.last_ticket == old @desk.last_ticket
+      or (@desk.last_ticket > old @desk.last_ticket and @has_unsaved_rows())
+  }
+
   // Every analyzer has the lab's batch size.
   claim every method { @batch == old @batch }
   claim every name: Word {
@@ -159,13 +179,54 @@ fn Lab.visit_tables(edit self, edit visitor: Visitor) {
   @stations.visit(edit visitor)
 }
 
-pub fn Lab.new(batch: BatchSize, reference: Reference) -> Lab {
-  claim result.batch == batch and every name: Word { result.analyzer(name) is none }
+// Readings of one reference say nothing about another, so with a new one every analyzer is new.
+pub fn Lab.new(batch: BatchSize, reference: Reference, saved: Saved = Saved()) -> Lab {
+  claim result.batch == batch and result.desk.is_restored_from(saved)
+  claim every name: Word {
+    result.record(name) == if saved.reference == reference { saved.records.get(name) } else { none }
+  }
 
-  Lab { batch, desk: Desk(reference) }
+  // No answer is held, and no check from before the restart can open a batch.
+  claim every name: Word {
+    if result.analyzer(name) is some(found) { not found.is_in_service() and found.samples() == [] }
+  }
+
+  var stations = Table<Word, Station>()
+  if saved.reference == reference {
+    for name, record in saved.records {
+      stations.put(name, Station {
+        analyzer: Analyzer.restored(reference.components, batch, record),
+      })
+    }
+  }
+
+  Lab { batch, desk: Desk(reference, saved), stations }
 }
 
 pub fn Lab.into_shared(take self) -> SharedState<Lab> { shared_state.new(self, Lab.visit_tables) }
+
+// ## Saving
+
+pub fn Lab.has_unsaved_rows(self) -> Bool { not (@desk.unsaved.is_empty() and @unsaved.is_empty()) }
+
+// The rows that bring what was last saved up to date.
+pub fn Lab.unsaved_rows(self) -> List<Row> { @rows(@desk.unsaved, @unsaved) }
+
+pub fn Lab.mark_saved(edit self) {
+  @desk.mark_saved()
+  @unsaved.clear()
+}
+
+// The rows that take the place of all that were saved before.
+pub fn Lab.all_rows(self) -> List<Row> {
+  [Row.reference(@desk.reference.value)] + @rows(@desk.kept_tickets(), @stations.keys())
+}
+
+fn Lab.rows(self, tickets: [Ticket], names: [Word]) -> List<Row> {
+  [Row.last_ticket(@desk.last_ticket)]
+    + tickets.map(ticket => @desk.row(ticket))
+    + names.map(name => Row.analyzer(name, @stations.at(name).analyzer.record()))
+}
 
 // ## Operators
 
@@ -247,6 +308,7 @@ pub fn Lab.connect(edit self, edit tx: Tx, name: Word) -> Session {
     @end_session(edit tx, name)
   } else {
     @stations.put(name, Station { analyzer: Analyzer(@desk.reference.components, @batch) })
+    @unsaved.push(name)
   }
 
   @last_session_id += 1
@@ -413,6 +475,7 @@ pub fn Lab.finish_job(edit self, edit tx: Tx, session: Session, outcome: Outcome
 
   name = session.name
   others_in_service = @others_in_service(name)
+  if @stations.at(name).analyzer.job == :check { @unsaved.push(name) }
   had_recovered = @stations.at(name).analyzer.has_recovered()
   match @stations.at_to_edit(name).analyzer.finish_job(outcome) {
     :held => {}
@@ -447,6 +510,8 @@ spec fn Lab.is_in_service(self, name: Word) -> Bool {
 spec fn Lab.holds_nothing(self, name: Word) -> Bool { @analyzer(name)?.held_count() == 0 }
 
 spec fn Lab.analyzer(self, name: Word) -> Analyzer? { @stations.get(name)?.analyzer }
+
+spec fn Lab.record(self, name: Word) -> Record? { @analyzer(name)?.record() }
 
 // All of this analyzer's samples come back, by a recall if there's a `failure`, and a try counts
 // against the last that it was given.

@@ -1,4 +1,5 @@
 import ./fixtures { cement, far_off, good }
+import ./reference { Component }
 
 test "a caller and the lab each have a quota, and hanging up frees it" {
   var lab = Lab(batch: 5, reference: cement), tx = Tx.for_test()
@@ -143,4 +144,30 @@ test "a call that has been replaced can't change anything" {
 
   lab.hang_up(stale)
   expect lab.submit(edit tx, current, "meal") == Ticket(1)
+}
+
+fn Lab.restarted(self, reference: Reference) -> Lab {
+  var saved = Saved()
+  for row in @all_rows() { expect saved.add(row) }
+  Lab(@batch, reference, saved)
+}
+
+test "any difference in the reference makes every analyzer new, and going back doesn't undo that" {
+  var lab = Lab(batch: 5, reference: cement), tx = Tx.for_test()
+  _ = lab.connect_and_qualify("xrf-1")
+  [lime, silica] = cement.components else panic("it has two components")
+  other = each(
+    cement,
+    Reference { ..cement, name: "ref-2" },
+    Reference { ..cement, components: [lime] },
+    Reference { ..cement, components: [silica, lime] },
+    Reference { ..cement, components: [Component { ..lime, name: "MgO" }, silica] },
+    Reference { ..cement, components: [Component { ..lime, certified: 64.000001 }, silica] },
+    Reference { ..cement, components: [lime, Component { ..silica, sd: 0.6 }] },
+  )
+
+  lab = lab.restarted(other).restarted(cement)
+  session = lab.connect(edit tx, "xrf-1")
+  for _ in 0..if other == cement { 1 } else { 3 } { expect lab.run_job(session, good) == :check }
+  expect lab.run_job(session, good) is none
 }

@@ -8,6 +8,7 @@ import ./lab { Lab, Session }
 import ./protocol
 import ./reference { Millionths }
 import ./sample { Ticket, Word }
+import ./saved { Row, Saved }
 
 const batch = 3
 const names: List<Word> = ["xrf-1", "xrf-2", "xrf-3"]
@@ -34,6 +35,7 @@ type Step =
   | jam(Index)
   | relapse(Index, Count, Mishap)
   | recheck(Index)
+  | restart(after_checkpoint: Bool)
 
 // How far off an analyzer reads each component, in tenths of a standard deviation.
 type Condition = off_by([Int; 2]) | jammed
@@ -77,6 +79,7 @@ type Order {
 
 type Day {
   lab: Lab,
+  rows: List<Row>,  // what the lab has saved
   callers: List<Call>,
   operators: List<Call?> = [none, none],
   benches: List<Bench> = List.filled(3, Bench {}),
@@ -293,6 +296,26 @@ fn Day.relapse(edit self, at: Index, times: Int, mishap: Mishap) {
   }
 }
 
+// The relay is killed. Guests' requests are gone, and nothing counts against any other.
+fn Day.restart(edit self, after_checkpoint: Bool) {
+  var saved = Saved()
+  for row in if after_checkpoint { @lab.all_rows() } else { copy @rows } { expect saved.add(row) }
+  @lab = Lab(batch, cement, saved)
+  @rows = @lab.all_rows()
+
+  for at in 0..3 { @callers[at] = @lab.add_guest() }
+  @operators = [none, none]
+  @orders.retain((_, order) => order.caller is :operator(_))
+  for _, edit order in @orders { order.bench = none }
+  @benches = @benches.map(was => Bench { passes_in_a_row: was.passes_in_a_row, charts: was.charts })
+  for at in 0..2 { @take_step(:dial(at)) }
+}
+
+fn Day.save(edit self) {
+  if @lab.has_unsaved_rows() { @rows += @lab.unsaved_rows() }
+  @lab.mark_saved()
+}
+
 fn describe(notice: Notice) -> Text {
   match notice {
     :final(final, name) => "final {final.answer.sample.ticket} {name} {final.answer.outcome}"
@@ -333,8 +356,10 @@ fn Day.take_step(edit self, step: Step) {
     :jam(at) => @work(at, 2, :jammed)
     :relapse(at, times, mishap) => @relapse(at, 3 * times, mishap)
     :recheck(at) => @start_job(at, is_check_due: true)
+    :restart(after_checkpoint) => @restart(after_checkpoint)
   }
 
+  @save()
   @compare_notices()
   @expect_no_standstill()
 }
@@ -342,7 +367,7 @@ fn Day.take_step(edit self, step: Step) {
 test "callers are told just what the rules say, and no request is left open" (steps: List<Step>) {
   var state = Lab(batch, cement)
   callers = List.filled_by(3, _ => state.add_guest())
-  var day = Day { lab: state, callers }
+  var day = Day { lab: state, rows: state.all_rows(), callers }
 
   // Short days reach the interesting cases, since two analyzers are trusted and samples are
   // waiting.
