@@ -2,6 +2,7 @@
 import shared_state
 import server/listener
 import ./analyzer { Job, Outcome }
+import ./journal
 import ./lab { Replaced, Session, Shared }
 import ./protocol
 import ./sample { Word }
@@ -11,7 +12,11 @@ import ./setup { Setup }
 unique type Link { session: Session } cleanup disconnect(session)
 
 fn disconnect(session: Session) {
+  // A stop leaves the lab as a kill would, so that nothing counts against the analyzer's sample.
+  if listener.is_stopping() { return }
+
   shared_state.change(Shared, (lab, tx) => lab.disconnect(edit tx, session))
+  journal.save()
 }
 
 // The analyzer sent something other than the reply to its job.
@@ -20,7 +25,10 @@ data BadLine {}
 pub fn serve(edit connection: listener.Connection, name: Word, setup: Setup) {
   link = Link { session: shared_state.change(Shared, (lab, tx) => lab.connect(edit tx, name)) }
   components = setup.reference.components
-  connection.send("welcome {name} {components.map(component => component.name).join(" ")}\n")
+  journal.send(
+    edit connection,
+    "welcome {name} {components.map(component => component.name).join(" ")}\n",
+  )
   run_jobs(edit connection, link.session, setup) catch BadLine(_) {
     connection.send("bye bad-line\n")
   }
@@ -31,7 +39,7 @@ fn run_jobs(edit connection: listener.Connection, session: Session, setup: Setup
   loop {
     job = wait_for_job(edit connection, session, check_due_at)
     job_number += 1
-    connection.send(protocol.format_job(job_number, job, setup.reference))
+    journal.send(edit connection, protocol.format_job(job_number, job, setup.reference))
     outcome = wait_for_reply(edit connection, session, job_number, setup) else {
       // A check fails without a reading, or an analyzer could escape by being too far off to read.
       if job is :check { finish_job(session, :unable) }
@@ -45,6 +53,7 @@ fn run_jobs(edit connection: listener.Connection, session: Session, setup: Setup
 
 fn finish_job(session: Session, outcome: Outcome) {
   shared_state.change(Shared, (lab, tx) => lab.finish_job(edit tx, session, outcome))
+  journal.save()  // A failed check has to outlast a kill, even if nobody is told of it.
 }
 
 fn wait_for_job(

@@ -1,26 +1,46 @@
-// relay --listen HOST:PORT --reference FILE
+// relay --listen HOST:PORT --reference FILE [--data DIR]
 //
 // Passes operators' samples to analyzers, and holds each answer until the checks on both sides of
 // it have passed. README.md has the protocol.
 import tasks
+import server/config
 import server/listener
+import server/wal
+import ./journal { Journal }
 import ./lab { Lab, Shared }
-import ./setup { read_setup }
+import ./saved { Saved }
+import ./setup { Setup, read_setup }
 import ./talk
 
 // The exit code is 2 for a bad setting, and 1 for any other failure.
 fn main() {
   setup = read_setup()
-  address = setup.options.listen
-  with Shared = Lab(setup.options.batch, setup.reference).into_shared() {
-    has_listened = listener.serve(
-      address.host,
-      address.port,
-      talk.options,
-      port => Console.line("listening on {address.line_with_port(port)}"),
-      connection => talk.handle_connection(edit connection, setup),
-      talk.send_goodbye,
-    )
-    if not has_listened { tasks.quit(1) }
+  (batch, address) = (setup.options.batch, setup.options.listen)
+  folder = setup.options.data else {
+    with Shared = Lab(batch, setup.reference).into_shared(), Journal = journal.NoFolder {} {
+      return serve(setup)
+    }
   }
+
+  var saved = Saved()
+  var log = journal.open(folder.path(), edit saved)
+
+  // A start that can't listen mustn't get as far as clearing the charts for a new reference.
+  config.reserve_port(address.host, address.port) catch e { fail config.exit_error(1, "{e}") }
+  with Shared = Lab(batch, setup.reference, saved).into_shared(), wal.Wal = edit log {
+    with Journal = journal.InFolder {} { journal.run(() => serve(setup)) }
+  }
+}
+
+fn serve(setup: Setup) {
+  address = setup.options.listen
+  has_listened = listener.serve(
+    address.host,
+    address.port,
+    talk.options,
+    port => Console.line("listening on {address.line_with_port(port)}"),
+    connection => talk.handle_connection(edit connection, setup),
+    talk.send_goodbye,
+  )
+  if not has_listened { tasks.quit(1) }
 }

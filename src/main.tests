@@ -1,7 +1,8 @@
 // These tests run the real main on a simulated network and clock.
 import tasks
 import server/scenarios {
-  checkpoint, close, kill, run_command, send_sigterm, server_log, start, wait, write_bytes,
+  checkpoint, close, kill, power_loss, write_file, run_command, send_sigterm, server_log, start,
+  wait, write_bytes,
 }
 
 import ./fixtures { reference_json }
@@ -361,8 +362,12 @@ const raw_mix = "CaO=43.1 SiO2=13.9 Al2O3=3.4 Fe2O3=2.1"
 const operator_tokens =
   "OPERATOR_TOKENS=kiln-1:secret-token-of-kiln-1,kiln-2:secret-token-of-kiln-2"
 
-fn with_example_relay(scene: fn()) {
-  settings = usual_settings[..5] + [Text(operator_tokens)]
+fn with_example_relay(scene: fn()) { run_example([], scene) }
+
+fn with_saving_relay(scene: fn()) { run_example(["--data", "lab/data"], scene) }
+
+fn run_example(options: [Text], scene: fn()) {
+  settings = usual_settings[..5] + [Text(operator_tokens)] + options
   scenarios.run(main, settings: settings, files: [("reference.json", example_reference)], scene)
 }
 
@@ -684,7 +689,7 @@ fn call_again(name: Str) -> List<Text> {
 }
 
 test "an operator's requests carry on through a hang-up, and are kept after they end" {
-  with_example_relay(() => {
+  run_example(each(List<Text>(), ["--data", "lab/data"]), () => {
     expect call_in("kiln-1") == []
     expect send("kiln-1", "measure meal\nmeasure dust\n") == "queued 1 meal\nqueued 2 dust\n"
     close("kiln-1")
@@ -819,6 +824,93 @@ test "an operator needs their own kind of token" {
 test "without OPERATOR_TOKENS, no operator can sign in" {
   with_relay(() => {
     expect send("ann", "operator secret-token-of-xrf-1\n") == "bye bad-token\n"
+  })
+}
+
+// ## Restarting
+
+type Stop = sigterm | kill | power_loss
+
+fn restart(stop: Stop) {
+  match stop {
+    :sigterm => send_sigterm()
+    :kill => kill()
+    :power_loss => power_loss()
+  }
+
+  start([])
+}
+
+test "a restart keeps operators' requests and the last ticket, and no answer that was held" {
+  with_saving_relay(() => {
+    var first = hold_answer()
+    first.pass(1)
+    expect send("kiln-1", "measure dust\n").ends_with("queued 2 dust\n")
+    first.reply("dust", too_high)
+    expect first.given() == "ref-cement"
+    expect send("guest", "measure slag\n") == "queued 3 slag\n"
+
+    restart(each(Stop.all))
+    expect call_again("kiln-1") == ["final 1 meal xrf-1 {raw_mix}", "queued 2 dust"]
+    first.redial(checks: 1)
+    first.reply("dust", raw_mix)
+    expect receive("kiln-1") == ""
+    first.pass(1)
+    expect first.given() is none
+    expect send("kiln-1", "measure meal\n") == "final 2 dust xrf-1 {raw_mix}\nqueued 4 meal\n"
+  })
+}
+
+test "a restart keeps an analyzer's chart and its count of passes" {
+  with_saving_relay(() => {
+    a_little_high = certified.replace("CaO=64.2", "CaO=64.25")
+    var first = dial_in("xrf-1", checks: 0)
+    for done in 0..9 {
+      if done >= 3 { first.redial(checks: 0) }
+      first.reply("ref-cement", a_little_high)
+    }
+
+    stop = each(Stop.all)
+    restart(stop)
+    _ = call_in("kiln-1")
+    _ = send("kiln-1", "measure meal\n")
+    first.redial(checks: 0)
+    first.reply("ref-cement", a_little_high)
+    expect first.given() is none
+    expect server_log(0).has(`"xrf-1" failed a check: "run CaO", 0 recalled`)
+
+    // Nobody has been told of that failure.
+    if each(false, true) { restart(stop) }
+    first.redial(checks: 2)
+    expect first.given() == "ref-cement"
+    restart(:kill)
+    first.redial(checks: 1)
+    expect first.given() == "meal"
+  })
+}
+
+test "a restart keeps what has counted against a sample, and doesn't count itself" {
+  with_saving_relay(() => {
+    _ = call_in("kiln-1")
+    _ = send("kiln-1", "measure lump\n")
+    var first = dial_in("xrf-1", checks: 3)
+    for _ in 0..2 {
+      expect first.given() == "lump"
+      first.redial(checks: 1)
+    }
+
+    for stop in Stop.all {
+      expect first.given() == "lump"
+      restart(stop)
+      expect call_again("kiln-1") == ["queued 1 lump"]
+      first.redial(checks: 1)
+    }
+
+    expect first.given() == "lump"
+    close("xrf-1")
+    expect receive("kiln-1") == "abandoned 1 lump\n"
+    restart(each(Stop.all))
+    expect call_again("kiln-1") == ["abandoned 1 lump"]
   })
 }
 

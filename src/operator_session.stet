@@ -2,6 +2,7 @@
 import shared_state
 import server/listener
 import ./desk { Call }
+import ./journal
 import ./lab { Shared }
 import ./protocol { Command }
 import ./reference { Reference }
@@ -20,7 +21,10 @@ pub fn serve_guest(edit connection: listener.Connection, first_line: [u8], refer
 pub fn serve_operator(edit connection: listener.Connection, name: Word, reference: Reference) {
   (call, kept) = shared_state.change(Shared, (lab, tx) => lab.sign_in(edit tx, name))
   link = Link { call }
-  connection.send("welcome {name} {kept.size}\n{kept.map(protocol.format_kept).join("")}")
+  journal.send(
+    edit connection,
+    "welcome {name} {kept.size}\n{kept.map(protocol.format_kept).join("")}",
+  )
   run_commands(edit connection, link.call, first_line: none, reference: reference)
 }
 
@@ -37,7 +41,7 @@ fn run_commands(
     // A bad line closes the connection, since the client may be speaking some other protocol.
     command = protocol.parse_command(line) else return connection.send("bye bad-line\n")
     if command is :drop(_) and call.caller is :guest(_) { return connection.send("bye bad-line\n") }
-    connection.send(run_command(call, command, reference))
+    journal.send(edit connection, run_command(call, command, reference))
   }
 }
 
@@ -47,8 +51,9 @@ fn send_notices_until_line(
   reference: Reference,
 ) -> List<u8> {
   loop {
-    for notice in shared_state.change(Shared, (lab, _) => lab.take_notices(call)) {
-      connection.send(protocol.format_notice(notice, reference))
+    notices = shared_state.change(Shared, (lab, _) => lab.take_notices(call))
+    if not notices.is_empty() {
+      journal.send(edit connection, protocol.format_notices(notices, reference))
     }
 
     connection.mark_idle()
@@ -71,7 +76,7 @@ fn run_command(call: Call, command: Command, reference: Reference) -> Text {
     :drop(ticket) => {
       (notices, dropped) =
         shared_state.change(Shared, (lab, _) => (lab.take_notices(call), lab.drop(call, ticket)))
-      earlier = notices.map(notice => protocol.format_notice(notice, reference)).join("")
+      earlier = protocol.format_notices(notices, reference)
       sample = dropped else return "{earlier}unknown {ticket}\n"
       "{earlier}dropped {ticket} {sample.label}\n"
     }

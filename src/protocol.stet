@@ -53,6 +53,10 @@ pub fn format_kept(kept: Kept) -> Text {
   }
 }
 
+pub fn format_notices(notices: [Notice], reference: Reference) -> Text {
+  notices.map(notice => format_notice(notice, reference)).join("")
+}
+
 pub fn format_notice(notice: Notice, reference: Reference) -> Text {
   match notice {
     :final(final, analyzer_name) => {

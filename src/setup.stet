@@ -12,6 +12,7 @@ pub type Interval = Duration where it >= 1s, "must be at least 1s"
 pub data Options is cli.Cli {
   listen: net.Address,               // where analyzers and operators connect
   reference: cli.File,               // a JSON file that describes the reference sample
+  data: cli.File?,                   // a folder where the relay saves its work
   batch: BatchSize = 5,              // the most answers between two checks
   recheck: Interval = 5m,            // how long after one check the next is due
   analysis_timeout: Interval = 10m,  // how long an analyzer may take over one job
