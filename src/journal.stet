@@ -1,5 +1,7 @@
 // Saves the lab's rows in the data folder, and reads them back.
 import bytes { Bytes }
+import error
+import io
 import shared_state
 import tasks
 import server/config
@@ -22,10 +24,8 @@ pub port Journal {
 
 // Returns once every change so far is saved, or else ends the relay.
 pub fn save() {
-  if tasks.uncanceled(30s, () => Journal.save()) is not :saved { give_up() }
-}
+  if tasks.uncanceled(30s, () => Journal.save()) is :saved { return }
 
-fn give_up() -> never {
   Log.line("stopping, since the data folder can't be written")
   tasks.quit(1)
 }
@@ -71,11 +71,21 @@ fn mark_saved() { shared_state.change(Shared, (lab, _) => lab.mark_saved()) }
 // Locks the folder, and adds what it holds to `saved`.
 pub fn open(folder: Path, edit saved: Saved) -> wal.Writer {
   var log = wal.open(folder, "lab", record => replay(edit saved, record)) catch e {
-    fail config.exit_error(1, "can't use the data folder: {e}")
+    fail unusable("{e}")
   }
+
+  was_used = io.exists(marker(folder)) catch e { fail unusable("{e}") }
+  if was_used and saved.reference is none { fail unusable("its log has been emptied or removed") }
 
   log.set_checkpoint_size(checkpoint_size)
   log
+}
+
+// A log whose files have been emptied looks like a new one, so this file says that there was one.
+fn marker(folder: Path) -> Path { "{folder}/used" }
+
+fn unusable(why: LogLine) -> error.Error {
+  config.exit_error(1, "can't use the data folder: {why}")
 }
 
 fn replay(edit saved: Saved, record: [u8]) -> Bool {
@@ -88,10 +98,11 @@ fn replay(edit saved: Saved, record: [u8]) -> Bool {
 }
 
 // Keeps the log going while `serve` runs. It begins by rewriting it, with this run's reference.
-pub fn run<E>(serve: fn() fails E) {
+pub fn run<E>(folder: Path, serve: fn() fails E) {
   tasks.cancel_when(
     () => {
-      if not wal.checkpoint_now() { give_up() }
+      if not wal.checkpoint_now() { fail unusable("it can't be written") }
+      io.save(marker(folder), []) catch e { fail unusable("{e}") }
       serve()
     },
     () => wal.run_writer(write_checkpoint, record => bytes.try_decode<Entry>(record) is not none),

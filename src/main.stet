@@ -28,7 +28,7 @@ fn main() {
   // A start that can't listen mustn't get as far as clearing the charts for a new reference.
   config.reserve_port(address.host, address.port) catch e { fail config.exit_error(1, "{e}") }
   with Shared = Lab(batch, setup.reference, saved).into_shared(), wal.Wal = edit log {
-    with Journal = journal.InFolder {} { journal.run(() => serve(setup)) }
+    with Journal = journal.InFolder {} { journal.run(folder.path(), () => serve(setup)) }
   }
 }
 

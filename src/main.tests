@@ -1,8 +1,9 @@
 // These tests run the real main on a simulated network and clock.
 import tasks
 import server/scenarios {
-  checkpoint, close, kill, power_loss, write_file, run_command, send_sigterm, server_log, start,
-  wait, write_bytes,
+  checkpoint, close, kill, power_loss, read_file_bytes, remove_file, set_disk_fault,
+  count_files_containing, write_file, run_command, send_sigterm, server_log, start, wait,
+  write_bytes, write_bytes_until,
 }
 
 import ./fixtures { reference_json }
@@ -911,6 +912,173 @@ test "a restart keeps what has counted against a sample, and doesn't count itsel
     expect receive("kiln-1") == "abandoned 1 lump\n"
     restart(each(Stop.all))
     expect call_again("kiln-1") == ["abandoned 1 lump"]
+  })
+}
+
+const other_reference = """
+  \{"name": "ref-cement", "components": [
+    \{"name": "CaO", "certified": 64.2, "sd": 0.1},
+    \{"name": "MgO", "certified": 2, "sd": 0.1}
+  ]}
+  """
+
+// Runs another relay on the same folder, and returns what it complains of as it exits with code 1.
+fn refusal_to_start(port: Int = 8091, reference: Str = "reference.json") -> Text {
+  ended = run_command("--listen 127.0.0.1:{port} --reference {reference} --data lab/data")
+  expect ended.exit_code == 1 and ended.stdout == ""
+  ended.stderr
+}
+
+test "a new reference keeps requests and endings, and a second relay can't use the folder" {
+  with_saving_relay(() => {
+    var first = hold_answer()
+    first.pass(1)
+    _ = send("kiln-1", "measure dust\n")
+    write_file("reference.json", other_reference)
+    restart(each(Stop.all))
+    list = ["final 1 meal xrf-1 {raw_mix}", "queued 2 dust"]
+    expect call_again("kiln-1") == list
+    expect refusal_to_start().contains("can't use the data folder")
+
+    first.redial(checks: 0)
+    for label in ["ref-cement", "ref-cement", "ref-cement", "dust", "ref-cement"] {
+      first.reply(label, "CaO=64.2 MgO=2")
+    }
+
+    final = "final 2 dust xrf-1 CaO=64.2 MgO=2"
+    expect receive("kiln-1") == "{final}\n"
+    restart(:kill)
+    expect call_again("kiln-1") == [list[0], final]
+  })
+}
+
+test "a start that can't listen doesn't clear the charts, whatever its reference" {
+  with_saving_relay(() => {
+    var first = hold_answer()
+    write_file("other.json", other_reference)
+    start(["--listen", "127.0.0.1:8090", "--reference", "reference.json"])
+    expect refusal_to_start(port: 8090, reference: "other.json").contains("8090")
+
+    start(["--listen", "127.0.0.1:8090", "--reference", "reference.json", "--data", "lab/data"])
+    first.redial(checks: 1)
+    expect first.given() == "meal"
+  })
+}
+
+test "a name that leaves the tokens keeps its chart or its requests, and no token is saved" {
+  with_saving_relay(() => {
+    var first = hold_answer()
+    start(["ANALYZER_TOKENS=xrf-2:secret-token-of-xrf-2", "OPERATOR_TOKENS=bo:secret-token-of-bo"])
+    expect send("gone", "operator secret-token-of-kiln-1\n") == "bye bad-token\n"
+    expect call_in("bo") == []
+
+    start([usual_settings[0], operator_tokens])
+    expect call_again("kiln-1") == ["queued 1 meal"]
+    first.redial(checks: 1)
+    expect first.given() == "meal"
+    expect count_files_containing("secret-token") == 0 and count_files_containing("kiln-1") > 0
+  })
+}
+
+test "an operator's quota is the same after a restart" {
+  set_time_limit(120s)
+  with_saving_relay(() => {
+    _ = call_in("kiln-1")
+    _ = write_bytes_until(
+      "kiln-1",
+      "measure meal\n".repeat(1000),
+      1m,
+      reply => reply.contains("1000"),
+    )
+    var first = dial_in("xrf-1", checks: 3)
+    while first.given() is some(label) { first.reply(label, certified) }
+    finals = receive("kiln-1").lines().map(line => Text(line))
+    expect finals.size == 1000 and send("kiln-1", "measure meal\n") == "busy meal\n"
+
+    restart(:sigterm)
+    expect call_again("kiln-1") == finals
+    expect send("kiln-1", "measure meal\ndrop 7\nmeasure meal\nmeasure meal\n")
+      == "busy meal\ndropped 7 meal\nqueued 1001 meal\nbusy meal\n"
+  })
+}
+
+// ## A bad disk
+
+type Damage = emptied | removed | overwritten | cut_short | one_bit
+
+test "the relay doesn't start over damaged data, however often it's tried" {
+  with_saving_relay(() => {
+    _ = hold_answer()
+    if each(false, true) { kill() } else { send_sigterm() }
+
+    damage = each(Damage.all)
+    for file in ["lab/data/lab.0", "lab/data/lab.1", "lab/data/lab.end"] {
+      var contents = read_file_bytes(file) else continue
+      name_at = contents.find_bytes("ref-cement")
+      match damage {
+        :emptied | :removed => contents.clear()
+        :overwritten => contents = List.filled(contents.size, 'x')
+        :cut_short => if name_at is some(at) { contents.truncate(at) }
+        :one_bit => if name_at is some(at) { contents[at] ^= 1 }
+      }
+
+      if damage is :removed { remove_file(file) } else { write_file(file, contents) }
+    }
+
+    for _ in 0..2 {
+      expect refusal_to_start().contains("can't use the data folder")
+    }
+  })
+}
+
+test "the relay doesn't start if the folder can't be written" {
+  with_example_relay(() => {
+    if each(true, false) {
+      write_file("lab", "a file")
+    } else {
+      set_disk_fault(each(:full, :error))
+    }
+
+    expect refusal_to_start().contains("can't use the data folder")
+  })
+}
+
+test "if a change can't be saved, nobody is told of it, and the relay exits" {
+  with_saving_relay(() => {
+    var first = hold_answer()
+    since = checkpoint()
+    set_disk_fault(:error)
+    told = if each(true, false) {
+      send("kiln-1", "measure dust\n")
+    } else {
+      first.pass(1)
+      ""
+    }
+
+    wait(1m)
+    expect told + receive("kiln-1") == ""
+    expect since.exit_codes() == [1] and since.was_logged("can't be written")
+  })
+}
+
+test "whatever fails, all that an operator was told still holds" {
+  with_saving_relay(() => {
+    _ = hold_answer()
+    _ = send("kiln-1", "measure dust\n")
+    told = simulate(() => {
+      _ = send("xrf-1", "result 5 {certified}\n")
+      send("kiln-1", "drop 2\nmeasure slag\n")
+    })
+
+    restart(:power_loss)
+    list = call_again("kiln-1")
+    final = "final 1 meal xrf-1 {raw_mix}"
+    expect list.first() == final or (list.first() == "queued 1 meal" and not told.contains(final))
+    expect list[1..].all(line => line is "queued 2 dust" | "queued 3 slag")
+    if told.contains("dropped 2") { expect not list.has("queued 2 dust") }
+    if told.contains("queued 3") { expect list.has("queued 3 slag") }
+    expect send("kiln-1", "measure meal\n")
+      == "queued {if list.has("queued 3 slag") { 4 } else { 3 }} meal\n"
   })
 }
 
