@@ -952,6 +952,10 @@ test "a new reference keeps requests and endings, and a second relay can't use t
   })
 }
 
+test "the reference may be in the data folder" {
+  run_example(["--data", "."], () => { expect call_in("kiln-1") == [] })
+}
+
 test "a start that can't listen doesn't clear the charts, whatever its reference" {
   with_saving_relay(() => {
     var first = hold_answer()

@@ -27,8 +27,7 @@ pub data Setup {
 
 pub fn read_setup() -> Setup {
   options = cli.read<Options>("relay")
-  reference =
-    settings.load(() => settings.read_json<Reference>(cli.given<Options>().reference.path()))
+  reference = settings.json_file<Reference>(options.reference.path())
   analyzer_tokens = read_tokens("ANALYZER_TOKENS")
   operator_tokens = if settings.has("OPERATOR_TOKENS") {
     read_tokens("OPERATOR_TOKENS")
