@@ -1,6 +1,7 @@
 // Runs the built relay on real sockets at its largest: a full lab of 10,000 requests, the largest
 // batch, and the longest names and readings. First one analyzer drifts, and two others take over.
-// Then an analyzer works alone, and one sample spoils it at every try.
+// Then an analyzer works alone, and one sample spoils it at every try. Last, the lab is filled by
+// operators who sign in, and its work outlasts a kill and a stop.
 import exec
 import io
 import net
@@ -90,25 +91,31 @@ fn play_analyzer(port: net.Port, name: Str, drifts_at: fn(Int, Str) -> Bool) {
   }
 }
 
-fn start_relay(port: net.Port) -> exec.Child {
+fn start_relay(port: net.Port, options: [Text] = []) -> exec.Child {
   program = Env.get("PROGRAM") else panic("PROGRAM isn't set")
-  command = exec.any_program(program, [
+  usual: List<Text> = [
     "--listen",
     "127.0.0.1:{port}",
     "--reference",
     "reference.json",
     "--batch",
     "{batch}",
-  ])
+  ]
+  command = exec.any_program(program, usual + options)
   tokens = exec.EnvVar {
     name: "ANALYZER_TOKENS",
     value: "xrf-1:secret-token-of-xrf-1,xrf-2:secret-token-of-xrf-2,xrf-3:secret-token-of-xrf-3",
   }
 
+  var kilns: Setting = "kiln-0:secret-token-of-kiln-0"
+  others: List<Literal> = ["1", "2", "3", "4", "5", "6", "7", "8", "9"]
+  for i in others { kilns = "{kilns},kiln-{i}:secret-token-of-kiln-{i}" }
+  operator_tokens = exec.EnvVar { name: "OPERATOR_TOKENS", value: kilns }
+
   :started(server) = exec.start(command, exec.Start {
     output: :pipe,
     error: :inherit,
-    settings: [tokens],
+    settings: [tokens, operator_tokens],
   }) else panic("the relay didn't start")
 
   if Exec.stream(server, :output)?.next() is none { panic("the relay didn't start") }
@@ -119,9 +126,21 @@ fn stop_relay(server: exec.Child) {
   if exec.stop(server, :term, 10s) is not :exited(0) { panic("the relay didn't stop cleanly") }
 }
 
-fn fill_lab(port: net.Port) -> List<Operator> {
+// Returns the list of kept requests.
+fn Operator.sign_in(edit self, port: net.Port, kiln: Int, kept: Int) -> List<Text> {
+  @connection = dial(port)
+  @connection.send("operator secret-token-of-kiln-{kiln}\n")
+  welcome = next_line(edit @connection)
+  if welcome != "welcome kiln-{kiln} {kept}" { panic("an operator was sent {welcome}") }
+  var list = List<Text>()
+  for _ in 0..kept { list.push(next_line(edit @connection)) }
+  list
+}
+
+fn fill_lab(port: net.Port, signs_in: Bool = false) -> List<Operator> {
   var operators = List.filled_by(operator_count, _ => Operator { connection: dial(port) })
   for i, edit operator in operators {
+    if signs_in { _ = operator.sign_in(port, kiln: i, kept: 0) }
     operator.submit_all(first_label: lowest_label + i * requests_each)
     expect_busy(edit operator.connection)
   }
@@ -172,9 +191,57 @@ fn abandon_bad_sample(port: net.Port) {
   )
 }
 
+// The ticket and label of each request that this operator made in `fill_lab`.
+fn requests_of(kiln: Int) -> List<(Int, Text)> {
+  first = kiln * requests_each
+  List.filled_by(requests_each, i => (first + i + 1, (lowest_label + first + i).zero_pad(64)))
+}
+
+fn keep_work_through_restarts(port: net.Port) {
+  saving: List<Text> = ["--data", "lab"]
+  var server = start_relay(port, saving)
+  var operators = fill_lab(port, signs_in: true)
+  _ = exec.stop(server, :kill, 10s)
+
+  server = start_relay(port, saving)
+  for i, edit operator in operators {
+    queued = requests_of(i).map(((ticket, label)) => "queued {ticket} {label}")
+    if operator.sign_in(port, i, requests_each) != queued { panic("the kill lost a request") }
+  }
+
+  tasks.all(
+    () => {
+      expect_endings(edit operators, recalls: 0, abandoned: [])
+      stop_relay(server)
+    },
+    () => play_analyzer(port, "xrf-1", (_, _) => false),
+  )
+
+  server = start_relay(port, saving)
+  for i, edit operator in operators {
+    finals = requests_of(i)
+      .map(((ticket, label)) => "final {ticket} {label} xrf-1 {reading(true_amount(label))}")
+    if operator.sign_in(port, i, requests_each) != finals { panic("the stop lost an ending") }
+    expect_busy(edit operator.connection)
+    for (ticket, label) in requests_of(i) {
+      operator.connection.send("drop {ticket}\n")
+      if next_line(edit operator.connection) != "dropped {ticket} {label}" {
+        panic("a drop failed")
+      }
+    }
+  }
+
+  stop_relay(server)
+  server = start_relay(port, saving)
+  stop_relay(server)
+  size = io.list_names("lab").map(name => io.read("lab/{name}").size).sum()
+  if size > 200_000 { panic("with no request kept, the folder has {size} bytes") }
+}
+
 fn main() {
   port = settings.port("PORT") else panic("PORT isn't set")
   write_reference()
   replace_drifting_analyzer(port)
   abandon_bad_sample(port)
+  keep_work_through_restarts(port)
 }
