@@ -40,6 +40,18 @@ type Caller {
 
 // An operator who's away misses the notice, and finds any ending in their next list.
 fn Caller.tell(edit self, take notice: Notice) {
+  claim @notices() == (old self).notices() + [notice] and @call_id == old @call_id
+  claim every ticket: Ticket {
+    ending_count(@notices(), ticket)
+      == ending_count((old self).notices(), ticket) + Int(notice.ends(ticket))
+  }
+
+  claim if @call_id is none {
+    @outbox == []
+  } else {
+    @taken == old @taken and @outbox == old @outbox + [notice]
+  }
+
   @outbox.push(notice)
   if @call_id is none { _ = @empty_outbox() }
 }
@@ -120,12 +132,8 @@ pub type Desk {
   claim every ticket: Ticket {
     if @orders.get(ticket) is some(order) and @callers.get(order.caller) is some(row) {
       count = ending_count(row.notices(), ticket)
-      is_dropped = order.caller is :operator(_) and @kept(ticket) is none
-      if is_dropped {
-        count <= 1
-      } else {
-        count == if @requests.has(ticket) { 0 } else { 1 }
-      }
+      is_dropped = order.caller is :operator(_) and not @is_kept(ticket)
+      count <= 1 and (is_dropped or count == if @requests.has(ticket) { 0 } else { 1 })
     }
   }
 
@@ -137,7 +145,7 @@ pub type Desk {
   // Nothing is ever on its way to an operator about a request that they've dropped.
   claim every name: Word {
     if @callers.get(:operator(name)) is some(row) {
-      every notice in row.outbox { @kept(notice.sample().ticket) is not none }
+      every notice in row.outbox { @is_kept(notice.sample().ticket) }
     }
   }
 
@@ -173,6 +181,7 @@ pub type Desk {
         and not @requests.has(ticket)
         and ending.caller is :operator(_)
         and @callers.has(ending.caller)
+        and if @orders.get(ticket) is some(order) { order.caller == ending.caller }
     }
   }
 
@@ -184,7 +193,8 @@ pub type Desk {
   // No id is used twice.
   claim every caller: CallerId {
     if @callers.get(caller) is some(row) {
-      (row.call_id else 0) <= @last_call_id and if caller is :guest(id) { row.call_id == id }
+      if row.call_id is some(id) { id <= @last_call_id }
+        and if caller is :guest(id) { row.call_id == id }
     }
   }
   claim every ticket: Ticket {
@@ -196,6 +206,11 @@ pub type Desk {
     }
   }
 
+  // Only a drop takes away what's kept, and no change to it can miss the next save.
+  claim every method except [drop, restore] { keeps_requests(old self, self) }
+  claim every method except [mark_saved, restore] { marks_changes(old self, self) }
+  claim every method except [submit] { @last_ticket == old @last_ticket }
+
   // The history changes only along with what it records.
   claim every method except [submit, restore] { identical(@orders, old @orders) }
   claim every method except [sign_in, take_notices, hang_up] { keeps_callers(old self, self) }
@@ -204,11 +219,30 @@ pub fn Desk.new(reference: Reference, saved: Saved) -> Desk {
   claim result.reference.value == reference and result.is_restored_from(saved)
 
   var desk = Desk { reference: Frozen.of(reference), last_ticket: saved.last_ticket }
-  for _, kept in saved.kept { desk.restore(kept) }
+  for _, kept in saved.kept {
+    invariant desk.last_ticket == saved.last_ticket and desk.reference.value == reference
+    invariant every ticket: Ticket {
+      desk.kept(ticket) == (if _rest.has(ticket) { none } else { saved.kept.get(ticket) })
+        and if desk.request(ticket) is some(request) { desk.kept(ticket) == :open(request) }
+    }
+
+    invariant every ticket: Ticket {
+      if _rest.has(ticket) { not desk.orders.has(ticket) }
+    }
+
+    invariant every caller: CallerId { desk.notices_for(caller) == [] }
+
+    desk.restore(kept)
+  }
+
   desk
 }
 
 fn Desk.restore(edit self, kept: Kept) {
+  proved require kept.is_valid() and kept.sample().ticket <= @last_ticket
+  proved require not @orders.has(kept.sample().ticket) and not @endings.has(kept.sample().ticket)
+  proved require every caller: CallerId { @notices_for(caller) == [] }
+
   sample = kept.sample()
   @callers.get_or_insert(kept.caller(), Caller {}).places_taken += 1
   match kept {
@@ -329,6 +363,8 @@ pub fn Desk.has_notices(self, caller: CallerId) -> Bool {
 pub fn Desk.take_notices(edit self, caller: CallerId) -> List<Notice> {
   claim changes_no_other_caller(old self, self, caller)
   claim takes_all_notices(old self, self, caller, result)
+  claim not @has_notices(caller)
+  claim @callers.get(caller)?.call_id == (old @callers).get(caller)?.call_id
 
   @callers.at_to_edit(caller).empty_outbox()
 }
@@ -336,6 +372,11 @@ pub fn Desk.take_notices(edit self, caller: CallerId) -> List<Notice> {
 // ## Kept requests
 
 pub fn Desk.kept(self, ticket: Ticket) -> Kept? {
+  claim if @endings.get(ticket) is some(ending) { result == :ended(ending) }
+  claim if @requests.get(ticket) is some(request) and request.caller is :operator(_) {
+    result is some(:open(kept)) and Request { ..kept, holder: request.holder } == request
+  }
+
   if @endings.get(ticket) is some(ending) { return :ended(ending) }
   request = try @requests.get(ticket)
   if request.caller is :guest(_) { none } else { :open(Request { ..request, holder: none }) }
@@ -356,18 +397,35 @@ pub fn Desk.drop(edit self, caller: CallerId, ticket: Ticket) -> Sample? {
   kept.sample()
 }
 
-pub fn Desk.kept_for(self, caller: CallerId) -> List<Kept> {
-  claim @lists_kept(caller, result)
+pub fn Desk.kept_for(self, name: Word) -> List<Kept> {
+  claim @lists_kept(:operator(name), result)
 
+  caller = CallerId.operator(name)
   open = @requests.keys_where((_, request) => request.caller == caller)
   ended = @endings.keys_where((_, ending) => ending.caller == caller)
-  (open + ended).sorted().filter_map(ticket => @kept(ticket))
+  prove every ticket in open { @requests.get(ticket)?.caller == caller }
+  prove every ticket in ended { @endings.get(ticket)?.caller == caller }
+  prove every ticket: Ticket {
+    if @requests.get(ticket)?.caller == caller { open.has(ticket) }
+  }
+
+  prove every ticket: Ticket {
+    if @endings.get(ticket)?.caller == caller { ended.has(ticket) }
+  }
+
+  tickets = (open + ended).sorted()
+  prove every ticket: Ticket { tickets.has(ticket) == (@kept(ticket)?.caller() == caller) }
+
+  tickets.map(ticket => @kept(ticket) else panic("all of an operator's requests are kept"))
 }
 
 // ## Saving
 
 // Call this before changing an open request. A guest's isn't saved.
 fn Desk.mark_unsaved(edit self, ticket: Ticket) {
+  claim identical(self, Desk { ..old self, unsaved: @unsaved })
+  claim @kept(ticket) is not some(:open(_)) or @unsaved.has(ticket)
+
   if @requests.get(ticket)?.caller is some(:operator(_)) { @unsaved.push(ticket) }
 }
 
@@ -425,6 +483,8 @@ pub fn Desk.release_all(edit self, edit tx: Tx, finals: [Final], analyzer_name: 
 
   for done, final in finals {
     invariant are_released(old self, self, finals[..done], analyzer_name)
+    invariant keeps_requests(old self, self) and marks_changes(old self, self)
+    invariant @last_ticket == old @last_ticket
 
     @release(edit tx, final, analyzer_name)
   }
@@ -437,6 +497,8 @@ pub fn Desk.take_back(edit self, edit tx: Tx, samples: [Sample], setback: Setbac
 
   for done, sample in samples {
     invariant are_back(old self, self, samples[..done], setback, counted: none)
+    invariant keeps_requests(old self, self) and marks_changes(old self, self)
+    invariant @last_ticket == old @last_ticket
 
     @put_back(edit tx, sample, setback)
   }
@@ -453,6 +515,19 @@ fn Desk.release(edit self, edit tx: Tx, final: Final, analyzer_name: Word) {
 
 fn Desk.end_request(edit self, edit tx: Tx, ticket: Ticket, take ending: Notice) {
   proved require ending.ends(ticket) and @was_ordered(ending.sample())
+  claim every other: Ticket {
+    @request(other) == if other == ticket { none } else { (old self).request(other) }
+  }
+
+  claim every caller: CallerId {
+    is_theirs = (old self).request(ticket)?.caller == caller
+    @notices_for(caller) == (old self).notices_for(caller) + if is_theirs { [ending] } else { [] }
+  }
+
+  // An operator's ending is kept in the very words of its notice.
+  claim if (old self).request(ticket)?.caller is some(:operator(_)) {
+    @endings.get(ticket)?.line == protocol.format_notice(ending, @reference.value)
+  }
 
   @mark_unsaved(ticket)
   caller = @requests.get(ticket)?.caller else return
@@ -467,6 +542,12 @@ fn Desk.end_request(edit self, edit tx: Tx, ticket: Ticket, take ending: Notice)
   }
 
   row.tell(ending)
+  prove every other: Ticket {
+    other == ticket
+      or (@requests.get(other) == (old @requests).get(other)
+        and @endings.get(other) == (old @endings).get(other))
+  }
+
   tx.wake_all(news_for(caller))
 }
 
@@ -481,6 +562,9 @@ fn Desk.put_back(edit self, edit tx: Tx, sample: Sample, setback: Setback) {
   request.recalled_from = setback.analyzer_name
   @callers.at_to_edit(request.caller).tell(:recalled(sample, setback.analyzer_name, failure))
   tx.wake_all(news_for(request.caller))
+  prove every other: Ticket {
+    other == sample.ticket or @requests.get(other) == (old @requests).get(other)
+  }
 }
 
 fn Desk.count_try(edit self, edit tx: Tx, sample: Sample, setback: Setback) {
@@ -649,6 +733,32 @@ pub spec fn drops(
     }
 }
 
+// Each kept request is still kept for the same operator, and any ending is the same. No ticket that
+// was given before, and wasn't kept, is kept now.
+pub spec fn keeps_requests(before: Desk, after: Desk) -> Bool {
+  every ticket: Ticket {
+    if before.kept(ticket) is some(was) {
+      after.kept(ticket) is some(now)
+        and now.caller() == was.caller()
+        and now.sample() == was.sample()
+        and if was is :ended(_) { now == was }
+    } else {
+      ticket > before.last_ticket or after.kept(ticket) is none
+    }
+  }
+}
+
+// A ticket is unsaved if it was before, if it's new, or if what's kept of it has changed.
+pub spec fn marks_changes(before: Desk, after: Desk) -> Bool {
+  every ticket: Ticket {
+    if before.unsaved.has(ticket)
+        or before.last_ticket < ticket <= after.last_ticket
+        or after.kept(ticket) != before.kept(ticket) {
+      after.unsaved.has(ticket)
+    }
+  }
+}
+
 // It has just the requests that were saved, and any that's open is back in line.
 pub spec fn Desk.is_restored_from(self, saved: Saved) -> Bool {
   @last_ticket == saved.last_ticket and every ticket: Ticket {
@@ -728,6 +838,8 @@ spec fn Desk.was_ordered_by(self, caller: CallerId, sample: Sample) -> Bool {
 pub spec fn Desk.was_ordered(self, sample: Sample) -> Bool {
   @orders.get(sample.ticket) is some(order) and order.sample == sample
 }
+
+spec fn Desk.is_kept(self, ticket: Ticket) -> Bool { @requests.has(ticket) or @endings.has(ticket) }
 
 pub spec fn Desk.request(self, ticket: Ticket) -> Request? { @requests.get(ticket) }
 

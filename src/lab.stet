@@ -4,9 +4,9 @@ import tasks
 import ./analyzer { Analyzer, BatchSize, Event, Failure, Job, Outcome, Record, Verdict }
 import ./chart { is_in_control }
 import ./desk {
-  Call, CallerId, Desk, Kept, Notice, Setback, adds_guest, drops, hangs_up, signs_in, are_back,
-  are_released, changes_no_other_caller, is_handed_out, keeps_callers, takes_all_notices,
-  takes_order,
+  Call, CallerId, Desk, Kept, Notice, Setback, adds_guest, drops, hangs_up, keeps_requests,
+  marks_changes, signs_in, are_back, are_released, changes_no_other_caller, is_handed_out,
+  keeps_callers, takes_all_notices, takes_order,
 }
 import ./reference { Reference }
 import ./sample { Sample, Ticket, Word }
@@ -110,16 +110,7 @@ pub type Lab {
   }
 
   // An operator's request is kept for them until they drop it, and its ending never changes.
-  claim every method except [drop] {
-    every ticket: Ticket {
-      if (old @desk).kept(ticket) is some(was) {
-        @desk.kept(ticket) is some(now)
-          and now.caller() == was.caller()
-          and now.sample() == was.sample()
-          and if was is :ended(_) { now == was }
-      }
-    }
-  }
+  claim every method except [drop] { keeps_requests(old @desk, @desk) }
 
   // Only an analyzer's reply, or the end of its connection, adds a notice. Only a caller's own
   // sessions take one, hang up or take over.
@@ -140,22 +131,13 @@ pub type Lab {
   }
 
   // Whatever changes in what's kept is marked as unsaved, and stays so until the next save.
-  claim every method except [mark_saved] {
-    every ticket: Ticket {
-      if (old @desk).unsaved.has(ticket) or @desk.kept(ticket) != (old @desk).kept(ticket) {
-        @desk.unsaved.has(ticket)
-      }
-    }
-  }
+  claim every method except [mark_saved] { marks_changes(old @desk, @desk) }
   claim every method except [mark_saved] {
     every name: Word {
       if (old @unsaved).has(name) or @record(name) != (old self).record(name) { @unsaved.has(name) }
     }
   }
-  claim every method {
-    @desk.last_ticket == old @desk.last_ticket
-      or (@desk.last_ticket > old @desk.last_ticket and @has_unsaved_rows())
-  }
+  claim every method { @desk.last_ticket >= old @desk.last_ticket }
 
   // Every analyzer has the lab's batch size.
   claim every method { @batch == old @batch }
@@ -191,16 +173,28 @@ pub fn Lab.new(batch: BatchSize, reference: Reference, saved: Saved = Saved()) -
     if result.analyzer(name) is some(found) { not found.is_in_service() and found.samples() == [] }
   }
 
+  records = if saved.reference == reference { copy saved.records } else { Map<Word, Record>() }
+  Lab { batch, desk: Desk(reference, saved), stations: restore_stations(records, reference, batch) }
+}
+
+fn restore_stations(
+  records: Map<Word, Record>,
+  reference: Reference,
+  batch: BatchSize,
+) -> Table<Word, Station> {
+  proved require every _, record in records { record.readings.size == reference.components.size }
+  claim every name: Word { is_restored(result.get(name), records.get(name), batch) }
+
   var stations = Table<Word, Station>()
-  if saved.reference == reference {
-    for name, record in saved.records {
-      stations.put(name, Station {
-        analyzer: Analyzer.restored(reference.components, batch, record),
-      })
+  for name, record in records {
+    invariant every each: Word {
+      is_restored(stations.get(each), if _rest.has(each) { none } else { records.get(each) }, batch)
     }
+
+    stations.put(name, Station { analyzer: Analyzer.restored(reference.components, batch, record) })
   }
 
-  Lab { batch, desk: Desk(reference, saved), stations }
+  stations
 }
 
 pub fn Lab.into_shared(take self) -> SharedState<Lab> { shared_state.new(self, Lab.visit_tables) }
@@ -241,7 +235,7 @@ pub fn Lab.sign_in(edit self, edit tx: Tx, name: Word) -> (Call, List<Kept>) {
   claim signs_in(old @desk, @desk, name, result.0) and @desk.lists_kept(:operator(name), result.1)
 
   call = @desk.sign_in(edit tx, name)
-  (call, @desk.kept_for(call.caller))
+  (call, @desk.kept_for(name))
 }
 
 pub fn Lab.hang_up(edit self, call: Call) {
@@ -282,6 +276,7 @@ pub fn Lab.take_notices(edit self, call: Call) -> List<Notice> {
   claim if fails { identical(self, old self) }
   claim changes_no_other_caller(old @desk, @desk, call.caller)
   claim if succeeds { takes_all_notices(old @desk, @desk, call.caller, result) }
+  claim if succeeds { not @has_news(call) }
 
   if not @desk.is_current(call) { fail Replaced {} }
 
@@ -342,6 +337,9 @@ pub fn Lab.is_current(self, session: Session) -> Bool {
 
 fn Lab.end_session(edit self, edit tx: Tx, name: Word) {
   claim changes_no_other_station(old self, self, name)
+  claim takes_samples_back(old self, self, name, failure: none)
+  claim (old self).analyzer(name) is some(was)
+    and @analyzer(name)?.log == was.log + [Event.disconnected]
 
   others_in_service = @others_in_service(name)
   edit station = @stations.at_to_edit(name)
@@ -512,6 +510,14 @@ spec fn Lab.holds_nothing(self, name: Word) -> Bool { @analyzer(name)?.held_coun
 spec fn Lab.analyzer(self, name: Word) -> Analyzer? { @stations.get(name)?.analyzer }
 
 spec fn Lab.record(self, name: Word) -> Record? { @analyzer(name)?.record() }
+
+spec fn is_restored(station: Station?, record: Record?, batch: BatchSize) -> Bool {
+  found = station?.analyzer else return record is none
+  found.record() == record
+    and found.batch == batch
+    and not found.is_in_service()
+    and found.samples() == []
+}
 
 // All of this analyzer's samples come back, by a recall if there's a `failure`, and a try counts
 // against the last that it was given.
