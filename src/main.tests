@@ -367,6 +367,10 @@ fn with_example_relay(scene: fn()) { run_example([], scene) }
 
 fn with_saving_relay(scene: fn()) { run_example(["--data", "lab/data"], scene) }
 
+fn with_either_relay(scene: fn()) {
+  if each(false, true) { with_saving_relay(scene) } else { with_example_relay(scene) }
+}
+
 fn run_example(options: [Text], scene: fn()) {
   settings = usual_settings[..5] + [Text(operator_tokens)] + options
   scenarios.run(main, settings: settings, files: [("reference.json", example_reference)], scene)
@@ -690,7 +694,7 @@ fn call_again(name: Str) -> List<Text> {
 }
 
 test "an operator's requests carry on through a hang-up, and are kept after they end" {
-  run_example(each(List<Text>(), ["--data", "lab/data"]), () => {
+  with_either_relay(() => {
     expect call_in("kiln-1") == []
     expect send("kiln-1", "measure meal\nmeasure dust\n") == "queued 1 meal\nqueued 2 dust\n"
     close("kiln-1")
@@ -712,7 +716,7 @@ test "an operator's requests carry on through a hang-up, and are kept after they
 }
 
 test "an operator's requests carry on after a bad line or a timeout" {
-  with_example_relay(() => {
+  with_either_relay(() => {
     _ = call_in("kiln-1")
     (text, goodbye) = each(
       ("weigh meal\n", "bad-line"),
@@ -728,7 +732,7 @@ test "an operator's requests carry on after a bad line or a timeout" {
 }
 
 test "a second sign-in takes over, and gets the final once" {
-  with_example_relay(() => {
+  with_either_relay(() => {
     _ = send("old", "operator secret-token-of-kiln-1\nmeasure meal\n")
     expect call_in("kiln-2") == []
     expect call_in("kiln-1") == ["queued 1 meal"]
@@ -744,7 +748,7 @@ test "a second sign-in takes over, and gets the final once" {
 }
 
 test "nobody else can drop a request, or tell that it's there" {
-  with_example_relay(() => {
+  with_either_relay(() => {
     _ = call_in("kiln-1")
     _ = send("kiln-1", "measure meal\n")
     expect send("guest", "measure dust\n") == "queued 2 dust\n"
@@ -766,7 +770,7 @@ test "nobody else can drop a request, or tell that it's there" {
 }
 
 test "a dropped request is given up, whether it's waiting or being measured" {
-  with_example_relay(() => {
+  with_either_relay(() => {
     _ = call_in("kiln-1")
     _ = send("kiln-1", "measure meal\nmeasure lump\nmeasure dust\n")
     var first = dial_in("xrf-1", checks: 3)
@@ -789,7 +793,7 @@ fn hold_answer() -> Bench {
 }
 
 test "if a request is dropped just as it ends, nothing follows `dropped`" {
-  with_example_relay(() => {
+  with_either_relay(() => {
     var first = hold_answer()
     (_, told) =
       simulate(only: [], () => tasks.all(() => first.pass(1), () => send("kiln-1", "drop 1\n")))
@@ -800,7 +804,7 @@ test "if a request is dropped just as it ends, nothing follows `dropped`" {
 }
 
 test "if an operator signs in twice just as a request ends, the survivor has the final once" {
-  with_example_relay(() => {
+  with_either_relay(() => {
     var first = hold_answer()
     token = "operator secret-token-of-kiln-1\n"
     (_, a, b) = simulate(
@@ -815,7 +819,7 @@ test "if an operator signs in twice just as a request ends, the survivor has the
 }
 
 test "an operator needs their own kind of token" {
-  with_example_relay(() => {
+  with_either_relay(() => {
     line = each("operator secret-token-of-xrf-1", "analyzer secret-token-of-kiln-1", "operator ")
     reply = write_bytes("stranger", "{line}\nmeasure meal\n", 1s)
     expect reply.bytes() == "bye bad-token\n" and reply.is_closed()
@@ -1136,6 +1140,20 @@ test "a wrong token is refused in the same words however close it is, and distur
     expect send("stranger", "analyzer {guess}\n") == "bye bad-token\n"
     expect send("xrf-1", "result 4 CaO=43 SiO2=14\n") == "measure 5 ref\n"
     expect not server_log(0).any(line => line.contains("secret-token"))
+  })
+}
+
+test "an operator can't tell what another has kept, before or after a restart" {
+  with_saving_relay(() => {
+    _ = call_in("kiln-1")
+    _ = send("kiln-1", "measure {each("meal", "dust")}\n")
+    _ = call_in("kiln-2")
+    expect send("kiln-2", "measure meal\n") == "queued 2 meal\n"
+    if each(false, true) { _ = send("kiln-1", "drop 1\n") }
+
+    restart(:kill)
+    expect call_again("kiln-2") == ["queued 2 meal"]
+    expect send("kiln-2", "drop 1\n") == "unknown 1\n"
   })
 }
 
