@@ -10,22 +10,24 @@ Build it with `stet build`, and then:
 
 ```sh
 export ANALYZER_TOKENS=xrf-1:change-this-token-1,xrf-2:change-this-token-2
-tmp/main --listen 127.0.0.1:7400 --reference reference.json
+export OPERATOR_TOKENS=kiln-1:change-this-token-3,kiln-2:change-this-token-4
+tmp/main --listen 127.0.0.1:7400 --reference reference.json --data data
 ```
 
-`ANALYZER_TOKENS` gives each analyzer a name and a secret. reference.json is an example of the
-reference sample's file. It lists up to 40 components, each with its certified amount and the
-standard deviation (`sd`) of a sound analyzer's readings.
+`ANALYZER_TOKENS` gives each analyzer a name and a secret. `OPERATOR_TOKENS` is optional, and does
+the same for operators who sign in. reference.json is an example of the reference sample's file. It
+lists up to 40 components, each with its certified amount and the standard deviation (`sd`) of a
+sound analyzer's readings.
 
 | Option | Default | Meaning |
 |-|-|-|
+| `--data` | none | A folder, created if need be, where the relay saves its work. Without it, nothing is saved |
 | `--batch` | 5 | The most answers between two checks, up to 1000 |
 | `--recheck` | 5m | How long after one check the next is due, even on an idle or failed analyzer |
 | `--analysis-timeout` | 10m | How long an analyzer may take over one job before it's dropped |
 
-Failed checks, recoveries and abandoned samples are logged to standard error. Nothing is saved.
-Nothing is encrypted either, and operators don't sign in, so keep the relay on the plant's own
-network.
+Failed checks, recoveries and abandoned samples are logged to standard error. Nothing is
+encrypted, and callers needn't sign in, so keep the relay on the plant's own network.
 
 ## The protocol
 Both sides send lines of text to the same port, so `nc 127.0.0.1 7400` can play either. Below, `>`
@@ -61,7 +63,7 @@ a reading replies `unable JOB`.
 | An operator may be sent | Meaning |
 |-|-|
 | `queued TICKET LABEL` | The sample is in line. Any number of them, up to the quota, may be open at once |
-| `busy LABEL` | It was refused, since 1000 are open on this connection or 10,000 in the lab |
+| `busy LABEL` | It was refused, since the caller's 1000 places are taken, or 10,000 requests are open in the lab |
 | `recalled TICKET LABEL ANALYZER REASON` | Its answer was doubtful, and the sample is back in line unless `abandoned` follows. REASON is a fault and a component, as in `run CaO`, or `no-reading` |
 | `final TICKET LABEL ANALYZER CaO=…` | The answer, which lies between two good checks |
 | `final TICKET LABEL ANALYZER unable` | An analyzer that passed both checks couldn't measure it |
@@ -70,6 +72,49 @@ a reading replies `unable JOB`.
 Before the relay closes a connection it says `bye` and why: `bad-line`, `bad-token`, `try-later`,
 `replaced`, `timeout`, `full` or `stopping`. A client that closes its sending side is taken to have
 hung up, and is told nothing.
+
+## Signing in
+A caller who hasn't signed in has only `measure`, and gives up their requests by hanging up. An
+operator who begins with `operator TOKEN` has requests that belong to their name, and carry on
+however the connection ends:
+
+```text
+> operator change-this-token-3
+welcome kiln-1 2
+final 1 meal xrf-1 CaO=43.1 SiO2=13.9 Al2O3=3.4 Fe2O3=2.1
+queued 2 dust
+> drop 1
+dropped 1 meal
+> drop 1
+unknown 1
+```
+
+- Each request is *kept*, even after its ending, until it's dropped. Open or ended, it takes one of
+  the name's 1000 places.
+- `welcome NAME COUNT` is followed by a line for each kept request, in ticket order: `queued` if it's
+  open, or else its ending, word for word. Then come notices of just what happens later.
+- `drop TICKET` gives up the request if it's open, and nothing more is said of it. The reply is
+  `unknown` if the ticket isn't kept for that name. TICKET is 1 to 18 digits with no leading zero.
+- A second sign-in takes over, and the first connection gets `bye replaced`.
+
+## Restarting
+With `--data`, a change is synced to disk before any operator or analyzer is told of it. After a
+stop, a kill or a power cut:
+- Every kept request is back, with its ending, or else its place in line, its tries, what has counted
+  against it and where it was last recalled from. Other callers' requests are gone.
+- Tickets go on from the last one given.
+- Each analyzer keeps its chart and its count of passes. It's as if its connection had ended, except
+  that nothing counts against any sample.
+- If the reference's name or components differ in any way from the last run's, every analyzer starts
+  as new. Requests are kept, and endings stay word for word.
+- A name that has left the tokens keeps its chart or its requests.
+
+The relay says why and exits with code 1 if the folder is another running relay's, is damaged, or
+can't be read or written. One kind of damage can't be told from a write that a crash cut short: if
+the log's last changes are spoiled or cut off after a kill, the relay starts without them.
+
+The folder holds no token. Its log is rewritten at each start, and whenever it has grown by 64 KB or
+has doubled, whichever is more. So the space of dropped requests may take a while to come back.
 
 ## What fails a check
 These are the Westgard rules, without the range rule. They apply to each component of one analyzer's
@@ -99,13 +144,13 @@ Nobody can know whether a sample or its analyzer is to blame when it comes back,
 one rule for giving up:
 - A try *counts against* a sample when the sample comes back, and it was the last real sample that
   its analyzer had been given. It may come back by a recall, or by that connection ending for any
-  reason. Nothing counts against the others that come back with it.
+  reason but the relay's own stop or kill. Nothing counts against the others that come back with it.
 - When a third or later try counts against a sample, the relay gives up on it. The exception is that
   it stays in line if, at that moment, an analyzer is in service on which no try has counted against
   it. This is decided only when a try is counted.
 - Its caller is sent `abandoned`, after the usual `recalled` if the try ended in a recall. That ends
-  the request, and frees its place in both quotas. Asking again for the same label is a new request,
-  with nothing against it.
+  the request, as a `final` does. Asking again for the same label is a new request, with nothing
+  against it.
 
 The rule has limits. A good sample can be abandoned, if its analyzers fail or drop out three times
 and no other is in service. And a bad one can be tried many more than three times, even without end:
@@ -113,13 +158,13 @@ while other samples follow it in its batch and take the blame, or while it's kep
 that never gets it.
 
 ## What's proved, and what's tested
-The proofs cover any number of operators and analyzers, and any order of requests, jobs, replies and
-disconnections.
+The proofs cover any number of operators and analyzers, and any order of requests, jobs, replies,
+sign-ins, drops and disconnections.
 
 **Proved of checks**
 - A check passes exactly when it has a reading and no component breaks a rule above, going by all of
-  that analyzer's reference readings since the relay started. So nothing more than 3 sd off ever
-  passes.
+  that analyzer's reference readings since the relay started, and those that were restored. So
+  nothing more than 3 sd off ever passes.
 - A failed check names the first component at fault and the first rule that it breaks, and says
   `no-reading` just when there was none.
 - At most `--batch` answers lie between two checks, and a check that's due comes before the next
@@ -144,17 +189,35 @@ disconnections.
 - A trusted analyzer with room in its batch and no check due is given the first sample in line that
   may go to it. If that sample has come back twice, any held answers get their closing check first.
 - A new sample joins the back of the line. One that comes back keeps its place only the first time.
-- While its caller stays connected, a sample is waiting in line, is with exactly one connected
-  analyzer, or has had exactly one `final` or `abandoned`, after which they hear no more of it.
-  Nobody else is told anything about it.
+- Until its caller gives it up, a sample is waiting in line, is with exactly one connected analyzer,
+  or has had exactly one `final` or `abandoned`, after which there are no more notices of it. Nobody
+  else is told anything about it.
 - Tries count against a sample, and it's abandoned, just as the rule above says.
 - A sample is abandoned only after a try in which its analyzer had been given no other since a
   passing check. So a try that it shares with a bad sample is never its last.
 - A request is refused only at a quota. The count behind a caller's quota is only tested.
 
-**Where the proofs stop.** They cover the shared state, up to the notices that a caller's connection
-takes from it, and the reading of an analyzer's reply. They don't say that a request ever ends, or
-that nothing panics. A panic in a change to the shared state undoes that change and ends one
+**Proved of operators who sign in**
+- While the relay runs, a request is kept for its name until that name drops it. It has one ending
+  at most, which never changes.
+- A sign-in's list has all of that name's kept requests and nobody else's, and no earlier notice
+  follows it. The list's order is only tested.
+- A drop works just if the ticket is kept for that name, and changes no other request. That ticket
+  is never kept again, and no notice of it is left to send.
+- A connection that has been replaced can't ask, drop or take a notice.
+
+**Proved of restarts**
+- Each new ticket, and each change to a kept request or to an analyzer's chart or count of passes, is
+  marked for the next save. Writing those to disk and reading them back is only tested.
+- The relay starts with just the requests and the last ticket that were read back. It has the
+  analyzers' records that were read back if the reference is the same, and otherwise none.
+- A record has the last ten readings of each component, and no rule depends on older ones.
+- No analyzer starts in service or with an answer held, so no answer is final on checks from
+  opposite sides of a restart.
+
+**Where the proofs stop.** They cover the shared state, up to the notices and lists that a caller's
+connection takes from it, and the reading of an analyzer's reply. They don't say that a request ever
+ends, or that nothing panics. A panic in a change to the shared state undoes that change and ends one
 connection. That a reply has a job to answer, and an amount for each component on the chart, is
 checked at run time.
 
@@ -168,6 +231,8 @@ checked at run time.
 - Jobs and notices are written correctly, and operators' lines are read correctly.
 - What an operator is sent doesn't depend on another's labels or readings, or on a held or recalled
   reading.
+- What anyone was told outlasts a stop, a kill, a power cut or a failing disk, and a stop counts
+  against no sample. A damaged folder is refused, and the folder's size follows what's kept.
 - Tokens, options, timers and shutdown.
 
 ## The code
@@ -175,8 +240,9 @@ checked at run time.
 |-|-|
 | chart | Judges reference readings |
 | analyzer | Chooses one analyzer's next job, and holds, releases or recalls its answers |
-| desk | Keeps callers, their open requests and their notices, and decides when to give up |
+| desk | Keeps callers, their requests and their notices, and decides when to give up |
 | lab | The shared state, which passes samples between the desk and the analyzers |
+| saved, journal | What outlasts a restart, and its log in the data folder |
 | analyzer_session, operator_session, talk | Serve the connections |
 | protocol, reference, sample | The lines, and the values in them |
 | main, setup | Start up |
