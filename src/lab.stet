@@ -4,9 +4,9 @@ import tasks
 import ./analyzer { Analyzer, BatchSize, Event, Failure, Job, Outcome, Record, Verdict }
 import ./chart { is_in_control }
 import ./desk {
-  Call, CallerId, Desk, Kept, Notice, Setback, adds_guest, drops, hangs_up, keeps_requests,
-  marks_changes, signs_in, are_back, are_released, changes_no_other_caller, is_handed_out,
-  keeps_callers, takes_all_notices, takes_order,
+  Call, CallerId, Desk, Kept, Notice, Setback, adds_guest, are_back, are_released,
+  changes_no_other_caller, drops, hangs_up, is_handed_out, keeps_callers, keeps_requests,
+  marks_changes, signs_in, takes_all_notices, takes_order,
 }
 import ./reference { Reference }
 import ./sample { Sample, Ticket, Word }

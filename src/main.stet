@@ -24,10 +24,12 @@ fn main() {
 
   var saved = Saved()
   var log = journal.open(folder.path(), edit saved)
+  restored = Lab(batch, setup.reference, saved)
+  _ = take saved  // It would otherwise hold a second copy of every request for the whole run.
 
   // A start that can't listen mustn't get as far as clearing the charts for a new reference.
   config.reserve_port(address.host, address.port) catch e { fail config.exit_error(1, "{e}") }
-  with Shared = Lab(batch, setup.reference, saved).into_shared(), wal.Wal = edit log {
+  with Shared = restored.into_shared(), wal.Wal = edit log {
     with Journal = journal.InFolder {} { journal.run(folder.path(), () => serve(setup)) }
   }
 }

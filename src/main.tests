@@ -1,9 +1,9 @@
 // These tests run the real main on a simulated network and clock.
 import tasks
 import server/scenarios {
-  checkpoint, close, kill, power_loss, read_file_bytes, remove_file, set_disk_fault,
-  count_files_containing, write_file, run_command, send_sigterm, server_log, start, wait,
-  write_bytes, write_bytes_until,
+  checkpoint, close, count_files_containing, kill, power_loss, read_file_bytes, remove_file,
+  run_command, send_sigterm, server_log, set_disk_fault, start, wait, write_bytes,
+  write_bytes_until, write_file,
 }
 
 import ./fixtures { reference_json }
