@@ -1,7 +1,11 @@
 # Notes
 
 ## Open questions about the spec
-- **Is `drop 0` a bad line?** It's taken to have a leading zero, so it is. No ticket is 0.
+- **Should an urgent sample stay ahead however often it comes back?** Not quite, since that clashes
+  with rule 7. Two urgent samples that hang both of two analyzers can be tried for ever, and no
+  routine sample would be answered. So once three tries have counted against an urgent sample and
+  it's still in line, it waits its turn like a routine one at the analyzers that those were on. It's
+  still ahead at any other.
 
 ## Rules that must always hold
 1. I never get an answer as final unless its analyzer passed a check before it and a check after it.
@@ -22,17 +26,27 @@
     answer is ever final on checks from opposite sides of a restart.
 11. With `--data`, a change is saved before any operator or analyzer is told of it. The relay never
     starts afresh over damaged data, and its folder holds no token.
+12. Once my urgent sample is queued, no routine sample is handed out before mine has been, unless I
+    drop it.
+13. An analyzer that has answered an urgent sample is given no other sample before its next check.
 
 ## Other rules
-- Samples go first come, first served. One that comes back, by a recall or a disconnection, keeps
-  its place the first time. After that it goes behind those that were waiting when it was last
-  handed out, and an analyzer's held answers get their closing check before it's given that sample.
+- Routine samples go first come, first served. One that comes back, by a recall or a disconnection,
+  keeps its place the first time. After that it goes behind those that were waiting when it was last
+  handed out.
+- An urgent sample that comes back is still urgent, and still ahead of later urgent ones, except as
+  the open question says. While it waits for another analyzer under rule 5, the one that it was
+  recalled from goes on with other samples, even routine ones.
+- If a sample has come back twice, an analyzer's held answers get their closing check before it's
+  given that sample, even an urgent one.
+- Nothing but the usual quotas limits urgent samples, so routine ones wait as long as those keep
+  coming.
 - A sample needn't wait for an analyzer that hasn't tried it, and goes to whichever is free. So two
   samples that hang both of two analyzers can be tried for ever, each kept for the analyzer that's
   busy with the other. Other samples are still answered.
-- A sample that has come back twice begins a batch, but doesn't have it to itself. So a good one is
-  recalled for as long as a fresh bad one follows it each time, and no try counts against a bad one
-  while good ones follow it.
+- A routine sample that has come back twice begins a batch, but doesn't have it to itself. So a good
+  one is recalled for as long as a fresh bad one follows it each time, and no try counts against a
+  bad one while good ones follow it.
 - When no sample is waiting for an analyzer, its closing check comes at once, even if the batch isn't
   full. One check closes a batch and opens the next.
 - Operators never see a held or recalled reading.
