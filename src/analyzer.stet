@@ -102,6 +102,11 @@ pub fn Analyzer.is_in_service(self) -> Bool {
 
 pub fn Analyzer.held_count(self) -> Size { @held.size }
 
+// An urgent answer ends its batch, so that it needn't wait for any more samples.
+fn Analyzer.has_room(self) -> Bool {
+  @held.size < @batch and @held.last()?.sample.is_urgent != true
+}
+
 // The job to start now, if any. `waiting` is the next sample that this analyzer may be given.
 pub fn Analyzer.next_job(self, waiting: Sample?, is_check_due: Bool) -> Job? {
   claim if result is some(:sample(sample)) { is_trusted(@log) and waiting == sample }
@@ -122,7 +127,7 @@ pub fn Analyzer.next_job(self, waiting: Sample?, is_check_due: Bool) -> Job? {
     :missing => :check
     :failed => none  // Waiting until a check is due gives the lab time to recalibrate.
     :passed => {
-      if not @has_recovered() or @held.size >= @batch { return :check }
+      if not @has_recovered() or not @has_room() { return :check }
       if waiting is some(sample) { return :sample(sample) }
       if @held.is_empty() { none } else { :check }
     }
@@ -248,9 +253,17 @@ pub fn Analyzer.disconnect(edit self) -> List<Sample> {
 
 pub type Event = passed | failed | answered(Answer) | disconnected | restarted(passes: PassCount)
 
-// Whether it's free and trusted, and has room in its batch.
+// Whether it's free and trusted, and has room in a batch that no urgent answer has ended.
 pub spec fn Analyzer.is_ready(self) -> Bool {
-  @job is none and is_trusted(@log) and unsettled_answers(@log).size < @batch
+  @job is none
+    and is_trusted(@log)
+    and unsettled_answers(@log).size < @batch
+    and not @holds_urgent_answer()
+}
+
+// Whether it has answered an urgent sample, and hasn't been checked or away since.
+pub spec fn Analyzer.holds_urgent_answer(self) -> Bool {
+  any answer in unsettled_answers(@log) { answer.sample.is_urgent }
 }
 
 // Whether it gave this answer while it was trusted, and hasn't been checked or away since.

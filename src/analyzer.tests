@@ -2,6 +2,7 @@ import ./fixtures { cement, far_off, good }
 
 const meal: Sample = Sample { ticket: 1, label: "meal" }
 const clinker: Sample = Sample { ticket: 2, label: "clinker" }
+const upset: Sample = Sample { ticket: 3, label: "upset", is_urgent: true }
 
 // Offers the sample, and expects the analyzer to be checked in its place.
 fn Analyzer.run_check(edit self, waiting: Sample?, outcome: Outcome) -> Verdict {
@@ -26,6 +27,15 @@ test "a full batch is checked, and a pass releases it" {
   answers = [analyzer.run_sample(meal, far_off), analyzer.run_sample(clinker, :unable)]
   expect analyzer.run_check(meal, good) == :passed(answers.map(answer => Final { answer }))
   expect analyzer.next_job(none, is_check_due: false) is none
+}
+
+test "an urgent answer ends its batch, whatever it is and whatever is waiting" {
+  var analyzer = trusted()
+  answer = analyzer.run_sample(upset, each(good, :unable))
+  waiting = each(none, some(meal), some(Sample { ..upset, ticket: 4 }))
+  expect analyzer.run_check(waiting, good) == :passed([Final { answer }])
+  _ = analyzer.run_sample(meal, good)
+  _ = analyzer.run_sample(clinker, good)
 }
 
 test "a failed check recalls the answers since the last good one, and no earlier" {

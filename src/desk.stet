@@ -332,8 +332,8 @@ fn remove_requests(edit requests: Table<Ticket, Request>, caller: CallerId) {
 }
 
 // Returns none if the caller or the lab has no place left.
-pub fn Desk.submit(edit self, caller: CallerId, label: Word) -> Ticket? {
-  claim takes_order(old self, self, caller, label, result)
+pub fn Desk.submit(edit self, caller: CallerId, label: Word, is_urgent: Bool) -> Ticket? {
+  claim takes_order(old self, self, caller, label, is_urgent, result)
 
   if @requests.size() >= max_open_requests { return none }
   if @callers.at(caller).places_taken >= places_per_caller { return none }
@@ -342,7 +342,7 @@ pub fn Desk.submit(edit self, caller: CallerId, label: Word) -> Ticket? {
   @last_ticket += 1
   @unsaved.push(@last_ticket)
   @last_place += 1
-  asked = Sample { ticket: @last_ticket, label }
+  asked = Sample { ticket: @last_ticket, label, is_urgent }
   @orders = proof_only(@orders.with_entry(@last_ticket, Order { sample: asked, caller }))
   @requests.put(@last_ticket, Request { sample: asked, caller, place: @last_place })
   @last_ticket
@@ -785,12 +785,13 @@ pub spec fn takes_order(
   after: Desk,
   caller: CallerId,
   label: Word,
+  is_urgent: Bool,
   reply: Ticket?,
 ) -> Bool {
   row = before.callers.get(caller)
   is_full = before.requests.size() >= 10_000 or (row is some(found) and found.places_taken >= 1000)
   ticket = reply else return is_full and identical(after, before)
-  sample = Sample { ticket, label }
+  sample = Sample { ticket, label, is_urgent }
   not is_full
     and not before.orders.has(ticket)
     and after.orders == before.orders.with_entry(ticket, Order { sample, caller })

@@ -245,14 +245,22 @@ pub fn Lab.hang_up(edit self, call: Call) {
 }
 
 // Returns none if the caller or the lab has no place left.
-pub fn Lab.submit(edit self, edit tx: Tx, call: Call, label: Word) -> Ticket? {
+pub fn Lab.submit(
+  edit self,
+  edit tx: Tx,
+  call: Call,
+  label: Word,
+  is_urgent: Bool = false,
+) -> Ticket? {
   claim fails == not (old @desk).is_current(call)
   claim if fails { identical(self, old self) }
-  claim if succeeds { takes_order(old @desk, @desk, call.caller, label, result) }
+  claim if succeeds {
+    takes_order(old @desk, @desk, call.caller, label, is_urgent, result)
+  }
 
   if not @desk.is_current(call) { fail Replaced {} }
 
-  ticket = try @desk.submit(call.caller, label)
+  ticket = try @desk.submit(call.caller, label, is_urgent)
   tx.wake_all(work_changed)
   ticket
 }

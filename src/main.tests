@@ -1090,6 +1090,44 @@ test "whatever fails, all that an operator was told still holds" {
   })
 }
 
+// ## Urgent samples
+
+// Answers these jobs in turn. Each is a sample's label, or `check`.
+fn Bench.work(edit self, jobs: Str) {
+  for job in jobs.words() {
+    if job == "check" { @pass(1) } else { @reply(job, raw_mix) }
+  }
+}
+
+// The `final` lines of requests that `Bench.work` answered. Each is given as a ticket and a label.
+fn finals_from(name: Str, requests: [Str]) -> Text {
+  requests.map(request => "final {request} {name} {raw_mix}\n").join("")
+}
+
+test "an urgent request needs a sign-in and one label" {
+  with_either_relay(() => {
+    expect send("stranger", "urgent upset\n") == "bye bad-line\n"
+    expect send("guest", "measure meal\nurgent upset\n") == "queued 1 meal\nbye bad-line\n"
+    expect call_in("kiln-2") == []
+    for line in ["urgent", "urgent a b"] {
+      expect send("kiln-2", "{line}\n") == "bye bad-line\n"
+      expect call_again("kiln-2") == []
+    }
+  })
+}
+
+test "an urgent answer gets its closing check at once" {
+  with_either_relay(() => {
+    _ = call_in("kiln-1")
+    expect send("kiln-1", "urgent upset\nmeasure meal\n") == "queued 1 upset\nqueued 2 meal\n"
+    var first = dial_in("xrf-1", checks: 3)
+    first.work("upset")
+    expect receive("kiln-1") == ""
+    first.work("check")
+    expect receive("kiln-1") == finals_from("xrf-1", ["1 upset"]) and first.given() == "meal"
+  })
+}
+
 // ## What others can see
 
 // Every byte that Bob gets is fixed, refusals included, however Ann's sample varies.

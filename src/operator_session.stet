@@ -40,7 +40,10 @@ fn run_commands(
 
     // A bad line closes the connection, since the client may be speaking some other protocol.
     command = protocol.parse_command(line) else return connection.send("bye bad-line\n")
-    if command is :drop(_) and call.caller is :guest(_) { return connection.send("bye bad-line\n") }
+    if command.needs_sign_in() and call.caller is :guest(_) {
+      return connection.send("bye bad-line\n")
+    }
+
     journal.send(edit connection, run_command(call, command, reference))
   }
 }
@@ -68,10 +71,10 @@ fn send_notices_until_line(
 // Returns the reply.
 fn run_command(call: Call, command: Command, reference: Reference) -> Text {
   match command {
-    :measure(label) => {
-      ticket = shared_state.change(Shared, (lab, tx) => lab.submit(edit tx, call, label))
+    :measure(label, is_urgent) => {
+      ticket = shared_state.change(Shared, (lab, tx) => lab.submit(edit tx, call, label, is_urgent))
         else return "busy {label}\n"
-      protocol.format_queued(Sample { ticket, label })
+      protocol.format_queued(Sample { ticket, label, is_urgent })
     }
     :drop(ticket) => {
       (notices, dropped) =

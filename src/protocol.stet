@@ -19,11 +19,14 @@ pub fn parse_sign_in(line: [u8]) -> SignIn? {
 
 // ## Operators
 
-pub type Command = measure(label: Word) | drop(Ticket)
+pub type Command = measure(label: Word, is_urgent: Bool) | drop(Ticket)
+
+pub fn Command.needs_sign_in(self) -> Bool { self is not :measure(_, false) }
 
 pub fn parse_command(line: [u8]) -> Command? {
   match (try line.utf8()).words().list() {
-    ["measure", label] => :measure(try Word.of(label))
+    ["measure", label] => :measure(try Word.of(label), is_urgent: false)
+    ["urgent", label] => :measure(try Word.of(label), is_urgent: true)
     ["drop", ticket] => :drop(try parse_ticket(ticket))
     else => none
   }
@@ -37,10 +40,12 @@ fn parse_ticket(word: Str) -> Ticket? {
   Ticket(try word.to_int())
 }
 
-expect parse_command("measure kiln-2/09:00") == :measure("kiln-2/09:00")
+expect parse_command("measure kiln-2/09:00") == :measure("kiln-2/09:00", is_urgent: false)
 expect parse_command(each("", "measure", "measure a b", "measure a=1", "measure \x1b[2J")) is none
 expect parse_command("measure {"x".repeat(64)}") is not none
 expect parse_command("measure {"x".repeat(65)}") is none
+expect parse_command("urgent kiln-2/09:00") == :measure("kiln-2/09:00", is_urgent: true)
+expect parse_command("urgent{each("", " a b", " a=1", " {"x".repeat(65)}")}") is none
 expect parse_command("drop {"9".repeat(18)}") == :drop(999_999_999_999_999_999)
 expect parse_command("drop {each("", "0", "01", "+1", "-1", "1.0", "1 2", "1".repeat(19))}") is none
 

@@ -8,4 +8,4 @@ pub type Word = Text
 // The relay's number for one request. Two requests may have the same label.
 pub type Ticket = distinct Int
 
-pub data Sample { ticket: Ticket, label: Word }
+pub data Sample { ticket: Ticket, label: Word, is_urgent: Bool = false }
