@@ -11,7 +11,10 @@ type Effect = harmless | ends_connection | ends_connection_at_next_job | spoils_
 
 type Count = Int where 1 <= it <= 4
 type Effects = List<Effect> where it.size <= 12
+type Urgency = [Bool; 12]  // which of the samples are urgent
 type Paces = (Count, Count?, Count?)
+
+const all_routine: Urgency = [false; 12]
 
 // `pace` is how many jobs it does in a round. `effects` are those that are still to show.
 type Bench { session: Session, pace: Count, job: Job? = none, effects: Set<Effect> = Set() }
@@ -53,9 +56,9 @@ type Run {
 }
 
 // Asks for a sample with each effect. They go on arriving while the first ones are measured.
-fn Run.new(effects: [Effect], batch: Count, paces: Paces, wakes: Bool) -> Run {
+fn Run.new(effects: Effects, urgency: Urgency, batch: Count, paces: Paces, wakes: Bool) -> Run {
   var lab = Lab(batch, cement), tx = Tx.for_test()
-  caller = lab.add_guest()
+  (caller, _) = lab.sign_in(edit tx, "kiln-1")
   var run = Run { lab, caller, wakes }
   for i, pace in [some(paces.0), paces.1, paces.2].filter_map(each => each) {
     run.benches.push(Bench { session: run.lab.connect(edit tx, "xrf-{i}"), pace })
@@ -63,8 +66,8 @@ fn Run.new(effects: [Effect], batch: Count, paces: Paces, wakes: Bool) -> Run {
     run.wake_order.push(i)
   }
 
-  for effect in effects {
-    ticket = run.lab.submit(edit tx, caller, effect.name) else panic("the lab has room")
+  for i, effect in effects {
+    ticket = run.lab.submit(edit tx, caller, effect.name, urgency[i]) else panic("the lab has room")
     run.open += 1
     if effect is :harmless { run.unanswered.add(ticket) }
     run.play_round()
@@ -108,11 +111,12 @@ fn Run.keep_one_analyzer(edit self) {
 
 test "every harmless sample is answered, whatever the others do to analyzers" (
   effects: Effects,
+  urgency: Urgency,
   batch: Count,
   paces: Paces,
   wakes: Bool,
 ) {
-  var run = Run(effects, batch, paces, wakes)
+  var run = Run(effects, each(all_routine, urgency), batch, paces, wakes)
   run.play_until(now => now.unanswered.is_empty())
   expect run.unanswered.is_empty()
 }
@@ -120,10 +124,11 @@ test "every harmless sample is answered, whatever the others do to analyzers" (
 // A sample may be kept for an analyzer that hasn't tried it, so that one has to wake and take it.
 test "every request comes to an end, once there's only one bad sample or one analyzer" (
   effects: Effects,
+  urgency: Urgency,
   batch: Count,
   paces: Paces,
 ) {
-  var run = Run(effects, batch, paces, wakes: true)
+  var run = Run(effects, each(all_routine, urgency), batch, paces, wakes: true)
   run.play_until(now => now.open == 0)
 
   // Bad samples can each be kept for an analyzer that another keeps busy. See NOTES.md.

@@ -64,7 +64,7 @@ fn Caller.empty_outbox(edit self) -> List<Notice> {
 pub data Request {
   sample: Sample,
   caller: CallerId,
-  place: Int,            // Its place in line. The lowest goes first.
+  place: Int,            // Its place in line, unless it jumps the line. The lowest goes first.
   tries: Int = 0,        // How many times it has been handed to an analyzer.
   holder: Word? = none,  // The analyzer that has the sample, or whose answer for it is held.
   recalled_from: Word? = none,
@@ -75,6 +75,17 @@ pub data Request {
 // If a sample comes back once, that's put down to its analyzer. If it comes back again, the sample
 // itself may be the cause, and it mustn't go on holding up the others.
 pub fn Request.is_suspect(self) -> Bool { @tries >= 2 }
+
+// An urgent sample goes ahead of the routine ones. But after three tries against it, it's only kept
+// for an analyzer that it hasn't failed on, and it mustn't go on holding up those that it has.
+fn Request.jumps_line_at(self, analyzer_name: Word) -> Bool {
+  @sample.is_urgent and not (@tries_against >= 3 and @counted_on.has(analyzer_name))
+}
+
+// The lowest goes to this analyzer first.
+fn Request.rank_at(self, analyzer_name: Word) -> (Int, Int) {
+  if @jumps_line_at(analyzer_name) { (0, Int(@sample.ticket)) } else { (1, @place) }
+}
 
 // The analyzers that its tries were on may be to blame, so any other in service gets its chance.
 fn Request.is_hopeless(self, in_service: [Word]) -> Bool {
@@ -457,7 +468,7 @@ pub fn Desk.next_request(self, analyzer_name: Word, is_alone: Bool) -> Request? 
     if @is_waiting_for(ticket, analyzer_name, is_alone) { tickets.has(ticket) }
   }
 
-  @requests.at(try tickets.min_by(ticket => @requests.at(ticket).place))
+  @requests.at(try tickets.min_by(ticket => @requests.at(ticket).rank_at(analyzer_name)))
 }
 
 pub fn Desk.hand_out(edit self, ticket: Ticket, analyzer_name: Word) {
@@ -859,9 +870,23 @@ pub spec fn Desk.is_first_for(self, first: Request, analyzer_name: Word, is_alon
     and @is_waiting_for(first.sample.ticket, analyzer_name, is_alone)
     and every ticket: Ticket {
       if @is_waiting_for(ticket, analyzer_name, is_alone) and @request(ticket) is some(other) {
-        first.place <= other.place
+        not other.is_ahead_of(first, analyzer_name)
       }
     }
+}
+
+// Urgent samples go first, in the order that they were asked for, and the rest go by their places.
+spec fn Request.is_ahead_of(self, other: Request, analyzer_name: Word) -> Bool {
+  match (@has_priority_at(analyzer_name), other.has_priority_at(analyzer_name)) {
+    (true, true) => @sample.ticket < other.sample.ticket
+    (true, false) => true
+    (false, true) => false
+    (false, false) => @place < other.place
+  }
+}
+
+spec fn Request.has_priority_at(self, analyzer_name: Word) -> Bool {
+  @sample.is_urgent and (@tries_against < 3 or not @counted_on.has(analyzer_name))
 }
 
 // Whether every other request is ahead of this one.

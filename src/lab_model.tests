@@ -26,6 +26,7 @@ type Step =
   | hang_up(Index)
   | sign_in(Kiln)
   | ask(Kiln, Count, then_leaves: Bool)
+  | ask_urgently(Kiln, Count)
   | drop_request(Kiln, Age)
   | dial(Index)
   | drop(Index)
@@ -48,6 +49,7 @@ type Bench {
   session: Session? = none,
   job: Job? = none,
   last_given: Ticket? = none,
+  was_given_urgent: Bool = false,  // since its last check
   passes_in_a_row: Int = 0,
   charts: [Streaks; 2] = [Streaks {}, Streaks {}],
   has_opening_check: Bool = false,
@@ -71,6 +73,7 @@ fn Bench.judge(edit self, condition: Condition) -> Text? {
 
 type Order {
   caller: CallerId,
+  is_urgent: Bool,
   tries: Int = 0,
   bench: Int? = none,
   recalled_from: Int? = none,
@@ -83,7 +86,7 @@ type Day {
   callers: List<Call>,
   operators: List<Call?> = [none, none],
   benches: List<Bench> = List.filled(3, Bench {}),
-  orders: Map<Ticket, Order> = Map(),              // in the order of the line
+  orders: Map<Ticket, Order> = Map(),              // in line, before any jumps it
   endings: Map<Ticket, (CallerId, Text)> = Map(),  // the lines that are kept for operators
   last_ticket: Ticket = 0,
   expected: List<(CallerId, Text)> = [],
@@ -96,14 +99,14 @@ fn Day.tickets_of(self, caller: CallerId) -> List<Ticket> {
   (open + @endings.keys().filter(ticket => @endings[ticket].0 == caller)).sorted()
 }
 
-fn Day.submit(edit self, call: Call) {
+fn Day.submit(edit self, call: Call, is_urgent: Bool = false) {
   var tx = Tx.for_test()
-  reply = @lab.submit(edit tx, call, "meal")
+  reply = @lab.submit(edit tx, call, "meal", is_urgent)
   expect (reply is none) == (@tickets_of(call.caller).size >= 1000)
   ticket = reply else return
   @last_ticket += 1
   expect ticket == @last_ticket
-  @orders[ticket] = Order { caller: call.caller }
+  @orders[ticket] = Order { caller: call.caller, is_urgent }
 }
 
 // Any earlier call of that operator's ends after this one has taken over.
@@ -116,9 +119,9 @@ fn Day.sign_in(edit self, at: Kiln) -> Call {
   call
 }
 
-fn Day.ask(edit self, at: Kiln, count: Count, then_leaves: Bool) {
+fn Day.ask(edit self, at: Kiln, count: Count, then_leaves: Bool, is_urgent: Bool = false) {
   call = @operators[at] else @sign_in(at)
-  for _ in 0..count { @submit(call) }
+  for _ in 0..count { @submit(call, is_urgent) }
   if not then_leaves { return }
 
   @lab.hang_up(call)
@@ -192,17 +195,21 @@ fn Day.start_job(edit self, at: Index, is_check_due: Bool) {
   @benches[at].job = job
 
   is_trusted = bench.is_in_service()
-  has_room = bench.since_good_check.size < batch and not is_check_due
+  has_room = bench.since_good_check.size < batch and not is_check_due and not bench.was_given_urgent
   is_only_one = @benches.count(each => each.is_in_service()) == 1
-  first = @orders.entry_list().first_where(
-    each => each.value.bench is none and (each.value.recalled_from != at or is_only_one)
+  line = @orders.entry_list()
+    .filter(each => each.value.bench is none and (each.value.recalled_from != at or is_only_one))
+  urgent = line.filter(
+    each => each.value.is_urgent and (each.value.against.size < 3 or not each.value.against.has(at))
   )
+  first = urgent.min_by(each => each.key) else line.first()
   if is_trusted
       and has_room
       and first is some(entry)
       and (entry.value.tries < 2 or bench.since_good_check.is_empty()) {
     expect job is some(:sample(sample)) and sample.ticket == entry.key
     @benches[at].last_given = entry.key
+    @benches[at].was_given_urgent = entry.value.is_urgent
     if entry.value.tries > 0 { @orders.retain((other, _) => other != entry.key) }
     @orders[entry.key] = Order { ..entry.value, tries: entry.value.tries + 1, bench: at }
   } else {
@@ -241,6 +248,7 @@ fn Day.settle(edit self, at: Index, condition: Condition) {
   bench.passes_in_a_row = if has_passed { bench.passes_in_a_row + 1 } else { 0 }
   bench.has_opening_check = has_passed
   bench.is_resting = not has_passed
+  bench.was_given_urgent = false
   for (ticket, outcome) in replace(edit bench.since_good_check, []) {
     caller = @orders.get(ticket)?.caller else continue
     if failure is some(reason) {
@@ -347,6 +355,7 @@ fn Day.take_step(edit self, step: Step) {
     :hang_up(at) => @hang_up(at)
     :sign_in(at) => _ = @sign_in(at)
     :ask(at, count, then_leaves) => @ask(at, count, then_leaves)
+    :ask_urgently(at, count) => @ask(at, count, then_leaves: false, is_urgent: true)
     :drop_request(at, age) => @drop_request(at, @last_ticket - Ticket(age))
     :dial(at) => @reconnect(at, comes_back: true)
     :drop(at) => @reconnect(at, comes_back: false)

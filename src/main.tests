@@ -1128,6 +1128,55 @@ test "an urgent answer gets its closing check at once" {
   })
 }
 
+test "urgent samples that hang both analyzers don't keep a routine one from its answer" {
+  with_either_relay(() => {
+    _ = call_in("kiln-1")
+    _ = send("kiln-1", "measure meal\nurgent lump\nurgent clod\n")
+    var first = dial_in("xrf-1", checks: 3), second = dial_in("xrf-2", checks: 3)
+    for _ in 0..3 {
+      expect first.given() == "lump" and second.given() == "clod"
+      first.redial(checks: 1)
+      second.redial(checks: 1)
+    }
+
+    first.work("meal check")
+    expect receive("kiln-1") == finals_from("xrf-1", ["1 meal"])
+  })
+}
+
+test "a faulty analyzer doesn't cost an urgent sample its priority at another" {
+  with_either_relay(() => {
+    _ = call_in("kiln-1")
+    _ = send("kiln-1", "measure r1\nmeasure r2\nmeasure r3\n")
+    var second = dial_in("xrf-2", checks: 3)
+    _ = send("kiln-1", "urgent upset\n")
+    var first = dial_in("xrf-1", checks: 3)
+    for _ in 0..3 {
+      expect first.given() == "upset"
+      first.redial(checks: 1)
+    }
+
+    expect first.given() == "r2"
+    second.work("r1 check upset check")
+    expect receive("kiln-1") == finals_from("xrf-2", ["1 r1", "4 upset"])
+  })
+}
+
+test "with one analyzer, an urgent sample stays first until it's abandoned" {
+  with_either_relay(() => {
+    _ = call_in("kiln-1")
+    _ = send("kiln-1", "measure meal\nurgent lump\nurgent upset\n")
+    var first = dial_in("xrf-1", checks: 3)
+    for _ in 0..3 {
+      expect first.given() == "lump"
+      first.redial(checks: 1)
+    }
+
+    first.work("upset check meal check")
+    expect receive("kiln-1") == "abandoned 2 lump\n" + finals_from("xrf-1", ["3 upset", "1 meal"])
+  })
+}
+
 // ## What others can see
 
 // Every byte that Bob gets is fixed, refusals included, however Ann's sample varies.
