@@ -1128,6 +1128,123 @@ test "an urgent answer gets its closing check at once" {
   })
 }
 
+// Asks for the routine samples `r1`, `r2` and so on, as kiln-1's first requests.
+fn ask_for_routine(count: Int) {
+  expect call_in("kiln-1") == []
+  last = "queued {count} r{count}\n"
+  lines = List.filled_by(count, i => "measure r{i + 1}\n").join("")
+  told = write_bytes_until("kiln-1", lines, 1m, reply => reply.contains(last))
+  expect told.bytes().ends_with(last)
+}
+
+test "an urgent sample goes ahead of the routine ones, and has its final before they're measured" {
+  with_either_relay(() => {
+    ask_for_routine(7)
+    expect send("kiln-1", "urgent upset\n") == "queued 8 upset\n"
+    var first = dial_in("xrf-1", checks: 3)
+    first.work("upset check")
+    expect receive("kiln-1") == finals_from("xrf-1", ["8 upset"])
+    first.work("r1 r2 r3 r4 r5 check r6 r7 check")
+    expect first.given() is none
+  })
+}
+
+test "an urgent sample waits for the job in hand, and for a full batch's check" {
+  (options, jobs) = each(("", "r2 upset check"), ("--batch 2", "r2 check upset check"))
+  run_example("--data lab/data {options}".words().map(word => Text(word)), () => {
+    ask_for_routine(4)
+    _ = call_in("kiln-2")
+    var first = dial_in("xrf-1", checks: 3)
+    first.work("r1")
+    expect first.given() == "r2" and send("kiln-2", "urgent upset\n") == "queued 5 upset\n"
+    first.work(jobs)
+    expect receive("kiln-1") == finals_from("xrf-1", ["1 r1", "2 r2"])
+    expect receive("kiln-2") == finals_from("xrf-1", ["5 upset"])
+    first.work("r3 r4 check")
+    expect first.given() is none
+  })
+}
+
+test "an urgent sample waits for a check that's due" {
+  with_either_relay(() => {
+    ask_for_routine(2)
+    var first = dial_in("xrf-1", checks: 3)
+    _ = send("kiln-1", "urgent upset\n")
+    wait(6m)
+    first.work("r1 check upset check r2 check")
+  })
+}
+
+test "urgent samples go in the order that they were asked for, each with its own check" {
+  with_either_relay(() => {
+    expect call_in("kiln-1") == [] and call_in("kiln-2") == []
+    expect send("kiln-1", "measure meal\n") == "queued 1 meal\n"
+    expect send("kiln-2", "urgent u1\n") == "queued 2 u1\n"
+    expect send("kiln-1", "urgent u2\n") == "queued 3 u2\n"
+    var first = dial_in("xrf-1", checks: 3)
+    expect first.job.take() == ("4", "u1")
+    first.say("unable 4\n")
+    first.work("check u2 check meal check")
+    expect receive("kiln-2") == "final 2 u1 xrf-1 unable\n" and first.given() is none
+  })
+}
+
+test "a recalled urgent sample is still urgent" {
+  with_either_relay(() => {
+    _ = call_in("kiln-1")
+    _ = send("kiln-1", "measure meal\nurgent upset\n")
+    var first = dial_in("xrf-1", checks: 3)
+    first.work("upset")
+    first.reply("ref-cement", too_high)
+    expect receive("kiln-1") == "recalled 2 upset xrf-1 large-error CaO\n"
+
+    var second = dial_in("xrf-2", checks: 3)
+    second.work("upset check meal check")
+    expect receive("kiln-1") == finals_from("xrf-2", ["2 upset", "1 meal"])
+  })
+}
+
+test "a request is still urgent after a restart, and its check comes even if it's dropped" {
+  with_saving_relay(() => {
+    _ = call_in("kiln-1")
+    told = send("kiln-1", "measure meal\nurgent slip\nurgent upset\ndrop 2\n")
+    expect told.ends_with("dropped 2 slip\n")
+    for _ in 0..each(1, 2) { restart(each(Stop.all)) }
+    expect call_again("kiln-1") == ["queued 1 meal", "queued 3 upset"]
+
+    var first = dial_in("xrf-1", checks: 3)
+    expect first.given() == "upset" and send("kiln-1", "drop 3\n") == "dropped 3 upset\n"
+    first.work("upset check meal check")
+    expect receive("kiln-1") == finals_from("xrf-1", ["1 meal"])
+  })
+}
+
+test "an urgent request needs one of its operator's places" {
+  set_time_limit(120s)
+  with_saving_relay(() => {
+    ask_for_routine(1000)
+    expect send("kiln-1", "urgent upset\ndrop 7\nurgent upset\n")
+      == "busy upset\ndropped 7 r7\nqueued 1001 upset\n"
+    var first = dial_in("xrf-1", checks: 3)
+    expect first.given() == "upset"
+  })
+}
+
+test "urgent requests that arrive at once go first, in the order of their tickets" {
+  with_either_relay(() => {
+    ask_for_routine(2)
+    _ = call_in("kiln-2")
+    var first = dial_in("xrf-1", checks: 3)
+    replies = simulate(
+      only: [],
+      () => tasks.map(["kiln-1", "kiln-2"], name => send(name, "urgent for-{name}\n")),
+    )
+    ["queued", "3", earlier, "queued", "4", later] =
+      replies.sorted().join("").words().list() else panic("they were told {replies}")
+    first.work("r1 {earlier} check {later} check r2 check")
+  })
+}
+
 test "urgent samples that hang both analyzers don't keep a routine one from its answer" {
   with_either_relay(() => {
     _ = call_in("kiln-1")
