@@ -1,4 +1,5 @@
 // These tests run the real main on a simulated network and clock.
+import codec
 import tasks
 import server/scenarios {
   checkpoint, close, count_files_containing, kill, power_loss, read_file_bytes, remove_file,
@@ -1216,6 +1217,44 @@ test "a request is still urgent after a restart, and its check comes even if it'
     expect first.given() == "upset" and send("kiln-1", "drop 3\n") == "dropped 3 upset\n"
     first.work("upset check meal check")
     expect receive("kiln-1") == finals_from("xrf-1", ["1 meal"])
+  })
+}
+
+// The start of lab.0, in base64, from a relay that had no urgent requests. It had released `meal`,
+// handed out `dust` and queued `slag`. Then it was restarted, queued `lime` and was killed.
+const log_before_urgent = """
+  CgoKCgoKCgoKCgoKCgoKCgoKCgoKCgoKCgoKCgoKCgoKCgoKCgoKCgoKCgoKCjMyMDA4MjExNjYgIzMgNTU3CgoyNDE2MjU5
+  OTE1IDAgga+ZYcEbqYKc+0rfMKQD3zBAMv6CQ0NhTxqghgEbQJ3TA0RTaU8yGWDqG8BUOgFFQWwyTzMZMHUa4NFNRUZlMk8z
+  GSBOGhCKLkpyZWYtY2VtZW50Cgo2MjUzMjAzNzQgMCCBr5lhwRmQAwoKMTg4MDU3MjA1MSAwIIGvmWHBOK/BlxeIRBSSlNWw
+  O7bOyeblWfEq+oLy1mrhAkRkdXN0wSkVRmtpbG4tMQAB4OBgAgoKNzQ4MTY5OTE1IDAgga+ZYcE4r8GXF4hEFJKU1bA7ts7J
+  5uVZ8Sr6gvLWauEDRHNsYWfBKRVGa2lsbi0xAADg4GADCgo3MjAyMjE2NDEgMCCBr5lhwTivwQulg/wBRBSSlFg6ZmluYWwg
+  MSBtZWFsIHhyZi0xIENhTz00My4xIFNpTzI9MTMuOSBBbDJPMz0zLjQgRmUyTzM9Mi4x+0qC8tZq4QFEbWVhbMEpFUZraWxu
+  LTEKCjMwOTE1OTE0NDUgMCCBr5lhwpBLRXhyZi0xgjuf8Mlk6gRAndMDQJ3TA0Cd0wNAndMD6gTAVDoBwFQ6AcBUOgHAVDoB
+  6gTg0U0A4NFNAODRTQDg0U0A6gQQii4AEIouABCKLgAQii4AAAoKNDE2Njg5MjIyMSA2IAoKMTczNzMxNzk0NyA1NTcgga+Z
+  YsEZkATBOK/BlxeIRBSSlNWwO7bOyeblWfEq+oLy1mrhBERsaW1lwSkVRmtpbG4tMQAA4OBgBAo=
+  """
+
+fn write_folder_from_before_urgent() {
+  var log = codec.from_base64(log_before_urgent) else panic("it's base64")
+  log.grow_to(69_632, 0)
+  write_file("lab/data/lab.0", log)
+  write_file("lab/data/lab.1", "\n{"-".repeat(62)}\n")
+  write_file("lab/data/lab.end", "\n372111815 1070 13 2 200\n")
+}
+
+test "a folder from before there were urgent requests still works, and its requests are routine" {
+  with_saving_relay(() => {
+    kill()
+    write_folder_from_before_urgent()
+    start([])
+    expect call_in("kiln-1")
+      == ["final 1 meal xrf-1 {raw_mix}", "queued 2 dust", "queued 3 slag", "queued 4 lime"]
+    expect send("kiln-1", "urgent upset\n") == "queued 5 upset\n"
+    if each(false, true) { restart(:kill) }
+
+    var first = dial_in("xrf-1", checks: 1)
+    first.work("upset check dust slag lime check")
+    expect first.given() is none
   })
 }
 
