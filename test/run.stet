@@ -1,7 +1,7 @@
 // Runs the built relay on real sockets at its largest: a full lab of 10,000 requests, the largest
 // batch, and the longest names and readings. First one analyzer drifts, and two others take over.
-// Then an analyzer works alone, and one sample spoils it at every try. Last, the lab is filled by
-// operators who sign in, and its work outlasts a kill and a stop.
+// Then an analyzer works alone, and one sample spoils it at every try. Next the lab is filled by
+// operators who sign in, and its work outlasts a kill and a stop. Last, half of it is urgent.
 import exec
 import io
 import net
@@ -41,9 +41,9 @@ type Operator {
   abandoned: List<Text> = [],
 }
 
-fn Operator.submit_all(edit self, first_label: Int) {
+fn Operator.submit_all(edit self, first_label: Int, verb: Str) {
   for i in 0..requests_each { @unanswered.add((first_label + i).zero_pad(64)) }
-  for label in @unanswered { @connection.send("measure {label}\n") }
+  for label in @unanswered { @connection.send("{verb} {label}\n") }
   for _ in 0..requests_each {
     if not next_line(edit @connection).starts_with("queued ") { panic("a sample wasn't queued") }
   }
@@ -137,11 +137,17 @@ fn Operator.sign_in(edit self, port: net.Port, kiln: Int, kept: Int) -> List<Tex
   list
 }
 
-fn fill_lab(port: net.Port, signs_in: Bool = false) -> List<Operator> {
+// The operators from number `urgent_from` on ask urgently.
+fn fill_lab(
+  port: net.Port,
+  signs_in: Bool = false,
+  urgent_from: Int = operator_count,
+) -> List<Operator> {
   var operators = List.filled_by(operator_count, _ => Operator { connection: dial(port) })
   for i, edit operator in operators {
     if signs_in { _ = operator.sign_in(port, kiln: i, kept: 0) }
-    operator.submit_all(first_label: lowest_label + i * requests_each)
+    verb = if i >= urgent_from { "urgent" } else { "measure" }
+    operator.submit_all(first_label: lowest_label + i * requests_each, verb: verb)
     expect_busy(edit operator.connection)
   }
 
@@ -238,10 +244,37 @@ fn keep_work_through_restarts(port: net.Port) {
   if size > 200_000 { panic("with no request kept, the folder has {size} bytes") }
 }
 
+// The later half of the requests are urgent, so each of those is measured and checked first.
+fn put_urgent_samples_first(port: net.Port) {
+  half = operator_count / 2
+  var jobs: List<Text> = ["ref", "ref", "ref"]
+  for kiln in half..operator_count {
+    for (_, label) in requests_of(kiln) { jobs += [label, "ref"] }
+  }
+
+  for kiln in 0..half {
+    jobs += requests_of(kiln).map(((_, label)) => label) + ["ref"]
+  }
+
+  server = start_relay(port)
+  var operators = fill_lab(port, signs_in: true, urgent_from: half)
+  tasks.all(
+    () => {
+      expect_endings(edit operators, recalls: 0, abandoned: [])
+      stop_relay(server)
+    },
+    () => play_analyzer(port, "xrf-1", (job, label) => {
+      if jobs.get(job - 1) != label { panic("job {job} was {label}") }
+      false
+    }),
+  )
+}
+
 fn main() {
   port = settings.port("PORT") else panic("PORT isn't set")
   write_reference()
   replace_drifting_analyzer(port)
   abandon_bad_sample(port)
   keep_work_through_restarts(port)
+  put_urgent_samples_first(port)
 }
