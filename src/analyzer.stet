@@ -61,6 +61,11 @@ pub type Analyzer {
   claim unsettled_answers(@log).size + Int(@job is some(:sample(_))) <= @batch
   claim every method { @batch == old @batch }
 
+  // Once it has answered an urgent sample, it's given no other before a check.
+  claim every i, answer in @held {
+    if answer.sample.is_urgent { i == @held.size - 1 and @job is not some(:sample(_)) }
+  }
+
 pub fn Analyzer.new(components: [Component], batch: BatchSize) -> Analyzer {
   claim result.log.is_empty() and result.job is none and result.batch == batch
   claim result.chart.series.map(series => series.component) == components
@@ -114,6 +119,9 @@ pub fn Analyzer.next_job(self, waiting: Sample?, is_check_due: Bool) -> Job? {
   // It has one job at a time, and a check that's due comes before any sample.
   claim if @job is not none { result is none }
   claim if @job is none and is_check_due { result == :check }
+
+  // An urgent answer gets its closing check at once.
+  claim if @job is none and @holds_urgent_answer() { result == :check }
 
   // A free analyzer is never left idle while it has answers held, or could take a sample.
   claim if @job is none and not @held.is_empty() { result is not none }

@@ -115,7 +115,9 @@ pub fn Kept.caller(self) -> CallerId {
 // Whether a desk could have kept this.
 pub fn Kept.is_valid(self) -> Bool {
   @caller() is :operator(_) and match self {
-    :open(request) => request.holder is none and request.tries_against <= request.tries
+    :open(request) => request.holder is none
+      and 0 <= request.tries_against <= request.tries
+      and (request.tries > 0 or request.recalled_from is none)
     :ended(_) => true
   }
 }
@@ -789,8 +791,8 @@ pub spec fn Desk.lists_kept(self, caller: CallerId, list: [Kept]) -> Bool {
   }
 }
 
-// A request is refused only at a quota. Otherwise it gets a new ticket, and joins the back of the
-// line.
+// A request is refused only at a quota. Otherwise it gets a new ticket, and a place behind all
+// the others.
 pub spec fn takes_order(
   before: Desk,
   after: Desk,
@@ -889,7 +891,7 @@ spec fn Request.has_priority_at(self, analyzer_name: Word) -> Bool {
   @sample.is_urgent and (@tries_against < 3 or not @counted_on.has(analyzer_name))
 }
 
-// Whether every other request is ahead of this one.
+// Whether every other request has an earlier place than this one.
 spec fn Desk.is_last(self, last: Request) -> Bool {
   every ticket: Ticket {
     if ticket != last.sample.ticket and @request(ticket) is some(other) { other.place < last.place }

@@ -93,6 +93,31 @@ pub type Lab {
     }
   }
 
+  // Until a sample has been handed out, nothing keeps it from any analyzer.
+  claim every ticket: Ticket {
+    if @desk.request(ticket) is some(request) {
+      request.tries_against >= 0 and (request.tries > 0 or request.recalled_from is none)
+    }
+  }
+
+  // A request stays as urgent as when it was made.
+  claim every method {
+    every ticket: Ticket {
+      if (old @desk).request(ticket) is some(was) and @desk.request(ticket) is some(now) {
+        now.sample == was.sample
+      }
+    }
+  }
+
+  // Only handing a sample out adds to its tries.
+  claim every method except [start_job] {
+    every ticket: Ticket {
+      if (old @desk).request(ticket) is some(was) and @desk.request(ticket) is some(now) {
+        now.tries == was.tries
+      }
+    }
+  }
+
   // An analyzer that's in service is connected.
   claim every name: Word {
     if @stations.get(name) is some(station) and station.analyzer.is_in_service() {
@@ -397,6 +422,7 @@ pub fn Lab.start_job(edit self, session: Session, is_check_due: Bool) -> Job? {
   claim fails == not (old self).is_current(session)
   claim if fails { identical(self, old self) }
   claim changes_no_other_station(old self, self, session.name)
+  claim if succeeds and result is not some(:sample(_)) { identical(@desk, old @desk) }
 
   // A job starts just when it's returned, and an analyzer that has answers held isn't left idle.
   claim if succeeds and (old self).analyzer(session.name) is some(was) {
@@ -424,6 +450,22 @@ pub fn Lab.start_job(edit self, session: Session, is_check_due: Bool) -> Job? {
       and (old @desk).is_first_for(request, session.name, (old self).is_alone(session.name))
       and is_handed_out(old @desk, @desk, sample.ticket, session.name)
       and if request.tries >= 2 { (old self).holds_nothing(session.name) }
+  }
+
+  // An urgent sample that's waiting for its first try isn't passed over, except for an earlier one.
+  claim every ticket: Ticket {
+    if succeeds
+        and result is some(:sample(sample))
+        and (old @desk).request(ticket) is some(mine)
+        and mine.sample.is_urgent
+        and mine.tries == 0 {
+      sample.is_urgent and sample.ticket <= ticket
+    }
+  }
+
+  // An urgent answer's closing check comes next, even if its request has been dropped.
+  claim if succeeds and (old self).analyzer(session.name) is some(was) {
+    if was.job is none and was.holds_urgent_answer() { result == :check }
   }
 
   // With no check due, such an analyzer is given that sample, or the check that has to come first.
