@@ -97,11 +97,26 @@ unknown 1
   `unknown` if the ticket isn't kept for that name. TICKET is 1 to 18 digits with no leading zero.
 - A second sign-in takes over, and the first connection gets `bye replaced`.
 
+## Urgent samples
+An operator who has signed in may send `urgent LABEL`. It's like `measure LABEL`, with the same
+replies, places, notices, list and `drop`, and an analyzer isn't told which samples are urgent.
+There are two differences:
+- It goes ahead of the routine samples in line, whoever asked for them. Urgent ones go in the order
+  that they were asked for. It doesn't interrupt a job, and a check that's due, or a full batch's
+  check, still comes first.
+- Once an analyzer has answered it, even with `unable`, that analyzer's next job is the closing
+  check, which settles all of its held answers. That's so even if the request has been dropped.
+
+An urgent sample that comes back is still urgent, and the rules for samples that come back apply to
+it. If it's still in line after three tries have counted against it, it waits its turn like a
+routine one at the analyzers that those were on, so that it can't keep them from all other work.
+
 ## Restarting
 With `--data`, a change is synced to disk before any operator or analyzer is told of it. After a
 stop, a kill or a power cut:
-- Every kept request is back, with its ending, or else its place in line, its tries, what has counted
-  against it and where it was last recalled from. Other callers' requests are gone.
+- Every kept request is back, with its ending, or else whether it's urgent, its place in line, its
+  tries, what has counted against it and where it was last recalled from. Other callers' requests
+  are gone.
 - Tickets go on from the last one given.
 - Each analyzer keeps its chart and its count of passes. It's as if its connection had ended, except
   that nothing counts against any sample.
@@ -112,6 +127,9 @@ stop, a kill or a power cut:
 The relay says why and exits with code 1 if the folder is another running relay's, is damaged, or
 can't be read or written. One kind of damage can't be told from a write that a crash cut short: if
 the log's last changes are spoiled or cut off after a kill, the relay starts without them.
+
+A folder from before there were urgent requests still works, and its requests are routine. But once
+this relay has saved any request there, a relay from before refuses the folder.
 
 The folder holds no token. Its log is rewritten at each start, and whenever it has grown by 64 KB or
 has doubled, whichever is more. So the space of dropped requests may take a while to come back.
@@ -186,9 +204,11 @@ sign-ins, drops and disconnections.
   disconnection had already put back in line. Each caller is told the check's reason.
 - A recalled sample is handed to the analyzer that it was last recalled from only when that one is
   in service and no other is.
-- A trusted analyzer with room in its batch and no check due is given the first sample in line that
-  may go to it. If that sample has come back twice, any held answers get their closing check first.
-- A new sample joins the back of the line. One that comes back keeps its place only the first time.
+- A trusted analyzer with room in its batch, no urgent answer held and no check due is given the
+  first sample in line that may go to it. If that sample has come back twice, any held answers get
+  their closing check first.
+- A new routine sample joins the back of the line. One that comes back keeps its place only the
+  first time.
 - Until its caller gives it up, a sample is waiting in line, is with exactly one connected analyzer,
   or has had exactly one `final` or `abandoned`, after which there are no more notices of it. Nobody
   else is told anything about it.
@@ -196,6 +216,15 @@ sign-ins, drops and disconnections.
 - A sample is abandoned only after a try in which its analyzer had been given no other since a
   passing check. So a try that it shares with a bad sample is never its last.
 - A request is refused only at a quota. The count behind a caller's quota is only tested.
+
+**Proved of urgent samples**
+- While an urgent sample waits for its first try, the only samples that are handed out are it and
+  urgent ones that were asked for earlier. One that has come back goes ahead just as described
+  above.
+- An analyzer that has answered an urgent sample is given no other before a check, and that check is
+  its next job, even if the request has been dropped.
+- A request stays as urgent as when it was made. That only an operator who has signed in can make an
+  urgent one is only tested.
 
 **Proved of operators who sign in**
 - While the relay runs, a request is kept for its name until that name drops it. It has one ending
@@ -224,8 +253,9 @@ checked at run time.
 **Only tested,** against a model of the rules, in simulated scenes and on real sockets:
 - Each connection acts for its own caller or analyzer, wakes when there's something to send, and
   tells the lab when it ends.
-- A sample that makes trouble for every analyzer doesn't keep the others from their answers, even in
-  a lab with one analyzer. An endless stream of such samples can.
+- A sample that makes trouble for every analyzer doesn't keep the others from their answers, even if
+  it's urgent or the lab has one analyzer. An endless stream of such samples can, and so can one of
+  urgent samples.
 - Once no more samples arrive, every request ends, in a lab with one analyzer or one bad sample.
 - A reply to the reference that can't be read fails the check.
 - Jobs and notices are written correctly, and operators' lines are read correctly.
@@ -233,6 +263,7 @@ checked at run time.
   reading.
 - What anyone was told outlasts a stop, a kill, a power cut or a failing disk, and a stop counts
   against no sample. A damaged folder is refused, and the folder's size follows what's kept.
+- A request is still urgent after a restart, and a folder from before urgent requests still opens.
 - Tokens, options, timers and shutdown.
 
 ## The code
