@@ -180,9 +180,9 @@ The proofs cover any number of operators and analyzers, and any order of request
 sign-ins, drops and disconnections.
 
 **Proved of checks**
-- A check passes exactly when it has a reading and no component breaks a rule above, going by all of
-  that analyzer's reference readings since the relay started, and those that were restored. So
-  nothing more than 3 sd off ever passes.
+- A check passes exactly when it has a reading and no component breaks a rule in "What fails a
+  check". So nothing more than 3 sd off ever passes. The rules go by the analyzer's *chart*: its
+  reference readings in this run, and any that were read back from the data folder.
 - A failed check names the first component at fault and the first rule that it breaks, and says
   `no-reading` just when there was none.
 - At most `--batch` answers lie between two checks, and a check that's due comes before the next
@@ -201,54 +201,59 @@ sign-ins, drops and disconnections.
   passed too, with no disconnection in between. A passing check releases all the answers since the
   one before, each as it was measured for its sample.
 - A failed check recalls exactly the answers since the last good one, apart from any that a
-  disconnection had already put back in line. Each caller is told the check's reason.
+  disconnection had already put back in line. Each `recalled` gives the check's reason.
 - A recalled sample is handed to the analyzer that it was last recalled from only when that one is
   in service and no other is.
-- A trusted analyzer with room in its batch, no urgent answer held and no check due is given the
-  first sample in line that may go to it. If that sample has come back twice, any held answers get
-  their closing check first.
+- A free analyzer that's in service is given the first sample in line that may go to it. A check
+  comes first only if one is due, the batch is full, an urgent answer is held, or that sample has
+  come back twice and any answer is held.
 - A new routine sample joins the back of the line. One that comes back keeps its place only the
-  first time.
+  first time. That new requests, sign-ins and hang-ups don't reorder the line is only tested.
 - Until its caller gives it up, a sample is waiting in line, is with exactly one connected analyzer,
-  or has had exactly one `final` or `abandoned`, after which there are no more notices of it. Nobody
-  else is told anything about it.
-- Tries count against a sample, and it's abandoned, just as the rule above says.
-- A sample is abandoned only after a try in which its analyzer had been given no other since a
-  passing check. So a try that it shares with a bad sample is never its last.
+  or has ended in exactly one `final` or `abandoned`, which is its last notice.
+- A caller gets notices only of their own samples.
+- Tries count against a sample, and it's abandoned, just as "Samples that come back" says. That the
+  relay's own stop doesn't count is only tested.
+- A sample is abandoned only after a try in which it was alone in its batch. But up to two earlier
+  tries may have counted against it when a bad sample in the same batch was to blame.
 - A request is refused only at a quota. The count behind a caller's quota is only tested.
 
 **Proved of urgent samples**
 - While an urgent sample waits for its first try, the only samples that are handed out are it and
-  urgent ones that were asked for earlier. One that has come back goes ahead just as described
-  above.
+  urgent ones that were asked for earlier.
+- One that comes back still goes ahead of routine samples, with two exceptions. After a recall, it
+  may have to wait for another analyzer. And once three tries have counted against it, it waits its
+  turn at the analyzers that those were on.
 - An analyzer that has answered an urgent sample is given no other before a check, and that check is
   its next job, even if the request has been dropped.
-- A request stays as urgent as when it was made. That only an operator who has signed in can make an
-  urgent one is only tested.
+- While the relay runs, an urgent request stays urgent and a routine one stays routine. That `urgent`
+  needs a sign-in is only tested.
 
 **Proved of operators who sign in**
 - While the relay runs, a request is kept for its name until that name drops it. It has one ending
   at most, which never changes.
 - A sign-in's list has all of that name's kept requests and nobody else's, and no earlier notice
   follows it. The list's order is only tested.
-- A drop works just if the ticket is kept for that name, and changes no other request. That ticket
-  is never kept again, and no notice of it is left to send.
+- An operator can drop any of their own kept requests, and nobody else's. A drop changes no other
+  request. The dropped one never returns while the relay runs, and no notice of it follows.
 - A connection that has been replaced can't ask, drop or take a notice.
 
 **Proved of restarts**
 - Each new ticket, and each change to a kept request or to an analyzer's chart or count of passes, is
   marked for the next save. Writing those to disk and reading them back is only tested.
-- The relay starts with just the requests and the last ticket that were read back. It has the
-  analyzers' records that were read back if the reference is the same, and otherwise none.
-- A record has the last ten readings of each component, and no rule depends on older ones.
+- The relay starts with just the requests and the last ticket that were read back. The same goes for
+  analyzers' charts and counts of passes, except that a changed reference clears those.
+- A saved chart has the last ten readings of each component, and no rule depends on older ones.
 - No analyzer starts in service or with an answer held, so no answer is final on checks from
   opposite sides of a restart.
 
-**Where the proofs stop.** They cover the shared state, up to the notices and lists that a caller's
-connection takes from it, and the reading of an analyzer's reply. They don't say that a request ever
-ends, or that nothing panics. A panic in a change to the shared state undoes that change and ends one
-connection. That a reply has a job to answer, and an amount for each component on the chart, is
-checked at run time.
+**Where the proofs stop.** They cover the state that all connections share, and the reading of an
+analyzer's reply. A notice is followed only until its caller's connection takes it to send. An
+operator who's away misses notices, and finds only the endings in their next list.
+
+The proofs don't say that a request ever ends, or that nothing panics. A panic in a change to the
+shared state undoes that change and ends one connection. That a reply has a job to answer, and an
+amount for each component on the chart, is checked at run time.
 
 **Only tested,** against a model of the rules, in simulated scenes and on real sockets:
 - Each connection acts for its own caller or analyzer, wakes when there's something to send, and
@@ -261,8 +266,8 @@ checked at run time.
 - Jobs and notices are written correctly, and operators' lines are read correctly.
 - What an operator is sent doesn't depend on another's labels or readings, or on a held or recalled
   reading.
-- What anyone was told outlasts a stop, a kill, a power cut or a failing disk, and a stop counts
-  against no sample. A damaged folder is refused, and the folder's size follows what's kept.
+- What anyone was told outlasts a stop, a kill, a power cut or a failing disk. A damaged folder is
+  refused, except as "Restarting" says, and the folder's size follows what's kept.
 - A request is still urgent after a restart, and a folder from before urgent requests still opens.
 - Tokens, options, timers and shutdown.
 
