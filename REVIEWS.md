@@ -39,3 +39,41 @@ README.md or NOTES.md allows each of these. I saw each one, and each could hurt 
 6. **Some poor analyzers stay in service.** One that swung between 2.9 sd high and 2.9 sd low passed
    20 checks in a row. Without `--data`, one that had failed for reading 0.9 sd high had six more
    answers released after a restart.
+
+## 2027-01-07, at fadd772: no bug found
+
+I read all of the program's code again, and tried the built relay where the review above hadn't:
+- **Real timers:** the default 5 and 10 minutes, a job of 9 minutes, a slow job after a long idle,
+  lines that arrive in pieces over minutes, very long intervals, and a relay that's frozen for 70 s.
+- **A failing disk:** 657 runs, each with a kill, an I/O error or a full disk injected at a given
+  write, sync, truncation or rename, in a start, a run or a stop. The folder always opened again,
+  with every `queued` request and ending, and a failed analyzer was still failed. I also tried syncs
+  of 30 ms to 35 s, a stop during one, and each file put back from an older copy of the folder.
+- **Signals and input:** SIGINT and SIGHUP during a sample's third try, labels that look like HTTP,
+  a burst that ends in a bad or overlong line, and a reference that's a link or standard input.
+- **Load:** 60,000 of the longest finals on one connection, and 100,000 guests in turn, with no
+  growth in memory or in the folder. 100 analyzers cleared a full lab in 2 s. A flood from strangers,
+  a caller who never reads, and a log that nobody reads held up no one else.
+
+### For the owner to decide
+README.md or NOTES.md allows each of these, and none is in the list above. I saw each one.
+
+1. **Two samples with the same label look the same to an analyzer.** kiln-1, kiln-2 and a stranger
+   each asked for `meal`. xrf-1 got three jobs that said only `meal`, and kiln-2's came first, since
+   it was urgent. Nothing tells it which cup to measure, so one kiln can get another's reading as
+   final, and a stranger who guesses a label gets a reading of that sample. Likewise `measure
+   ref-cement` got a final that was 4 sd off the reference, and no check failed. Should a job name
+   its ticket or its caller, or a label that's in use be refused?
+2. **A jammed analyzer can end the whole line as `unable`.** xrf-1 passed its checks, but replied
+   `unable` at once to every real sample. In under a second, 200 requests had that as their final,
+   an urgent one first, while a sound xrf-2 was in service and busy. The log said nothing of it.
+   Should `unable` get a try on another analyzer, or many in a row take one out of service?
+3. **A faulty analyzer can get the whole line abandoned.** xrf-2 was resting after one failed check.
+   xrf-1 passed its checks, garbled its reply to every real sample, and dialed in again each time.
+   All 200 good samples were `abandoned` within a second, long before xrf-2's next check. Connections
+   that kept taking over with one token, as two machines that share it would, did the same to 20.
+   Should the relay stop giving up when one analyzer loses sample after sample?
+4. **Reordering the reference's file clears every chart, and nothing is logged.** xrf-1 had failed
+   for reading 0.9 sd high. After a restart with `--data` and the same components in reverse order,
+   it was back in service, and 30 more of its answers were released. Should the order matter, and
+   should a start that clears the charts say so?
