@@ -377,8 +377,8 @@ fn run_example(options: [Text], scene: fn()) {
   scenarios.run(main, settings: settings, files: [("reference.json", example_reference)], scene)
 }
 
-// An analyzer's end of its connection, with the job that it hasn't answered yet.
-type Bench { name: Text, job: (Text, Text)? = none }
+// An analyzer's end of its connection, with the line of the job that it hasn't answered yet.
+type Bench { name: Text, job: Text? = none }
 
 // Dials in, and passes this many checks.
 fn dial_in(name: Str, checks: Int) -> Bench {
@@ -390,20 +390,24 @@ fn dial_in(name: Str, checks: Int) -> Bench {
 
 fn Bench.say(edit self, text: Str) {
   for line in send(@name, text).lines() {
-    if line.words().list() is ["measure", number, label] { @job = (number, label) }
+    if line.starts_with("measure ") { @job = line }
   }
 }
 
 // The label of the sample that it has been asked to measure.
 fn Bench.given(edit self) -> Text? {
   if @job is none { @say("") }
-  @job.map(job => job.1)
+  @job.map(job => Text(job.words().list()[2]))
 }
 
 fn Bench.reply(edit self, label: Str, reading: Str) {
   expect @given() == label
-  (number, _) = @job.take() else panic("it has a job")
-  @say("result {number} {reading}\n")
+  @say("result {@take_job_number()} {reading}\n")
+}
+
+fn Bench.take_job_number(edit self) -> Text {
+  job = @job.take() else panic("it has a job")
+  job.words().list()[1]
 }
 
 fn Bench.pass(edit self, checks: Int) {
@@ -1183,7 +1187,7 @@ test "urgent samples go in the order that they were asked for, each with its own
     expect send("kiln-2", "urgent u1\n") == "queued 2 u1\n"
     expect send("kiln-1", "urgent u2\n") == "queued 3 u2\n"
     var first = dial_in("xrf-1", checks: 3)
-    expect first.job.take() == ("4", "u1")
+    expect first.job.take() == "measure 4 u1"
     first.say("unable 4\n")
     first.work("check u2 check meal check")
     expect receive("kiln-2") == "final 2 u1 xrf-1 unable\n" and first.given() is none
@@ -1330,6 +1334,39 @@ test "with one analyzer, an urgent sample stays first until it's abandoned" {
 
     first.work("upset check meal check")
     expect receive("kiln-1") == "abandoned 2 lump\n" + finals_from("xrf-1", ["3 upset", "1 meal"])
+  })
+}
+
+// ## Telling cups apart
+
+// The reading of a cup that's like no other.
+fn reading_of_cup(ticket: Int) -> Text { raw_mix.replace("CaO=43.1", "CaO={ticket}") }
+
+test "samples with the same label, or the reference's, are told apart by their tickets" {
+  with_either_relay(() => {
+    expect call_in("kiln-1") == [] and call_in("kiln-2") == []
+    expect send("kiln-1", "measure meal\n") == "queued 1 meal\n"
+    expect send("kiln-2", "urgent meal\n") == "queued 2 meal\n"
+    expect send("guest", "measure meal\n") == "queued 3 meal\n"
+    expect send("kiln-1", "measure ref-cement\n") == "queued 4 ref-cement\n"
+
+    var first = dial_in("xrf-1", checks: 3)
+    for (job, reading) in [
+      ("measure 4 meal 2", reading_of_cup(2)),
+      ("measure 5 ref-cement", Text(certified)),
+      ("measure 6 meal 1", reading_of_cup(1)),
+      ("measure 7 meal 3", reading_of_cup(3)),
+      ("measure 8 ref-cement 4", reading_of_cup(4)),
+      ("measure 9 ref-cement", Text(certified)),
+    ] {
+      expect first.job == job
+      first.say("result {first.take_job_number()} {reading}\n")
+    }
+
+    expect receive("kiln-1")
+      == "final 1 meal xrf-1 {reading_of_cup(1)}\nfinal 4 ref-cement xrf-1 {reading_of_cup(4)}\n"
+    expect receive("kiln-2") == "final 2 meal xrf-1 {reading_of_cup(2)}\n"
+    expect receive("guest") == "final 3 meal xrf-1 {reading_of_cup(3)}\n"
   })
 }
 
