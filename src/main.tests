@@ -1370,6 +1370,59 @@ test "samples with the same label, or the reference's, are told apart by their t
   })
 }
 
+type Asker = kiln_1 | kiln_1_urgently | kiln_2 | guest
+type Label = meal | dust | same_as_reference
+type Cups = List<(Asker, Label)> where it.size <= 8
+type Slip = none_at_all | hangs_up | fails_check
+type Slips = List<Slip> where it.size <= 2  // Any more could get a sample abandoned.
+
+// Goes by the job's line alone. It measures the cup in the rack that has the label and ticket, or
+// else the reference, and slips at most once.
+fn Bench.measure_from(edit self, rack: Map<Text, Text>, slip: Slip) {
+  while @given() is not none and @job is some(job) {
+    wanted = job.words().list()[2..].join(" ")
+    is_check = wanted == "ref-cement"
+    if is_check and slip is :hangs_up { return @redial(checks: 1) }
+    if is_check and slip is :fails_check {
+      @reply("ref-cement", "CaO=NaN")
+      return @redial(checks: 3)
+    }
+
+    expect is_check or rack.has(wanted)
+    @say("result {@take_job_number()} {if is_check { certified } else { rack[wanted] }}\n")
+  }
+}
+
+test "whatever the labels are, each final is the reading of its own request's cup" (
+  cups: Cups,
+  slips: Slips,
+) {
+  with_example_relay(() => {
+    expect call_in("kiln-1") == [] and call_in("kiln-2") == []
+    var rack = Map<Text, Text>(), finals = Map<Text, List<Text>>()
+    for i, (asker, kind) in cups {
+      (caller, verb) = match asker {
+        :kiln_1 => ("kiln-1", "measure")
+        :kiln_1_urgently => ("kiln-1", "urgent")
+        :kiln_2 => ("kiln-2", "measure")
+        :guest => ("guest", "measure")
+      }
+
+      (ticket, label) = (i + 1, if kind is :same_as_reference { "ref-cement" } else { kind.name })
+      expect send(caller, "{verb} {label}\n") == "queued {ticket} {label}\n"
+      rack["{label} {ticket}"] = reading_of_cup(ticket)
+      finals.get_or_insert(caller, []).push("final {ticket} {label} xrf-1 {reading_of_cup(ticket)}")
+    }
+
+    var first = dial_in("xrf-1", checks: 3)
+    for slip in slips + [Slip.none_at_all] { first.measure_from(rack, slip) }
+    for caller, lines in finals {
+      told = receive(caller).lines().map(line => Text(line))
+      expect told.filter(line => not line.starts_with("recalled ")).sorted() == lines
+    }
+  })
+}
+
 // ## What others can see
 
 // Every byte that Bob gets is fixed, refusals included, however Ann's sample varies.
