@@ -29,6 +29,8 @@
 12. Once my urgent sample is queued, no routine sample is handed out before mine has been, unless I
     drop it.
 13. An analyzer that has answered an urgent sample is given no other sample before its next check.
+14. A real sample's job carries the ticket of the request that gets its answer, and a check's job
+    carries none.
 
 ## Other rules
 - Routine samples go first come, first served. One that comes back, by a recall or a disconnection,
@@ -85,8 +87,6 @@
 - If the folder can't be written while the relay runs, as on a full disk, it exits with code 1 then.
 - Callers needn't sign in, so anyone on the network can fill the lab's 10,000 places, or hold so many
   connections open that analyzers are told `bye full`.
-- A sample may have the reference's name. The analyzer can't tell it from a check, so the operator
-  gets a reading of the reference, and that reading isn't judged.
 - A line may be 4096 bytes. A client has 60 seconds to send its first line or finish a later one,
   and is dropped if it reads nothing for that long while the relay is trying to write.
 - Tickets count up across all callers, so an operator can tell how many requests others have made.

@@ -50,11 +50,14 @@ measure 2 ref-cement
 > result 2 CaO=64.14 SiO2=20.63 Al2O3=5.12 Fe2O3=3.04
 measure 3 ref-cement
 > result 3 CaO=64.21 SiO2=20.6 Al2O3=5.08 Fe2O3=3.05
-measure 4 kiln-2/09:00
+measure 4 kiln-2/09:00 1
 > result 4 CaO=43.1 SiO2=13.9 Al2O3=3.4 Fe2O3=2.1
 measure 5 ref-cement
 > result 5 CaO=64.18 SiO2=20.55 Al2O3=5.11 Fe2O3=3.07
 ```
+
+A real sample's job is `measure JOB LABEL TICKET`, so mark each cup with its ticket. A check's job has
+no ticket. Two requests may have the same label, and a sample may have the reference's name.
 
 A label is 1 to 64 printable ASCII characters, with no space or `=`. A result gives each of the
 reference's components once, within ±1,000,000 and to at most six places. An analyzer that can't get
@@ -263,7 +266,8 @@ amount for each component on the chart, is checked at run time.
   urgent samples.
 - Once no more samples arrive, every request ends, in a lab with one analyzer or one bad sample.
 - A reply to the reference that can't be read fails the check.
-- Jobs and notices are written correctly, and operators' lines are read correctly.
+- Jobs and notices are written correctly, and operators' lines are read correctly. A sample's job
+  has the ticket of the request that gets its answer, and a check's has none.
 - What an operator is sent doesn't depend on another's labels or readings, or on a held or recalled
   reading.
 - What anyone was told outlasts a stop, a kill, a power cut or a failing disk. A damaged folder is

@@ -94,10 +94,10 @@ test "an analyzer passes three checks, and then gets samples with checks slipped
   with_relay(() => {
     expect qualify("xrf-1") == ""
     _ = send("ann", "measure meal\nmeasure clinker\nmeasure dust\n")
-    expect receive("xrf-1") == "measure 4 meal\n"
-    expect send("xrf-1", "result 4 CaO=43 SiO2=14\n") == "measure 5 clinker\n"
+    expect receive("xrf-1") == "measure 4 meal 1\n"
+    expect send("xrf-1", "result 4 CaO=43 SiO2=14\n") == "measure 5 clinker 2\n"
     expect send("xrf-1", "unable 5\n") == "measure 6 ref\n"
-    expect send("xrf-1", "result 6 {good}\n") == "measure 7 dust\n"
+    expect send("xrf-1", "result 6 {good}\n") == "measure 7 dust 3\n"
     expect send("xrf-1", "result 7 CaO=40 SiO2=12\n") == "measure 8 ref\n"
     expect send("xrf-1", "result 8 {good}\n") == ""
   })
@@ -106,12 +106,12 @@ test "an analyzer passes three checks, and then gets samples with checks slipped
 test "an analyzer that breaks the protocol is dropped, and its sample goes to another" {
   with_relay(() => {
     _ = send("ann", "measure meal\n")
-    expect qualify("xrf-1") == "measure 4 meal\n"
+    expect qualify("xrf-1") == "measure 4 meal 1\n"
     expect qualify("xrf-2") == ""
 
     line = each("result 3 {good}", "result 4 CaO=64", "unable 4 today", "measure meal", "")
     expect send("xrf-1", "{line}\n") == "bye bad-line\n"
-    expect receive("xrf-2") == "measure 4 meal\n"
+    expect receive("xrf-2") == "measure 4 meal 1\n"
   })
 }
 
@@ -127,7 +127,7 @@ test "a second connection takes over, and a failed analyzer is still failed on i
     _ = send("ann", "measure meal\n")
     sign_in("old", "xrf-1")
     if each(true, false) { expect send("old", "result 1 {far_off}\n") == "" }
-    expect qualify("xrf-1") == "measure 4 meal\n"
+    expect qualify("xrf-1") == "measure 4 meal 1\n"
     expect receive("old") == "bye replaced\n"
   })
 }
@@ -136,7 +136,7 @@ test "answers reach their own callers, and only once the closing check has passe
   with_relay(() => {
     _ = send("ann", "measure meal\n")
     _ = send("bob", "measure meal\n")
-    expect qualify("xrf-1") == "measure 4 meal\n"
+    expect qualify("xrf-1") == "measure 4 meal 1\n"
     _ = send("xrf-1", "result 4 SiO2=13.90 CaO=43.2\n")
     expect send("xrf-1", "unable 5\n") == "measure 6 ref\n"
     wait(2m)
@@ -151,14 +151,14 @@ test "answers reach their own callers, and only once the closing check has passe
 test "a doubtful answer is measured again elsewhere while its caller waits" {
   with_relay(() => {
     _ = send("ann", "measure meal\n")
-    expect qualify("xrf-1") == "measure 4 meal\n"
+    expect qualify("xrf-1") == "measure 4 meal 1\n"
     expect qualify("xrf-2") == ""
     expect send("xrf-1", "result 4 CaO=47 SiO2=14\n") == "measure 5 ref\n"
 
     (reply, reason) = each(("result 5 {far_off}", "large-error CaO"), ("unable 5", "no-reading"))
     expect send("xrf-1", "{reply}\n") == ""
     expect receive("ann") == "recalled 1 meal xrf-1 {reason}\n"
-    expect receive("xrf-2") == "measure 4 meal\n"
+    expect receive("xrf-2") == "measure 4 meal 1\n"
     _ = send("xrf-2", "result 4 CaO=43 SiO2=14\n")
     _ = send("xrf-2", "result 5 {good}\n")
     expect receive("ann") == "final 1 meal xrf-2 CaO=43 SiO2=14\n"
@@ -199,14 +199,14 @@ test "whatever an analyzer replies to the reference, the check passes or it fail
     _ = send("bob", "measure dust\n")
     sign_in("new", "xrf-1")
     if told == "final 1 meal xrf-1 CaO=43 SiO2=14\n" {
-      expect send("new", "result 1 {good}\n") == "measure 2 dust\n"
+      expect send("new", "result 1 {good}\n") == "measure 2 dust 2\n"
     } else {
       expect told.starts_with("recalled 1 meal xrf-1 ")
       for job in 1..3 {
         expect send("new", "result {job} {good}\n") == "measure {job + 1} ref\n"
       }
 
-      expect send("new", "result 3 {good}\n") == "measure 4 meal\n"
+      expect send("new", "result 3 {good}\n") == "measure 4 meal 1\n"
     }
   })
 }
@@ -219,7 +219,7 @@ test "an answer isn't released by a check on a later connection" {
     close("xrf-1")
 
     sign_in("xrf-1", "xrf-1")
-    expect send("xrf-1", "result 1 {good}\n") == "measure 2 meal\n"
+    expect send("xrf-1", "result 1 {good}\n") == "measure 2 meal 1\n"
     expect receive("ann") == ""
   })
 }
@@ -240,7 +240,7 @@ test "a run or a trend that began on an earlier connection recalls an answer" {
     close("old")
     _ = send("ann", "measure meal\n")
     sign_in("new", "xrf-1")
-    expect send("new", "result 1 CaO=64 SiO2={opening}\n") == "measure 2 meal\n"
+    expect send("new", "result 1 CaO=64 SiO2={opening}\n") == "measure 2 meal 1\n"
     expect send("new", "result 2 CaO=43 SiO2=14\n") == "measure 3 ref\n"
     expect send("new", "result 3 CaO=64 SiO2={closing}\n") == ""
     expect receive("ann") == "recalled 1 meal xrf-1 {reason}\n"
@@ -250,11 +250,11 @@ test "a run or a trend that began on an earlier connection recalls an answer" {
 test "a caller who hangs up gives up their samples" {
   with_relay(() => {
     _ = send("ann", "measure meal\nmeasure clinker\n")
-    expect qualify("xrf-1") == "measure 4 meal\n"
+    expect qualify("xrf-1") == "measure 4 meal 1\n"
     close("ann")
     expect send("bob", "measure dust\n") == "queued 3 dust\n"
 
-    expect send("xrf-1", "result 4 CaO=43 SiO2=14\n") == "measure 5 dust\n"
+    expect send("xrf-1", "result 4 CaO=43 SiO2=14\n") == "measure 5 dust 3\n"
     _ = send("xrf-1", "result 5 CaO=40 SiO2=12\n")
     _ = send("xrf-1", "result 6 {good}\n")
     expect receive("bob") == "final 3 dust xrf-1 CaO=40 SiO2=12\n"
@@ -274,7 +274,7 @@ test "an idle analyzer is checked every five minutes" {
 test "a due check comes before the batch is full" {
   with_relay(() => {
     _ = send("ann", "measure meal\nmeasure clinker\n")
-    expect qualify("xrf-1") == "measure 4 meal\n"
+    expect qualify("xrf-1") == "measure 4 meal 1\n"
     wait(6m)
     expect send("xrf-1", "result 4 CaO=43 SiO2=14\n") == "measure 5 ref\n"
   })
@@ -293,28 +293,28 @@ test "a failed analyzer gets only the reference until it has passed three checks
     expect receive("xrf-1") == "measure 5 ref\n"
     expect send("xrf-1", "result 5 {good}\n") == "measure 6 ref\n"
     expect send("xrf-1", "result 6 {good}\n") == "measure 7 ref\n"
-    expect send("xrf-1", "result 7 {good}\n") == "measure 8 meal\n"
+    expect send("xrf-1", "result 7 {good}\n") == "measure 8 meal 1\n"
   })
 }
 
 test "an analyzer that goes silent loses its sample to another" {
   with_relay(() => {
     _ = send("ann", "measure meal\n")
-    expect qualify("xrf-1") == "measure 4 meal\n"
+    expect qualify("xrf-1") == "measure 4 meal 1\n"
     wait(9m)
     expect qualify("xrf-2") == ""
 
     _ = send("xrf-1", each("", "result 4 CaO="))
     wait(1m)
     expect receive("xrf-1") == "bye timeout\n"
-    expect receive("xrf-2") == "measure 4 meal\n"
+    expect receive("xrf-2") == "measure 4 meal 1\n"
   })
 }
 
 // Dials in, and answers every job until it's given `label`, on which it stays silent.
 fn work_until_stuck_on(label: Str, connection: Str) {
   var input = send(connection, "analyzer secret-token-of-xrf-1\n")
-  while input.lines().last() is some(line) and line.words().list() is ["measure", job, asked] {
+  while input.lines().last() is some(line) and line.words().list() is ["measure", job, asked, ..] {
     if asked == label { break }
     input = send(connection, "result {job} {good}\n")
   }
@@ -1187,7 +1187,7 @@ test "urgent samples go in the order that they were asked for, each with its own
     expect send("kiln-2", "urgent u1\n") == "queued 2 u1\n"
     expect send("kiln-1", "urgent u2\n") == "queued 3 u2\n"
     var first = dial_in("xrf-1", checks: 3)
-    expect first.job.take() == "measure 4 u1"
+    expect first.job.take() == "measure 4 u1 2"
     first.say("unable 4\n")
     first.work("check u2 check meal check")
     expect receive("kiln-2") == "final 2 u1 xrf-1 unable\n" and first.given() is none
@@ -1466,7 +1466,7 @@ test "an operator can't tell what a held or recalled reading was" {
 test "a wrong token is refused in the same words however close it is, and disturbs nobody" {
   with_relay(() => {
     _ = send("ann", "measure meal\n")
-    expect qualify("xrf-1") == "measure 4 meal\n"
+    expect qualify("xrf-1") == "measure 4 meal 1\n"
 
     token = "secret-token-of-xrf-1"
     guess = each("", "xrf-1", token[..20], "{token}1", "xrf-1:{token}", token.upper_ascii())
@@ -1513,7 +1513,7 @@ test "a restart doesn't clear a failure" {
     kill()
     start([])
     _ = send("ann", "measure meal\n")
-    expect qualify("xrf-1") == "measure 4 meal\n"
+    expect qualify("xrf-1") == "measure 4 meal 1\n"
   })
 }
 
@@ -1530,7 +1530,7 @@ test "the batch size and both timers follow their options, and have the README's
 
     _ = send("ann", "measure meal\n".repeat(6))
     for job in 4..4 + batch {
-      expect send("xrf-1", "result {job} {good}\n") == "measure {job + 1} meal\n"
+      expect send("xrf-1", "result {job} {good}\n") == "measure {job + 1} meal {job - 3}\n"
     }
 
     expect send("xrf-1", "result {4 + batch} {good}\n") == "measure {5 + batch} ref\n"
@@ -1563,7 +1563,7 @@ test "a bad setting is refused at startup" {
 // job `drifts_at` on, every reading is 4 too high.
 fn play_analyzer(name: Str, drifts_at: Int, last_job: Int) {
   var input = send(name, "analyzer secret-token-of-{name}\n")
-  while input.lines().last() is some(line) and line.words().list() is ["measure", job, label] {
+  while input.lines().last() is some(line) and line.words().list() is ["measure", job, label, ..] {
     number = job.to_int() else panic("a job has a number")
     if number > last_job { return }
     lime = (label.to_int() else 64) + if number >= drifts_at { 4 } else { 0 }
@@ -1619,7 +1619,7 @@ test "if an analyzer dials in again just as it sends its closing check, there's 
     told = receive("ann")
     next_job = send("new", "result 1 {good}\n")
     if told.is_empty() {
-      expect next_job == "measure 2 meal\n"
+      expect next_job == "measure 2 meal 1\n"
       _ = send("new", "result 2 CaO=44 SiO2=14\n")
       _ = send("new", "result 3 {good}\n")
       expect receive("ann") == "final 1 meal xrf-1 CaO=44 SiO2=14\n"

@@ -81,11 +81,12 @@ pub fn format_notice(notice: Notice, reference: Reference) -> Text {
 
 // ## Analyzers
 
-// A check has the same form as any other job.
+// Labels needn't be unique, and may be the reference's name, so it's the ticket that says which cup
+// is meant. A check has none.
 pub fn format_job(job_number: Int, job: Job, reference: Reference) -> Text {
   match job {
     :check => "measure {job_number} {reference.name}\n"
-    :sample(sample) => "measure {job_number} {sample.label}\n"
+    :sample(sample) => "measure {job_number} {sample.label} {sample.ticket}\n"
   }
 }
 

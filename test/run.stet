@@ -26,6 +26,9 @@ fn reading(amount: Int) -> Text { components.map(name => "{name}={amount}.000001
 // A sample's label is a number, and it truly has minus that much of everything.
 fn true_amount(label: Str) -> Int { -(label.to_int() else panic("unknown label {label}")) }
 
+// Requests are made in the order of their labels.
+fn ticket_of(label: Str) -> Int { -true_amount(label) - lowest_label + 1 }
+
 fn dial(port: net.Port) -> listener.Connection {
   listener.wrap_outgoing(net.connect("127.0.0.1", port).into_id(), 60s)
 }
@@ -83,7 +86,9 @@ fn play_analyzer(port: net.Port, name: Str, drifts_at: fn(Int, Str) -> Bool) {
   loop {
     line = next_line(edit connection)
     if line == "bye stopping" { return }
-    ["measure", job, label] = line.words().list() else panic("{name} was sent {line}")
+    ["measure", job, label, ..] = line.words().list() else panic("{name} was sent {line}")
+    cup = if label == "ref" { Text(label) } else { "{label} {ticket_of(label)}" }
+    if line != "measure {job} {cup}" { panic("{name} was sent {line}") }
     if job.to_int() is some(number) and drifts_at(number, label) { has_drifted = true }
     amount = if label == "ref" { certified } else { true_amount(label) }
     connection.send("result {job} {reading(amount + if has_drifted { 4 } else { 0 })}\n")
