@@ -1,5 +1,6 @@
 // These tests run the real main on a simulated network and clock.
 import codec
+import json
 import tasks
 import server/scenarios {
   checkpoint, close, count_files_containing, kill, power_loss, read_file_bytes, remove_file,
@@ -8,6 +9,7 @@ import server/scenarios {
 }
 
 import ./fixtures { reference_json }
+import ./reference { Reference }
 
 with scenarios
 
@@ -1420,6 +1422,87 @@ test "whatever the labels are, each final is the reading of its own request's cu
       told = receive(caller).lines().map(line => Text(line))
       expect told.filter(line => not line.starts_with("recalled ")).sorted() == lines
     }
+  })
+}
+
+// ## Reordering the reference
+
+const biased = "CaO=64.29 SiO2=20.6 Al2O3=5.1 Fe2O3=3.05"
+
+// xrf-1 reads CaO 0.9 sd high, and has passed nine checks. Returns the finals of `r1` to `r30`.
+fn release_thirty_with_bias() -> (Bench, List<Text>) {
+  ask_for_routine(40)
+  var first = dial_in("xrf-1", checks: 0)
+  for _ in 0..3 { first.reply("ref-cement", biased) }
+  for n in 1..=30 {
+    first.work("r{n}")
+    if n % 5 == 0 { first.reply("ref-cement", biased) }
+  }
+
+  finals = List.filled_by(30, i => "final {i + 1} r{i + 1} xrf-1 {raw_mix}")
+  expect receive("kiln-1") == "{finals.join("\n")}\n"
+  (first, finals)
+}
+
+fn Bench.fail_tenth_check(edit self) {
+  @work("r31 r32 r33 r34 r35")
+  @reply("ref-cement", biased)
+  expect receive("kiln-1").ends_with("recalled 35 r35 xrf-1 run CaO\n")
+}
+
+fn write_reversed(reference_text: Str) {
+  var reference = json.decode_strict<Reference>(reference_text)
+  reference.components = reference.components.reversed()
+  write_file("reference.json", json.encode(reference))
+}
+
+fn count_logged(words: Str) -> Int { server_log(0).count(line => line.contains(words)) }
+
+test "a failed analyzer is still failed when the reference's components are reordered" {
+  with_saving_relay(() => {
+    var (first, finals) = release_thirty_with_bias()
+    first.fail_tenth_check()
+    write_reversed(example_reference)
+    restart(:sigterm)
+    expect call_again("kiln-1")[..30] == finals
+
+    close("xrf-1")
+    expect send("xrf-1", "analyzer secret-token-of-xrf-1\n")
+      == "welcome xrf-1 Fe2O3 Al2O3 SiO2 CaO\nmeasure 1 ref-cement\n"
+    expect send("xrf-1", "result 1 {biased}\n") == ""
+    expect server_log(0).last() == `"xrf-1" failed a check: "run CaO", 0 recalled`
+    expect count_logged("reference changed") == 0
+  })
+}
+
+test "an analyzer keeps its passes when the components are reordered, and new lines follow suit" {
+  with_saving_relay(() => {
+    var (first, _) = release_thirty_with_bias()
+    write_reversed(example_reference)
+    restart(:kill)
+    _ = call_again("kiln-1")
+    first.redial(checks: 1)
+    expect first.job == "measure 2 r31 31"
+    first.work("r31 r32 r33 r34 r35 check")
+    expect receive("kiln-1").lines().first()
+      == "final 31 r31 xrf-1 Fe2O3=2.1 Al2O3=3.4 SiO2=13.9 CaO=43.1"
+  })
+}
+
+test "any other change to the reference makes an analyzer new, and that start alone logs it" {
+  with_saving_relay(() => {
+    var (first, _) = release_thirty_with_bias()
+    first.fail_tenth_check()
+    write_reversed(example_reference.replace("0.02", "0.03"))
+    expect count_logged("reference changed") == 0
+    restart(:sigterm)
+    expect count_logged("reference changed") == 1
+
+    first.redial(checks: 0)
+    for _ in 0..3 { first.reply("ref-cement", biased) }
+    expect first.job == "measure 4 r31 31"
+    restart(each(Stop.all))
+    expect count_logged("reference changed") == 1
   })
 }
 
