@@ -8,7 +8,7 @@ import ./desk {
   changes_no_other_caller, drops, hangs_up, is_handed_out, keeps_callers, keeps_requests,
   marks_changes, signs_in, takes_all_notices, takes_order,
 }
-import ./reference { Reference }
+import ./reference { Component, Reference, differs_only_in_order }
 import ./sample { Sample, Ticket, Word }
 import ./saved { Row, Saved }
 
@@ -190,7 +190,11 @@ fn Lab.visit_tables(edit self, edit visitor: Visitor) {
 pub fn Lab.new(batch: BatchSize, reference: Reference, saved: Saved = Saved()) -> Lab {
   claim result.batch == batch and result.desk.is_restored_from(saved)
   claim every name: Word {
-    result.record(name) == if saved.reference == reference { saved.records.get(name) } else { none }
+    if saved.reference is some(was) and differs_only_in_order(was, reference) {
+      is_carried_over(saved.records.get(name), was.components, result.analyzer(name), reference)
+    } else {
+      result.analyzer(name) is none
+    }
   }
 
   // No answer is held, and no check from before the restart can open a batch.
@@ -560,6 +564,25 @@ spec fn Lab.holds_nothing(self, name: Word) -> Bool { @analyzer(name)?.held_coun
 spec fn Lab.analyzer(self, name: Word) -> Analyzer? { @stations.get(name)?.analyzer }
 
 spec fn Lab.record(self, name: Word) -> Record? { @analyzer(name)?.record() }
+
+// The analyzer needs as many passes as it did, and each component has the readings that were its
+// own.
+spec fn is_carried_over(
+  record: Record?,
+  saved_order: [Component],
+  analyzer: Analyzer?,
+  reference: Reference,
+) -> Bool {
+  was = record else return analyzer is none
+  now = analyzer else return false
+  now.record().passes_needed == was.passes_needed
+    and now.chart.series.map(series => series.component) == reference.components
+    and every series in now.chart.series {
+      any at, component in saved_order {
+        component == series.component and was.readings.get(at) == series.history
+      }
+    }
+}
 
 spec fn is_restored(station: Station?, record: Record?, batch: BatchSize) -> Bool {
   found = station?.analyzer else return record is none

@@ -152,15 +152,17 @@ fn Lab.restarted(self, reference: Reference) -> Lab {
   Lab(@batch, reference, saved)
 }
 
-test "any difference in the reference makes every analyzer new, and going back doesn't undo that" {
+test "any difference but order makes every analyzer new, and going back doesn't undo that" {
   var lab = Lab(batch: 5, reference: cement), tx = Tx.for_test()
   _ = lab.connect_and_qualify("xrf-1")
   [lime, silica] = cement.components else panic("it has two components")
+  reordered = Reference { ..cement, components: [silica, lime] }
   other = each(
     cement,
+    reordered,
     Reference { ..cement, name: "ref-2" },
     Reference { ..cement, components: [lime] },
-    Reference { ..cement, components: [silica, lime] },
+    Reference { ..cement, components: [silica, lime, Component { ..lime, name: "MgO" }] },
     Reference { ..cement, components: [Component { ..lime, name: "MgO" }, silica] },
     Reference { ..cement, components: [Component { ..lime, certified: 64.000001 }, silica] },
     Reference { ..cement, components: [lime, Component { ..silica, sd: 0.6 }] },
@@ -168,6 +170,7 @@ test "any difference in the reference makes every analyzer new, and going back d
 
   lab = lab.restarted(other).restarted(cement)
   session = lab.connect(edit tx, "xrf-1")
-  for _ in 0..if other == cement { 1 } else { 3 } { expect lab.run_job(session, good) == :check }
+  checks = if other == cement or other == reordered { 1 } else { 3 }
+  for _ in 0..checks { expect lab.run_job(session, good) == :check }
   expect lab.run_job(session, good) is none
 }

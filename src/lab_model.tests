@@ -6,7 +6,7 @@ import ./desk { Call, CallerId, Notice }
 import ./fixtures { cement }
 import ./lab { Lab, Session }
 import ./protocol
-import ./reference { Millionths }
+import ./reference { Millionths, Reference }
 import ./sample { Ticket, Word }
 import ./saved { Row, Saved }
 
@@ -36,7 +36,7 @@ type Step =
   | jam(Index)
   | relapse(Index, Count, Mishap)
   | recheck(Index)
-  | restart(after_checkpoint: Bool)
+  | restart(after_checkpoint: Bool, reorders: Bool)
 
 // How far off an analyzer reads each component, in tenths of a standard deviation.
 type Condition = off_by([Int; 2]) | jammed
@@ -60,11 +60,12 @@ type Bench {
 fn Bench.is_in_service(self) -> Bool { @has_opening_check and @passes_in_a_row >= 3 }
 
 // Returns the reason, if the check fails.
-fn Bench.judge(edit self, condition: Condition) -> Text? {
+fn Bench.judge(edit self, condition: Condition, reference: Reference) -> Text? {
   :off_by(errors) = condition else return "no-reading"
   var faults = List<Text>()
-  for i, component in cement.components {
-    word = @charts[i].add(errors[i])
+  for component in reference.components {
+    oxide = Int(if component.name == "CaO" { Oxide.lime } else { :silica })
+    word = @charts[oxide].add(errors[oxide])
     if word != "ok" { faults.push("{word} {component.name}") }
   }
 
@@ -84,6 +85,7 @@ type Day {
   lab: Lab,
   rows: List<Row>,  // what the lab has saved
   callers: List<Call>,
+  reference: Reference = cement,
   operators: List<Call?> = [none, none],
   benches: List<Bench> = List.filled(3, Bench {}),
   orders: Map<Ticket, Order> = Map(),              // in line, before any jumps it
@@ -228,10 +230,11 @@ fn Day.finish_job(edit self, at: Index, condition: Condition) {
   outcome: Outcome = match (job, condition) {
     (_, :jammed) => :unable
     (:sample(_), _) => :measured([Millionths.units(@measurements), 0])
-    (:check, :off_by(errors)) => :measured([
-      Millionths.units(64_000_000 + errors[0] * 100_000),
-      Millionths.units(21_000_000 + errors[1] * 50_000),
-    ])
+    (:check, :off_by(errors)) => {
+      lime = Millionths.units(64_000_000 + errors[0] * 100_000)
+      silica = Millionths.units(21_000_000 + errors[1] * 50_000)
+      :measured(if @reference == cement { [lime, silica] } else { [silica, lime] })
+    }
   }
 
   @lab.finish_job(edit tx, session, outcome)
@@ -243,7 +246,7 @@ fn Day.finish_job(edit self, at: Index, condition: Condition) {
 
 fn Day.settle(edit self, at: Index, condition: Condition) {
   edit bench = @benches[at]
-  failure = bench.judge(condition)
+  failure = bench.judge(condition, @reference)
   has_passed = failure is none
   bench.passes_in_a_row = if has_passed { bench.passes_in_a_row + 1 } else { 0 }
   bench.has_opening_check = has_passed
@@ -256,7 +259,12 @@ fn Day.settle(edit self, at: Index, condition: Condition) {
       @expected.push((caller, "recalled {ticket} {names[at]} {reason}"))
       @come_back(ticket, at, is_counted: ticket == @benches[at].last_given)
     } else {
-      fields = if outcome is :measured(reading) { cement.format_reading(reading) } else { "unable" }
+      fields = if outcome is :measured(reading) {
+        @reference.format_reading(reading)
+      } else {
+        "unable"
+      }
+
       @end_request(ticket, "final {ticket} meal {names[at]} {fields}")
       @expected.push((caller, "final {ticket} {names[at]} {outcome}"))
     }
@@ -305,10 +313,11 @@ fn Day.relapse(edit self, at: Index, times: Int, mishap: Mishap) {
 }
 
 // The relay is killed. Guests' requests are gone, and nothing counts against any other.
-fn Day.restart(edit self, after_checkpoint: Bool) {
+fn Day.restart(edit self, after_checkpoint: Bool, reorders: Bool) {
   var saved = Saved()
   for row in if after_checkpoint { @lab.all_rows() } else { copy @rows } { expect saved.add(row) }
-  @lab = Lab(batch, cement, saved)
+  if reorders { @reference.components = @reference.components.reversed() }
+  @lab = Lab(batch, @reference, saved)
   @rows = @lab.all_rows()
 
   for at in 0..3 { @callers[at] = @lab.add_guest() }
@@ -365,7 +374,7 @@ fn Day.take_step(edit self, step: Step) {
     :jam(at) => @work(at, 2, :jammed)
     :relapse(at, times, mishap) => @relapse(at, 3 * times, mishap)
     :recheck(at) => @start_job(at, is_check_due: true)
-    :restart(after_checkpoint) => @restart(after_checkpoint)
+    :restart(after_checkpoint, reorders) => @restart(after_checkpoint, reorders)
   }
 
   @save()

@@ -79,3 +79,10 @@ spec fn amount_in(field: Str, component: Component) -> Amount? {
   (name, number) = field.cut('=')
   if name == component.name { Amount.of(try Millionths.read(try number)) } else { none }
 }
+
+// ## What the claims mean by the same reference
+
+pub spec fn differs_only_in_order(a: Reference, b: Reference) -> Bool {
+  a.name == b.name
+    and every component: Component { a.components.has(component) == b.components.has(component) }
+}
