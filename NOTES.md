@@ -31,6 +31,8 @@
 13. An analyzer that has answered an urgent sample is given no other sample before its next check.
 14. A real sample's job carries the ticket of the request that gets its answer, and a check's job
     carries none.
+15. With `--data`, no reordering of the reference's components changes whether an analyzer's check
+    passes, or how many passes it needs.
 
 ## Other rules
 - Routine samples go first come, first served. One that comes back, by a recall or a disconnection,
@@ -82,8 +84,8 @@
   it comes to the sample's place in line.
 - A change is saved first, so a kill may leave a request kept that was never `queued`, or gone that
   was never `dropped`. The list at the next sign-in says which.
-- The same components in another order are a different reference. Going back to an earlier reference
-  doesn't bring its charts back. A start that fails on a port that's in use changes nothing.
+- Going back to an earlier reference doesn't bring its charts back. A start that fails on a port
+  that's in use changes nothing, and doesn't log `reference changed`.
 - If the folder can't be written while the relay runs, as on a full disk, it exits with code 1 then.
 - Callers needn't sign in, so anyone on the network can fill the lab's 10,000 places, or hold so many
   connections open that analyzers are told `bye full`.

@@ -123,8 +123,10 @@ stop, a kill or a power cut:
 - Tickets go on from the last one given.
 - Each analyzer keeps its chart and its count of passes. It's as if its connection had ended, except
   that nothing counts against any sample.
-- If the reference's name or components differ in any way from the last run's, every analyzer starts
-  as new. Requests are kept, and endings stay word for word.
+- The reference's components may be reordered, and each keeps its own readings. New lines, and the
+  choice of which fault to report, follow the new order.
+- If the reference differs from the folder's in any other way, every analyzer starts as new, and that
+  start logs `reference changed`. Either way, requests are kept, and endings stay word for word.
 - A name that has left the tokens keeps its chart or its requests.
 
 The relay says why and exits with code 1 if the folder is another running relay's, is damaged, or
@@ -245,7 +247,8 @@ sign-ins, drops and disconnections.
 - Each new ticket, and each change to a kept request or to an analyzer's chart or count of passes, is
   marked for the next save. Writing those to disk and reading them back is only tested.
 - The relay starts with just the requests and the last ticket that were read back. The same goes for
-  analyzers' charts and counts of passes, except that a changed reference clears those.
+  analyzers' charts and counts of passes, and each component has its own readings, whatever their
+  order. Any other change to the reference clears those. Logging it is only tested.
 - A saved chart has the last ten readings of each component, and no rule depends on older ones.
 - No analyzer starts in service or with an answer held, so no answer is final on checks from
   opposite sides of a restart.

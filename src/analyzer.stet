@@ -39,6 +39,18 @@ pub type PassCount = Int where 0 <= it <= passes_to_recover
 // What's kept of an analyzer through a restart. `readings` has a list for each component.
 pub data Record { readings: List<Recent>, passes_needed: PassCount }
 
+// Each component takes its own readings to its new position.
+pub fn Record.reordered(self, from: [Component], to: [Component]) -> Record {
+  proved require @readings.size == from.size and every component in to { from.has(component) }
+  claim result.passes_needed == @passes_needed and result.readings.size == to.size
+  claim every i, component in to {
+    from.find(component) is some(at) and result.readings[i] == @readings[at]
+  }
+
+  positions = to.map(component => from.find(component) else panic("only the order differs"))
+  Record { ..self, readings: positions.map(at => @readings[at]) }
+}
+
 pub type Analyzer {
   pub readonly chart: Chart,
   pub readonly batch: BatchSize,

@@ -202,25 +202,40 @@ pub fn Lab.new(batch: BatchSize, reference: Reference, saved: Saved = Saved()) -
     if result.analyzer(name) is some(found) { not found.is_in_service() and found.samples() == [] }
   }
 
-  records = if saved.reference == reference { copy saved.records } else { Map<Word, Record>() }
-  Lab { batch, desk: Desk(reference, saved), stations: restore_stations(records, reference, batch) }
+  stations = if saved.reference is some(was) and was.is_same_as(reference) {
+    restore_stations(saved.records, was.components, reference, batch)
+  } else {
+    Table<Word, Station>()
+  }
+
+  Lab { batch, desk: Desk(reference, saved), stations }
 }
 
 fn restore_stations(
   records: Map<Word, Record>,
+  saved_order: [Component],
   reference: Reference,
   batch: BatchSize,
 ) -> Table<Word, Station> {
-  proved require every _, record in records { record.readings.size == reference.components.size }
-  claim every name: Word { is_restored(result.get(name), records.get(name), batch) }
+  proved require every _, record in records { record.readings.size == saved_order.size }
+  proved require every component in reference.components { saved_order.has(component) }
+  claim every name: Word {
+    is_carried_over(records.get(name), saved_order, result.get(name)?.analyzer, reference)
+      and is_fresh(result.get(name), batch)
+  }
 
   var stations = Table<Word, Station>()
   for name, record in records {
     invariant every each: Word {
-      is_restored(stations.get(each), if _rest.has(each) { none } else { records.get(each) }, batch)
+      done = if _rest.has(each) { none } else { records.get(each) }
+      is_carried_over(done, saved_order, stations.get(each)?.analyzer, reference)
+        and is_fresh(stations.get(each), batch)
     }
 
-    stations.put(name, Station { analyzer: Analyzer.restored(reference.components, batch, record) })
+    reordered = record.reordered(from: saved_order, to: reference.components)
+    stations.put(name, Station {
+      analyzer: Analyzer.restored(reference.components, batch, reordered),
+    })
   }
 
   stations
@@ -584,12 +599,9 @@ spec fn is_carried_over(
     }
 }
 
-spec fn is_restored(station: Station?, record: Record?, batch: BatchSize) -> Bool {
-  found = station?.analyzer else return record is none
-  found.record() == record
-    and found.batch == batch
-    and not found.is_in_service()
-    and found.samples() == []
+spec fn is_fresh(station: Station?, batch: BatchSize) -> Bool {
+  found = station?.analyzer else return true
+  found.batch == batch and not found.is_in_service() and found.samples() == []
 }
 
 // All of this analyzer's samples come back, by a recall if there's a `failure`, and a try counts

@@ -972,7 +972,8 @@ test "a start that can't listen doesn't clear the charts, whatever its reference
     var first = hold_answer()
     write_file("other.json", other_reference)
     start(["--listen", "127.0.0.1:8090", "--reference", "reference.json"])
-    expect refusal_to_start(port: 8090, reference: "other.json").contains("8090")
+    complaint = refusal_to_start(port: 8090, reference: "other.json")
+    expect complaint.contains("8090") and not complaint.contains("reference changed")
 
     start(["--listen", "127.0.0.1:8090", "--reference", "reference.json", "--data", "lab/data"])
     first.redial(checks: 1)

@@ -23,6 +23,15 @@ pub type Components = List<Component>
 
 pub data Reference is Json { name: Word, components: Components }
 
+// The order of the components doesn't make a different reference.
+pub fn Reference.is_same_as(self, other: Reference) -> Bool {
+  claim result == differs_only_in_order(self, other)
+
+  @name == other.name
+    and @components.all(component => other.components.has(component))
+    and other.components.all(component => @components.has(component))
+}
+
 // An amount for each of the reference's components, in their order.
 pub type Reading = List<Amount>
 
