@@ -1507,6 +1507,82 @@ test "any other change to the reference makes an analyzer new, and that start al
   })
 }
 
+// ## An analyzer that's unable
+
+// Replies `unable` to each of these samples in turn.
+fn Bench.jam_on(edit self, labels: Str) {
+  for label in labels.words() {
+    expect @given() == label
+    @say("unable {@take_job_number()}\n")
+  }
+}
+
+// xrf-2 is measuring kiln-1's `first`. Then kiln-1 asks for these samples, and xrf-1 dials in.
+fn ask_beside_busy_analyzer(labels: Str) -> (Bench, Bench) {
+  _ = call_in("kiln-1")
+  _ = send("kiln-1", "measure first\n")
+  var second = dial_in("xrf-2", checks: 3)
+  expect second.given() == "first"
+  for label in labels.words() {
+    expect send("kiln-1", "measure {label}\n").starts_with("queued ")
+  }
+
+  (dial_in("xrf-1", checks: 3), second)
+}
+
+test "a jammed analyzer's samples are recalled, and go to another that's in service" {
+  with_either_relay(() => {
+    var (first, second) = ask_beside_busy_analyzer("r1 r2 r3 r4 r5 r6 r7")
+    for batch in ["r1 r2 r3 r4 r5", "r6 r7"] {
+      first.jam_on(batch)
+      first.pass(1)
+    }
+
+    requests = List.filled_by(7, i => "{i + 2} r{i + 1}")
+    expect receive("kiln-1") == requests.map(each => "recalled {each} xrf-1 unable\n").join("")
+    expect first.given() is none and count_logged("unable") == 7
+
+    second.work("first r1 r2 r3 r4 check r5 r6 r7 check")
+    expect receive("kiln-1") == finals_from("xrf-2", ["1 first"] + requests.map(each => each[..]))
+  })
+}
+
+test "`unable` is recalled in its batch's order, and only once, even across a restart" {
+  with_saving_relay(() => {
+    var (first, second) = ask_beside_busy_analyzer("meal lump dust")
+    first.work("meal")
+    first.jam_on("lump")
+    first.work("dust check")
+    expect receive("kiln-1").lines() == [
+      "final 2 meal xrf-1 {raw_mix}",
+      "recalled 3 lump xrf-1 unable",
+      "final 4 dust xrf-1 {raw_mix}",
+    ]
+
+    for _ in 0..each(1, 2) { restart(each(Stop.all)) }
+    _ = call_again("kiln-1")
+    first.redial(checks: 1)
+    second.redial(checks: 1)
+    expect first.given() == "first" and second.job == "measure 2 lump 3"
+    second.jam_on("lump")
+    second.pass(1)
+    expect receive("kiln-1") == "final 3 lump xrf-2 unable\n"
+  })
+}
+
+test "`unable` is final at once if the only other analyzer is resting" {
+  with_either_relay(() => {
+    var second = dial_in("xrf-2", checks: 0)
+    second.reply("ref-cement", too_high)
+    _ = call_in("kiln-1")
+    _ = send("kiln-1", "measure lump\n")
+    var first = dial_in("xrf-1", checks: 3)
+    first.jam_on("lump")
+    first.pass(1)
+    expect receive("kiln-1") == "final 1 lump xrf-1 unable\n"
+  })
+}
+
 // ## What others can see
 
 // Every byte that Bob gets is fixed, refusals included, however Ann's sample varies.
