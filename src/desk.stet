@@ -18,10 +18,22 @@ pub type CallerId = guest(call_id: Int) | operator(name: Word)
 // One connection of a caller.
 pub type Call { pub readonly caller: CallerId, pub readonly id: Int }
 
+// Why an answer is recalled. It's `unable` if the check passed, but the answer had no reading.
+pub type Reason = failed_check(Failure) | unable
+
+pub Reason is Shown {
+  fn text(self) -> Text {
+    match self {
+      :failed_check(failure) => "{failure}"
+      :unable => "unable"
+    }
+  }
+}
+
 // What a caller is told while they wait.
 pub type Notice =
   | final(Final, analyzer: Word)
-  | recalled(Sample, analyzer: Word, Failure)
+  | recalled(Sample, analyzer: Word, Reason)
   | abandoned(Sample)
 
 fn Notice.sample(self) -> Sample {
@@ -70,6 +82,7 @@ pub data Request {
   recalled_from: Word? = none,
   tries_against: Int = 0,       // How many of its tries have counted against it.
   counted_on: List<Word> = [],  // The analyzers that those were on.
+  was_recalled_as_unable: Bool = false,
 }
 
 // If a sample comes back once, that's put down to its analyzer. If it comes back again, the sample
@@ -177,6 +190,18 @@ pub type Desk {
     }
   }
 
+  // A request is recalled as `unable` once at most, in this run or an earlier one, and remembers
+  // it.
+  claim every ticket: Ticket {
+    if @orders.get(ticket) is some(order) and @callers.get(order.caller) is some(row) {
+      count = unable_recall_count(row.notices(), ticket) + Int(order.was_recalled_as_unable)
+      count <= 1
+        and if @requests.get(ticket) is some(request) {
+          count == Int(request.was_recalled_as_unable)
+        }
+    }
+  }
+
   // An open request is just what its caller asked for.
   claim every ticket: Ticket {
     if @requests.get(ticket) is some(request) {
@@ -260,7 +285,13 @@ fn Desk.restore(edit self, kept: Kept) {
   @callers.get_or_insert(kept.caller(), Caller {}).places_taken += 1
   match kept {
     :open(request) => {
-      order = Order { sample, caller: request.caller, recalled_from: request.recalled_from }
+      order = Order {
+        sample,
+        caller: request.caller,
+        recalled_from: request.recalled_from,
+        was_recalled_as_unable: request.was_recalled_as_unable,
+      }
+
       @orders = proof_only(@orders.with_entry(sample.ticket, order))
       @requests.put(sample.ticket, request)
       @last_place = max(@last_place, request.place)
@@ -573,7 +604,8 @@ fn Desk.put_back(edit self, edit tx: Tx, sample: Sample, setback: Setback) {
   request.holder = none
   failure = setback.failure else return
   request.recalled_from = setback.analyzer_name
-  @callers.at_to_edit(request.caller).tell(:recalled(sample, setback.analyzer_name, failure))
+  @callers.at_to_edit(request.caller)
+    .tell(:recalled(sample, setback.analyzer_name, :failed_check(failure)))
   tx.wake_all(news_for(request.caller))
   prove every other: Ticket {
     other == sample.ticket or @requests.get(other) == (old @requests).get(other)
@@ -646,7 +678,7 @@ pub spec fn are_back(
     recalls = if setback.failure is some(failure) {
       samples
         .filter(sample => before.request(sample.ticket)?.caller == caller)
-        .map(sample => Notice.recalled(sample, setback.analyzer_name, failure))
+        .map(sample => Notice.recalled(sample, setback.analyzer_name, :failed_check(failure)))
     } else {
       []
     }
@@ -842,8 +874,13 @@ pub spec fn keeps_callers(before: Desk, after: Desk) -> Bool {
 
 // ## The history that the claims speak of
 
-// `recalled_from` is where it had last been recalled from when this run began.
-pub data Order { sample: Sample, caller: CallerId, recalled_from: Word? = none }
+// The last two fields are as they were when this run began.
+pub data Order {
+  sample: Sample,
+  caller: CallerId,
+  recalled_from: Word? = none,
+  was_recalled_as_unable: Bool = false,
+}
 
 spec fn Desk.was_ordered_by(self, caller: CallerId, sample: Sample) -> Bool {
   @orders.get(sample.ticket) is some(order) and order.sample == sample and order.caller == caller
@@ -918,6 +955,10 @@ spec fn Notice.ends(self, ticket: Ticket) -> Bool {
 
 spec fn ending_count(notices: [Notice], ticket: Ticket) -> Int {
   notices.count(notice => notice.ends(ticket))
+}
+
+spec fn unable_recall_count(notices: [Notice], ticket: Ticket) -> Int {
+  notices.count(notice => notice is :recalled(sample, _, :unable) and sample.ticket == ticket)
 }
 
 // Whether no notice is about a request that an earlier one has ended.

@@ -93,6 +93,21 @@ pub type Lab {
     }
   }
 
+  // No request ends as `unable` while another analyzer is in service, unless it has already been
+  // recalled for that reason.
+  claim every method {
+    every caller: CallerId {
+      every notice in @desk.notices_for(caller) {
+        if notice is :final(final, name)
+            and final.answer.outcome is :unable
+            and not (old @desk).notices_for(caller).has(notice) {
+          (old self).is_alone(name)
+            or (old @desk).request(final.answer.sample.ticket)?.was_recalled_as_unable == true
+        }
+      }
+    }
+  }
+
   // Until a sample has been handed out, nothing keeps it from any analyzer.
   claim every ticket: Ticket {
     if @desk.request(ticket) is some(request) {

@@ -34,6 +34,7 @@ type Step =
   | drift(Index)
   | creep(Index, Oxide, Stretch, redials_after: Count?)
   | jam(Index)
+  | jam_on_samples(Index, Count)
   | relapse(Index, Count, Mishap)
   | recheck(Index)
   | restart(after_checkpoint: Bool, reorders: Bool)
@@ -79,6 +80,7 @@ type Order {
   bench: Int? = none,
   recalled_from: Int? = none,
   against: List<Int> = [],  // the bench of each try that has counted against it
+  unable_recalls: Int = 0,
 }
 
 type Day {
@@ -245,6 +247,7 @@ fn Day.finish_job(edit self, at: Index, condition: Condition) {
 }
 
 fn Day.settle(edit self, at: Index, condition: Condition) {
+  has_company = [0, 1, 2].any(other => other != at and @benches[other].is_in_service())
   edit bench = @benches[at]
   failure = bench.judge(condition, @reference)
   has_passed = failure is none
@@ -258,6 +261,11 @@ fn Day.settle(edit self, at: Index, condition: Condition) {
       @orders[ticket].recalled_from = at
       @expected.push((caller, "recalled {ticket} {names[at]} {reason}"))
       @come_back(ticket, at, is_counted: ticket == @benches[at].last_given)
+    } else if outcome is :unable and has_company and @orders[ticket].unable_recalls == 0 {
+      @orders[ticket].unable_recalls += 1
+      @orders[ticket].recalled_from = at
+      @expected.push((caller, "recalled {ticket} {names[at]} unable"))
+      @come_back(ticket, at, is_counted: false)
     } else {
       fields = if outcome is :measured(reading) {
         @reference.format_reading(reading)
@@ -275,6 +283,13 @@ fn Day.work(edit self, at: Index, jobs: Int, condition: Condition) {
   for _ in 0..jobs {
     @finish_job(at, condition)
     @start_job(at, is_check_due: false)
+  }
+}
+
+// The analyzer reads the reference well, and nothing else.
+fn Day.jam_on_samples(edit self, at: Index, jobs: Int) {
+  for _ in 0..jobs {
+    @work(at, 1, if @benches[at].job == :check { sound } else { :jammed })
   }
 }
 
@@ -336,7 +351,7 @@ fn Day.save(edit self) {
 fn describe(notice: Notice) -> Text {
   match notice {
     :final(final, name) => "final {final.answer.sample.ticket} {name} {final.answer.outcome}"
-    :recalled(sample, name, failure) => "recalled {sample.ticket} {name} {failure}"
+    :recalled(sample, name, reason) => "recalled {sample.ticket} {name} {reason}"
     :abandoned(sample) => "abandoned {sample.ticket}"
   }
 }
@@ -372,6 +387,7 @@ fn Day.take_step(edit self, step: Step) {
     :drift(at) => @work(at, batch + 2, drifted)
     :creep(at, oxide, stretch, redials_after) => @creep(at, oxide, stretch, redials_after)
     :jam(at) => @work(at, 2, :jammed)
+    :jam_on_samples(at, jobs) => @jam_on_samples(at, 2 * jobs)
     :relapse(at, times, mishap) => @relapse(at, 3 * times, mishap)
     :recheck(at) => @start_job(at, is_check_due: true)
     :restart(after_checkpoint, reorders) => @restart(after_checkpoint, reorders)

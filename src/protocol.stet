@@ -73,8 +73,8 @@ pub fn format_notice(notice: Notice, reference: Reference) -> Text {
 
       "final {sample.ticket} {sample.label} {analyzer_name} {fields}\n"
     }
-    :recalled(sample, analyzer_name, failure) =>
-      "recalled {sample.ticket} {sample.label} {analyzer_name} {failure}\n"
+    :recalled(sample, analyzer_name, reason) =>
+      "recalled {sample.ticket} {sample.label} {analyzer_name} {reason}\n"
     :abandoned(sample) => "abandoned {sample.ticket} {sample.label}\n"
   }
 }
