@@ -33,6 +33,8 @@
     carries none.
 15. With `--data`, no reordering of the reference's components changes whether an analyzer's check
     passes, or how many passes it needs.
+16. My request never ends as `unable` while another analyzer is in service, unless it has already
+    been recalled for that reason.
 
 ## Other rules
 - Routine samples go first come, first served. One that comes back, by a recall or a disconnection,
@@ -53,6 +55,8 @@
   bad one while good ones follow it.
 - When no sample is waiting for an analyzer, its closing check comes at once, even if the batch isn't
   full. One check closes a batch and opens the next.
+- If a check fails, an `unable` in its batch is recalled with the check's reason like the other
+  answers, and can still be recalled as `unable` later.
 - Operators never see a held or recalled reading.
 - A caller who hasn't signed in gives up their open requests by hanging up or sending a bad line.
   Closing the sending side is hanging up, so `echo measure meal | nc -N …` gets `queued` and nothing

@@ -26,8 +26,9 @@ sound analyzer's readings.
 | `--recheck` | 5m | How long after one check the next is due, even on an idle or failed analyzer |
 | `--analysis-timeout` | 10m | How long an analyzer may take over one job before it's dropped |
 
-Failed checks, recoveries and abandoned samples are logged to standard error. Nothing is
-encrypted, and callers needn't sign in, so keep the relay on the plant's own network.
+Failed checks, recoveries, abandoned samples and those recalled as `unable` are logged to standard
+error. Nothing is encrypted, and callers needn't sign in, so keep the relay on the plant's own
+network.
 
 ## The protocol
 Both sides send lines of text to the same port, so `nc 127.0.0.1 7400` can play either. Below, `>`
@@ -67,9 +68,9 @@ a reading replies `unable JOB`.
 |-|-|
 | `queued TICKET LABEL` | The sample is in line. Any number of them, up to the quota, may be open at once |
 | `busy LABEL` | It was refused, since the caller's 1000 places are taken, or 10,000 requests are open in the lab |
-| `recalled TICKET LABEL ANALYZER REASON` | Its answer was doubtful, and the sample is back in line unless `abandoned` follows. REASON is a fault and a component, as in `run CaO`, or `no-reading` |
+| `recalled TICKET LABEL ANALYZER REASON` | Its answer was doubtful, and the sample is back in line unless `abandoned` follows. REASON is a fault and a component, as in `run CaO`, or `no-reading`, or `unable` |
 | `final TICKET LABEL ANALYZER CaO=…` | The answer, which lies between two good checks |
-| `final TICKET LABEL ANALYZER unable` | An analyzer that passed both checks couldn't measure it |
+| `final TICKET LABEL ANALYZER unable` | An analyzer that passed both checks couldn't measure it, and either no other was in service or it had already been recalled as `unable` |
 | `abandoned TICKET LABEL` | The relay has given up on the sample, so prepare a fresh one |
 
 Before the relay closes a connection it says `bye` and why: `bad-line`, `bad-token`, `try-later`,
@@ -118,8 +119,8 @@ routine one at the analyzers that those were on, so that it can't keep them from
 With `--data`, a change is synced to disk before any operator or analyzer is told of it. After a
 stop, a kill or a power cut:
 - Every kept request is back, with its ending, or else whether it's urgent, its place in line, its
-  tries, what has counted against it and where it was last recalled from. Other callers' requests
-  are gone.
+  tries, what has counted against it, where it was last recalled from and whether it has been
+  recalled as `unable`. Other callers' requests are gone.
 - Tickets go on from the last one given.
 - Each analyzer keeps its chart and its count of passes. It's as if its connection had ended, except
   that nothing counts against any sample.
@@ -133,8 +134,8 @@ The relay says why and exits with code 1 if the folder is another running relay'
 can't be read or written. One kind of damage can't be told from a write that a crash cut short: if
 the log's last changes are spoiled or cut off after a kill, the relay starts without them.
 
-A folder from before there were urgent requests still works, and its requests are routine. But once
-this relay has saved any request there, a relay from before refuses the folder.
+A folder from an earlier relay still works, and if that had no urgent requests, its requests are
+routine. But once this relay has saved any request there, an earlier one may refuse the folder.
 
 The folder holds no token. Its log is rewritten at each start, and whenever it has grown by 64 KB or
 has doubled, whichever is more. So the space of dropped requests may take a while to come back.
@@ -163,11 +164,18 @@ connection. It may be busy or idle.
 A recalled sample waits for another analyzer, as long as one is in service. It goes back to the
 analyzer that it was last recalled from only when that one is in service and no other is.
 
+When a passing check would make an `unable` final while another analyzer is in service, the sample is
+recalled instead, with the reason `unable`. That happens once at most to a request, and that try
+doesn't count against it. In all else it's like any recalled sample. The batch's other answers are
+final as usual, and the notices come in the batch's order. This has a limit: a jammed analyzer that's
+the only one in service still ends every sample that it's given.
+
 Nobody can know whether a sample or its analyzer is to blame when it comes back, so the relay has
 one rule for giving up:
 - A try *counts against* a sample when the sample comes back, and it was the last real sample that
-  its analyzer had been given. It may come back by a recall, or by that connection ending for any
-  reason but the relay's own stop or kill. Nothing counts against the others that come back with it.
+  its analyzer had been given. It may come back by a failed check, or by that connection ending for
+  any reason but the relay's own stop or kill. Nothing counts against the others that come back with
+  it.
 - When a third or later try counts against a sample, the relay gives up on it. The exception is that
   it stays in line if, at that moment, an analyzer is in service on which no try has counted against
   it. This is decided only when a try is counted.
@@ -204,9 +212,13 @@ sign-ins, drops and disconnections.
 **Proved of answers**
 - An answer becomes final only at a passing check, and only if the same analyzer's check before it
   passed too, with no disconnection in between. A passing check releases all the answers since the
-  one before, each as it was measured for its sample.
+  one before, in order and each as it was measured for its sample, apart from any that it recalls as
+  `unable`.
+- A request never ends as `unable` while another analyzer is in service, unless it has already been
+  recalled for that reason. It's recalled so just when "Samples that come back" says, once at most,
+  and nothing counts against it. Logging that, and remembering it on disk, are only tested.
 - A failed check recalls exactly the answers since the last good one, apart from any that a
-  disconnection had already put back in line. Each `recalled` gives the check's reason.
+  disconnection had already put back in line. Each of those gives the check's reason.
 - A recalled sample is handed to the analyzer that it was last recalled from only when that one is
   in service and no other is.
 - A free analyzer that's in service is given the first sample in line that may go to it. A check
@@ -275,7 +287,7 @@ amount for each component on the chart, is checked at run time.
   reading.
 - What anyone was told outlasts a stop, a kill, a power cut or a failing disk. A damaged folder is
   refused, except as "Restarting" says, and the folder's size follows what's kept.
-- A request is still urgent after a restart, and a folder from before urgent requests still opens.
+- A request is still urgent after a restart, and folders from earlier relays still open.
 - Tokens, options, timers and shutdown.
 
 ## The code

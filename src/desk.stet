@@ -521,16 +521,38 @@ pub fn Desk.hand_out(edit self, ticket: Ticket, analyzer_name: Word) {
 }
 
 // This and `take_back` pass over any sample that has been given up.
-pub fn Desk.release_all(edit self, edit tx: Tx, finals: [Final], analyzer_name: Word) {
+pub fn Desk.release_all(
+  edit self,
+  edit tx: Tx,
+  finals: [Final],
+  analyzer_name: Word,
+  is_alone: Bool,
+) {
   proved require every final in finals { @was_ordered(final.answer.sample) }
-  claim are_released(old self, self, finals, analyzer_name)
+  proved require finals.all_distinct(final => final.answer.sample.ticket)
+  claim are_released(old self, self, finals, analyzer_name, is_alone)
+
+  // It follows that these are the only endings, and that no doubted answer is among them.
+  claim every caller: CallerId {
+    every notice in @notices_for(caller) {
+      (old self).notices_for(caller).has(notice)
+        or notice is :recalled(_, _, _)
+        or (notice is :final(final, name)
+          and name == analyzer_name
+          and finals.has(final)
+          and (old self).request(final.answer.sample.ticket) is not none
+          and not is_doubted(old self, final, is_alone))
+    }
+  }
 
   for done, final in finals {
-    invariant are_released(old self, self, finals[..done], analyzer_name)
+    invariant are_released(old self, self, finals[..done], analyzer_name, is_alone)
     invariant keeps_requests(old self, self) and marks_changes(old self, self)
     invariant @last_ticket == old @last_ticket
 
-    @release(edit tx, final, analyzer_name)
+    prove @request(final.answer.sample.ticket) == (old self).request(final.answer.sample.ticket)
+    prove finals[..done + 1] == finals[..done] + [final]
+    @release(edit tx, final, analyzer_name, is_alone)
   }
 }
 
@@ -539,22 +561,34 @@ pub fn Desk.take_back(edit self, edit tx: Tx, samples: [Sample], setback: Setbac
   proved require every sample in samples { @was_ordered(sample) }
   claim are_back(old self, self, samples, setback, counted: samples.last())
 
+  reason = setback.failure.map(failure => Reason.failed_check(failure))
   for done, sample in samples {
     invariant are_back(old self, self, samples[..done], setback, counted: none)
     invariant keeps_requests(old self, self) and marks_changes(old self, self)
     invariant @last_ticket == old @last_ticket
 
-    @put_back(edit tx, sample, setback)
+    @put_back(edit tx, sample, setback.analyzer_name, reason)
   }
 
   if samples.last() is some(last) { @count_try(edit tx, last, setback) }
 }
 
-fn Desk.release(edit self, edit tx: Tx, final: Final, analyzer_name: Word) {
+// Either the cup or the analyzer may be to blame for `unable`, so the sample gets one more try if
+// there's another analyzer in service.
+fn Desk.release(edit self, edit tx: Tx, final: Final, analyzer_name: Word, is_alone: Bool) {
   proved require @was_ordered(final.answer.sample)
-  claim are_released(old self, self, [final], analyzer_name)
+  claim are_released(old self, self, [final], analyzer_name, is_alone)
 
-  @end_request(edit tx, final.answer.sample.ticket, :final(final, analyzer_name))
+  sample = final.answer.sample
+  request = @requests.get(sample.ticket) else return
+  if final.answer.outcome is :measured(_) or is_alone or request.was_recalled_as_unable {
+    return @end_request(edit tx, sample.ticket, :final(final, analyzer_name))
+  }
+
+  @put_back(edit tx, sample, analyzer_name, :unable)
+  tx.log_after_commit(
+    "recalled {sample.ticket} {sample.label}: {analyzer_name} was unable to measure it"
+  )
 }
 
 fn Desk.end_request(edit self, edit tx: Tx, ticket: Ticket, take ending: Notice) {
@@ -595,17 +629,34 @@ fn Desk.end_request(edit self, edit tx: Tx, ticket: Ticket, take ending: Notice)
   tx.wake_all(news_for(caller))
 }
 
-fn Desk.put_back(edit self, edit tx: Tx, sample: Sample, setback: Setback) {
+// Its caller is told if there's a `reason`, which makes this a recall.
+fn Desk.put_back(edit self, edit tx: Tx, sample: Sample, analyzer_name: Word, reason: Reason?) {
   proved require @was_ordered(sample)
-  claim are_back(old self, self, [sample], setback, counted: none)
+  proved require reason != :unable or @request(sample.ticket)?.was_recalled_as_unable != true
+  claim every ticket: Ticket {
+    was = (old self).request(ticket)
+    @request(ticket)
+      == if ticket == sample.ticket { back_in_line(was, analyzer_name, reason) } else { was }
+  }
+
+  claim every caller: CallerId {
+    is_theirs = (old self).request(sample.ticket)?.caller == caller
+    @notices_for(caller)
+      == (old self).notices_for(caller)
+        + if is_theirs and reason is some(why) {
+          [Notice.recalled(sample, analyzer_name, why)]
+        } else {
+          []
+        }
+  }
 
   @mark_unsaved(sample.ticket)
   edit request = @requests.get_to_edit(sample.ticket) else return
   request.holder = none
-  failure = setback.failure else return
-  request.recalled_from = setback.analyzer_name
-  @callers.at_to_edit(request.caller)
-    .tell(:recalled(sample, setback.analyzer_name, :failed_check(failure)))
+  why = reason else return
+  request.recalled_from = analyzer_name
+  if why is :unable { request.was_recalled_as_unable = true }
+  @callers.at_to_edit(request.caller).tell(:recalled(sample, analyzer_name, why))
   tx.wake_all(news_for(request.caller))
   prove every other: Ticket {
     other == sample.ticket or @requests.get(other) == (old @requests).get(other)
@@ -711,19 +762,55 @@ spec fn is_counted(was: Request, after: Request?, setback: Setback) -> Bool {
     }
 }
 
-// Each is closed, and nobody is told anything but these answers. Desk's own claims then say that
-// each went to its caller, once.
-pub spec fn are_released(before: Desk, after: Desk, finals: [Final], analyzer_name: Word) -> Bool {
+// Each is closed, or else goes back in line with nothing counted against it. Its caller is told
+// which, in the batch's order, and nobody is told anything else.
+pub spec fn are_released(
+  before: Desk,
+  after: Desk,
+  finals: [Final],
+  analyzer_name: Word,
+  is_alone: Bool,
+) -> Bool {
   samples = finals.map(final => final.answer.sample)
-  are_closed = every ticket: Ticket {
-    after.request(ticket) == if has_ticket(samples, ticket) { none } else { before.request(ticket) }
+  has_requests = every ticket: Ticket {
+    if not has_ticket(samples, ticket) {
+      after.request(ticket) == before.request(ticket)
+    } else if any final in finals {
+      final.answer.sample.ticket == ticket and is_doubted(before, final, is_alone)
+    } {
+      after.request(ticket) == back_in_line(before.request(ticket), analyzer_name, :unable)
+    } else {
+      after.request(ticket) is none
+    }
   }
 
-  are_closed and every caller: CallerId {
-    every notice in after.notices_for(caller) {
-      before.notices_for(caller).has(notice)
-        or (notice is :final(final, name) and name == analyzer_name and finals.has(final))
-    }
+  has_requests and every caller: CallerId {
+    told = finals
+      .filter(final => before.request(final.answer.sample.ticket)?.caller == caller)
+      .map(final => if is_doubted(before, final, is_alone) {
+        Notice.recalled(final.answer.sample, analyzer_name, :unable)
+      } else {
+        Notice.final(final, analyzer_name)
+      })
+
+    after.notices_for(caller) == before.notices_for(caller) + told
+  }
+}
+
+// Whether the answer is `unable`, another analyzer is in service, and it's the first such time.
+spec fn is_doubted(desk: Desk, final: Final, is_alone: Bool) -> Bool {
+  final.answer.outcome is :unable
+    and not is_alone
+    and desk.request(final.answer.sample.ticket)?.was_recalled_as_unable == false
+}
+
+spec fn back_in_line(request: Request?, analyzer_name: Word, reason: Reason?) -> Request? {
+  was = try request
+  Request {
+    ..was,
+    holder: none,
+    recalled_from: if reason is none { was.recalled_from } else { some(analyzer_name) },
+    was_recalled_as_unable: was.was_recalled_as_unable or reason == :unable,
   }
 }
 

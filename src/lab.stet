@@ -53,6 +53,13 @@ pub type Lab {
     }
   }
 
+  // Nor does it have any sample twice.
+  claim every name: Word {
+    if @stations.get(name) is some(station) {
+      station.analyzer.samples().all_distinct(sample => sample.ticket)
+    }
+  }
+
   // A sample goes back to the analyzer that it was last recalled from only when that one is in
   // service, and no other is.
   claim every method {
@@ -534,7 +541,8 @@ pub fn Lab.finish_job(edit self, edit tx: Tx, session: Session, outcome: Outcome
       and identical(@stations.at(session.name).analyzer, now)
       and match verdict {
         :held => identical(@desk, old @desk)
-        :passed(released) => are_released(old @desk, @desk, released, session.name)
+        :passed(released) =>
+          are_released(old @desk, @desk, released, session.name, (old self).is_alone(session.name))
         :failed(failure, _) => takes_samples_back(old self, self, session.name, failure)
       }
   }
@@ -561,7 +569,12 @@ pub fn Lab.finish_job(edit self, edit tx: Tx, session: Session, outcome: Outcome
   had_recovered = @stations.at(name).analyzer.has_recovered()
   match @stations.at_to_edit(name).analyzer.finish_job(outcome) {
     :held => {}
-    :passed(released) => @desk.release_all(edit tx, released, name)
+    :passed(released) => {
+      @desk.release_all(edit tx, released, name, is_alone: others_in_service.is_empty())
+
+      // Such a sample may be back in line.
+      if released.any(final => final.answer.outcome is :unable) { tx.wake_all(work_changed) }
+    }
     :failed(failure, recalled) => {
       tx.log_after_commit("{name} failed a check: {failure}, {recalled.size} recalled")
       setback = Setback { analyzer_name: name, failure, others_in_service }
