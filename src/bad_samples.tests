@@ -7,7 +7,12 @@ import ./lab { Lab, Session }
 import ./sample { Ticket }
 
 // What measuring a sample does to an analyzer, every time. A sample's label is its effect's name.
-type Effect = harmless | ends_connection | ends_connection_at_next_job | spoils_next_check
+type Effect =
+  | harmless
+  | cannot_be_read
+  | ends_connection
+  | ends_connection_at_next_job
+  | spoils_next_check
 
 type Count = Int where 1 <= it <= 4
 type Effects = List<Effect> where it.size <= 12
@@ -34,6 +39,7 @@ fn Bench.work(edit self, edit lab: Lab) {
     :sample(sample) => {
       effect = Effect.from_name(sample.label) else panic("a label names an effect")
       @effects.add(effect)
+      if effect is :cannot_be_read { outcome = :unable }
       if effect is :ends_connection { is_dropped = true }
     }
   }

@@ -1241,18 +1241,18 @@ const log_before_urgent = """
   YsEZkATBOK/BlxeIRBSSlNWwO7bOyeblWfEq+oLy1mrhBERsaW1lwSkVRmtpbG4tMQAA4OBgBAo=
   """
 
-fn write_folder_from_before_urgent() {
-  var log = codec.from_base64(log_before_urgent) else panic("it's base64")
+fn write_old_folder(log_start: Str, end: Str) {
+  var log = codec.from_base64(log_start) else panic("it's base64")
   log.grow_to(69_632, 0)
   write_file("lab/data/lab.0", log)
   write_file("lab/data/lab.1", "\n{"-".repeat(62)}\n")
-  write_file("lab/data/lab.end", "\n372111815 1070 13 2 200\n")
+  write_file("lab/data/lab.end", "\n{end}\n")
 }
 
 test "a folder from before there were urgent requests still works, and its requests are routine" {
   with_saving_relay(() => {
     kill()
-    write_folder_from_before_urgent()
+    write_old_folder(log_before_urgent, end: "372111815 1070 13 2 200")
     start([])
     expect call_in("kiln-1")
       == ["final 1 meal xrf-1 {raw_mix}", "queued 2 dust", "queued 3 slag", "queued 4 lime"]
@@ -1580,6 +1580,107 @@ test "`unable` is final at once if the only other analyzer is resting" {
     first.jam_on("lump")
     first.pass(1)
     expect receive("kiln-1") == "final 1 lump xrf-1 unable\n"
+  })
+}
+
+test "a sample that's recalled as `unable` goes at once to an idle analyzer, urgent or not" {
+  with_either_relay(() => {
+    var first = dial_in("xrf-1", checks: 3)
+    _ = call_in("kiln-1")
+    _ = send("kiln-1", "{each("measure", "urgent")} lump\n")
+    var second = dial_in("xrf-2", checks: 3)
+    first.jam_on("lump")
+    first.pass(1)
+    second.work("lump check")
+    expect receive("kiln-1") == "recalled 1 lump xrf-1 unable\n" + finals_from("xrf-2", ["1 lump"])
+  })
+}
+
+test "an `unable` try doesn't count, and the sample goes back when no other is in service" {
+  with_either_relay(() => {
+    var (first, _) = ask_beside_busy_analyzer("lump")
+    expect send("kiln-1", "drop 1\n") == "dropped 1 first\n"
+    first.jam_on("lump")
+    first.pass(1)
+    expect receive("kiln-1") == "recalled 2 lump xrf-1 unable\n" and first.given() is none
+
+    close("xrf-2")
+    for told in ["", "", "abandoned 2 lump\n"] {
+      expect first.given() == "lump"
+      first.redial(checks: 1)
+      expect receive("kiln-1") == told
+    }
+  })
+}
+
+test "a failed check doesn't use up the recall as `unable`, and a dropped request gets none" {
+  with_either_relay(() => {
+    var (first, second) = ask_beside_busy_analyzer("lump clod")
+    first.jam_on("lump clod")
+    first.reply("ref-cement", too_high)
+    expect receive("kiln-1").starts_with("recalled 2 lump xrf-1 large-error CaO\n")
+
+    first.redial(checks: 3)
+    second.jam_on("first lump clod")
+    expect send("kiln-1", "drop 1\ndrop 3\n") == "dropped 1 first\ndropped 3 clod\n"
+    second.pass(1)
+    expect receive("kiln-1") == "recalled 2 lump xrf-2 unable\n" and first.given() == "lump"
+    expect server_log(0).filter(line => line.contains("unable"))
+      == ["recalled 2 lump: xrf-2 was unable to measure it"]
+  })
+}
+
+test "if the other analyzer hangs up just as an `unable` is settled, the request ends once" {
+  with_either_relay(() => {
+    var (first, _) = ask_beside_busy_analyzer("lump")
+    _ = send("kiln-1", "drop 1\n")
+    first.jam_on("lump")
+    simulate(only: [], () => tasks.all(() => first.pass(1), () => close("xrf-2")))
+
+    var told = receive("kiln-1")
+    if told == "recalled 2 lump xrf-1 unable\n" {
+      first.jam_on("lump")
+      first.pass(1)
+      told = receive("kiln-1")
+    }
+
+    expect told == "final 2 lump xrf-1 unable\n" and first.given() is none
+  })
+}
+
+// The start of lab.0 from a relay that never recalled an `unable`. `meal` had ended so, and `dust`
+// had been recalled when xrf-1 read CaO=64.6. Then it was restarted, queued the urgent `upset` and
+// was killed.
+const log_before_unable = """
+  CgoKCgoKCgoKCgoKCgoKCgoKCgoKCgoKCgoKCgoKCgoKCgoKCgoKCgoKCgoKCjQwMDQ5MzM3MjQgIzMgNDkxCgoyNDE2MjU5
+  OTE1IDAgga+ZYcEbqYKc+0rfMKQD3zBAMv6CQ0NhTxqghgEbQJ3TA0RTaU8yGWDqG8BUOgFFQWwyTzMZMHUa4NFNRUZlMk8z
+  GSBOGhCKLkpyZWYtY2VtZW50CgozNjEwMTI0OTgxIDAgga+ZYcEZkAIKCjg1NTM4NjA0MCAwIIGvmWHBOK/BlxeIRBSSlNWw
+  O7bOyeblWfEq+oPy1mrhWvQCRGR1c3QAwSkVRmtpbG4tMQEB4EV4cmYtMWFFeHJmLTECCgoxODc1NzgxNDg1IDAgga+ZYcE4
+  r8ELpYP8AUQUkpRYGmZpbmFsIDEgbWVhbCB4cmYtMSB1bmFibGX7SoPy1mrhWvQBRG1lYWwAwSkVRmtpbG4tMQoKNDE4MTQ0
+  NjE0NSAwIIGvmWHCkEtFeHJmLTGCO5/wyWTqBUCd0wNAndMDQJ3TA0Cd0wPAt9kD6gXAVDoBwFQ6AcBUOgHAVDoBwFQ6AeoF
+  4NFNAODRTQDg0U0A4NFNAODRTQDqBRCKLgAQii4AEIouABCKLgAQii4AAwoKMzQzNDc0NjQwNCA1IAoKNDA5MjEwNTQxIDQ5
+  MSCBr5liwRmQA8E4r8GXF4hEFJKU1bA7ts7J5uVZ8Sr6g/LWauFa9ANFdXBzZXQBwSkVRmtpbG4tMQAA4OBgAwo=
+  """
+
+test "a folder from before `unable` was recalled still works, even in another order" {
+  with_saving_relay(() => {
+    kill()
+    write_old_folder(log_before_unable, end: "3917945060 1231 13 2 200")
+    if each(false, true) { write_reversed(example_reference) }
+    start([])
+    expect call_in("kiln-1") == ["final 1 meal xrf-1 unable", "queued 2 dust", "queued 3 upset"]
+
+    // This makes a run with the last reading that was saved.
+    var first = dial_in("xrf-1", checks: 0)
+    first.reply("ref-cement", certified.replace("CaO=64.2", "CaO=64.45"))
+    expect count_logged("run CaO") == 1 and count_logged("reference changed") == 0
+
+    first.redial(checks: 3)
+    var second = dial_in("xrf-2", checks: 3)
+    expect first.job == "measure 4 upset 3"
+    second.jam_on("dust")
+    second.pass(1)
+    expect receive("kiln-1") == "recalled 2 dust xrf-2 unable\n"
   })
 }
 
