@@ -1684,6 +1684,26 @@ test "a folder from before `unable` was recalled still works, even in another or
   })
 }
 
+// ## A full lab
+
+test "strangers who fill the lab don't keep an operator out" {
+  set_time_limit(120s)
+  with_saving_relay(() => {
+    for i in 1..=10 {
+      last = "queued {i * 1000} junk\n"
+      lines = "measure junk\n".repeat(1000)
+      told = write_bytes_until("stranger-{i}", lines, 1m, reply => reply.contains(last))
+      expect told.bytes().ends_with(last)
+    }
+
+    _ = call_in("kiln-1")
+    expect send("kiln-1", "urgent upset\n") == "queued 10001 upset\n"
+    expect send("kiln-1", "measure meal\n") == "queued 10002 meal\n"
+    expect send("stranger-11", "measure dust\n") == "busy dust\n"
+    expect dial_in("xrf-1", checks: 3).job == "measure 4 upset 10001"
+  })
+}
+
 // ## What others can see
 
 // Every byte that Bob gets is fixed, refusals included, however Ann's sample varies.
