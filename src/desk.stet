@@ -142,6 +142,7 @@ pub type Desk {
   pub readonly reference: Frozen<Reference>,
   callers: Table<CallerId, Caller> = Table(),
   requests: Table<Ticket, Request> = Table(),
+  signed_in_requests: Table<Ticket, ()> = Table(),  // Those of `requests` that are operators'.
   endings: Table<Ticket, Ending> = Table(),
   last_call_id: Int = 0,
   pub readonly last_ticket: Ticket = 0,
@@ -209,6 +210,11 @@ pub type Desk {
         and @was_ordered_by(request.caller, request.sample)
         and @callers.has(request.caller)
     }
+  }
+
+  // `signed_in_requests` has just the open requests of operators who have signed in.
+  claim every ticket: Ticket {
+    @signed_in_requests.has(ticket) == (@requests.get(ticket)?.caller is some(:operator(_)))
   }
 
   // A request that has an ending is an operator's, and isn't open.
@@ -294,6 +300,7 @@ fn Desk.restore(edit self, kept: Kept) {
 
       @orders = proof_only(@orders.with_entry(sample.ticket, order))
       @requests.put(sample.ticket, request)
+      @signed_in_requests.put(sample.ticket, ())
       @last_place = max(@last_place, request.place)
     }
     :ended(ending) => @endings.put(sample.ticket, ending)
@@ -303,6 +310,7 @@ fn Desk.restore(edit self, kept: Kept) {
 pub fn Desk.visit_tables(edit self, edit visitor: Visitor) {
   @callers.visit(edit visitor)
   @requests.visit(edit visitor)
+  @signed_in_requests.visit(edit visitor)
   @endings.visit(edit visitor)
 }
 
@@ -389,6 +397,7 @@ pub fn Desk.submit(edit self, caller: CallerId, label: Word, is_urgent: Bool) ->
   asked = Sample { ticket: @last_ticket, label, is_urgent }
   @orders = proof_only(@orders.with_entry(@last_ticket, Order { sample: asked, caller }))
   @requests.put(@last_ticket, Request { sample: asked, caller, place: @last_place })
+  if caller is :operator(_) { @signed_in_requests.put(@last_ticket, ()) }
   @last_ticket
 }
 
@@ -435,6 +444,7 @@ pub fn Desk.drop(edit self, caller: CallerId, ticket: Ticket) -> Sample? {
   if kept.caller() != caller { return none }
 
   @requests.remove(ticket)
+  @signed_in_requests.remove(ticket)
   @endings.remove(ticket)
   @unsaved.push(ticket)
   @callers.at_to_edit(caller).places_taken -= 1
@@ -615,6 +625,7 @@ fn Desk.end_request(edit self, edit tx: Tx, ticket: Ticket, take ending: Notice)
     :guest(_) => row.places_taken -= 1
     :operator(_) => {
       line = protocol.format_notice(ending, @reference.value)
+      @signed_in_requests.remove(ticket)
       @endings.put(ticket, Ending { sample: ending.sample(), caller, line })
     }
   }
@@ -910,8 +921,8 @@ pub spec fn Desk.lists_kept(self, caller: CallerId, list: [Kept]) -> Bool {
   }
 }
 
-// A request is refused only at a quota. Otherwise it gets a new ticket, and a place behind all
-// the others.
+// A request is refused only at a quota, and no guest's request counts toward an operator's.
+// Otherwise it gets a new ticket, and a place behind all the others.
 pub spec fn takes_order(
   before: Desk,
   after: Desk,
@@ -921,7 +932,12 @@ pub spec fn takes_order(
   reply: Ticket?,
 ) -> Bool {
   row = before.callers.get(caller)
-  is_full = before.requests.size() >= 10_000 or (row is some(found) and found.places_taken >= 1000)
+  counted = match caller {
+    :guest(_) => before.requests.size()
+    :operator(_) => before.signed_in_requests.size()
+  }
+
+  is_full = counted >= 10_000 or (row is some(found) and found.places_taken >= 1000)
   ticket = reply else return is_full and identical(after, before)
   sample = Sample { ticket, label, is_urgent }
   not is_full

@@ -127,12 +127,50 @@ test "an operator's ended request takes one of their places, but none of the lab
   expect lab.submit(edit tx, ann, "meal") is none
 
   expect lab.drop(ann, 1001) is not none
+  lab.fill_with_guests()
+  _ = lab.fill_with_operators()
+  expect lab.submit(edit tx, ann, "meal") is none
+}
+
+fn Lab.fill_with_guests(edit self) {
+  var tx = Tx.for_test()
   for _ in 0..10 {
-    guest = lab.add_guest()
-    for _ in 0..1000 { expect lab.submit(edit tx, guest, "meal") is not none }
+    guest = @add_guest()
+    for _ in 0..1000 { expect @submit(edit tx, guest, "meal") is not none }
+  }
+}
+
+// Returns the last of them.
+fn Lab.fill_with_operators(edit self) -> Call {
+  var tx = Tx.for_test(), calls = List<Call>()
+  for i in 0..10 {
+    (call, _) = @sign_in(edit tx, "kiln-{i}")
+    for _ in 0..1000 { expect @submit(edit tx, call, "meal") is not none }
+    calls.push(call)
   }
 
-  expect lab.submit(edit tx, ann, "meal") is none
+  calls[9]
+}
+
+test "operators have 10,000 places that guests can't take, and guests count everyone's" {
+  var lab = Lab(batch: 5, reference: cement), tx = Tx.for_test()
+  has_guests = each(false, true)
+  if has_guests { lab.fill_with_guests() }
+  last = lab.fill_with_operators()
+  (ann, _) = lab.sign_in(edit tx, "ann")
+  guest = lab.add_guest()
+  is_urgent = each(false, true)
+  expect lab.submit(edit tx, ann, "meal", is_urgent) is none
+  expect lab.submit(edit tx, guest, "meal") is none
+
+  expect lab.drop(last, lab.desk.last_ticket) is not none
+  expect (lab.submit(edit tx, guest, "meal") is none) == has_guests
+  expect lab.submit(edit tx, ann, "meal", is_urgent) is not none
+  expect lab.submit(edit tx, ann, "meal", is_urgent) is none
+
+  lab = lab.restarted(cement)
+  (bob, _) = lab.sign_in(edit tx, "bob")
+  expect lab.submit(edit tx, bob, "meal", is_urgent) is none
 }
 
 test "a call that has been replaced can't change anything" {
