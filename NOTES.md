@@ -64,7 +64,7 @@
 - A notice that was on its way when its request was dropped comes before `dropped`.
 - An operator and an analyzer may have the same name. The relay won't start if they share a token.
 - The open requests of a name that has left the tokens are still measured, and count toward the
-  lab's 10,000.
+  lab's 10,000 for every caller.
 - If an analyzer disconnects or is dropped, its held answers are discarded. Those samples and the one
   in progress go back in line, with no `recalled` notice, and that analyzer may get them again.
   Only the last that it was given can be abandoned.
@@ -91,8 +91,10 @@
 - Going back to an earlier reference doesn't bring its charts back. A start that fails on a port
   that's in use changes nothing, and doesn't log `reference changed`.
 - If the folder can't be written while the relay runs, as on a full disk, it exits with code 1 then.
-- Callers needn't sign in, so anyone on the network can fill the lab's 10,000 places, or hold so many
-  connections open that analyzers are told `bye full`.
+- Callers needn't sign in, so anyone on the network can fill the lab for others who haven't, put
+  10,000 samples ahead of an operator's routine one, or hold so many connections open that analyzers
+  and operators are told `bye full`.
+- Up to 20,000 requests may be open, if callers who haven't signed in fill the lab before operators do.
 - A line may be 4096 bytes. A client has 60 seconds to send its first line or finish a later one,
   and is dropped if it reads nothing for that long while the relay is trying to write.
 - Tickets count up across all callers, so an operator can tell how many requests others have made.

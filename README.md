@@ -67,7 +67,7 @@ a reading replies `unable JOB`.
 | An operator may be sent | Meaning |
 |-|-|
 | `queued TICKET LABEL` | The sample is in line. Any number of them, up to the quota, may be open at once |
-| `busy LABEL` | It was refused, since the caller's 1000 places are taken, or 10,000 requests are open in the lab |
+| `busy LABEL` | It was refused, since the caller's 1000 places are taken, or 10,000 requests are open in the lab. For an operator who has signed in, only such operators' requests count toward those |
 | `recalled TICKET LABEL ANALYZER REASON` | Its answer was doubtful, and the sample is back in line unless `abandoned` follows. REASON is a fault and a component, as in `run CaO`, or `no-reading`, or `unable` |
 | `final TICKET LABEL ANALYZER CaO=…` | The answer, which lies between two good checks |
 | `final TICKET LABEL ANALYZER unable` | An analyzer that passed both checks couldn't measure it, and either no other was in service or it had already been recalled as `unable` |
@@ -233,7 +233,8 @@ sign-ins, drops and disconnections.
   relay's own stop doesn't count is only tested.
 - A sample is abandoned only after a try in which it was alone in its batch. But up to two earlier
   tries may have counted against it when a bad sample in the same batch was to blame.
-- A request is refused only at a quota. The count behind a caller's quota is only tested.
+- A request is refused only at a quota, and the requests of callers who haven't signed in never count
+  toward an operator's. The count behind a caller's 1000 places is only tested.
 
 **Proved of urgent samples**
 - While an urgent sample waits for its first try, the only samples that are handed out are it and

@@ -383,11 +383,13 @@ fn remove_requests(edit requests: Table<Ticket, Request>, caller: CallerId) {
   }
 }
 
-// Returns none if the caller or the lab has no place left.
+// Returns none if the caller or the lab has no place left. Anyone can be a guest, so guests'
+// requests take no place from an operator.
 pub fn Desk.submit(edit self, caller: CallerId, label: Word, is_urgent: Bool) -> Ticket? {
   claim takes_order(old self, self, caller, label, is_urgent, result)
 
-  if @requests.size() >= max_open_requests { return none }
+  open = if caller is :operator(_) { @signed_in_requests.size() } else { @requests.size() }
+  if open >= max_open_requests { return none }
   if @callers.at(caller).places_taken >= places_per_caller { return none }
 
   @callers.at_to_edit(caller).places_taken += 1
