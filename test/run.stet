@@ -1,7 +1,8 @@
 // Runs the built relay on real sockets at its largest: a full lab of 10,000 requests, the largest
 // batch, and the longest names and readings. First one analyzer drifts, and two others take over.
 // Then an analyzer works alone, and one sample spoils it at every try. Next the lab is filled by
-// operators who sign in, and its work outlasts a kill and a stop. Last, half of it is urgent.
+// operators who sign in, and its work outlasts a kill and a stop. Then half of it is urgent. Last,
+// guests and operators each fill it at once, and an analyzer jams on a whole batch.
 import exec
 import io
 import net
@@ -147,12 +148,13 @@ fn fill_lab(
   port: net.Port,
   signs_in: Bool = false,
   urgent_from: Int = operator_count,
+  first_label: Int = lowest_label,
 ) -> List<Operator> {
   var operators = List.filled_by(operator_count, _ => Operator { connection: dial(port) })
   for i, edit operator in operators {
     if signs_in { _ = operator.sign_in(port, kiln: i, kept: 0) }
     verb = if i >= urgent_from { "urgent" } else { "measure" }
-    operator.submit_all(first_label: lowest_label + i * requests_each, verb: verb)
+    operator.submit_all(first_label: first_label + i * requests_each, verb: verb)
     expect_busy(edit operator.connection)
   }
 
@@ -275,6 +277,54 @@ fn put_urgent_samples_first(port: net.Port) {
   )
 }
 
+// Dials in and passes three checks, so that its next job is a sample.
+fn qualify(port: net.Port, name: Str) -> listener.Connection {
+  var connection = dial(port)
+  connection.send("analyzer secret-token-of-{name}\n")
+  _ = next_line(edit connection)
+  for job in 1..=3 {
+    expect_line(edit connection, "measure {job} ref")
+    connection.send("result {job} {reading(certified)}\n")
+  }
+
+  connection
+}
+
+fn expect_line(edit connection: listener.Connection, expected: Str) {
+  line = next_line(edit connection)
+  if line != expected { panic("{line} came in place of {expected}") }
+}
+
+// xrf-2 is busy with the first guest's first sample, and xrf-1 jams on a batch of those that
+// follow.
+fn jam_in_twice_full_lab(port: net.Port) {
+  server = start_relay(port, ["--data", "twice-full"])
+  var guests = fill_lab(port)
+  _ = fill_lab(port, signs_in: true, first_label: lowest_label + operator_count * requests_each)
+
+  requests = requests_of(0) + requests_of(1)
+  var sound = qualify(port, "xrf-2")
+  expect_line(edit sound, "measure 4 {requests[0].1} 1")
+
+  var jammed = qualify(port, "xrf-1")
+  for i, (ticket, label) in requests[1..=batch] {
+    expect_line(edit jammed, "measure {i + 4} {label} {ticket}")
+    jammed.send("unable {i + 4}\n")
+  }
+
+  expect_line(edit jammed, "measure {batch + 4} ref")
+  jammed.send("result {batch + 4} {reading(certified)}\n")
+  jammed.flush()
+  for (ticket, label) in requests[1..=batch] {
+    edit guest = guests[(ticket - 1) / requests_each]
+    expect_line(edit guest.connection, "recalled {ticket} {label} xrf-1 unable")
+  }
+
+  sound.send("result 4 {reading(true_amount(requests[0].1))}\n")
+  expect_line(edit sound, "measure 5 {requests[1].1} 2")
+  stop_relay(server)
+}
+
 fn main() {
   port = settings.port("PORT") else panic("PORT isn't set")
   write_reference()
@@ -282,4 +332,5 @@ fn main() {
   abandon_bad_sample(port)
   keep_work_through_restarts(port)
   put_urgent_samples_first(port)
+  jam_in_twice_full_lab(port)
 }
