@@ -1,11 +1,7 @@
 # Notes
 
 ## Open questions about the spec
-- **Should an urgent sample stay ahead however often it comes back?** Not quite, since that clashes
-  with rule 7. Two urgent samples that hang both of two analyzers can be tried for ever, and no
-  routine sample would be answered. So once three tries have counted against an urgent sample and
-  it's still in line, it waits its turn like a routine one at the analyzers that those were on. It's
-  still ahead at any other.
+None.
 
 ## Rules that must always hold
 1. I never get an answer as final unless its analyzer passed a check before it and a check after it.
@@ -40,9 +36,11 @@
 - Routine samples go first come, first served. One that comes back, by a recall or a disconnection,
   keeps its place the first time. After that it goes behind those that were waiting when it was last
   handed out.
-- An urgent sample that comes back is still urgent, and still ahead of later urgent ones, except as
-  the open question says. While it waits for another analyzer under rule 5, the one that it was
-  recalled from goes on with other samples, even routine ones.
+- An urgent sample that comes back is still urgent, and still ahead of later urgent ones, except at
+  the analyzers where tries have counted against it, once three have. That exception keeps rule 7,
+  since two urgent samples that hang both of two analyzers can be tried for ever.
+- While an urgent sample waits for another analyzer under rule 5, the one that it was recalled from
+  goes on with other samples, even routine ones.
 - If a sample has come back twice, an analyzer's held answers get their closing check before it's
   given that sample, even an urgent one.
 - Nothing but the usual quotas limits urgent samples, so routine ones wait as long as those keep

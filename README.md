@@ -132,7 +132,8 @@ stop, a kill or a power cut:
 
 The relay says why and exits with code 1 if the folder is another running relay's, is damaged, or
 can't be read or written. One kind of damage can't be told from a write that a crash cut short: if
-the log's last changes are spoiled or cut off after a kill, the relay starts without them.
+the log's last changes are spoiled or cut off after a kill, the relay starts without them. A copy of
+a running relay's folder may be cut off like that, so stop the relay before you copy its folder.
 
 A folder from an earlier relay still works, and if that had no urgent requests, its requests are
 routine. But once this relay has saved any request there, an earlier one may refuse the folder.
@@ -184,9 +185,10 @@ one rule for giving up:
   against it.
 
 The rule has limits. A good sample can be abandoned, if its analyzers fail or drop out three times
-and no other is in service. And a bad one can be tried many more than three times, even without end:
-while other samples follow it in its batch and take the blame, or while it's kept for an analyzer
-that never gets it.
+and no other is in service. So one faulty analyzer can get the whole line abandoned while no other is
+in service. And a bad sample can be tried many more than three times, even without end: while other
+samples follow it in its batch and take the blame, or while it's kept for an analyzer that never
+gets it.
 
 ## What's proved, and what's tested
 The proofs cover any number of operators and analyzers, and any order of requests, jobs, replies,
