@@ -92,7 +92,8 @@ None.
 - Callers needn't sign in, so anyone on the network can fill the lab for others who haven't, put
   10,000 samples ahead of an operator's routine one, or hold so many connections open that analyzers
   and operators are told `bye full`.
-- Up to 20,000 requests may be open, if callers who haven't signed in fill the lab before operators do.
+- Up to 20,000 requests may be open, if callers who haven't signed in fill the lab before operators
+  do.
 - A line may be 4096 bytes. A client has 60 seconds to send its first line or finish a later one,
   and is dropped if it reads nothing for that long while the relay is trying to write.
 - Tickets count up across all callers, so an operator can tell how many requests others have made.

@@ -57,8 +57,8 @@ measure 5 ref-cement
 > result 5 CaO=64.18 SiO2=20.55 Al2O3=5.11 Fe2O3=3.07
 ```
 
-A real sample's job is `measure JOB LABEL TICKET`, so mark each cup with its ticket. A check's job has
-no ticket. Two requests may have the same label, and a sample may have the reference's name.
+A real sample's job is `measure JOB LABEL TICKET`, so mark each cup with its ticket. A check's job
+has no ticket. Two requests may have the same label, and a sample may have the reference's name.
 
 A label is 1 to 64 printable ASCII characters, with no space or `=`. A result gives each of the
 reference's components once, within ±1,000,000 and to at most six places. An analyzer that can't get
@@ -126,8 +126,9 @@ stop, a kill or a power cut:
   that nothing counts against any sample.
 - The reference's components may be reordered, and each keeps its own readings. New lines, and the
   choice of which fault to report, follow the new order.
-- If the reference differs from the folder's in any other way, every analyzer starts as new, and that
-  start logs `reference changed`. Either way, requests are kept, and endings stay word for word.
+- If the reference differs from the folder's in any other way, every analyzer starts as new, and
+  that start logs `reference changed`. Either way, requests are kept, and endings stay word for
+  word.
 - A name that has left the tokens keeps its chart or its requests.
 
 The relay says why and exits with code 1 if the folder is another running relay's, is damaged, or
@@ -165,11 +166,11 @@ connection. It may be busy or idle.
 A recalled sample waits for another analyzer, as long as one is in service. It goes back to the
 analyzer that it was last recalled from only when that one is in service and no other is.
 
-When a passing check would make an `unable` final while another analyzer is in service, the sample is
-recalled instead, with the reason `unable`. That happens once at most to a request, and that try
+When a passing check would make an `unable` final while another analyzer is in service, the sample
+is recalled instead, with the reason `unable`. That happens once at most to a request, and that try
 doesn't count against it. In all else it's like any recalled sample. The batch's other answers are
-final as usual, and the notices come in the batch's order. This has a limit: a jammed analyzer that's
-the only one in service still ends every sample that it's given.
+final as usual, and the notices come in the batch's order. This has a limit: a jammed analyzer
+that's the only one in service still ends every sample that it's given.
 
 Nobody can know whether a sample or its analyzer is to blame when it comes back, so the relay has
 one rule for giving up:
@@ -185,10 +186,10 @@ one rule for giving up:
   against it.
 
 The rule has limits. A good sample can be abandoned, if its analyzers fail or drop out three times
-and no other is in service. So one faulty analyzer can get the whole line abandoned while no other is
-in service. And a bad sample can be tried many more than three times, even without end: while other
-samples follow it in its batch and take the blame, or while it's kept for an analyzer that never
-gets it.
+and no other is in service. So one faulty analyzer can get the whole line abandoned while no other
+is in service. And a bad sample can be tried many more than three times, even without end: while
+other samples follow it in its batch and take the blame, or while it's kept for an analyzer that
+never gets it.
 
 ## What's proved, and what's tested
 The proofs cover any number of operators and analyzers, and any order of requests, jobs, replies,
@@ -235,8 +236,8 @@ sign-ins, drops and disconnections.
   relay's own stop doesn't count is only tested.
 - A sample is abandoned only after a try in which it was alone in its batch. But up to two earlier
   tries may have counted against it when a bad sample in the same batch was to blame.
-- A request is refused only at a quota, and the requests of callers who haven't signed in never count
-  toward an operator's. The count behind a caller's 1000 places is only tested.
+- A request is refused only at a quota, and the requests of callers who haven't signed in never
+  count toward an operator's. The count behind a caller's 1000 places is only tested.
 
 **Proved of urgent samples**
 - While an urgent sample waits for its first try, the only samples that are handed out are it and

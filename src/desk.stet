@@ -562,9 +562,20 @@ pub fn Desk.release_all(
     invariant keeps_requests(old self, self) and marks_changes(old self, self)
     invariant @last_ticket == old @last_ticket
 
+    prove every earlier in finals[..done] {
+      earlier.answer.sample.ticket != final.answer.sample.ticket
+    }
+
     prove @request(final.answer.sample.ticket) == (old self).request(final.answer.sample.ticket)
     prove finals[..done + 1] == finals[..done] + [final]
+    prove is_doubted(self, final, is_alone) == is_doubted(old self, final, is_alone)
     @release(edit tx, final, analyzer_name, is_alone)
+    prove @request(final.answer.sample.ticket)
+      == if is_doubted(old self, final, is_alone) {
+        back_in_line((old self).request(final.answer.sample.ticket), analyzer_name, :unable)
+      } else {
+        none
+      }
   }
 }
 
@@ -784,9 +795,8 @@ pub spec fn are_released(
   analyzer_name: Word,
   is_alone: Bool,
 ) -> Bool {
-  samples = finals.map(final => final.answer.sample)
   has_requests = every ticket: Ticket {
-    if not has_ticket(samples, ticket) {
+    if every final in finals { final.answer.sample.ticket != ticket } {
       after.request(ticket) == before.request(ticket)
     } else if any final in finals {
       final.answer.sample.ticket == ticket and is_doubted(before, final, is_alone)

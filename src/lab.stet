@@ -572,7 +572,7 @@ pub fn Lab.finish_job(edit self, edit tx: Tx, session: Session, outcome: Outcome
     :passed(released) => {
       @desk.release_all(edit tx, released, name, is_alone: others_in_service.is_empty())
 
-      // Such a sample may be back in line.
+      // An `unable` may have put its sample back in line.
       if released.any(final => final.answer.outcome is :unable) { tx.wake_all(work_changed) }
     }
     :failed(failure, recalled) => {
