@@ -27,8 +27,7 @@ sound analyzer's readings.
 | `--analysis-timeout` | 10m | How long an analyzer may take over one job before it's dropped |
 
 Failed checks, recoveries, abandoned samples and those recalled as `unable` are logged to standard
-error. Nothing is encrypted, and callers needn't sign in, so keep the relay on the plant's own
-network.
+error.
 
 ## The protocol
 Both sides send lines of text to the same port, so `nc 127.0.0.1 7400` can play either. Below, `>`
@@ -132,15 +131,13 @@ stop, a kill or a power cut:
 - A name that has left the tokens keeps its chart or its requests.
 
 The relay says why and exits with code 1 if the folder is another running relay's, is damaged, or
-can't be read or written. One kind of damage can't be told from a write that a crash cut short: if
-the log's last changes are spoiled or cut off after a kill, the relay starts without them. A copy of
-a running relay's folder may be cut off like that, so stop the relay before you copy its folder.
+can't be read or written. It also does so later, if a change can't be written, as on a full disk.
 
 A folder from an earlier relay still works, and if that had no urgent requests, its requests are
-routine. But once this relay has saved any request there, an earlier one may refuse the folder.
+routine.
 
 The folder holds no token. Its log is rewritten at each start, and whenever it has grown by 64 KB or
-has doubled, whichever is more. So the space of dropped requests may take a while to come back.
+has doubled, whichever is more.
 
 ## What fails a check
 These are the Westgard rules, without the range rule. They apply to each component of one analyzer's
@@ -163,14 +160,17 @@ A new or failed analyzer gets only the reference until it has passed three check
 An analyzer is *in service* if it's connected and its last three checks passed, the latest on this
 connection. It may be busy or idle.
 
+Routine samples go first come, first served. One that comes back keeps its place in line the first
+time, and after that it goes to the back. Once any sample has come back twice, even an urgent one,
+an analyzer's held answers get their closing check before it's given that sample.
+
 A recalled sample waits for another analyzer, as long as one is in service. It goes back to the
 analyzer that it was last recalled from only when that one is in service and no other is.
 
 When a passing check would make an `unable` final while another analyzer is in service, the sample
 is recalled instead, with the reason `unable`. That happens once at most to a request, and that try
 doesn't count against it. In all else it's like any recalled sample. The batch's other answers are
-final as usual, and the notices come in the batch's order. This has a limit: a jammed analyzer
-that's the only one in service still ends every sample that it's given.
+final as usual, and the notices come in the batch's order.
 
 Nobody can know whether a sample or its analyzer is to blame when it comes back, so the relay has
 one rule for giving up:
@@ -185,11 +185,51 @@ one rule for giving up:
   the request, as a `final` does. Asking again for the same label is a new request, with nothing
   against it.
 
-The rule has limits. A good sample can be abandoned, if its analyzers fail or drop out three times
-and no other is in service. So one faulty analyzer can get the whole line abandoned while no other
-is in service. And a bad sample can be tried many more than three times, even without end: while
-other samples follow it in its batch and take the blame, or while it's kept for an analyzer that
-never gets it.
+## Known limits
+**Strangers**
+- Nothing is encrypted, and callers needn't sign in, so keep the relay on the plant's own network.
+  Anyone there can fill the lab for others who haven't signed in, put 10,000 samples ahead of an
+  operator's routine one, or hold so many connections open that analyzers and operators are told
+  `bye full`.
+- Up to 20,000 requests may be open, if callers who haven't signed in fill the lab before operators
+  do.
+- Tickets count up across all callers, so an operator can tell how many requests others have made.
+
+**Poor analyzers**
+- There's no range rule, so an analyzer that swings between 2.9 sd high and 2.9 sd low passes every
+  check. On the other hand, with four components, a sound analyzer fails about 3 checks in 100 by
+  chance.
+- A jammed analyzer that's the only one in service ends every sample that it's given as `unable`.
+- A good sample can be abandoned, if its analyzers fail or drop out three times and no other is in
+  service. So one faulty analyzer can get the whole line abandoned while no other is in service, and
+  so can two machines that share a token and keep taking over from each other.
+
+**Bad samples**
+- The last sample in a batch takes the blame for a bad one before it, so up to two of the tries that
+  count against a good sample may be another's fault. An urgent sample is always the last.
+- A routine sample that has come back twice begins a batch, but doesn't have it to itself. So a good
+  one is recalled for as long as a fresh bad one follows it each time, and a bad one is tried again
+  for as long as others follow it and take the blame.
+- Two samples that hang both of two analyzers can be tried for ever, each kept for the analyzer
+  that's busy with the other. Their callers are told nothing, but other samples are still answered.
+
+**Urgent samples**
+- Nothing but the usual quotas limits urgent samples, so routine ones wait as long as those keep
+  coming.
+- While a recalled urgent sample waits for another analyzer, the one that it was recalled from goes
+  on with other samples, even routine ones. After three tries against it, it may wait behind them
+  all.
+
+**Restarts**
+- Without `--data`, a restart forgets everything. Tickets start again from 1, so a cup that's left
+  from an earlier run can have the same ticket as a new one. Every analyzer has to pass three checks,
+  but one that had failed for a small steady bias is then back in service, and its answers are
+  released, until the run builds up again.
+- One kind of damage to the folder can't be told from a write that a crash cut short. If the log's
+  last changes are spoiled or cut off after a kill, the relay starts without them. A copy of a
+  running relay's folder may be cut off like that, so stop the relay before you copy its folder.
+- Once this relay has saved any request in a folder, an earlier relay may refuse that folder.
+- The disk space of dropped requests comes back only when the log is next rewritten.
 
 ## What's proved, and what's tested
 The proofs cover any number of operators and analyzers, and any order of requests, jobs, replies,
@@ -290,7 +330,7 @@ amount for each component on the chart, is checked at run time.
 - What an operator is sent doesn't depend on another's labels or readings, or on a held or recalled
   reading.
 - What anyone was told outlasts a stop, a kill, a power cut or a failing disk. A damaged folder is
-  refused, except as "Restarting" says, and the folder's size follows what's kept.
+  refused, except as "Known limits" says, and the folder's size follows what's kept.
 - A request is still urgent after a restart, and folders from earlier relays still open.
 - Tokens, options, timers and shutdown.
 

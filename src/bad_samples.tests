@@ -137,7 +137,7 @@ test "every request comes to an end, once there's only one bad sample or one ana
   var run = Run(effects, each(all_routine, urgency), batch, paces, wakes: true)
   run.play_until(now => now.open == 0)
 
-  // Bad samples can each be kept for an analyzer that another keeps busy. See NOTES.md.
+  // Bad samples can each be kept for an analyzer that another keeps busy. See README.md.
   if run.open > 1 {
     run.keep_one_analyzer()
     run.play_until(now => now.open == 0)

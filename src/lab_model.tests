@@ -1,4 +1,4 @@
-// Runs generated days in the lab beside a model that's written from the rules in NOTES.md.
+// Runs generated days in the lab beside a model that's written from README.md and NOTES.md.
 import shared_state { Tx }
 import ./analyzer { Job, Outcome }
 import ./chart_model { Streaks, Stretch }

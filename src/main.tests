@@ -630,7 +630,7 @@ test "an abandoned request frees a place in its caller's quota" {
   })
 }
 
-// NOTES.md gives this as a known limit.
+// README.md gives this as a known limit.
 test "two bad samples can each be kept for the analyzer that's busy with the other" {
   with_example_relay(() => {
     var first = dial_in("xrf-1", checks: 3)
