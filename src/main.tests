@@ -1,6 +1,5 @@
 // These tests run the real main on a simulated network and clock.
 import codec
-import json
 import tasks
 import server/scenarios {
   checkpoint, close, count_files_containing, kill, power_loss, read_file_bytes, remove_file,
@@ -9,7 +8,11 @@ import server/scenarios {
 }
 
 import ./fixtures { reference_json }
-import ./reference { Reference }
+import ./scenes/bench { Bench, dial_in, hold_answer }
+import ./scenes/helpers {
+  Stop, ask_for_routine, call_again, call_in, certified, example_reference, finals_from, logged,
+  raw_mix, receive, restart, send, send_many, too_high, with_lime, write_reversed,
+}
 
 with scenarios
 
@@ -24,13 +27,6 @@ const far_off = "CaO=68 SiO2=21"
 fn with_relay(scene: fn()) {
   scenarios.run(main, settings: usual_settings, files: [("reference.json", reference_json)], scene)
 }
-
-// Sends text on the named connection, which stays open, and returns what arrives within a second.
-fn send(connection: Str, text: Str) -> Text {
-  write_bytes(connection, text, 1s).bytes().utf8_lossy()
-}
-
-fn receive(connection: Str) -> Text { send(connection, "") }
 
 fn sign_in(connection: Str, name: Str) {
   expect send(connection, "analyzer secret-token-of-{name}\n")
@@ -346,7 +342,7 @@ test "the log tells the lab which analyzer needs attention" {
     _ = send("xrf-1", "result 5 {far_off}\n")
     close("xrf-1")
     wait(1s)
-    expect server_log(0).filter(line => line.contains("xrf-1")) == [
+    expect logged("xrf-1") == [
       `"xrf-1" connected`,
       `"xrf-1" is in service`,
       `"xrf-1" failed a check: "large-error CaO", 1 recalled`,
@@ -358,10 +354,6 @@ test "the log tells the lab which analyzer needs attention" {
 // ## Samples that come back
 
 // These scenes use the example's reference sample, and the default batch.
-const example_reference: Str = embed "../reference.json"
-const certified = "CaO=64.2 SiO2=20.6 Al2O3=5.1 Fe2O3=3.05"
-const too_high = "CaO=64.6 SiO2=20.6 Al2O3=5.1 Fe2O3=3.05"
-const raw_mix = "CaO=43.1 SiO2=13.9 Al2O3=3.4 Fe2O3=2.1"
 
 const operator_tokens =
   "OPERATOR_TOKENS=kiln-1:secret-token-of-kiln-1,kiln-2:secret-token-of-kiln-2"
@@ -379,55 +371,12 @@ fn run_example(options: [Text], scene: fn()) {
   scenarios.run(main, settings: settings, files: [("reference.json", example_reference)], scene)
 }
 
-// An analyzer's end of its connection, with the line of the job that it hasn't answered yet.
-type Bench { name: Text, job: Text? = none }
-
-// Dials in, and passes this many checks.
-fn dial_in(name: Str, checks: Int) -> Bench {
-  var bench = Bench { name }
-  bench.say("analyzer secret-token-of-{name}\n")
-  bench.pass(checks)
-  bench
-}
-
-fn Bench.say(edit self, text: Str) {
-  for line in send(@name, text).lines() {
-    if line.starts_with("measure ") { @job = line }
-  }
-}
-
-// The label of the sample that it has been asked to measure.
-fn Bench.given(edit self) -> Text? {
-  if @job is none { @say("") }
-  @job.map(job => Text(job.words().list()[2]))
-}
-
-fn Bench.reply(edit self, label: Str, reading: Str) {
-  expect @given() == label
-  @say("result {@take_job_number()} {reading}\n")
-}
-
-fn Bench.take_job_number(edit self) -> Text {
-  job = @job.take() else panic("it has a job")
-  job.words().list()[1]
-}
-
-fn Bench.pass(edit self, checks: Int) {
-  for _ in 0..checks { @reply("ref-cement", certified) }
-}
-
-// Ends its connection, and passes this many checks on a new one.
-fn Bench.redial(edit self, checks: Int) {
-  close(@name)
-  self = dial_in(@name, checks)
-}
-
 test "in a lab with one analyzer, a recalled sample goes back to it once it has recovered" {
   with_example_relay(() => {
     var first = dial_in("xrf-1", checks: 3)
     _ = send("ann", "measure meal\n")
     first.reply("meal", too_high)
-    first.reply("ref-cement", too_high)
+    first.reply("check", too_high)
     expect receive("ann") == "recalled 1 meal xrf-1 large-error CaO\n"
     expect first.given() is none
 
@@ -447,7 +396,7 @@ fn recall_beside_busy_analyzer() -> (Bench, Bench) {
   var second = dial_in("xrf-2", checks: 3)
   _ = send("ann", "measure dust\n")
   first.reply("meal", too_high)
-  first.reply("ref-cement", too_high)
+  first.reply("check", too_high)
   first.redial(checks: 3)
   expect receive("ann") == "recalled 1 meal xrf-1 large-error CaO\n"
   expect first.given() is none and second.given() == "dust"
@@ -483,9 +432,9 @@ test "a recalled sample goes back at once when the other leaves service with no 
     var first = dial_in("xrf-1", checks: 3)
     _ = send("ann", "measure meal\n")
     first.reply("meal", too_high)
-    first.reply("ref-cement", too_high)
+    first.reply("check", too_high)
     first.redial(checks: 3)
-    expect first.given() is none and second.given() == "ref-cement"
+    expect first.given() is none and second.given() == "check"
 
     (connection, line) = each(
       ("xrf-2", "result 4 {too_high}"),
@@ -502,18 +451,18 @@ test "a sample that hangs the analyzer is abandoned at its third try" {
   with_example_relay(() => {
     _ = send("ann", "measure meal\nmeasure lump\nmeasure dust\n")
     var first = dial_in("xrf-1", checks: 3)
-    for jobs in ["meal", "meal", "dust ref-cement meal ref-cement"] {
+    for jobs in ["meal", "meal", "dust check meal check"] {
       for label in jobs.words() { first.reply(label, certified) }
       expect first.given() == "lump"
       wait(10m)
-      expect receive("xrf-1") == "bye timeout\n"
+      expect first.listen() == "bye timeout\n"
       first.redial(checks: 1)
     }
 
     expect receive("ann").lines()
       == ["final 3 dust xrf-1 {certified}", "final 1 meal xrf-1 {certified}", "abandoned 2 lump"]
     expect first.given() is none
-    expect server_log(0).filter(line => line.contains("abandoned")) == ["abandoned 2 lump"]
+    expect logged("abandoned") == ["abandoned 2 lump"]
   })
 }
 
@@ -524,12 +473,12 @@ test "a sample that spoils the next check is abandoned, and those that took its 
     for jobs in [
       "meal lump dust",
       "meal lump dust",
-      "meal ref-cement lump",
-      "dust ref-cement lump",
+      "meal check lump",
+      "dust check lump",
       "lump",
     ] {
       for label in jobs.words() { first.reply(label, certified) }
-      first.reply("ref-cement", too_high)
+      first.reply("check", too_high)
       wait(5m)
       first.pass(3)
     }
@@ -594,7 +543,7 @@ test "a try counts once, however it ends" {
       expect first.given() == "lump"
       if ending.ends_with("check") { first.reply("lump", raw_mix) }
       if ending == "garbled the check" {
-        first.reply("ref-cement", "CaO=NaN")
+        first.reply("check", "CaO=NaN")
         first.redial(checks: 3)
         expect receive("ann") == "recalled 1 lump xrf-1 no-reading\n{told}"
         continue
@@ -658,10 +607,7 @@ test "if a third try counts just as the other analyzer hangs up, the request end
     for _ in 0..2 { first.redial(checks: 1) }
     first.reply("lump", raw_mix)
     _ = dial_in("xrf-2", checks: 3)
-    simulate(
-      only: [],
-      () => tasks.all(() => first.reply("ref-cement", too_high), () => close("xrf-2")),
-    )
+    simulate(only: [], () => tasks.all(() => first.reply("check", too_high), () => close("xrf-2")))
 
     // If xrf-2 was still in service, and hadn't been given it yet, the sample is still in line.
     var told = receive("ann")
@@ -688,18 +634,6 @@ test "two analyzers don't pass a bad sample to and fro while a third stands idle
 
 // ## Operators who sign in
 
-// Signs in on a connection of that name. Returns the list that follows the welcome.
-fn call_in(name: Str) -> List<Text> {
-  lines = send(name, "operator secret-token-of-{name}\n").lines()
-  expect lines.first() == "welcome {name} {lines.size - 1}"
-  lines[1..].map(line => Text(line))
-}
-
-fn call_again(name: Str) -> List<Text> {
-  close(name)
-  call_in(name)
-}
-
 test "an operator's requests carry on through a hang-up, and are kept after they end" {
   with_either_relay(() => {
     expect call_in("kiln-1") == []
@@ -707,7 +641,7 @@ test "an operator's requests carry on through a hang-up, and are kept after they
     close("kiln-1")
 
     var first = dial_in("xrf-1", checks: 3)
-    for label in ["meal", "dust", "ref-cement"] { first.reply(label, too_high) }
+    for label in ["meal", "dust", "check"] { first.reply(label, too_high) }
     expect call_in("kiln-1") == ["queued 1 meal", "queued 2 dust"]
     expect receive("kiln-1") == ""
     close("kiln-1")
@@ -762,7 +696,7 @@ test "nobody else can drop a request, or tell that it's there" {
     has_ended = each(false, true)
     if has_ended {
       var first = dial_in("xrf-1", checks: 3)
-      for label in ["meal", "dust", "ref-cement"] { first.reply(label, certified) }
+      for label in ["meal", "dust", "check"] { first.reply(label, certified) }
     }
 
     expect call_in("kiln-2") == []
@@ -785,18 +719,9 @@ test "a dropped request is given up, whether it's waiting or being measured" {
     expect first.given() == "lump"
     expect send("kiln-1", "drop 2\ndrop 3\n") == "dropped 2 lump\ndropped 3 dust\n"
     first.reply("lump", raw_mix)
-    first.reply("ref-cement", too_high)
+    first.reply("check", too_high)
     expect receive("kiln-1") == "recalled 1 meal xrf-1 large-error CaO\n"
   })
-}
-
-// xrf-1 has answered kiln-1's `meal`, and has been asked for the closing check.
-fn hold_answer() -> Bench {
-  _ = call_in("kiln-1")
-  _ = send("kiln-1", "measure meal\n")
-  var first = dial_in("xrf-1", checks: 3)
-  first.reply("meal", raw_mix)
-  first
 }
 
 test "if a request is dropped just as it ends, nothing follows `dropped`" {
@@ -841,25 +766,13 @@ test "without OPERATOR_TOKENS, no operator can sign in" {
 
 // ## Restarting
 
-type Stop = sigterm | kill | power_loss
-
-fn restart(stop: Stop) {
-  match stop {
-    :sigterm => send_sigterm()
-    :kill => kill()
-    :power_loss => power_loss()
-  }
-
-  start([])
-}
-
 test "a restart keeps operators' requests and the last ticket, and no answer that was held" {
   with_saving_relay(() => {
     var first = hold_answer()
     first.pass(1)
     expect send("kiln-1", "measure dust\n").ends_with("queued 2 dust\n")
     first.reply("dust", too_high)
-    expect first.given() == "ref-cement"
+    expect first.given() == "check"
     expect send("guest", "measure slag\n") == "queued 3 slag\n"
 
     restart(each(Stop.all))
@@ -875,11 +788,11 @@ test "a restart keeps operators' requests and the last ticket, and no answer tha
 
 test "a restart keeps an analyzer's chart and its count of passes" {
   with_saving_relay(() => {
-    a_little_high = certified.replace("CaO=64.2", "CaO=64.25")
+    a_little_high = with_lime("64.25")
     var first = dial_in("xrf-1", checks: 0)
     for done in 0..9 {
       if done >= 3 { first.redial(checks: 0) }
-      first.reply("ref-cement", a_little_high)
+      first.reply("check", a_little_high)
     }
 
     stop = each(Stop.all)
@@ -887,14 +800,14 @@ test "a restart keeps an analyzer's chart and its count of passes" {
     _ = call_in("kiln-1")
     _ = send("kiln-1", "measure meal\n")
     first.redial(checks: 0)
-    first.reply("ref-cement", a_little_high)
+    first.reply("check", a_little_high)
     expect first.given() is none
     expect server_log(0).has(`"xrf-1" failed a check: "run CaO", 0 recalled`)
 
     // Nobody has been told of that failure.
     if each(false, true) { restart(stop) }
     first.redial(checks: 2)
-    expect first.given() == "ref-cement"
+    expect first.given() == "check"
     restart(:kill)
     first.redial(checks: 1)
     expect first.given() == "meal"
@@ -952,7 +865,7 @@ test "a new reference keeps requests and endings, and a second relay can't use t
     expect refusal_to_start().contains("can't use the data folder")
 
     first.redial(checks: 0)
-    for label in ["ref-cement", "ref-cement", "ref-cement", "dust", "ref-cement"] {
+    for label in ["check", "check", "check", "dust", "check"] {
       first.reply(label, "CaO=64.2 MgO=2")
     }
 
@@ -1000,12 +913,7 @@ test "an operator's quota is the same after a restart" {
   set_time_limit(120s)
   with_saving_relay(() => {
     _ = call_in("kiln-1")
-    _ = write_bytes_until(
-      "kiln-1",
-      "measure meal\n".repeat(1000),
-      1m,
-      reply => reply.contains("1000"),
-    )
+    send_many("kiln-1", "measure meal\n".repeat(1000), last: "queued 1000 meal\n")
     var first = dial_in("xrf-1", checks: 3)
     while first.given() is some(label) { first.reply(label, certified) }
     finals = receive("kiln-1").lines().map(line => Text(line))
@@ -1100,18 +1008,6 @@ test "whatever fails, all that an operator was told still holds" {
 
 // ## Urgent samples
 
-// Answers these jobs in turn. Each is a sample's label, or `check`.
-fn Bench.work(edit self, jobs: Str) {
-  for job in jobs.words() {
-    if job == "check" { @pass(1) } else { @reply(job, raw_mix) }
-  }
-}
-
-// The `final` lines of requests that `Bench.work` answered. Each is given as a ticket and a label.
-fn finals_from(name: Str, requests: [Str]) -> Text {
-  requests.map(request => "final {request} {name} {raw_mix}\n").join("")
-}
-
 test "an urgent request needs a sign-in and one label" {
   with_either_relay(() => {
     expect send("stranger", "urgent upset\n") == "bye bad-line\n"
@@ -1134,15 +1030,6 @@ test "an urgent answer gets its closing check at once" {
     first.work("check")
     expect receive("kiln-1") == finals_from("xrf-1", ["1 upset"]) and first.given() == "meal"
   })
-}
-
-// Asks for the routine samples `r1`, `r2` and so on, as kiln-1's first requests.
-fn ask_for_routine(count: Int) {
-  expect call_in("kiln-1") == []
-  last = "queued {count} r{count}\n"
-  lines = List.filled_by(count, i => "measure r{i + 1}\n").join("")
-  told = write_bytes_until("kiln-1", lines, 1m, reply => reply.contains(last))
-  expect told.bytes().ends_with(last)
 }
 
 test "an urgent sample goes ahead of the routine ones, and has its final before they're measured" {
@@ -1190,8 +1077,8 @@ test "urgent samples go in the order that they were asked for, each with its own
     expect send("kiln-2", "urgent u1\n") == "queued 2 u1\n"
     expect send("kiln-1", "urgent u2\n") == "queued 3 u2\n"
     var first = dial_in("xrf-1", checks: 3)
-    expect first.job.take() == "measure 4 u1 2"
-    first.say("unable 4\n")
+    expect first.heard == "measure 4 u1 2\n"
+    first.jam_on("u1")
     first.work("check u2 check meal check")
     expect receive("kiln-2") == "final 2 u1 xrf-1 unable\n" and first.given() is none
   })
@@ -1203,7 +1090,7 @@ test "a recalled urgent sample is still urgent" {
     _ = send("kiln-1", "measure meal\nurgent upset\n")
     var first = dial_in("xrf-1", checks: 3)
     first.work("upset")
-    first.reply("ref-cement", too_high)
+    first.reply("check", too_high)
     expect receive("kiln-1") == "recalled 2 upset xrf-1 large-error CaO\n"
 
     var second = dial_in("xrf-2", checks: 3)
@@ -1354,16 +1241,16 @@ test "samples with the same label, or the reference's, are told apart by their t
     expect send("kiln-1", "measure ref-cement\n") == "queued 4 ref-cement\n"
 
     var first = dial_in("xrf-1", checks: 3)
-    for (job, reading) in [
-      ("measure 4 meal 2", reading_of_cup(2)),
-      ("measure 5 ref-cement", Text(certified)),
-      ("measure 6 meal 1", reading_of_cup(1)),
-      ("measure 7 meal 3", reading_of_cup(3)),
-      ("measure 8 ref-cement 4", reading_of_cup(4)),
-      ("measure 9 ref-cement", Text(certified)),
+    for (line, job, reading) in [
+      ("measure 4 meal 2", "meal", reading_of_cup(2)),
+      ("measure 5 ref-cement", "check", Text(certified)),
+      ("measure 6 meal 1", "meal", reading_of_cup(1)),
+      ("measure 7 meal 3", "meal", reading_of_cup(3)),
+      ("measure 8 ref-cement 4", "ref-cement", reading_of_cup(4)),
+      ("measure 9 ref-cement", "check", Text(certified)),
     ] {
-      expect first.job == job
-      first.say("result {first.take_job_number()} {reading}\n")
+      expect first.heard == "{line}\n"
+      first.reply(job, reading)
     }
 
     expect receive("kiln-1")
@@ -1381,18 +1268,23 @@ type Slips = List<Slip> where it.size <= 2  // Any more could get a sample aband
 
 // Goes by the job's line alone. It measures the cup in the rack that has the label and ticket, or
 // else the reference, and slips at most once.
-fn Bench.measure_from(edit self, rack: Map<Text, Text>, slip: Slip) {
-  while @given() is not none and @job is some(job) {
-    wanted = job.words().list()[2..].join(" ")
-    is_check = wanted == "ref-cement"
-    if is_check and slip is :hangs_up { return @redial(checks: 1) }
-    if is_check and slip is :fails_check {
-      @reply("ref-cement", "CaO=NaN")
-      return @redial(checks: 3)
+fn measure_from(edit bench: Bench, rack: Map<Text, Text>, slip: Slip) {
+  while bench.given() is some(job) {
+    if job != "check" {
+      cup = bench.heard.words().list()[2..].join(" ")
+      expect rack.has(cup)
+      bench.reply(job, rack[cup])
+      continue
     }
 
-    expect is_check or rack.has(wanted)
-    @say("result {@take_job_number()} {if is_check { certified } else { rack[wanted] }}\n")
+    match slip {
+      :none_at_all => bench.pass(1)
+      :hangs_up => return bench.redial(checks: 1)
+      :fails_check => {
+        bench.reply("check", "CaO=NaN")
+        return bench.redial(checks: 3)
+      }
+    }
   }
 }
 
@@ -1418,7 +1310,7 @@ test "whatever the labels are, each final is the reading of its own request's cu
     }
 
     var first = dial_in("xrf-1", checks: 3)
-    for slip in slips + [Slip.none_at_all] { first.measure_from(rack, slip) }
+    for slip in slips + [Slip.none_at_all] { measure_from(edit first, rack, slip) }
     for caller, lines in finals {
       told = receive(caller).lines().map(line => Text(line))
       expect told.filter(line => not line.starts_with("recalled ")).sorted() == lines
@@ -1428,16 +1320,16 @@ test "whatever the labels are, each final is the reading of its own request's cu
 
 // ## Reordering the reference
 
-const biased = "CaO=64.29 SiO2=20.6 Al2O3=5.1 Fe2O3=3.05"
+const biased: Text = with_lime("64.29")
 
 // xrf-1 reads CaO 0.9 sd high, and has passed nine checks. Returns the finals of `r1` to `r30`.
 fn release_thirty_with_bias() -> (Bench, List<Text>) {
   ask_for_routine(40)
   var first = dial_in("xrf-1", checks: 0)
-  for _ in 0..3 { first.reply("ref-cement", biased) }
+  for _ in 0..3 { first.reply("check", biased) }
   for n in 1..=30 {
     first.work("r{n}")
-    if n % 5 == 0 { first.reply("ref-cement", biased) }
+    if n % 5 == 0 { first.reply("check", biased) }
   }
 
   finals = List.filled_by(30, i => "final {i + 1} r{i + 1} xrf-1 {raw_mix}")
@@ -1445,24 +1337,16 @@ fn release_thirty_with_bias() -> (Bench, List<Text>) {
   (first, finals)
 }
 
-fn Bench.fail_tenth_check(edit self) {
-  @work("r31 r32 r33 r34 r35")
-  @reply("ref-cement", biased)
+fn fail_tenth_check(edit first: Bench) {
+  first.work("r31 r32 r33 r34 r35")
+  first.reply("check", biased)
   expect receive("kiln-1").ends_with("recalled 35 r35 xrf-1 run CaO\n")
 }
-
-fn write_reversed(reference_text: Str) {
-  var reference = json.decode_strict<Reference>(reference_text)
-  reference.components = reference.components.reversed()
-  write_file("reference.json", json.encode(reference))
-}
-
-fn count_logged(words: Str) -> Int { server_log(0).count(line => line.contains(words)) }
 
 test "a failed analyzer is still failed when the reference's components are reordered" {
   with_saving_relay(() => {
     var (first, finals) = release_thirty_with_bias()
-    first.fail_tenth_check()
+    fail_tenth_check(edit first)
     write_reversed(example_reference)
     restart(:sigterm)
     expect call_again("kiln-1")[..30] == finals
@@ -1472,7 +1356,7 @@ test "a failed analyzer is still failed when the reference's components are reor
       == "welcome xrf-1 Fe2O3 Al2O3 SiO2 CaO\nmeasure 1 ref-cement\n"
     expect send("xrf-1", "result 1 {biased}\n") == ""
     expect server_log(0).last() == `"xrf-1" failed a check: "run CaO", 0 recalled`
-    expect count_logged("reference changed") == 0
+    expect logged("reference changed") == []
   })
 }
 
@@ -1483,7 +1367,7 @@ test "an analyzer keeps its passes when the components are reordered, and new li
     restart(:kill)
     _ = call_again("kiln-1")
     first.redial(checks: 1)
-    expect first.job == "measure 2 r31 31"
+    expect first.heard == "measure 2 r31 31\n"
     first.work("r31 r32 r33 r34 r35 check")
     expect receive("kiln-1").lines().first()
       == "final 31 r31 xrf-1 Fe2O3=2.1 Al2O3=3.4 SiO2=13.9 CaO=43.1"
@@ -1493,29 +1377,21 @@ test "an analyzer keeps its passes when the components are reordered, and new li
 test "any other change to the reference makes an analyzer new, and that start alone logs it" {
   with_saving_relay(() => {
     var (first, _) = release_thirty_with_bias()
-    first.fail_tenth_check()
+    fail_tenth_check(edit first)
     write_reversed(example_reference.replace("0.02", "0.03"))
-    expect count_logged("reference changed") == 0
+    expect logged("reference changed") == []
     restart(:sigterm)
-    expect count_logged("reference changed") == 1
+    expect logged("reference changed").size == 1
 
     first.redial(checks: 0)
-    for _ in 0..3 { first.reply("ref-cement", biased) }
-    expect first.job == "measure 4 r31 31"
+    for _ in 0..3 { first.reply("check", biased) }
+    expect first.heard == "measure 4 r31 31\n"
     restart(each(Stop.all))
-    expect count_logged("reference changed") == 1
+    expect logged("reference changed").size == 1
   })
 }
 
 // ## An analyzer that's unable
-
-// Replies `unable` to each of these samples in turn.
-fn Bench.jam_on(edit self, labels: Str) {
-  for label in labels.words() {
-    expect @given() == label
-    @say("unable {@take_job_number()}\n")
-  }
-}
 
 // xrf-2 is measuring kiln-1's `first`. Then kiln-1 asks for these samples, and xrf-1 dials in.
 fn ask_beside_busy_analyzer(labels: Str) -> (Bench, Bench) {
@@ -1540,7 +1416,7 @@ test "a jammed analyzer's samples are recalled, and go to another that's in serv
 
     requests = List.filled_by(7, i => "{i + 2} r{i + 1}")
     expect receive("kiln-1") == requests.map(each => "recalled {each} xrf-1 unable\n").join("")
-    expect first.given() is none and count_logged("unable") == 7
+    expect first.given() is none and logged("unable").size == 7
 
     second.work("first r1 r2 r3 r4 check r5 r6 r7 check")
     expect receive("kiln-1") == finals_from("xrf-2", ["1 first"] + requests.map(each => each[..]))
@@ -1563,7 +1439,7 @@ test "`unable` is recalled in its batch's order, and only once, even across a re
     _ = call_again("kiln-1")
     first.redial(checks: 1)
     second.redial(checks: 1)
-    expect first.given() == "first" and second.job == "measure 2 lump 3"
+    expect first.given() == "first" and second.heard == "measure 2 lump 3\n"
     second.jam_on("lump")
     second.pass(1)
     expect receive("kiln-1") == "final 3 lump xrf-2 unable\n"
@@ -1573,7 +1449,7 @@ test "`unable` is recalled in its batch's order, and only once, even across a re
 test "`unable` is final at once if the only other analyzer is resting" {
   with_either_relay(() => {
     var second = dial_in("xrf-2", checks: 0)
-    second.reply("ref-cement", too_high)
+    second.reply("check", too_high)
     _ = call_in("kiln-1")
     _ = send("kiln-1", "measure lump\n")
     var first = dial_in("xrf-1", checks: 3)
@@ -1617,7 +1493,7 @@ test "a failed check doesn't use up the recall as `unable`, and a dropped reques
   with_either_relay(() => {
     var (first, second) = ask_beside_busy_analyzer("lump clod")
     first.jam_on("lump clod")
-    first.reply("ref-cement", too_high)
+    first.reply("check", too_high)
     expect receive("kiln-1").starts_with("recalled 2 lump xrf-1 large-error CaO\n")
 
     first.redial(checks: 3)
@@ -1625,8 +1501,7 @@ test "a failed check doesn't use up the recall as `unable`, and a dropped reques
     expect send("kiln-1", "drop 1\ndrop 3\n") == "dropped 1 first\ndropped 3 clod\n"
     second.pass(1)
     expect receive("kiln-1") == "recalled 2 lump xrf-2 unable\n" and first.given() == "lump"
-    expect server_log(0).filter(line => line.contains("unable"))
-      == ["recalled 2 lump: xrf-2 was unable to measure it"]
+    expect logged("unable") == ["recalled 2 lump: xrf-2 was unable to measure it"]
   })
 }
 
@@ -1672,12 +1547,12 @@ test "a folder from before `unable` was recalled still works, even in another or
 
     // This makes a run with the last reading that was saved.
     var first = dial_in("xrf-1", checks: 0)
-    first.reply("ref-cement", certified.replace("CaO=64.2", "CaO=64.45"))
-    expect count_logged("run CaO") == 1 and count_logged("reference changed") == 0
+    first.reply("check", with_lime("64.45"))
+    expect logged("run CaO").size == 1 and logged("reference changed") == []
 
     first.redial(checks: 3)
     var second = dial_in("xrf-2", checks: 3)
-    expect first.job == "measure 4 upset 3"
+    expect first.heard == "measure 4 upset 3\n"
     second.jam_on("dust")
     second.pass(1)
     expect receive("kiln-1") == "recalled 2 dust xrf-2 unable\n"
@@ -1690,17 +1565,14 @@ test "strangers who fill the lab don't keep an operator out" {
   set_time_limit(120s)
   with_saving_relay(() => {
     for i in 1..=10 {
-      last = "queued {i * 1000} junk\n"
-      lines = "measure junk\n".repeat(1000)
-      told = write_bytes_until("stranger-{i}", lines, 1m, reply => reply.contains(last))
-      expect told.bytes().ends_with(last)
+      send_many("stranger-{i}", "measure junk\n".repeat(1000), last: "queued {i * 1000} junk\n")
     }
 
     _ = call_in("kiln-1")
     expect send("kiln-1", "urgent upset\n") == "queued 10001 upset\n"
     expect send("kiln-1", "measure meal\n") == "queued 10002 meal\n"
     expect send("stranger-11", "measure dust\n") == "busy dust\n"
-    expect dial_in("xrf-1", checks: 3).job == "measure 4 upset 10001"
+    expect dial_in("xrf-1", checks: 3).heard == "measure 4 upset 10001\n"
   })
 }
 
