@@ -7,7 +7,6 @@ import server/scenarios {
   write_bytes_until, write_file,
 }
 
-import ./fixtures { reference_json }
 import ./scenes/bench { Bench, dial_in, hold_answer }
 import ./scenes/helpers {
   Stop, ask_for_routine, call_again, call_in, certified, example_reference, finals_from, logged,
@@ -16,29 +15,29 @@ import ./scenes/helpers {
 
 with scenarios
 
-const usual_settings: List<Text> = [
-  "ANALYZER_TOKENS=xrf-1:secret-token-of-xrf-1,xrf-2:secret-token-of-xrf-2,xrf-3:secret-token-of-xrf-3",
-  "--listen", "127.0.0.1:8090", "--reference", "reference.json", "--batch", "2",
-]
+pub const analyzer_tokens = "ANALYZER_TOKENS=xrf-1:secret-token-of-xrf-1,xrf-2:secret-token-of-xrf-2,xrf-3:secret-token-of-xrf-3"
 
-const good = "CaO=64 SiO2=21"
-const far_off = "CaO=68 SiO2=21"
+pub const operator_tokens =
+  "OPERATOR_TOKENS=kiln-1:secret-token-of-kiln-1,kiln-2:secret-token-of-kiln-2"
 
-fn with_relay(scene: fn()) {
-  scenarios.run(main, settings: usual_settings, files: [("reference.json", reference_json)], scene)
+// Starts the relay with the example's reference, and runs the scene.
+pub fn with_relay(
+  options: Str = "",
+  tokens: [Str] = [analyzer_tokens, operator_tokens],
+  scene: fn(),
+) {
+  arguments = "--listen 127.0.0.1:8090 --reference reference.json {options}"
+  settings = tokens + arguments.words().list()
+  scenarios.run(main, settings: settings, files: [("reference.json", example_reference)], scene)
 }
 
-fn sign_in(connection: Str, name: Str) {
-  expect send(connection, "analyzer secret-token-of-{name}\n")
-    == "welcome {name} CaO SiO2\nmeasure 1 ref\n"
+pub fn with_saving_relay(options: Str = "", scene: fn()) {
+  with_relay("--data lab/data {options}", scene)
 }
 
-// Signs in and passes jobs 1 to 3, which are checks. Returns what the relay sends next.
-fn qualify(name: Str) -> Text {
-  sign_in(name, name)
-  expect send(name, "result 1 {good}\n") == "measure 2 ref\n"
-  expect send(name, "result 2 {good}\n") == "measure 3 ref\n"
-  send(name, "result 3 {good}\n")
+// Runs the scene both without a data folder and with one.
+pub fn with_either_relay(scene: fn()) {
+  if each(false, true) { with_saving_relay(scene) } else { with_relay(scene) }
 }
 
 test "each request gets a ticket, and a bad line closes the connection" {
@@ -89,44 +88,53 @@ test "an analyzer needs its token" {
 }
 
 test "an analyzer passes three checks, and then gets samples with checks slipped in" {
-  with_relay(() => {
-    expect qualify("xrf-1") == ""
+  with_relay("--batch 2", () => {
+    var first = dial_in("xrf-1", checks: 3)
+    expect first.given() is none
     _ = send("ann", "measure meal\nmeasure clinker\nmeasure dust\n")
-    expect receive("xrf-1") == "measure 4 meal 1\n"
-    expect send("xrf-1", "result 4 CaO=43 SiO2=14\n") == "measure 5 clinker 2\n"
-    expect send("xrf-1", "unable 5\n") == "measure 6 ref\n"
-    expect send("xrf-1", "result 6 {good}\n") == "measure 7 dust 3\n"
-    expect send("xrf-1", "result 7 CaO=40 SiO2=12\n") == "measure 8 ref\n"
-    expect send("xrf-1", "result 8 {good}\n") == ""
+    expect first.listen() == "measure 4 meal 1\n"
+    first.work("meal")
+    expect first.heard == "measure 5 clinker 2\n"
+    first.jam_on("clinker")
+    first.work("check")
+    expect first.heard == "measure 7 dust 3\n"
+    first.work("dust check")
+    expect first.given() is none
   })
 }
 
 test "an analyzer that breaks the protocol is dropped, and its sample goes to another" {
   with_relay(() => {
     _ = send("ann", "measure meal\n")
-    expect qualify("xrf-1") == "measure 4 meal 1\n"
-    expect qualify("xrf-2") == ""
+    var first = dial_in("xrf-1", checks: 3), second = dial_in("xrf-2", checks: 3)
+    expect first.heard == "measure 4 meal 1\n" and second.given() is none
 
-    line = each("result 3 {good}", "result 4 CaO=64", "unable 4 today", "measure meal", "")
-    expect send("xrf-1", "{line}\n") == "bye bad-line\n"
-    expect receive("xrf-2") == "measure 4 meal 1\n"
+    first.say(each("result 3 {certified}", "result 4 CaO=64", "unable 4 today", "measure meal", ""))
+    expect first.heard == "bye bad-line\n"
+    expect second.listen() == "measure 4 meal 1\n"
   })
 }
 
 test "a reply when there's no job is refused" {
   with_relay(() => {
-    expect qualify("xrf-1") == ""
-    expect send("xrf-1", "result 4 {good}\n") == "bye bad-line\n"
+    var first = dial_in("xrf-1", checks: 3)
+    expect first.given() is none
+    first.say("result 4 {certified}")
+    expect first.heard == "bye bad-line\n"
   })
 }
 
 test "a second connection takes over, and a failed analyzer is still failed on it" {
   with_relay(() => {
     _ = send("ann", "measure meal\n")
-    sign_in("old", "xrf-1")
-    if each(true, false) { expect send("old", "result 1 {far_off}\n") == "" }
-    expect qualify("xrf-1") == "measure 4 meal 1\n"
-    expect receive("old") == "bye replaced\n"
+    var earlier = dial_in("xrf-1", checks: 0, connection: "old")
+    if each(true, false) {
+      earlier.reply("check", too_high)
+      expect earlier.given() is none
+    }
+
+    expect dial_in("xrf-1", checks: 3).heard == "measure 4 meal 1\n"
+    expect earlier.listen() == "bye replaced\n"
   })
 }
 
@@ -134,14 +142,16 @@ test "answers reach their own callers, and only once the closing check has passe
   with_relay(() => {
     _ = send("ann", "measure meal\n")
     _ = send("bob", "measure meal\n")
-    expect qualify("xrf-1") == "measure 4 meal 1\n"
-    _ = send("xrf-1", "result 4 SiO2=13.90 CaO=43.2\n")
-    expect send("xrf-1", "unable 5\n") == "measure 6 ref\n"
+    var first = dial_in("xrf-1", checks: 3)
+    expect first.heard == "measure 4 meal 1\n"
+    first.reply("meal", "Fe2O3=2.1 Al2O3=3.4 SiO2=13.90 CaO=43.1")
+    first.jam_on("meal")
+    expect first.given() == "check"
     wait(2m)
     expect receive("ann") == "" and receive("bob") == ""
 
-    _ = send("xrf-1", "result 6 {good}\n")
-    expect receive("ann") == "final 1 meal xrf-1 CaO=43.2 SiO2=13.9\n"
+    first.pass(1)
+    expect receive("ann") == "final 1 meal xrf-1 {raw_mix}\n"
     expect receive("bob") == "final 2 meal xrf-1 unable\n"
   })
 }
@@ -149,34 +159,34 @@ test "answers reach their own callers, and only once the closing check has passe
 test "a doubtful answer is measured again elsewhere while its caller waits" {
   with_relay(() => {
     _ = send("ann", "measure meal\n")
-    expect qualify("xrf-1") == "measure 4 meal 1\n"
-    expect qualify("xrf-2") == ""
-    expect send("xrf-1", "result 4 CaO=47 SiO2=14\n") == "measure 5 ref\n"
+    var first = dial_in("xrf-1", checks: 3), second = dial_in("xrf-2", checks: 3)
+    expect first.heard == "measure 4 meal 1\n" and second.given() is none
+    first.reply("meal", too_high)
+    expect first.given() == "check"
 
-    (reply, reason) = each(("result 5 {far_off}", "large-error CaO"), ("unable 5", "no-reading"))
-    expect send("xrf-1", "{reply}\n") == ""
+    (reply, reason) = each(("result 5 {too_high}", "large-error CaO"), ("unable 5", "no-reading"))
+    first.say(reply)
+    expect first.given() is none
     expect receive("ann") == "recalled 1 meal xrf-1 {reason}\n"
-    expect receive("xrf-2") == "measure 4 meal 1\n"
-    _ = send("xrf-2", "result 4 CaO=43 SiO2=14\n")
-    _ = send("xrf-2", "result 5 {good}\n")
-    expect receive("ann") == "final 1 meal xrf-2 CaO=43 SiO2=14\n"
+    expect second.listen() == "measure 4 meal 1\n"
+    second.work("meal check")
+    expect receive("ann") == "final 1 meal xrf-2 {raw_mix}\n"
   })
 }
 
 test "a reading of the reference that's off the scale fails the check" {
   with_relay(() => {
-    _ = send("ann", "measure meal\n")
-    _ = qualify("xrf-1")
-    expect send("xrf-1", "result 4 CaO=47 SiO2=14\n") == "measure 5 ref\n"
-    expect send("xrf-1", "result 5 CaO=9.9e37 SiO2=21\n") == "bye bad-line\n"
+    var first = hold_answer(for_guest: true)
+    first.reply("check", with_lime("9.9e37"))
+    expect first.heard == "bye bad-line\n"
 
-    sign_in("new", "xrf-1")
-    expect send("new", "result 1 {good}\n") == "measure 2 ref\n"
+    first.redial(checks: 1)
+    expect first.given() == "check"
     expect receive("ann") == "recalled 1 meal xrf-1 no-reading\n"
   })
 }
 
-type Offset = Int where 0 <= it <= 23
+type Offset = Int where 0 <= it <= 48  // A place in the sound reply, which is this long.
 
 // The reply is a good one with a part replaced, and may be longer than a line can be.
 test "whatever an analyzer replies to the reference, the check passes or it fails" (
@@ -184,63 +194,56 @@ test "whatever an analyzer replies to the reference, the check passes or it fail
   junk: List<u8>,
   is_too_long: Bool,
 ) {
-  sound = "result 5 {good}"
+  sound = "result 5 {certified}"
   padding = " ".repeat(if is_too_long { 5000 } else { 0 })
   reply = concat([sound[..min(cut.0, cut.1)], junk, sound[max(cut.0, cut.1)..], padding, "\n"])
   with_relay(() => {
-    _ = send("ann", "measure meal\n")
-    _ = qualify("xrf-1")
-    expect send("xrf-1", "result 4 CaO=43 SiO2=14\n") == "measure 5 ref\n"
+    _ = hold_answer(for_guest: true)
     _ = write_bytes("xrf-1", reply, 1s)
 
     told = receive("ann")
     _ = send("bob", "measure dust\n")
-    sign_in("new", "xrf-1")
-    if told == "final 1 meal xrf-1 CaO=43 SiO2=14\n" {
-      expect send("new", "result 1 {good}\n") == "measure 2 dust 2\n"
+    var again = dial_in("xrf-1", checks: 1, connection: "new")
+    if told == "final 1 meal xrf-1 {raw_mix}\n" {
+      expect again.heard == "measure 2 dust 2\n"
     } else {
       expect told.starts_with("recalled 1 meal xrf-1 ")
-      for job in 1..3 {
-        expect send("new", "result {job} {good}\n") == "measure {job + 1} ref\n"
-      }
-
-      expect send("new", "result 3 {good}\n") == "measure 4 meal 1\n"
+      again.pass(2)
+      expect again.heard == "measure 4 meal 1\n"
     }
   })
 }
 
 test "an answer isn't released by a check on a later connection" {
   with_relay(() => {
-    _ = send("ann", "measure meal\n")
-    _ = qualify("xrf-1")
-    expect send("xrf-1", "result 4 CaO=47 SiO2=14\n") == "measure 5 ref\n"
-    close("xrf-1")
-
-    sign_in("xrf-1", "xrf-1")
-    expect send("xrf-1", "result 1 {good}\n") == "measure 2 meal 1\n"
+    var first = hold_answer(for_guest: true)
+    first.redial(checks: 1)
+    expect first.heard == "measure 2 meal 1\n"
     expect receive("ann") == ""
   })
 }
 
 test "a run or a trend that began on an earlier connection recalls an answer" {
   with_relay(() => {
-    // Each of these readings would pass by itself.
+    // Each of these readings of SiO2 would pass by itself.
     (earlier, opening, closing, reason) = each(
-      (["21", "21", "21", "21.6", "21.6"], "21.6", "21.6", "run SiO2"),
-      (["20.7", "20.8", "20.9", "21", "21.1"], "21.2", "21.3", "trend SiO2"),
+      ("20.6 20.6 20.6 20.672 20.672", "20.672", "20.672", "run SiO2"),
+      ("20.57 20.58 20.59 20.6 20.61", "20.62", "20.63", "trend SiO2"),
     )
-    sign_in("old", "xrf-1")
-    for i, silica in earlier {
-      _ = send("old", "result {i + 1} CaO=64 SiO2={silica}\n")
-      if i >= 2 { wait(5m) }
+    var first = dial_in("xrf-1", checks: 0)
+    for i, silica in earlier.words().list() {
+      if i >= 3 { wait(5m) }
+      first.reply("check", certified.replace("20.6", silica))
     }
 
-    close("old")
+    close("xrf-1")
     _ = send("ann", "measure meal\n")
-    sign_in("new", "xrf-1")
-    expect send("new", "result 1 CaO=64 SiO2={opening}\n") == "measure 2 meal 1\n"
-    expect send("new", "result 2 CaO=43 SiO2=14\n") == "measure 3 ref\n"
-    expect send("new", "result 3 CaO=64 SiO2={closing}\n") == ""
+    first = dial_in("xrf-1", checks: 0)
+    first.reply("check", certified.replace("20.6", opening))
+    expect first.heard == "measure 2 meal 1\n"
+    first.work("meal")
+    first.reply("check", certified.replace("20.6", closing))
+    expect first.given() is none
     expect receive("ann") == "recalled 1 meal xrf-1 {reason}\n"
   })
 }
@@ -248,98 +251,92 @@ test "a run or a trend that began on an earlier connection recalls an answer" {
 test "a caller who hangs up gives up their samples" {
   with_relay(() => {
     _ = send("ann", "measure meal\nmeasure clinker\n")
-    expect qualify("xrf-1") == "measure 4 meal 1\n"
+    var first = dial_in("xrf-1", checks: 3)
+    expect first.heard == "measure 4 meal 1\n"
     close("ann")
     expect send("bob", "measure dust\n") == "queued 3 dust\n"
 
-    expect send("xrf-1", "result 4 CaO=43 SiO2=14\n") == "measure 5 dust 3\n"
-    _ = send("xrf-1", "result 5 CaO=40 SiO2=12\n")
-    _ = send("xrf-1", "result 6 {good}\n")
-    expect receive("bob") == "final 3 dust xrf-1 CaO=40 SiO2=12\n"
+    first.reply("meal", too_high)
+    expect first.heard == "measure 5 dust 3\n"
+    first.work("dust check")
+    expect receive("bob") == "final 3 dust xrf-1 {raw_mix}\n"
   })
 }
 
 test "an idle analyzer is checked every five minutes" {
   with_relay(() => {
-    expect qualify("xrf-1") == ""
+    var first = dial_in("xrf-1", checks: 3)
     wait(290s)
-    expect receive("xrf-1") == ""
+    expect first.given() is none
     wait(10s)
-    expect receive("xrf-1") == "measure 4 ref\n"
+    expect first.given() == "check"
   })
 }
 
 test "a due check comes before the batch is full" {
   with_relay(() => {
     _ = send("ann", "measure meal\nmeasure clinker\n")
-    expect qualify("xrf-1") == "measure 4 meal 1\n"
+    var first = dial_in("xrf-1", checks: 3)
+    expect first.heard == "measure 4 meal 1\n"
     wait(6m)
-    expect send("xrf-1", "result 4 CaO=43 SiO2=14\n") == "measure 5 ref\n"
+    first.work("meal")
+    expect first.given() == "check"
   })
 }
 
 test "a failed analyzer gets only the reference until it has passed three checks" {
   with_relay(() => {
-    expect qualify("xrf-1") == ""
+    var first = dial_in("xrf-1", checks: 3)
+    expect first.given() is none
     wait(5m)
-    expect receive("xrf-1") == "measure 4 ref\n"
-    expect send("xrf-1", "result 4 {far_off}\n") == ""
+    first.reply("check", too_high)
     _ = send("ann", "measure meal\n")
-    expect receive("xrf-1") == ""
+    expect first.given() is none
 
     wait(5m)
-    expect receive("xrf-1") == "measure 5 ref\n"
-    expect send("xrf-1", "result 5 {good}\n") == "measure 6 ref\n"
-    expect send("xrf-1", "result 6 {good}\n") == "measure 7 ref\n"
-    expect send("xrf-1", "result 7 {good}\n") == "measure 8 meal 1\n"
+    first.pass(3)
+    expect first.heard == "measure 8 meal 1\n"
   })
 }
 
 test "an analyzer that goes silent loses its sample to another" {
   with_relay(() => {
     _ = send("ann", "measure meal\n")
-    expect qualify("xrf-1") == "measure 4 meal 1\n"
+    var first = dial_in("xrf-1", checks: 3)
+    expect first.heard == "measure 4 meal 1\n"
     wait(9m)
-    expect qualify("xrf-2") == ""
+    var second = dial_in("xrf-2", checks: 3)
+    expect second.given() is none
 
     _ = send("xrf-1", each("", "result 4 CaO="))
     wait(1m)
-    expect receive("xrf-1") == "bye timeout\n"
-    expect receive("xrf-2") == "measure 4 meal 1\n"
+    expect first.listen() == "bye timeout\n"
+    expect second.listen() == "measure 4 meal 1\n"
   })
 }
 
-// Dials in, and answers every job until it's given `label`, on which it stays silent.
-fn work_until_stuck_on(label: Str, connection: Str) {
-  var input = send(connection, "analyzer secret-token-of-xrf-1\n")
-  while input.lines().last() is some(line) and line.words().list() is ["measure", job, asked, ..] {
-    if asked == label { break }
-    input = send(connection, "result {job} {good}\n")
-  }
-
-  wait(10m)
-  expect receive(connection) == "bye timeout\n"
-}
-
 test "a sample that always hangs the analyzer doesn't keep others from their answers" {
-  with_relay(() => {
+  with_relay("--batch 2", () => {
     _ = send("ann", "measure meal\n")
     _ = send("bob", "measure lump\n")
     _ = send("cy", "measure dust\n")
-    for attempt in 0..3 { work_until_stuck_on("lump", "attempt-{attempt}") }
+    for attempt in 0..3 {
+      var first = dial_in("xrf-1", checks: 0, connection: "attempt-{attempt}")
+      while first.given() is some(job) and job != "lump" { first.work(job) }
+      wait(10m)
+      expect first.listen() == "bye timeout\n"
+    }
 
-    expect receive("ann") == "final 1 meal xrf-1 {good}\n"
-    expect receive("cy") == "final 3 dust xrf-1 {good}\n"
+    expect receive("ann") == finals_from("xrf-1", ["1 meal"])
+    expect receive("cy") == finals_from("xrf-1", ["3 dust"])
     expect receive("bob") == "abandoned 2 lump\n"
   })
 }
 
 test "the log tells the lab which analyzer needs attention" {
   with_relay(() => {
-    _ = send("ann", "measure meal\n")
-    _ = qualify("xrf-1")
-    _ = send("xrf-1", "result 4 CaO=47 SiO2=14\n")
-    _ = send("xrf-1", "result 5 {far_off}\n")
+    var first = hold_answer(for_guest: true)
+    first.reply("check", too_high)
     close("xrf-1")
     wait(1s)
     expect logged("xrf-1") == [
@@ -353,26 +350,8 @@ test "the log tells the lab which analyzer needs attention" {
 
 // ## Samples that come back
 
-// These scenes use the example's reference sample, and the default batch.
-
-const operator_tokens =
-  "OPERATOR_TOKENS=kiln-1:secret-token-of-kiln-1,kiln-2:secret-token-of-kiln-2"
-
-fn with_example_relay(scene: fn()) { run_example([], scene) }
-
-fn with_saving_relay(scene: fn()) { run_example(["--data", "lab/data"], scene) }
-
-fn with_either_relay(scene: fn()) {
-  if each(false, true) { with_saving_relay(scene) } else { with_example_relay(scene) }
-}
-
-fn run_example(options: [Text], scene: fn()) {
-  settings = usual_settings[..5] + [Text(operator_tokens)] + options
-  scenarios.run(main, settings: settings, files: [("reference.json", example_reference)], scene)
-}
-
 test "in a lab with one analyzer, a recalled sample goes back to it once it has recovered" {
-  with_example_relay(() => {
+  with_relay(() => {
     var first = dial_in("xrf-1", checks: 3)
     _ = send("ann", "measure meal\n")
     first.reply("meal", too_high)
@@ -404,7 +383,7 @@ fn recall_beside_busy_analyzer() -> (Bench, Bench) {
 }
 
 test "a recalled sample waits for another analyzer that's in service, even a busy one" {
-  with_example_relay(() => {
+  with_relay(() => {
     var (first, second) = recall_beside_busy_analyzer()
     second.reply("dust", raw_mix)
     second.reply("meal", raw_mix)
@@ -415,7 +394,7 @@ test "a recalled sample waits for another analyzer that's in service, even a bus
 }
 
 test "a recalled sample goes back at once when the other analyzer hangs up" {
-  with_example_relay(() => {
+  with_relay(() => {
     var (first, _) = recall_beside_busy_analyzer()
     close("xrf-2")
     first.reply("meal", raw_mix)
@@ -426,7 +405,7 @@ test "a recalled sample goes back at once when the other analyzer hangs up" {
 }
 
 test "a recalled sample goes back at once when the other leaves service with no samples" {
-  with_example_relay(() => {
+  with_relay(() => {
     var second = dial_in("xrf-2", checks: 3)
     wait(5m)
     var first = dial_in("xrf-1", checks: 3)
@@ -448,7 +427,7 @@ test "a recalled sample goes back at once when the other leaves service with no 
 }
 
 test "a sample that hangs the analyzer is abandoned at its third try" {
-  with_example_relay(() => {
+  with_relay(() => {
     _ = send("ann", "measure meal\nmeasure lump\nmeasure dust\n")
     var first = dial_in("xrf-1", checks: 3)
     for jobs in ["meal", "meal", "dust check meal check"] {
@@ -467,7 +446,7 @@ test "a sample that hangs the analyzer is abandoned at its third try" {
 }
 
 test "a sample that spoils the next check is abandoned, and those that took its blame aren't" {
-  with_example_relay(() => {
+  with_relay(() => {
     _ = send("ann", "measure meal\nmeasure lump\nmeasure dust\n")
     var first = dial_in("xrf-1", checks: 3)
     for jobs in [
@@ -493,7 +472,7 @@ test "a sample that spoils the next check is abandoned, and those that took its 
 }
 
 test "tries on different analyzers add up, and asking again starts afresh" {
-  with_example_relay(() => {
+  with_relay(() => {
     var first = dial_in("xrf-1", checks: 3)
     _ = send("ann", "measure lump\n")
     var second = dial_in("xrf-2", checks: 3)
@@ -515,7 +494,7 @@ test "tries on different analyzers add up, and asking again starts afresh" {
 }
 
 test "a faulty analyzer can't throw away a sample that another in service hasn't tried" {
-  with_example_relay(() => {
+  with_relay(() => {
     var second = dial_in("xrf-2", checks: 3)
     _ = send("ann", "measure meal\nmeasure dust\n")
     var first = dial_in("xrf-1", checks: 3)
@@ -535,7 +514,7 @@ test "a faulty analyzer can't throw away a sample that another in service hasn't
 }
 
 test "a try counts once, however it ends" {
-  with_example_relay(() => {
+  with_relay(() => {
     _ = send("ann", "measure lump\n")
     ending = each("hung up", "replaced", "hung up on the check", "garbled the check")
     var first = dial_in("xrf-1", checks: 3)
@@ -562,7 +541,7 @@ test "a try counts once, however it ends" {
 
 test "an abandoned request frees a place in its caller's quota" {
   set_time_limit(120s)
-  with_example_relay(() => {
+  with_relay(() => {
     expect send("ann", "measure lump\n".repeat(1001)).ends_with("queued 1000 lump\nbusy lump\n")
 
     // Each sample is tried twice, and then goes behind the others.
@@ -581,7 +560,7 @@ test "an abandoned request frees a place in its caller's quota" {
 
 // README.md gives this as a known limit.
 test "two bad samples can each be kept for the analyzer that's busy with the other" {
-  with_example_relay(() => {
+  with_relay(() => {
     var first = dial_in("xrf-1", checks: 3)
     _ = send("ann", "measure lump\nmeasure clod\n")
     var second = dial_in("xrf-2", checks: 3)
@@ -601,7 +580,7 @@ test "two bad samples can each be kept for the analyzer that's busy with the oth
 }
 
 test "if a third try counts just as the other analyzer hangs up, the request ends once" {
-  with_example_relay(() => {
+  with_relay(() => {
     var first = dial_in("xrf-1", checks: 3)
     _ = send("ann", "measure lump\n")
     for _ in 0..2 { first.redial(checks: 1) }
@@ -620,7 +599,7 @@ test "if a third try counts just as the other analyzer hangs up, the request end
 }
 
 test "two analyzers don't pass a bad sample to and fro while a third stands idle" {
-  with_example_relay(() => {
+  with_relay(() => {
     var benches = ["xrf-1", "xrf-2", "xrf-3"].map(name => dial_in(name, checks: 3))
     _ = send("ann", "measure lump\n")
     for edit bench in benches {
@@ -758,9 +737,13 @@ test "an operator needs their own kind of token" {
   })
 }
 
-test "without OPERATOR_TOKENS, no operator can sign in" {
-  with_relay(() => {
+test "without OPERATOR_TOKENS, no operator can sign in, and other callers are still served" {
+  with_relay(tokens: [analyzer_tokens], () => {
     expect send("ann", "operator secret-token-of-xrf-1\n") == "bye bad-token\n"
+    expect send("bob", "measure meal\n") == "queued 1 meal\n"
+    var first = dial_in("xrf-1", checks: 3)
+    first.work("meal check")
+    expect receive("bob") == finals_from("xrf-1", ["1 meal"])
   })
 }
 
@@ -877,7 +860,7 @@ test "a new reference keeps requests and endings, and a second relay can't use t
 }
 
 test "the reference may be in the data folder" {
-  run_example(["--data", "."], () => { expect call_in("kiln-1") == [] })
+  with_relay("--data .", () => { expect call_in("kiln-1") == [] })
 }
 
 test "a start that can't listen doesn't clear the charts, whatever its reference" {
@@ -901,7 +884,7 @@ test "a name that leaves the tokens keeps its chart or its requests, and no toke
     expect send("gone", "operator secret-token-of-kiln-1\n") == "bye bad-token\n"
     expect call_in("bo") == []
 
-    start([usual_settings[0], operator_tokens])
+    start([analyzer_tokens, operator_tokens])
     expect call_again("kiln-1") == ["queued 1 meal"]
     first.redial(checks: 1)
     expect first.given() == "meal"
@@ -956,7 +939,7 @@ test "the relay doesn't start over damaged data, however often it's tried" {
 }
 
 test "the relay doesn't start if the folder can't be written" {
-  with_example_relay(() => {
+  with_relay(() => {
     if each(true, false) {
       write_file("lab", "a file")
     } else {
@@ -1046,7 +1029,7 @@ test "an urgent sample goes ahead of the routine ones, and has its final before 
 
 test "an urgent sample waits for the job in hand, and for a full batch's check" {
   (options, jobs) = each(("", "r2 upset check"), ("--batch 2", "r2 check upset check"))
-  run_example("--data lab/data {options}".words().map(word => Text(word)), () => {
+  with_saving_relay(options, () => {
     ask_for_routine(4)
     _ = call_in("kiln-2")
     var first = dial_in("xrf-1", checks: 3)
@@ -1292,7 +1275,7 @@ test "whatever the labels are, each final is the reading of its own request's cu
   cups: Cups,
   slips: Slips,
 ) {
-  with_example_relay(() => {
+  with_relay(() => {
     expect call_in("kiln-1") == [] and call_in("kiln-2") == []
     var rack = Map<Text, Text>(), finals = Map<Text, List<Text>>()
     for i, (asker, kind) in cups {
@@ -1581,19 +1564,19 @@ test "strangers who fill the lab don't keep an operator out" {
 // Every byte that Bob gets is fixed, refusals included, however Ann's sample varies.
 test "an operator can't tell what another's sample is, or how it came out" {
   with_relay(() => {
-    label = each("meal", "dust", "ref", "x".repeat(64))
-    reply = each("result 4 CaO=43 SiO2=14", "result 4 CaO=-1000000 SiO2=0", "unable 4")
+    label = each("meal", "dust", "ref-cement", "x".repeat(64))
+    reply = each("result 4 {certified}", "result 4 {with_lime("-1000000")}", "unable 4")
     _ = send("ann", "measure {label}\n")
     expect send("bob", "measure meal\n") == "queued 2 meal\n"
-    _ = qualify("xrf-1")
-    _ = send("xrf-1", "{reply}\n")
-    _ = send("xrf-1", "result 5 CaO=40 SiO2=12\n")
+    var first = dial_in("xrf-1", checks: 3)
+    first.say(reply)
+    first.work("meal")
 
     (closing, notice) = each(
-      (good, "final 2 meal xrf-1 CaO=40 SiO2=12"),
-      (far_off, "recalled 2 meal xrf-1 large-error CaO"),
+      (certified, "final 2 meal xrf-1 {raw_mix}"),
+      (too_high, "recalled 2 meal xrf-1 large-error CaO"),
     )
-    _ = send("xrf-1", "result 6 {closing}\n")
+    first.reply("check", closing)
     expect receive("bob") == "{notice}\n"
 
     // A caller who comes after she has gone takes over nothing of hers.
@@ -1607,11 +1590,11 @@ test "an operator can't tell what another's sample is, or how it came out" {
 test "an operator can't tell what a held or recalled reading was" {
   with_relay(() => {
     _ = send("ann", "measure meal\n")
-    _ = qualify("xrf-1")
-    _ = send("xrf-1", each("result 4 CaO=47 SiO2=14\n", "result 4 CaO=0 SiO2=9\n", "unable 4\n"))
+    var first = dial_in("xrf-1", checks: 3)
+    first.say(each("result 4 {raw_mix}", "result 4 {with_lime("0")}", "unable 4"))
     expect send("ann", "measure dust\n") == "queued 2 dust\n"
 
-    _ = send("xrf-1", "result 5 CaO={each(60, 68, 1_000_000)} SiO2=21\n")
+    first.reply("check", with_lime(each("60", "68", "1000000")))
     expect receive("ann") == "recalled 1 meal xrf-1 large-error CaO\n"
   })
 }
@@ -1619,13 +1602,14 @@ test "an operator can't tell what a held or recalled reading was" {
 test "a wrong token is refused in the same words however close it is, and disturbs nobody" {
   with_relay(() => {
     _ = send("ann", "measure meal\n")
-    expect qualify("xrf-1") == "measure 4 meal 1\n"
+    var first = dial_in("xrf-1", checks: 3)
+    expect first.heard == "measure 4 meal 1\n"
 
     token = "secret-token-of-xrf-1"
     guess = each("", "xrf-1", token[..20], "{token}1", "xrf-1:{token}", token.upper_ascii())
     expect send("stranger", "analyzer {guess}\n") == "bye bad-token\n"
-    expect send("xrf-1", "result 4 CaO=43 SiO2=14\n") == "measure 5 ref\n"
-    expect not server_log(0).any(line => line.contains("secret-token"))
+    first.work("meal")
+    expect first.given() == "check" and logged("secret-token") == []
   })
 }
 
@@ -1647,10 +1631,8 @@ test "an operator can't tell what another has kept, before or after a restart" {
 
 test "a shutdown doesn't wait for an analyzer, or release what's held" {
   with_relay(() => {
-    _ = send("ann", "measure meal\n")
-    _ = qualify("xrf-1")
-    _ = qualify("xrf-2")
-    expect send("xrf-1", "result 4 CaO=43 SiO2=14\n") == "measure 5 ref\n"
+    _ = hold_answer(for_guest: true)
+    _ = dial_in("xrf-2", checks: 3)
 
     since = checkpoint()
     send_sigterm()
@@ -1660,37 +1642,58 @@ test "a shutdown doesn't wait for an analyzer, or release what's held" {
 }
 
 test "a restart doesn't clear a failure" {
-  with_relay(() => {
-    sign_in("old", "xrf-1")
-    expect send("old", "result 1 {far_off}\n") == ""
-    kill()
-    start([])
+  with_saving_relay(() => {
+    var first = dial_in("xrf-1", checks: 0)
+    first.reply("check", too_high)
+    expect first.given() is none
+    restart(each(Stop.all))
     _ = send("ann", "measure meal\n")
-    expect qualify("xrf-1") == "measure 4 meal 1\n"
+
+    // A new analyzer would pass with this reading, but it makes a run with the one that failed.
+    first.redial(checks: 0)
+    first.reply("check", with_lime("64.45"))
+    expect first.given() is none and logged("run CaO").size == 1
+    first.redial(checks: 3)
+    expect first.heard == "measure 4 meal 1\n"
+  })
+}
+
+test "without --data, an analyzer that had failed needs three passes after a restart, as if new" {
+  with_relay(() => {
+    var first = dial_in("xrf-1", checks: 0)
+    first.reply("check", too_high)
+    expect first.given() is none
+    restart(:kill)
+    _ = send("ann", "measure meal\n")
+    first.redial(checks: 0)
+    first.reply("check", each(Text(certified), with_lime("64.45")))
+    first.pass(2)
+    expect first.heard == "measure 4 meal 1\n"
   })
 }
 
 test "the batch size and both timers follow their options, and have the README's defaults" {
   (options, batch, recheck, timeout) =
     each(("", 5, 5m, 10m), ("--batch 1 --recheck 2m --analysis-timeout 3m", 1, 2m, 3m))
-  settings = usual_settings[..5] + options.words().map(word => Text(word))
-  scenarios.run(main, settings: settings, files: [("reference.json", reference_json)], () => {
-    expect qualify("xrf-1") == ""
+  with_relay(options, () => {
+    var first = dial_in("xrf-1", checks: 3)
     wait(recheck - 10s)
-    expect receive("xrf-1") == ""
+    expect first.given() is none
     wait(10s)
-    expect receive("xrf-1") == "measure 4 ref\n"
+    expect first.given() == "check"
 
     _ = send("ann", "measure meal\n".repeat(6))
-    for job in 4..4 + batch {
-      expect send("xrf-1", "result {job} {good}\n") == "measure {job + 1} meal {job - 3}\n"
+    first.pass(1)
+    for ticket in 1..=batch {
+      expect first.heard == "measure {ticket + 4} meal {ticket}\n"
+      first.work("meal")
     }
 
-    expect send("xrf-1", "result {4 + batch} {good}\n") == "measure {5 + batch} ref\n"
+    expect first.given() == "check"
     wait(timeout - 10s)
-    expect receive("xrf-1") == ""
+    expect first.listen() == ""
     wait(10s)
-    expect receive("xrf-1") == "bye timeout\n"
+    expect first.listen() == "bye timeout\n"
   })
 }
 
@@ -1713,14 +1716,13 @@ test "a bad setting is refused at startup" {
 // ## Everyone at once
 
 // Answers jobs up to `last_job`, or until none comes. A sample labeled `7` truly has CaO=7. From
-// job `drifts_at` on, every reading is 4 too high.
-fn play_analyzer(name: Str, drifts_at: Int, last_job: Int) {
-  var input = send(name, "analyzer secret-token-of-{name}\n")
-  while input.lines().last() is some(line) and line.words().list() is ["measure", job, label, ..] {
-    number = job.to_int() else panic("a job has a number")
-    if number > last_job { return }
-    lime = (label.to_int() else 64) + if number >= drifts_at { 4 } else { 0 }
-    input = send(name, "result {job} CaO={lime} SiO2=21\n")
+// job `drifts_at` on, every reading is off.
+fn work_with_drift(name: Str, drifts_at: Int, last_job: Int) {
+  var bench = dial_in(name, checks: 0)
+  for number in 1..=last_job {
+    job = bench.given() else return
+    truth = if job == "check" { Text(certified) } else { with_lime(job) }
+    bench.reply(job, if number >= drifts_at { too_high } else { truth })
   }
 }
 
@@ -1730,13 +1732,13 @@ fn play_operator(name: Str, labels: [Int]) -> List<Text> {
   wait(10s)
   input += receive(name)
   input.lines().filter_map(line => match line.words().list() {
-    ["final", _, label, _, lime, _] => "{label} {lime}"
+    ["final", _, label, _, lime, _, _, _] => "{label} {lime}"
     else => none
   })
 }
 
 test "while an analyzer drifts or hangs up, each caller gets just their own true answers" {
-  with_relay(() => {
+  with_relay("--batch 2", () => {
     (drifts_at, last_job) = each((4, 99), (5, 99), (7, 99), (4, 5), (99, 4), (99, 7))
     (ann, bob, _, _) = simulate(
       only: [],
@@ -1744,10 +1746,10 @@ test "while an analyzer drifts or hangs up, each caller gets just their own true
         () => play_operator("ann", [1, 2, 3, 4]),
         () => play_operator("bob", [5, 6, 7]),
         () => {
-          play_analyzer("xrf-1", drifts_at, last_job)
+          work_with_drift("xrf-1", drifts_at, last_job)
           close("xrf-1")
         },
-        () => play_analyzer("xrf-2", drifts_at: 99, last_job: 99),
+        () => work_with_drift("xrf-2", drifts_at: 99, last_job: 99),
       ),
     )
     expect ann.sorted() == [1, 2, 3, 4].map(n => "{n} CaO={n}")
@@ -1757,28 +1759,26 @@ test "while an analyzer drifts or hangs up, each caller gets just their own true
 
 test "if an analyzer dials in again just as it sends its closing check, there's one answer" {
   with_relay(() => {
-    _ = send("ann", "measure meal\n")
-    _ = qualify("xrf-1")
-    expect send("xrf-1", "result 4 CaO=43 SiO2=14\n") == "measure 5 ref\n"
-    simulate(
+    _ = hold_answer(for_guest: true)
+    var (_, again) = simulate(
       only: [],
       () => tasks.all(
-        () => { _ = send("xrf-1", "result 5 {good}\n") },
-        () => sign_in("new", "xrf-1"),
+        () => send("xrf-1", "result 5 {certified}\n"),
+        () => dial_in("xrf-1", checks: 0, connection: "new"),
       ),
     )
 
     // Either the check came in time, or the sample is measured again.
     told = receive("ann")
-    next_job = send("new", "result 1 {good}\n")
+    again.pass(1)
     if told.is_empty() {
-      expect next_job == "measure 2 meal 1\n"
-      _ = send("new", "result 2 CaO=44 SiO2=14\n")
-      _ = send("new", "result 3 {good}\n")
-      expect receive("ann") == "final 1 meal xrf-1 CaO=44 SiO2=14\n"
+      expect again.heard == "measure 2 meal 1\n"
+      again.reply("meal", with_lime("44"))
+      again.pass(1)
+      expect receive("ann") == "final 1 meal xrf-1 {with_lime("44")}\n"
     } else {
-      expect told == "final 1 meal xrf-1 CaO=43 SiO2=14\n"
-      expect next_job == "" and receive("ann") == ""
+      expect told == "final 1 meal xrf-1 {raw_mix}\n"
+      expect again.given() is none and receive("ann") == ""
     }
   })
 }

@@ -82,10 +82,11 @@ pub fn Bench.jam_on(edit self, jobs: Str) {
   }
 }
 
-// xrf-1 has answered kiln-1's `meal`, and has been asked for the closing check.
-pub fn hold_answer() -> Bench {
-  _ = call_in("kiln-1")
-  _ = send("kiln-1", "measure meal\n")
+// xrf-1 has answered `meal`, and has been asked for the closing check. The request is kiln-1's, or
+// else that of a guest on the connection `ann`.
+pub fn hold_answer(for_guest: Bool = false) -> Bench {
+  if not for_guest { _ = call_in("kiln-1") }
+  _ = send(if for_guest { "ann" } else { "kiln-1" }, "measure meal\n")
   var first = dial_in("xrf-1", checks: 3)
   first.reply("meal", raw_mix)
   expect first.given() == "check"
