@@ -1,16 +1,10 @@
 // These tests run the real main on a simulated network and clock.
-import codec
 import tasks
-import server/scenarios {
-  checkpoint, close, count_files_containing, kill, power_loss, read_file_bytes, remove_file,
-  run_command, send_sigterm, server_log, set_disk_fault, start, wait, write_bytes,
-  write_bytes_until, write_file,
-}
-
-import ./scenes/bench { Bench, dial_in, hold_answer }
+import server/scenarios { checkpoint, close, run_command, send_sigterm, wait, write_bytes }
+import ./scenes/bench { Bench, ask_beside_busy_analyzer, dial_in, hold_answer }
 import ./scenes/helpers {
-  Stop, ask_for_routine, call_again, call_in, certified, example_reference, finals_from, logged,
-  raw_mix, receive, restart, send, send_many, too_high, with_lime, write_reversed,
+  ask_for_routine, call_again, call_in, certified, example_reference, finals_from, logged, raw_mix,
+  receive, send, send_many, too_high, with_lime,
 }
 
 with scenarios
@@ -747,248 +741,6 @@ test "without OPERATOR_TOKENS, no operator can sign in, and other callers are st
   })
 }
 
-// ## Restarting
-
-test "a restart keeps operators' requests and the last ticket, and no answer that was held" {
-  with_saving_relay(() => {
-    var first = hold_answer()
-    first.pass(1)
-    expect send("kiln-1", "measure dust\n").ends_with("queued 2 dust\n")
-    first.reply("dust", too_high)
-    expect first.given() == "check"
-    expect send("guest", "measure slag\n") == "queued 3 slag\n"
-
-    restart(each(Stop.all))
-    expect call_again("kiln-1") == ["final 1 meal xrf-1 {raw_mix}", "queued 2 dust"]
-    first.redial(checks: 1)
-    first.reply("dust", raw_mix)
-    expect receive("kiln-1") == ""
-    first.pass(1)
-    expect first.given() is none
-    expect send("kiln-1", "measure meal\n") == "final 2 dust xrf-1 {raw_mix}\nqueued 4 meal\n"
-  })
-}
-
-test "a restart keeps an analyzer's chart and its count of passes" {
-  with_saving_relay(() => {
-    a_little_high = with_lime("64.25")
-    var first = dial_in("xrf-1", checks: 0)
-    for done in 0..9 {
-      if done >= 3 { first.redial(checks: 0) }
-      first.reply("check", a_little_high)
-    }
-
-    stop = each(Stop.all)
-    restart(stop)
-    _ = call_in("kiln-1")
-    _ = send("kiln-1", "measure meal\n")
-    first.redial(checks: 0)
-    first.reply("check", a_little_high)
-    expect first.given() is none
-    expect server_log(0).has(`"xrf-1" failed a check: "run CaO", 0 recalled`)
-
-    // Nobody has been told of that failure.
-    if each(false, true) { restart(stop) }
-    first.redial(checks: 2)
-    expect first.given() == "check"
-    restart(:kill)
-    first.redial(checks: 1)
-    expect first.given() == "meal"
-  })
-}
-
-test "a restart keeps what has counted against a sample, and doesn't count itself" {
-  with_saving_relay(() => {
-    _ = call_in("kiln-1")
-    _ = send("kiln-1", "measure lump\n")
-    var first = dial_in("xrf-1", checks: 3)
-    for _ in 0..2 {
-      expect first.given() == "lump"
-      first.redial(checks: 1)
-    }
-
-    for stop in Stop.all {
-      expect first.given() == "lump"
-      restart(stop)
-      expect call_again("kiln-1") == ["queued 1 lump"]
-      first.redial(checks: 1)
-    }
-
-    expect first.given() == "lump"
-    close("xrf-1")
-    expect receive("kiln-1") == "abandoned 1 lump\n"
-    restart(each(Stop.all))
-    expect call_again("kiln-1") == ["abandoned 1 lump"]
-  })
-}
-
-const other_reference = """
-  \{"name": "ref-cement", "components": [
-    \{"name": "CaO", "certified": 64.2, "sd": 0.1},
-    \{"name": "MgO", "certified": 2, "sd": 0.1}
-  ]}
-  """
-
-// Runs another relay on the same folder, and returns what it complains of as it exits with code 1.
-fn refusal_to_start(port: Int = 8091, reference: Str = "reference.json") -> Text {
-  ended = run_command("--listen 127.0.0.1:{port} --reference {reference} --data lab/data")
-  expect ended.exit_code == 1 and ended.stdout == ""
-  ended.stderr
-}
-
-test "a new reference keeps requests and endings, and a second relay can't use the folder" {
-  with_saving_relay(() => {
-    var first = hold_answer()
-    first.pass(1)
-    _ = send("kiln-1", "measure dust\n")
-    write_file("reference.json", other_reference)
-    restart(each(Stop.all))
-    list = ["final 1 meal xrf-1 {raw_mix}", "queued 2 dust"]
-    expect call_again("kiln-1") == list
-    expect refusal_to_start().contains("can't use the data folder")
-
-    first.redial(checks: 0)
-    for label in ["check", "check", "check", "dust", "check"] {
-      first.reply(label, "CaO=64.2 MgO=2")
-    }
-
-    final = "final 2 dust xrf-1 CaO=64.2 MgO=2"
-    expect receive("kiln-1") == "{final}\n"
-    restart(:kill)
-    expect call_again("kiln-1") == [list[0], final]
-  })
-}
-
-test "the reference may be in the data folder" {
-  with_relay("--data .", () => { expect call_in("kiln-1") == [] })
-}
-
-test "a start that can't listen doesn't clear the charts, whatever its reference" {
-  with_saving_relay(() => {
-    var first = hold_answer()
-    write_file("other.json", other_reference)
-    start(["--listen", "127.0.0.1:8090", "--reference", "reference.json"])
-    complaint = refusal_to_start(port: 8090, reference: "other.json")
-    expect complaint.contains("8090") and not complaint.contains("reference changed")
-
-    start(["--listen", "127.0.0.1:8090", "--reference", "reference.json", "--data", "lab/data"])
-    first.redial(checks: 1)
-    expect first.given() == "meal"
-  })
-}
-
-test "a name that leaves the tokens keeps its chart or its requests, and no token is saved" {
-  with_saving_relay(() => {
-    var first = hold_answer()
-    start(["ANALYZER_TOKENS=xrf-2:secret-token-of-xrf-2", "OPERATOR_TOKENS=bo:secret-token-of-bo"])
-    expect send("gone", "operator secret-token-of-kiln-1\n") == "bye bad-token\n"
-    expect call_in("bo") == []
-
-    start([analyzer_tokens, operator_tokens])
-    expect call_again("kiln-1") == ["queued 1 meal"]
-    first.redial(checks: 1)
-    expect first.given() == "meal"
-    expect count_files_containing("secret-token") == 0 and count_files_containing("kiln-1") > 0
-  })
-}
-
-test "an operator's quota is the same after a restart" {
-  set_time_limit(120s)
-  with_saving_relay(() => {
-    _ = call_in("kiln-1")
-    send_many("kiln-1", "measure meal\n".repeat(1000), last: "queued 1000 meal\n")
-    var first = dial_in("xrf-1", checks: 3)
-    while first.given() is some(label) { first.reply(label, certified) }
-    finals = receive("kiln-1").lines().map(line => Text(line))
-    expect finals.size == 1000 and send("kiln-1", "measure meal\n") == "busy meal\n"
-
-    restart(:sigterm)
-    expect call_again("kiln-1") == finals
-    expect send("kiln-1", "measure meal\ndrop 7\nmeasure meal\nmeasure meal\n")
-      == "busy meal\ndropped 7 meal\nqueued 1001 meal\nbusy meal\n"
-  })
-}
-
-// ## A bad disk
-
-type Damage = emptied | removed | overwritten | cut_short | one_bit
-
-test "the relay doesn't start over damaged data, however often it's tried" {
-  with_saving_relay(() => {
-    _ = hold_answer()
-    if each(false, true) { kill() } else { send_sigterm() }
-
-    damage = each(Damage.all)
-    for file in ["lab/data/lab.0", "lab/data/lab.1", "lab/data/lab.end"] {
-      var contents = read_file_bytes(file) else continue
-      name_at = contents.find_bytes("ref-cement")
-      match damage {
-        :emptied | :removed => contents.clear()
-        :overwritten => contents = List.filled(contents.size, 'x')
-        :cut_short => if name_at is some(at) { contents.truncate(at) }
-        :one_bit => if name_at is some(at) { contents[at] ^= 1 }
-      }
-
-      if damage is :removed { remove_file(file) } else { write_file(file, contents) }
-    }
-
-    for _ in 0..2 {
-      expect refusal_to_start().contains("can't use the data folder")
-    }
-  })
-}
-
-test "the relay doesn't start if the folder can't be written" {
-  with_relay(() => {
-    if each(true, false) {
-      write_file("lab", "a file")
-    } else {
-      set_disk_fault(each(:full, :error))
-    }
-
-    expect refusal_to_start().contains("can't use the data folder")
-  })
-}
-
-test "if a change can't be saved, nobody is told of it, and the relay exits" {
-  with_saving_relay(() => {
-    var first = hold_answer()
-    since = checkpoint()
-    set_disk_fault(:error)
-    told = if each(true, false) {
-      send("kiln-1", "measure dust\n")
-    } else {
-      first.pass(1)
-      ""
-    }
-
-    wait(1m)
-    expect told + receive("kiln-1") == ""
-    expect since.exit_codes() == [1] and since.was_logged("can't be written")
-  })
-}
-
-test "whatever fails, all that an operator was told still holds" {
-  with_saving_relay(() => {
-    _ = hold_answer()
-    _ = send("kiln-1", "measure dust\n")
-    told = simulate(() => {
-      _ = send("xrf-1", "result 5 {certified}\n")
-      send("kiln-1", "drop 2\nmeasure slag\n")
-    })
-
-    restart(:power_loss)
-    list = call_again("kiln-1")
-    final = "final 1 meal xrf-1 {raw_mix}"
-    expect list.first() == final or (list.first() == "queued 1 meal" and not told.contains(final))
-    expect list[1..].all(line => line is "queued 2 dust" | "queued 3 slag")
-    if told.contains("dropped 2") { expect not list.has("queued 2 dust") }
-    if told.contains("queued 3") { expect list.has("queued 3 slag") }
-    expect send("kiln-1", "measure meal\n")
-      == "queued {if list.has("queued 3 slag") { 4 } else { 3 }} meal\n"
-  })
-}
-
 // ## Urgent samples
 
 test "an urgent request needs a sign-in and one label" {
@@ -1079,59 +831,6 @@ test "a recalled urgent sample is still urgent" {
     var second = dial_in("xrf-2", checks: 3)
     second.work("upset check meal check")
     expect receive("kiln-1") == finals_from("xrf-2", ["2 upset", "1 meal"])
-  })
-}
-
-test "a request is still urgent after a restart, and its check comes even if it's dropped" {
-  with_saving_relay(() => {
-    _ = call_in("kiln-1")
-    told = send("kiln-1", "measure meal\nurgent slip\nurgent upset\ndrop 2\n")
-    expect told.ends_with("dropped 2 slip\n")
-    for _ in 0..each(1, 2) { restart(each(Stop.all)) }
-    expect call_again("kiln-1") == ["queued 1 meal", "queued 3 upset"]
-
-    var first = dial_in("xrf-1", checks: 3)
-    expect first.given() == "upset" and send("kiln-1", "drop 3\n") == "dropped 3 upset\n"
-    first.work("upset check meal check")
-    expect receive("kiln-1") == finals_from("xrf-1", ["1 meal"])
-  })
-}
-
-// The start of lab.0, in base64, from a relay that had no urgent requests. It had released `meal`,
-// handed out `dust` and queued `slag`. Then it was restarted, queued `lime` and was killed.
-const log_before_urgent = """
-  CgoKCgoKCgoKCgoKCgoKCgoKCgoKCgoKCgoKCgoKCgoKCgoKCgoKCgoKCgoKCjMyMDA4MjExNjYgIzMgNTU3CgoyNDE2MjU5
-  OTE1IDAgga+ZYcEbqYKc+0rfMKQD3zBAMv6CQ0NhTxqghgEbQJ3TA0RTaU8yGWDqG8BUOgFFQWwyTzMZMHUa4NFNRUZlMk8z
-  GSBOGhCKLkpyZWYtY2VtZW50Cgo2MjUzMjAzNzQgMCCBr5lhwRmQAwoKMTg4MDU3MjA1MSAwIIGvmWHBOK/BlxeIRBSSlNWw
-  O7bOyeblWfEq+oLy1mrhAkRkdXN0wSkVRmtpbG4tMQAB4OBgAgoKNzQ4MTY5OTE1IDAgga+ZYcE4r8GXF4hEFJKU1bA7ts7J
-  5uVZ8Sr6gvLWauEDRHNsYWfBKRVGa2lsbi0xAADg4GADCgo3MjAyMjE2NDEgMCCBr5lhwTivwQulg/wBRBSSlFg6ZmluYWwg
-  MSBtZWFsIHhyZi0xIENhTz00My4xIFNpTzI9MTMuOSBBbDJPMz0zLjQgRmUyTzM9Mi4x+0qC8tZq4QFEbWVhbMEpFUZraWxu
-  LTEKCjMwOTE1OTE0NDUgMCCBr5lhwpBLRXhyZi0xgjuf8Mlk6gRAndMDQJ3TA0Cd0wNAndMD6gTAVDoBwFQ6AcBUOgHAVDoB
-  6gTg0U0A4NFNAODRTQDg0U0A6gQQii4AEIouABCKLgAQii4AAAoKNDE2Njg5MjIyMSA2IAoKMTczNzMxNzk0NyA1NTcgga+Z
-  YsEZkATBOK/BlxeIRBSSlNWwO7bOyeblWfEq+oLy1mrhBERsaW1lwSkVRmtpbG4tMQAA4OBgBAo=
-  """
-
-fn write_old_folder(log_start: Str, end: Str) {
-  var log = codec.from_base64(log_start) else panic("it's base64")
-  log.grow_to(69_632, 0)
-  write_file("lab/data/lab.0", log)
-  write_file("lab/data/lab.1", "\n{"-".repeat(62)}\n")
-  write_file("lab/data/lab.end", "\n{end}\n")
-}
-
-test "a folder from before there were urgent requests still works, and its requests are routine" {
-  with_saving_relay(() => {
-    kill()
-    write_old_folder(log_before_urgent, end: "372111815 1070 13 2 200")
-    start([])
-    expect call_in("kiln-1")
-      == ["final 1 meal xrf-1 {raw_mix}", "queued 2 dust", "queued 3 slag", "queued 4 lime"]
-    expect send("kiln-1", "urgent upset\n") == "queued 5 upset\n"
-    if each(false, true) { restart(:kill) }
-
-    var first = dial_in("xrf-1", checks: 1)
-    first.work("upset check dust slag lime check")
-    expect first.given() is none
   })
 }
 
@@ -1301,93 +1000,7 @@ test "whatever the labels are, each final is the reading of its own request's cu
   })
 }
 
-// ## Reordering the reference
-
-const biased: Text = with_lime("64.29")
-
-// xrf-1 reads CaO 0.9 sd high, and has passed nine checks. Returns the finals of `r1` to `r30`.
-fn release_thirty_with_bias() -> (Bench, List<Text>) {
-  ask_for_routine(40)
-  var first = dial_in("xrf-1", checks: 0)
-  for _ in 0..3 { first.reply("check", biased) }
-  for n in 1..=30 {
-    first.work("r{n}")
-    if n % 5 == 0 { first.reply("check", biased) }
-  }
-
-  finals = List.filled_by(30, i => "final {i + 1} r{i + 1} xrf-1 {raw_mix}")
-  expect receive("kiln-1") == "{finals.join("\n")}\n"
-  (first, finals)
-}
-
-fn fail_tenth_check(edit first: Bench) {
-  first.work("r31 r32 r33 r34 r35")
-  first.reply("check", biased)
-  expect receive("kiln-1").ends_with("recalled 35 r35 xrf-1 run CaO\n")
-}
-
-test "a failed analyzer is still failed when the reference's components are reordered" {
-  with_saving_relay(() => {
-    var (first, finals) = release_thirty_with_bias()
-    fail_tenth_check(edit first)
-    write_reversed(example_reference)
-    restart(:sigterm)
-    expect call_again("kiln-1")[..30] == finals
-
-    close("xrf-1")
-    expect send("xrf-1", "analyzer secret-token-of-xrf-1\n")
-      == "welcome xrf-1 Fe2O3 Al2O3 SiO2 CaO\nmeasure 1 ref-cement\n"
-    expect send("xrf-1", "result 1 {biased}\n") == ""
-    expect server_log(0).last() == `"xrf-1" failed a check: "run CaO", 0 recalled`
-    expect logged("reference changed") == []
-  })
-}
-
-test "an analyzer keeps its passes when the components are reordered, and new lines follow suit" {
-  with_saving_relay(() => {
-    var (first, _) = release_thirty_with_bias()
-    write_reversed(example_reference)
-    restart(:kill)
-    _ = call_again("kiln-1")
-    first.redial(checks: 1)
-    expect first.heard == "measure 2 r31 31\n"
-    first.work("r31 r32 r33 r34 r35 check")
-    expect receive("kiln-1").lines().first()
-      == "final 31 r31 xrf-1 Fe2O3=2.1 Al2O3=3.4 SiO2=13.9 CaO=43.1"
-  })
-}
-
-test "any other change to the reference makes an analyzer new, and that start alone logs it" {
-  with_saving_relay(() => {
-    var (first, _) = release_thirty_with_bias()
-    fail_tenth_check(edit first)
-    write_reversed(example_reference.replace("0.02", "0.03"))
-    expect logged("reference changed") == []
-    restart(:sigterm)
-    expect logged("reference changed").size == 1
-
-    first.redial(checks: 0)
-    for _ in 0..3 { first.reply("check", biased) }
-    expect first.heard == "measure 4 r31 31\n"
-    restart(each(Stop.all))
-    expect logged("reference changed").size == 1
-  })
-}
-
 // ## An analyzer that's unable
-
-// xrf-2 is measuring kiln-1's `first`. Then kiln-1 asks for these samples, and xrf-1 dials in.
-fn ask_beside_busy_analyzer(labels: Str) -> (Bench, Bench) {
-  _ = call_in("kiln-1")
-  _ = send("kiln-1", "measure first\n")
-  var second = dial_in("xrf-2", checks: 3)
-  expect second.given() == "first"
-  for label in labels.words() {
-    expect send("kiln-1", "measure {label}\n").starts_with("queued ")
-  }
-
-  (dial_in("xrf-1", checks: 3), second)
-}
 
 test "a jammed analyzer's samples are recalled, and go to another that's in service" {
   with_either_relay(() => {
@@ -1403,29 +1016,6 @@ test "a jammed analyzer's samples are recalled, and go to another that's in serv
 
     second.work("first r1 r2 r3 r4 check r5 r6 r7 check")
     expect receive("kiln-1") == finals_from("xrf-2", ["1 first"] + requests.map(each => each[..]))
-  })
-}
-
-test "`unable` is recalled in its batch's order, and only once, even across a restart" {
-  with_saving_relay(() => {
-    var (first, second) = ask_beside_busy_analyzer("meal lump dust")
-    first.work("meal")
-    first.jam_on("lump")
-    first.work("dust check")
-    expect receive("kiln-1").lines() == [
-      "final 2 meal xrf-1 {raw_mix}",
-      "recalled 3 lump xrf-1 unable",
-      "final 4 dust xrf-1 {raw_mix}",
-    ]
-
-    for _ in 0..each(1, 2) { restart(each(Stop.all)) }
-    _ = call_again("kiln-1")
-    first.redial(checks: 1)
-    second.redial(checks: 1)
-    expect first.given() == "first" and second.heard == "measure 2 lump 3\n"
-    second.jam_on("lump")
-    second.pass(1)
-    expect receive("kiln-1") == "final 3 lump xrf-2 unable\n"
   })
 }
 
@@ -1506,42 +1096,6 @@ test "if the other analyzer hangs up just as an `unable` is settled, the request
   })
 }
 
-// The start of lab.0 from a relay that never recalled an `unable`. `meal` had ended so, and `dust`
-// had been recalled when xrf-1 read CaO=64.6. Then it was restarted, queued the urgent `upset` and
-// was killed.
-const log_before_unable = """
-  CgoKCgoKCgoKCgoKCgoKCgoKCgoKCgoKCgoKCgoKCgoKCgoKCgoKCgoKCgoKCjQwMDQ5MzM3MjQgIzMgNDkxCgoyNDE2MjU5
-  OTE1IDAgga+ZYcEbqYKc+0rfMKQD3zBAMv6CQ0NhTxqghgEbQJ3TA0RTaU8yGWDqG8BUOgFFQWwyTzMZMHUa4NFNRUZlMk8z
-  GSBOGhCKLkpyZWYtY2VtZW50CgozNjEwMTI0OTgxIDAgga+ZYcEZkAIKCjg1NTM4NjA0MCAwIIGvmWHBOK/BlxeIRBSSlNWw
-  O7bOyeblWfEq+oPy1mrhWvQCRGR1c3QAwSkVRmtpbG4tMQEB4EV4cmYtMWFFeHJmLTECCgoxODc1NzgxNDg1IDAgga+ZYcE4
-  r8ELpYP8AUQUkpRYGmZpbmFsIDEgbWVhbCB4cmYtMSB1bmFibGX7SoPy1mrhWvQBRG1lYWwAwSkVRmtpbG4tMQoKNDE4MTQ0
-  NjE0NSAwIIGvmWHCkEtFeHJmLTGCO5/wyWTqBUCd0wNAndMDQJ3TA0Cd0wPAt9kD6gXAVDoBwFQ6AcBUOgHAVDoBwFQ6AeoF
-  4NFNAODRTQDg0U0A4NFNAODRTQDqBRCKLgAQii4AEIouABCKLgAQii4AAwoKMzQzNDc0NjQwNCA1IAoKNDA5MjEwNTQxIDQ5
-  MSCBr5liwRmQA8E4r8GXF4hEFJKU1bA7ts7J5uVZ8Sr6g/LWauFa9ANFdXBzZXQBwSkVRmtpbG4tMQAA4OBgAwo=
-  """
-
-test "a folder from before `unable` was recalled still works, even in another order" {
-  with_saving_relay(() => {
-    kill()
-    write_old_folder(log_before_unable, end: "3917945060 1231 13 2 200")
-    if each(false, true) { write_reversed(example_reference) }
-    start([])
-    expect call_in("kiln-1") == ["final 1 meal xrf-1 unable", "queued 2 dust", "queued 3 upset"]
-
-    // This makes a run with the last reading that was saved.
-    var first = dial_in("xrf-1", checks: 0)
-    first.reply("check", with_lime("64.45"))
-    expect logged("run CaO").size == 1 and logged("reference changed") == []
-
-    first.redial(checks: 3)
-    var second = dial_in("xrf-2", checks: 3)
-    expect first.heard == "measure 4 upset 3\n"
-    second.jam_on("dust")
-    second.pass(1)
-    expect receive("kiln-1") == "recalled 2 dust xrf-2 unable\n"
-  })
-}
-
 // ## A full lab
 
 test "strangers who fill the lab don't keep an operator out" {
@@ -1613,20 +1167,6 @@ test "a wrong token is refused in the same words however close it is, and distur
   })
 }
 
-test "an operator can't tell what another has kept, before or after a restart" {
-  with_saving_relay(() => {
-    _ = call_in("kiln-1")
-    _ = send("kiln-1", "measure {each("meal", "dust")}\n")
-    _ = call_in("kiln-2")
-    expect send("kiln-2", "measure meal\n") == "queued 2 meal\n"
-    if each(false, true) { _ = send("kiln-1", "drop 1\n") }
-
-    restart(:kill)
-    expect call_again("kiln-2") == ["queued 2 meal"]
-    expect send("kiln-2", "drop 1\n") == "unknown 1\n"
-  })
-}
-
 // ## Starting and stopping
 
 test "a shutdown doesn't wait for an analyzer, or release what's held" {
@@ -1638,37 +1178,6 @@ test "a shutdown doesn't wait for an analyzer, or release what's held" {
     send_sigterm()
     expect since.exit_codes() == [0]
     for name in ["ann", "xrf-1", "xrf-2"] { expect receive(name) == "bye stopping\n" }
-  })
-}
-
-test "a restart doesn't clear a failure" {
-  with_saving_relay(() => {
-    var first = dial_in("xrf-1", checks: 0)
-    first.reply("check", too_high)
-    expect first.given() is none
-    restart(each(Stop.all))
-    _ = send("ann", "measure meal\n")
-
-    // A new analyzer would pass with this reading, but it makes a run with the one that failed.
-    first.redial(checks: 0)
-    first.reply("check", with_lime("64.45"))
-    expect first.given() is none and logged("run CaO").size == 1
-    first.redial(checks: 3)
-    expect first.heard == "measure 4 meal 1\n"
-  })
-}
-
-test "without --data, an analyzer that had failed needs three passes after a restart, as if new" {
-  with_relay(() => {
-    var first = dial_in("xrf-1", checks: 0)
-    first.reply("check", too_high)
-    expect first.given() is none
-    restart(:kill)
-    _ = send("ann", "measure meal\n")
-    first.redial(checks: 0)
-    first.reply("check", each(Text(certified), with_lime("64.45")))
-    first.pass(2)
-    expect first.heard == "measure 4 meal 1\n"
   })
 }
 

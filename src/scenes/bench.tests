@@ -92,3 +92,16 @@ pub fn hold_answer(for_guest: Bool = false) -> Bench {
   expect first.given() == "check"
   first
 }
+
+// xrf-2 is measuring kiln-1's `first`. Then kiln-1 asks for these samples, and xrf-1 dials in.
+pub fn ask_beside_busy_analyzer(labels: Str) -> (Bench, Bench) {
+  _ = call_in("kiln-1")
+  _ = send("kiln-1", "measure first\n")
+  var second = dial_in("xrf-2", checks: 3)
+  expect second.given() == "first"
+  for label in labels.words() {
+    expect send("kiln-1", "measure {label}\n").starts_with("queued ")
+  }
+
+  (dial_in("xrf-1", checks: 3), second)
+}

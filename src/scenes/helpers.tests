@@ -1,8 +1,8 @@
 // What the scenes share, apart from bench.tests' analyzer and main.tests' ways to start the relay.
 import json
 import server/scenarios {
-  close, kill, power_loss, send_sigterm, server_log, start, write_bytes, write_bytes_until,
-  write_file,
+  close, kill, power_loss, run_command, send_sigterm, server_log, start, write_bytes,
+  write_bytes_until, write_file,
 }
 
 import ../reference { Reference }
@@ -74,6 +74,13 @@ pub fn restart(stop: Stop) {
   }
 
   start([])
+}
+
+// Runs another relay on the same folder, and returns what it complains of as it exits with code 1.
+pub fn refusal_to_start(port: Int = 8091, reference: Str = "reference.json") -> Text {
+  ended = run_command("--listen 127.0.0.1:{port} --reference {reference} --data lab/data")
+  expect ended.exit_code == 1 and ended.stdout == ""
+  ended.stderr
 }
 
 // Gives the next start this reference, with its components in reverse order.
