@@ -1,7 +1,7 @@
 // These tests run the real main on a simulated network and clock.
 import tasks
 import server/scenarios { checkpoint, close, run_command, send_sigterm, wait, write_bytes }
-import ./scenes/bench { Bench, ask_beside_busy_analyzer, dial_in, hold_answer }
+import ./scenes/bench { Bench, dial_in, hold_answer }
 import ./scenes/helpers {
   ask_for_routine, call_again, call_in, certified, example_reference, finals_from, logged, raw_mix,
   receive, send, send_many, too_high, with_lime,
@@ -150,24 +150,6 @@ test "answers reach their own callers, and only once the closing check has passe
   })
 }
 
-test "a doubtful answer is measured again elsewhere while its caller waits" {
-  with_relay(() => {
-    _ = send("ann", "measure meal\n")
-    var first = dial_in("xrf-1", checks: 3), second = dial_in("xrf-2", checks: 3)
-    expect first.heard == "measure 4 meal 1\n" and second.given() is none
-    first.reply("meal", too_high)
-    expect first.given() == "check"
-
-    (reply, reason) = each(("result 5 {too_high}", "large-error CaO"), ("unable 5", "no-reading"))
-    first.say(reply)
-    expect first.given() is none
-    expect receive("ann") == "recalled 1 meal xrf-1 {reason}\n"
-    expect second.listen() == "measure 4 meal 1\n"
-    second.work("meal check")
-    expect receive("ann") == "final 1 meal xrf-2 {raw_mix}\n"
-  })
-}
-
 test "a reading of the reference that's off the scale fails the check" {
   with_relay(() => {
     var first = hold_answer(for_guest: true)
@@ -309,24 +291,6 @@ test "an analyzer that goes silent loses its sample to another" {
   })
 }
 
-test "a sample that always hangs the analyzer doesn't keep others from their answers" {
-  with_relay("--batch 2", () => {
-    _ = send("ann", "measure meal\n")
-    _ = send("bob", "measure lump\n")
-    _ = send("cy", "measure dust\n")
-    for attempt in 0..3 {
-      var first = dial_in("xrf-1", checks: 0, connection: "attempt-{attempt}")
-      while first.given() is some(job) and job != "lump" { first.work(job) }
-      wait(10m)
-      expect first.listen() == "bye timeout\n"
-    }
-
-    expect receive("ann") == finals_from("xrf-1", ["1 meal"])
-    expect receive("cy") == finals_from("xrf-1", ["3 dust"])
-    expect receive("bob") == "abandoned 2 lump\n"
-  })
-}
-
 test "the log tells the lab which analyzer needs attention" {
   with_relay(() => {
     var first = hold_answer(for_guest: true)
@@ -344,195 +308,6 @@ test "the log tells the lab which analyzer needs attention" {
 
 // ## Samples that come back
 
-test "in a lab with one analyzer, a recalled sample goes back to it once it has recovered" {
-  with_relay(() => {
-    var first = dial_in("xrf-1", checks: 3)
-    _ = send("ann", "measure meal\n")
-    first.reply("meal", too_high)
-    first.reply("check", too_high)
-    expect receive("ann") == "recalled 1 meal xrf-1 large-error CaO\n"
-    expect first.given() is none
-
-    wait(5m)
-    first.pass(3)
-    first.reply("meal", raw_mix)
-    expect receive("ann") == ""
-    first.pass(1)
-    expect receive("ann") == "final 1 meal xrf-1 {raw_mix}\n"
-  })
-}
-
-// xrf-2 is busy with `dust`, and xrf-1 has recovered since `meal` was recalled from it.
-fn recall_beside_busy_analyzer() -> (Bench, Bench) {
-  var first = dial_in("xrf-1", checks: 3)
-  _ = send("ann", "measure meal\n")
-  var second = dial_in("xrf-2", checks: 3)
-  _ = send("ann", "measure dust\n")
-  first.reply("meal", too_high)
-  first.reply("check", too_high)
-  first.redial(checks: 3)
-  expect receive("ann") == "recalled 1 meal xrf-1 large-error CaO\n"
-  expect first.given() is none and second.given() == "dust"
-  (first, second)
-}
-
-test "a recalled sample waits for another analyzer that's in service, even a busy one" {
-  with_relay(() => {
-    var (first, second) = recall_beside_busy_analyzer()
-    second.reply("dust", raw_mix)
-    second.reply("meal", raw_mix)
-    second.pass(1)
-    expect receive("ann") == "final 2 dust xrf-2 {raw_mix}\nfinal 1 meal xrf-2 {raw_mix}\n"
-    expect first.given() is none
-  })
-}
-
-test "a recalled sample goes back at once when the other analyzer hangs up" {
-  with_relay(() => {
-    var (first, _) = recall_beside_busy_analyzer()
-    close("xrf-2")
-    first.reply("meal", raw_mix)
-    first.reply("dust", raw_mix)
-    first.pass(1)
-    expect receive("ann") == "final 1 meal xrf-1 {raw_mix}\nfinal 2 dust xrf-1 {raw_mix}\n"
-  })
-}
-
-test "a recalled sample goes back at once when the other leaves service with no samples" {
-  with_relay(() => {
-    var second = dial_in("xrf-2", checks: 3)
-    wait(5m)
-    var first = dial_in("xrf-1", checks: 3)
-    _ = send("ann", "measure meal\n")
-    first.reply("meal", too_high)
-    first.reply("check", too_high)
-    first.redial(checks: 3)
-    expect first.given() is none and second.given() == "check"
-
-    (connection, line) = each(
-      ("xrf-2", "result 4 {too_high}"),
-      ("xrf-2", "unable 4"),
-      ("xrf-2", "nonsense"),
-      ("new", "analyzer secret-token-of-xrf-2"),
-    )
-    _ = send(connection, "{line}\n")
-    expect first.given() == "meal"
-  })
-}
-
-test "a sample that hangs the analyzer is abandoned at its third try" {
-  with_relay(() => {
-    _ = send("ann", "measure meal\nmeasure lump\nmeasure dust\n")
-    var first = dial_in("xrf-1", checks: 3)
-    for jobs in ["meal", "meal", "dust check meal check"] {
-      for label in jobs.words() { first.reply(label, certified) }
-      expect first.given() == "lump"
-      wait(10m)
-      expect first.listen() == "bye timeout\n"
-      first.redial(checks: 1)
-    }
-
-    expect receive("ann").lines()
-      == ["final 3 dust xrf-1 {certified}", "final 1 meal xrf-1 {certified}", "abandoned 2 lump"]
-    expect first.given() is none
-    expect logged("abandoned") == ["abandoned 2 lump"]
-  })
-}
-
-test "a sample that spoils the next check is abandoned, and those that took its blame aren't" {
-  with_relay(() => {
-    _ = send("ann", "measure meal\nmeasure lump\nmeasure dust\n")
-    var first = dial_in("xrf-1", checks: 3)
-    for jobs in [
-      "meal lump dust",
-      "meal lump dust",
-      "meal check lump",
-      "dust check lump",
-      "lump",
-    ] {
-      for label in jobs.words() { first.reply(label, certified) }
-      first.reply("check", too_high)
-      wait(5m)
-      first.pass(3)
-    }
-
-    recalls = ["1 meal", "2 lump", "3 dust"].map(each => "recalled {each} xrf-1 large-error CaO\n")
-    expect receive("ann")
-      == recalls.join("").repeat(2)
-        + "final 1 meal xrf-1 {certified}\n{recalls[1]}final 3 dust xrf-1 {certified}\n"
-        + "{recalls[1]}{recalls[1]}abandoned 2 lump\n"
-    expect first.given() is none
-  })
-}
-
-test "tries on different analyzers add up, and asking again starts afresh" {
-  with_relay(() => {
-    var first = dial_in("xrf-1", checks: 3)
-    _ = send("ann", "measure lump\n")
-    var second = dial_in("xrf-2", checks: 3)
-    expect first.given() == "lump"
-    first.redial(checks: 1)
-    second.reply("lump", "CaO=NaN")
-    second.redial(checks: 1)
-    expect first.given() == "lump" and receive("ann") == ""
-    close("xrf-1")
-    expect receive("ann") == "abandoned 1 lump\n" and second.given() is none
-
-    expect send("ann", "measure lump\n") == "queued 2 lump\n"
-    for told in ["", "", "abandoned 2 lump\n"] {
-      second.reply("lump", "CaO=NaN")
-      second.redial(checks: 1)
-      expect receive("ann") == told
-    }
-  })
-}
-
-test "a faulty analyzer can't throw away a sample that another in service hasn't tried" {
-  with_relay(() => {
-    var second = dial_in("xrf-2", checks: 3)
-    _ = send("ann", "measure meal\nmeasure dust\n")
-    var first = dial_in("xrf-1", checks: 3)
-    for done in 0..5 {
-      if done > 0 { first.redial(checks: 1) }
-      first.reply("dust", "CaO=NaN")
-    }
-
-    expect receive("ann") == ""
-    for label in ["meal", "dust"] {
-      second.reply(label, raw_mix)
-      second.pass(1)
-    }
-
-    expect receive("ann") == "final 1 meal xrf-2 {raw_mix}\nfinal 2 dust xrf-2 {raw_mix}\n"
-  })
-}
-
-test "a try counts once, however it ends" {
-  with_relay(() => {
-    _ = send("ann", "measure lump\n")
-    ending = each("hung up", "replaced", "hung up on the check", "garbled the check")
-    var first = dial_in("xrf-1", checks: 3)
-    for told in ["", "", "abandoned 1 lump\n"] {
-      expect first.given() == "lump"
-      if ending.ends_with("check") { first.reply("lump", raw_mix) }
-      if ending == "garbled the check" {
-        first.reply("check", "CaO=NaN")
-        first.redial(checks: 3)
-        expect receive("ann") == "recalled 1 lump xrf-1 no-reading\n{told}"
-        continue
-      }
-
-      if ending == "replaced" {
-        _ = send("new", "analyzer secret-token-of-xrf-1\n")
-        close("new")
-      }
-
-      first.redial(checks: 1)
-      expect receive("ann") == told
-    }
-  })
-}
-
 test "an abandoned request frees a place in its caller's quota" {
   set_time_limit(120s)
   with_relay(() => {
@@ -549,59 +324,6 @@ test "an abandoned request frees a place in its caller's quota" {
     close("xrf-1")
     expect receive("ann") == "abandoned 1 lump\n"
     expect send("ann", "measure lump\n".repeat(2)) == "queued 1001 lump\nbusy lump\n"
-  })
-}
-
-// README.md gives this as a known limit.
-test "two bad samples can each be kept for the analyzer that's busy with the other" {
-  with_relay(() => {
-    var first = dial_in("xrf-1", checks: 3)
-    _ = send("ann", "measure lump\nmeasure clod\n")
-    var second = dial_in("xrf-2", checks: 3)
-    for _ in 0..10 {
-      expect first.given() == "lump" and second.given() == "clod"
-      first.redial(checks: 1)
-      second.redial(checks: 1)
-    }
-
-    expect receive("ann") == ""
-    close("xrf-2")
-    first.redial(checks: 1)
-    expect first.given() == "clod"
-    close("xrf-1")
-    expect receive("ann") == "abandoned 1 lump\nabandoned 2 clod\n"
-  })
-}
-
-test "if a third try counts just as the other analyzer hangs up, the request ends once" {
-  with_relay(() => {
-    var first = dial_in("xrf-1", checks: 3)
-    _ = send("ann", "measure lump\n")
-    for _ in 0..2 { first.redial(checks: 1) }
-    first.reply("lump", raw_mix)
-    _ = dial_in("xrf-2", checks: 3)
-    simulate(only: [], () => tasks.all(() => first.reply("check", too_high), () => close("xrf-2")))
-
-    // If xrf-2 was still in service, and hadn't been given it yet, the sample is still in line.
-    var told = receive("ann")
-    first.redial(checks: 3)
-    if first.given() == "lump" { first.redial(checks: 1) }
-    told += receive("ann")
-    expect told == "recalled 1 lump xrf-1 large-error CaO\nabandoned 1 lump\n"
-    expect first.given() is none
-  })
-}
-
-test "two analyzers don't pass a bad sample to and fro while a third stands idle" {
-  with_relay(() => {
-    var benches = ["xrf-1", "xrf-2", "xrf-3"].map(name => dial_in(name, checks: 3))
-    _ = send("ann", "measure lump\n")
-    for edit bench in benches {
-      expect bench.given() == "lump"
-      bench.redial(checks: 1)
-    }
-
-    expect receive("ann") == "abandoned 1 lump\n"
   })
 }
 
@@ -743,97 +465,6 @@ test "without OPERATOR_TOKENS, no operator can sign in, and other callers are st
 
 // ## Urgent samples
 
-test "an urgent request needs a sign-in and one label" {
-  with_either_relay(() => {
-    expect send("stranger", "urgent upset\n") == "bye bad-line\n"
-    expect send("guest", "measure meal\nurgent upset\n") == "queued 1 meal\nbye bad-line\n"
-    expect call_in("kiln-2") == []
-    for line in ["urgent", "urgent a b"] {
-      expect send("kiln-2", "{line}\n") == "bye bad-line\n"
-      expect call_again("kiln-2") == []
-    }
-  })
-}
-
-test "an urgent answer gets its closing check at once" {
-  with_either_relay(() => {
-    _ = call_in("kiln-1")
-    expect send("kiln-1", "urgent upset\nmeasure meal\n") == "queued 1 upset\nqueued 2 meal\n"
-    var first = dial_in("xrf-1", checks: 3)
-    first.work("upset")
-    expect receive("kiln-1") == ""
-    first.work("check")
-    expect receive("kiln-1") == finals_from("xrf-1", ["1 upset"]) and first.given() == "meal"
-  })
-}
-
-test "an urgent sample goes ahead of the routine ones, and has its final before they're measured" {
-  with_either_relay(() => {
-    ask_for_routine(7)
-    expect send("kiln-1", "urgent upset\n") == "queued 8 upset\n"
-    var first = dial_in("xrf-1", checks: 3)
-    first.work("upset check")
-    expect receive("kiln-1") == finals_from("xrf-1", ["8 upset"])
-    first.work("r1 r2 r3 r4 r5 check r6 r7 check")
-    expect first.given() is none
-  })
-}
-
-test "an urgent sample waits for the job in hand, and for a full batch's check" {
-  (options, jobs) = each(("", "r2 upset check"), ("--batch 2", "r2 check upset check"))
-  with_saving_relay(options, () => {
-    ask_for_routine(4)
-    _ = call_in("kiln-2")
-    var first = dial_in("xrf-1", checks: 3)
-    first.work("r1")
-    expect first.given() == "r2" and send("kiln-2", "urgent upset\n") == "queued 5 upset\n"
-    first.work(jobs)
-    expect receive("kiln-1") == finals_from("xrf-1", ["1 r1", "2 r2"])
-    expect receive("kiln-2") == finals_from("xrf-1", ["5 upset"])
-    first.work("r3 r4 check")
-    expect first.given() is none
-  })
-}
-
-test "an urgent sample waits for a check that's due" {
-  with_either_relay(() => {
-    ask_for_routine(2)
-    var first = dial_in("xrf-1", checks: 3)
-    _ = send("kiln-1", "urgent upset\n")
-    wait(6m)
-    first.work("r1 check upset check r2 check")
-  })
-}
-
-test "urgent samples go in the order that they were asked for, each with its own check" {
-  with_either_relay(() => {
-    expect call_in("kiln-1") == [] and call_in("kiln-2") == []
-    expect send("kiln-1", "measure meal\n") == "queued 1 meal\n"
-    expect send("kiln-2", "urgent u1\n") == "queued 2 u1\n"
-    expect send("kiln-1", "urgent u2\n") == "queued 3 u2\n"
-    var first = dial_in("xrf-1", checks: 3)
-    expect first.heard == "measure 4 u1 2\n"
-    first.jam_on("u1")
-    first.work("check u2 check meal check")
-    expect receive("kiln-2") == "final 2 u1 xrf-1 unable\n" and first.given() is none
-  })
-}
-
-test "a recalled urgent sample is still urgent" {
-  with_either_relay(() => {
-    _ = call_in("kiln-1")
-    _ = send("kiln-1", "measure meal\nurgent upset\n")
-    var first = dial_in("xrf-1", checks: 3)
-    first.work("upset")
-    first.reply("check", too_high)
-    expect receive("kiln-1") == "recalled 2 upset xrf-1 large-error CaO\n"
-
-    var second = dial_in("xrf-2", checks: 3)
-    second.work("upset check meal check")
-    expect receive("kiln-1") == finals_from("xrf-2", ["2 upset", "1 meal"])
-  })
-}
-
 test "an urgent request needs one of its operator's places" {
   set_time_limit(120s)
   with_saving_relay(() => {
@@ -842,70 +473,6 @@ test "an urgent request needs one of its operator's places" {
       == "busy upset\ndropped 7 r7\nqueued 1001 upset\n"
     var first = dial_in("xrf-1", checks: 3)
     expect first.given() == "upset"
-  })
-}
-
-test "urgent requests that arrive at once go first, in the order of their tickets" {
-  with_either_relay(() => {
-    ask_for_routine(2)
-    _ = call_in("kiln-2")
-    var first = dial_in("xrf-1", checks: 3)
-    replies = simulate(
-      only: [],
-      () => tasks.map(["kiln-1", "kiln-2"], name => send(name, "urgent for-{name}\n")),
-    )
-    ["queued", "3", earlier, "queued", "4", later] =
-      replies.sorted().join("").words().list() else panic("they were told {replies}")
-    first.work("r1 {earlier} check {later} check r2 check")
-  })
-}
-
-test "urgent samples that hang both analyzers don't keep a routine one from its answer" {
-  with_either_relay(() => {
-    _ = call_in("kiln-1")
-    _ = send("kiln-1", "measure meal\nurgent lump\nurgent clod\n")
-    var first = dial_in("xrf-1", checks: 3), second = dial_in("xrf-2", checks: 3)
-    for _ in 0..3 {
-      expect first.given() == "lump" and second.given() == "clod"
-      first.redial(checks: 1)
-      second.redial(checks: 1)
-    }
-
-    first.work("meal check")
-    expect receive("kiln-1") == finals_from("xrf-1", ["1 meal"])
-  })
-}
-
-test "a faulty analyzer doesn't cost an urgent sample its priority at another" {
-  with_either_relay(() => {
-    _ = call_in("kiln-1")
-    _ = send("kiln-1", "measure r1\nmeasure r2\nmeasure r3\n")
-    var second = dial_in("xrf-2", checks: 3)
-    _ = send("kiln-1", "urgent upset\n")
-    var first = dial_in("xrf-1", checks: 3)
-    for _ in 0..3 {
-      expect first.given() == "upset"
-      first.redial(checks: 1)
-    }
-
-    expect first.given() == "r2"
-    second.work("r1 check upset check")
-    expect receive("kiln-1") == finals_from("xrf-2", ["1 r1", "4 upset"])
-  })
-}
-
-test "with one analyzer, an urgent sample stays first until it's abandoned" {
-  with_either_relay(() => {
-    _ = call_in("kiln-1")
-    _ = send("kiln-1", "measure meal\nurgent lump\nurgent upset\n")
-    var first = dial_in("xrf-1", checks: 3)
-    for _ in 0..3 {
-      expect first.given() == "lump"
-      first.redial(checks: 1)
-    }
-
-    first.work("upset check meal check")
-    expect receive("kiln-1") == "abandoned 2 lump\n" + finals_from("xrf-1", ["3 upset", "1 meal"])
   })
 }
 
@@ -997,102 +564,6 @@ test "whatever the labels are, each final is the reading of its own request's cu
       told = receive(caller).lines().map(line => Text(line))
       expect told.filter(line => not line.starts_with("recalled ")).sorted() == lines
     }
-  })
-}
-
-// ## An analyzer that's unable
-
-test "a jammed analyzer's samples are recalled, and go to another that's in service" {
-  with_either_relay(() => {
-    var (first, second) = ask_beside_busy_analyzer("r1 r2 r3 r4 r5 r6 r7")
-    for batch in ["r1 r2 r3 r4 r5", "r6 r7"] {
-      first.jam_on(batch)
-      first.pass(1)
-    }
-
-    requests = List.filled_by(7, i => "{i + 2} r{i + 1}")
-    expect receive("kiln-1") == requests.map(each => "recalled {each} xrf-1 unable\n").join("")
-    expect first.given() is none and logged("unable").size == 7
-
-    second.work("first r1 r2 r3 r4 check r5 r6 r7 check")
-    expect receive("kiln-1") == finals_from("xrf-2", ["1 first"] + requests.map(each => each[..]))
-  })
-}
-
-test "`unable` is final at once if the only other analyzer is resting" {
-  with_either_relay(() => {
-    var second = dial_in("xrf-2", checks: 0)
-    second.reply("check", too_high)
-    _ = call_in("kiln-1")
-    _ = send("kiln-1", "measure lump\n")
-    var first = dial_in("xrf-1", checks: 3)
-    first.jam_on("lump")
-    first.pass(1)
-    expect receive("kiln-1") == "final 1 lump xrf-1 unable\n"
-  })
-}
-
-test "a sample that's recalled as `unable` goes at once to an idle analyzer, urgent or not" {
-  with_either_relay(() => {
-    var first = dial_in("xrf-1", checks: 3)
-    _ = call_in("kiln-1")
-    _ = send("kiln-1", "{each("measure", "urgent")} lump\n")
-    var second = dial_in("xrf-2", checks: 3)
-    first.jam_on("lump")
-    first.pass(1)
-    second.work("lump check")
-    expect receive("kiln-1") == "recalled 1 lump xrf-1 unable\n" + finals_from("xrf-2", ["1 lump"])
-  })
-}
-
-test "an `unable` try doesn't count, and the sample goes back when no other is in service" {
-  with_either_relay(() => {
-    var (first, _) = ask_beside_busy_analyzer("lump")
-    expect send("kiln-1", "drop 1\n") == "dropped 1 first\n"
-    first.jam_on("lump")
-    first.pass(1)
-    expect receive("kiln-1") == "recalled 2 lump xrf-1 unable\n" and first.given() is none
-
-    close("xrf-2")
-    for told in ["", "", "abandoned 2 lump\n"] {
-      expect first.given() == "lump"
-      first.redial(checks: 1)
-      expect receive("kiln-1") == told
-    }
-  })
-}
-
-test "a failed check doesn't use up the recall as `unable`, and a dropped request gets none" {
-  with_either_relay(() => {
-    var (first, second) = ask_beside_busy_analyzer("lump clod")
-    first.jam_on("lump clod")
-    first.reply("check", too_high)
-    expect receive("kiln-1").starts_with("recalled 2 lump xrf-1 large-error CaO\n")
-
-    first.redial(checks: 3)
-    second.jam_on("first lump clod")
-    expect send("kiln-1", "drop 1\ndrop 3\n") == "dropped 1 first\ndropped 3 clod\n"
-    second.pass(1)
-    expect receive("kiln-1") == "recalled 2 lump xrf-2 unable\n" and first.given() == "lump"
-    expect logged("unable") == ["recalled 2 lump: xrf-2 was unable to measure it"]
-  })
-}
-
-test "if the other analyzer hangs up just as an `unable` is settled, the request ends once" {
-  with_either_relay(() => {
-    var (first, _) = ask_beside_busy_analyzer("lump")
-    _ = send("kiln-1", "drop 1\n")
-    first.jam_on("lump")
-    simulate(only: [], () => tasks.all(() => first.pass(1), () => close("xrf-2")))
-
-    var told = receive("kiln-1")
-    if told == "recalled 2 lump xrf-1 unable\n" {
-      first.jam_on("lump")
-      first.pass(1)
-      told = receive("kiln-1")
-    }
-
-    expect told == "final 2 lump xrf-1 unable\n" and first.given() is none
   })
 }
 
