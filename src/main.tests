@@ -6,10 +6,12 @@ import ./scenes/helpers { example_reference, receive, send }
 
 with scenarios
 
-pub const analyzer_tokens = "ANALYZER_TOKENS=xrf-1:secret-token-of-xrf-1,xrf-2:secret-token-of-xrf-2,xrf-3:secret-token-of-xrf-3"
+pub const analyzer_tokens: Text = "ANALYZER_TOKENS={tokens_of("xrf-1 xrf-2 xrf-3")}"
+pub const operator_tokens: Text = "OPERATOR_TOKENS={tokens_of("kiln-1 kiln-2")}"
 
-pub const operator_tokens =
-  "OPERATOR_TOKENS=kiln-1:secret-token-of-kiln-1,kiln-2:secret-token-of-kiln-2"
+fn tokens_of(names: Str) -> Text {
+  names.words().map(name => "{name}:secret-token-of-{name}").join(",")
+}
 
 // Starts the relay with the example's reference, and runs the scene.
 pub fn with_relay(
