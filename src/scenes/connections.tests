@@ -1,13 +1,18 @@
 // How connections begin and end.
+import net
 import tasks
 import server/scenarios { close, wait, write_bytes }
-import ../main { analyzer_tokens, with_either_relay, with_relay }
+import ../main {
+  analyzer_tokens, operator_tokens, with_either_relay, with_relay, with_saving_relay,
+}
 import ./bench { dial_in }
-import ./helpers { certified, finals_from, logged, raw_mix, receive, send, too_high }
+import ./helpers {
+  call_again, call_in, certified, finals_from, logged, raw_mix, receive, send, too_high,
+}
 
 with scenarios
 
-// ## Callers who haven't signed in
+// ## Callers
 
 test "each request gets a ticket, and a bad line closes the connection" {
   with_relay(() => {
@@ -53,6 +58,40 @@ test "a caller who hangs up gives up their samples" {
   })
 }
 
+test "a line may be 4096 bytes, and no more" {
+  with_saving_relay(() => {
+    _ = call_in("kiln-1")
+    expect send("kiln-1", "{"measure meal".pad_end(4096)}\n") == "queued 1 meal\n"
+    expect send("kiln-1", "{"measure dust".pad_end(4097)}\n") == "bye bad-line\n"
+    expect call_again("kiln-1") == ["queued 1 meal"]
+  })
+}
+
+// Sends text on a new connection and closes its sending side. Returns all that comes back.
+fn send_and_finish(text: Str) -> Text {
+  socket = net.connect("127.0.0.1", scenarios.port)
+  socket.add(text)
+  Net.shutdown(socket)
+
+  var told = List<u8>()
+  while socket.next() is some(bytes) { told.extend(bytes) }
+  told.utf8_lossy()
+}
+
+test "closing the sending side is hanging up, so only an operator's request carries on" {
+  with_saving_relay(() => {
+    expect send_and_finish("measure meal\n") == "queued 1 meal\n"
+    expect send_and_finish("operator secret-token-of-kiln-1\nmeasure dust\n")
+      == "welcome kiln-1 0\nqueued 2 dust\n"
+
+    var first = dial_in("xrf-1", checks: 3)
+    expect first.heard == "measure 4 dust 2\n"
+    first.work("dust check")
+    expect first.given() is none
+    expect call_in("kiln-1") == ["final 2 dust xrf-1 {raw_mix}"]
+  })
+}
+
 // ## Tokens
 
 test "an analyzer needs its token" {
@@ -91,6 +130,17 @@ test "a wrong token is refused in the same words however close it is, and distur
     expect send("stranger", "analyzer {guess}\n") == "bye bad-token\n"
     first.work("meal")
     expect first.given() == "check" and logged("secret-token") == []
+  })
+}
+
+test "an operator and an analyzer may have the same name" {
+  operators = "{operator_tokens},xrf-1:token-of-the-namesake"
+  with_relay("--data lab/data", tokens: [analyzer_tokens, operators], () => {
+    expect send("namesake", "operator token-of-the-namesake\nmeasure meal\n")
+      == "welcome xrf-1 0\nqueued 1 meal\n"
+    var first = dial_in("xrf-1", checks: 3)
+    first.work("meal check")
+    expect receive("namesake") == finals_from("xrf-1", ["1 meal"]) and first.given() is none
   })
 }
 

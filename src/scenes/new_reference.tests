@@ -3,8 +3,8 @@ import server/scenarios { close, server_log, start, write_file }
 import ../main { with_saving_relay }
 import ./bench { Bench, dial_in, hold_answer }
 import ./helpers {
-  Stop, ask_for_routine, call_again, certified, example_reference, logged, raw_mix, receive,
-  refusal_to_start, restart, send, with_lime, write_reversed,
+  Stop, ask_for_routine, call_again, call_in, certified, example_reference, logged, raw_mix,
+  receive, refusal_to_start, restart, send, with_lime, write_reversed,
 }
 
 with scenarios
@@ -67,6 +67,39 @@ test "an analyzer keeps its passes when the components are reordered, and new li
     first.work("r31 r32 r33 r34 r35 check")
     expect receive("kiln-1").lines().first()
       == "final 31 r31 xrf-1 Fe2O3=2.1 Al2O3=3.4 SiO2=13.9 CaO=43.1"
+  })
+}
+
+test "which fault is reported follows the order of the components at this start" {
+  with_saving_relay(() => {
+    var first = dial_in("xrf-1", checks: 3)
+    (is_reversed, fault) = each((false, "run CaO"), (true, "large-error Fe2O3"))
+    if is_reversed { write_reversed(example_reference) }
+    restart(:sigterm)
+    _ = call_in("kiln-1")
+    _ = send("kiln-1", "measure meal\n")
+
+    first.redial(checks: 0)
+    first.reply("check", with_lime("64.45"))
+    first.work("meal")
+    first.reply("check", with_lime("64.45").replace("Fe2O3=3.05", "Fe2O3=3.2"))
+    expect receive("kiln-1") == "recalled 1 meal xrf-1 {fault}\n"
+  })
+}
+
+test "writing the reference's numbers another way doesn't change it" {
+  with_saving_relay(() => {
+    var first = dial_in("xrf-1", checks: 3)
+    respelled = example_reference.replace(`64.2, "sd": 0.1`, `64.20, "sd": 0.100`)
+    expect respelled != example_reference
+    write_file("reference.json", respelled)
+    restart(:sigterm)
+    expect logged("reference changed") == []
+
+    _ = call_in("kiln-1")
+    _ = send("kiln-1", "measure meal\n")
+    first.redial(checks: 1)
+    expect first.heard == "measure 2 meal 1\n"
   })
 }
 

@@ -189,7 +189,38 @@ test "a name that leaves the tokens keeps its chart or its requests, and no toke
   })
 }
 
+test "a name that has left the tokens has its request measured, and finds the final on its return" {
+  with_saving_relay(() => {
+    _ = call_in("kiln-1")
+    expect send("kiln-1", "measure meal\n") == "queued 1 meal\n"
+
+    start(["OPERATOR_TOKENS=kiln-2:secret-token-of-kiln-2"])
+    var first = dial_in("xrf-1", checks: 3)
+    expect first.heard == "measure 4 meal 1\n"
+    first.work("meal check")
+    expect call_in("kiln-2") == []
+
+    start([operator_tokens])
+    expect call_again("kiln-1") == ["final 1 meal xrf-1 {raw_mix}"]
+  })
+}
+
 // ## Without a data folder
+
+test "without --data, a restart forgets the requests, the tickets and the passes" {
+  with_relay(() => {
+    _ = call_in("kiln-1")
+    expect send("kiln-1", "measure meal\nmeasure dust\n") == "queued 1 meal\nqueued 2 dust\n"
+    var first = dial_in("xrf-1", checks: 3)
+    expect first.given() == "meal"
+
+    restart(:sigterm)
+    expect call_again("kiln-1") == []
+    expect send("kiln-1", "drop 2\nmeasure slag\n") == "unknown 2\nqueued 1 slag\n"
+    first.redial(checks: 3)
+    expect first.heard == "measure 4 slag 1\n"
+  })
+}
 
 test "without --data, an analyzer that had failed needs three passes after a restart, as if new" {
   with_relay(() => {
