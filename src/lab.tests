@@ -1,19 +1,6 @@
 import ./fixtures { cement, far_off, good }
 import ./reference { Component }
 
-test "a caller and the lab each have a quota, and hanging up frees it" {
-  var lab = Lab(batch: 5, reference: cement), tx = Tx.for_test()
-  callers = List.filled_by(11, _ => lab.add_guest())
-  for caller in callers[..10] {
-    for _ in 0..1000 { expect lab.submit(edit tx, caller, "meal") is not none }
-    expect lab.submit(edit tx, caller, "meal") is none
-  }
-
-  expect lab.submit(edit tx, callers[10], "meal") is none
-  lab.hang_up(callers[0])
-  expect lab.submit(edit tx, callers[10], "meal") == Ticket(10_001)
-}
-
 fn Lab.run_job(edit self, session: Session, outcome: Outcome) -> Job? {
   var tx = Tx.for_test()
   job = try @start_job(session, is_check_due: false)
@@ -28,17 +15,59 @@ fn Lab.connect_and_qualify(edit self, name: Word) -> Session {
   session
 }
 
+// Makes this many requests, and expects each to be taken.
+fn Lab.submit_many(edit self, call: Call, count: Int) {
+  var tx = Tx.for_test()
+  for _ in 0..count { expect @submit(edit tx, call, "meal") is not none }
+}
+
+// Guests take the lab's last `places`, each until they're refused. Returns their calls.
+fn Lab.fill_with_guests(edit self, places: Int = 10_000) -> List<Call> {
+  var tx = Tx.for_test(), guests = List<Call>()
+  for taken in 0..places by 1000 {
+    guest = @add_guest()
+    @submit_many(guest, min(1000, places - taken))
+    expect @submit(edit tx, guest, "meal") is none
+    guests.push(guest)
+  }
+
+  guests
+}
+
+// Ten operators take 1000 places each. Returns their calls.
+fn Lab.fill_with_operators(edit self) -> List<Call> {
+  var tx = Tx.for_test()
+  calls = List.filled_by(10, i => @sign_in(edit tx, "kiln-{i}").0)
+  for call in calls { @submit_many(call, 1000) }
+  calls
+}
+
+fn Lab.restarted(self, reference: Reference) -> Lab {
+  var saved = Saved()
+  for row in @all_rows() { expect saved.add(row) }
+  Lab(@batch, reference, saved)
+}
+
+test "a caller and the lab each have a quota, and hanging up frees it" {
+  var lab = Lab(batch: 5, reference: cement), tx = Tx.for_test()
+  guests = lab.fill_with_guests()
+  latecomer = lab.add_guest()
+  expect lab.submit(edit tx, latecomer, "meal") is none
+  lab.hang_up(guests[0])
+  expect lab.submit(edit tx, latecomer, "meal") == Ticket(10_001)
+}
+
 test "a final answer frees a place in its caller's quota, and a recall doesn't" {
   var lab = Lab(batch: 5, reference: cement), tx = Tx.for_test()
   session = lab.connect_and_qualify("xrf-1")
   ann = lab.add_guest()
-  for _ in 0..1000 { _ = lab.submit(edit tx, ann, "meal") }
+  lab.submit_many(ann, 1000)
 
   (closing, freed) = each((good, 5), (far_off, 0))
   for _ in 0..5 { expect lab.run_job(session, good) is :sample(_) }
   expect lab.submit(edit tx, ann, "meal") is none
   expect lab.run_job(session, closing) == :check
-  for _ in 0..freed { expect lab.submit(edit tx, ann, "meal") is not none }
+  lab.submit_many(ann, freed)
   expect lab.submit(edit tx, ann, "meal") is none
 }
 
@@ -54,11 +83,7 @@ test "an abandoned request frees a place in the lab's quota" {
   }
 
   expect lab.start_job(session, is_check_due: false) is :sample(_)
-  for _ in 0..10 {
-    caller = lab.add_guest()
-    for _ in 0..1000 { _ = lab.submit(edit tx, caller, "meal") }
-  }
-
+  _ = lab.fill_with_guests(places: 9999)
   expect lab.submit(edit tx, ann, "lump") is none
   lab.disconnect(edit tx, session)
   expect lab.take_notices(ann) == [:abandoned(Sample { ticket: 1, label: "lump" })]
@@ -120,50 +145,30 @@ test "an operator's ended request takes one of their places, but none of the lab
   var lab = Lab(batch: 5, reference: cement), tx = Tx.for_test()
   session = lab.connect_and_qualify("xrf-1")
   (ann, _) = lab.sign_in(edit tx, "ann")
-  for _ in 0..1000 { _ = lab.submit(edit tx, ann, "meal") }
+  lab.submit_many(ann, 1000)
   while lab.run_job(session, good) is not none {}
   expect lab.take_notices(ann).size == 1000 and lab.submit(edit tx, ann, "meal") is none
   expect lab.drop(ann, 7) is not none and lab.submit(edit tx, ann, "meal") == Ticket(1001)
   expect lab.submit(edit tx, ann, "meal") is none
 
   expect lab.drop(ann, 1001) is not none
-  lab.fill_with_guests()
+  _ = lab.fill_with_guests()
   _ = lab.fill_with_operators()
   expect lab.submit(edit tx, ann, "meal") is none
-}
-
-fn Lab.fill_with_guests(edit self) {
-  var tx = Tx.for_test()
-  for _ in 0..10 {
-    guest = @add_guest()
-    for _ in 0..1000 { expect @submit(edit tx, guest, "meal") is not none }
-  }
-}
-
-// Returns the last of them.
-fn Lab.fill_with_operators(edit self) -> Call {
-  var tx = Tx.for_test(), calls = List<Call>()
-  for i in 0..10 {
-    (call, _) = @sign_in(edit tx, "kiln-{i}")
-    for _ in 0..1000 { expect @submit(edit tx, call, "meal") is not none }
-    calls.push(call)
-  }
-
-  calls[9]
 }
 
 test "operators have 10,000 places that guests can't take, and guests count everyone's" {
   var lab = Lab(batch: 5, reference: cement), tx = Tx.for_test()
   has_guests = each(false, true)
-  if has_guests { lab.fill_with_guests() }
-  last = lab.fill_with_operators()
+  if has_guests { _ = lab.fill_with_guests() }
+  operators = lab.fill_with_operators()
   (ann, _) = lab.sign_in(edit tx, "ann")
   guest = lab.add_guest()
   is_urgent = each(false, true)
   expect lab.submit(edit tx, ann, "meal", is_urgent) is none
   expect lab.submit(edit tx, guest, "meal") is none
 
-  expect lab.drop(last, lab.desk.last_ticket) is not none
+  expect lab.drop(operators[9], lab.desk.last_ticket) is not none
   expect (lab.submit(edit tx, guest, "meal") is none) == has_guests
   expect lab.submit(edit tx, ann, "meal", is_urgent) is not none
   expect lab.submit(edit tx, ann, "meal", is_urgent) is none
@@ -182,12 +187,6 @@ test "a call that has been replaced can't change anything" {
 
   lab.hang_up(stale)
   expect lab.submit(edit tx, current, "meal") == Ticket(1)
-}
-
-fn Lab.restarted(self, reference: Reference) -> Lab {
-  var saved = Saved()
-  for row in @all_rows() { expect saved.add(row) }
-  Lab(@batch, reference, saved)
 }
 
 test "any difference but order makes every analyzer new, and going back doesn't undo that" {

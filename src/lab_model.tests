@@ -27,9 +27,9 @@ type Step =
   | sign_in(Kiln)
   | ask(Kiln, Count, then_leaves: Bool)
   | ask_urgently(Kiln, Count)
-  | drop_request(Kiln, Age)
+  | drop(Kiln, Age)
   | dial(Index)
-  | drop(Index)
+  | disconnect(Index)
   | work(Index, Count)
   | drift(Index)
   | creep(Index, Oxide, Stretch, redials_after: Count?)
@@ -86,7 +86,7 @@ type Order {
 type Day {
   lab: Lab,
   rows: List<Row>,  // what the lab has saved
-  callers: List<Call>,
+  guests: List<Call>,
   reference: Reference = cement,
   operators: List<Call?> = [none, none],
   benches: List<Bench> = List.filled(3, Bench {}),
@@ -132,7 +132,7 @@ fn Day.ask(edit self, at: Kiln, count: Count, then_leaves: Bool, is_urgent: Bool
   @operators[at] = none
 }
 
-fn Day.drop_request(edit self, at: Kiln, ticket: Ticket) {
+fn Day.drop(edit self, at: Kiln, ticket: Ticket) {
   call = @operators[at] else @sign_in(at)
   is_theirs = @tickets_of(call.caller).has(ticket)
   expect @lab.drop(call, ticket)?.ticket == if is_theirs { some(ticket) } else { none }
@@ -149,10 +149,10 @@ fn Day.end_request(edit self, ticket: Ticket, line: Str) {
 }
 
 fn Day.hang_up(edit self, at: Index) {
-  call = @callers[at]
+  call = @guests[at]
   @lab.hang_up(call)
   @orders.retain((_, order) => order.caller != call.caller)
-  @callers[at] = @lab.add_guest()
+  @guests[at] = @lab.add_guest()
 }
 
 // Either ends the analyzer's connection, or replaces it with a new one.
@@ -301,7 +301,7 @@ fn Day.creep(edit self, at: Index, oxide: Oxide, stretch: Stretch, redials_after
     var errors = [0; 2]
     errors[Int(oxide)] = tenths
 
-    if @orders.size < 10 { @submit(@callers[at]) }
+    if @orders.size < 10 { @submit(@guests[at]) }
     @start_job(at, is_check_due: false)
     if @benches[at].job is some(:sample(_)) { @finish_job(at, :off_by(errors)) }
     @start_job(at, is_check_due: true)
@@ -335,7 +335,7 @@ fn Day.restart(edit self, after_checkpoint: Bool, reorders: Bool) {
   @lab = Lab(batch, @reference, saved)
   @rows = @lab.all_rows()
 
-  for at in 0..3 { @callers[at] = @lab.add_guest() }
+  for at in 0..3 { @guests[at] = @lab.add_guest() }
   @operators = [none, none]
   @orders.retain((_, order) => order.caller is :operator(_))
   for _, edit order in @orders { order.bench = none }
@@ -358,7 +358,7 @@ fn describe(notice: Notice) -> Text {
 
 fn Day.compare_notices(edit self) {
   expected = replace(edit @expected, [])
-  for call in @callers + @operators.filter_map(each => each) {
+  for call in @guests + @operators.filter_map(each => each) {
     expect @lab.take_notices(call).map(describe)
       == expected.filter(each => each.0 == call.caller).map(each => each.1)
   }
@@ -375,14 +375,14 @@ fn Day.expect_no_standstill(self) {
 
 fn Day.take_step(edit self, step: Step) {
   match step {
-    :submit(at, count) => for _ in 0..count { @submit(@callers[at]) }
+    :submit(at, count) => for _ in 0..count { @submit(@guests[at]) }
     :hang_up(at) => @hang_up(at)
     :sign_in(at) => _ = @sign_in(at)
     :ask(at, count, then_leaves) => @ask(at, count, then_leaves)
     :ask_urgently(at, count) => @ask(at, count, then_leaves: false, is_urgent: true)
-    :drop_request(at, age) => @drop_request(at, @last_ticket - Ticket(age))
+    :drop(at, age) => @drop(at, @last_ticket - Ticket(age))
     :dial(at) => @reconnect(at, comes_back: true)
-    :drop(at) => @reconnect(at, comes_back: false)
+    :disconnect(at) => @reconnect(at, comes_back: false)
     :work(at, jobs) => @work(at, jobs, sound)
     :drift(at) => @work(at, batch + 2, drifted)
     :creep(at, oxide, stretch, redials_after) => @creep(at, oxide, stretch, redials_after)
@@ -400,8 +400,8 @@ fn Day.take_step(edit self, step: Step) {
 
 test "callers are told just what the rules say, and no request is left open" (steps: List<Step>) {
   var state = Lab(batch, cement)
-  callers = List.filled_by(3, _ => state.add_guest())
-  var day = Day { lab: state, rows: state.all_rows(), callers }
+  guests = List.filled_by(3, _ => state.add_guest())
+  var day = Day { lab: state, rows: state.all_rows(), guests }
 
   // Short days reach the interesting cases, since two analyzers are trusted and samples are
   // waiting.
