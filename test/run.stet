@@ -13,9 +13,10 @@ import server/listener
 const operator_count = 10
 const requests_each = 1000
 const batch = 1000
-const lowest_label = 100_000
 const certified = -900_000
 const components: List<Text> = List.filled_by(40, i => i.zero_pad(64))
+
+// ## Samples and readings
 
 fn write_reference() {
   items = components.map(name => "\{\"name\":\"{name}\",\"certified\":{certified}.000001,\"sd\":1}")
@@ -24,11 +25,21 @@ fn write_reference() {
 
 fn reading(amount: Int) -> Text { components.map(name => "{name}={amount}.000001").join(" ") }
 
-// A sample's label is a number, and it truly has minus that much of everything.
-fn true_amount(label: Str) -> Int { -(label.to_int() else panic("unknown label {label}")) }
+// Requests are made in the order of their labels, so a ticket says what its label must be.
+fn label_of(ticket: Int) -> Text { (100_000 + ticket).zero_pad(64) }
 
-// Requests are made in the order of their labels.
-fn ticket_of(label: Str) -> Int { -true_amount(label) - lowest_label + 1 }
+// A sample's label is a number, and it truly has minus that much of everything.
+fn true_amount(label: Str) -> Int { -parse_number(label) }
+
+fn parse_number(word: Str) -> Int { word.to_int() else panic("{word} isn't a number") }
+
+// The tickets of one operator's requests. Operators are numbered from 0, in the order that they
+// ask.
+fn tickets_of(operator: Int) -> List<Int> {
+  List.filled_by(requests_each, i => operator * requests_each + i + 1)
+}
+
+// ## Connections
 
 fn dial(port: net.Port) -> listener.Connection {
   listener.wrap_outgoing(net.connect("127.0.0.1", port).into_id(), 60s)
@@ -38,6 +49,13 @@ fn next_line(edit connection: listener.Connection) -> Text {
   connection.read_line(8192).utf8_lossy()
 }
 
+fn expect_line(edit connection: listener.Connection, expected: Str) {
+  line = next_line(edit connection)
+  if line != expected { panic("{line} came in place of {expected}") }
+}
+
+// ## Operators
+
 type Operator {
   connection: listener.Connection,
   unanswered: Set<Text> = Set(),
@@ -45,17 +63,28 @@ type Operator {
   abandoned: List<Text> = [],
 }
 
-fn Operator.submit_all(edit self, first_label: Int, verb: Str) {
-  for i in 0..requests_each { @unanswered.add((first_label + i).zero_pad(64)) }
-  for label in @unanswered { @connection.send("{verb} {label}\n") }
-  for _ in 0..requests_each {
-    if not next_line(edit @connection).starts_with("queued ") { panic("a sample wasn't queued") }
+// Expects `kept` as its list.
+fn Operator.sign_in(edit self, port: net.Port, kiln: Int, kept: [Text]) {
+  @connection = dial(port)
+  @connection.send("operator secret-token-of-kiln-{kiln}\n")
+  expect_line(edit @connection, "welcome kiln-{kiln} {kept.size}")
+  for line in kept { expect_line(edit @connection, line) }
+}
+
+fn Operator.submit_all(edit self, tickets: [Int], verb: Str) {
+  for ticket in tickets {
+    @unanswered.add(label_of(ticket))
+    @connection.send("{verb} {label_of(ticket)}\n")
+  }
+
+  for ticket in tickets {
+    expect_line(edit @connection, "queued {ticket} {label_of(ticket)}")
   }
 }
 
 fn expect_busy(edit connection: listener.Connection) {
   connection.send("measure extra\n")
-  if next_line(edit connection) != "busy extra" { panic("a quota wasn't kept") }
+  expect_line(edit connection, "busy extra")
 }
 
 fn Operator.collect_answers(edit self) {
@@ -63,14 +92,9 @@ fn Operator.collect_answers(edit self) {
     line = next_line(edit @connection)
     match line.words().list() {
       ["recalled", _, _, "xrf-1", "large-error", _] => @recalls += 1
-      ["final", _, label, _, ..]
-        if line.ends_with(" {reading(true_amount(label))}") => if not @unanswered.swap_remove(
-          label
-        ) {
-          panic("an answer came twice, or to the wrong caller")
-        }
-      ["abandoned", _, label] if @unanswered.has(label) => {
-        @unanswered.swap_remove(label)
+      ["final", _, label, _, ..] if line.ends_with(" {reading(true_amount(label))}") => @end(label)
+      ["abandoned", _, label] => {
+        @end(label)
         @abandoned.push(label)
       }
       else => panic("an operator was sent {line}")
@@ -78,24 +102,79 @@ fn Operator.collect_answers(edit self) {
   }
 }
 
-// Answers jobs until the relay stops. From the job that `drifts_at` picks by its number and label,
-// it reads 4 too high, and then it leaves after its next check.
-fn play_analyzer(port: net.Port, name: Str, drifts_at: fn(Int, Str) -> Bool) {
-  var connection = dial(port), has_drifted = false
+fn Operator.end(edit self, label: Str) {
+  if not @unanswered.swap_remove(label) { panic("an ending came twice, or to the wrong caller") }
+}
+
+// The operators from number `urgent_from` on ask urgently. `earlier` is how many have asked before.
+fn fill_lab(
+  port: net.Port,
+  signs_in: Bool = false,
+  urgent_from: Int = operator_count,
+  earlier: Int = 0,
+) -> List<Operator> {
+  var operators = List.filled_by(operator_count, _ => Operator { connection: dial(port) })
+  for i, edit operator in operators {
+    if signs_in { operator.sign_in(port, kiln: i, kept: []) }
+    verb = if i >= urgent_from { "urgent" } else { "measure" }
+    operator.submit_all(tickets_of(earlier + i), verb)
+    expect_busy(edit operator.connection)
+  }
+
+  var latecomer = dial(port)
+  expect_busy(edit latecomer)
+  operators
+}
+
+fn expect_endings(edit operators: [Operator], recalls: Int, abandoned: [Text]) {
+  tasks.each(edit operators, (_, operator) => operator.collect_answers())
+  recalled = operators.sum(operator => operator.recalls)
+  if recalled != recalls { panic("{recalled} answers were recalled") }
+  given_up = operators.flat_map(operator => operator.abandoned)
+  if given_up != abandoned { panic("these were abandoned: {given_up}") }
+}
+
+// ## Analyzers
+
+// Dials in and passes three checks, so that job 4 is a sample if one is waiting.
+fn qualify(port: net.Port, name: Str) -> listener.Connection {
+  var connection = dial(port)
   connection.send("analyzer secret-token-of-{name}\n")
-  if not next_line(edit connection).starts_with("welcome ") { panic("{name} wasn't let in") }
+  expect_line(edit connection, "welcome {name} {components.join(" ")}")
+  for job in 1..=3 { pass_check(edit connection, job) }
+  connection
+}
+
+fn pass_check(edit connection: listener.Connection, job: Int) {
+  expect_line(edit connection, "measure {job} ref")
+  connection.send("result {job} {reading(certified)}\n")
+  connection.flush()
+}
+
+fn sample_job(job: Int, ticket: Int) -> Text { "measure {job} {label_of(ticket)} {ticket}" }
+
+// Qualifies, and answers jobs until the relay stops. From the job that `drifts_at` picks by its
+// number and label, it reads 4 too high, and then it leaves after its next check.
+fn play_analyzer(port: net.Port, name: Str, drifts_at: fn(Int, Str) -> Bool) {
+  var connection = qualify(port, name), job = 4, has_drifted = false
   loop {
     line = next_line(edit connection)
-    if line == "bye stopping" { return }
-    ["measure", job, label, ..] = line.words().list() else panic("{name} was sent {line}")
-    cup = if label == "ref" { Text(label) } else { "{label} {ticket_of(label)}" }
-    if line != "measure {job} {cup}" { panic("{name} was sent {line}") }
-    if job.to_int() is some(number) and drifts_at(number, label) { has_drifted = true }
+    label = match line.words().list() {
+      ["bye", "stopping"] => return
+      _ if line == "measure {job} ref" => "ref"
+      [_, _, label, ticket] if line == sample_job(job, parse_number(ticket)) => label
+      else => panic("{name} was sent {line}")
+    }
+
+    if drifts_at(job, label) { has_drifted = true }
     amount = if label == "ref" { certified } else { true_amount(label) }
     connection.send("result {job} {reading(amount + if has_drifted { 4 } else { 0 })}\n")
     if has_drifted and label == "ref" { return connection.flush() }
+    job += 1
   }
 }
+
+// ## The relay
 
 fn start_relay(port: net.Port, options: [Text] = []) -> exec.Child {
   program = Env.get("PROGRAM") else panic("PROGRAM isn't set")
@@ -132,44 +211,7 @@ fn stop_relay(server: exec.Child) {
   if exec.stop(server, :term, 10s) is not :exited(0) { panic("the relay didn't stop cleanly") }
 }
 
-// Returns the list of kept requests.
-fn Operator.sign_in(edit self, port: net.Port, kiln: Int, kept: Int) -> List<Text> {
-  @connection = dial(port)
-  @connection.send("operator secret-token-of-kiln-{kiln}\n")
-  welcome = next_line(edit @connection)
-  if welcome != "welcome kiln-{kiln} {kept}" { panic("an operator was sent {welcome}") }
-  var list = List<Text>()
-  for _ in 0..kept { list.push(next_line(edit @connection)) }
-  list
-}
-
-// The operators from number `urgent_from` on ask urgently.
-fn fill_lab(
-  port: net.Port,
-  signs_in: Bool = false,
-  urgent_from: Int = operator_count,
-  first_label: Int = lowest_label,
-) -> List<Operator> {
-  var operators = List.filled_by(operator_count, _ => Operator { connection: dial(port) })
-  for i, edit operator in operators {
-    if signs_in { _ = operator.sign_in(port, kiln: i, kept: 0) }
-    verb = if i >= urgent_from { "urgent" } else { "measure" }
-    operator.submit_all(first_label: first_label + i * requests_each, verb: verb)
-    expect_busy(edit operator.connection)
-  }
-
-  var latecomer = dial(port)
-  expect_busy(edit latecomer)
-  operators
-}
-
-fn expect_endings(edit operators: [Operator], recalls: Int, abandoned: [Text]) {
-  tasks.each(edit operators, (_, operator) => operator.collect_answers())
-  recalled = operators.sum(operator => operator.recalls)
-  if recalled != recalls { panic("{recalled} answers were recalled") }
-  given_up = operators.flat_map(operator => operator.abandoned)
-  if given_up != abandoned { panic("these were abandoned: {given_up}") }
-}
+// ## Scenes
 
 fn replace_drifting_analyzer(port: net.Port) {
   server = start_relay(port)
@@ -192,7 +234,7 @@ fn replace_drifting_analyzer(port: net.Port) {
 fn abandon_bad_sample(port: net.Port) {
   server = start_relay(port)
   var operators = fill_lab(port)
-  bad = (lowest_label + batch - 1).zero_pad(64)
+  bad = label_of(batch)
   tasks.all(
     () => {
       expect_endings(edit operators, recalls: 2 * batch + 1, abandoned: [bad])
@@ -204,12 +246,6 @@ fn abandon_bad_sample(port: net.Port) {
   )
 }
 
-// The ticket and label of each request that this operator made in `fill_lab`.
-fn requests_of(kiln: Int) -> List<(Int, Text)> {
-  first = kiln * requests_each
-  List.filled_by(requests_each, i => (first + i + 1, (lowest_label + first + i).zero_pad(64)))
-}
-
 fn keep_work_through_restarts(port: net.Port) {
   saving: List<Text> = ["--data", "lab"]
   var server = start_relay(port, saving)
@@ -218,8 +254,7 @@ fn keep_work_through_restarts(port: net.Port) {
 
   server = start_relay(port, saving)
   for i, edit operator in operators {
-    queued = requests_of(i).map(((ticket, label)) => "queued {ticket} {label}")
-    if operator.sign_in(port, i, requests_each) != queued { panic("the kill lost a request") }
+    operator.sign_in(port, i, tickets_of(i).map(ticket => "queued {ticket} {label_of(ticket)}"))
   }
 
   tasks.all(
@@ -232,15 +267,16 @@ fn keep_work_through_restarts(port: net.Port) {
 
   server = start_relay(port, saving)
   for i, edit operator in operators {
-    finals = requests_of(i)
-      .map(((ticket, label)) => "final {ticket} {label} xrf-1 {reading(true_amount(label))}")
-    if operator.sign_in(port, i, requests_each) != finals { panic("the stop lost an ending") }
+    finals = tickets_of(i).map(ticket => {
+      label = label_of(ticket)
+      "final {ticket} {label} xrf-1 {reading(true_amount(label))}"
+    })
+
+    operator.sign_in(port, i, finals)
     expect_busy(edit operator.connection)
-    for (ticket, label) in requests_of(i) {
+    for ticket in tickets_of(i) {
       operator.connection.send("drop {ticket}\n")
-      if next_line(edit operator.connection) != "dropped {ticket} {label}" {
-        panic("a drop failed")
-      }
+      expect_line(edit operator.connection, "dropped {ticket} {label_of(ticket)}")
     }
   }
 
@@ -254,14 +290,12 @@ fn keep_work_through_restarts(port: net.Port) {
 // The later half of the requests are urgent, so each of those is measured and checked first.
 fn put_urgent_samples_first(port: net.Port) {
   half = operator_count / 2
-  var jobs: List<Text> = ["ref", "ref", "ref"]
+  var jobs = List<Text>()  // from job 4 on
   for kiln in half..operator_count {
-    for (_, label) in requests_of(kiln) { jobs += [label, "ref"] }
+    for ticket in tickets_of(kiln) { jobs += [label_of(ticket), "ref"] }
   }
 
-  for kiln in 0..half {
-    jobs += requests_of(kiln).map(((_, label)) => label) + ["ref"]
-  }
+  for kiln in 0..half { jobs += tickets_of(kiln).map(label_of) + ["ref"] }
 
   server = start_relay(port)
   var operators = fill_lab(port, signs_in: true, urgent_from: half)
@@ -271,28 +305,10 @@ fn put_urgent_samples_first(port: net.Port) {
       stop_relay(server)
     },
     () => play_analyzer(port, "xrf-1", (job, label) => {
-      if jobs.get(job - 1) != label { panic("job {job} was {label}") }
+      if jobs.get(job - 4) != label { panic("job {job} was {label}") }
       false
     }),
   )
-}
-
-// Dials in and passes three checks, so that its next job is a sample.
-fn qualify(port: net.Port, name: Str) -> listener.Connection {
-  var connection = dial(port)
-  connection.send("analyzer secret-token-of-{name}\n")
-  _ = next_line(edit connection)
-  for job in 1..=3 {
-    expect_line(edit connection, "measure {job} ref")
-    connection.send("result {job} {reading(certified)}\n")
-  }
-
-  connection
-}
-
-fn expect_line(edit connection: listener.Connection, expected: Str) {
-  line = next_line(edit connection)
-  if line != expected { panic("{line} came in place of {expected}") }
 }
 
 // xrf-2 is busy with the first guest's first sample, and xrf-1 jams on a batch of those that
@@ -300,28 +316,26 @@ fn expect_line(edit connection: listener.Connection, expected: Str) {
 fn jam_in_twice_full_lab(port: net.Port) {
   server = start_relay(port, ["--data", "twice-full"])
   var guests = fill_lab(port)
-  _ = fill_lab(port, signs_in: true, first_label: lowest_label + operator_count * requests_each)
+  _ = fill_lab(port, signs_in: true, earlier: operator_count)
 
-  requests = requests_of(0) + requests_of(1)
   var sound = qualify(port, "xrf-2")
-  expect_line(edit sound, "measure 4 {requests[0].1} 1")
+  expect_line(edit sound, sample_job(4, ticket: 1))
 
   var jammed = qualify(port, "xrf-1")
-  for i, (ticket, label) in requests[1..=batch] {
-    expect_line(edit jammed, "measure {i + 4} {label} {ticket}")
+  tickets = List.filled_by(batch, i => i + 2)
+  for i, ticket in tickets {
+    expect_line(edit jammed, sample_job(i + 4, ticket))
     jammed.send("unable {i + 4}\n")
   }
 
-  expect_line(edit jammed, "measure {batch + 4} ref")
-  jammed.send("result {batch + 4} {reading(certified)}\n")
-  jammed.flush()
-  for (ticket, label) in requests[1..=batch] {
+  pass_check(edit jammed, batch + 4)
+  for ticket in tickets {
     edit guest = guests[(ticket - 1) / requests_each]
-    expect_line(edit guest.connection, "recalled {ticket} {label} xrf-1 unable")
+    expect_line(edit guest.connection, "recalled {ticket} {label_of(ticket)} xrf-1 unable")
   }
 
-  sound.send("result 4 {reading(true_amount(requests[0].1))}\n")
-  expect_line(edit sound, "measure 5 {requests[1].1} 2")
+  sound.send("result 4 {reading(true_amount(label_of(1)))}\n")
+  expect_line(edit sound, sample_job(5, ticket: 2))
   stop_relay(server)
 }
 
