@@ -4,7 +4,7 @@ import server/listener
 import ./analyzer { Job, Outcome }
 import ./journal
 import ./lab { Replaced, Session, Shared }
-import ./protocol
+import ./protocol { BadLine }
 import ./sample { Word }
 import ./setup { Setup }
 
@@ -19,18 +19,13 @@ fn disconnect(session: Session) {
   journal.save()
 }
 
-// The analyzer sent something other than the reply to its job.
-data BadLine {}
-
 pub fn serve(edit connection: listener.Connection, name: Word, setup: Setup) {
   link = Link { session: shared_state.change(Shared, (lab, tx) => lab.connect(edit tx, name)) }
-  components = setup.reference.components
-  journal.send(
-    edit connection,
-    "welcome {name} {components.map(component => component.name).join(" ")}\n",
-  )
+  journal.send(edit connection, protocol.format_analyzer_welcome(name, setup.reference))
+
+  // This is caught while `link` is alive, so that the goodbye doesn't wait for its cleanup's save.
   run_jobs(edit connection, link.session, setup) catch BadLine(_) {
-    connection.send("bye bad-line\n")
+    connection.send(protocol.format_goodbye(:bad_line))
   }
 }
 

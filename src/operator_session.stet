@@ -4,7 +4,7 @@ import server/listener
 import ./desk { Call }
 import ./journal
 import ./lab { Shared }
-import ./protocol { Command }
+import ./protocol { BadLine, Command }
 import ./reference { Reference }
 import ./sample { Sample, Word }
 
@@ -15,17 +15,26 @@ fn hang_up(call: Call) { shared_state.change(Shared, (lab, _) => lab.hang_up(cal
 
 pub fn serve_guest(edit connection: listener.Connection, first_line: [u8], reference: Reference) {
   link = Link { call: shared_state.change(Shared, (lab, _) => lab.add_guest()) }
-  run_commands(edit connection, link.call, copy first_line, reference)
+  serve(edit connection, link.call, copy first_line, reference)
 }
 
 pub fn serve_operator(edit connection: listener.Connection, name: Word, reference: Reference) {
   (call, kept) = shared_state.change(Shared, (lab, tx) => lab.sign_in(edit tx, name))
   link = Link { call }
-  journal.send(
-    edit connection,
-    "welcome {name} {kept.size}\n{kept.map(protocol.format_kept).join("")}",
-  )
-  run_commands(edit connection, link.call, first_line: none, reference: reference)
+  journal.send(edit connection, protocol.format_operator_welcome(name, kept))
+  serve(edit connection, link.call, first_line: none, reference: reference)
+}
+
+fn serve(
+  edit connection: listener.Connection,
+  call: Call,
+  take first_line: List<u8>?,
+  reference: Reference,
+) {
+  connection.idle_timeout = forever  // A caller may wait for hours. TCP keepalive drops a dead one.
+  run_commands(edit connection, call, first_line, reference) catch BadLine(_) {
+    connection.send(protocol.format_goodbye(:bad_line))
+  }
 }
 
 fn run_commands(
@@ -34,16 +43,10 @@ fn run_commands(
   take first_line: List<u8>?,
   reference: Reference,
 ) {
-  connection.idle_timeout = forever  // A caller may wait for hours. TCP keepalive drops a dead one.
   loop {
     line = first_line.take() else send_notices_until_line(edit connection, call, reference)
-
-    // A bad line closes the connection, since the client may be speaking some other protocol.
-    command = protocol.parse_command(line) else return connection.send("bye bad-line\n")
-    if command.needs_sign_in() and call.caller is :guest(_) {
-      return connection.send("bye bad-line\n")
-    }
-
+    command = protocol.parse_command(line) else fail BadLine {}
+    if command.needs_sign_in() and call.caller is :guest(_) { fail BadLine {} }
     journal.send(edit connection, run_command(call, command, reference))
   }
 }
@@ -73,15 +76,15 @@ fn run_command(call: Call, command: Command, reference: Reference) -> Text {
   match command {
     :measure(label, is_urgent) => {
       ticket = shared_state.change(Shared, (lab, tx) => lab.submit(edit tx, call, label, is_urgent))
-        else return "busy {label}\n"
+        else return protocol.format_busy(label)
       protocol.format_queued(Sample { ticket, label, is_urgent })
     }
     :drop(ticket) => {
       (notices, dropped) =
         shared_state.change(Shared, (lab, _) => (lab.take_notices(call), lab.drop(call, ticket)))
       earlier = protocol.format_notices(notices, reference)
-      sample = dropped else return "{earlier}unknown {ticket}\n"
-      "{earlier}dropped {ticket} {sample.label}\n"
+      sample = dropped else return earlier + protocol.format_unknown(ticket)
+      earlier + protocol.format_dropped(sample)
     }
   }
 }

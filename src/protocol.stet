@@ -6,6 +6,8 @@ import ./sample { Sample, Ticket, Word }
 
 pub const max_line_size = 4096
 
+// ## How a connection begins and ends
+
 // A connection's first line may sign in with a token.
 pub type SignIn = analyzer(token: Text) | operator(token: Text)
 
@@ -16,6 +18,25 @@ pub fn parse_sign_in(line: [u8]) -> SignIn? {
     else => none
   }
 }
+
+// The client sent a line that it may not send just now. That ends its connection, since it may be
+// speaking some other protocol.
+pub data BadLine {}
+
+// Why the relay closes a connection.
+pub table Goodbye | word: Str {
+  bad_line        | "bad-line"
+  bad_token       | "bad-token"
+  try_later       | "try-later"
+  replaced        | "replaced"
+  timeout         | "timeout"
+  full            | "full"
+  stopping        | "stopping"
+}
+
+pub fn format_goodbye(goodbye: Goodbye) -> Text { "bye {goodbye.word}\n" }
+
+expect format_goodbye(:try_later) == "bye try-later\n" and format_goodbye(:full) == "bye full\n"
 
 // ## Operators
 
@@ -49,7 +70,17 @@ expect parse_command("urgent{each("", " a b", " a=1", " {"x".repeat(65)}")}") is
 expect parse_command("drop {"9".repeat(18)}") == :drop(999_999_999_999_999_999)
 expect parse_command("drop {each("", "0", "01", "+1", "-1", "1.0", "1 2", "1".repeat(19))}") is none
 
+pub fn format_operator_welcome(name: Word, kept: [Kept]) -> Text {
+  "welcome {name} {kept.size}\n{kept.map(format_kept).join("")}"
+}
+
 pub fn format_queued(sample: Sample) -> Text { "queued {sample.ticket} {sample.label}\n" }
+
+pub fn format_busy(label: Word) -> Text { "busy {label}\n" }
+
+pub fn format_dropped(sample: Sample) -> Text { "dropped {sample.ticket} {sample.label}\n" }
+
+pub fn format_unknown(ticket: Ticket) -> Text { "unknown {ticket}\n" }
 
 pub fn format_kept(kept: Kept) -> Text {
   match kept {
@@ -80,6 +111,10 @@ pub fn format_notice(notice: Notice, reference: Reference) -> Text {
 }
 
 // ## Analyzers
+
+pub fn format_analyzer_welcome(name: Word, reference: Reference) -> Text {
+  "welcome {name} {reference.components.map(component => component.name).join(" ")}\n"
+}
 
 // Labels needn't be unique, and may be the reference's name, so it's the ticket that says which cup
 // is meant. A check has none.

@@ -7,7 +7,7 @@ import server/listener
 import ./analyzer_session
 import ./lab { Replaced }
 import ./operator_session
-import ./protocol
+import ./protocol { Goodbye }
 import ./sample { Word }
 import ./setup { Setup }
 
@@ -22,7 +22,9 @@ pub const options: listener.Options = listener.Options {
 pub fn handle_connection(edit connection: listener.Connection, setup: Setup) {
   connection.mark_idle()
   line = connection.read_line(protocol.max_line_size)
-  serve(edit connection, line, setup) catch Replaced(_) { connection.send("bye replaced\n") }
+  serve(edit connection, line, setup) catch Replaced(_) {
+    connection.send(protocol.format_goodbye(:replaced))
+  }
 }
 
 fn serve(edit connection: listener.Connection, first_line: [u8], setup: Setup) {
@@ -43,8 +45,8 @@ fn serve(edit connection: listener.Connection, first_line: [u8], setup: Setup) {
 fn identify(edit connection: listener.Connection, token: Str, tokens: config.Tokens) -> Word? {
   match auth_throttle.verify_token_text(connection.socket, token, tokens) {
     :valid(owner) => return Word.of(owner) else panic("the names were checked at startup")
-    :invalid => connection.send("bye bad-token\n")
-    :try_later => connection.send("bye try-later\n")
+    :invalid => connection.send(protocol.format_goodbye(:bad_token))
+    :try_later => connection.send(protocol.format_goodbye(:try_later))
   }
 
   none
@@ -52,13 +54,13 @@ fn identify(edit connection: listener.Connection, token: Str, tokens: config.Tok
 
 // The listener calls this whenever a connection ends, unless handle_connection returned normally.
 pub fn send_goodbye(socket: net.Conn, reason: listener.EndReason) {
-  goodbye = match reason {
-    :full => "bye full\n"
-    :idle => "bye timeout\n"
-    :draining => "bye stopping\n"
-    :too_long => "bye bad-line\n"
+  goodbye: Goodbye = match reason {
+    :full => :full
+    :idle => :timeout
+    :draining => :stopping
+    :too_long => :bad_line
     :stopped(_) | :closed | :aborted => return
   }
 
-  _ = Net.write(socket, goodbye)
+  _ = Net.write(socket, protocol.format_goodbye(goodbye))
 }

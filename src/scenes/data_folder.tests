@@ -71,6 +71,19 @@ test "if a change can't be saved, nobody is told of it, and the relay exits" {
   })
 }
 
+test "an analyzer's bad line gets its goodbye without waiting for the disk" {
+  with_saving_relay(() => {
+    var first = hold_answer()
+    first.pass(1)
+    _ = send("kiln-1", "measure dust\n")
+    expect first.given() == "dust"
+    set_disk_fault(:slow(10s))
+    first.say("nonsense")
+    expect first.heard == "bye bad-line\n"
+    wait(1m)
+  })
+}
+
 test "whatever fails, all that an operator was told still holds" {
   with_saving_relay(() => {
     _ = hold_answer()
