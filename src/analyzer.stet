@@ -58,7 +58,7 @@ pub type Analyzer {
   held: List<Answer> = [],
   last_check: LastCheck = :missing,
 
-  // A new analyzer starts out like a failed one, or restarting the relay would clear a failure.
+  // A new analyzer starts out like a failed one, since a restart may have forgotten a failure.
   passes_needed: PassCount = passes_to_recover,
   pub readonly log: ProofOnly<List<Event>> = proof_only([]),
 }

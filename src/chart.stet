@@ -1,5 +1,6 @@
 // Judges one analyzer's readings of the reference sample by the Westgard rules, each component by
-// itself. A chart is never reset, so a drift can't hide behind a failed check or a new connection.
+// itself. A failed check or a new connection doesn't reset a chart, so a drift can't hide behind
+// one. It starts afresh only at a restart, if there's no data folder or the reference has changed.
 import ./reference { Amount, Component }
 
 const longest_rule = 10

@@ -32,6 +32,9 @@ pub type Lab {
   stations: Table<Word, Station> = Table(),
   last_session_id: Int = 0,
   unsaved: List<Word> = [],  // The analyzers whose records have changed since the last save.
+
+  // Whether this run began with another reference than the saved one, and so with no charts.
+  pub readonly has_new_reference: Bool,
 }
   // No sample is lost: one that isn't waiting in line is with an analyzer that's connected.
   claim every ticket: Ticket {
@@ -211,6 +214,8 @@ fn Lab.visit_tables(edit self, edit visitor: Visitor) {
 // Readings of one reference say nothing about another, so with a new one every analyzer is new.
 pub fn Lab.new(batch: BatchSize, reference: Reference, saved: Saved = Saved()) -> Lab {
   claim result.batch == batch and result.desk.is_restored_from(saved)
+  claim result.has_new_reference
+    == (saved.reference is some(was) and not differs_only_in_order(was, reference))
   claim every name: Word {
     if saved.reference is some(was) and differs_only_in_order(was, reference) {
       is_carried_over(saved.records.get(name), was.components, result.analyzer(name), reference)
@@ -224,13 +229,14 @@ pub fn Lab.new(batch: BatchSize, reference: Reference, saved: Saved = Saved()) -
     if result.analyzer(name) is some(found) { not found.is_in_service() and found.samples() == [] }
   }
 
-  stations = if saved.reference is some(was) and was.is_same_as(reference) {
+  has_new_reference = saved.reference is some(was) and not was.is_same_as(reference)
+  stations = if saved.reference is some(was) and not has_new_reference {
     restore_stations(saved.records, was.components, reference, batch)
   } else {
     Table<Word, Station>()
   }
 
-  Lab { batch, desk: Desk(reference, saved), stations }
+  Lab { batch, desk: Desk(reference, saved), stations, has_new_reference }
 }
 
 fn restore_stations(

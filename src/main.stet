@@ -25,12 +25,11 @@ fn main() {
   var saved = Saved()
   var log = journal.open(folder.path(), edit saved)
   restored = Lab(batch, setup.reference, saved)
-  has_new_reference = saved.has_other_reference(setup.reference)
   _ = take saved  // It would otherwise hold a second copy of every request for the whole run.
 
   // A start that can't listen mustn't get as far as clearing the charts for a new reference.
   config.reserve_port(address.host, address.port) catch e { fail config.exit_error(1, "{e}") }
-  if has_new_reference {
+  if restored.has_new_reference {
     Log.line("reference changed, so every analyzer starts as new")
   }
 

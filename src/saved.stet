@@ -30,11 +30,6 @@ pub fn Saved.new() -> Saved {
   Saved {}
 }
 
-// Whether these rows were saved with some other reference.
-pub fn Saved.has_other_reference(self, reference: Reference) -> Bool {
-  @reference is some(was) and not was.is_same_as(reference)
-}
-
 // Returns false if no relay could have saved this row here.
 pub fn Saved.add(edit self, take row: Row) -> Bool {
   match take row {
