@@ -15,8 +15,9 @@ pub type Outcome = measured(Reading) | unable
 
 pub data Answer { sample: Sample, outcome: Outcome }
 
-// An answer that lies between two good checks. Only this module can make one.
-pub type Final { pub readonly answer: Answer }
+// An answer that lies between two good checks. Only this module can make one, and no other can
+// become final.
+pub type CheckedAnswer { pub readonly answer: Answer }
 
 pub type Failure = fault(Fault) | no_reading
 
@@ -29,7 +30,10 @@ pub Failure is Shown {
   }
 }
 
-pub type Verdict = held | passed(released: List<Final>) | failed(Failure, recalled: List<Answer>)
+pub type Verdict =
+  | held
+  | passed(batch: List<CheckedAnswer>)
+  | failed(Failure, recalled: List<Answer>)
 
 // This is `missing` until the first check on each connection.
 type LastCheck = missing | passed | failed
@@ -199,11 +203,11 @@ pub fn Analyzer.finish_job(edit self, outcome: Outcome) -> Verdict {
     }
   }
 
-  // A pass releases the answers since the check before it, which passed too.
-  claim if result is :passed(released) {
+  // A pass vouches for the answers since the check before it, which passed too.
+  claim if result is :passed(batch) {
     @log == old @log + [Event.passed]
-      and released.map(final => final.answer) == unsettled_answers(old @log)
-      and (released.is_empty() or follows_pass(old @log))
+      and batch.map(checked => checked.answer) == unsettled_answers(old @log)
+      and (batch.is_empty() or follows_pass(old @log))
   }
 
   // A failure recalls exactly the answers since the last good check, and ends all trust.
@@ -217,8 +221,8 @@ pub fn Analyzer.finish_job(edit self, outcome: Outcome) -> Verdict {
   // It keeps its samples until a check, and then gives up all of them.
   claim match result {
     :held => @samples() == old @samples()
-    :passed(released) =>
-      @samples() == [] and released.map(final => final.answer.sample) == old @samples()
+    :passed(batch) =>
+      @samples() == [] and batch.map(checked => checked.answer.sample) == old @samples()
     :failed(_, recalled) =>
       @samples() == [] and recalled.map(answer => answer.sample) == old @samples()
   }
@@ -241,7 +245,7 @@ fn Analyzer.pass_check(edit self) -> Verdict {
   @log = proof_only(@log + [Event.passed])
   @last_check = :passed
   if @passes_needed > 0 { @passes_needed -= 1 }
-  :passed(replace(edit @held, []).map(answer => Final { answer }))
+  :passed(replace(edit @held, []).map(answer => CheckedAnswer { answer }))
 }
 
 fn Analyzer.fail_check(edit self, failure: Failure) -> Verdict {

@@ -22,10 +22,10 @@ fn trusted() -> Analyzer {
   analyzer
 }
 
-test "a full batch is checked, and a pass releases it" {
+test "a full batch is checked, and a pass vouches for it" {
   var analyzer = trusted()
   answers = [analyzer.run_sample(meal, far_off), analyzer.run_sample(clinker, :unable)]
-  expect analyzer.run_check(meal, good) == :passed(answers.map(answer => Final { answer }))
+  expect analyzer.run_check(meal, good) == :passed(answers.map(answer => CheckedAnswer { answer }))
   expect analyzer.next_job(none, is_check_due: false) is none
 }
 
@@ -33,7 +33,7 @@ test "an urgent answer ends its batch, whatever it is and whatever is waiting" {
   var analyzer = trusted()
   answer = analyzer.run_sample(upset, each(good, :unable))
   waiting = each(none, some(meal), some(Sample { ..upset, ticket: 4 }))
-  expect analyzer.run_check(waiting, good) == :passed([Final { answer }])
+  expect analyzer.run_check(waiting, good) == :passed([CheckedAnswer { answer }])
   _ = analyzer.run_sample(meal, good)
   _ = analyzer.run_sample(clinker, good)
 }

@@ -92,7 +92,7 @@ fn Run.play_round(edit self) {
 
   for notice in @lab.take_notices(@caller) {
     if notice is not :recalled(_, _, _) { @open -= 1 }
-    if notice is :final(final, _) { @unanswered.swap_remove(final.answer.sample.ticket) }
+    if notice is :final(checked, _) { @unanswered.swap_remove(checked.answer.sample.ticket) }
   }
 }
 

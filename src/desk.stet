@@ -1,7 +1,7 @@
 // The operators' side of the lab: their requests, and what they're told about them.
 import shared_state { Table, Tx, Visitor }
 import tasks
-import ./analyzer { Failure, Final }
+import ./analyzer { Outcome, Failure, CheckedAnswer }
 import ./protocol
 import ./reference { Reference }
 import ./sample { Sample, Ticket, Word }
@@ -32,13 +32,13 @@ pub Reason is Shown {
 
 // What a caller is told while they wait.
 pub type Notice =
-  | final(Final, analyzer: Word)
+  | final(CheckedAnswer, analyzer: Word)
   | recalled(Sample, analyzer: Word, Reason)
   | abandoned(Sample)
 
 fn Notice.sample(self) -> Sample {
   match self {
-    :final(final, _) => final.answer.sample
+    :final(checked, _) => checked.answer.sample
     :recalled(sample, _, _) | :abandoned(sample) => sample
   }
 }
@@ -101,8 +101,14 @@ fn Request.rank_at(self, analyzer_name: Word) -> (Int, Int) {
 }
 
 // The analyzers that its tries were on may be to blame, so any other in service gets its chance.
-fn Request.is_hopeless(self, in_service: [Word]) -> Bool {
-  @tries_against >= 3 and in_service.all(name => @counted_on.has(name))
+fn Request.is_hopeless(self, roster: Roster) -> Bool {
+  @tries_against >= 3 and roster.others_in_service.all(name => @counted_on.has(name))
+}
+
+// Either the cup or the analyzer may be to blame for `unable`, so the sample gets one more try if
+// there's another analyzer in service.
+fn Request.needs_another_try(self, outcome: Outcome, roster: Roster) -> Bool {
+  outcome is :unable and not roster.is_alone() and not @was_recalled_as_unable
 }
 
 // An operator's request that has ended. It has the very line, since the reference may change.
@@ -135,8 +141,13 @@ pub fn Kept.is_valid(self) -> Bool {
   }
 }
 
-// Why an analyzer's samples come back: a check's `failure`, or else the end of its connection.
-pub data Setback { analyzer_name: Word, failure: Failure?, others_in_service: List<Word> }
+// Why a sample comes back from an analyzer. Its caller is told only of a recall.
+pub type Setback = recalled(Reason) | disconnected
+
+// The analyzer that samples go to or come from, and the others that are in service just now.
+pub data Roster { analyzer_name: Word, others_in_service: List<Word> }
+
+fn Roster.is_alone(self) -> Bool { @others_in_service.is_empty() }
 
 pub type Desk {
   pub readonly reference: Frozen<Reference>,
@@ -498,13 +509,20 @@ pub fn Desk.row(self, ticket: Ticket) -> Row {
 // ## Samples
 
 // The first request in line that may go to this analyzer. One that was last recalled from it may go
-// back only if it `is_alone`, with no other analyzer in service.
-pub fn Desk.next_request(self, analyzer_name: Word, is_alone: Bool) -> Request? {
-  claim if result is some(request) { @is_first_for(request, analyzer_name, is_alone) }
-  claim every ticket: Ticket {
-    if @is_waiting_for(ticket, analyzer_name, is_alone) { result is not none }
+// back only if no other is in service.
+pub fn Desk.next_request(self, roster: Roster) -> Request? {
+  claim if result is some(request) {
+    @is_first_for(request, roster.analyzer_name, roster.others_in_service.is_empty())
   }
 
+  claim every ticket: Ticket {
+    if @is_waiting_for(ticket, roster.analyzer_name, roster.others_in_service.is_empty()) {
+      result is not none
+    }
+  }
+
+  analyzer_name = roster.analyzer_name
+  is_alone = roster.is_alone()
   tickets = @requests.keys_where(
     (_, request) => request.holder is none and (is_alone or request.recalled_from != analyzer_name)
   )
@@ -532,86 +550,88 @@ pub fn Desk.hand_out(edit self, ticket: Ticket, analyzer_name: Word) {
   }
 }
 
-// This and `take_back` pass over any sample that has been given up.
-pub fn Desk.release_all(
-  edit self,
-  edit tx: Tx,
-  finals: [Final],
-  analyzer_name: Word,
-  is_alone: Bool,
-) {
-  proved require every final in finals { @was_ordered(final.answer.sample) }
-  proved require finals.all_distinct(final => final.answer.sample.ticket)
-  claim are_released(old self, self, finals, analyzer_name, is_alone)
+// Makes each answer final, or recalls it as `unable`. Returns whether any sample went back in line.
+// This and `take_back` pass over a sample that has been given up.
+pub fn Desk.settle_batch(edit self, edit tx: Tx, batch: [CheckedAnswer], roster: Roster) -> Bool {
+  proved require every checked in batch { @was_ordered(checked.answer.sample) }
+  proved require batch.all_distinct(checked => checked.answer.sample.ticket)
+  claim are_settled(old self, self, batch, roster)
+  claim result == any checked in batch { gets_unable_recall(old self, checked, roster) }
 
-  // It follows that these are the only endings, and that no doubted answer is among them.
+  // It follows that these are the only endings, and that none of them should have been a recall.
   claim every caller: CallerId {
     every notice in @notices_for(caller) {
       (old self).notices_for(caller).has(notice)
         or notice is :recalled(_, _, _)
-        or (notice is :final(final, name)
-          and name == analyzer_name
-          and finals.has(final)
-          and (old self).request(final.answer.sample.ticket) is not none
-          and not is_doubted(old self, final, is_alone))
+        or (notice is :final(checked, name)
+          and name == roster.analyzer_name
+          and batch.has(checked)
+          and (old self).request(checked.answer.sample.ticket) is not none
+          and not gets_unable_recall(old self, checked, roster))
     }
   }
 
-  for done, final in finals {
-    invariant are_released(old self, self, finals[..done], analyzer_name, is_alone)
+  var has_recalled = false
+  for done, checked in batch {
+    invariant are_settled(old self, self, batch[..done], roster)
+    invariant has_recalled
+      == any earlier in batch[..done] { gets_unable_recall(old self, earlier, roster) }
     invariant keeps_requests(old self, self) and marks_changes(old self, self)
     invariant @last_ticket == old @last_ticket
 
-    prove every earlier in finals[..done] {
-      earlier.answer.sample.ticket != final.answer.sample.ticket
-    }
-
-    prove @request(final.answer.sample.ticket) == (old self).request(final.answer.sample.ticket)
-    prove finals[..done + 1] == finals[..done] + [final]
-    prove is_doubted(self, final, is_alone) == is_doubted(old self, final, is_alone)
-    @release(edit tx, final, analyzer_name, is_alone)
-    prove @request(final.answer.sample.ticket)
-      == if is_doubted(old self, final, is_alone) {
-        back_in_line((old self).request(final.answer.sample.ticket), analyzer_name, :unable)
+    spec ticket = checked.answer.sample.ticket
+    prove every earlier in batch[..done] { earlier.answer.sample.ticket != ticket }
+    prove @request(ticket) == (old self).request(ticket)
+    prove batch[..done + 1] == batch[..done] + [checked]
+    prove gets_unable_recall(self, checked, roster) == gets_unable_recall(old self, checked, roster)
+    if @settle(edit tx, checked, roster) { has_recalled = true }
+    prove @request(ticket)
+      == if gets_unable_recall(old self, checked, roster) {
+        back_in_line((old self).request(ticket), roster.analyzer_name, :recalled(:unable))
       } else {
         none
       }
   }
+
+  has_recalled
 }
 
-// Takes back all of an analyzer's samples, which are in the order that it was given them.
-pub fn Desk.take_back(edit self, edit tx: Tx, samples: [Sample], setback: Setback) {
+// Takes back all of an analyzer's samples, which are in the order that it was given them, and
+// counts a try against the last. So it isn't for a recall as `unable`, which doesn't count.
+pub fn Desk.take_back(edit self, edit tx: Tx, samples: [Sample], roster: Roster, setback: Setback) {
   proved require every sample in samples { @was_ordered(sample) }
-  claim are_back(old self, self, samples, setback, counted: samples.last())
+  proved require setback != :recalled(:unable)
+  claim are_back(old self, self, samples, roster, setback, counted: samples.last())
 
-  reason = setback.failure.map(failure => Reason.failed_check(failure))
   for done, sample in samples {
-    invariant are_back(old self, self, samples[..done], setback, counted: none)
+    invariant are_back(old self, self, samples[..done], roster, setback, counted: none)
     invariant keeps_requests(old self, self) and marks_changes(old self, self)
     invariant @last_ticket == old @last_ticket
 
-    @put_back(edit tx, sample, setback.analyzer_name, reason)
+    @put_back(edit tx, sample, roster.analyzer_name, setback)
   }
 
-  if samples.last() is some(last) { @count_try(edit tx, last, setback) }
+  if samples.last() is some(last) { @count_try(edit tx, last, roster) }
 }
 
-// Either the cup or the analyzer may be to blame for `unable`, so the sample gets one more try if
-// there's another analyzer in service.
-fn Desk.release(edit self, edit tx: Tx, final: Final, analyzer_name: Word, is_alone: Bool) {
-  proved require @was_ordered(final.answer.sample)
-  claim are_released(old self, self, [final], analyzer_name, is_alone)
+// Returns whether the sample went back in line.
+fn Desk.settle(edit self, edit tx: Tx, checked: CheckedAnswer, roster: Roster) -> Bool {
+  proved require @was_ordered(checked.answer.sample)
+  claim are_settled(old self, self, [checked], roster)
+  claim result == gets_unable_recall(old self, checked, roster)
 
-  sample = final.answer.sample
-  request = @requests.get(sample.ticket) else return
-  if final.answer.outcome is :measured(_) or is_alone or request.was_recalled_as_unable {
-    return @end_request(edit tx, sample.ticket, :final(final, analyzer_name))
+  sample = checked.answer.sample
+  request = @requests.get(sample.ticket) else return false
+  if not request.needs_another_try(checked.answer.outcome, roster) {
+    @end_request(edit tx, sample.ticket, :final(checked, roster.analyzer_name))
+    return false
   }
 
-  @put_back(edit tx, sample, analyzer_name, :unable)
+  @put_back(edit tx, sample, roster.analyzer_name, :recalled(:unable))
   tx.log_after_commit(
-    "recalled {sample.ticket} {sample.label}: {analyzer_name} was unable to measure it"
+    "recalled {sample.ticket} {sample.label}: {roster.analyzer_name} was unable to measure it"
   )
+  true
 }
 
 fn Desk.end_request(edit self, edit tx: Tx, ticket: Ticket, take ending: Notice) {
@@ -653,22 +673,22 @@ fn Desk.end_request(edit self, edit tx: Tx, ticket: Ticket, take ending: Notice)
   tx.wake_all(news_for(caller))
 }
 
-// Its caller is told if there's a `reason`, which makes this a recall.
-fn Desk.put_back(edit self, edit tx: Tx, sample: Sample, analyzer_name: Word, reason: Reason?) {
+fn Desk.put_back(edit self, edit tx: Tx, sample: Sample, analyzer_name: Word, setback: Setback) {
   proved require @was_ordered(sample)
-  proved require reason != :unable or @request(sample.ticket)?.was_recalled_as_unable != true
+  proved require setback != :recalled(:unable)
+    or @request(sample.ticket)?.was_recalled_as_unable != true
   claim every ticket: Ticket {
     was = (old self).request(ticket)
     @request(ticket)
-      == if ticket == sample.ticket { back_in_line(was, analyzer_name, reason) } else { was }
+      == if ticket == sample.ticket { back_in_line(was, analyzer_name, setback) } else { was }
   }
 
   claim every caller: CallerId {
     is_theirs = (old self).request(sample.ticket)?.caller == caller
     @notices_for(caller)
       == (old self).notices_for(caller)
-        + if is_theirs and reason is some(why) {
-          [Notice.recalled(sample, analyzer_name, why)]
+        + if is_theirs and setback is :recalled(reason) {
+          [Notice.recalled(sample, analyzer_name, reason)]
         } else {
           []
         }
@@ -677,27 +697,29 @@ fn Desk.put_back(edit self, edit tx: Tx, sample: Sample, analyzer_name: Word, re
   @mark_unsaved(sample.ticket)
   edit request = @requests.get_to_edit(sample.ticket) else return
   request.holder = none
-  why = reason else return
+  :recalled(reason) = setback else return
   request.recalled_from = analyzer_name
-  if why is :unable { request.was_recalled_as_unable = true }
-  @callers.at_to_edit(request.caller).tell(:recalled(sample, analyzer_name, why))
+  if reason is :unable { request.was_recalled_as_unable = true }
+  @callers.at_to_edit(request.caller).tell(:recalled(sample, analyzer_name, reason))
   tx.wake_all(news_for(request.caller))
   prove every other: Ticket {
     other == sample.ticket or @requests.get(other) == (old @requests).get(other)
   }
 }
 
-fn Desk.count_try(edit self, edit tx: Tx, sample: Sample, setback: Setback) {
+fn Desk.count_try(edit self, edit tx: Tx, sample: Sample, roster: Roster) {
   proved require @was_ordered(sample)
-  claim are_back(old self, self, [], setback, counted: sample)
+
+  // The list of samples is empty, so it makes no difference which setback this names.
+  claim are_back(old self, self, [], roster, :disconnected, counted: sample)
 
   @mark_unsaved(sample.ticket)
   edit request = @requests.get_to_edit(sample.ticket) else return
   request.tries_against += 1
-  request.counted_on.push_unique(setback.analyzer_name)
-  prove request.is_hopeless(setback.others_in_service)
-    == ((old self).request(sample.ticket) is some(was) and is_counted(was, none, setback))
-  if not request.is_hopeless(setback.others_in_service) { return }
+  request.counted_on.push_unique(roster.analyzer_name)
+  prove request.is_hopeless(roster)
+    == ((old self).request(sample.ticket) is some(was) and is_counted(was, none, roster))
+  if not request.is_hopeless(roster) { return }
 
   @end_request(edit tx, sample.ticket, :abandoned(sample))
   tx.log_after_commit("abandoned {sample.ticket} {sample.label}")
@@ -722,15 +744,16 @@ pub spec fn are_back(
   before: Desk,
   after: Desk,
   samples: [Sample],
+  roster: Roster,
   setback: Setback,
   counted: Sample?,
 ) -> Bool {
   has_requests = every ticket: Ticket {
     if before.request(ticket) is some(was) {
-      recalled_from = if setback.failure is none {
+      recalled_from = if setback is :disconnected {
         was.recalled_from
       } else {
-        some(setback.analyzer_name)
+        some(roster.analyzer_name)
       }
 
       back = if has_ticket(samples, ticket) {
@@ -740,7 +763,7 @@ pub spec fn are_back(
       }
 
       if counted?.ticket == ticket {
-        is_counted(back, after.request(ticket), setback)
+        is_counted(back, after.request(ticket), roster)
       } else {
         after.request(ticket) == back
       }
@@ -750,10 +773,10 @@ pub spec fn are_back(
   }
 
   has_requests and every caller: CallerId {
-    recalls = if setback.failure is some(failure) {
+    recalls = if setback is :recalled(reason) {
       samples
         .filter(sample => before.request(sample.ticket)?.caller == caller)
-        .map(sample => Notice.recalled(sample, setback.analyzer_name, :failed_check(failure)))
+        .map(sample => Notice.recalled(sample, roster.analyzer_name, reason))
     } else {
       []
     }
@@ -772,9 +795,9 @@ pub spec fn are_back(
 
 // One more try counts against the request. It ends just if that's the third or later, and one has
 // counted on every analyzer in service.
-spec fn is_counted(was: Request, after: Request?, setback: Setback) -> Bool {
-  gives_up = was.tries_against + 1 >= 3 and every other in setback.others_in_service {
-    other == setback.analyzer_name or was.counted_on.has(other)
+spec fn is_counted(was: Request, after: Request?, roster: Roster) -> Bool {
+  gives_up = was.tries_against + 1 >= 3 and every other in roster.others_in_service {
+    other == roster.analyzer_name or was.counted_on.has(other)
   }
 
   now = after else return gives_up
@@ -782,38 +805,33 @@ spec fn is_counted(was: Request, after: Request?, setback: Setback) -> Bool {
     and now == Request { ..was, tries_against: now.tries_against, counted_on: now.counted_on }
     and now.tries_against == was.tries_against + 1
     and every name: Word {
-      now.counted_on.has(name) == (name == setback.analyzer_name or was.counted_on.has(name))
+      now.counted_on.has(name) == (name == roster.analyzer_name or was.counted_on.has(name))
     }
 }
 
 // Each is closed, or else goes back in line with nothing counted against it. Its caller is told
 // which, in the batch's order, and nobody is told anything else.
-pub spec fn are_released(
-  before: Desk,
-  after: Desk,
-  finals: [Final],
-  analyzer_name: Word,
-  is_alone: Bool,
-) -> Bool {
+pub spec fn are_settled(before: Desk, after: Desk, batch: [CheckedAnswer], roster: Roster) -> Bool {
   has_requests = every ticket: Ticket {
-    if every final in finals { final.answer.sample.ticket != ticket } {
+    if every checked in batch { checked.answer.sample.ticket != ticket } {
       after.request(ticket) == before.request(ticket)
-    } else if any final in finals {
-      final.answer.sample.ticket == ticket and is_doubted(before, final, is_alone)
+    } else if any checked in batch {
+      checked.answer.sample.ticket == ticket and gets_unable_recall(before, checked, roster)
     } {
-      after.request(ticket) == back_in_line(before.request(ticket), analyzer_name, :unable)
+      after.request(ticket)
+        == back_in_line(before.request(ticket), roster.analyzer_name, :recalled(:unable))
     } else {
       after.request(ticket) is none
     }
   }
 
   has_requests and every caller: CallerId {
-    told = finals
-      .filter(final => before.request(final.answer.sample.ticket)?.caller == caller)
-      .map(final => if is_doubted(before, final, is_alone) {
-        Notice.recalled(final.answer.sample, analyzer_name, :unable)
+    told = batch
+      .filter(checked => before.request(checked.answer.sample.ticket)?.caller == caller)
+      .map(checked => if gets_unable_recall(before, checked, roster) {
+        Notice.recalled(checked.answer.sample, roster.analyzer_name, :unable)
       } else {
-        Notice.final(final, analyzer_name)
+        Notice.final(checked, roster.analyzer_name)
       })
 
     after.notices_for(caller) == before.notices_for(caller) + told
@@ -821,19 +839,19 @@ pub spec fn are_released(
 }
 
 // Whether the answer is `unable`, another analyzer is in service, and it's the first such time.
-spec fn is_doubted(desk: Desk, final: Final, is_alone: Bool) -> Bool {
-  final.answer.outcome is :unable
-    and not is_alone
-    and desk.request(final.answer.sample.ticket)?.was_recalled_as_unable == false
+spec fn gets_unable_recall(desk: Desk, checked: CheckedAnswer, roster: Roster) -> Bool {
+  checked.answer.outcome is :unable
+    and not roster.others_in_service.is_empty()
+    and desk.request(checked.answer.sample.ticket)?.was_recalled_as_unable == false
 }
 
-spec fn back_in_line(request: Request?, analyzer_name: Word, reason: Reason?) -> Request? {
+spec fn back_in_line(request: Request?, analyzer_name: Word, setback: Setback) -> Request? {
   was = try request
   Request {
     ..was,
     holder: none,
-    recalled_from: if reason is none { was.recalled_from } else { some(analyzer_name) },
-    was_recalled_as_unable: was.was_recalled_as_unable or reason == :unable,
+    recalled_from: if setback is :disconnected { was.recalled_from } else { some(analyzer_name) },
+    was_recalled_as_unable: was.was_recalled_as_unable or setback == :recalled(:unable),
   }
 }
 

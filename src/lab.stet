@@ -1,10 +1,10 @@
 // The state that all connections share. Nothing here waits.
 import shared_state { SharedState, Table, Tx, Visitor }
 import tasks
-import ./analyzer { Analyzer, BatchSize, Event, Failure, Job, Outcome, Record, Verdict }
+import ./analyzer { Analyzer, BatchSize, Event, Job, Outcome, Record, Verdict }
 import ./chart { is_in_control }
 import ./desk {
-  Call, CallerId, Desk, Kept, Notice, Setback, adds_guest, are_back, are_released,
+  Call, CallerId, Desk, Kept, Notice, Roster, Setback, adds_guest, are_back, are_settled,
   changes_no_other_caller, drops, hangs_up, is_handed_out, keeps_callers, keeps_requests,
   marks_changes, signs_in, takes_all_notices, takes_order,
 }
@@ -108,11 +108,11 @@ pub type Lab {
   claim every method {
     every caller: CallerId {
       every notice in @desk.notices_for(caller) {
-        if notice is :final(final, name)
-            and final.answer.outcome is :unable
+        if notice is :final(checked, name)
+            and checked.answer.outcome is :unable
             and not (old @desk).notices_for(caller).has(notice) {
           (old self).is_alone(name)
-            or (old @desk).request(final.answer.sample.ticket)?.was_recalled_as_unable == true
+            or (old @desk).request(checked.answer.sample.ticket)?.was_recalled_as_unable == true
         }
       }
     }
@@ -369,7 +369,7 @@ pub fn Lab.take_notices(edit self, call: Call) -> List<Notice> {
 pub fn Lab.connect(edit self, edit tx: Tx, name: Word) -> Session {
   claim result.name == name and @is_current(result) and result.id > old @last_session_id
   claim changes_no_other_station(old self, self, name)
-  claim takes_samples_back(old self, self, name, failure: none)
+  claim takes_samples_back(old self, self, name, :disconnected)
 
   // An analyzer that's known is taken to have been away, and one that isn't has no passes yet.
   claim @analyzer(name) is some(now) and match (old self).analyzer(name) {
@@ -398,7 +398,7 @@ pub fn Lab.disconnect(edit self, edit tx: Tx, session: Session) {
     @stations.at(session.name).session_id is none
       and @stations.at(session.name).analyzer.log
         == (old @stations).at(session.name).analyzer.log + [Event.disconnected]
-      and takes_samples_back(old self, self, session.name, failure: none)
+      and takes_samples_back(old self, self, session.name, :disconnected)
   } else {
     identical(self, old self)
   }
@@ -417,39 +417,36 @@ pub fn Lab.is_current(self, session: Session) -> Bool {
 
 fn Lab.end_session(edit self, edit tx: Tx, name: Word) {
   claim changes_no_other_station(old self, self, name)
-  claim takes_samples_back(old self, self, name, failure: none)
+  claim takes_samples_back(old self, self, name, :disconnected)
   claim (old self).analyzer(name) is some(was)
     and @analyzer(name)?.log == was.log + [Event.disconnected]
 
-  others_in_service = @others_in_service(name)
+  roster = @roster(name)
   edit station = @stations.at_to_edit(name)
   station.session_id = none
-  setback = Setback { analyzer_name: name, failure: none, others_in_service }
-  @desk.take_back(edit tx, station.analyzer.disconnect(), setback)
+  @desk.take_back(edit tx, station.analyzer.disconnect(), roster, :disconnected)
   tx.wake_all(work_changed)
 }
 
-fn Lab.others_in_service(self, name: Word) -> List<Word> {
-  claim every other in result { other != name and @is_in_service(other) }
+fn Lab.roster(self, name: Word) -> Roster {
+  claim result.analyzer_name == name
+  claim every other in result.others_in_service { other != name and @is_in_service(other) }
   claim every other: Word {
-    if other != name and @is_in_service(other) { result.has(other) }
+    if other != name and @is_in_service(other) { result.others_in_service.has(other) }
   }
 
-  @stations.keys_where((other, station) => other != name and station.analyzer.is_in_service())
-}
+  claim result.others_in_service.is_empty() == @is_alone(name)
 
-// Whether no other analyzer is in service.
-fn Lab.is_alone(self, name: Word) -> Bool {
-  claim result == every other: Word { other == name or not @is_in_service(other) }
-
-  @others_in_service(name).is_empty()
+  others_in_service =
+    @stations.keys_where((other, station) => other != name and station.analyzer.is_in_service())
+  Roster { analyzer_name: name, others_in_service }
 }
 
 // The sample to offer this analyzer now.
 fn Lab.next_sample(self, name: Word) -> Sample? {
   worker = @stations.at(name).analyzer
   if not worker.has_recovered() { return none }  // This only saves a search of the line.
-  request = try @desk.next_request(name, @is_alone(name))
+  request = try @desk.next_request(@roster(name))
 
   // Held answers get their closing check first, so that a suspect can't take them down with it.
   if request.is_suspect() and worker.held_count() > 0 { return none }
@@ -521,8 +518,7 @@ pub fn Lab.start_job(edit self, session: Session, is_check_due: Bool) -> Job? {
       result is some(:sample(_))
         or (result == :check
           and not (old self).holds_nothing(session.name)
-          and (old @desk).next_request(session.name, (old self).is_alone(session.name))
-            is some(first)
+          and (old @desk).next_request((old self).roster(session.name)) is some(first)
           and first.tries >= 2)
     }
   }
@@ -547,9 +543,9 @@ pub fn Lab.finish_job(edit self, edit tx: Tx, session: Session, outcome: Outcome
       and identical(@stations.at(session.name).analyzer, now)
       and match verdict {
         :held => identical(@desk, old @desk)
-        :passed(released) =>
-          are_released(old @desk, @desk, released, session.name, (old self).is_alone(session.name))
-        :failed(failure, _) => takes_samples_back(old self, self, session.name, failure)
+        :passed(batch) => are_settled(old @desk, @desk, batch, (old self).roster(session.name))
+        :failed(failure, _) =>
+          takes_samples_back(old self, self, session.name, :recalled(:failed_check(failure)))
       }
   }
 
@@ -557,9 +553,9 @@ pub fn Lab.finish_job(edit self, edit tx: Tx, session: Session, outcome: Outcome
   // check, when it has just measured the reference and is still in control.
   claim every caller: CallerId {
     every notice in @desk.notices_for(caller) {
-      if notice is :final(final, name) and not (old @desk).notices_for(caller).has(notice) {
+      if notice is :final(checked, name) and not (old @desk).notices_for(caller).has(notice) {
         (old self).analyzer(name) is some(was)
-          and was.holds_answer(final.answer)
+          and was.holds_answer(checked.answer)
           and was.job == :check
           and outcome is :measured(_)
           and every series in @stations.at(name).analyzer.chart.series { is_in_control(series) }
@@ -570,21 +566,19 @@ pub fn Lab.finish_job(edit self, edit tx: Tx, session: Session, outcome: Outcome
   if not @is_current(session) { fail Replaced {} }
 
   name = session.name
-  others_in_service = @others_in_service(name)
+  roster = @roster(name)
   if @stations.at(name).analyzer.job == :check { @unsaved.push(name) }
   had_recovered = @stations.at(name).analyzer.has_recovered()
   match @stations.at_to_edit(name).analyzer.finish_job(outcome) {
     :held => {}
-    :passed(released) => {
-      @desk.release_all(edit tx, released, name, is_alone: others_in_service.is_empty())
-
-      // An `unable` may have put its sample back in line.
-      if released.any(final => final.answer.outcome is :unable) { tx.wake_all(work_changed) }
+    :passed(batch) => {
+      has_recalled = @desk.settle_batch(edit tx, batch, roster)
+      if has_recalled { tx.wake_all(work_changed) }
     }
     :failed(failure, recalled) => {
       tx.log_after_commit("{name} failed a check: {failure}, {recalled.size} recalled")
-      setback = Setback { analyzer_name: name, failure, others_in_service }
-      @desk.take_back(edit tx, recalled.map(answer => answer.sample), setback)
+      samples = recalled.map(answer => answer.sample)
+      @desk.take_back(edit tx, samples, roster, :recalled(:failed_check(failure)))
 
       // Even with nothing recalled, this may leave another analyzer as the only one in service.
       tx.wake_all(work_changed)
@@ -606,6 +600,11 @@ spec fn Lab.could_measure(self, name: Word, ticket: Ticket) -> Bool {
 
 spec fn Lab.is_in_service(self, name: Word) -> Bool {
   @analyzer(name) is some(found) and found.is_in_service()
+}
+
+// Whether no other analyzer is in service.
+spec fn Lab.is_alone(self, name: Word) -> Bool {
+  every other: Word { other == name or not @is_in_service(other) }
 }
 
 spec fn Lab.holds_nothing(self, name: Word) -> Bool { @analyzer(name)?.held_count() == 0 }
@@ -638,17 +637,10 @@ spec fn is_fresh(station: Station?, batch: BatchSize) -> Bool {
   found.batch == batch and not found.is_in_service() and found.samples() == []
 }
 
-// All of this analyzer's samples come back, by a recall if there's a `failure`, and a try counts
-// against the last that it was given.
-spec fn takes_samples_back(before: Lab, after: Lab, name: Word, failure: Failure?) -> Bool {
+// All of this analyzer's samples come back, and a try counts against the last that it was given.
+spec fn takes_samples_back(before: Lab, after: Lab, name: Word, setback: Setback) -> Bool {
   samples = before.analyzer(name)?.samples() else []
-  setback = Setback {
-    analyzer_name: name,
-    failure,
-    others_in_service: before.others_in_service(name),
-  }
-
-  are_back(before.desk, after.desk, samples, setback, counted: samples.last())
+  are_back(before.desk, after.desk, samples, before.roster(name), setback, counted: samples.last())
 }
 
 spec fn changes_no_other_station(before: Lab, after: Lab, name: Word) -> Bool {

@@ -350,7 +350,7 @@ fn Day.save(edit self) {
 
 fn describe(notice: Notice) -> Text {
   match notice {
-    :final(final, name) => "final {final.answer.sample.ticket} {name} {final.answer.outcome}"
+    :final(checked, name) => "final {checked.answer.sample.ticket} {name} {checked.answer.outcome}"
     :recalled(sample, name, reason) => "recalled {sample.ticket} {name} {reason}"
     :abandoned(sample) => "abandoned {sample.ticket}"
   }

@@ -95,9 +95,9 @@ pub fn format_notices(notices: [Notice], reference: Reference) -> Text {
 
 pub fn format_notice(notice: Notice, reference: Reference) -> Text {
   match notice {
-    :final(final, analyzer_name) => {
-      sample = final.answer.sample
-      fields = match final.answer.outcome {
+    :final(checked, analyzer_name) => {
+      sample = checked.answer.sample
+      fields = match checked.answer.outcome {
         :measured(reading) => reference.format_reading(reading)
         :unable => "unable"
       }
