@@ -1,9 +1,11 @@
 // The operators' side of the lab: their requests, and what they're told about them.
 import shared_state { Table, Tx, Visitor }
 import tasks
-import ./analyzer { Outcome, Failure, CheckedAnswer }
+import ./analyzer { CheckedAnswer }
+import ./notice { Notice, Setback }
 import ./protocol
 import ./reference { Reference }
+import ./request { CallerId, Ending, Kept, Request, Roster }
 import ./sample { Sample, Ticket, Word }
 import ./saved { Row, Saved }
 
@@ -12,36 +14,8 @@ pub const places_per_caller = 1000
 
 const any_news = tasks.Notify.new()
 
-// Whom a request belongs to: one connection that hasn't signed in, or an operator's name.
-pub type CallerId = guest(call_id: Int) | operator(name: Word)
-
 // One connection of a caller.
 pub type Call { pub readonly caller: CallerId, pub readonly id: Int }
-
-// Why an answer is recalled. It's `unable` if the check passed, but the answer had no reading.
-pub type Reason = failed_check(Failure) | unable
-
-pub Reason is Shown {
-  fn text(self) -> Text {
-    match self {
-      :failed_check(failure) => "{failure}"
-      :unable => "unable"
-    }
-  }
-}
-
-// What a caller is told while they wait.
-pub type Notice =
-  | final(CheckedAnswer, analyzer: Word)
-  | recalled(Sample, analyzer: Word, Reason)
-  | abandoned(Sample)
-
-fn Notice.sample(self) -> Sample {
-  match self {
-    :final(checked, _) => checked.answer.sample
-    :recalled(sample, _, _) | :abandoned(sample) => sample
-  }
-}
 
 type Caller {
   call_id: Int? = none,  // An operator has none while they're away.
@@ -72,82 +46,6 @@ fn Caller.empty_outbox(edit self) -> List<Notice> {
   @taken = proof_only(@taken + @outbox)
   replace(edit @outbox, [])
 }
-
-pub data Request {
-  sample: Sample,
-  caller: CallerId,
-  place: Int,            // Its place in line, unless it jumps the line. The lowest goes first.
-  tries: Int = 0,        // How many times it has been handed to an analyzer.
-  holder: Word? = none,  // The analyzer that has the sample, or whose answer for it is held.
-  recalled_from: Word? = none,
-  tries_against: Int = 0,       // How many of its tries have counted against it.
-  counted_on: List<Word> = [],  // The analyzers that those were on.
-  was_recalled_as_unable: Bool = false,
-}
-
-// If a sample comes back once, that's put down to its analyzer. If it comes back again, the sample
-// itself may be the cause, and it mustn't go on holding up the others.
-pub fn Request.is_suspect(self) -> Bool { @tries >= 2 }
-
-// An urgent sample goes ahead of the routine ones. But after three tries against it, it's only kept
-// for an analyzer that it hasn't failed on, and it mustn't go on holding up those that it has.
-fn Request.jumps_line_at(self, analyzer_name: Word) -> Bool {
-  @sample.is_urgent and not (@tries_against >= 3 and @counted_on.has(analyzer_name))
-}
-
-// The lowest goes to this analyzer first.
-fn Request.rank_at(self, analyzer_name: Word) -> (Int, Int) {
-  if @jumps_line_at(analyzer_name) { (0, Int(@sample.ticket)) } else { (1, @place) }
-}
-
-// The analyzers that its tries were on may be to blame, so any other in service gets its chance.
-fn Request.is_hopeless(self, roster: Roster) -> Bool {
-  @tries_against >= 3 and roster.others_in_service.all(name => @counted_on.has(name))
-}
-
-// Either the cup or the analyzer may be to blame for `unable`, so the sample gets one more try if
-// there's another analyzer in service.
-fn Request.needs_another_try(self, outcome: Outcome, roster: Roster) -> Bool {
-  outcome is :unable and not roster.is_alone() and not @was_recalled_as_unable
-}
-
-// An operator's request that has ended. It has the very line, since the reference may change.
-pub data Ending { sample: Sample, caller: CallerId, line: Text }
-
-// What's kept of an operator's request. Which analyzer has it just now is no part of that.
-pub type Kept = open(Request) | ended(Ending)
-
-pub fn Kept.sample(self) -> Sample {
-  match self {
-    :open(request) => request.sample
-    :ended(ending) => ending.sample
-  }
-}
-
-pub fn Kept.caller(self) -> CallerId {
-  match self {
-    :open(request) => request.caller
-    :ended(ending) => ending.caller
-  }
-}
-
-// Whether a desk could have kept this.
-pub fn Kept.is_valid(self) -> Bool {
-  @caller() is :operator(_) and match self {
-    :open(request) => request.holder is none
-      and 0 <= request.tries_against <= request.tries
-      and (request.tries > 0 or request.recalled_from is none)
-    :ended(_) => true
-  }
-}
-
-// Why a sample comes back from an analyzer. Its caller is told only of a recall.
-pub type Setback = recalled(Reason) | disconnected
-
-// The analyzer that samples go to or come from, and the others that are in service just now.
-pub data Roster { analyzer_name: Word, others_in_service: List<Word> }
-
-fn Roster.is_alone(self) -> Bool { @others_in_service.is_empty() }
 
 pub type Desk {
   pub readonly reference: Frozen<Reference>,
@@ -1047,20 +945,6 @@ pub spec fn Desk.is_first_for(self, first: Request, analyzer_name: Word, is_alon
     }
 }
 
-// Urgent samples go first, in the order that they were asked for, and the rest go by their places.
-spec fn Request.is_ahead_of(self, other: Request, analyzer_name: Word) -> Bool {
-  match (@has_priority_at(analyzer_name), other.has_priority_at(analyzer_name)) {
-    (true, true) => @sample.ticket < other.sample.ticket
-    (true, false) => true
-    (false, true) => false
-    (false, false) => @place < other.place
-  }
-}
-
-spec fn Request.has_priority_at(self, analyzer_name: Word) -> Bool {
-  @sample.is_urgent and (@tries_against < 3 or not @counted_on.has(analyzer_name))
-}
-
 // Whether every other request has an earlier place than this one.
 spec fn Desk.is_last(self, last: Request) -> Bool {
   every ticket: Ticket {
@@ -1081,10 +965,6 @@ pub spec fn Desk.notices_for(self, caller: CallerId) -> [Notice] {
 }
 
 spec fn Caller.notices(self) -> [Notice] { @taken + @outbox }
-
-spec fn Notice.ends(self, ticket: Ticket) -> Bool {
-  self is not :recalled(_, _, _) and @sample().ticket == ticket
-}
 
 spec fn ending_count(notices: [Notice], ticket: Ticket) -> Int {
   notices.count(notice => notice.ends(ticket))

@@ -4,11 +4,13 @@ import tasks
 import ./analyzer { Analyzer, BatchSize, Event, Job, Outcome, Record, Verdict }
 import ./chart { is_in_control }
 import ./desk {
-  Call, CallerId, Desk, Kept, Notice, Roster, Setback, adds_guest, are_back, are_settled,
-  changes_no_other_caller, drops, hangs_up, is_handed_out, keeps_callers, keeps_requests,
-  marks_changes, signs_in, takes_all_notices, takes_order,
+  Call, Desk, adds_guest, are_back, are_settled, changes_no_other_caller, drops, hangs_up,
+  is_handed_out, keeps_callers, keeps_requests, marks_changes, signs_in, takes_all_notices,
+  takes_order,
 }
+import ./notice { Notice, Setback }
 import ./reference { Component, Reference, differs_only_in_order }
+import ./request { CallerId, Kept, Roster }
 import ./sample { Sample, Ticket, Word }
 import ./saved { Row, Saved }
 

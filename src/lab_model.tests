@@ -2,11 +2,13 @@
 import shared_state { Tx }
 import ./analyzer { Job, Outcome }
 import ./chart_model { Streaks, Stretch }
-import ./desk { Call, CallerId, Notice }
+import ./desk { Call }
 import ./fixtures { cement }
 import ./lab { Lab, Session }
+import ./notice { Notice }
 import ./protocol
 import ./reference { Millionths, Reference }
+import ./request { CallerId }
 import ./sample { Ticket, Word }
 import ./saved { Row, Saved }
 

@@ -1,7 +1,8 @@
 // The lines that the relay reads and writes.
 import ./analyzer { Job, Outcome }
-import ./desk { Kept, Notice }
+import ./notice { Notice }
 import ./reference { Reference, is_reading_of }
+import ./request { Kept }
 import ./sample { Sample, Ticket, Word }
 
 pub const max_line_size = 4096

@@ -1,8 +1,8 @@
 // What outlasts a restart. It's saved as a series of rows, each of which replaces any earlier row
 // about the same thing.
 import ./analyzer { Record }
-import ./desk { Kept }
 import ./reference { Reference }
+import ./request { Kept }
 import ./sample { Ticket, Word }
 
 pub type Row =
