@@ -1,0 +1,125 @@
+// Callers' connections, and the notices that are on their way to them.
+part of desk
+
+const any_news = tasks.Notify.new()
+
+// One connection of a caller.
+pub type Call { pub readonly caller: CallerId, pub readonly id: Int }
+
+type Caller {
+  call_id: Int? = none,  // An operator has none while they're away.
+  places_taken: Int = 0,
+  outbox: List<Notice> = [],
+  taken: ProofOnly<List<Notice>> = proof_only([]),  // The notices that were sent or missed.
+}
+
+// An operator who's away misses the notice, and finds any ending in their next list.
+fn Caller.tell(edit self, take notice: Notice) {
+  claim @notices() == (old self).notices() + [notice] and @call_id == old @call_id
+  claim every ticket: Ticket {
+    ending_count(@notices(), ticket)
+      == ending_count((old self).notices(), ticket) + Int(notice.ends(ticket))
+  }
+
+  claim if @call_id is none {
+    @outbox == []
+  } else {
+    @taken == old @taken and @outbox == old @outbox + [notice]
+  }
+
+  @outbox.push(notice)
+  if @call_id is none { _ = @empty_outbox() }
+}
+
+fn Caller.empty_outbox(edit self) -> List<Notice> {
+  @taken = proof_only(@taken + @outbox)
+  replace(edit @outbox, [])
+}
+
+pub fn Desk.add_guest(edit self) -> Call {
+  claim adds_guest(old self, self, result)
+
+  @last_call_id += 1
+  @callers.put(:guest(@last_call_id), Caller { call_id: @last_call_id })
+  Call { caller: :guest(@last_call_id), id: @last_call_id }
+}
+
+// A new connection takes over from an older one, which may have died without a word.
+pub fn Desk.sign_in(edit self, edit tx: Tx, name: Word) -> Call {
+  claim signs_in(old self, self, name, result)
+
+  caller = CallerId.operator(name)
+  @last_call_id += 1
+  edit row = @callers.get_or_insert(caller, Caller {})
+  row.call_id = @last_call_id
+  _ = row.empty_outbox()
+  tx.wake_all(news_for(caller))
+  Call { caller, id: @last_call_id }
+}
+
+pub fn Desk.is_current(self, call: Call) -> Bool { @callers.get(call.caller)?.call_id == call.id }
+
+// A guest gives up their requests, and an operator's carry on.
+pub fn Desk.hang_up(edit self, call: Call) {
+  claim hangs_up(old self, self, call)
+
+  if not @is_current(call) { return }
+  match call.caller {
+    :guest(_) => {
+      @callers.remove(call.caller)
+      remove_requests(edit @requests, call.caller)
+    }
+    :operator(_) => {
+      edit row = @callers.at_to_edit(call.caller)
+      row.call_id = none
+      _ = row.empty_outbox()
+    }
+  }
+}
+
+fn remove_requests(edit requests: Table<Ticket, Request>, caller: CallerId) {
+  claim every ticket: Ticket {
+    requests.get(ticket)
+      == if (old requests).get(ticket)?.caller == caller {
+        none
+      } else {
+        (old requests).get(ticket)
+      }
+  }
+
+  // A proof can't follow `Table.retain`.
+  tickets = requests.keys_where((_, request) => request.caller == caller)
+  prove every each in tickets { requests.get(each)?.caller == caller }
+  prove every each: Ticket {
+    if requests.get(each)?.caller == caller { tickets.has(each) }
+  }
+
+  for done, ticket in tickets {
+    invariant every each: Ticket {
+      requests.get(each) == if tickets[..done].has(each) { none } else { (old requests).get(each) }
+    }
+
+    requests.remove(ticket)
+  }
+}
+
+// A caller's session waits on this, for a notice or to be replaced.
+pub fn news_for(caller: CallerId) -> tasks.Notify {
+  match caller {
+    :guest(id) => any_news.derive(id)
+    :operator(name) => any_news.derive_from_text(name)
+  }
+}
+
+pub fn Desk.has_notices(self, caller: CallerId) -> Bool {
+  not @callers.at(caller).outbox.is_empty()
+}
+
+pub fn Desk.take_notices(edit self, caller: CallerId) -> List<Notice> {
+  claim changes_no_other_caller(old self, self, caller)
+  claim takes_all_notices(old self, self, caller, result)
+  claim not @has_notices(caller)
+  claim @callers.get(caller)?.call_id == (old @callers).get(caller)?.call_id
+
+  @callers.at_to_edit(caller).empty_outbox()
+}
