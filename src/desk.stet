@@ -15,7 +15,7 @@ part desk/changes, desk/history
 
 pub type Desk {
   pub readonly reference: Frozen<Reference>,
-  callers: Table<CallerId, Caller> = Table(),
+  callers: Table<CallerId, Account> = Table(),
   requests: Table<Ticket, Request> = Table(),
   signed_in_requests: Table<Ticket, ()> = Table(),  // Those of `requests` that are operators'.
   endings: Table<Ticket, Ending> = Table(),
@@ -32,45 +32,45 @@ pub type Desk {
   // Until a caller gives it up, each of their requests is either open, or has ended in exactly one
   // final answer or abandonment.
   claim every ticket: Ticket {
-    if @orders.get(ticket) is some(order) and @callers.get(order.caller) is some(row) {
-      count = ending_count(row.notices(), ticket)
-      is_dropped = order.caller is :operator(_) and not @is_kept(ticket)
+    if @orders.get(ticket) is some(order) and @callers.get(order.caller) is some(account) {
+      count = ending_count(account.notices(), ticket)
+      is_dropped = order.caller is :operator(_) and not @is_open_or_ended(ticket)
       count <= 1 and (is_dropped or count == if @requests.has(ticket) { 0 } else { 1 })
     }
   }
 
   // After that, they hear no more of it.
   claim every caller: CallerId {
-    if @callers.get(caller) is some(row) { is_quiet_after_endings(row.notices()) }
+    if @callers.get(caller) is some(account) { is_quiet_after_endings(account.notices()) }
   }
 
   // Nothing is ever on its way to an operator about a request that they've dropped.
   claim every name: Word {
-    if @callers.get(:operator(name)) is some(row) {
-      every notice in row.outbox { @is_kept(notice.sample().ticket) }
+    if @callers.get(:operator(name)) is some(account) {
+      every notice in account.outbox { @is_open_or_ended(notice.sample().ticket) }
     }
   }
 
   // Nobody is told about a sample that isn't theirs.
   claim every caller: CallerId {
-    if @callers.get(caller) is some(row) {
-      every notice in row.notices() { @was_ordered_by(caller, notice.sample()) }
+    if @callers.get(caller) is some(account) {
+      every notice in account.notices() { @was_ordered_by(caller, notice.sample()) }
     }
   }
 
   // A request remembers the analyzer that it was last recalled from, in this run or an earlier one.
   claim every ticket: Ticket {
-    if @requests.get(ticket) is some(request) and @callers.get(request.caller) is some(row) {
+    if @requests.get(ticket) is some(request) and @callers.get(request.caller) is some(account) {
       request.recalled_from
-        == (last_recalled_from(row.notices(), ticket) else @orders.get(ticket)?.recalled_from)
+        == (last_recalled_from(account.notices(), ticket) else @orders.get(ticket)?.recalled_from)
     }
   }
 
   // A request is recalled as `unable` once at most, in this run or an earlier one, and remembers
   // it.
   claim every ticket: Ticket {
-    if @orders.get(ticket) is some(order) and @callers.get(order.caller) is some(row) {
-      count = unable_recall_count(row.notices(), ticket) + Int(order.was_recalled_as_unable)
+    if @orders.get(ticket) is some(order) and @callers.get(order.caller) is some(account) {
+      count = unable_recall_count(account.notices(), ticket) + Int(order.was_recalled_as_unable)
       count <= 1
         and if @requests.get(ticket) is some(request) {
           count == Int(request.was_recalled_as_unable)
@@ -111,9 +111,9 @@ pub type Desk {
 
   // No id is used twice.
   claim every caller: CallerId {
-    if @callers.get(caller) is some(row) {
-      if row.call_id is some(id) { id <= @last_call_id }
-        and if caller is :guest(id) { row.call_id == id }
+    if @callers.get(caller) is some(account) {
+      if account.call_id is some(id) { id <= @last_call_id }
+        and if caller is :guest(id) { account.call_id == id }
     }
   }
   claim every ticket: Ticket {

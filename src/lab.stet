@@ -292,7 +292,7 @@ pub fn Lab.all_rows(self) -> List<Row> {
 
 fn Lab.rows(self, tickets: [Ticket], names: [Word]) -> List<Row> {
   [Row.last_ticket(@desk.last_ticket)]
-    + tickets.map(ticket => @desk.row(ticket))
+    + tickets.map(ticket => @desk.saved_row(ticket))
     + names.map(name => Row.analyzer(name, @stations.at(name).analyzer.record()))
 }
 

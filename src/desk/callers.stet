@@ -6,7 +6,8 @@ const any_news = tasks.Notify.new()
 // One connection of a caller.
 pub type Call { pub readonly caller: CallerId, pub readonly id: Int }
 
-type Caller {
+// What the desk holds for one caller.
+type Account {
   call_id: Int? = none,  // An operator has none while they're away.
   places_taken: Int = 0,
   outbox: List<Notice> = [],
@@ -14,7 +15,7 @@ type Caller {
 }
 
 // An operator who's away misses the notice, and finds any ending in their next list.
-fn Caller.tell(edit self, take notice: Notice) {
+fn Account.tell(edit self, take notice: Notice) {
   claim @notices() == (old self).notices() + [notice] and @call_id == old @call_id
   claim every ticket: Ticket {
     ending_count(@notices(), ticket)
@@ -31,7 +32,7 @@ fn Caller.tell(edit self, take notice: Notice) {
   if @call_id is none { _ = @empty_outbox() }
 }
 
-fn Caller.empty_outbox(edit self) -> List<Notice> {
+fn Account.empty_outbox(edit self) -> List<Notice> {
   @taken = proof_only(@taken + @outbox)
   replace(edit @outbox, [])
 }
@@ -40,7 +41,7 @@ pub fn Desk.add_guest(edit self) -> Call {
   claim adds_guest(old self, self, result)
 
   @last_call_id += 1
-  @callers.put(:guest(@last_call_id), Caller { call_id: @last_call_id })
+  @callers.put(:guest(@last_call_id), Account { call_id: @last_call_id })
   Call { caller: :guest(@last_call_id), id: @last_call_id }
 }
 
@@ -50,9 +51,9 @@ pub fn Desk.sign_in(edit self, edit tx: Tx, name: Word) -> Call {
 
   caller = CallerId.operator(name)
   @last_call_id += 1
-  edit row = @callers.get_or_insert(caller, Caller {})
-  row.call_id = @last_call_id
-  _ = row.empty_outbox()
+  edit account = @callers.get_or_insert(caller, Account {})
+  account.call_id = @last_call_id
+  _ = account.empty_outbox()
   tx.wake_all(news_for(caller))
   Call { caller, id: @last_call_id }
 }
@@ -70,9 +71,9 @@ pub fn Desk.hang_up(edit self, call: Call) {
       remove_requests(edit @requests, call.caller)
     }
     :operator(_) => {
-      edit row = @callers.at_to_edit(call.caller)
-      row.call_id = none
-      _ = row.empty_outbox()
+      edit account = @callers.at_to_edit(call.caller)
+      account.call_id = none
+      _ = account.empty_outbox()
     }
   }
 }

@@ -237,13 +237,13 @@ pub spec fn takes_order(
   is_urgent: Bool,
   reply: Ticket?,
 ) -> Bool {
-  row = before.callers.get(caller)
+  account = before.callers.get(caller)
   counted = match caller {
     :guest(_) => before.requests.size()
     :operator(_) => before.signed_in_requests.size()
   }
 
-  is_full = counted >= 10_000 or (row is some(found) and found.places_taken >= 1000)
+  is_full = counted >= 10_000 or (account is some(found) and found.places_taken >= 1000)
   ticket = reply else return is_full and identical(after, before)
   sample = Sample { ticket, label, is_urgent }
   not is_full

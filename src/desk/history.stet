@@ -18,7 +18,9 @@ pub spec fn Desk.was_ordered(self, sample: Sample) -> Bool {
   @orders.get(sample.ticket) is some(order) and order.sample == sample
 }
 
-spec fn Desk.is_kept(self, ticket: Ticket) -> Bool { @requests.has(ticket) or @endings.has(ticket) }
+spec fn Desk.is_open_or_ended(self, ticket: Ticket) -> Bool {
+  @requests.has(ticket) or @endings.has(ticket)
+}
 
 pub spec fn Desk.request(self, ticket: Ticket) -> Request? { @requests.get(ticket) }
 
@@ -51,17 +53,17 @@ spec fn Desk.is_last(self, last: Request) -> Bool {
 
 // What a caller's sessions have taken to send or missed, or none if the desk doesn't know them.
 pub spec fn Desk.taken_by(self, caller: CallerId) -> [Notice]? {
-  row = try @callers.get(caller)
-  row.taken
+  account = try @callers.get(caller)
+  account.taken
 }
 
 // All that a caller has been told, whether or not it has left the outbox.
 pub spec fn Desk.notices_for(self, caller: CallerId) -> [Notice] {
-  row = @callers.get(caller) else return []
-  row.notices()
+  account = @callers.get(caller) else return []
+  account.notices()
 }
 
-spec fn Caller.notices(self) -> [Notice] { @taken + @outbox }
+spec fn Account.notices(self) -> [Notice] { @taken + @outbox }
 
 spec fn ending_count(notices: [Notice], ticket: Ticket) -> Int {
   notices.count(notice => notice.ends(ticket))

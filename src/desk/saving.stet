@@ -30,7 +30,7 @@ fn Desk.restore(edit self, kept: Kept) {
   proved require every caller: CallerId { @notices_for(caller) == [] }
 
   sample = kept.sample()
-  @callers.get_or_insert(kept.caller(), Caller {}).places_taken += 1
+  @callers.get_or_insert(kept.caller(), Account {}).places_taken += 1
   match kept {
     :open(request) => {
       order = Order {
@@ -63,6 +63,6 @@ pub fn Desk.kept_tickets(self) -> List<Ticket> {
   @requests.keys_where((_, request) => request.caller is :operator(_)) + @endings.keys()
 }
 
-pub fn Desk.row(self, ticket: Ticket) -> Row {
+pub fn Desk.saved_row(self, ticket: Ticket) -> Row {
   if @kept(ticket) is some(kept) { :kept(kept) } else { :not_kept(ticket) }
 }

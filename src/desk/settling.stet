@@ -86,9 +86,9 @@ fn Desk.end_request(edit self, edit tx: Tx, ticket: Ticket, take ending: Notice)
   @mark_unsaved(ticket)
   caller = @requests.get(ticket)?.caller else return
   @requests.remove(ticket)
-  edit row = @callers.at_to_edit(caller)
+  edit account = @callers.at_to_edit(caller)
   match caller {
-    :guest(_) => row.places_taken -= 1
+    :guest(_) => account.places_taken -= 1
     :operator(_) => {
       line = protocol.format_notice(ending, @reference.value)
       @signed_in_requests.remove(ticket)
@@ -96,7 +96,7 @@ fn Desk.end_request(edit self, edit tx: Tx, ticket: Ticket, take ending: Notice)
     }
   }
 
-  row.tell(ending)
+  account.tell(ending)
   prove every other: Ticket {
     other == ticket
       or (@requests.get(other) == (old @requests).get(other)
