@@ -10,14 +10,13 @@ import ./request { CallerId, Ending, Kept, Request, Roster }
 import ./sample { Sample, Ticket, Word }
 import ./saved { Row, Saved }
 
-part desk/callers, desk/quotas, desk/kept, desk/line, desk/settling, desk/setbacks, desk/saving
-part desk/changes, desk/history
+part desk/callers, desk/open, desk/quotas, desk/kept, desk/line, desk/settling, desk/setbacks
+part desk/saving, desk/changes, desk/history
 
 pub type Desk {
   pub readonly reference: Frozen<Reference>,
   callers: Table<CallerId, Account> = Table(),
-  requests: Table<Ticket, Request> = Table(),
-  signed_in_requests: Table<Ticket, ()> = Table(),  // Those of `requests` that are operators'.
+  open: OpenRequests = OpenRequests {},
   endings: Table<Ticket, Ending> = Table(),
   last_call_id: Int = 0,
   pub readonly last_ticket: Ticket = 0,
@@ -35,7 +34,7 @@ pub type Desk {
     if @orders.get(ticket) is some(order) and @callers.get(order.caller) is some(account) {
       count = ending_count(account.notices(), ticket)
       is_dropped = order.caller is :operator(_) and not @is_open_or_ended(ticket)
-      count <= 1 and (is_dropped or count == if @requests.has(ticket) { 0 } else { 1 })
+      count <= 1 and (is_dropped or count == if @open.requests.has(ticket) { 0 } else { 1 })
     }
   }
 
@@ -60,7 +59,8 @@ pub type Desk {
 
   // A request remembers the analyzer that it was last recalled from, in this run or an earlier one.
   claim every ticket: Ticket {
-    if @requests.get(ticket) is some(request) and @callers.get(request.caller) is some(account) {
+    if @open.requests.get(ticket) is some(request)
+        and @callers.get(request.caller) is some(account) {
       request.recalled_from
         == (last_recalled_from(account.notices(), ticket) else @orders.get(ticket)?.recalled_from)
     }
@@ -72,7 +72,7 @@ pub type Desk {
     if @orders.get(ticket) is some(order) and @callers.get(order.caller) is some(account) {
       count = unable_recall_count(account.notices(), ticket) + Int(order.was_recalled_as_unable)
       count <= 1
-        and if @requests.get(ticket) is some(request) {
+        and if @open.requests.get(ticket) is some(request) {
           count == Int(request.was_recalled_as_unable)
         }
     }
@@ -80,16 +80,18 @@ pub type Desk {
 
   // An open request is just what its caller asked for.
   claim every ticket: Ticket {
-    if @requests.get(ticket) is some(request) {
+    if @open.requests.get(ticket) is some(request) {
       request.sample.ticket == ticket
         and @was_ordered_by(request.caller, request.sample)
         and @callers.has(request.caller)
     }
   }
 
-  // `signed_in_requests` has just the open requests of operators who have signed in.
+  // The count behind operators' quota is that of their open requests, and has no guest's.
+  claim @open.signed_in_count == @open.signed_in_tickets.size()
   claim every ticket: Ticket {
-    @signed_in_requests.has(ticket) == (@requests.get(ticket)?.caller is some(:operator(_)))
+    @open.signed_in_tickets.has(ticket)
+      == (@open.requests.get(ticket)?.caller is some(:operator(_)))
   }
 
   // A request that has an ending is an operator's, and isn't open.
@@ -97,7 +99,7 @@ pub type Desk {
     if @endings.get(ticket) is some(ending) {
       ending.sample.ticket == ticket
         and ticket <= @last_ticket
-        and not @requests.has(ticket)
+        and not @open.requests.has(ticket)
         and ending.caller is :operator(_)
         and @callers.has(ending.caller)
         and if @orders.get(ticket) is some(order) { order.caller == ending.caller }
@@ -106,7 +108,7 @@ pub type Desk {
 
   // A new place is behind all the others.
   claim every ticket: Ticket {
-    if @requests.get(ticket) is some(request) { request.place <= @last_place }
+    if @open.requests.get(ticket) is some(request) { request.place <= @last_place }
   }
 
   // No id is used twice.
@@ -136,7 +138,6 @@ pub type Desk {
 
 pub fn Desk.visit_tables(edit self, edit visitor: Visitor) {
   @callers.visit(edit visitor)
-  @requests.visit(edit visitor)
-  @signed_in_requests.visit(edit visitor)
+  @open.requests.visit(edit visitor)
   @endings.visit(edit visitor)
 }

@@ -68,39 +68,13 @@ pub fn Desk.hang_up(edit self, call: Call) {
   match call.caller {
     :guest(_) => {
       @callers.remove(call.caller)
-      remove_requests(edit @requests, call.caller)
+      @open.remove_all_of_guest(call.caller)
     }
     :operator(_) => {
       edit account = @callers.at_to_edit(call.caller)
       account.call_id = none
       _ = account.empty_outbox()
     }
-  }
-}
-
-fn remove_requests(edit requests: Table<Ticket, Request>, caller: CallerId) {
-  claim every ticket: Ticket {
-    requests.get(ticket)
-      == if (old requests).get(ticket)?.caller == caller {
-        none
-      } else {
-        (old requests).get(ticket)
-      }
-  }
-
-  // A proof can't follow `Table.retain`.
-  tickets = requests.keys_where((_, request) => request.caller == caller)
-  prove every each in tickets { requests.get(each)?.caller == caller }
-  prove every each: Ticket {
-    if requests.get(each)?.caller == caller { tickets.has(each) }
-  }
-
-  for done, ticket in tickets {
-    invariant every each: Ticket {
-      requests.get(each) == if tickets[..done].has(each) { none } else { (old requests).get(each) }
-    }
-
-    requests.remove(ticket)
   }
 }
 

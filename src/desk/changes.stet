@@ -239,8 +239,8 @@ pub spec fn takes_order(
 ) -> Bool {
   account = before.callers.get(caller)
   counted = match caller {
-    :guest(_) => before.requests.size()
-    :operator(_) => before.signed_in_requests.size()
+    :guest(_) => before.open.requests.size()
+    :operator(_) => before.open.signed_in_tickets.size()
   }
 
   is_full = counted >= 10_000 or (account is some(found) and found.places_taken >= 1000)

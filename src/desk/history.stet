@@ -19,18 +19,18 @@ pub spec fn Desk.was_ordered(self, sample: Sample) -> Bool {
 }
 
 spec fn Desk.is_open_or_ended(self, ticket: Ticket) -> Bool {
-  @requests.has(ticket) or @endings.has(ticket)
+  @open.requests.has(ticket) or @endings.has(ticket)
 }
 
-pub spec fn Desk.request(self, ticket: Ticket) -> Request? { @requests.get(ticket) }
+pub spec fn Desk.request(self, ticket: Ticket) -> Request? { @open.requests.get(ticket) }
 
 spec fn Desk.is_in_line(self, ticket: Ticket) -> Bool {
-  @requests.get(ticket) is some(request) and request.holder is none
+  @open.requests.get(ticket) is some(request) and request.holder is none
 }
 
 // Whether this ticket's sample is in line, and may go to this analyzer.
 pub spec fn Desk.is_waiting_for(self, ticket: Ticket, analyzer_name: Word, is_alone: Bool) -> Bool {
-  @is_in_line(ticket) and if @requests.get(ticket)?.recalled_from == analyzer_name { is_alone }
+  @is_in_line(ticket) and if @open.requests.get(ticket)?.recalled_from == analyzer_name { is_alone }
 }
 
 // Whether this request may go to this analyzer, and no other that may is ahead of it.

@@ -3,12 +3,12 @@ part of desk
 
 pub fn Desk.kept(self, ticket: Ticket) -> Kept? {
   claim if @endings.get(ticket) is some(ending) { result == :ended(ending) }
-  claim if @requests.get(ticket) is some(request) and request.caller is :operator(_) {
+  claim if @open.requests.get(ticket) is some(request) and request.caller is :operator(_) {
     result is some(:open(kept)) and Request { ..kept, holder: request.holder } == request
   }
 
   if @endings.get(ticket) is some(ending) { return :ended(ending) }
-  request = try @requests.get(ticket)
+  request = try @open.requests.get(ticket)
   if request.caller is :guest(_) { none } else { :open(Request { ..request, holder: none }) }
 }
 
@@ -20,8 +20,7 @@ pub fn Desk.drop(edit self, caller: CallerId, ticket: Ticket) -> Sample? {
   kept = try @kept(ticket)
   if kept.caller() != caller { return none }
 
-  @requests.remove(ticket)
-  @signed_in_requests.remove(ticket)
+  @open.remove(ticket)
   @endings.remove(ticket)
   @unsaved.push(ticket)
   @callers.at_to_edit(caller).places_taken -= 1
@@ -32,12 +31,12 @@ pub fn Desk.kept_for(self, name: Word) -> List<Kept> {
   claim @lists_kept(:operator(name), result)
 
   caller = CallerId.operator(name)
-  open = @requests.keys_where((_, request) => request.caller == caller)
+  open = @open.requests.keys_where((_, request) => request.caller == caller)
   ended = @endings.keys_where((_, ending) => ending.caller == caller)
-  prove every ticket in open { @requests.get(ticket)?.caller == caller }
+  prove every ticket in open { @open.requests.get(ticket)?.caller == caller }
   prove every ticket in ended { @endings.get(ticket)?.caller == caller }
   prove every ticket: Ticket {
-    if @requests.get(ticket)?.caller == caller { open.has(ticket) }
+    if @open.requests.get(ticket)?.caller == caller { open.has(ticket) }
   }
 
   prove every ticket: Ticket {

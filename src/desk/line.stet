@@ -16,7 +16,7 @@ pub fn Desk.next_request(self, roster: Roster) -> Request? {
 
   analyzer_name = roster.analyzer_name
   is_alone = roster.is_alone()
-  tickets = @requests.keys_where(
+  tickets = @open.requests.keys_where(
     (_, request) => request.holder is none and (is_alone or request.recalled_from != analyzer_name)
   )
   prove every ticket in tickets { @is_waiting_for(ticket, analyzer_name, is_alone) }
@@ -24,7 +24,7 @@ pub fn Desk.next_request(self, roster: Roster) -> Request? {
     if @is_waiting_for(ticket, analyzer_name, is_alone) { tickets.has(ticket) }
   }
 
-  @requests.at(try tickets.min_by(ticket => @requests.at(ticket).rank_at(analyzer_name)))
+  @open.requests.at(try tickets.min_by(ticket => @open.requests.at(ticket).rank_at(analyzer_name)))
 }
 
 pub fn Desk.hand_out(edit self, ticket: Ticket, analyzer_name: Word) {
@@ -32,7 +32,7 @@ pub fn Desk.hand_out(edit self, ticket: Ticket, analyzer_name: Word) {
   claim is_handed_out(old self, self, ticket, analyzer_name)
 
   @mark_unsaved(ticket)
-  edit request = @requests.at_to_edit(ticket)
+  edit request = @open.requests.at_to_edit(ticket)
   request.holder = analyzer_name
   request.tries += 1
 

@@ -9,8 +9,8 @@ pub const places_per_caller = 1000
 pub fn Desk.submit(edit self, caller: CallerId, label: Word, is_urgent: Bool) -> Ticket? {
   claim takes_order(old self, self, caller, label, is_urgent, result)
 
-  open = if caller is :operator(_) { @signed_in_requests.size() } else { @requests.size() }
-  if open >= max_open_requests { return none }
+  counted = if caller is :operator(_) { @open.signed_in_count } else { @open.requests.size() }
+  if counted >= max_open_requests { return none }
   if @callers.at(caller).places_taken >= places_per_caller { return none }
 
   @callers.at_to_edit(caller).places_taken += 1
@@ -19,7 +19,6 @@ pub fn Desk.submit(edit self, caller: CallerId, label: Word, is_urgent: Bool) ->
   @last_place += 1
   asked = Sample { ticket: @last_ticket, label, is_urgent }
   @orders = proof_only(@orders.with_entry(@last_ticket, Order { sample: asked, caller }))
-  @requests.put(@last_ticket, Request { sample: asked, caller, place: @last_place })
-  if caller is :operator(_) { @signed_in_requests.put(@last_ticket, ()) }
+  @open.add(Request { sample: asked, caller, place: @last_place })
   @last_ticket
 }

@@ -33,7 +33,7 @@ fn Desk.restore(edit self, kept: Kept) {
   @callers.get_or_insert(kept.caller(), Account {}).places_taken += 1
   match kept {
     :open(request) => {
-      order = Order {
+      spec order = Order {
         sample,
         caller: request.caller,
         recalled_from: request.recalled_from,
@@ -41,8 +41,7 @@ fn Desk.restore(edit self, kept: Kept) {
       }
 
       @orders = proof_only(@orders.with_entry(sample.ticket, order))
-      @requests.put(sample.ticket, request)
-      @signed_in_requests.put(sample.ticket, ())
+      @open.add(request)
       @last_place = max(@last_place, request.place)
     }
     :ended(ending) => @endings.put(sample.ticket, ending)
@@ -54,13 +53,13 @@ fn Desk.mark_unsaved(edit self, ticket: Ticket) {
   claim identical(self, Desk { ..old self, unsaved: @unsaved })
   claim @kept(ticket) is not some(:open(_)) or @unsaved.has(ticket)
 
-  if @requests.get(ticket)?.caller is some(:operator(_)) { @unsaved.push(ticket) }
+  if @open.requests.get(ticket)?.caller is some(:operator(_)) { @unsaved.push(ticket) }
 }
 
 pub fn Desk.mark_saved(edit self) { @unsaved.clear() }
 
 pub fn Desk.kept_tickets(self) -> List<Ticket> {
-  @requests.keys_where((_, request) => request.caller is :operator(_)) + @endings.keys()
+  @open.requests.keys_where((_, request) => request.caller is :operator(_)) + @endings.keys()
 }
 
 pub fn Desk.saved_row(self, ticket: Ticket) -> Row {

@@ -42,7 +42,7 @@ fn Desk.put_back(edit self, edit tx: Tx, sample: Sample, analyzer_name: Word, se
   }
 
   @mark_unsaved(sample.ticket)
-  edit request = @requests.get_to_edit(sample.ticket) else return
+  edit request = @open.requests.get_to_edit(sample.ticket) else return
   request.holder = none
   :recalled(reason) = setback else return
   request.recalled_from = analyzer_name
@@ -50,7 +50,7 @@ fn Desk.put_back(edit self, edit tx: Tx, sample: Sample, analyzer_name: Word, se
   @callers.at_to_edit(request.caller).tell(:recalled(sample, analyzer_name, reason))
   tx.wake_all(news_for(request.caller))
   prove every other: Ticket {
-    other == sample.ticket or @requests.get(other) == (old @requests).get(other)
+    other == sample.ticket or @open.requests.get(other) == (old @open).requests.get(other)
   }
 }
 
@@ -61,7 +61,7 @@ fn Desk.count_try(edit self, edit tx: Tx, sample: Sample, roster: Roster) {
   claim are_back(old self, self, [], roster, :disconnected, counted: sample)
 
   @mark_unsaved(sample.ticket)
-  edit request = @requests.get_to_edit(sample.ticket) else return
+  edit request = @open.requests.get_to_edit(sample.ticket) else return
   request.tries_against += 1
   request.counted_on.push_unique(roster.analyzer_name)
   prove request.is_hopeless(roster)

@@ -54,7 +54,7 @@ fn Desk.settle(edit self, edit tx: Tx, checked: CheckedAnswer, roster: Roster) -
   claim result == gets_unable_recall(old self, checked, roster)
 
   sample = checked.answer.sample
-  request = @requests.get(sample.ticket) else return false
+  request = @open.requests.get(sample.ticket) else return false
   if not request.needs_another_try(checked.answer.outcome, roster) {
     @end_request(edit tx, sample.ticket, :final(checked, roster.analyzer_name))
     return false
@@ -84,14 +84,13 @@ fn Desk.end_request(edit self, edit tx: Tx, ticket: Ticket, take ending: Notice)
   }
 
   @mark_unsaved(ticket)
-  caller = @requests.get(ticket)?.caller else return
-  @requests.remove(ticket)
+  caller = @open.requests.get(ticket)?.caller else return
+  @open.remove(ticket)
   edit account = @callers.at_to_edit(caller)
   match caller {
     :guest(_) => account.places_taken -= 1
     :operator(_) => {
       line = protocol.format_notice(ending, @reference.value)
-      @signed_in_requests.remove(ticket)
       @endings.put(ticket, Ending { sample: ending.sample(), caller, line })
     }
   }
@@ -99,7 +98,7 @@ fn Desk.end_request(edit self, edit tx: Tx, ticket: Ticket, take ending: Notice)
   account.tell(ending)
   prove every other: Ticket {
     other == ticket
-      or (@requests.get(other) == (old @requests).get(other)
+      or (@open.requests.get(other) == (old @open).requests.get(other)
         and @endings.get(other) == (old @endings).get(other))
   }
 
