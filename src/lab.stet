@@ -38,6 +38,7 @@ pub type Lab {
   // Whether this run began with another reference than the saved one, and so with no charts.
   pub readonly has_new_reference: Bool,
 }
+  // ## Rules that users rely on: samples
   // No sample is lost: one that isn't waiting in line is with an analyzer that's connected.
   claim every ticket: Ticket {
     if @desk.request(ticket) is some(request) and request.holder is some(name) {
@@ -58,7 +59,7 @@ pub type Lab {
     }
   }
 
-  // Nor does it have any sample twice.
+  // No analyzer has the same sample twice.
   claim every name: Word {
     if @stations.get(name) is some(station) {
       station.analyzer.samples().all_distinct(sample => sample.ticket)
@@ -78,6 +79,17 @@ pub type Lab {
     }
   }
 
+  // A request stays as urgent as when it was made.
+  claim every method {
+    every ticket: Ticket {
+      if (old @desk).request(ticket) is some(was) and @desk.request(ticket) is some(now) {
+        now.sample == was.sample
+      }
+    }
+  }
+
+  // ## Rules that users rely on: endings and notices
+
   // Nobody loses a request to another's sample: one is abandoned only after a try in which its
   // analyzer had been given nothing else since a passing check.
   claim every method {
@@ -91,16 +103,12 @@ pub type Lab {
     }
   }
 
-  // That's because only a try that's over counts, and a sample begins a batch from its third on.
-  claim every ticket: Ticket {
-    if @desk.request(ticket) is some(request) {
-      request.tries_against + Int(request.holder is not none) <= request.tries
-    }
-  }
-  claim every name: Word {
-    if @stations.get(name) is some(station) {
-      every i, sample in station.analyzer.samples() {
-        if i > 0 and @desk.request(sample.ticket) is some(request) { request.tries <= 2 }
+  // Only an analyzer's reply, or the end of its connection, changes what has counted against a
+  // sample.
+  claim every method except [finish_job, connect, disconnect, end_session] {
+    every ticket: Ticket {
+      if (old @desk).request(ticket) is some(was) and @desk.request(ticket) is some(now) {
+        now.tries_against == was.tries_against and now.counted_on == was.counted_on
       }
     }
   }
@@ -120,27 +128,27 @@ pub type Lab {
     }
   }
 
-  // Until a sample has been handed out, nothing keeps it from any analyzer.
-  claim every ticket: Ticket {
-    if @desk.request(ticket) is some(request) {
-      request.tries_against >= 0 and (request.tries > 0 or request.recalled_from is none)
+  // An operator's request is kept for them until they drop it, and its ending never changes.
+  claim every method except [drop] { keeps_requests(old @desk, @desk) }
+
+  // Only an analyzer's reply, or the end of its connection, adds a notice. Only a caller's own
+  // sessions take one, hang up or take over.
+  claim every method except [finish_job, connect, disconnect, end_session] {
+    every caller: CallerId {
+      @desk.taken_by(caller) is none or @desk.notices_for(caller) == (old @desk).notices_for(caller)
     }
   }
+  claim every method except [sign_in, take_notices, hang_up] { keeps_callers(old @desk, @desk) }
 
-  // A request stays as urgent as when it was made.
-  claim every method {
-    every ticket: Ticket {
-      if (old @desk).request(ticket) is some(was) and @desk.request(ticket) is some(now) {
-        now.sample == was.sample
-      }
-    }
-  }
+  // ## Rules that users rely on: analyzers
 
-  // Only handing a sample out adds to its tries.
-  claim every method except [start_job] {
-    every ticket: Ticket {
-      if (old @desk).request(ticket) is some(was) and @desk.request(ticket) is some(now) {
-        now.tries == was.tries
+  // Nothing but an analyzer's reply changes its chart or its record of checks.
+  claim every method except [finish_job] {
+    every name: Word {
+      if (old self).analyzer(name) is some(was) {
+        @analyzer(name) is some(now)
+          and now.chart == was.chart
+          and (now.log == was.log or now.log == was.log + [Event.disconnected])
       }
     }
   }
@@ -161,26 +169,13 @@ pub type Lab {
     }
   }
 
-  // An operator's request is kept for them until they drop it, and its ending never changes.
-  claim every method except [drop] { keeps_requests(old @desk, @desk) }
-
-  // Only an analyzer's reply, or the end of its connection, adds a notice. Only a caller's own
-  // sessions take one, hang up or take over.
-  claim every method except [finish_job, connect, disconnect, end_session] {
-    every caller: CallerId {
-      @desk.taken_by(caller) is none or @desk.notices_for(caller) == (old @desk).notices_for(caller)
-    }
+  // Every analyzer has the lab's batch size.
+  claim every method { @batch == old @batch }
+  claim every name: Word {
+    if @stations.get(name) is some(station) { station.analyzer.batch == @batch }
   }
-  claim every method except [sign_in, take_notices, hang_up] { keeps_callers(old @desk, @desk) }
 
-  // Nothing else changes what has counted against a sample.
-  claim every method except [finish_job, connect, disconnect, end_session] {
-    every ticket: Ticket {
-      if (old @desk).request(ticket) is some(was) and @desk.request(ticket) is some(now) {
-        now.tries_against == was.tries_against and now.counted_on == was.counted_on
-      }
-    }
-  }
+  // ## Rules that users rely on: saving
 
   // Whatever changes in what's kept is marked as unsaved, and stays so until the next save.
   claim every method except [mark_saved] { marks_changes(old @desk, @desk) }
@@ -189,21 +184,40 @@ pub type Lab {
       if (old @unsaved).has(name) or @record(name) != (old self).record(name) { @unsaved.has(name) }
     }
   }
+
+  // Tickets never go back.
   claim every method { @desk.last_ticket >= old @desk.last_ticket }
 
-  // Every analyzer has the lab's batch size.
-  claim every method { @batch == old @batch }
+  // ## Steps that only the prover needs
+
+  // Only a try that's over counts, and a sample begins a batch from its third try on. So one that's
+  // abandoned was alone in its batch.
+  claim every ticket: Ticket {
+    if @desk.request(ticket) is some(request) {
+      request.tries_against + Int(request.holder is not none) <= request.tries
+    }
+  }
   claim every name: Word {
-    if @stations.get(name) is some(station) { station.analyzer.batch == @batch }
+    if @stations.get(name) is some(station) {
+      every i, sample in station.analyzer.samples() {
+        if i > 0 and @desk.request(sample.ticket) is some(request) { request.tries <= 2 }
+      }
+    }
   }
 
-  // Nothing but an analyzer's reply changes its chart or its record of checks.
-  claim every method except [finish_job] {
-    every name: Word {
-      if (old self).analyzer(name) is some(was) {
-        @analyzer(name) is some(now)
-          and now.chart == was.chart
-          and (now.log == was.log or now.log == was.log + [Event.disconnected])
+  // Until a sample has been handed out, nothing keeps it from any analyzer. So `start_job` can't
+  // pass over an urgent one that's waiting for its first try.
+  claim every ticket: Ticket {
+    if @desk.request(ticket) is some(request) {
+      request.tries_against >= 0 and (request.tries > 0 or request.recalled_from is none)
+    }
+  }
+
+  // Only handing a sample out adds to its tries, so no other method can upset the steps above.
+  claim every method except [start_job] {
+    every ticket: Ticket {
+      if (old @desk).request(ticket) is some(was) and @desk.request(ticket) is some(now) {
+        now.tries == was.tries
       }
     }
   }
