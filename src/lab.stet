@@ -589,12 +589,14 @@ pub fn Lab.finish_job(edit self, edit tx: Tx, session: Session, outcome: Outcome
     :held => {}
     :passed(batch) => {
       has_recalled = @desk.settle_batch(edit tx, batch, roster)
+      prove empties_only(old @desk, @desk, name)
       if has_recalled { tx.wake_all(work_changed) }
     }
     :failed(failure, recalled) => {
       tx.log_after_commit("{name} failed a check: {failure}, {recalled.size} recalled")
       samples = recalled.map(answer => answer.sample)
       @desk.take_back(edit tx, samples, roster, :recalled(:failed_check(failure)))
+      prove empties_only(old @desk, @desk, name)
 
       // Even with nothing recalled, this may leave another analyzer as the only one in service.
       tx.wake_all(work_changed)
@@ -657,6 +659,15 @@ spec fn is_fresh(station: Station?, batch: BatchSize) -> Bool {
 spec fn takes_samples_back(before: Lab, after: Lab, name: Word, setback: Setback) -> Bool {
   samples = before.analyzer(name)?.samples() else []
   are_back(before.desk, after.desk, samples, before.roster(name), setback, counted: samples.last())
+}
+
+// This analyzer holds no request any more, and those that others hold are as they were.
+spec fn empties_only(before: Desk, after: Desk, name: Word) -> Bool {
+  every ticket: Ticket {
+    if after.request(ticket) is some(request) and request.holder is not none {
+      request.holder != name and before.request(ticket) == request
+    }
+  }
 }
 
 spec fn changes_no_other_station(before: Lab, after: Lab, name: Word) -> Bool {
