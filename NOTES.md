@@ -17,8 +17,8 @@ None.
    hang-up and, with `--data`, any restart.
 7. Another sample that hangs, disconnects or spoils every analyzer doesn't keep mine from its
    answer, even if it's urgent or the lab has one analyzer.
-8. My final answer is the one that was measured for my sample. A real sample's job carries the ticket
-   of the request that gets its answer, and a check's job carries none.
+8. My final answer is the one that was measured for my sample. A real sample's job carries the
+   ticket of the request that gets its answer, and a check's job carries none.
 9. Nobody else can see or drop my requests, or get my answers. No operator ever sees a held or
    recalled reading.
 10. With `--data` and the same reference, in any order of its components, a restart clears nothing
@@ -38,14 +38,14 @@ None.
 - A sample needn't wait for an analyzer that hasn't tried it, and goes to whichever is free.
 - If a check fails, an `unable` in its batch is recalled with the check's reason like the other
   answers, and can still be recalled as `unable` later.
-- If an analyzer disconnects or is dropped, its held answers are discarded. Those samples and the one
-  in progress go back in line, with no `recalled` notice, and that analyzer may get them again.
+- If an analyzer disconnects or is dropped, its held answers are discarded. Those samples and the
+  one in progress go back in line, with no `recalled` notice, and that analyzer may get them again.
 
 **Checks**
 - Each connection of an analyzer begins with a check. A second connection with the same name takes
   over from the first.
-- When no sample is waiting for an analyzer, its closing check comes at once, even if the batch isn't
-  full. One check closes a batch and opens the next.
+- When no sample is waiting for an analyzer, its closing check comes at once, even if the batch
+  isn't full. One check closes a batch and opens the next.
 - After a failed check, an analyzer rests until `--recheck` has passed or it dials in again. After a
   pass that doesn't yet complete its recovery, the next check comes at once.
 - After a timeout or a hang-up, even during a check, an analyzer that was in service needs only one
@@ -64,8 +64,8 @@ None.
 
 **Restarts**
 - A try that a stop or a kill cuts short is still a try when it comes to the sample's place in line.
-- A kill may leave a request kept that was never `queued`, or gone that was never `dropped`. The list
-  at the next sign-in says which.
+- A kill may leave a request kept that was never `queued`, or gone that was never `dropped`. The
+  list at the next sign-in says which.
 - The open requests of a name that has left the tokens are still measured, and count toward the
   lab's 10,000 for every caller.
 - References are compared by value, so writing `64.20` for `64.2` changes nothing. Going back to an

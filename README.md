@@ -1,45 +1,40 @@
 # Answers Between Good Checks
 
-A TCP relay between a cement lab's analyzers and its kiln operators. It passes operators' samples to
-analyzers, slips in a reference sample of known composition, and holds each answer until the checks
-on both sides of it have passed. If a check fails, the answers since the last good one are recalled,
-and their samples are measured again while the operators wait.
+A cement plant's lab has several analyzers, and their readings slowly drift. This relay keeps a
+drifting analyzer's answers from reaching the kiln operators who rely on them.
 
-## Running it
-Build it with `stet build`, and then:
+Operators and analyzers both connect to it over TCP. It passes the operators' samples to the
+analyzers, and every so often it slips in a *check*, in which the analyzer measures a reference
+sample of known composition. It holds each answer until the checks on both sides of it have passed,
+and then sends it to the operator as `final`. If a check fails, the answers since the last good one
+are doubtful, so they're recalled, and their samples are measured again while the operators wait.
+
+## A first run
+You'll play both an operator and an analyzer. You need `stet`, `nc` (netcat) and three terminals.
+
+**1. In the first terminal,** go to this folder, build the relay and start it:
 
 ```sh
+stet build
 export ANALYZER_TOKENS=xrf-1:change-this-token-1,xrf-2:change-this-token-2
 export OPERATOR_TOKENS=kiln-1:change-this-token-3,kiln-2:change-this-token-4
-tmp/main --listen 127.0.0.1:7400 --reference reference.json --data data
+tmp/main --listen 127.0.0.1:7400 --reference reference.json
 ```
 
-`ANALYZER_TOKENS` gives each analyzer a name and a secret. `OPERATOR_TOKENS` is optional, and does
-the same for operators who sign in. reference.json is an example of the reference sample's file. It
-lists up to 40 components, each with its certified amount and the standard deviation (`sd`) of a
-sound analyzer's readings.
+It prints `listening on 127.0.0.1:7400`. Leave it running.
 
-| Option | Default | Meaning |
-|-|-|-|
-| `--data` | none | A folder, created if need be, where the relay saves its work. Without it, nothing is saved |
-| `--batch` | 5 | The most answers between two checks, up to 1000 |
-| `--recheck` | 5m | How long after one check the next is due, even on an idle or failed analyzer |
-| `--analysis-timeout` | 10m | How long an analyzer may take over one job before it's dropped |
-
-Failed checks, recoveries, abandoned samples and those recalled as `unable` are logged to standard
-error.
-
-## The protocol
-Both sides send lines of text to the same port, so `nc 127.0.0.1 7400` can play either. Below, `>`
-marks what the client sends. An operator asks, and keeps the connection open:
+**2. In the second terminal,** be the operator. Run `nc 127.0.0.1 7400`, and within a minute type
+this line, which asks for a sample labeled `meal` to be measured:
 
 ```text
-> measure kiln-2/09:00
-queued 1 kiln-2/09:00
-final 1 kiln-2/09:00 xrf-1 CaO=43.1 SiO2=13.9 Al2O3=3.4 Fe2O3=2.1
+measure meal
 ```
 
-Meanwhile an analyzer dials in, passes three checks, measures the sample and passes one more:
+The relay replies `queued 1 meal`, where 1 is the request's *ticket*. Leave `nc` running, since
+hanging up would give up the request.
+
+**3. In the third terminal,** be the analyzer. Run `nc 127.0.0.1 7400` here too. Type each line that
+follows a `>`, without the `>`, and begin within a minute. The other lines are the relay's.
 
 ```text
 > analyzer change-this-token-1
@@ -50,11 +45,70 @@ measure 2 ref-cement
 > result 2 CaO=64.14 SiO2=20.63 Al2O3=5.12 Fe2O3=3.04
 measure 3 ref-cement
 > result 3 CaO=64.21 SiO2=20.6 Al2O3=5.08 Fe2O3=3.05
-measure 4 kiln-2/09:00 1
+measure 4 meal 1
 > result 4 CaO=43.1 SiO2=13.9 Al2O3=3.4 Fe2O3=2.1
 measure 5 ref-cement
 > result 5 CaO=64.18 SiO2=20.55 Al2O3=5.11 Fe2O3=3.07
 ```
+
+Jobs 1 to 3 are the checks that a new analyzer has to pass. Job 4 is the operator's sample, and job
+5 is the check after it.
+
+**4. Look at the second terminal.** Now that the last check has passed, the answer is there:
+
+```text
+final 1 meal xrf-1 CaO=43.1 SiO2=13.9 Al2O3=3.4 Fe2O3=2.1
+```
+
+Press Ctrl-C in each terminal to stop. To see a recall, start again, and give `CaO=64.6` in result
+5.
+
+## What you can rely on
+Some of the relay's rules are *proved*, which means that the compiler has shown that they hold for
+any number of operators and analyzers, acting in any order. These are the main ones:
+- An answer becomes final only if its analyzer passed a check before it and a check after it.
+- A failed check recalls exactly the answers that the analyzer has given since its last good check,
+  unless a lost connection had already put their samples back in line.
+- No check passes with a large error, a run or a trend in any component.
+- A new or failed analyzer gets no real sample until it has passed three checks in a row.
+- While the relay runs, no request is lost. Until its caller gives it up, it's waiting, is with an
+  analyzer, or has ended just once. Its answer is addressed to that caller and nobody else.
+- A new urgent sample is handed out before any routine one.
+
+The proofs are about the relay's decisions. The rest is *only tested*, which means that it worked in
+every case that was tried, including simulated crashes and a full lab on real connections:
+- Each line is written correctly and goes out on the right connection.
+- With `--data`, what anyone was told outlasts a stop, a kill or a power cut.
+- A sample that upsets every analyzer doesn't keep the others from their answers.
+- The tokens, options and timers work as this page says.
+
+Nothing proves that a request ever ends, and "Known limits" has some cases in which it may not. The
+last section, "The proofs in detail", has the fine points.
+
+## Settings
+For real work, choose your own tokens, and add `--data data` so that the work outlasts a restart.
+
+`ANALYZER_TOKENS` gives each analyzer a name and a secret. `OPERATOR_TOKENS` is optional, and does
+the same for operators who sign in. reference.json is an example of the reference sample's file. It
+lists up to 40 components, each with its certified amount and the standard deviation (`sd`) of a
+sound analyzer's readings.
+
+| Option | Default | Meaning |
+|-|-|-|
+| `--listen` | required | The address and port where operators and analyzers connect |
+| `--reference` | required | The reference sample's file |
+| `--data` | none | A folder, created if need be, where the relay saves its work. Without it, nothing is saved |
+| `--batch` | 5 | The most answers between two checks, up to 1000 |
+| `--recheck` | 5m | How long after one check the next is due, even on an idle or failed analyzer |
+| `--analysis-timeout` | 10m | How long an analyzer may take over one job before it's dropped |
+
+Failed checks, recoveries, abandoned samples and those recalled as `unable` are logged to standard
+error.
+
+## The protocol
+Both sides send lines of text to the same port, as in the first run. An analyzer begins with
+`analyzer TOKEN`, and then answers one job at a time. An operator sends `measure LABEL` for each
+sample, and keeps the connection open for the answers.
 
 A real sample's job is `measure JOB LABEL TICKET`, so mark each cup with its ticket. A check's job
 has no ticket. Two requests may have the same label, and a sample may have the reference's name.
@@ -74,12 +128,12 @@ a reading replies `unable JOB`.
 
 Before the relay closes a connection it says `bye` and why: `bad-line`, `bad-token`, `try-later`,
 `replaced`, `timeout`, `full` or `stopping`. A client that closes its sending side is taken to have
-hung up, and is told nothing.
+hung up, and gets the replies to what it has sent but no goodbye.
 
 ## Signing in
-A caller who hasn't signed in has only `measure`, and gives up their requests by hanging up. An
-operator who begins with `operator TOKEN` has requests that belong to their name, and carry on
-however the connection ends:
+A caller who hasn't signed in has only `measure`, and gives up their requests by hanging up. The
+code calls such a caller a *guest*. An operator who begins with `operator TOKEN` has requests that
+belong to their name, and carry on however the connection ends. Here kiln-1 finds two of theirs:
 
 ```text
 > operator change-this-token-3
@@ -94,8 +148,8 @@ unknown 1
 
 - Each request is *kept*, even after its ending, until it's dropped. Open or ended, it takes one of
   the name's 1000 places.
-- `welcome NAME COUNT` is followed by a line for each kept request, in ticket order: `queued` if it's
-  open, or else its ending, word for word. Then come notices of just what happens later.
+- `welcome NAME COUNT` is followed by a line for each kept request, in ticket order: `queued` if
+  it's open, or else its ending, word for word. Then come notices of just what happens later.
 - `drop TICKET` gives up the request if it's open, and nothing more is said of it. The reply is
   `unknown` if the ticket isn't kept for that name. TICKET is 1 to 18 digits with no leading zero.
 - A second sign-in takes over, and the first connection gets `bye replaced`.
@@ -121,8 +175,8 @@ stop, a kill or a power cut:
   tries, what has counted against it, where it was last recalled from and whether it has been
   recalled as `unable`. Other callers' requests are gone.
 - Tickets go on from the last one given.
-- Each analyzer keeps its chart and its count of passes. It's as if its connection had ended, except
-  that nothing counts against any sample.
+- Each analyzer keeps its count of passes and its *chart*, which is its readings of the reference.
+  It's as if its connection had ended, except that nothing counts against any sample.
 - The reference's components may be reordered, and each keeps its own readings. New lines, and the
   choice of which fault to report, follow the new order.
 - If the reference differs from the folder's in any other way, every analyzer starts as new, and
@@ -222,22 +276,50 @@ one rule for giving up:
 
 **Restarts**
 - Without `--data`, a restart forgets everything. Tickets start again from 1, so a cup that's left
-  from an earlier run can have the same ticket as a new one. Every analyzer has to pass three checks,
-  but one that had failed for a small steady bias is then back in service, and its answers are
-  released, until the run builds up again.
+  from an earlier run can have the same ticket as a new one. Every analyzer has to pass three
+  checks, but one that had failed for a small steady bias is then back in service, and its answers
+  are released, until the run builds up again.
 - One kind of damage to the folder can't be told from a write that a crash cut short. If the log's
   last changes are spoiled or cut off after a kill, the relay starts without them. A copy of a
   running relay's folder may be cut off like that, so stop the relay before you copy its folder.
 - Once this relay has saved any request in a folder, an earlier relay may refuse that folder.
 - The disk space of dropped requests comes back only when the log is next rewritten.
 
-## What's proved, and what's tested
+## The code
+| In src/ | Job |
+|-|-|
+| chart | Judges reference readings |
+| analyzer | Chooses one analyzer's next job, and holds its answers until a check vouches for them or recalls them |
+| request, notice | Define a request with its rules for turns and tries, and what its caller is told |
+| desk | Holds the callers and their requests, and claims what's always true of them |
+| desk/callers, desk/open, desk/quotas, desk/kept | Keep track of callers, and take, keep and drop their requests |
+| desk/line, desk/settling, desk/setbacks | Hand samples out, settle a batch that has passed, take samples back and give up |
+| desk/saving | Restores the desk, and notes what has to be saved |
+| desk/changes, desk/history | Define the terms that claims about the desk use |
+| lab | Is the shared state, which passes samples between the desk and the analyzers |
+| saved, journal | Define what outlasts a restart, and keep its log in the data folder |
+| analyzer_session, operator_session, talk | Serve the connections |
+| protocol, reference, sample | Read and write every line, and define the values in them |
+| main, setup | Start up |
+
+| Tests | Job |
+|-|-|
+| src/main.tests, src/scenes/ | Run the real relay on a simulated network, disk and clock, with a file for each subject. main.tests starts it, bench.tests plays an analyzer, and helpers.tests has the other shared steps |
+| src/lab_model.tests, src/chart_model.tests | Model the rules slowly and plainly, to compare the code with |
+| src/bad_samples.tests | Runs labs in which some samples upset every analyzer |
+| The other .tests files in src/ | Test the module of the same name. fixtures.tests has what they share |
+| test/run.stet | Runs the built relay on real sockets, at its largest sizes |
+
+To check a change, run `stet prove --thorough` and then `stet test --thorough --scripts`. NOTES.md
+has the rules that must always hold, and the finer ones that this page leaves out.
+
+## The proofs in detail
 The proofs cover any number of operators and analyzers, and any order of requests, jobs, replies,
 sign-ins, drops and disconnections.
 
 **Proved of checks**
 - A check passes exactly when it has a reading and no component breaks a rule in "What fails a
-  check". So nothing more than 3 sd off ever passes. The rules go by the analyzer's *chart*: its
+  check". So nothing more than 3 sd off ever passes. The rules go by the analyzer's chart: its
   reference readings in this run, and any that were read back from the data folder.
 - A failed check names the first component at fault and the first rule that it breaks, and says
   `no-reading` just when there was none.
@@ -254,8 +336,8 @@ sign-ins, drops and disconnections.
 
 **Proved of answers**
 - An answer becomes final only at a passing check, and only if the same analyzer's check before it
-  passed too, with no disconnection in between. A passing check releases all the answers since the
-  one before, in order and each as it was measured for its sample, apart from any that it recalls as
+  passed too, with no disconnection in between. A passing check settles all the answers since the
+  one before, in order. Each becomes final as it was measured for its sample, or is recalled as
   `unable`.
 - A request never ends as `unable` while another analyzer is in service, unless it has already been
   recalled for that reason. It's recalled so just when "Samples that come back" says, once at most,
@@ -287,8 +369,8 @@ sign-ins, drops and disconnections.
   turn at the analyzers that those were on.
 - An analyzer that has answered an urgent sample is given no other before a check, and that check is
   its next job, even if the request has been dropped.
-- While the relay runs, an urgent request stays urgent and a routine one stays routine. That `urgent`
-  needs a sign-in is only tested.
+- While the relay runs, an urgent request stays urgent and a routine one stays routine. That
+  `urgent` needs a sign-in is only tested.
 
 **Proved of operators who sign in**
 - While the relay runs, a request is kept for its name until that name drops it. It has one ending
@@ -300,8 +382,8 @@ sign-ins, drops and disconnections.
 - A connection that has been replaced can't ask, drop or take a notice.
 
 **Proved of restarts**
-- Each new ticket, and each change to a kept request or to an analyzer's chart or count of passes, is
-  marked for the next save. Writing those to disk and reading them back is only tested.
+- Each new ticket, and each change to a kept request or to an analyzer's chart or count of passes,
+  is marked for the next save. Writing those to disk and reading them back is only tested.
 - The relay starts with just the requests and the last ticket that were read back. The same goes for
   analyzers' charts and counts of passes, and each component has its own readings, whatever their
   order. Any other change to the reference clears those. Logging it is only tested.
@@ -317,7 +399,7 @@ The proofs don't say that a request ever ends, or that nothing panics. A panic i
 shared state undoes that change and ends one connection. That a reply has a job to answer, and an
 amount for each component on the chart, is checked at run time.
 
-**Only tested,** against a model of the rules, in simulated scenes and on real sockets:
+**These are only tested,** against a model of the rules, in simulated scenes and on real sockets:
 - Each connection acts for its own caller or analyzer, wakes when there's something to send, and
   tells the lab when it ends.
 - A sample that makes trouble for every analyzer doesn't keep the others from their answers, even if
@@ -332,16 +414,4 @@ amount for each component on the chart, is checked at run time.
 - What anyone was told outlasts a stop, a kill, a power cut or a failing disk. A damaged folder is
   refused, except as "Known limits" says, and the folder's size follows what's kept.
 - A request is still urgent after a restart, and folders from earlier relays still open.
-- Tokens, options, timers and shutdown.
-
-## The code
-| In src/ | Job |
-|-|-|
-| chart | Judges reference readings |
-| analyzer | Chooses one analyzer's next job, and holds, releases or recalls its answers |
-| desk | Keeps callers, their requests and their notices, and decides when to give up |
-| lab | The shared state, which passes samples between the desk and the analyzers |
-| saved, journal | What outlasts a restart, and its log in the data folder |
-| analyzer_session, operator_session, talk | Serve the connections |
-| protocol, reference, sample | The lines, and the values in them |
-| main, setup | Start up |
+- Tokens, options, timers and shutdown work as this page says.

@@ -35,7 +35,7 @@ pub type Lab {
   last_session_id: Int = 0,
   unsaved: List<Word> = [],  // The analyzers whose records have changed since the last save.
 
-  // Whether this run began with another reference than the saved one, and so with no charts.
+  // Whether this run's reference differs from the saved one, so that it began with no charts.
   pub readonly has_new_reference: Bool,
 }
   // ## Rules that users rely on: samples

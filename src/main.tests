@@ -1,5 +1,6 @@
 // A scene runs the real main on a simulated network, disk and clock. This file has the ways to
-// start one, and those on settings and stopping. The rest are in scenes/, by subject.
+// start one, and those on the first run, settings and stopping. The rest are in scenes/, by
+// subject.
 import server/scenarios { checkpoint, run_command, send_sigterm, wait }
 import ./scenes/bench { dial_in, hold_answer }
 import ./scenes/helpers { example_reference, receive, send }
@@ -31,6 +32,25 @@ pub fn with_saving_relay(options: Str = "", scene: fn()) {
 // Runs the scene both without a data folder and with one.
 pub fn with_either_relay(scene: fn()) {
   if each(false, true) { with_saving_relay(scene) } else { with_relay(scene) }
+}
+
+test "the README's first run goes as it's shown" {
+  with_relay(() => {
+    expect send("ann", "measure meal\n") == "queued 1 meal\n"
+    var first = dial_in("xrf-1", checks: 0)
+    first.reply("check", "CaO=64.25 SiO2=20.58 Al2O3=5.1 Fe2O3=3.06")
+    first.reply("check", "CaO=64.14 SiO2=20.63 Al2O3=5.12 Fe2O3=3.04")
+    first.reply("check", "CaO=64.21 SiO2=20.6 Al2O3=5.08 Fe2O3=3.05")
+    expect first.heard == "measure 4 meal 1\n"
+    first.work("meal")
+
+    (lime, notice) = each(
+      ("64.18", "final 1 meal xrf-1 CaO=43.1 SiO2=13.9 Al2O3=3.4 Fe2O3=2.1"),
+      ("64.6", "recalled 1 meal xrf-1 large-error CaO"),
+    )
+    first.reply("check", "CaO={lime} SiO2=20.55 Al2O3=5.11 Fe2O3=3.07")
+    expect receive("ann") == "{notice}\n"
+  })
 }
 
 // ## Settings
